@@ -1,0 +1,222 @@
+// Sweeps up to eight blocks side by side, one in each vector lane.
+//
+// Each cell of a block waits for the ones before it, so vectors can't help within a block. But the
+// blocks of a diagonal plane don't touch, so they can all take the same step at once.
+import arrays
+import ./stencil
+
+pub const side = 8
+pub const block_size = side * side * side
+pub const lanes = 8
+
+// A number for each cell of a block. The cell (x, y, z) is at x + side * (y + side * z).
+pub type Block = List<u32>
+
+// The time of a cell that's outside the grid. Unsigned, it's later than any time, so no cell takes
+// its time from a wall. Signed, it's earlier than any, so nothing lowers it or wakes its block.
+pub const wall: u32 = 0xffff_ffff
+
+// Bits 0, 1 and 2 are set if the sweep goes backward along x, y and z.
+pub type Direction = Int where 0 <= it < 8
+
+// A block that's been taken out of its grid to be swept. The faces are in the order low x, high x,
+// low y, high y, low z, high z.
+pub data Job {
+  index: Size,
+  times: Block,
+  neighbors: [Size; 6],           // The index of the block beyond each face.
+  wakes: [Bool; 6] = [false; 6],  // The sweep may have opened a quicker path into that neighbor.
+  is_unsettled: Bool = false,     // Another sweep may lower more of this block's times.
+}
+
+// One number from each of the blocks.
+type Row = [u32; lanes]
+
+// The blocks' times are held inside a layer of their neighbors' cells, which is called the halo.
+const padded_side = side + 2
+const padded_size = padded_side * padded_side * padded_side
+
+// Scratch space, which carries nothing from one sweep to the next.
+pub type Batch {
+  times: [Row; padded_size],
+  crossings: [Row; block_size],
+  lowered: [Row; block_size],  // A cell's new time, or a wall if the sweep didn't change it.
+}
+
+pub inline fn Batch.new() -> Batch {
+  Batch {
+    times: [[0; lanes]; padded_size],
+    crossings: [[0; lanes]; block_size],
+    lowered: [[0; lanes]; block_size],
+  }
+}
+
+// Updates each cell of each job once. `times` has the neighbors, and `crossings` has the jobs' own
+// crossing times.
+pub simd fn Batch.sweep(
+  edit self,
+  edit jobs: [Job],
+  times: [Block],
+  crossings: [Block],
+  direction: Direction,
+) {
+  require 1 <= jobs.size <= lanes
+
+  @load(jobs, times, crossings)
+  unsettled = @update(direction)
+  wakes = @find_wakes()
+  @store(edit jobs)
+  for lane, edit job in jobs {
+    job.is_unsettled = unsettled[lane] != 0
+    for face in 0..6 { job.wakes[face] = wakes[face][lane] != 0 }
+  }
+}
+
+simd fn Batch.load(edit self, jobs: [Job], times: [Block], crossings: [Block]) {
+  own = in_lanes(jobs, job => job.times[..block_size])
+  own_crossings = in_lanes(jobs, job => crossings[job.index][..block_size])
+  for z in 0..side {
+    for y in 0..side {
+      transpose(own, cell_at(0, y, z), edit @times, padded_at(0, y, z))
+      transpose(own_crossings, cell_at(0, y, z), edit @crossings, cell_at(0, y, z))
+    }
+  }
+
+  for high in 0..2 {
+    halo = if high == 1 { side } else { -1 }
+    facing = if high == 1 { 0 } else { side - 1 }
+    along_x = in_lanes(jobs, job => times[job.neighbors[high]][..block_size])
+    along_y = in_lanes(jobs, job => times[job.neighbors[2 + high]][..block_size])
+    along_z = in_lanes(jobs, job => times[job.neighbors[4 + high]][..block_size])
+    for i in 0..side {
+      transpose(along_y, cell_at(0, facing, i), edit @times, padded_at(0, halo, i))
+      transpose(along_z, cell_at(0, i, facing), edit @times, padded_at(0, i, halo))
+      for y in 0..side {
+        for k in 0..lanes {
+          @times[padded_at(halo, y, i)][k] = along_x[k][cell_at(facing, y, i)]
+        }
+      }
+    }
+  }
+}
+
+// Returns a nonzero number in each lane where a cell fell below one that was already swept.
+simd fn Batch.update(edit self, direction: Direction) -> Row {
+  step_x = if direction & 1 == 0 { 1 } else { -1 }
+  step_y = if direction & 2 == 0 { padded_side } else { -padded_side }
+  step_z = if direction & 4 == 0 { padded_side * padded_side } else { -padded_side * padded_side }
+  var unsettled = [u32(0); lanes]
+  for visit in visits[direction] {
+    at = Int(visit.padded)
+    cell = Int(visit.cell)
+    var updated = [u32(0); lanes]
+    for k in 0..lanes {
+      behind_x = @times[at - step_x][k]
+      behind_y = @times[at - step_y][k]
+      behind_z = @times[at - step_z][k]
+      time = stencil.arrival(
+        min(behind_x, @times[at + step_x][k]),
+        min(behind_y, @times[at + step_y][k]),
+        min(behind_z, @times[at + step_z][k]),
+        @crossings[cell][k],
+      )
+
+      is_lower = i32.wrap(time) < i32.wrap(@times[at][k])
+      latest_behind = max(max(i32.wrap(behind_x), i32.wrap(behind_y)), i32.wrap(behind_z))
+      updated[k] = if is_lower { time } else { @times[at][k] }
+      @lowered[cell][k] = if is_lower { time } else { wall }
+      unsettled[k] |= if is_lower & (i32.wrap(time) < latest_behind) { wall } else { 0 }
+    }
+
+    @times[at] = updated
+  }
+
+  unsettled
+}
+
+// A cell only takes its time from earlier ones. So a neighbor needs another sweep only if a cell on
+// the face between them was lowered, and is now earlier than the cell across from it.
+simd fn Batch.find_wakes(self) -> [Row; 6] {
+  var wakes = [[u32(0); lanes]; 6]
+  for i in 0..side {
+    for j in 0..side {
+      @compare(cell_at(0, j, i), padded_at(-1, j, i), edit wakes[0])
+      @compare(cell_at(side - 1, j, i), padded_at(side, j, i), edit wakes[1])
+      @compare(cell_at(j, 0, i), padded_at(j, -1, i), edit wakes[2])
+      @compare(cell_at(j, side - 1, i), padded_at(j, side, i), edit wakes[3])
+      @compare(cell_at(j, i, 0), padded_at(j, i, -1), edit wakes[4])
+      @compare(cell_at(j, i, side - 1), padded_at(j, i, side), edit wakes[5])
+    }
+  }
+
+  wakes
+}
+
+inline fn Batch.compare(self, cell: Int, across: Int, edit wakes: Row) {
+  for k in 0..lanes {
+    time = @lowered[cell][k]
+    wakes[k] |= if (time != wall) & (i32.wrap(time) < i32.wrap(@times[across][k])) {
+      wall
+    } else {
+      0
+    }
+  }
+}
+
+simd fn Batch.store(self, edit jobs: [Job]) {
+  for z in 0..side {
+    for y in 0..side {
+      var lines = [[u32(0); side]; lanes]
+      for k in 0..lanes {
+        for x in 0..side { lines[k][x] = @times[padded_at(x, y, z)][k] }
+      }
+
+      for k in 0..lanes {
+        if k < jobs.size {
+          jobs[k].times[cell_at(0, y, z)..][..side].copy_from(lines[k])
+        }
+      }
+    }
+  }
+}
+
+// Lanes that have no job of their own repeat the last one, and their results are dropped.
+inline fn in_lanes(jobs: [Job], block: fn(Job) -> [u32]) -> [[u32]; lanes] {
+  arrays.map([0, 1, 2, 3, 4, 5, 6, 7], lane => block(jobs[min(lane, jobs.size - 1)]))
+}
+
+// Copies a line of cells from each block into that block's lane.
+inline fn transpose<n>(blocks: [[u32]; lanes], from: Int, edit rows: [Row; n], to: Int) {
+  var lines = [[u32(0); side]; lanes]
+  for k in 0..lanes {
+    for x in 0..side { lines[k][x] = blocks[k][from + x] }
+  }
+
+  for x in 0..side {
+    for k in 0..lanes { rows[to + x][k] = lines[k][x] }
+  }
+}
+
+pub inline fn cell_at(x: Int, y: Int, z: Int) -> Int { x + side * (y + side * z) }
+
+inline fn padded_at(x: Int, y: Int, z: Int) -> Int {
+  x + 1 + padded_side * (y + 1 + padded_side * (z + 1))
+}
+
+type Visit { cell: u16 where it < block_size, padded: u16 where 111 <= it <= 888 }
+
+// The cells in the order that each direction visits them. That's by diagonals, which gives the same
+// times as three nested loops, but lets the processor work on the next cell before this one is
+// done.
+const visits = List.filled_by(8, direction => visits_for(direction))
+
+fn visits_for(direction: Int) -> List<Visit> {
+  forward = List.filled_by(block_size, i => [i % side, i / side % side, i / (side * side)])
+  forward.sorted_by(steps => steps.sum()).map(steps => {
+    [x, y, z] = arrays.map([0, 1, 2], axis => {
+      if (direction >> axis) & 1 == 0 { steps[axis] } else { side - 1 - steps[axis] }
+    })
+
+    Visit { cell: u16(cell_at(x, y, z)), padded: u16(padded_at(x, y, z)) }
+  })
+}
