@@ -1,4 +1,5 @@
 // Slow and obvious versions, which the tests compare the real code with. They call none of it.
+import ./grid { Cell, Rock, Shape }
 
 // The least t for which the squares of its leads over the neighbors add up to the crossing's
 // square.
@@ -15,4 +16,35 @@ pub fn arrival(neighbors: [Int], crossing: Int) -> Int {
   }
 
   late_enough
+}
+
+// Fast marching, which is another way to solve the same equations: it settles the cells one at a
+// time, earliest first, and has no sweeps or blocks.
+pub fn travel_times(rock: Rock, source: Cell) -> List<u32> {
+  Shape { nx, ny, nz, spacing } = rock.shape
+  var settled = Map<[Int; 3], Int>(), front = Heap<(Int, [Int; 3])>()
+  front.push((0, [source.x, source.y, source.z]), (a, b) => a.0 < b.0)
+  while front.pop((a, b) => a.0 < b.0) is some((time, cell)) {
+    if settled.has(cell) { continue }
+    settled[cell] = time
+    for next in [0, 1, 2].flat_map(axis => [moved(cell, axis, -1), moved(cell, axis, 1)]) {
+      [x, y, z] = next
+      if not (0 <= x < nx and 0 <= y < ny and 0 <= z < nz) or settled.has(next) { continue }
+      known = [0, 1, 2].filter_map(axis => {
+        [-1, 1].filter_map(step => settled.get(moved(next, axis, step))).min()
+      })
+
+      ticks = F64(spacing * 100_000) / F64(rock.speeds[x + nx * y + nx * ny * z])
+      crossing = ticks.round().to_int() else panic("a speed isn't 0")
+      front.push((arrival(known, crossing), next), (a, b) => a.0 < b.0)
+    }
+  }
+
+  List.filled_by(nx * ny * nz, i => u32(settled[[i % nx, i / nx % ny, i / nx / ny]]))
+}
+
+fn moved(cell: [Int; 3], axis: Int, step: Int) -> [Int; 3] {
+  var next = cell
+  next[axis] += step
+  next
 }

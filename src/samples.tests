@@ -1,0 +1,31 @@
+// Rock for the tests to work on.
+import random
+import ./grid { Cell, Rock, Shape, Speed }
+
+pub type Geology = uniform | layered | rubble | maze
+
+pub fn rock_of(shape: Shape, speed: fn(Cell) -> Int) -> Rock {
+  Rock { shape, speeds: List.filled_by(shape.cell_count(), i => Speed(speed(shape.cell_at(i)))) }
+}
+
+// The grid has up to three blocks along each axis, and the last is seldom whole.
+pub fn any_rock(edit rng: random.Rng, geology: Geology) -> Rock {
+  shape = Shape {
+    nx: 1 + rng.below(20),
+    ny: 1 + rng.below(20),
+    nz: 1 + rng.below(20),
+    spacing: 100,
+  }
+
+  layers = List.filled_by(7, _ => 1500 + rng.below(7000))
+  rock_of(shape, cell => match geology {
+    :uniform => layers[0]
+    :layered => layers[cell.z / 3]
+    :rubble => 10 + rng.below(8000)
+    :maze => if rng.below(3) == 0 { 65_535 } else { 10 }
+  })
+}
+
+pub fn any_cell(edit rng: random.Rng, shape: Shape) -> Cell {
+  shape.cell_at(rng.below(shape.cell_count()))
+}
