@@ -75,11 +75,9 @@ pub simd fn Batch.sweep(
 simd fn Batch.load(edit self, jobs: [Job], times: [Block], crossings: [Block]) {
   own = in_lanes(jobs, job => job.times[..block_size])
   own_crossings = in_lanes(jobs, job => crossings[job.index][..block_size])
-  for z in 0..side {
-    for y in 0..side {
-      transpose(own, cell_at(0, y, z), edit @times, padded_at(0, y, z))
-      transpose(own_crossings, cell_at(0, y, z), edit @crossings, cell_at(0, y, z))
-    }
+  for line in 0..side * side {
+    transpose(own, line * side, edit @times, padded_at(0, line % side, line / side))
+    transpose(own_crossings, line * side, edit @crossings, line * side)
   }
 
   for high in 0..2 {
@@ -109,25 +107,26 @@ simd fn Batch.update(edit self, direction: Direction) -> Row {
   for visit in visits[direction] {
     at = Int(visit.padded)
     cell = Int(visit.cell)
-    var updated = [u32(0); lanes]
+    behind = [@times[at - step_x], @times[at - step_y], @times[at - step_z]]
+    ahead = [@times[at + step_x], @times[at + step_y], @times[at + step_z]]
+    var updated = @times[at], lowered = [wall; lanes]
     for k in 0..lanes {
-      behind_x = @times[at - step_x][k]
-      behind_y = @times[at - step_y][k]
-      behind_z = @times[at - step_z][k]
       time = stencil.arrival(
-        min(behind_x, @times[at + step_x][k]),
-        min(behind_y, @times[at + step_y][k]),
-        min(behind_z, @times[at + step_z][k]),
+        min(behind[0][k], ahead[0][k]),
+        min(behind[1][k], ahead[1][k]),
+        min(behind[2][k], ahead[2][k]),
         @crossings[cell][k],
       )
 
-      is_lower = i32.wrap(time) < i32.wrap(@times[at][k])
-      latest_behind = max(max(i32.wrap(behind_x), i32.wrap(behind_y)), i32.wrap(behind_z))
-      updated[k] = if is_lower { time } else { @times[at][k] }
-      @lowered[cell][k] = if is_lower { time } else { wall }
+      is_lower = i32.wrap(time) < i32.wrap(updated[k])
+      latest_behind =
+        max(max(i32.wrap(behind[0][k]), i32.wrap(behind[1][k])), i32.wrap(behind[2][k]))
+      updated[k] = if is_lower { time } else { updated[k] }
+      lowered[k] = if is_lower { time } else { wall }
       unsettled[k] |= if is_lower & (i32.wrap(time) < latest_behind) { wall } else { 0 }
     }
 
+    @lowered[cell] = lowered
     @times[at] = updated
   }
 
@@ -164,17 +163,16 @@ inline fn Batch.compare(self, cell: Int, across: Int, edit wakes: Row) {
 }
 
 simd fn Batch.store(self, edit jobs: [Job]) {
-  for z in 0..side {
-    for y in 0..side {
-      var lines = [[u32(0); side]; lanes]
-      for k in 0..lanes {
-        for x in 0..side { lines[k][x] = @times[padded_at(x, y, z)][k] }
-      }
+  for line in 0..side * side {
+    from = padded_at(0, line % side, line / side)
+    var lines = [[u32(0); side]; lanes]
+    for k in 0..lanes {
+      for x in 0..side { lines[k][x] = @times[from + x][k] }
+    }
 
-      for k in 0..lanes {
-        if k < jobs.size {
-          jobs[k].times[cell_at(0, y, z)..][..side].copy_from(lines[k])
-        }
+    for k in 0..lanes {
+      if k < jobs.size {
+        jobs[k].times[line * side..line * side + side].copy_from(lines[k])
       }
     }
   }
@@ -187,14 +185,17 @@ inline fn in_lanes(jobs: [Job], block: fn(Job) -> [u32]) -> [[u32]; lanes] {
 
 // Copies a line of cells from each block into that block's lane.
 inline fn transpose<n>(blocks: [[u32]; lanes], from: Int, edit rows: [Row; n], to: Int) {
+  // The ranges are checked ahead of the loops, which couldn't be vectorized with a guard in them.
+  require 0 <= from <= block_size - side, 0 <= to <= n - side
+
   var lines = [[u32(0); side]; lanes]
-  for k in 0..lanes {
-    for x in 0..side { lines[k][x] = blocks[k][from + x] }
+  for k in 0..lanes { lines[k].copy_from(blocks[k][from..][..side]) }
+  var turned = [[u32(0); lanes]; side]
+  for x in 0..side {
+    for k in 0..lanes { turned[x][k] = lines[k][x] }
   }
 
-  for x in 0..side {
-    for k in 0..lanes { rows[to + x][k] = lines[k][x] }
-  }
+  for x in 0..side { rows[to + x] = turned[x] }
 }
 
 pub inline fn cell_at(x: Int, y: Int, z: Int) -> Int { x + side * (y + side * z) }
