@@ -1,8 +1,11 @@
 // A box of rock that's cut into cubic cells. z is depth, so it grows downward.
 
-pub type Side = Int where 1 <= it <= 65_535      // In cells.
-pub type Spacing = Int where 1 <= it <= 100_000  // The length of a cell's edge, in meters.
-pub type Speed = u16 where it >= 1               // In meters a second.
+pub const max_side = 65_535
+pub const max_spacing = 100_000
+
+pub type Side = Int where 1 <= it <= max_side        // In cells.
+pub type Spacing = Int where 1 <= it <= max_spacing  // The length of a cell's edge, in meters.
+pub type Speed = u16 where it >= 1                   // In meters a second.
 
 pub data Shape { nx: Side, ny: Side, nz: Side, spacing: Spacing }
 pub data Cell { x: Size, y: Size, z: Size }

@@ -1,0 +1,36 @@
+// What the text files have in common: a record on each line, with spaces between its fields. Blank
+// lines are skipped, and so is anything after a #.
+import ./grid { Shape }
+
+// Input that can't be used, and why, in words for the user.
+pub data Invalid { message: Text }
+
+pub fn each_record(text: Str, handle: fn([Str]) fails Invalid) {
+  for index, line in text.trim_prefix("\u{feff}").lines() {
+    fields = line.cut('#').0.words().list()
+    if fields.is_empty() { continue }
+    handle(fields) catch e { fail Invalid { message: "line {index + 1}: {e.message}" } }
+  }
+}
+
+pub fn whole_number(field: Str, what: Str, low: Int, high: Int) -> Int {
+  claim if succeeds { low <= result <= high }
+
+  if field.to_int() is some(number) and low <= number <= high { return number }
+  fail Invalid { message: "{what} must be a whole number from {low} to {high}, not {field}" }
+}
+
+pub fn shape(nx: Str, ny: Str, nz: Str, spacing: Str) -> Shape {
+  Shape {
+    nx: whole_number(nx, "a count of cells", 1, grid.max_side),
+    ny: whole_number(ny, "a count of cells", 1, grid.max_side),
+    nz: whole_number(nz, "a count of cells", 1, grid.max_side),
+    spacing: whole_number(spacing, "the spacing", 1, grid.max_spacing),
+  }
+}
+
+test "comments, blank lines and line endings are left out" {
+  var seen = List<Text>()
+  each_record("\u{feff}a  b\r\n\n # c\n\td#e", fields => seen.push(fields.join("+")))
+  expect seen == ["a+b", "d"]
+}
