@@ -1,11 +1,14 @@
 // The files that hold grids. Each has one line of text, and then little-endian numbers in the
 // grid's order.
 //
-//     quake-speeds NX NY NZ SPACING    and then a u16 for each cell
+//     quake-speeds NX NY NZ SPACING           and then a u16 for each cell
+//     quake-times NX NY NZ SPACING NAME...    and then, for each station, a u32 for each cell
 import io
-import ./grid { Rock, Shape }
+import ./grid { Rock, Shape, Speed }
+import ./records { Invalid }
 
 const speeds_tag = "quake-speeds"
+const times_tag = "quake-times"
 
 // Numbers are converted this many at a time, so that their bytes stay in the cache.
 const piece_size = 1 << 16
@@ -21,4 +24,76 @@ pub fn save_rock(path: Path, rock: Rock) {
   })
 }
 
+pub fn read_rock(path: Path) -> Rock {
+  file = io.open(path)
+  header = read_header(file, speeds_tag)
+  if not header.names.is_empty() {
+    fail Invalid { message: "its first line has too many fields" }
+  }
+
+  check_size(file, header, 1, 2)
+  var speeds = List<Speed>()
+  speeds.reserve_exact(header.shape.cell_count())
+  each_piece(file, header.size, header.shape.cell_count(), 2, bytes => {
+    speeds.append(bytes.load_le16s(speed => {
+      Speed.of(speed) else fail Invalid { message: "a cell's speed is 0" }
+    }))
+  })
+
+  Rock { shape: header.shape, speeds }
+}
+
+pub fn add_times_header(shape: Shape, names: [Text], add: fn([u8]) fails io.Error) {
+  add("{times_tag} {shape_fields(shape)} {names.join(" ")}\n")
+}
+
+pub fn add_times(times: [u32], add: fn([u8]) fails io.Error) {
+  for piece in times.chunks(piece_size) {
+    var bytes = List<u8>()
+    bytes.put_le32s(piece, time => time)
+    add(bytes)
+  }
+}
+
 fn shape_fields(shape: Shape) -> Text { "{shape.nx} {shape.ny} {shape.nz} {shape.spacing}" }
+
+type Header { shape: Shape, names: List<Text>, size: Int }
+
+fn read_header(file: io.File, tag: Str) -> Header {
+  // The tag is checked first, since another kind of file may have no line ending at all.
+  if file.read_exact(0, tag.size + 1) != concat([tag, " "]) {
+    fail Invalid { message: "it isn't a {tag} file" }
+  }
+
+  var reader = file.reader()
+  line = reader.read_until('\n') else fail cut_short()
+  text = line.utf8() else fail Invalid { message: "its first line isn't UTF-8" }
+  fields = text.words().list()
+  [_, nx, ny, nz, spacing, ..] = fields
+    else fail Invalid { message: "its first line is incomplete" }
+  Header {
+    shape: records.shape(nx, ny, nz, spacing),
+    names: fields[5..].map(name => copy name),
+    size: line.size + 1,
+  }
+}
+
+// This comes before any memory is set aside, so a damaged header can't ask for more than the file
+// has.
+fn check_size(file: io.File, header: Header, grid_count: Int, width: Int) {
+  expected = header.size + i128(header.shape.cell_count()) * grid_count * width
+  actual = file.size()
+  if actual != expected {
+    fail Invalid { message: "it has {actual} bytes, but its first line calls for {expected}" }
+  }
+}
+
+// Reads `count` numbers of `width` bytes each.
+fn each_piece(file: io.File, at: Int, count: Int, width: Int, visit: fn([u8]) fails Invalid) {
+  for first in 0..count by piece_size {
+    size = min(piece_size, count - first) * width
+    visit(file.read_exact(at + first * width, size) else fail cut_short())
+  }
+}
+
+fn cut_short() -> Invalid { Invalid { message: "it's cut short" } }

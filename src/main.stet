@@ -1,36 +1,60 @@
 // The command line. It exits with 1 if an input's contents are refused, and with 2 for a wrong
 // option or a file that can't be read or written.
 import cli
+import cores
 import io
+import parallel
 import system
+import ./grid { Cell }
 import ./grid_files
 import ./layers
 import ./records { Invalid }
+import ./stations
+import ./sweeping { Medium, TooSlow }
 
 // Computes travel times through rock, and locates earthquakes with them.
-data Options { command: Command }
+data Options {
+  threads: Threads?,  // use at most N threads, which never changes a result
+  command: Command,
+}
+
+type Threads = Int where it >= 1
 
 type Command =
   | model(Model)  // build a grid of speeds from a description of layers
+  | times(Times)  // compute each station's grid of travel times
 
 data Model {
   layers: cli.File,
   out: cli.File,  // where to save the grid of speeds
 }
 
-Options is cli.Cli { command as "COMMAND" }
+data Times {
+  speeds: cli.File,
+  stations: cli.File,
+  out: cli.File,  // where to save the grids of times
+}
+
+Options is cli.Cli { threads as "-j --threads N", command as "COMMAND" }
 Model is cli.Cli { layers as "LAYERS", out as "-o --out SPEEDS" }
+
+Times is cli.Cli {
+  speeds as "SPEEDS", stations as "STATIONS", out as "-o --out TIMES"
+}
 
 type Failure = refused(file: Text, reason: Text) | overwrites_input
 
 fn main() -> u8 {
   options = cli.read<Options>("quake") catch e { return cli.report(e) }
+  if options.threads is some(threads) { cores.at_most(threads) }
   run(options.command) catch e {
     return match e {
       Failure(:refused(file, reason)) => {
         io.report(1, "quake: {file}: {system.unquoted_line(reason)}")
       }
       Failure(:overwrites_input) => io.report(2, "quake: the output would overwrite an input")
+      TooSlow(:to_cross(cell)) => too_slow("more than 10 seconds to cross", cell)
+      TooSlow(:to_reach(cell)) => too_slow("20000 seconds or more to reach", cell)
       io.Error(error) => io.report(2, "quake: {error}")
     }
   }
@@ -38,9 +62,14 @@ fn main() -> u8 {
   0
 }
 
+fn too_slow(what: Literal, cell: Cell) -> u8 {
+  io.report(1, "quake: a wave would take {what} cell ({cell.x}, {cell.y}, {cell.z})")
+}
+
 fn run(command: Command) {
   match command {
     :model(options) => build_model(options)
+    :times(options) => compute_times(options)
   }
 }
 
@@ -48,6 +77,24 @@ fn build_model(options: Model) {
   check_output(options.out, [options.layers])
   rock = reading(options.layers, path => layers.parse(io.read_text(path)))
   grid_files.save_rock(options.out.path(), rock)
+}
+
+fn compute_times(options: Times) {
+  check_output(options.out, [options.speeds, options.stations])
+  rock = reading(options.speeds, path => grid_files.read_rock(path))
+  network = reading(options.stations, path => stations.parse(io.read_text(path), rock.shape))
+  medium = Medium.new(rock)
+  io.save_or_print(options.out.path(), add => {
+    grid_files.add_times_header(rock.shape, network.map(station => station.name), add)
+
+    // The first and last planes of a sweep are too small to fill the cores, so stations overlap
+    // too.
+    for group in network.chunks(cores.count()) {
+      for times in parallel.map(group, station => medium.travel_times(station.cell)) {
+        grid_files.add_times(times, add)
+      }
+    }
+  })
 }
 
 fn check_output(out: cli.File, inputs: [cli.File]) {

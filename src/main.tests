@@ -4,9 +4,10 @@ import server/scenarios {
 }
 
 const crust = "grid 10 9 6 1000\nlayer 0 4000\nlayer 3000 6000\n"
+const network = "NW 0 0 0\nNE 9500 0 0\nSW 0 8500 0\nSE 9500 8500 0\nMID 4500 3500 0\n"
 
 fn with_tool(scene: fn()) {
-  scenarios.run(main, autostart: false, files: [("crust", crust)], scene)
+  scenarios.run(main, autostart: false, files: [("crust", crust), ("network", network)], scene)
 }
 
 fn expect_quiet(command: Str) { expect run_command(command) == CommandResult {} }
@@ -35,4 +36,50 @@ test "a file that's wrong, missing or also the output is named" with scenarios {
 
 test "whatever fails, model leaves a whole file or none" with scenarios {
   with_tool(() => check_all_or_nothing("model crust -o speeds"))
+}
+
+test "times saves a header and each station's grid" with scenarios {
+  with_tool(() => {
+    write_file("speeds", concat(["quake-speeds 3 1 1 2\n", [100, 0, 200, 0, 0xe8, 3]]))
+    write_file("two", "A 0 0 0\nB 5 1 1")
+    var expected = copy "quake-times 3 1 1 2 A B\n".bytes
+    for time in [0, 1000, 1200, 3000, 1000, 0] { expected.put_le32(u32(time)) }
+    expect_quiet("{each("", "-j 1 ", "-j 3 ")}times speeds two -o times")
+    expect read_file_bytes("times") == expected
+  })
+}
+
+test "a damaged grid of speeds is refused" with scenarios {
+  (contents, message) = each(
+    ("", "it isn't a quake-speeds file"),
+    ("quake-speeds 1 1\n", "its first line is incomplete"),
+    ("quake-speeds 1 1 1 1 1\nab", "its first line has too many fields"),
+    ("quake-speeds 1 1 1 1\na", "it has 22 bytes, but its first line calls for 23"),
+    ("quake-speeds 1 1 1 1\nabc", "it has 24 bytes, but its first line calls for 23"),
+    ("quake-speeds 1 1 1 1\n\0\0", "a cell's speed is 0"),
+    (
+      "quake-speeds 65535 65535 65535 1\n",
+      "it has 33 bytes, but its first line calls for 562924184010783",
+    ),
+  )
+
+  with_tool(() => {
+    write_file("speeds", contents)
+    expect_error("times speeds network -o times", 1, "speeds: {message}")
+  })
+}
+
+test "rock that's too slow is refused, and nothing is saved" with scenarios {
+  (layers, message) = each(
+    ("grid 2 1 1 1000\nlayer 0 99", "more than 10 seconds to cross cell (0, 0, 0)"),
+    ("grid 2001 1 1 1000\nlayer 0 100", "20000 seconds or more to reach cell (2000, 0, 0)"),
+  )
+
+  with_tool(() => {
+    write_file("mud", layers)
+    write_file("one", "A 0 0 0")
+    expect_quiet("model mud -o speeds")
+    expect_error("times speeds one -o times", 1, "a wave would take {message}")
+    expect read_file_bytes("times") is none
+  })
 }
