@@ -48,3 +48,13 @@ fn moved(cell: [Int; 3], axis: Int, step: Int) -> [Int; 3] {
   next[axis] += step
   next
 }
+
+// Adds up how far each pair of stations disagrees about when the event began.
+pub fn misfit(starts: [Int]) -> i128 {
+  var sum: i128 = 0
+  for i, a in starts {
+    for b in starts[..i] { sum += i128(a - b) * (a - b) }
+  }
+
+  sum
+}

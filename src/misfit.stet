@@ -1,0 +1,54 @@
+// How badly a cell explains an event's arrivals.
+//
+// An arrival less the travel time from a cell is when the event would have had to begin there. Call
+// that a start. At the true cell the starts agree, so the misfit measures their spread: it's the
+// sum of their squared distances from their mean, times their count so that it's a whole number.
+
+// A station's arrival time, in ticks after the event's first arrival.
+pub data Pick { station: Size, time: u32 }
+
+// Some cells' travel times to one station are all in this range.
+pub data Span { earliest: u32, latest: u32 }
+
+// The sums that a cell's misfit and origin time come from.
+pub data Starts { count: Size = 0, total: Int = 0, squares: i128 = 0 }
+
+pub fn Starts.misfit(self) -> i128 { @count * @squares - i128(@total) * @total }
+
+pub inline fn starts_of(picks: [Pick], travel_time: fn(Size) -> u32) -> Starts {
+  var total = 0, squares: i128 = 0
+  for pick in picks {
+    start = Int(pick.time) - travel_time(pick.station)
+    total += start
+    squares += i128(start) * start
+  }
+
+  Starts { count: picks.size, total, squares }
+}
+
+// Returns a number that's no more than the misfit of any cell whose times are within the spans.
+//
+// Each start is in a range. Take a pivot among them, and let each range's gap be how far it lies
+// from the pivot. The misfit is convex, so it's never below its tangent at the gaps, and the least
+// value of that tangent is easy to find. If every span is one time, this is the misfit itself.
+pub fn lower_bound(picks: [Pick], spans: [Span]) -> i128 {
+  require picks.size > 0
+
+  var least_total = 0, greatest_total = 0
+  for pick in picks {
+    least_total += Int(pick.time) - spans[pick.station].latest
+    greatest_total += Int(pick.time) - spans[pick.station].earliest
+  }
+
+  pivot = (least_total + greatest_total) / (2 * picks.size)
+  var gaps = 0, squares: i128 = 0
+  for pick in picks {
+    span = spans[pick.station]
+    gap = max(pick.time - pivot - span.latest, min(pick.time - pivot - span.earliest, 0))
+    gaps += gap
+    squares += i128(gap) * gap
+  }
+
+  worst_total = (if gaps > 0 { greatest_total } else { least_total }) - picks.size * pivot
+  picks.size * squares + i128(gaps) * (gaps - 2 * worst_total)
+}
