@@ -1,5 +1,6 @@
 // Slow and obvious versions, which the tests compare the real code with. They call none of it.
 import ./grid { Cell, Rock, Shape }
+import ./misfit { Pick }
 
 // The least t for which the squares of its leads over the neighbors add up to the crossing's
 // square.
@@ -57,4 +58,14 @@ pub fn misfit(starts: [Int]) -> i128 {
   }
 
   sum
+}
+
+// Tries every cell, and returns the index of the first with the smallest misfit, and that misfit.
+pub fn best_fit(grids: [List<u32>], picks: [Pick]) -> (Int, i128) {
+  misfits = List.filled_by(grids[0].size, index => {
+    misfit(picks.map(pick => Int(pick.time) - grids[pick.station][index]))
+  })
+
+  index = misfits.find_min_by(each => each) else panic("a grid has a cell")
+  (index, misfits[index])
 }
