@@ -1,0 +1,78 @@
+// The recorded arrivals. Each line is EVENT STATION SECONDS, in any order, or just EVENT to name
+// one that no station may have heard.
+import ./misfit { Pick }
+import ./records { Invalid }
+import ./stencil
+
+// Its unit is the tick.
+pub type Seconds = Decimal(5)
+
+// Up to here a float tells every tick apart. As a Unix time, it's 317 years either side of 1970.
+const max_seconds = 10_000_000_000
+
+pub type Instant = Int where it.abs() <= max_seconds * stencil.ticks_per_second
+pub data Arrival { station: Size, time: Instant }
+
+pub type Event { pub name: Text, pub readonly arrivals: List<Arrival> = [] }
+  // No station counts twice toward the number that heard an event.
+  claim every i in 0..@arrivals.size {
+    every j in 0..i { @arrivals[i].station != @arrivals[j].station }
+  }
+
+pub fn Event.new(take name: Text) -> Event { Event { name } }
+
+pub fn Event.add(edit self, arrival: Arrival) {
+  for other in @arrivals {
+    if other.station == arrival.station {
+      fail Invalid { message: "{@name} already has an arrival at this station" }
+    }
+
+    // No travel time is that long, so these are two events with one name.
+    if (other.time - arrival.time).abs() >= stencil.unreached {
+      fail Invalid { message: "{@name} has arrivals that are 20000 seconds or more apart" }
+    }
+  }
+
+  @arrivals.push(arrival)
+}
+
+pub fn Event.first_time(self) -> Int {
+  @arrivals.map(arrival => arrival.time).min() else panic("the event has an arrival")
+}
+
+pub fn Event.picks(self) -> List<Pick> {
+  first = @first_time()
+  @arrivals.map(arrival => Pick { station: arrival.station, time: u32(arrival.time - first) })
+}
+
+// Returns the events in the order that they're first named.
+pub fn parse(text: Str, station_names: [Text]) -> List<Event> {
+  var stations = Map<Text, Size>(), positions = Map<Text, Size>(), events = List<Event>()
+  for station, name in station_names { stations[name] = station }
+  records.each_record(text, fields => {
+    if fields.size != 1 and fields.size != 3 {
+      fail Invalid { message: "expected EVENT STATION SECONDS" }
+    }
+
+    position = positions.get_or_insert(fields[0], events.size)
+    if position == events.size { events.push(Event.new(fields[0])) }
+    if fields is [_, name, seconds] {
+      station = stations.get(name) else fail Invalid { message: "there's no station {name}" }
+      events[position].add(Arrival { station, time: parse_time(seconds) })
+    }
+  })
+
+  events
+}
+
+fn parse_time(field: Str) -> Instant {
+  limit = max_seconds * stencil.ticks_per_second
+  if field.to_float() is some(seconds)
+      and (seconds * F64(stencil.ticks_per_second)).round().to_int(-limit, limit) is some(ticks) {
+    return ticks
+  }
+
+  fail Invalid {
+    message: "a time must be seconds from -{max_seconds} to {max_seconds}, not {field}",
+  }
+}

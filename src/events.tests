@@ -1,0 +1,36 @@
+const names: List<Text> = ["A", "B"]
+
+fn refusal(text: Str) -> Text {
+  _ = parse(text, names) catch e { return e.message }
+  "accepted"
+}
+
+test "arrivals are gathered by event, and count from the earliest" {
+  events = parse("two B 1.5\nquiet\none A 7\ntwo A -0.25\ntwo", names)
+  expect events.map(event => event.name) == ["two", "quiet", "one"]
+  expect events[0].first_time() == -25_000
+  expect events[0].picks() == [Pick { station: 1, time: 175_000 }, Pick { station: 0, time: 0 }]
+  expect events[1].arrivals.is_empty()
+}
+
+test "a time is rounded to the nearest tick" {
+  expect parse_time("12.340000000000002") == 1_234_000
+  expect parse_time("0.000016") == 2
+  expect parse_time("9999999999.99999") == 999_999_999_999_999
+}
+
+test "a time that's printed reads back the same" (time: Instant) {
+  expect parse_time("{Seconds.units(time)}") == time
+}
+
+test "each mistake is named" {
+  expect refusal("e A") == "line 1: expected EVENT STATION SECONDS"
+  expect refusal("e C 1") == "line 1: there's no station C"
+  expect refusal("e A 1\ne A 1") == "line 2: e already has an arrival at this station"
+  expect refusal("e A 1\ne B 20000.99999") == "accepted"
+  expect refusal("e A 1\ne B 20001")
+    == "line 2: e has arrivals that are 20000 seconds or more apart"
+  time = each("nan", "inf", "1e11", "-1e11", "1,5")
+  expect refusal("e A {time}")
+    == "line 1: a time must be seconds from -10000000000 to 10000000000, not {time}"
+}
