@@ -3,9 +3,13 @@
 //
 //     quake-speeds NX NY NZ SPACING           and then a u16 for each cell
 //     quake-times NX NY NZ SPACING NAME...    and then, for each station, a u32 for each cell
+import cores
 import io
-import ./grid { Rock, Shape, Speed }
+import ./atlas
+import ./grid { Cell, Rock, Shape, Speed }
 import ./records { Invalid }
+import ./region { Region }
+import ./stencil
 
 const speeds_tag = "quake-speeds"
 const times_tag = "quake-times"
@@ -53,6 +57,58 @@ pub fn add_times(times: [u32], add: fn([u8]) fails io.Error) {
     bytes.put_le32s(piece, time => time)
     add(bytes)
   }
+}
+
+pub type TimesFile {
+  file: io.File,
+  header_size: Int,
+  pub readonly shape: Shape,
+  pub readonly stations: List<Text>,
+}
+
+pub fn TimesFile.open(path: Path) -> TimesFile {
+  file = io.open(path)
+  header = read_header(file, times_tag)
+  if header.names.is_empty() { fail Invalid { message: "it has no stations" } }
+  if Set.of(header.names).size < header.names.size {
+    fail Invalid { message: "it lists a station twice" }
+  }
+
+  check_size(file, header, header.names.size, 4)
+  TimesFile { file, header_size: header.size, shape: header.shape, stations: header.names }
+}
+
+// Returns a station's times for `count` cells, starting at the index `first`.
+pub fn TimesFile.read(self, station: Size, first: Size, count: Size) -> List<u32> {
+  require station < @stations.size, first + count <= @shape.cell_count()
+
+  var times = List<u32>()
+  times.reserve_exact(count)
+  at = @header_size + 4 * (station * @shape.cell_count() + first)
+  each_piece(@file, at, count, 4, bytes => {
+    piece = bytes.load_le32s(time => time)
+    if piece.count(time => time >= stencil.unreached) > 0 {
+      fail Invalid { message: "it has a time that's out of range" }
+    }
+
+    times.extend(piece)
+  })
+
+  times
+}
+
+pub fn TimesFile.read_atlas(self) -> Region {
+  slabs = cores.map(atlas.slab_tops(@shape), top => {
+    first = @shape.index_of(Cell { x: 0, y: 0, z: top })
+    count = atlas.cells_in_slab(@shape, top)
+    atlas.cut_slab(
+      @shape,
+      top,
+      List.filled_by(@stations.size, station => @read(station, first, count)),
+    )
+  })
+
+  atlas.join_slabs(@shape, slabs)
 }
 
 fn shape_fields(shape: Shape) -> Text { "{shape.nx} {shape.ny} {shape.nz} {shape.spacing}" }

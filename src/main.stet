@@ -5,8 +5,10 @@ import cores
 import io
 import parallel
 import system
+import ./catalog
+import ./events
 import ./grid { Cell }
-import ./grid_files
+import ./grid_files { TimesFile }
 import ./layers
 import ./records { Invalid }
 import ./stations
@@ -21,8 +23,9 @@ data Options {
 type Threads = Int where it >= 1
 
 type Command =
-  | model(Model)  // build a grid of speeds from a description of layers
-  | times(Times)  // compute each station's grid of travel times
+  | model(Model)    // build a grid of speeds from a description of layers
+  | times(Times)    // compute each station's grid of travel times
+  | locate(Locate)  // list each event's likeliest position
 
 data Model {
   layers: cli.File,
@@ -35,11 +38,21 @@ data Times {
   out: cli.File,  // where to save the grids of times
 }
 
+data Locate {
+  times: cli.File,
+  arrivals: cli.File,
+  min_stations: catalog.MinStations = 4,  // leave an event unlocated if fewer than N heard it
+}
+
 Options is cli.Cli { threads as "-j --threads N", command as "COMMAND" }
 Model is cli.Cli { layers as "LAYERS", out as "-o --out SPEEDS" }
 
 Times is cli.Cli {
   speeds as "SPEEDS", stations as "STATIONS", out as "-o --out TIMES"
+}
+
+Locate is cli.Cli {
+  times as "TIMES", arrivals as "ARRIVALS", min_stations as "--min-stations N"
 }
 
 type Failure = refused(file: Text, reason: Text) | overwrites_input
@@ -70,6 +83,7 @@ fn run(command: Command) {
   match command {
     :model(options) => build_model(options)
     :times(options) => compute_times(options)
+    :locate(options) => locate_events(options)
   }
 }
 
@@ -95,6 +109,14 @@ fn compute_times(options: Times) {
       }
     }
   })
+}
+
+fn locate_events(options: Locate) {
+  file = reading(options.times, path => TimesFile.open(path))
+  all = reading(options.arrivals, path => events.parse(io.read_text(path), file.stations))
+  atlas = reading(options.times, _ => file.read_atlas())
+  report = catalog.report(file.shape, atlas, all, options.min_stations)
+  io.with_stdout(add => add(report))
 }
 
 fn check_output(out: cli.File, inputs: [cli.File]) {

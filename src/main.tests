@@ -83,3 +83,64 @@ test "rock that's too slow is refused, and nothing is saved" with scenarios {
     expect read_file_bytes("times") is none
   })
 }
+
+// A row of five cells that each take 0.1 s to cross, with a station in all but the middle one.
+fn prepare_row() {
+  write_file("row", "grid 5 1 1 125\nlayer 0 1250")
+  write_file("four", "A 0 0 0\nB 125 0 0\nC 375 0 0\nD 500 0 0")
+  expect_quiet("model row -o speeds")
+  expect_quiet("times speeds four -o times")
+}
+
+test "locate lists positions, origin times and what it can't locate" with scenarios {
+  with_tool(() => {
+    prepare_row()
+    write_file(
+      "arrivals",
+      """
+        exact A 10.2\nexact B 10.1\nexact C 10.1\nexact D 10.2
+        noisy A -6.89\nnoisy B -7.01\nnoisy C -6.79\nnoisy D -6.71
+        faint A 1\nfaint B 1\nfaint C 1
+        silent
+        """,
+    )
+    expect run_command("locate times arrivals") == CommandResult {
+      stdout: """
+        # event x y z origin rms stations
+        exact 312.5 62.5 62.5 10.00000 0.00000 4
+        noisy 187.5 62.5 62.5 -7.00000 0.01000 4
+        faint unlocated 3
+        silent unlocated 0
+
+        """,
+    }
+
+    expect run_command("locate times arrivals --min-stations 5").stdout
+      .contains("exact unlocated 4")
+    expect run_command("locate times arrivals --min-stations 3").exit_code == 2
+  })
+}
+
+test "locate prints nothing if any arrival is wrong" with scenarios {
+  with_tool(() => {
+    prepare_row()
+    write_file("arrivals", "one A 1\ntwo E 1")
+    expect_error("locate times arrivals", 1, "arrivals: line 2: there's no station E")
+  })
+}
+
+test "a damaged grid of times is refused" with scenarios {
+  (contents, message) = each(
+    ("quake-speeds 1 1 1 1\nab", "it isn't a quake-times file"),
+    ("quake-times 1 1 1 1\n", "it has no stations"),
+    ("quake-times 1 1 1 1 A A\n\0\0\0\0\0\0\0\0", "it lists a station twice"),
+    ("quake-times 1 1 1 1 A B\n\0\0\0\0", "it has 28 bytes, but its first line calls for 32"),
+    ("quake-times 1 1 1 1 A\nzzzz", "it has a time that's out of range"),
+  )
+
+  with_tool(() => {
+    write_file("times", contents)
+    write_file("arrivals", "")
+    expect_error("locate times arrivals", 1, "times: {message}")
+  })
+}
