@@ -79,7 +79,7 @@ pub fn TimesFile.open(path: Path) -> TimesFile {
 }
 
 // Returns a station's times for `count` cells, starting at the index `first`.
-pub fn TimesFile.read(self, station: Size, first: Size, count: Size) -> List<u32> {
+fn TimesFile.read(self, station: Size, first: Size, count: Size) -> List<u32> {
   require station < @stations.size, first + count <= @shape.cell_count()
 
   var times = List<u32>()
@@ -95,6 +95,14 @@ pub fn TimesFile.read(self, station: Size, first: Size, count: Size) -> List<u32
   })
 
   times
+}
+
+// Returns, for each station, its times for the cells at these indexes.
+pub fn TimesFile.read_cells(self, indexes: [Size]) -> List<List<u32>> {
+  cores.map(List.filled_by(@stations.size, station => station), station => {
+    times = @read(station, 0, @shape.cell_count())
+    indexes.map(index => times[index])
+  })
 }
 
 pub fn TimesFile.read_atlas(self) -> Region {

@@ -4,6 +4,7 @@ import cli
 import cores
 import io
 import parallel
+import random
 import system
 import ./catalog
 import ./events
@@ -11,6 +12,7 @@ import ./grid { Cell }
 import ./grid_files { TimesFile }
 import ./layers
 import ./records { Invalid }
+import ./simulation { Network }
 import ./stations
 import ./sweeping { Medium, TooSlow }
 
@@ -23,9 +25,10 @@ data Options {
 type Threads = Int where it >= 1
 
 type Command =
-  | model(Model)    // build a grid of speeds from a description of layers
-  | times(Times)    // compute each station's grid of travel times
-  | locate(Locate)  // list each event's likeliest position
+  | model(Model)        // build a grid of speeds from a description of layers
+  | times(Times)        // compute each station's grid of travel times
+  | simulate(Simulate)  // make up earthquakes, and print their arrivals
+  | locate(Locate)      // list each event's likeliest position
 
 data Model {
   layers: cli.File,
@@ -36,6 +39,15 @@ data Times {
   speeds: cli.File,
   stations: cli.File,
   out: cli.File,  // where to save the grids of times
+}
+
+data Simulate {
+  times: cli.File,
+  events: simulation.EventCount = 10,  // how many to make up
+  seed: Int = 1,                       // the same seed gives the same events
+  noise: simulation.Noise = 0.0,       // the standard deviation of an arrival's error
+  heard: simulation.Percent = 100,     // the chance that a station hears an event
+  truth: cli.File?,                    // where to save the true positions
 }
 
 data Locate {
@@ -49,6 +61,10 @@ Model is cli.Cli { layers as "LAYERS", out as "-o --out SPEEDS" }
 
 Times is cli.Cli {
   speeds as "SPEEDS", stations as "STATIONS", out as "-o --out TIMES"
+}
+
+Simulate is cli.Cli {
+  times as "TIMES", noise as "--noise SECONDS", heard as "--heard PERCENT"
 }
 
 Locate is cli.Cli {
@@ -83,6 +99,7 @@ fn run(command: Command) {
   match command {
     :model(options) => build_model(options)
     :times(options) => compute_times(options)
+    :simulate(options) => simulate_events(options)
     :locate(options) => locate_events(options)
   }
 }
@@ -107,6 +124,28 @@ fn compute_times(options: Times) {
       for times in parallel.map(group, station => medium.travel_times(station.cell)) {
         grid_files.add_times(times, add)
       }
+    }
+  })
+}
+
+fn simulate_events(options: Simulate) {
+  file = reading(options.times, path => TimesFile.open(path))
+  var rng = random.new(options.seed)
+  quakes = simulation.any_quakes(edit rng, file.shape, options.events)
+  travel_times = reading(options.times, _ => file.read_cells(quakes.map(quake => quake.index)))
+  if options.truth is some(truth) {
+    check_output(truth, [options.times])
+    io.save_or_print(truth.path(), add => {
+      add("# event x y z origin\n")
+      for quake in quakes { add(quake.truth(file.shape)) }
+    })
+  }
+
+  network = Network { stations: file.stations, noise: options.noise, heard: options.heard }
+  io.with_stdout(add => {
+    add("# event station seconds\n")
+    for i, quake in quakes {
+      add(network.record(edit rng, quake, station => travel_times[station][i]))
     }
   })
 }

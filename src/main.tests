@@ -1,6 +1,6 @@
 // These tests run the real main on a simulated machine.
 import server/scenarios {
-  CommandResult, check_all_or_nothing, read_file_bytes, run_command, write_file,
+  CommandResult, check_all_or_nothing, read_file, read_file_bytes, run_command, write_file,
 }
 
 const crust = "grid 10 9 6 1000\nlayer 0 4000\nlayer 3000 6000\n"
@@ -142,5 +142,42 @@ test "a damaged grid of times is refused" with scenarios {
     write_file("times", contents)
     write_file("arrivals", "")
     expect_error("locate times arrivals", 1, "times: {message}")
+  })
+}
+
+// Simulates events in the crust, and returns the lines that locate prints for them.
+fn locate_simulated(options: Str) -> List<Text> {
+  expect_quiet("model crust -o speeds")
+  expect_quiet("times speeds network -o times")
+  write_file("arrivals", run_command("simulate times --truth truth {options}").stdout)
+  run_command("locate times arrivals").stdout.lines()[1..].map(line => copy line)
+}
+
+test "events with exact arrivals are found where and when they were" with scenarios {
+  with_tool(() => {
+    found = locate_simulated("--events 40 --seed {each(1, 2)}")
+    truth = read_file("truth") else panic("simulate saved it")
+    expect found.size == 40 and found == truth.lines()[1..].map(line => "{line} 0.00000 5")
+  })
+}
+
+test "just the events with fewer than four arrivals are unlocated" with scenarios {
+  with_tool(() => {
+    found = locate_simulated("--events 60 --heard 50 --noise 0.05")
+    arrivals = read_file("arrivals") else panic("it was written")
+    counts = List.filled_by(60, i => arrivals.count("\nE{i + 1} "))
+    expect found.size == 60 and [0, 3, 4].all(count => counts.has(count))
+    for i, count in counts {
+      expect (found[i] == "E{i + 1} unlocated {count}") == (count < 4)
+    }
+  })
+}
+
+test "simulate refuses options that are out of range" with scenarios {
+  option = each("--noise nan", "--noise=-1", "--heard 101", "--events=-1", "--truth times")
+  with_tool(() => {
+    prepare_row()
+    result = run_command("simulate times {option}")
+    expect result.exit_code == 2 and result.stdout == ""
   })
 }
