@@ -15,15 +15,17 @@ pub data Starts { count: Size = 0, total: Int = 0, squares: i128 = 0 }
 
 pub fn Starts.misfit(self) -> i128 { @count * @squares - i128(@total) * @total }
 
-pub inline fn starts_of(picks: [Pick], travel_time: fn(Size) -> u32) -> Starts {
+// Returns the misfit that a cell would have if its times were in the middle of the spans.
+pub fn at_middle(picks: [Pick], spans: [Span]) -> i128 {
   var total = 0, squares: i128 = 0
   for pick in picks {
-    start = Int(pick.time) - travel_time(pick.station)
+    span = spans[pick.station]
+    start = pick.time - (Int(span.earliest) + span.latest) / 2
     total += start
     squares += i128(start) * start
   }
 
-  Starts { count: picks.size, total, squares }
+  Starts { count: picks.size, total, squares }.misfit()
 }
 
 // Returns a number that's no more than the misfit of any cell whose times are within the spans.

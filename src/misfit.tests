@@ -8,14 +8,16 @@ fn picks_of(readings: Readings) -> List<Pick> {
   List.filled_by(readings.size, station => Pick { station, time: readings[station].pick })
 }
 
+fn exactly(times: [u32]) -> List<Span> { times.map(time => Span { earliest: time, latest: time }) }
+
 test "the misfit is 0 if the starts agree, whenever that is" {
   picks = [Pick { station: 0, time: 0 }, Pick { station: 2, time: 30 }]
-  expect starts_of(picks, station => [u32(100), 7, 130][station]).misfit() == 0
-  expect starts_of(picks, station => [u32(100), 7, 136][station]).misfit() == 36
+  expect at_middle(picks, exactly([100, 7, 130])) == 0
+  expect at_middle(picks, exactly([100, 7, 136])) == 36
 }
 
 test "the misfit is the plain one" (readings: Readings) {
-  expect starts_of(picks_of(readings), station => readings[station].first).misfit()
+  expect at_middle(picks_of(readings), exactly(readings.map(reading => reading.first)))
     == plain.misfit(readings.map(reading => Int(reading.pick) - reading.first))
 }
 

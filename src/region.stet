@@ -55,24 +55,65 @@ pub fn Region.best_fit(self, picks: [Pick]) -> Fit {
 
 fn Region.search(self, picks: [Pick], edit best: Fit?) {
   match @contents {
-    :tile(tile) => for i in 0..tile_size {
-      fit = tile.fit(picks, i)
-      if beats(fit, best) { best = fit }
-    }
-    :parts(parts) => {
-      // The likeliest part goes first, since a good fit rules more of the others out.
-      bounds = parts.map(part => misfit.lower_bound(picks, part.spans))
-      for k in List.filled_by(parts.size, k => k).sorted_by(k => bounds[k]) {
-        if best is some(fit) and fit.misfit < bounds[k] { continue }
-        parts[k].search(picks, edit best)
-      }
+    :tile(tile) => tile.search(picks, edit best)
+    :parts(parts) => for k in likeliest_first(parts, picks) {
+      if best is some(fit) and fit.misfit < misfit.lower_bound(picks, parts[k].spans) { continue }
+      parts[k].search(picks, edit best)
     }
   }
 }
 
-inline fn Tile.fit(self, picks: [Pick], i: Size) -> Fit {
-  starts = misfit.starts_of(picks, station => @times[station][i])
-  Fit { cell: cell_in_tile(@corner, i), misfit: starts.misfit(), starts }
+// The order doesn't change the answer, but the sooner a good fit is found, the more it rules out.
+fn likeliest_first(parts: [Region], picks: [Pick]) -> List<Size> {
+  for part in parts {
+    for pick in picks { part.spans.prefetch(pick.station) }
+  }
+
+  guesses = parts.map(part => misfit.at_middle(picks, part.spans))
+  List.filled_by(parts.size, k => Size(k)).sorted_by(k => guesses[k])
+}
+
+fn Tile.search(self, picks: [Pick], edit best: Fit?) {
+  sums = @sums(picks)
+  for i in 0..tile_size {
+    starts = Starts {
+      count: picks.size,
+      total: sums.totals[i],
+      squares: i128(sums.high_squares[i]) * (1 << 32) + sums.low_squares[i],
+    }
+
+    fit = Fit { cell: cell_in_tile(@corner, i), misfit: starts.misfit(), starts }
+    if beats(fit, best) { best = fit }
+  }
+}
+
+// Vector lanes have only 64 bits, so the two halves of each square are added up separately.
+type Sums {
+  totals: [Int; tile_size] = [0; tile_size],
+  high_squares: [u64; tile_size] = [0; tile_size],
+  low_squares: [u64; tile_size] = [0; tile_size],
+}
+
+simd fn Tile.sums(self, picks: [Pick]) -> Sums {
+  require picks.size <= 1 << 30  // So none of the sums can wrap.
+
+  for pick in picks {
+    for i in 0..tile_size by 16 { @times[pick.station].prefetch(i) }
+  }
+
+  var sums = Sums {}
+  for pick in picks {
+    times = @times[pick.station]
+    for i in 0..tile_size {
+      distance = max(pick.time, times[i]) - min(pick.time, times[i])
+      square = u64(distance) * u64(distance)
+      sums.totals[i] = sums.totals[i] +% (Int(pick.time) - times[i])
+      sums.high_squares[i] = sums.high_squares[i] +% (square >> 32)
+      sums.low_squares[i] = sums.low_squares[i] +% (square & 0xffff_ffff)
+    }
+  }
+
+  sums
 }
 
 pub inline fn cell_in_tile(corner: Cell, i: Size) -> Cell {
