@@ -2,7 +2,7 @@
 import parallel
 import ./events { Event, Seconds }
 import ./grid { Cell, Shape }
-import ./region { Fit, Region }
+import ./region { Fit, Region, Tile }
 
 // An event has four unknowns: three coordinates and a time.
 pub type MinStations = Int where it >= 4
@@ -10,6 +10,11 @@ pub type MinStations = Int where it >= 4
 // Returns none if too few stations heard the event.
 pub fn locate(atlas: Region, event: Event, min_stations: MinStations) -> Fit? {
   claim (result is none) == (event.arrivals.size < min_stations)
+  claim if result is some(fit) {
+    (any tile: Tile { atlas.has(tile) and fit.is_from(tile, event.picks()) }) and every tile: Tile {
+      if atlas.has(tile) { fit.is_unbeaten_in(tile, event.picks()) }
+    }
+  }
 
   if event.arrivals.size < min_stations { return none }
   atlas.best_fit(event.picks())

@@ -41,6 +41,12 @@ pub fn Event.first_time(self) -> Int {
 }
 
 pub fn Event.picks(self) -> List<Pick> {
+  claim result.size == @arrivals.size
+  claim every i, pick in result {
+    pick.station == @arrivals[i].station
+      and pick.time - result[0].time == @arrivals[i].time - @arrivals[0].time
+  }
+
   first = @first_time()
   @arrivals.map(arrival => Pick { station: arrival.station, time: u32(arrival.time - first) })
 }

@@ -5,6 +5,8 @@
 import ./grid { Cell }
 import ./misfit { Pick, Span, Starts }
 
+part proofs/region
+
 pub const tile_side = 4
 pub const tile_size = tile_side * tile_side * tile_side
 
@@ -12,12 +14,50 @@ pub const tile_size = tile_side * tile_side * tile_side
 pub data Tile { corner: Cell, times: List<[u32; tile_size]> }
 
 pub type Region { spans: List<Span>, contents: Contents }
+  // The spans cover every cell that's in the region.
+  claim every tile: Tile {
+    if holds(@contents, tile) { covers(@spans, tile) }
+  }
 
 type Contents = tile(Tile) | parts(List<Region>)
 
 pub data Fit { cell: Cell, misfit: i128, starts: Starts }
 
+spec fn holds(contents: Contents, tile: Tile) -> Bool {
+  match contents {
+    :tile(own) => own == tile
+    :parts(parts) => any part in parts { holds(part.contents, tile) }
+  }
+}
+
+pub spec fn Region.has(self, tile: Tile) -> Bool { holds(@contents, tile) }
+
+// The travel times of the tile's cell i.
+pub spec fn Tile.times_at(self, i: Int) -> [u32] { @times.map(times => times.get(i) else 0) }
+
+spec fn covers(spans: [Span], tile: Tile) -> Bool {
+  tile.times.size >= spans.size and every station, span in spans {
+    every time in tile.times[station] { span.earliest <= time <= span.latest }
+  }
+}
+
+// The fit is that of one of the tile's cells.
+pub spec fn Fit.is_from(self, tile: Tile, picks: [Pick]) -> Bool {
+  any i in 0..tile_size {
+    (@cell.x, @cell.y, @cell.z)
+        == (tile.corner.x + i % 4, tile.corner.y + i / 4 % 4, tile.corner.z + i / 16)
+      and @misfit == misfit.misfit_of(picks, tile.times_at(i))
+  }
+}
+
+// None of the tile's cells has a smaller misfit.
+pub spec fn Fit.is_unbeaten_in(self, tile: Tile, picks: [Pick]) -> Bool {
+  every i in 0..tile_size { @misfit <= misfit.misfit_of(picks, tile.times_at(i)) }
+}
+
 pub simd fn Region.of_tile(take tile: Tile) -> Region {
+  claim every other: Tile { result.has(other) == (other == old tile) }
+
   spans = tile.times.map(times => {
     var earliest = times[0], latest = times[0]
     for time in times {
@@ -30,23 +70,51 @@ pub simd fn Region.of_tile(take tile: Tile) -> Region {
   Region { spans, contents: :tile(tile) }
 }
 
-pub fn Region.of_parts(take parts: List<Region>) -> Region {
-  require parts.size > 0
+inline fn span_of(times: [u32; tile_size]) -> Span {
+  claim every time in times { result.earliest <= time <= result.latest }
 
-  var spans = copy parts[0].spans
-  for part in parts {
-    for station, edit span in spans {
-      span.earliest = min(span.earliest, part.spans[station].earliest)
-      span.latest = max(span.latest, part.spans[station].latest)
-    }
+  var earliest = times[0], latest = times[0]
+  for time in times {
+    (earliest, latest) = (min(earliest, time), max(latest, time))
   }
 
+  Span { earliest, latest }
+}
+
+pub fn Region.of_parts(take parts: List<Region>) -> Region {
+  require parts.size > 0
+  claim every tile: Tile {
+    result.has(tile) == any part in old parts { part.has(tile) }
+  }
+
+  spans = List.filled_by(parts[0].spans.size, station => joined_span(parts, station))
+  prove every part in parts { part.spans.size >= spans.size }
   Region { spans, contents: :parts(parts) }
+}
+
+fn joined_span(parts: [Region], station: Size) -> Span {
+  claim every part in parts {
+    station < part.spans.size
+      and result.earliest <= part.spans[station].earliest
+      and result.latest >= part.spans[station].latest
+  }
+
+  var span = parts[0].spans[station]
+  for part in parts {
+    span.earliest = min(span.earliest, part.spans[station].earliest)
+    span.latest = max(span.latest, part.spans[station].latest)
+  }
+
+  span
 }
 
 // Returns the cell with the smallest misfit. Of equals, it's the first in the grid's order.
 pub fn Region.best_fit(self, picks: [Pick]) -> Fit {
   require picks.size > 0
+  claim any tile: Tile { @has(tile) and result.is_from(tile, picks) }
+  claim every tile: Tile {
+    if @has(tile) { result.is_unbeaten_in(tile, picks) }
+  }
 
   var best: Fit? = none
   @search(picks, edit best)
@@ -54,17 +122,36 @@ pub fn Region.best_fit(self, picks: [Pick]) -> Fit {
 }
 
 fn Region.search(self, picks: [Pick], edit best: Fit?) {
+  claim is_no_worse(best, old best) and has_searched(best, self, picks)
+  claim best == old best or was_found_in(best, self, picks)
+
   match @contents {
     :tile(tile) => tile.search(picks, edit best)
-    :parts(parts) => for k in likeliest_first(parts, picks) {
-      if best is some(fit) and fit.misfit < misfit.lower_bound(picks, parts[k].spans) { continue }
-      parts[k].search(picks, edit best)
+    :parts(parts) => {
+      order = likeliest_first(parts, picks)
+      for at, k in order {
+        invariant is_no_worse(best, old best)
+        invariant best == old best or was_found_in(best, self, picks)
+        invariant every done in order[..at] { has_searched(best, parts[done], picks) }
+
+        if best is some(fit) and fit.misfit < misfit.lower_bound(picks, parts[k].spans) {
+          proof bound_rules_out(parts[k], picks, fit)
+          continue
+        }
+
+        parts[k].search(picks, edit best)
+      }
+
+      prove every k in 0..parts.size { order.has(k) and has_searched(best, parts[k], picks) }
     }
   }
 }
 
 // The order doesn't change the answer, but the sooner a good fit is found, the more it rules out.
 fn likeliest_first(parts: [Region], picks: [Pick]) -> List<Size> {
+  claim every k in 0..parts.size { result.has(k) }
+  claim every k in result { k < parts.size }
+
   for part in parts {
     for pick in picks { part.spans.prefetch(pick.station) }
   }
@@ -74,8 +161,19 @@ fn likeliest_first(parts: [Region], picks: [Pick]) -> List<Size> {
 }
 
 fn Tile.search(self, picks: [Pick], edit best: Fit?) {
+  claim is_no_worse(best, old best)
+  claim best is some(fit) and fit.is_unbeaten_in(self, picks)
+  claim best == old best or (best is some(fit) and fit.is_from(self, picks))
+
   sums = @sums(picks)
   for i in 0..tile_size {
+    invariant is_no_worse(best, old best)
+    invariant every j in 0..i {
+      best is some(fit) and fit.misfit <= misfit.misfit_of(picks, @times_at(j))
+    }
+
+    invariant best == old best or (best is some(fit) and fit.is_from(self, picks))
+
     starts = Starts {
       count: picks.size,
       total: sums.totals[i],
@@ -83,6 +181,8 @@ fn Tile.search(self, picks: [Pick], edit best: Fit?) {
     }
 
     fit = Fit { cell: cell_in_tile(@corner, i), misfit: starts.misfit(), starts }
+    prove fit.misfit == misfit.misfit_of(picks, @times_at(i))
+    prove fit.is_from(self, picks)
     if beats(fit, best) { best = fit }
   }
 }
@@ -96,17 +196,29 @@ type Sums {
 
 simd fn Tile.sums(self, picks: [Pick]) -> Sums {
   require picks.size <= 1 << 30  // So none of the sums can wrap.
+  claim every i in 0..tile_size { result.are_right(self, picks, i) }
 
   for pick in picks {
     for i in 0..tile_size by 16 { @times[pick.station].prefetch(i) }
   }
 
   var sums = Sums {}
-  for pick in picks {
+  for at, pick in picks {
+    invariant every i in 0..tile_size { sums.are_right(self, picks[..at], i) }
+
     times = @times[pick.station]
     for i in 0..tile_size {
+      invariant every j in 0..i { sums.are_right(self, picks[..at + 1], j) }
+      invariant every j in i..tile_size { sums.are_right(self, picks[..at], j) }
+
       distance = max(pick.time, times[i]) - min(pick.time, times[i])
       square = u64(distance) * u64(distance)
+      spec start = misfit.start_of(pick, @times_at(i))
+      prove start == pick.time - times[i] and square == start * start
+      prove misfit.total_of(picks[..at + 1], @times_at(i))
+        == misfit.total_of(picks[..at], @times_at(i)) + start
+      prove misfit.squares_of(picks[..at + 1], @times_at(i))
+        == misfit.squares_of(picks[..at], @times_at(i)) + square
       sums.totals[i] = sums.totals[i] +% (Int(pick.time) - times[i])
       sums.high_squares[i] = sums.high_squares[i] +% (square >> 32)
       sums.low_squares[i] = sums.low_squares[i] +% (square & 0xffff_ffff)
