@@ -12,8 +12,9 @@ pub const lanes = 8
 // A number for each cell of a block. The cell (x, y, z) is at x + side * (y + side * z).
 pub type Block = List<u32>
 
-// The time of a cell that's outside the grid. Unsigned, it's later than any time, so no cell takes
-// its time from a wall. Signed, it's earlier than any, so nothing lowers it or wakes its block.
+// The time of a cell that's outside the grid, which never changes. Unsigned, it's later than any
+// time, so no cell takes its time from a wall. Signed, it's earlier than any, so it never calls for
+// another sweep.
 pub const wall: u32 = 0xffff_ffff
 
 // Bits 0, 1 and 2 are set if the sweep goes backward along x, y and z.
@@ -27,6 +28,10 @@ pub data Job {
   neighbors: [Size; 6],           // The index of the block beyond each face.
   wakes: [Bool; 6] = [false; 6],  // The sweep may have opened a quicker path into that neighbor.
   is_unsettled: Bool = false,     // Another sweep may lower more of this block's times.
+}
+
+pub spec fn is_no_later(times: [u32], before: [u32]) -> Bool {
+  times.size <= before.size and every cell, time in times { time <= before[cell] }
 }
 
 // One number from each of the blocks.
@@ -61,6 +66,9 @@ pub simd fn Batch.sweep(
   direction: Direction,
 ) {
   require 1 <= jobs.size <= lanes
+  claim every k, job in jobs {
+    job.index == (old jobs)[k].index and is_no_later(job.times, (old jobs)[k].times)
+  }
 
   @load(jobs, times, crossings)
   unsettled = @update(direction)
@@ -73,23 +81,41 @@ pub simd fn Batch.sweep(
 }
 
 simd fn Batch.load(edit self, jobs: [Job], times: [Block], crossings: [Block]) {
+  claim every k in 0..min(jobs.size, lanes) {
+    every cell in 0..block_size {
+      cell < jobs[k].times.size and @times[padded(cell)][k] == jobs[k].times[cell]
+    }
+  }
+
   own = in_lanes(jobs, job => job.times[..block_size])
+  prove every k in 0..min(jobs.size, lanes) {
+    jobs[k].times.size >= block_size and own[k] == jobs[k].times[..block_size]
+  }
+
   own_crossings = in_lanes(jobs, job => crossings[job.index][..block_size])
   for line in 0..side * side {
+    invariant @is_loaded(own, line * side)
+
     transpose(own, line * side, edit @times, padded_at(0, line % side, line / side))
     transpose(own_crossings, line * side, edit @crossings, line * side)
   }
 
   for high in 0..2 {
+    invariant @is_loaded(own, block_size)
+
     halo = if high == 1 { side } else { -1 }
     facing = if high == 1 { 0 } else { side - 1 }
     along_x = in_lanes(jobs, job => times[job.neighbors[high]][..block_size])
     along_y = in_lanes(jobs, job => times[job.neighbors[2 + high]][..block_size])
     along_z = in_lanes(jobs, job => times[job.neighbors[4 + high]][..block_size])
     for i in 0..side {
+      invariant @is_loaded(own, block_size)
+
       transpose(along_y, cell_at(0, facing, i), edit @times, padded_at(0, halo, i))
       transpose(along_z, cell_at(0, i, facing), edit @times, padded_at(0, i, halo))
       for y in 0..side {
+        invariant @is_loaded(own, block_size)
+
         for k in 0..lanes {
           @times[padded_at(halo, y, i)][k] = along_x[k][cell_at(facing, y, i)]
         }
@@ -100,6 +126,10 @@ simd fn Batch.load(edit self, jobs: [Job], times: [Block], crossings: [Block]) {
 
 // Returns a nonzero number in each lane where a cell fell below one that was already swept.
 simd fn Batch.update(edit self, direction: Direction) -> Row {
+  claim every at in 0..padded_size {
+    every k in 0..lanes { @times[at][k] <= (old @times)[at][k] }
+  }
+
   step_x = if direction & 1 == 0 { 1 } else { -1 }
   step_y = if direction & 2 == 0 { padded_side } else { -padded_side }
   step_z = if direction & 4 == 0 { padded_side * padded_side } else { -padded_side * padded_side }
@@ -118,10 +148,11 @@ simd fn Batch.update(edit self, direction: Direction) -> Row {
         @crossings[cell][k],
       )
 
-      is_lower = i32.wrap(time) < i32.wrap(updated[k])
+      before = updated[k]
+      updated[k] = if before == wall { wall } else { min(before, time) }
+      is_lower = updated[k] != before
       latest_behind =
         max(max(i32.wrap(behind[0][k]), i32.wrap(behind[1][k])), i32.wrap(behind[2][k]))
-      updated[k] = if is_lower { time } else { updated[k] }
       lowered[k] = if is_lower { time } else { wall }
       unsettled[k] |= if is_lower & (i32.wrap(time) < latest_behind) { wall } else { 0 }
     }
@@ -163,7 +194,13 @@ inline fn Batch.compare(self, cell: Int, across: Int, edit wakes: Row) {
 }
 
 simd fn Batch.store(self, edit jobs: [Job]) {
+  claim every k in 0..min(jobs.size, lanes) { @is_stored(jobs[k], (old jobs)[k], k, block_size) }
+
   for line in 0..side * side {
+    invariant every k in 0..min(jobs.size, lanes) {
+      @is_stored(jobs[k], (old jobs)[k], k, line * side)
+    }
+
     from = padded_at(0, line % side, line / side)
     var lines = [[u32(0); side]; lanes]
     for k in 0..lanes {
@@ -178,6 +215,33 @@ simd fn Batch.store(self, edit jobs: [Job]) {
   }
 }
 
+// Each lane has the first `count` cells of its block.
+spec fn Batch.is_loaded(self, blocks: [[u32]; lanes], count: Int) -> Bool {
+  every k, block in blocks {
+    every cell in 0..min(count, block_size) {
+      cell < block.size and @times[padded(cell)][k] == block[cell]
+    }
+  }
+}
+
+// The job has the first `count` cells of its lane, and is otherwise as it was.
+spec fn Batch.is_stored(self, job: Job, before: Job, lane: Int, count: Int) -> Bool {
+  0 <= lane < lanes
+    and job.index == before.index
+    and job.times.size == before.times.size
+    and every cell, time in job.times {
+      time
+        == if cell < min(count, block_size) {
+          @times[padded(cell)][lane]
+        } else {
+          before.times[cell]
+        }
+    }
+}
+
+// Where a block's cell is held.
+spec fn padded(cell: Int) -> Int { 111 + cell % 8 + cell / 8 % 8 * 10 + cell / 64 * 100 }
+
 // Lanes that have no job of their own repeat the last one, and their results are dropped.
 inline fn in_lanes(jobs: [Job], block: fn(Job) -> [u32]) -> [[u32]; lanes] {
   arrays.map([0, 1, 2, 3, 4, 5, 6, 7], lane => block(jobs[min(lane, jobs.size - 1)]))
@@ -187,6 +251,12 @@ inline fn in_lanes(jobs: [Job], block: fn(Job) -> [u32]) -> [[u32]; lanes] {
 inline fn transpose<n>(blocks: [[u32]; lanes], from: Int, edit rows: [Row; n], to: Int) {
   // The ranges are checked ahead of the loops, which couldn't be vectorized with a guard in them.
   require 0 <= from <= block_size - side, 0 <= to <= n - side
+  claim every at in 0..n {
+    every k in 0..lanes {
+      rows[at][k]
+        == if to <= at < to + side { blocks[k][from + at - to] } else { (old rows)[at][k] }
+    }
+  }
 
   var lines = [[u32(0); side]; lanes]
   for k in 0..lanes { lines[k].copy_from(blocks[k][from..][..side]) }

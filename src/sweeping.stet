@@ -87,8 +87,21 @@ fn Field.new(medium: Medium, source: Cell) -> Field {
   Field { times, awake, is_awake }
 }
 
+spec fn are_no_later(blocks: [Block], before: [Block]) -> Bool {
+  blocks.size == before.size and every i, block in blocks { batch.is_no_later(block, before[i]) }
+}
+
+spec fn came_from(jobs: [Job], before: [Block]) -> Bool {
+  every job in jobs {
+    job.index < before.size and batch.is_no_later(job.times, before[job.index])
+  }
+}
+
 // A block that's woken ahead of the sweep joins it, and any other waits for the next one.
 fn Field.sweep(edit self, medium: Medium, direction: Direction) {
+  // A sweep never increases a cell's time.
+  claim are_no_later(@times, old @times)
+
   var planes = List.filled_by(medium.counts.sum(), _ => List<Size>())
   for index in replace(edit @awake, []) { planes[medium.plane_of(index, direction)].push(index) }
   for plane in 0..planes.size {
@@ -108,18 +121,31 @@ fn Field.sweep_plane(
   blocks: [Size],
   direction: Direction,
 ) -> List<Size> {
+  claim are_no_later(@times, old @times)
+
   // The blocks are moved out, so that the threads can edit them while they read the rest.
-  var jobs = blocks.map(index => {
-    Job { index, times: replace(edit @times[index], []), neighbors: medium.neighbors(index) }
-  })
+  var jobs = List<Job>()
+  for index in blocks {
+    invariant are_no_later(@times, old @times) and came_from(jobs, old @times)
+
+    jobs.push(Job {
+      index,
+      times: replace(edit @times[index], []),
+      neighbors: medium.neighbors(index),
+    })
+  }
 
   jobs.parallel_chunks(lanes, (_, edit group) => {
+    invariant came_from(jobs, old @times)
+
     var scratch = Batch.new()
     scratch.sweep(edit group, @times, medium.crossings, direction)
   })
 
   var woken = List<Size>()
   for job in take jobs {
+    invariant are_no_later(@times, old @times)
+
     if job.is_unsettled { woken.push(job.index) }
     for face in 0..6 {
       if job.wakes[face] { woken.push(job.neighbors[face]) }
