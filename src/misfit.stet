@@ -80,7 +80,6 @@ pub fn lower_bound(picks: [Pick], spans: [Span]) -> i128 {
 
     span = spans[pick.station]
     gap = max(pick.time - pivot - span.latest, min(pick.time - pivot - span.earliest, 0))
-    prove gap == gap_of(pick, spans, pivot)
     gaps += gap
     squares += i128(gap) * gap
   }

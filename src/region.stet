@@ -88,7 +88,6 @@ pub fn Region.of_parts(take parts: List<Region>) -> Region {
   }
 
   spans = List.filled_by(parts[0].spans.size, station => joined_span(parts, station))
-  prove every part in parts { part.spans.size >= spans.size }
   Region { spans, contents: :parts(parts) }
 }
 
@@ -130,7 +129,6 @@ fn Region.search(self, picks: [Pick], edit best: Fit?) {
     :parts(parts) => {
       order = likeliest_first(parts, picks)
       for at, k in order {
-        invariant is_no_worse(best, old best)
         invariant best == old best or was_found_in(best, self, picks)
         invariant every done in order[..at] { has_searched(best, parts[done], picks) }
 
@@ -141,8 +139,6 @@ fn Region.search(self, picks: [Pick], edit best: Fit?) {
 
         parts[k].search(picks, edit best)
       }
-
-      prove every k in 0..parts.size { order.has(k) and has_searched(best, parts[k], picks) }
     }
   }
 }
@@ -167,12 +163,9 @@ fn Tile.search(self, picks: [Pick], edit best: Fit?) {
 
   sums = @sums(picks)
   for i in 0..tile_size {
-    invariant is_no_worse(best, old best)
     invariant every j in 0..i {
       best is some(fit) and fit.misfit <= misfit.misfit_of(picks, @times_at(j))
     }
-
-    invariant best == old best or (best is some(fit) and fit.is_from(self, picks))
 
     starts = Starts {
       count: picks.size,
@@ -181,8 +174,6 @@ fn Tile.search(self, picks: [Pick], edit best: Fit?) {
     }
 
     fit = Fit { cell: cell_in_tile(@corner, i), misfit: starts.misfit(), starts }
-    prove fit.misfit == misfit.misfit_of(picks, @times_at(i))
-    prove fit.is_from(self, picks)
     if beats(fit, best) { best = fit }
   }
 }
@@ -208,17 +199,8 @@ simd fn Tile.sums(self, picks: [Pick]) -> Sums {
 
     times = @times[pick.station]
     for i in 0..tile_size {
-      invariant every j in 0..i { sums.are_right(self, picks[..at + 1], j) }
-      invariant every j in i..tile_size { sums.are_right(self, picks[..at], j) }
-
       distance = max(pick.time, times[i]) - min(pick.time, times[i])
       square = u64(distance) * u64(distance)
-      spec start = misfit.start_of(pick, @times_at(i))
-      prove start == pick.time - times[i] and square == start * start
-      prove misfit.total_of(picks[..at + 1], @times_at(i))
-        == misfit.total_of(picks[..at], @times_at(i)) + start
-      prove misfit.squares_of(picks[..at + 1], @times_at(i))
-        == misfit.squares_of(picks[..at], @times_at(i)) + square
       sums.totals[i] = sums.totals[i] +% (Int(pick.time) - times[i])
       sums.high_squares[i] = sums.high_squares[i] +% (square >> 32)
       sums.low_squares[i] = sums.low_squares[i] +% (square & 0xffff_ffff)

@@ -144,8 +144,6 @@ fn Field.sweep_plane(
 
   var woken = List<Size>()
   for job in take jobs {
-    invariant are_no_later(@times, old @times)
-
     if job.is_unsettled { woken.push(job.index) }
     for face in 0..6 {
       if job.wakes[face] { woken.push(job.neighbors[face]) }

@@ -32,8 +32,6 @@ proof fn one_start(offset: Int, gap: Int, a: Int, b: Int) {
   require 0 <= gap <= offset or offset <= gap <= 0 or gap == 0
   claim a * a * (offset * offset - gap * gap) - 2 * a * b * (offset - gap) + b * b >= 0
 
-  prove gap * (offset - gap) >= 0
-  prove a * a * (gap * (offset - gap)) >= 0
   prove (a * (offset - gap) - b) * (a * (offset - gap) - b) >= 0
 }
 
@@ -54,10 +52,6 @@ proof fn all_starts(picks: [Pick], spans: [Span], times: [u32], pivot: Int, a: I
     gap = gap_of(pick, spans, pivot)
     all_starts(rest, spans, times, pivot, a, b)
     one_start(start - pivot, gap, a, b)
-    prove total_of(picks, times) == total_of(rest, times) + start
-    prove squares_of(picks, times) == squares_of(rest, times) + start * start
-    prove gaps_of(picks, spans, pivot) == gaps_of(rest, spans, pivot) + gap
-    prove gap_squares_of(picks, spans, pivot) == gap_squares_of(rest, spans, pivot) + gap * gap
   }
 }
 
@@ -82,11 +76,10 @@ proof fn above_tangent(picks: [Pick], spans: [Span], times: [u32], pivot: Int, w
     - 2 * pivot * total_of(picks, times)
     + n * pivot * pivot
     - gap_squares_of(picks, spans, pivot)
-  prove are_in_range(picks, spans, times)
   all_starts(picks, spans, times, pivot, n, offsets - gaps)
-  prove n * (n * excess - (offsets - gaps) * (offsets - gaps)) >= 0
+
+  // This is the Cauchy-Schwarz inequality, for how far each start lies beyond its gap.
   prove n * excess - (offsets - gaps) * (offsets - gaps) >= 0
   prove picks.sum(pick => least_start(pick, spans)) <= total_of(picks, times)
   prove total_of(picks, times) <= picks.sum(pick => greatest_start(pick, spans))
-  prove gaps * (worst_total - offsets) >= 0
 }

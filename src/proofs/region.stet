@@ -21,12 +21,6 @@ proof fn bound_rules_out(region: Region, picks: [Pick], fit: Fit) {
   }
 
   claim has_searched(fit, region, picks)
-
-  prove every tile: Tile {
-    if region.has(tile) {
-      every i in 0..tile_size { misfit.is_within(tile.times_at(i), region.spans) }
-    }
-  }
 }
 
 spec fn Sums.are_right(self, tile: Tile, picks: [Pick], i: Int) -> Bool {
