@@ -1,0 +1,81 @@
+#!/usr/bin/env python3
+"""Runs every command of the built program on a grid of six million cells."""
+import array
+import os
+import random
+import subprocess
+
+NX, NY, NZ, SPACING = 251, 253, 97, 200
+CELLS = NX * NY * NZ
+rng = random.Random(1)
+stations = [(rng.randrange(NX), rng.randrange(NY), 0) for _ in range(8)]
+
+
+def quake(arguments):
+    command = [os.environ["PROGRAM"], *arguments.split()]
+    return subprocess.run(command, check=True, stdout=subprocess.PIPE, text=True).stdout
+
+
+def write(name, text):
+    with open(name, "w") as file:
+        file.write(text)
+
+
+def read_grid(name, kind):
+    with open(name, "rb") as file:
+        file.readline()
+        return array.array(kind, file.read())
+
+
+write("crust", f"""
+grid {NX} {NY} {NZ} {SPACING}
+layer 0 3000
+layer 1500 5500
+layer 7000 4800
+layer 14000 7900
+box 10000 10000 0 25000 30000 4000 1800
+""")
+write("stations", "".join(
+    f"S{i} {x * SPACING} {y * SPACING} 0\n" for i, (x, y, _) in enumerate(stations)))
+quake("model crust -o speeds")
+quake("times speeds stations -o times")
+
+# A cell's time is the first tick that satisfies the eikonal equation.
+speeds, times = read_grid("speeds", "H"), read_grid("times", "I")
+for _ in range(100_000):
+    station, index = rng.randrange(len(stations)), rng.randrange(CELLS)
+    cell = (index % NX, index // NX % NY, index // (NX * NY))
+    at = station * CELLS + index
+    if cell == stations[station]:
+        assert times[at] == 0
+        continue
+    neighbors = [
+        min(times[at + step * stride] for step in (-1, 1) if 0 <= position + step < size)
+        for position, size, stride in zip(cell, (NX, NY, NZ), (1, NX, NX * NY))]
+    crossing = int(SPACING * 100_000 / speeds[index] + 0.5)
+    early, exact = (sum(max(t - n, 0) ** 2 for n in neighbors) for t in (times[at] - 1, times[at]))
+    assert early < crossing ** 2 <= exact, (station, cell)
+
+
+def index_and_arrivals(line):
+    _, x, y, z, origin = line.split()[:5]
+    index = int(x) // SPACING + NX * (int(y) // SPACING + NY * (int(z) // SPACING))
+    return index, [round(float(origin) * 100_000) + time for time in times[index::CELLS]]
+
+
+# An event with exact arrivals is found at its own cell, or at an earlier one that would have given
+# the very same arrivals. The slow box has such ties, since all first waves leave through its floor.
+write("arrivals", quake("simulate times --events 5000 --truth truth"))
+with open("truth") as file:
+    truth = file.read().splitlines()[1:]
+found = quake("locate times arrivals").splitlines()[1:]
+assert len(truth) == len(found) == 5000
+for true_line, line in zip(truth, found):
+    true_index, true_arrivals = index_and_arrivals(true_line)
+    index, arrivals = index_and_arrivals(line)
+    assert arrivals == true_arrivals and index <= true_index, (true_line, line)
+    assert line.split()[0] == true_line.split()[0] and line.endswith(" 0.00000 8"), line
+
+# Those with noisy ones get the same answers at any thread count.
+write("arrivals", quake("simulate times --events 2000 --noise 0.1 --heard 70"))
+assert quake("-j 1 locate times arrivals") == quake("-j 4 locate times arrivals")
