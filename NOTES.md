@@ -3,6 +3,7 @@
 ## Open questions about the spec
 - **What is the misfit?** The spec doesn't say. It's the sum of the squared residuals, at the origin time that makes that sum least. That's the likeliest cell if all picks have the same normal error, but one bad pick can pull an event far away.
 - **How many stations are too few?** Fewer than four, since an event has four unknowns: three coordinates and a time. The user can ask for more, but not for fewer.
+- **What if several cells fit equally well?** The event gets the first in the grid's order, which is the shallowest, and nothing marks it as uncertain. Exact ties do occur: in a slow basin that every first wave leaves through the floor, depth can't be told from origin time. They also occur if stations share a cell, since each still counts toward the minimum.
 - **Which waves?** One kind, such as P waves, and only its first arrival.
 
 ## Rules that must always hold
@@ -11,4 +12,17 @@
 3. I get the same grids, byte for byte, at any thread count.
 4. Each event gets the cell with the smallest misfit.
 5. An event that too few stations heard is reported as unlocated, and no other event is.
-6. Input that's damaged or out of range is refused with a reason, and never turned into a position.
+6. Input that's malformed, cut short or out of range is refused with a reason, and never turned into a position.
+
+## Other rules
+- A station is treated as if it were at the center of the cell that holds it, and has to be inside the grid.
+- A cell gets the speed of the layer that its center is in. Boxes cover layers and earlier boxes, and may reach out of the grid.
+- A grid has at most 65,535 cells on a side, a spacing of at most 100 km, and speeds from 1 to 65,535 m/s. One that doesn't fit in memory stops the program with exit code 102.
+- So that times fit in ticks, rock is refused if a wave would take over 10 seconds to cross a cell, or 20,000 seconds to reach one.
+- An arrival's time is rounded to the nearest tick, and has to be within 10,000,000,000 seconds of 0.
+- One wrong line refuses a whole file of arrivals. That includes an unknown station, a second arrival of one event at one station, and two arrivals of one event that are 20,000 seconds or more apart.
+- Events are listed in the order that they're first named.
+- An event that began outside the grid still gets the cell that fits best, which is usually on the edge.
+- The files of speeds and times have no checksum, so a number that's changed but still in range isn't noticed.
+- An output file is replaced whole or not at all, and may not be one of the inputs.
+- `simulate` puts one event in each minute, at the center of a random cell. It reads its arrivals from the same grids that `locate` uses, so it shows the effect of noise and missed picks, and not of a wrong model.
