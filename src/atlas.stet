@@ -1,7 +1,6 @@
 // Arranges the stations' grids as a tree of regions.
 //
 // It's made a slab at a time, so that the grids needn't be in memory beside the tree.
-import arrays
 import ./grid { Cell, Shape }
 import ./region { Region, Tile, tile_side, tile_size }
 
@@ -20,13 +19,23 @@ pub fn cut_slab(shape: Shape, top: Size, slabs: [List<u32>]) -> List<Region> {
   for y in 0..shape.ny by tile_side {
     for x in 0..shape.nx by tile_side {
       corner = Cell { x, y, z: top }
-      indexes: [Int; tile_size] = arrays.filled_by(i => index_in_slab(shape, corner, i))
-      times = slabs.map(slab => arrays.map(indexes, index => slab[index]))
-      tiles.push(Region.of_tile(Tile { corner, times }))
+      tiles.push(Region.of_tile(cut_tile(shape, corner, slabs)))
     }
   }
 
   tiles
+}
+
+fn cut_tile(shape: Shape, corner: Cell, slabs: [List<u32>]) -> Tile {
+  var indexes = [0; tile_size]
+  for i, edit index in indexes { index = index_in_slab(shape, corner, i) }
+  times = slabs.map(slab => {
+    var cube = [u32(0); tile_size]
+    for i, index in indexes { cube[i] = slab[index] }
+    cube
+  })
+
+  Tile { corner, times }
 }
 
 // Where a tile sticks out of the grid, it repeats the cells at the edge. Such a copy is never an
@@ -44,10 +53,10 @@ inline fn index_in_slab(shape: Shape, corner: Cell, i: Size) -> Int {
 pub fn join_slabs(shape: Shape, take slabs: List<List<Region>>) -> Region {
   var regions = List<Region>()
   for slab in take slabs { regions.append(slab) }
-  var counts = arrays.map([shape.nx, shape.ny, shape.nz], cells => cells.ceil_div(tile_side))
+  var counts = shape.cube_counts(tile_side)
   while regions.size > 1 {
     [nx, ny, _] = counts
-    counts = arrays.map(counts, count => count.ceil_div(2))
+    for edit count in counts { count = count.ceil_div(2) }
     var cubes = List.filled_by(counts[0] * counts[1] * counts[2], _ => List<Region>())
     for i, part in take regions {
       cubes[i % nx / 2 + counts[0] * (i / nx % ny / 2 + counts[1] * (i / nx / ny / 2))].push(part)

@@ -2,7 +2,6 @@
 //
 // Each cell of a block waits for the ones before it, so vectors can't help within a block. But the
 // blocks of a diagonal plane don't touch, so they can all take the same step at once.
-import arrays
 import ./stencil
 
 pub const side = 8
@@ -244,7 +243,9 @@ spec fn padded(cell: Int) -> Int { 111 + cell % 8 + cell / 8 % 8 * 10 + cell / 6
 
 // Lanes that have no job of their own repeat the last one, and their results are dropped.
 inline fn in_lanes(jobs: [Job], block: fn(Job) -> [u32]) -> [[u32]; lanes] {
-  arrays.map([0, 1, 2, 3, 4, 5, 6, 7], lane => block(jobs[min(lane, jobs.size - 1)]))
+  var blocks = [block(jobs[0]); lanes]
+  for lane in 1..lanes { blocks[lane] = block(jobs[min(lane, jobs.size - 1)]) }
+  blocks
 }
 
 // Copies a line of cells from each block into that block's lane.
@@ -284,10 +285,9 @@ const visits = List.filled_by(8, direction => visits_for(direction))
 fn visits_for(direction: Int) -> List<Visit> {
   forward = List.filled_by(block_size, i => [i % side, i / side % side, i / (side * side)])
   forward.sorted_by(steps => steps.sum()).map(steps => {
-    [x, y, z] = arrays.map([0, 1, 2], axis => {
-      if (direction >> axis) & 1 == 0 { steps[axis] } else { side - 1 - steps[axis] }
-    })
-
+    x = if direction & 1 == 0 { steps[0] } else { side - 1 - steps[0] }
+    y = if direction & 2 == 0 { steps[1] } else { side - 1 - steps[1] }
+    z = if direction & 4 == 0 { steps[2] } else { side - 1 - steps[2] }
     Visit { cell: u16(cell_at(x, y, z)), padded: u16(padded_at(x, y, z)) }
   })
 }

@@ -19,7 +19,8 @@ fn any_times(edit rng: random.Rng) -> Block {
 fn any_scene(seed: u32, count: JobCount) -> Scene {
   var rng = random.new(seed), scene = Scene { jobs: [], times: [], crossings: [] }
   for index in 0..count {
-    neighbors = arrays.map([0, 1, 2, 3, 4, 5], face => Size(6 * index + face))
+    var neighbors = [Size(0); 6]
+    for face in 0..6 { neighbors[face] = 6 * index + face }
     scene.jobs.push(Job { index, times: any_times(edit rng), neighbors })
     scene.crossings.push(List.filled_by(block_size, _ => u32(100 + rng.below(200))))
     for _ in 0..6 { scene.times.push(any_times(edit rng)) }

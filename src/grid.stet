@@ -12,6 +12,11 @@ pub data Cell { x: Size, y: Size, z: Size }
 
 pub fn Shape.cell_count(self) -> Size { @nx * @ny * @nz }
 
+// How many cubes with this side it takes to cover the grid, along each axis.
+pub fn Shape.cube_counts(self, side: Side) -> [Int; 3] {
+  [@nx.ceil_div(side), @ny.ceil_div(side), @nz.ceil_div(side)]
+}
+
 // A grid's values are listed with x changing fastest, and z slowest.
 pub fn Shape.index_of(self, cell: Cell) -> Int { cell.x + @nx * (cell.y + @ny * cell.z) }
 

@@ -3,7 +3,6 @@
 //     grid NX NY NZ SPACING
 //     layer TOP SPEED
 //     box X0 Y0 Z0 X1 Y1 Z1 SPEED
-import arrays
 import ./grid { Cell, Rock, Shape, Speed }
 import ./records { Invalid }
 
@@ -51,17 +50,17 @@ fn add_layer(edit layers: List<Body>, top: Int, speed: Speed) {
 }
 
 fn parse_box(low: [Str; 3], high: [Str; 3], speed: Str) -> Body {
-  box = Body {
-    low: arrays.map(low, parse_meters),
-    high: arrays.map(high, parse_meters),
-    speed: parse_speed(speed),
-  }
+  box = Body { low: parse_point(low), high: parse_point(high), speed: parse_speed(speed) }
 
   if [0, 1, 2].any(axis => box.low[axis] >= box.high[axis]) {
     fail Invalid { message: "a box's second corner must be beyond its first on every axis" }
   }
 
   box
+}
+
+fn parse_point(fields: [Str; 3]) -> [Int; 3] {
+  [parse_meters(fields[0]), parse_meters(fields[1]), parse_meters(fields[2])]
 }
 
 fn parse_meters(field: Str) -> Int { records.whole_number(field, "a position", 0, max_meters) }

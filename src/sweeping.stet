@@ -3,7 +3,6 @@
 // The grid is cut into blocks. A sweep crosses it in one of eight diagonal directions, a plane of
 // blocks at a time. No two blocks of a plane share a face, so they run together, and none can see
 // what another is writing. Only the blocks that are awake get swept, and it's over when none is.
-import arrays
 import parallel
 import ./batch { Batch, Block, Direction, Job, block_size, lanes, side, wall }
 import ./grid { Cell, Rock, Shape, Speed }
@@ -24,7 +23,7 @@ pub fn Medium.new(rock: Rock) -> Medium {
     fail TooSlow.to_cross(shape.cell_at(index))
   }
 
-  counts = arrays.map([shape.nx, shape.ny, shape.nz], cells => cells.ceil_div(side))
+  counts = shape.cube_counts(side)
   crossings = parallel.filled_by(counts[0] * counts[1] * counts[2], index => {
     var block = List.filled(block_size, u32(1))  // A wall's crossing time is never used.
     each_line(shape, position_of(counts, index), (in_block, in_grid, length) => {
@@ -198,15 +197,14 @@ fn Medium.block_at(self, position: [Int; 3]) -> Size {
 
 fn Medium.neighbors(self, index: Size) -> [Size; 6] {
   [x, y, z] = position_of(@counts, index)
-  beyond = [
-    [x - 1, y, z],
-    [x + 1, y, z],
-    [x, y - 1, z],
-    [x, y + 1, z],
-    [x, y, z - 1],
-    [x, y, z + 1],
+  [
+    @block_at([x - 1, y, z]),
+    @block_at([x + 1, y, z]),
+    @block_at([x, y - 1, z]),
+    @block_at([x, y + 1, z]),
+    @block_at([x, y, z - 1]),
+    @block_at([x, y, z + 1]),
   ]
-  arrays.map(beyond, position => @block_at(position))
 }
 
 // Counts the steps from the corner where the sweep starts.
