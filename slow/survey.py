@@ -1,0 +1,63 @@
+#!/usr/bin/env python3
+"""Times a regional survey: 32 stations, 19 million cells and 50,000 events.
+
+Run it in an empty folder with 3 GB free, with the built program's path in PROGRAM. It prints each
+command's time and peak memory, and a digest of what it wrote, by which to compare two builds.
+"""
+import hashlib
+import os
+import random
+import subprocess
+import time
+
+PROGRAM = os.environ["PROGRAM"]
+WIDTH = 100_000
+rng = random.Random(1)
+
+
+def box(top, thickness, speed):
+    width, length = rng.randint(5000, 25_000), rng.randint(5000, 25_000)
+    x, y = rng.randint(0, WIDTH - width), rng.randint(0, WIDTH - length)
+    return f"box {x} {y} {top} {x + width} {y + length} {top + thickness} {speed}\n"
+
+
+def timed(arguments, result):
+    with open("printed", "w") as printed:
+        start = time.monotonic()
+        _, status, usage = os.wait4(
+            subprocess.Popen([PROGRAM, *arguments.split()], stdout=printed).pid, 0)
+        seconds = time.monotonic() - start
+    assert status == 0
+    with open(result, "rb") as file:
+        digest = hashlib.file_digest(file, "sha256").hexdigest()[:16]
+    print(f"{arguments}: {seconds:.2f} s, {usage.ru_utime + usage.ru_stime:.2f} s of CPU, "
+          f"{usage.ru_maxrss // 1024} MB, {digest}")
+
+
+with open("crust", "w") as file:
+    file.write("grid 400 400 120 250\n")
+    for top, speed in (0, 3500), (2000, 5600), (9000, 6400), (15_000, 5900), (24_000, 7900):
+        file.write(f"layer {top} {speed}\n")
+    for _ in range(22):
+        file.write(box(rng.randint(2000, 22_000), rng.randint(2000, 8000), rng.randint(4500, 7500)))
+    for _ in range(8):
+        file.write(box(0, rng.randint(1000, 4000), rng.randint(1800, 3000)))
+with open("stations", "w") as file:
+    for i in range(32):
+        depth = rng.randrange(1000) if i % 4 == 0 else 0
+        file.write(f"S{i} {rng.randrange(WIDTH)} {rng.randrange(WIDTH)} {depth}\n")
+
+subprocess.run([PROGRAM, *"model crust -o speeds".split()], check=True)
+timed("times speeds stations -o times", "times")
+
+# One pick in twenty is off by up to 2 s.
+simulate = [PROGRAM, *"simulate times --events 50000 --noise 0.05 --heard 40".split()]
+with subprocess.Popen(simulate, stdout=subprocess.PIPE, text=True) as simulation:
+    with open("arrivals", "w") as file:
+        for line in simulation.stdout:
+            fields = line.split()
+            if len(fields) == 3 and rng.randrange(20) == 0:
+                line = f"{fields[0]} {fields[1]} {float(fields[2]) + rng.uniform(-2, 2):.5f}\n"
+            file.write(line)
+assert simulation.returncode == 0
+timed("locate times arrivals", "printed")
