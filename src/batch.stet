@@ -1,293 +1,441 @@
-// Sweeps up to eight blocks side by side, one in each vector lane.
+// Sweeps up to sixteen blocks side by side, one in each vector lane.
 //
 // Each cell of a block waits for the ones before it, so vectors can't help within a block. But the
-// blocks of a diagonal plane don't touch, so they can all take the same step at once.
+// blocks of a diagonal plane don't touch, so they can all take the same step at once. Each block is
+// mirrored as it's loaded, so that every lane goes forward, whatever its direction in the grid.
+import ./blocks {
+  Blocks, Line, Page, Place, block_size, cell_at, half, max_narrow, page_size, side,
+}
 import ./stencil
 
-pub const side = 8
-pub const block_size = side * side * side
-pub const lanes = 8
-
-// A number for each cell of a block. The cell (x, y, z) is at x + side * (y + side * z).
-pub type Block = List<u32>
+pub const lanes = 16
 
 // The time of a cell that's outside the grid, which never changes. Unsigned, it's later than any
-// time, so no cell takes its time from a wall. Signed, it's earlier than any, so it never calls for
-// another sweep.
+// time, so no cell takes its time from a wall. Signed, it's earlier than any, so it's never lowered
+// and never calls for another sweep.
 pub const wall: u32 = 0xffff_ffff
 
 // Bits 0, 1 and 2 are set if the sweep goes backward along x, y and z.
 pub type Direction = Int where 0 <= it < 8
 
-// A block that's been taken out of its grid to be swept. The faces are in the order low x, high x,
-// low y, high y, low z, high z.
+// A block to sweep. Along each axis, a sweep enters by the face behind, and leaves by the one
+// ahead.
 pub data Job {
   index: Size,
-  times: Block,
-  neighbors: [Size; 6],           // The index of the block beyond each face.
-  wakes: [Bool; 6] = [false; 6],  // The sweep may have opened a quicker path into that neighbor.
-  is_unsettled: Bool = false,     // Another sweep may lower more of this block's times.
-}
-
-pub spec fn is_no_later(times: [u32], before: [u32]) -> Bool {
-  times.size <= before.size and every cell, time in times { time <= before[cell] }
+  direction: Direction,
+  behind: [Size; 3],  // The index of the block beyond each face.
+  ahead: [Size; 3],
 }
 
 // One number from each of the blocks.
 type Row = [u32; lanes]
 
+// A line from each of the blocks.
+type Rows = [Row; side]
+
 // The blocks' times are held inside a layer of their neighbors' cells, which is called the halo.
 const padded_side = side + 2
 const padded_size = padded_side * padded_side * padded_side
 
-// Scratch space, which carries nothing from one sweep to the next.
+// Stands in for the time of a cell that wasn't lowered.
+pub const unchanged: u32 = 0x7fff_ffff
+
+// Scratch space, and what the last sweep found.
 pub type Batch {
   times: [Row; padded_size],
-  crossings: [Row; block_size],
-  lowered: [Row; block_size],  // A cell's new time, or a wall if the sweep didn't change it.
+
+  // Each cell's crossing time. Once that's been used, it's the cell's new time, or `unchanged`.
+  notes: [Row; block_size],
+  near: [Page; lanes],
+  far: [Page; lanes],
+  base: Row,
+  spread: Row,
+
+  // A cell fell below the one before it on this axis, so a sweep the other way may lower that.
+  pub readonly is_unsettled: [Row; 3],
+
+  // When the sweep may have opened a quicker path into the block beyond a face, or `unchanged`.
+  pub readonly wakes_behind: [Row; 3],
+  pub readonly wakes_ahead: [Row; 3],
 }
 
 pub inline fn Batch.new() -> Batch {
   Batch {
     times: [[0; lanes]; padded_size],
-    crossings: [[0; lanes]; block_size],
-    lowered: [[0; lanes]; block_size],
+    notes: [[0; lanes]; block_size],
+    near: [blocks.blank_page; lanes],
+    far: [blocks.blank_page; lanes],
+    base: [0; lanes],
+    spread: [0; lanes],
+    is_unsettled: [[0; lanes]; 3],
+    wakes_behind: [[0; lanes]; 3],
+    wakes_ahead: [[0; lanes]; 3],
   }
 }
 
-// Updates each cell of each job once. `times` has the neighbors, and `crossings` has the jobs' own
-// crossing times.
-pub simd fn Batch.sweep(
-  edit self,
-  edit jobs: [Job],
-  times: [Block],
-  crossings: [Block],
-  direction: Direction,
-) {
+// Updates each cell of each job once, and holds the new times until `save`. The jobs all have to go
+// the same way along z.
+pub simd fn Batch.sweep(edit self, jobs: [Job], times: Blocks, crossings: Blocks) {
   require 1 <= jobs.size <= lanes
-  claim every k, job in jobs {
-    job.index == (old jobs)[k].index and is_no_later(job.times, (old jobs)[k].times)
+  require jobs.all(job => job.direction & 4 == jobs[0].direction & 4)
+
+  var mirror = Mirror { x: [0; lanes], y: [0; lanes], z: jobs[0].direction & 4 != 0 }
+  for k, job in jobs {
+    mirror.x[k] = u32(job.direction & 1)
+    mirror.y[k] = u32(job.direction & 2)
   }
 
-  @load(jobs, times, crossings)
-  unsettled = @update(direction)
-  wakes = @find_wakes()
-  @store(edit jobs)
-  for lane, edit job in jobs {
-    job.is_unsettled = unsettled[lane] != 0
-    for face in 0..6 { job.wakes[face] = wakes[face][lane] != 0 }
+  @load(jobs, mirror, times, crossings)
+  @update()
+  @find_wakes()
+  @pack(mirror, own_moves)
+}
+
+// Puts the new times of the jobs that were last swept into the grid.
+pub fn Batch.save(self, jobs: [Job], edit times: Blocks) {
+  for k, job in jobs {
+    times.set_pages(job.index, @base[k], @spread[k] > max_narrow, @near[k], @far[k])
   }
 }
 
-simd fn Batch.load(edit self, jobs: [Job], times: [Block], crossings: [Block]) {
-  claim every k in 0..min(jobs.size, lanes) {
-    every cell in 0..block_size {
-      cell < jobs[k].times.size and @times[padded(cell)][k] == jobs[k].times[cell]
+// Which lanes are mirrored along each axis.
+type Mirror { x: Row, y: Row, z: Bool }
+
+// The line of a page that the sweep gets to after `z` steps down or up.
+inline fn Mirror.line(self, j: Int, z: Int) -> Int {
+  half * (if @z { side - 1 - z } else { z }) + j
+}
+
+// A block for each lane. Lanes that have no job are blank, and their results are dropped.
+type View {
+  near: [[Line]; lanes],
+  far: [[Line]; lanes],
+  base: Row,
+  is_wide: Row,
+  has_wide: Bool,
+  is_blank: [Bool; lanes],
+}
+
+inline fn View.new(grid: Blocks, jobs: [Job], block: fn(Job) -> Size) -> View {
+  blank = grid.pages[0][..]
+  var view = View {
+    near: [blank; lanes],
+    far: [blank; lanes],
+    base: [0; lanes],
+    is_wide: [0; lanes],
+    has_wide: false,
+    is_blank: [true; lanes],
+  }
+
+  for k, job in jobs {
+    place = grid.places[block(job)]
+    view.near[k] = grid.pages[place.near][..]
+    view.far[k] = grid.pages[place.far][..]
+    view.base[k] = place.base
+    view.is_wide[k] = u32(place.is_wide())
+    view.is_blank[k] = place.near == 0
+    view.has_wide = view.has_wide | place.is_wide()
+  }
+
+  view
+}
+
+// Turns words from the two pages into two cells, in the order that the sweep gets to them.
+inline fn View.unpack(self, near: Row, far: Row, mirror: Mirror) -> (Row, Row) {
+  var first = [u32(0); lanes], second = [u32(0); lanes]
+  for k in 0..lanes {
+    near_cell = @base[k] +% (if @is_wide[k] != 0 { near[k] } else { near[k] & max_narrow })
+    far_cell = @base[k] +% (if @is_wide[k] != 0 { far[k] } else { near[k] >> 16 })
+    first[k] = if mirror.y[k] != 0 { far_cell } else { near_cell }
+    second[k] = if mirror.y[k] != 0 { near_cell } else { far_cell }
+  }
+
+  (first, second)
+}
+
+// Where two lines of cells go: those at steps j and 7 - j along y, and z along z.
+type Move { j: u8 where it < half, z: u8 where it < side, first: u16, second: u16 }
+
+simd fn View.load(self, mirror: Mirror, moves: [Move], edit rows: [Row]) {
+  for move in moves {
+    line = mirror.line(move.j, move.z)
+    near = mirrored(transposed(@near, line), mirror)
+    var far = near
+    if @has_wide { far = mirrored(transposed(@far, line), mirror) }
+    for x in 0..side {
+      (rows[Int(move.first) + x], rows[Int(move.second) + x]) = @unpack(near[x], far[x], mirror)
+    }
+  }
+}
+
+// Loads the cells at step `from` along x into the halo at `to`. That's one word of each line.
+simd fn View.load_face(self, mirror: Mirror, from: Int, to: Int, edit rows: [Row; padded_size]) {
+  var near = [[u32(0); lanes]; page_size], far = [[u32(0); lanes]; page_size]
+  for k in 0..lanes {
+    if @is_blank[k] { continue }
+    x = if mirror.x[k] != 0 { side - 1 - from } else { from }
+    for line in 0..page_size { near[line][k] = @near[k][line][x] }
+    if @is_wide[k] != 0 {
+      for line in 0..page_size { far[line][k] = @far[k][line][x] }
     }
   }
 
-  own = in_lanes(jobs, job => job.times[..block_size])
-  prove every k in 0..min(jobs.size, lanes) {
-    jobs[k].times.size >= block_size and own[k] == jobs[k].times[..block_size]
+  for z in 0..side {
+    for j in 0..half {
+      line = mirror.line(j, z)
+      (rows[padded_at(to, j, z)], rows[padded_at(to, side - 1 - j, z)]) =
+        @unpack(near[line], far[line], mirror)
+    }
+  }
+}
+
+// Puts a line from each page in that page's lane.
+inline fn transposed(pages: [[Line]; lanes], line: Int) -> Rows {
+  var lines = [[u32(0); side]; lanes]
+  for k in 0..lanes { lines[k] = pages[k][line] }
+  var rows = [[u32(0); lanes]; side]
+  for x in 0..side {
+    for k in 0..lanes { rows[x][k] = lines[k][x] }
   }
 
-  own_crossings = in_lanes(jobs, job => crossings[job.index][..block_size])
-  for line in 0..side * side {
-    invariant @is_loaded(own, line * side)
+  rows
+}
 
-    transpose(own, line * side, edit @times, padded_at(0, line % side, line / side))
-    transpose(own_crossings, line * side, edit @crossings, line * side)
+inline fn mirrored(rows: Rows, mirror: Mirror) -> Rows {
+  var turned = [[u32(0); lanes]; side]
+  for x in 0..side {
+    for k in 0..lanes {
+      turned[x][k] = if mirror.x[k] != 0 { rows[side - 1 - x][k] } else { rows[x][k] }
+    }
   }
 
-  for high in 0..2 {
-    invariant @is_loaded(own, block_size)
+  turned
+}
 
-    halo = if high == 1 { side } else { -1 }
-    facing = if high == 1 { 0 } else { side - 1 }
-    along_x = in_lanes(jobs, job => times[job.neighbors[high]][..block_size])
-    along_y = in_lanes(jobs, job => times[job.neighbors[2 + high]][..block_size])
-    along_z = in_lanes(jobs, job => times[job.neighbors[4 + high]][..block_size])
-    for i in 0..side {
-      invariant @is_loaded(own, block_size)
+fn Batch.load(edit self, jobs: [Job], mirror: Mirror, times: Blocks, crossings: Blocks) {
+  View.new(times, jobs, job => job.index).load(mirror, own_moves, edit @times)
+  View.new(crossings, jobs, job => job.index).load(mirror, crossing_moves, edit @notes)
+  View.new(times, jobs, job => job.behind[0]).load_face(mirror, side - 1, -1, edit @times)
+  View.new(times, jobs, job => job.ahead[0]).load_face(mirror, 0, side, edit @times)
+  View.new(times, jobs, job => job.behind[1]).load(mirror, behind_y_moves, edit @times)
+  View.new(times, jobs, job => job.ahead[1]).load(mirror, ahead_y_moves, edit @times)
+  View.new(times, jobs, job => job.behind[2]).load(mirror, behind_z_moves, edit @times)
+  View.new(times, jobs, job => job.ahead[2]).load(mirror, ahead_z_moves, edit @times)
+}
 
-      transpose(along_y, cell_at(0, facing, i), edit @times, padded_at(0, halo, i))
-      transpose(along_z, cell_at(0, i, facing), edit @times, padded_at(0, i, halo))
-      for y in 0..side {
-        invariant @is_loaded(own, block_size)
+// An edge of the halo isn't part of any face, so it takes the lines that aren't wanted.
+const unwanted = padded_at(0, -1, -1)
 
+const own_moves =
+  List.filled_by(page_size, i => plan(i % half, i / half, (y, z) => padded_at(0, y, z)))
+
+const crossing_moves =
+  List.filled_by(page_size, i => plan(i % half, i / half, (y, z) => cell_at(0, y, z)))
+
+const behind_y_moves = List.filled_by(side, i => plan(0, i, (y, z) => if y == 0 {
+  unwanted
+} else {
+  padded_at(0, -1, z)
+}))
+
+const ahead_y_moves = List.filled_by(side, i => plan(0, i, (y, z) => if y == 0 {
+  padded_at(0, side, z)
+} else {
+  unwanted
+}))
+
+const behind_z_moves = List.filled_by(half, j => plan(j, side - 1, (y, _) => padded_at(0, y, -1)))
+const ahead_z_moves = List.filled_by(half, j => plan(j, 0, (y, _) => padded_at(0, y, side)))
+
+fn plan(j: Int, z: Int, row_for: fn(Int, Int) -> Int) -> Move {
+  Move { j: u8(j), z: u8(z), first: u16(row_for(j, z)), second: u16(row_for(side - 1 - j, z)) }
+}
+
+const steps = [1, padded_side, padded_side * padded_side]
+
+simd fn Batch.update(edit self) {
+  claim every at in 0..padded_size {
+    every k in 0..lanes { i32.wrap(@times[at][k]) <= i32.wrap((old @times)[at][k]) }
+  }
+
+  var is_unsettled = [[u32(0); lanes]; 3]
+  for group in visits {
+    var along = [[u32(0); group_size * lanes]; 3], crossings = [u32(0); group_size * lanes]
+    var before = [[u32(0); lanes]; group_size]
+    for i in 0..group_size {
+      at = Int(group[i].padded)
+      before[i] = @times[at]
+      for axis in 0..3 {
         for k in 0..lanes {
-          @times[padded_at(halo, y, i)][k] = along_x[k][cell_at(facing, y, i)]
+          along[axis][i * lanes + k] = min(@times[at - steps[axis]][k], @times[at + steps[axis]][k])
         }
       }
-    }
-  }
-}
 
-// Returns a nonzero number in each lane where a cell fell below one that was already swept.
-simd fn Batch.update(edit self, direction: Direction) -> Row {
-  claim every at in 0..padded_size {
-    every k in 0..lanes { @times[at][k] <= (old @times)[at][k] }
-  }
-
-  step_x = if direction & 1 == 0 { 1 } else { -1 }
-  step_y = if direction & 2 == 0 { padded_side } else { -padded_side }
-  step_z = if direction & 4 == 0 { padded_side * padded_side } else { -padded_side * padded_side }
-  var unsettled = [u32(0); lanes]
-  for visit in visits[direction] {
-    at = Int(visit.padded)
-    cell = Int(visit.cell)
-    behind = [@times[at - step_x], @times[at - step_y], @times[at - step_z]]
-    ahead = [@times[at + step_x], @times[at + step_y], @times[at + step_z]]
-    var updated = @times[at], lowered = [wall; lanes]
-    for k in 0..lanes {
-      time = stencil.arrival(
-        min(behind[0][k], ahead[0][k]),
-        min(behind[1][k], ahead[1][k]),
-        min(behind[2][k], ahead[2][k]),
-        @crossings[cell][k],
-      )
-
-      before = updated[k]
-      updated[k] = if before == wall { wall } else { min(before, time) }
-      is_lower = updated[k] != before
-      latest_behind =
-        max(max(i32.wrap(behind[0][k]), i32.wrap(behind[1][k])), i32.wrap(behind[2][k]))
-      lowered[k] = if is_lower { time } else { wall }
-      unsettled[k] |= if is_lower & (i32.wrap(time) < latest_behind) { wall } else { 0 }
+      for k in 0..lanes { crossings[i * lanes + k] = @notes[group[i].cell][k] }
     }
 
-    @lowered[cell] = lowered
-    @times[at] = updated
+    arrivals = stencil.arrivals(along[0], along[1], along[2], crossings)
+    for i in 0..group_size {
+      visit = group[i]
+      var updated = before[i], lowered = [unchanged; lanes]
+      for k in 0..lanes {
+        time = arrivals[i * lanes + k]
+        lowered[k] = if i32.wrap(time) < i32.wrap(updated[k]) { time } else { unchanged }
+        updated[k] = u32.wrap(min(i32.wrap(time), i32.wrap(updated[k])))
+      }
+
+      for axis in 0..3 {
+        behind = @times[visit.behind[axis]]
+        for k in 0..lanes {
+          is_unsettled[axis][k] = if i32.wrap(lowered[k]) < i32.wrap(behind[k]) {
+            wall
+          } else {
+            is_unsettled[axis][k]
+          }
+        }
+      }
+
+      @notes[visit.cell] = lowered
+      @times[visit.padded] = updated
+    }
   }
 
-  unsettled
+  @is_unsettled = is_unsettled
 }
 
 // A cell only takes its time from earlier ones. So a neighbor needs another sweep only if a cell on
 // the face between them was lowered, and is now earlier than the cell across from it.
-simd fn Batch.find_wakes(self) -> [Row; 6] {
-  var wakes = [[u32(0); lanes]; 6]
-  for i in 0..side {
+simd fn Batch.find_wakes(edit self) {
+  var behind = [[unchanged; lanes]; 3], ahead = [[unchanged; lanes]; 3], i = 0
+  while i < side {
     for j in 0..side {
-      @compare(cell_at(0, j, i), padded_at(-1, j, i), edit wakes[0])
-      @compare(cell_at(side - 1, j, i), padded_at(side, j, i), edit wakes[1])
-      @compare(cell_at(j, 0, i), padded_at(j, -1, i), edit wakes[2])
-      @compare(cell_at(j, side - 1, i), padded_at(j, side, i), edit wakes[3])
-      @compare(cell_at(j, i, 0), padded_at(j, i, -1), edit wakes[4])
-      @compare(cell_at(j, i, side - 1), padded_at(j, i, side), edit wakes[5])
+      @compare(cell_at(0, j, i), padded_at(-1, j, i), edit behind[0])
+      @compare(cell_at(j, 0, i), padded_at(j, -1, i), edit behind[1])
+      @compare(cell_at(j, i, 0), padded_at(j, i, -1), edit behind[2])
+      @compare(cell_at(side - 1, j, i), padded_at(side, j, i), edit ahead[0])
+      @compare(cell_at(j, side - 1, i), padded_at(j, side, i), edit ahead[1])
+      @compare(cell_at(j, i, side - 1), padded_at(j, i, side), edit ahead[2])
     }
+
+    i += 1
   }
 
-  wakes
+  (@wakes_behind, @wakes_ahead) = (behind, ahead)
 }
 
-inline fn Batch.compare(self, cell: Int, across: Int, edit wakes: Row) {
+inline fn Batch.compare(self, cell: Int, across: Int, edit earliest: Row) {
   for k in 0..lanes {
-    time = @lowered[cell][k]
-    wakes[k] |= if (time != wall) & (i32.wrap(time) < i32.wrap(@times[across][k])) {
-      wall
-    } else {
-      0
-    }
+    time = @notes[cell][k]
+    is_earlier = i32.wrap(time) < i32.wrap(@times[across][k])
+    earliest[k] = if is_earlier { min(earliest[k], time) } else { earliest[k] }
   }
 }
 
-simd fn Batch.store(self, edit jobs: [Job]) {
-  claim every k in 0..min(jobs.size, lanes) { @is_stored(jobs[k], (old jobs)[k], k, block_size) }
-
-  for line in 0..side * side {
-    invariant every k in 0..min(jobs.size, lanes) {
-      @is_stored(jobs[k], (old jobs)[k], k, line * side)
-    }
-
-    from = padded_at(0, line % side, line / side)
-    var lines = [[u32(0); side]; lanes]
-    for k in 0..lanes {
-      for x in 0..side { lines[k][x] = @times[from + x][k] }
-    }
-
-    for k in 0..lanes {
-      if k < jobs.size {
-        jobs[k].times[line * side..line * side + side].copy_from(lines[k])
+// Turns each lane back into pages.
+simd fn Batch.pack(edit self, mirror: Mirror, moves: [Move]) {
+  var base = [wall; lanes], latest = [u32(0); lanes]
+  for move in moves {
+    for x in 0..side {
+      first = @times[Int(move.first) + x]
+      second = @times[Int(move.second) + x]
+      for k in 0..lanes {
+        base[k] = min(base[k], min(first[k], second[k]))
+        latest[k] = max(latest[k], max(first[k], second[k]))
       }
     }
   }
-}
 
-// Each lane has the first `count` cells of its block.
-spec fn Batch.is_loaded(self, blocks: [[u32]; lanes], count: Int) -> Bool {
-  every k, block in blocks {
-    every cell in 0..min(count, block_size) {
-      cell < block.size and @times[padded(cell)][k] == block[cell]
-    }
+  var spread = [u32(0); lanes], widest: u32 = 0
+  for k in 0..lanes {
+    spread[k] = latest[k] -% base[k]
+    widest = max(widest, spread[k])
   }
-}
 
-// The job has the first `count` cells of its lane, and is otherwise as it was.
-spec fn Batch.is_stored(self, job: Job, before: Job, lane: Int, count: Int) -> Bool {
-  0 <= lane < lanes
-    and job.index == before.index
-    and job.times.size == before.times.size
-    and every cell, time in job.times {
-      time
-        == if cell < min(count, block_size) {
-          @times[padded(cell)][lane]
+  for move in moves {
+    var near = [[u32(0); lanes]; side], far = [[u32(0); lanes]; side]
+    for x in 0..side {
+      first = @times[Int(move.first) + x]
+      second = @times[Int(move.second) + x]
+      for k in 0..lanes {
+        near_offset = (if mirror.y[k] != 0 { second[k] } else { first[k] }) -% base[k]
+        far[x][k] = (if mirror.y[k] != 0 { first[k] } else { second[k] }) -% base[k]
+        near[x][k] = if spread[k] > max_narrow {
+          near_offset
         } else {
-          before.times[cell]
+          near_offset | (far[x][k] <<% 16)
         }
+      }
     }
-}
 
-// Where a block's cell is held.
-spec fn padded(cell: Int) -> Int { 111 + cell % 8 + cell / 8 % 8 * 10 + cell / 64 * 100 }
-
-// Lanes that have no job of their own repeat the last one, and their results are dropped.
-inline fn in_lanes(jobs: [Job], block: fn(Job) -> [u32]) -> [[u32]; lanes] {
-  var blocks = [block(jobs[0]); lanes]
-  for lane in 1..lanes { blocks[lane] = block(jobs[min(lane, jobs.size - 1)]) }
-  blocks
-}
-
-// Copies a line of cells from each block into that block's lane.
-inline fn transpose<n>(blocks: [[u32]; lanes], from: Int, edit rows: [Row; n], to: Int) {
-  // The ranges are checked ahead of the loops, which couldn't be vectorized with a guard in them.
-  require 0 <= from <= block_size - side, 0 <= to <= n - side
-  claim every at in 0..n {
-    every k in 0..lanes {
-      rows[at][k]
-        == if to <= at < to + side { blocks[k][from + at - to] } else { (old rows)[at][k] }
+    scatter(mirrored(near, mirror), edit @near, mirror.line(move.j, move.z))
+    if widest > max_narrow {
+      scatter(mirrored(far, mirror), edit @far, mirror.line(move.j, move.z))
     }
   }
 
+  (@base, @spread) = (base, spread)
+}
+
+inline fn scatter(rows: Rows, edit pages: [Page; lanes], line: Int) {
   var lines = [[u32(0); side]; lanes]
-  for k in 0..lanes { lines[k].copy_from(blocks[k][from..][..side]) }
-  var turned = [[u32(0); lanes]; side]
-  for x in 0..side {
-    for k in 0..lanes { turned[x][k] = lines[k][x] }
+  for k in 0..lanes {
+    for x in 0..side { lines[k][x] = rows[x][k] }
   }
 
-  for x in 0..side { rows[to + x] = turned[x] }
+  for k in 0..lanes { pages[k][line] = lines[k] }
 }
-
-pub inline fn cell_at(x: Int, y: Int, z: Int) -> Int { x + side * (y + side * z) }
 
 inline fn padded_at(x: Int, y: Int, z: Int) -> Int {
   x + 1 + padded_side * (y + 1 + padded_side * (z + 1))
 }
 
-type Visit { cell: u16 where it < block_size, padded: u16 where 111 <= it <= 888 }
+type Padded = u16 where it < padded_size
 
-// The cells in the order that each direction visits them. That's by diagonals, which gives the same
-// times as three nested loops, but lets the processor work on the next cell before this one is
-// done.
-const visits = List.filled_by(8, direction => visits_for(direction))
+// `behind` has the cell before this one on each axis. On a face, it has a corner of the halo
+// instead, which is always 0.
+type Visit {
+  cell: u16 where it < block_size,
+  padded: u16 where 111 <= it <= 888,
+  behind: [Padded; 3],
+}
 
-fn visits_for(direction: Int) -> List<Visit> {
-  forward = List.filled_by(block_size, i => [i % side, i / side % side, i / (side * side)])
-  forward.sorted_by(steps => steps.sum()).map(steps => {
-    x = if direction & 1 == 0 { steps[0] } else { side - 1 - steps[0] }
-    y = if direction & 2 == 0 { steps[1] } else { side - 1 - steps[1] }
-    z = if direction & 4 == 0 { steps[2] } else { side - 1 - steps[2] }
-    Visit { cell: u16(cell_at(x, y, z)), padded: u16(padded_at(x, y, z)) }
-  })
+// An update takes over a hundred cycles from end to end, so several are made in step.
+const group_size = 4
+
+// The cells in the order that a sweep visits them. No cell of a group waits for another, and that
+// gives the same times as three nested loops.
+const visits = plan_visits()
+
+// Goes by diagonals, and repeats a cell in its group if too few are ready.
+fn plan_visits() -> List<[Visit; group_size]> {
+  var waiting = List
+    .filled_by(block_size, i => [i % side, i / side % side, i / (side * side)])
+    .sorted_by(position => position.sum())
+  var groups = List<[Visit; group_size]>(), is_waiting = [false; padded_size]
+  for [x, y, z] in waiting { is_waiting[padded_at(x, y, z)] = true }
+  while not waiting.is_empty() {
+    ready = waiting
+      .map(position => visit_at(position))
+      .filter(visit => visit.behind.all(at => not is_waiting[at]))
+    var group = [ready[0]; group_size]
+    for i, visit in ready.first_items(group_size) {
+      group[i] = visit
+      is_waiting[visit.padded] = false
+    }
+
+    groups.push(group)
+    waiting.retain(position => is_waiting[padded_at(position[0], position[1], position[2])])
+  }
+
+  groups
+}
+
+fn visit_at(position: [Int; 3]) -> Visit {
+  [x, y, z] = position
+  var behind = [Padded(0); 3]
+  for axis in 0..3 {
+    if position[axis] > 0 { behind[axis] = Padded(padded_at(x, y, z) - steps[axis]) }
+  }
+
+  Visit { cell: u16(cell_at(x, y, z)), padded: u16(padded_at(x, y, z)), behind }
 }

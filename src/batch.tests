@@ -3,13 +3,22 @@ import ./plain
 
 type JobCount = Int where 1 <= it <= lanes
 
-// Jobs with random times, each with six random neighbors of its own.
-type Scene { jobs: List<Job>, times: List<Block>, crossings: List<Block> }
+type Cells = [u32; block_size]
 
-fn any_times(edit rng: random.Rng) -> Block {
-  // From blocks where every cell is lowered to ones where hardly any is.
+// Jobs with random times, each with six random neighbors of its own. Job k's neighbors start at
+// index `count + 6 * k`, in the order low x, high x, low y, high y, low z, high z.
+type Scene { times: List<Cells>, crossings: List<Cells> }
+
+fn cells_by(cell: fn() -> u32) -> Cells {
+  var cells = [u32(0); block_size]
+  for edit each in cells { each = cell() }
+  cells
+}
+
+// From blocks where every cell is lowered to ones where hardly any is, both narrow and wide.
+fn any_times(edit rng: random.Rng) -> Cells {
   spread = [1, 104, 1000, 100_000][rng.below(4)]
-  List.filled_by(block_size, _ => match rng.below(if spread < 1000 { 2000 } else { 10 }) {
+  cells_by(() => match rng.below(if spread < 1000 { 2000 } else { 10 }) {
     0 => wall
     1 => stencil.unreached
     else => u32(5000 + rng.below(spread))
@@ -17,29 +26,56 @@ fn any_times(edit rng: random.Rng) -> Block {
 }
 
 fn any_scene(seed: u32, count: JobCount) -> Scene {
-  var rng = random.new(seed), scene = Scene { jobs: [], times: [], crossings: [] }
-  for index in 0..count {
-    var neighbors = [Size(0); 6]
-    for face in 0..6 { neighbors[face] = 6 * index + face }
-    scene.jobs.push(Job { index, times: any_times(edit rng), neighbors })
-    scene.crossings.push(List.filled_by(block_size, _ => u32(100 + rng.below(200))))
-    for _ in 0..6 { scene.times.push(any_times(edit rng)) }
-  }
+  var rng = random.new(seed)
+  times = List.filled_by(7 * count, _ => any_times(edit rng))
+  crossings = List.filled_by(count, _ => {
+    is_wide = rng.below(8) == 0
+    cells_by(() => u32(100 + rng.below(if is_wide and rng.below(9) == 0 { 90_000 } else { 200 })))
+  })
 
-  scene
+  Scene { times, crossings }
 }
 
-fn Scene.sweep(edit self, direction: Direction) {
-  var batch = Batch.new()
-  batch.sweep(edit @jobs, @times, @crossings, direction)
+// A block that has only one number gets no page.
+fn packed(all: [Cells]) -> Blocks {
+  var grid = Blocks.new()
+  for index, cells in all {
+    grid.push_uniform(cells[0])
+    if cells.any(cell => cell != cells[0]) { grid.set(index, cells) }
+  }
+
+  grid
+}
+
+fn Scene.neighbor(self, lane: Int, face: Int) -> Size { @crossings.size + 6 * lane + face }
+
+fn Scene.sweep(edit self, directions: [Direction]) -> Batch {
+  jobs = List.filled_by(directions.size, lane => {
+    var job = Job { index: lane, direction: directions[lane], behind: [0; 3], ahead: [0; 3] }
+    for axis in 0..3 {
+      back = (job.direction >> axis) & 1
+      job.behind[axis] = @neighbor(lane, 2 * axis + back)
+      job.ahead[axis] = @neighbor(lane, 2 * axis + 1 - back)
+    }
+
+    job
+  })
+
+  var batch = Batch.new(), times = packed(@times)
+  batch.sweep(jobs, times, packed(@crossings))
+  batch.save(jobs, edit times)
+  for lane in 0..jobs.size {
+    for i, edit time in @times[lane] { time = times.get(lane, i % 8, i / 8 % 8, i / 64) }
+  }
+
+  batch
 }
 
 // A coordinate of -1 or 8 is in a neighbor.
 fn Scene.time(self, lane: Int, x: Int, y: Int, z: Int) -> u32 {
-  job = @jobs[lane]
   cell = (x + 8) % 8 + (y + 8) % 8 * 8 + (z + 8) % 8 * 64
-  face = [x < 0, x > 7, y < 0, y > 7, z < 0, z > 7].find(true) else return job.times[cell]
-  @times[job.neighbors[face]][cell]
+  face = [x < 0, x > 7, y < 0, y > 7, z < 0, z > 7].find(true) else return @times[lane][cell]
+  @times[@neighbor(lane, face)][cell]
 }
 
 fn Scene.sweep_plainly(edit self, lane: Int, direction: Direction) {
@@ -53,7 +89,7 @@ fn Scene.sweep_plainly(edit self, lane: Int, direction: Direction) {
 
     cell = x + 8 * y + 64 * z
     time = plain.arrival(neighbors, @crossings[lane][cell])
-    edit own = @jobs[lane].times[cell]
+    edit own = @times[lane][cell]
     if own != wall and time < own { own = u32(time) }
   }
 }
@@ -61,40 +97,40 @@ fn Scene.sweep_plainly(edit self, lane: Int, direction: Direction) {
 test "every lane gets the times of three nested loops" (
   seed: u32,
   count: JobCount,
-  direction: Direction,
+  first: Direction,
 ) {
-  var scene = any_scene(seed, count), expected = any_scene(seed, count)
-  scene.sweep(direction)
-  for lane in 0..count {
+  var scene = any_scene(seed, count), expected = any_scene(seed, count), rng = random.new(seed)
+  directions = List.filled_by(count, _ => Direction(first ^ rng.below(4)))
+  _ = scene.sweep(directions)
+  for lane, direction in directions {
     expected.sweep_plainly(lane, direction)
-    expect scene.jobs[lane].times == expected.jobs[lane].times
+    expect scene.times[lane] == expected.times[lane]
   }
 }
+
+fn Batch.is_settled(self) -> Bool { @is_unsettled.all(row => row[0] == 0) }
 
 test "a block that's called settled has nothing left to lower" (seed: u32, first: Direction) {
   var scene = any_scene(seed, 1), direction = first
-  loop {
-    scene.sweep(direction)
-    if not scene.jobs[0].is_unsettled { break }
-    direction = (direction + 1) % 8
-  }
-
-  settled = scene.jobs[0].times
+  while not scene.sweep([direction]).is_settled() { direction = (direction + 1) % 8 }
+  settled = scene.times[0]
   scene.sweep_plainly(0, 7 - direction)
-  expect scene.jobs[0].times == settled
+  expect scene.times[0] == settled
 }
 
 test "a wave wakes the blocks ahead of it, and only once" {
-  unreached = List.filled(block_size, u32(stencil.unreached))
+  unreached = [u32(stencil.unreached); block_size]
+  walls = [wall; block_size]
   var scene = Scene {
-    jobs: [Job { index: 0, times: unreached, neighbors: [0, 1, 2, 2, 2, 1] }],
-    times: [List.filled(block_size, u32(0)), unreached, List.filled(block_size, wall)],
-    crossings: [List.filled(block_size, u32(100))],
+    times: [unreached, [0; block_size], unreached, walls, walls, walls, unreached],
+    crossings: [[100; block_size]],
   }
 
-  scene.sweep(0)
-  expect scene.jobs[0].times[cell_at(7, 3, 3)] == 800
-  expect scene.jobs[0].wakes == [false, true, false, false, false, true]
-  scene.sweep(0)
-  expect scene.jobs[0].wakes == [false; 6] and not scene.jobs[0].is_unsettled
+  first = scene.sweep([0])
+  expect scene.times[0][cell_at(7, 3, 3)] == 800
+  expect first.wakes_ahead.map(row => row[0]) == [800, unchanged, 100]
+  expect first.wakes_behind.all(row => row[0] == unchanged)
+  second = scene.sweep([0])
+  expect second.is_settled()
+  expect [second.wakes_behind, second.wakes_ahead].all(rows => rows.all(row => row[0] == unchanged))
 }

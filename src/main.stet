@@ -121,7 +121,8 @@ fn compute_times(options: Times) {
     // The first and last planes of a sweep are too small to fill the cores, so stations overlap
     // too.
     for group in network.chunks(cores.count()) {
-      for times in parallel.map(group, station => medium.travel_times(station.cell)) {
+      threads = cores.count() / group.size
+      for times in parallel.map(group, station => medium.travel_times(station.cell, threads)) {
         grid_files.add_times(times, add)
       }
     }

@@ -23,34 +23,55 @@ pub type Crossing = u32 where 1 <= it <= max_crossing
 // Returns the time that the rule gives. At least one of a, b and c has to be at most `unreached`,
 // and `crossing` has to be a Crossing. It has no branches or guards, so that it can run in vector
 // lanes, and returns a meaningless number for other arguments.
-pub inline fn arrival(a: u32, b: u32, c: u32, crossing: u32) -> u32 {
-  low = min(a, b)
-  high = max(a, b)
-  first = min(low, c)
-
-  // These count from the first neighbor. One that's a whole crossing behind it can't matter.
-  second = min(max(low, min(high, c)) -% first, crossing)
-  third = min(max(high, c) -% first, crossing)
-
-  // The answer is the estimate or the next tick. The squares wrap, but they differ from f² by only
-  // a few times f, so the difference is exact.
-  guess = estimate(to_float(second), to_float(third), to_float(crossing))
-  past_second = max(guess, second) -% second
-  past_third = max(guess, third) -% third
-  squares = guess *% guess +% past_second *% past_second +% past_third *% past_third
-  is_short = i32.wrap(squares -% crossing *% crossing) < 0
-  first +% guess +% (if is_short { 1 } else { 0 })
+pub fn arrival(a: u32, b: u32, c: u32, crossing: u32) -> u32 {
+  arrivals([a], [b], [c], [crossing])[0]
 }
 
-// Solves the quadratic for neighbors at 0, second and third, and rounds to the nearest tick.
-inline fn estimate(second: F32, third: F32, crossing: F32) -> u32 {
-  full = crossing * crossing
-  at_third = third * third + (third - second) * (third - second)
-  uses_third = at_third < full
-  discriminant = full + full - second * second + (if uses_third { full - at_third } else { 0.0 })
-  sum = second + (if uses_third { third } else { 0.0 }) + discriminant.sqrt()
-  share = if uses_third { F32(1.0 / 3.0) } else { 0.5 }
-  u32.wrap(sum.mul_add(share, 0.5).to_int_clamped(0, 2 * max_crossing))
+// The same for several cells. Each step is taken for all of them before the next, so that the
+// processor has other work while it waits for a result.
+pub inline fn arrivals<n>(a: [u32; n], b: [u32; n], c: [u32; n], crossing: [u32; n]) -> [u32; n] {
+  // The second and third neighbors count from the first. One that's a whole crossing behind it
+  // can't matter.
+  var first = [u32(0); n], second = [u32(0); n], third = [u32(0); n]
+  for k in 0..n {
+    (low, high) = (min(a[k], b[k]), max(a[k], b[k]))
+    first[k] = min(low, c[k])
+    second[k] = min(max(low, min(high, c[k])) -% first[k], crossing[k])
+    third[k] = min(max(high, c[k]) -% first[k], crossing[k])
+  }
+
+  // Solve the quadratic, and round to the nearest tick. `spare` is what's left of f² when the wave
+  // gets to the third neighbor's time.
+  var sum = [F32(0); n], discriminant = [F32(0); n], share = [F32(0); n]
+  for k in 0..n {
+    (p, q, f) = (to_float(second[k]), to_float(third[k]), to_float(crossing[k]))
+    spare = (p - q).mul_add(q - p, (-q).mul_add(q, f * f))
+    of_two = (-p).mul_add(p, f * f + f * f)
+    discriminant[k] = if spare > 0.0 { of_two + spare } else { of_two }
+    sum[k] = if spare > 0.0 { p + q } else { p }
+    share[k] = if spare > 0.0 { F32(1.0 / 3.0) } else { 0.5 }
+  }
+
+  var root = [F32(0); n], guess = [u32(0); n]
+  for k in 0..n { root[k] = discriminant[k].sqrt() }
+  for k in 0..n {
+    guess[k] =
+      u32.wrap((sum[k] + root[k]).mul_add(share[k], 0.5).to_int_clamped(0, 2 * max_crossing))
+  }
+
+  // The answer is the guess or the next tick, and neither is before the second neighbor. The
+  // squares wrap, but they differ from f² by only a few times f, so the difference is exact.
+  var excess = [u32(0); n], times = [u32(0); n]
+  for k in 0..n {
+    past_second = guess[k] -% second[k]
+    past_third = max(guess[k], third[k]) -% third[k]
+    excess[k] = (guess[k] -% crossing[k]) *% (guess[k] +% crossing[k])
+      +% past_second *% past_second
+      +% past_third *% past_third
+  }
+
+  for k in 0..n { times[k] = first[k] +% guess[k] +% (excess[k] >> 31) }
+  times
 }
 
 // Vectors convert signed numbers in one instruction, and unsigned ones in several.

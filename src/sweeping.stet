@@ -3,8 +3,8 @@
 // The grid is cut into blocks. A sweep crosses it in one of eight diagonal directions, a plane of
 // blocks at a time. No two blocks of a plane share a face, so they run together, and none can see
 // what another is writing. Only the blocks that are awake get swept, and it's over when none is.
-import parallel
-import ./batch { Batch, Block, Direction, Job, block_size, lanes, side, wall }
+import ./batch { Batch, Direction, Job, lanes, unchanged, wall }
+import ./blocks { Blocks, block_size, side }
 import ./grid { Cell, Rock, Shape, Speed }
 import ./stencil
 
@@ -13,7 +13,7 @@ pub type TooSlow =
   | to_reach(Cell)  // It needs `unreached` or more to get here.
 
 // The rock's crossing times, in blocks. One Medium serves every station.
-pub type Medium { shape: Shape, counts: [Int; 3], crossings: List<Block> }
+pub type Medium { shape: Shape, counts: [Int; 3], crossings: Blocks }
 
 pub fn Medium.new(rock: Rock) -> Medium {
   shape = rock.shape
@@ -24,16 +24,18 @@ pub fn Medium.new(rock: Rock) -> Medium {
   }
 
   counts = shape.cube_counts(side)
-  crossings = parallel.filled_by(counts[0] * counts[1] * counts[2], index => {
-    var block = List.filled(block_size, u32(1))  // A wall's crossing time is never used.
+  var crossings = Blocks.new()
+  crossings.reset(counts[0] * counts[1] * counts[2], 1)
+  for index in 0..crossings.places.size {
+    var block = [u32(1); block_size]  // A wall's crossing time is never used.
     each_line(shape, position_of(counts, index), (in_block, in_grid, length) => {
       for x in 0..length {
         block[in_block + x] = u32(crossing_by_speed[rock.speeds[in_grid + x]])
       }
     })
 
-    block
-  })
+    crossings.set(index, block)
+  }
 
   Medium { shape, counts, crossings }
 }
@@ -44,8 +46,8 @@ fn crossing_time(meters: Int, speed: Int) -> Int {
 }
 
 // Returns each cell's time in ticks, in the grid's order.
-pub fn Medium.travel_times(self, source: Cell) -> List<u32> {
-  var field = Field.new(self, source), sweeps = 0
+pub fn Medium.travel_times(self, source: Cell, threads: Size = 1) -> List<u32> {
+  var field = Field.new(self, source, threads), sweeps = 0
   while not field.awake.is_empty() {
     field.sweep(self, directions[sweeps % 8])
     sweeps += 1
@@ -60,52 +62,69 @@ pub fn Medium.travel_times(self, source: Cell) -> List<u32> {
 const directions: [Direction; 8] = [0, 1, 3, 2, 6, 7, 5, 4]
 
 // The times so far. After the grid's own blocks comes one of walls, which surrounds them all.
-type Field { times: List<Block>, awake: List<Size>, is_awake: List<Bool> }
+type Field { times: Blocks, awake: List<Size>, is_awake: List<Bool>, batches: List<Batch> }
 
-fn Field.new(medium: Medium, source: Cell) -> Field {
+fn Field.new(medium: Medium, source: Cell, threads: Size = 1) -> Field {
   require source.x < medium.shape.nx, source.y < medium.shape.ny, source.z < medium.shape.nz
 
-  count = medium.crossings.size
-  var times = parallel.filled_by(count, index => {
-    var block = List.filled(block_size, wall)
-    each_line(medium.shape, position_of(medium.counts, index), (in_block, _, length) => {
-      block[in_block..in_block + length].fill(stencil.unreached)
-    })
+  count = medium.crossings.places.size
+  var times = Blocks.new()
+  times.reset(count, stencil.unreached)
+  times.push_uniform(wall)
+  for index in 0..count {
+    position = position_of(medium.counts, index)
+    if medium.sticks_out(position) { times.set(index, medium.unreached_block(position)) }
+  }
 
-    block
-  })
-
-  times.push(List.filled(block_size, wall))
-  home = medium.block_at([source.x / side, source.y / side, source.z / side])
-  times[home][batch.cell_at(source.x % side, source.y % side, source.z % side)] = 0
+  position = [source.x / side, source.y / side, source.z / side]
+  home = medium.block_at(position)
+  var cells = medium.unreached_block(position)
+  cells[blocks.cell_at(source.x % side, source.y % side, source.z % side)] = 0
+  times.set(home, cells)
 
   // The source may be on a face of its block.
   var awake: List<Size> = [home], is_awake = List.filled(count, false)
-  awake.extend(medium.neighbors(home).filter(index => index < count))
+  job = medium.job(home, 0)
+  for neighbors in [job.behind, job.ahead] {
+    awake.extend(neighbors.filter(index => index < count))
+  }
+
   for index in awake { is_awake[index] = true }
-  Field { times, awake, is_awake }
+  Field { times, awake, is_awake, batches: List.filled_by(threads, _ => Batch.new()) }
 }
 
-spec fn are_no_later(blocks: [Block], before: [Block]) -> Bool {
-  blocks.size == before.size and every i, block in blocks { batch.is_no_later(block, before[i]) }
+fn Medium.sticks_out(self, position: [Int; 3]) -> Bool {
+  [x, y, z] = position
+  (x + 1) * side > @shape.nx or (y + 1) * side > @shape.ny or (z + 1) * side > @shape.nz
 }
 
-spec fn came_from(jobs: [Job], before: [Block]) -> Bool {
-  every job in jobs {
-    job.index < before.size and batch.is_no_later(job.times, before[job.index])
+fn Medium.unreached_block(self, position: [Int; 3]) -> [u32; block_size] {
+  var cells = [wall; block_size]
+  each_line(@shape, position, (in_block, _, length) => {
+    cells[in_block..in_block + length].fill(stencil.unreached)
+  })
+
+  cells
+}
+
+spec fn are_no_later(times: Blocks, before: Blocks) -> Bool {
+  every index in 0..before.places.size {
+    every i in 0..block_size {
+      times.get(index, i % 8, i / 8 % 8, i / 64) <= before.get(index, i % 8, i / 8 % 8, i / 64)
+    }
   }
 }
 
 // A block that's woken ahead of the sweep joins it, and any other waits for the next one.
 fn Field.sweep(edit self, medium: Medium, direction: Direction) {
   // A sweep never increases a cell's time.
-  claim are_no_later(@times, old @times)
+  tested claim are_no_later(@times, old @times)
 
   var planes = List.filled_by(medium.counts.sum(), _ => List<Size>())
   for index in replace(edit @awake, []) { planes[medium.plane_of(index, direction)].push(index) }
   for plane in 0..planes.size {
     for index in planes[plane] { @is_awake[index] = false }
-    for index in @sweep_plane(medium, planes[plane], direction) {
+    for index in @sweep_plane(medium, planes[plane].map(index => medium.job(index, direction))) {
       if replace(edit @is_awake[index], true) { continue }
       ahead = medium.plane_of(index, direction)
       if ahead > plane { planes[ahead].push(index) } else { @awake.push(index) }
@@ -113,61 +132,39 @@ fn Field.sweep(edit self, medium: Medium, direction: Direction) {
   }
 }
 
-// Sweeps the blocks on all cores, and returns those that need another sweep because of it.
-fn Field.sweep_plane(
-  edit self,
-  medium: Medium,
-  blocks: [Size],
-  direction: Direction,
-) -> List<Size> {
-  claim are_no_later(@times, old @times)
-
-  // The blocks are moved out, so that the threads can edit them while they read the rest.
-  var jobs = List<Job>()
-  for index in blocks {
-    invariant are_no_later(@times, old @times) and came_from(jobs, old @times)
-
-    jobs.push(Job {
-      index,
-      times: replace(edit @times[index], []),
-      neighbors: medium.neighbors(index),
-    })
-  }
-
-  jobs.parallel_chunks(lanes, (_, edit group) => {
-    invariant came_from(jobs, old @times)
-
-    var scratch = Batch.new()
-    scratch.sweep(edit group, @times, medium.crossings, direction)
-  })
-
+// Returns the blocks that need another sweep because of this one.
+fn Field.sweep_plane(edit self, medium: Medium, jobs: [Job]) -> List<Size> {
   var woken = List<Size>()
-  for job in take jobs {
-    if job.is_unsettled { woken.push(job.index) }
-    for face in 0..6 {
-      if job.wakes[face] { woken.push(job.neighbors[face]) }
-    }
+  for share in jobs.chunks(lanes * @batches.size) {
+    count = share.size.ceil_div(lanes)
+    @batches[..count].parallel_each((i, edit batch) => {
+      batch.sweep(share.chunk_up_to(i, lanes), @times, medium.crossings)
+    })
 
-    @times[job.index] = take job.times
+    for i, batch in @batches[..count] {
+      group = share.chunk_up_to(i, lanes)
+      batch.save(group, edit @times)
+      for k, job in group {
+        for axis in 0..3 {
+          if batch.is_unsettled[axis][k] != 0 { woken.push(job.index) }
+          if batch.wakes_behind[axis][k] != unchanged { woken.push(job.behind[axis]) }
+          if batch.wakes_ahead[axis][k] != unchanged { woken.push(job.ahead[axis]) }
+        }
+      }
+    }
   }
 
   woken
 }
 
 fn Field.flatten(self, medium: Medium) -> List<u32> {
-  shape = medium.shape
-  var flat = List.filled(shape.cell_count(), u32(0))
-  flat.parallel_chunks(side * shape.nx * shape.ny, (start, edit slab) => {
-    z = start / (side * shape.nx * shape.ny)
-    for y in 0..medium.counts[1] {
-      for x in 0..medium.counts[0] {
-        block = @times[medium.block_at([x, y, z])]
-        each_line(shape, [x, y, z], (in_block, in_grid, length) => {
-          slab[in_grid - start..][..length].copy_from(block[in_block..][..length])
-        })
-      }
-    }
-  })
+  var flat = List.filled(medium.shape.cell_count(), u32(0))
+  for index in 0..medium.crossings.places.size {
+    each_line(medium.shape, position_of(medium.counts, index), (in_block, in_grid, length) => {
+      line = @times.line(index, in_block / side % side, in_block / (side * side))
+      flat[in_grid..][..length].copy_from(line[..length])
+    })
+  }
 
   flat
 }
@@ -179,7 +176,7 @@ inline fn each_line(shape: Shape, position: [Int; 3], visit: fn(Int, Int, Int)) 
   for z in 0..min(side, shape.nz - corner.z) {
     for y in 0..min(side, shape.ny - corner.y) {
       in_grid = shape.index_of(Cell { x: corner.x, y: corner.y + y, z: corner.z + z })
-      visit(batch.cell_at(0, y, z), in_grid, min(side, shape.nx - corner.x))
+      visit(blocks.cell_at(0, y, z), in_grid, min(side, shape.nx - corner.x))
     }
   }
 }
@@ -192,19 +189,21 @@ fn position_of(counts: [Int; 3], index: Int) -> [Int; 3] {
 fn Medium.block_at(self, position: [Int; 3]) -> Size {
   [x, y, z] = position
   is_inside = 0 <= x < @counts[0] and 0 <= y < @counts[1] and 0 <= z < @counts[2]
-  if is_inside { x + @counts[0] * (y + @counts[1] * z) } else { @crossings.size }
+  if is_inside { x + @counts[0] * (y + @counts[1] * z) } else { @crossings.places.size }
 }
 
-fn Medium.neighbors(self, index: Size) -> [Size; 6] {
-  [x, y, z] = position_of(@counts, index)
-  [
-    @block_at([x - 1, y, z]),
-    @block_at([x + 1, y, z]),
-    @block_at([x, y - 1, z]),
-    @block_at([x, y + 1, z]),
-    @block_at([x, y, z - 1]),
-    @block_at([x, y, z + 1]),
-  ]
+fn Medium.job(self, index: Size, direction: Direction) -> Job {
+  position = position_of(@counts, index)
+  var job = Job { index, direction, behind: [0; 3], ahead: [0; 3] }
+  for axis in 0..3 {
+    step = if (direction >> axis) & 1 == 0 { 1 } else { -1 }
+    var behind = copy position, ahead = copy position
+    behind[axis] -= step
+    ahead[axis] += step
+    (job.behind[axis], job.ahead[axis]) = (@block_at(behind), @block_at(ahead))
+  }
+
+  job
 }
 
 // Counts the steps from the corner where the sweep starts.

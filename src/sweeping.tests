@@ -31,11 +31,11 @@ test "planes of more blocks than lanes give the same times" {
   set_time_limit(120s)
   var rng = random.new(1)
   rock = rock_of(
-    Shape { nx: 33, ny: 34, nz: 26, spacing: 50 },
+    Shape { nx: 41, ny: 42, nz: 34, spacing: 50 },
     cell => 900 + 200 * cell.z + rng.below(900),
   )
   source = Cell { x: 0, y: 7, z: 0 }
-  expect Medium.new(rock).travel_times(source) == plain.travel_times(rock, source)
+  expect Medium.new(rock).travel_times(source, each(1, 3)) == plain.travel_times(rock, source)
 }
 
 test "a source that's alone in its block reaches the others" {

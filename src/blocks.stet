@@ -1,0 +1,112 @@
+// A number for each cell of a grid, kept in cubic blocks at about two bytes a cell.
+//
+// A block holds each number as an offset from its base. Most blocks are narrow, which means that
+// their offsets fit in 16 bits. One page then has them all, two to a word. A wide block has two
+// pages, with a whole word for each offset.
+
+pub const side = 8
+pub const block_size = side * side * side
+
+// A word for each cell along x.
+pub type Line = [u32; side]
+
+// Line `half * z + j` has the cells at y = j, which are called near, or those at y = 7 - j, which
+// are far, or both. So to mirror a block along y is to swap the two.
+pub const half = side / 2
+pub const page_size = half * side
+pub type Page = [Line; page_size]
+
+pub const blank_page: Page = [[0; side]; page_size]
+pub const max_narrow = 0xffff
+
+// The pages that have a block's offsets. In a narrow block they're the same one.
+pub data Place { base: u32, near: u32 = 0, far: u32 = 0 }
+
+pub inline fn Place.is_wide(self) -> Bool { @near != @far }
+
+// Page 0 is blank, and is shared by the blocks that have only one number.
+pub type Blocks {
+  pub readonly places: List<Place>,
+  pub readonly pages: List<Page>,
+  spare: List<u32>,
+}
+
+pub fn Blocks.new() -> Blocks { Blocks { places: [], pages: [blank_page], spare: [] } }
+
+// Starts again with `count` blocks that are all `value`, and keeps the memory.
+pub fn Blocks.reset(edit self, count: Size, value: u32) {
+  @places.clear()
+  @places.grow_by(count, Place { base: value })
+  @pages.truncate(1)
+  @spare.clear()
+
+  // Memory costs nothing until it's written, and with this much the pages never have to move.
+  @pages.reserve_exact(2 * count)
+}
+
+// Adds a block that's all `value`.
+pub fn Blocks.push_uniform(edit self, value: u32) { @places.push(Place { base: value }) }
+
+pub fn Blocks.get(self, index: Size, x: Size, y: Size, z: Size) -> u32 { @line(index, y, z)[x] }
+
+// Returns a block's numbers along x.
+pub inline fn Blocks.line(self, index: Size, y: Size, z: Size) -> Line {
+  place = @places[index]
+  is_near = y < half
+  words = @pages[if is_near { place.near } else { place.far }][half * z + min(y, side - 1 - y)]
+  shift = if place.is_wide() or is_near { 0 } else { 16 }
+  mask: u32 = if place.is_wide() { u32.max_value() } else { max_narrow }
+  var cells = [u32(0); side]
+  for x in 0..side { cells[x] = place.base +% ((words[x] >> shift) & mask) }
+  cells
+}
+
+// `cells` has x changing fastest, and z slowest.
+pub simd fn Blocks.set(edit self, index: Size, cells: [u32; block_size]) {
+  var base = cells[0], greatest = cells[0]
+  for cell in cells { (base, greatest) = (min(base, cell), max(greatest, cell)) }
+
+  is_wide = greatest - base > max_narrow
+  var near = blank_page, far = blank_page
+  for line in 0..page_size {
+    near_cells = cells[cell_at(0, line % half, line / half)..][..side]
+    far_cells = cells[cell_at(0, side - 1 - line % half, line / half)..][..side]
+    for x in 0..side {
+      far[line][x] = far_cells[x] - base
+      near[line][x] = (near_cells[x] - base) | (if is_wide { 0 } else { far[line][x] <<% 16 })
+    }
+  }
+
+  @set_pages(index, base, is_wide, near, far)
+}
+
+// If the block is narrow, `far` isn't used.
+pub simd fn Blocks.set_pages(
+  edit self,
+  index: Size,
+  base: u32,
+  is_wide: Bool,
+  near: Page,
+  far: Page,
+) {
+  before = @places[index]
+  var place = Place { base, near: if before.near == 0 { @new_page() } else { before.near } }
+  @pages[place.near] = near
+  if is_wide {
+    place.far = if before.is_wide() { before.far } else { @new_page() }
+    @pages[place.far] = far
+  } else {
+    if before.is_wide() { @spare.push(before.far) }
+    place.far = place.near
+  }
+
+  @places[index] = place
+}
+
+inline fn Blocks.new_page(edit self) -> u32 {
+  if @spare.pop() is some(page) { return page }
+  @pages.push(blank_page)
+  u32(@pages.size - 1)
+}
+
+pub inline fn cell_at(x: Int, y: Int, z: Int) -> Int { x + side * (y + side * z) }
