@@ -27,6 +27,8 @@ pub data Job {
   ahead: [Size; 3],
 }
 
+pub inline fn Job.is_backward(self, axis: Int) -> Bool { (@direction >> axis) & 1 == 1 }
+
 // One number from each of the blocks.
 type Row = [u32; lanes]
 

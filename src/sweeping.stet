@@ -3,7 +3,8 @@
 // The grid is cut into blocks. A sweep crosses it in one of eight diagonal directions, a plane of
 // blocks at a time. No two blocks of a plane share a face, so they run together, and none can see
 // what another is writing. Only the blocks that are awake get swept, and it's over when none is.
-import ./batch { Batch, Direction, Job, lanes, unchanged, wall }
+import ./agenda { Agenda, need }
+import ./batch { Batch, Job, lanes, unchanged, wall }
 import ./blocks { Blocks, block_size, side }
 import ./grid { Cell, Rock, Shape, Speed }
 import ./stencil
@@ -47,22 +48,15 @@ fn crossing_time(meters: Int, speed: Int) -> Int {
 
 // Returns each cell's time in ticks, in the grid's order.
 pub fn Medium.travel_times(self, source: Cell, threads: Size = 1) -> List<u32> {
-  var field = Field.new(self, source, threads), sweeps = 0
-  while not field.awake.is_empty() {
-    field.sweep(self, directions[sweeps % 8])
-    sweeps += 1
-  }
-
+  var field = Field.new(self, source, threads)
+  while field.agenda.start_sweep() { _ = field.sweep(self) }
   times = field.flatten(self)
   if times.find(stencil.unreached) is some(index) { fail TooSlow.to_reach(@shape.cell_at(index)) }
   times
 }
 
-// Waves from the surface dive and then come back up, so the four downward sweeps come first.
-const directions: [Direction; 8] = [0, 1, 3, 2, 6, 7, 5, 4]
-
 // The times so far. After the grid's own blocks comes one of walls, which surrounds them all.
-type Field { times: Blocks, awake: List<Size>, is_awake: List<Bool>, batches: List<Batch> }
+type Field { times: Blocks, agenda: Agenda, batches: List<Batch> }
 
 fn Field.new(medium: Medium, source: Cell, threads: Size = 1) -> Field {
   require source.x < medium.shape.nx, source.y < medium.shape.ny, source.z < medium.shape.nz
@@ -83,14 +77,13 @@ fn Field.new(medium: Medium, source: Cell, threads: Size = 1) -> Field {
   times.set(home, cells)
 
   // The source may be on a face of its block.
-  var awake: List<Size> = [home], is_awake = List.filled(count, false)
-  job = medium.job(home, 0)
-  for neighbors in [job.behind, job.ahead] {
-    awake.extend(neighbors.filter(index => index < count))
+  var plan = Agenda.new(medium.counts, position)
+  job = plan.job(home)
+  for indexes in [job.behind, job.ahead, [home; 3]] {
+    for index in indexes { plan.wake(index, agenda.any_sweep, 0, by: index) }
   }
 
-  for index in awake { is_awake[index] = true }
-  Field { times, awake, is_awake, batches: List.filled_by(threads, _ => Batch.new()) }
+  Field { times, agenda: plan, batches: List.filled_by(threads, _ => Batch.new()) }
 }
 
 fn Medium.sticks_out(self, position: [Int; 3]) -> Bool {
@@ -115,46 +108,38 @@ spec fn are_no_later(times: Blocks, before: Blocks) -> Bool {
   }
 }
 
-// A block that's woken ahead of the sweep joins it, and any other waits for the next one.
-fn Field.sweep(edit self, medium: Medium, direction: Direction) {
+// Returns how many blocks it swept.
+fn Field.sweep(edit self, medium: Medium) -> Int {
   // A sweep never increases a cell's time.
   tested claim are_no_later(@times, old @times)
 
-  var planes = List.filled_by(medium.counts.sum(), _ => List<Size>())
-  for index in replace(edit @awake, []) { planes[medium.plane_of(index, direction)].push(index) }
-  for plane in 0..planes.size {
-    for index in planes[plane] { @is_awake[index] = false }
-    for index in @sweep_plane(medium, planes[plane].map(index => medium.job(index, direction))) {
-      if replace(edit @is_awake[index], true) { continue }
-      ahead = medium.plane_of(index, direction)
-      if ahead > plane { planes[ahead].push(index) } else { @awake.push(index) }
+  var swept = 0
+  loop {
+    jobs = @agenda.next_jobs(lanes * @batches.size)
+    if jobs.is_empty() { return swept }
+    swept += jobs.size
+    count = jobs.size.ceil_div(lanes)
+    @batches[..count].parallel_each((i, edit batch) => {
+      batch.sweep(jobs.chunk_up_to(i, lanes), @times, medium.crossings)
+    })
+
+    for i, batch in @batches[..count] {
+      batch.save(jobs.chunk_up_to(i, lanes), edit @times)
+      wake_after(batch, jobs.chunk_up_to(i, lanes), edit @agenda)
     }
   }
 }
 
-// Returns the blocks that need another sweep because of this one.
-fn Field.sweep_plane(edit self, medium: Medium, jobs: [Job]) -> List<Size> {
-  var woken = List<Size>()
-  for share in jobs.chunks(lanes * @batches.size) {
-    count = share.size.ceil_div(lanes)
-    @batches[..count].parallel_each((i, edit batch) => {
-      batch.sweep(share.chunk_up_to(i, lanes), @times, medium.crossings)
-    })
-
-    for i, batch in @batches[..count] {
-      group = share.chunk_up_to(i, lanes)
-      batch.save(group, edit @times)
-      for k, job in group {
-        for axis in 0..3 {
-          if batch.is_unsettled[axis][k] != 0 { woken.push(job.index) }
-          if batch.wakes_behind[axis][k] != unchanged { woken.push(job.behind[axis]) }
-          if batch.wakes_ahead[axis][k] != unchanged { woken.push(job.ahead[axis]) }
-        }
-      }
+fn wake_after(batch: Batch, jobs: [Job], edit plan: Agenda) {
+  for k, job in jobs {
+    for axis in 0..3 {
+      (onward, back) = (need(axis, job.is_backward(axis)), need(axis, not job.is_backward(axis)))
+      (behind, ahead) = (batch.wakes_behind[axis][k], batch.wakes_ahead[axis][k])
+      if batch.is_unsettled[axis][k] != 0 { plan.wake_again(job.index, back) }
+      if behind != unchanged { plan.wake(job.behind[axis], back, behind, by: job.index) }
+      if ahead != unchanged { plan.wake(job.ahead[axis], onward, ahead, by: job.index) }
     }
   }
-
-  woken
 }
 
 fn Field.flatten(self, medium: Medium) -> List<u32> {
@@ -190,28 +175,4 @@ fn Medium.block_at(self, position: [Int; 3]) -> Size {
   [x, y, z] = position
   is_inside = 0 <= x < @counts[0] and 0 <= y < @counts[1] and 0 <= z < @counts[2]
   if is_inside { x + @counts[0] * (y + @counts[1] * z) } else { @crossings.places.size }
-}
-
-fn Medium.job(self, index: Size, direction: Direction) -> Job {
-  position = position_of(@counts, index)
-  var job = Job { index, direction, behind: [0; 3], ahead: [0; 3] }
-  for axis in 0..3 {
-    step = if (direction >> axis) & 1 == 0 { 1 } else { -1 }
-    var behind = copy position, ahead = copy position
-    behind[axis] -= step
-    ahead[axis] += step
-    (job.behind[axis], job.ahead[axis]) = (@block_at(behind), @block_at(ahead))
-  }
-
-  job
-}
-
-// Counts the steps from the corner where the sweep starts.
-fn Medium.plane_of(self, index: Size, direction: Direction) -> Int {
-  var plane = 0
-  for axis, at in position_of(@counts, index) {
-    plane += if (direction >> axis) & 1 == 0 { at } else { @counts[axis] - 1 - at }
-  }
-
-  plane
 }

@@ -1,4 +1,5 @@
 import random
+import ./batch { Direction }
 import ./plain
 import ./samples { Geology, any_cell, any_rock, rock_of }
 
@@ -21,9 +22,18 @@ test "no sweep increases a time, whatever its direction" (
   medium = Medium.new(rock)
   var field = Field.new(medium, any_cell(edit rng, rock.shape))
   for direction in order.first_items(16) {
-    before = field.flatten(medium)
-    field.sweep(medium, direction)
-    for i, time in field.flatten(medium) { expect time <= before[i] }
+    for index in 0..medium.crossings.places.size {
+      for axis in 0..3 {
+        field.agenda.wake(index, need(axis, (direction >> axis) & 1 == 1), 0, by: index)
+      }
+    }
+
+    // Sweeps go down and up in turn, so one of these two is in that direction.
+    for _ in 0..2 {
+      before = field.flatten(medium)
+      if field.agenda.start_sweep() { _ = field.sweep(medium) }
+      for i, time in field.flatten(medium) { expect time <= before[i] }
+    }
   }
 }
 
@@ -52,8 +62,9 @@ test "a grid can be one cell" {
 test "blocks that the wave has left aren't swept again" {
   medium = Medium.new(rock_of(Shape { nx: 32, ny: 32, nz: 32, spacing: 100 }, _ => 5000))
   var field = Field.new(medium, corner)
-  field.sweep(medium, 0)
-  expect field.awake.is_empty()
+  var swept = 0
+  while field.agenda.start_sweep() { swept += field.sweep(medium) }
+  expect swept == 64
 }
 
 // A first-order scheme can't follow the tight curve of the front near its source. That makes it
