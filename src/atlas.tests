@@ -1,8 +1,7 @@
 import random
 import ./misfit { Pick }
 import ./plain
-import ./samples { Geology, any_cell, any_rock }
-import ./sweeping { Medium }
+import ./samples { Geology, any_cell, any_rock, times_in }
 
 fn atlas_of(shape: Shape, grids: [List<u32>]) -> Region {
   join_slabs(shape, slab_tops(shape).map(top => {
@@ -30,8 +29,7 @@ test "the search finds the cell that trying them all does" (
 ) {
   var rng = random.new(seed)
   rock = any_rock(edit rng, geology)
-  medium = Medium.new(rock)
-  grids = List.filled_by(6, _ => medium.travel_times(any_cell(edit rng, rock.shape)))
+  grids = List.filled_by(6, _ => times_in(rock, any_cell(edit rng, rock.shape)))
   source = rng.below(rock.speeds.size)
   picks = rng.sample([0, 1, 2, 3, 4, 5], 1 + rng.below(6)).map(station => {
     Pick { station, time: u32(grids[station][source] + rng.below(noise.ticks)) }

@@ -47,6 +47,25 @@ pub fn Blocks.reset(edit self, count: Size, value: u32) {
 // Adds a block that's all `value`.
 pub fn Blocks.push_uniform(edit self, value: u32) { @places.push(Place { base: value }) }
 
+// Adds a block that shares an earlier one's pages, after which neither may be set.
+pub fn Blocks.push_same_as(edit self, index: Size) { @places.push(@places[index]) }
+
+// Adds all of another grid's blocks.
+pub fn Blocks.extend(edit self, other: Blocks) {
+  offset = u32(@pages.size - 1)
+  @pages.extend(other.pages[1..])
+  for place in other.places {
+    is_blank = place.near == 0
+    @places.push(
+      if is_blank {
+        place
+      } else {
+        Place { ..place, near: place.near + offset, far: place.far + offset }
+      }
+    )
+  }
+}
+
 pub fn Blocks.get(self, index: Size, x: Size, y: Size, z: Size) -> u32 { @line(index, y, z)[x] }
 
 // Returns a block's numbers along x.

@@ -6,7 +6,9 @@
 import cores
 import io
 import ./atlas
-import ./grid { Cell, Rock, Shape, Speed }
+import ./blocks
+import ./grid { Cell, Rock, Shape }
+import ./medium { Slab }
 import ./records { Invalid }
 import ./region { Region }
 import ./stencil
@@ -28,7 +30,8 @@ pub fn save_rock(path: Path, rock: Rock) {
   })
 }
 
-pub fn read_rock(path: Path) -> Rock {
+// The speeds are never in memory all at once.
+pub fn read_rock(path: Path) -> (Shape, List<Slab>) {
   file = io.open(path)
   header = read_header(file, speeds_tag)
   if not header.names.is_empty() {
@@ -36,15 +39,29 @@ pub fn read_rock(path: Path) -> Rock {
   }
 
   check_size(file, header, 1, 2)
-  var speeds = List<Speed>()
-  speeds.reserve_exact(header.shape.cell_count())
-  each_piece(file, header.size, header.shape.cell_count(), 2, bytes => {
-    speeds.append(bytes.load_le16s(speed => {
-      Speed.of(speed) else fail Invalid { message: "a cell's speed is 0" }
-    }))
+  shape = header.shape
+  area = shape.nx * shape.ny
+  slabs = cores.map(List.filled_by(shape.nz.ceil_div(blocks.side), i => i * blocks.side), top => {
+    var speeds = List<u16>()
+    count = min(blocks.side, shape.nz - top) * area
+    speeds.reserve_exact(count)
+    each_piece(
+      file,
+      header.size + 2 * top * area,
+      count,
+      2,
+      bytes => add_speeds(bytes, edit speeds),
+    )
+    Slab.new(shape, top, speeds)
   })
 
-  Rock { shape: header.shape, speeds }
+  (shape, slabs)
+}
+
+simd fn add_speeds(bytes: [u8], edit speeds: List<u16>) {
+  piece = bytes.load_le16s(speed => speed)
+  if piece.has(0) { fail Invalid { message: "a cell's speed is 0" } }
+  speeds.extend(piece)
 }
 
 pub fn add_times_header(shape: Shape, names: [Text], add: fn([u8]) fails io.Error) {

@@ -11,10 +11,11 @@ import ./events
 import ./grid { Cell }
 import ./grid_files { TimesFile }
 import ./layers
+import ./medium { Medium, TooSlow }
 import ./records { Invalid }
 import ./simulation { Network }
 import ./stations
-import ./sweeping { Medium, TooSlow }
+import ./sweeping
 
 // Computes travel times through rock, and locates earthquakes with them.
 data Options {
@@ -112,9 +113,9 @@ fn build_model(options: Model) {
 
 fn compute_times(options: Times) {
   check_output(options.out, [options.speeds, options.stations])
-  rock = reading(options.speeds, path => grid_files.read_rock(path))
-  network = reading(options.stations, path => stations.parse(io.read_text(path), rock.shape))
-  medium = Medium.new(rock)
+  (shape, slabs) = reading(options.speeds, path => grid_files.read_rock(path))
+  network = reading(options.stations, path => stations.parse(io.read_text(path), shape))
+  rock = Medium.new(shape, slabs)
   io.save_or_print(options.out.path(), add => {
     grid_files.add_times_header(rock.shape, network.map(station => station.name), add)
 
@@ -122,7 +123,10 @@ fn compute_times(options: Times) {
     // too.
     for group in network.chunks(cores.count()) {
       threads = cores.count() / group.size
-      for times in parallel.map(group, station => medium.travel_times(station.cell, threads)) {
+      for times in parallel.map(
+        group,
+        station => sweeping.travel_times(rock, station.cell, threads),
+      ) {
         grid_files.add_times(times, add)
       }
     }

@@ -1,6 +1,8 @@
 // Rock for the tests to work on.
 import random
 import ./grid { Cell, Rock, Shape, Speed }
+import ./medium { Medium, Slab }
+import ./sweeping
 
 pub type Geology = uniform | layered | rubble | maze
 
@@ -28,4 +30,17 @@ pub fn any_rock(edit rng: random.Rng, geology: Geology) -> Rock {
 
 pub fn any_cell(edit rng: random.Rng, shape: Shape) -> Cell {
   shape.cell_at(rng.below(shape.cell_count()))
+}
+
+pub fn medium_of(rock: Rock) -> Medium {
+  area = rock.shape.nx * rock.shape.ny
+  slabs = List.filled_by(rock.shape.nz.ceil_div(8), i => {
+    Slab.new(rock.shape, 8 * i, rock.speeds.chunk_up_to(i, 8 * area).map(speed => u16(speed)))
+  })
+
+  Medium.new(rock.shape, slabs)
+}
+
+pub fn times_in(rock: Rock, source: Cell, threads: Size = 1) -> List<u32> {
+  sweeping.travel_times(medium_of(rock), source, threads)
 }

@@ -1,7 +1,7 @@
 import random
 import ./batch { Direction }
 import ./plain
-import ./samples { Geology, any_cell, any_rock, rock_of }
+import ./samples { Geology, any_cell, any_rock, medium_of, rock_of, times_in }
 
 const corner = Cell { x: 0, y: 0, z: 0 }
 
@@ -9,7 +9,7 @@ test "the times are those of fast marching" (seed: u32, geology: Geology) {
   var rng = random.new(seed)
   rock = any_rock(edit rng, geology)
   source = any_cell(edit rng, rock.shape)
-  expect Medium.new(rock).travel_times(source) == plain.travel_times(rock, source)
+  expect times_in(rock, source) == plain.travel_times(rock, source)
 }
 
 test "no sweep increases a time, whatever its direction" (
@@ -19,10 +19,10 @@ test "no sweep increases a time, whatever its direction" (
 ) {
   var rng = random.new(seed)
   rock = any_rock(edit rng, geology)
-  medium = Medium.new(rock)
-  var field = Field.new(medium, any_cell(edit rng, rock.shape))
+  crust = medium_of(rock)
+  var field = Field.new(crust, any_cell(edit rng, rock.shape))
   for direction in order.first_items(16) {
-    for index in 0..medium.crossings.places.size {
+    for index in 0..crust.crossings.places.size {
       for axis in 0..3 {
         field.agenda.wake(index, need(axis, (direction >> axis) & 1 == 1), 0, by: index)
       }
@@ -30,9 +30,9 @@ test "no sweep increases a time, whatever its direction" (
 
     // Sweeps go down and up in turn, so one of these two is in that direction.
     for _ in 0..2 {
-      before = field.flatten(medium)
-      if field.agenda.start_sweep() { _ = field.sweep(medium) }
-      for i, time in field.flatten(medium) { expect time <= before[i] }
+      before = field.flatten(crust)
+      if field.agenda.start_sweep() { _ = field.sweep(crust) }
+      for i, time in field.flatten(crust) { expect time <= before[i] }
     }
   }
 }
@@ -45,25 +45,25 @@ test "planes of more blocks than lanes give the same times" {
     cell => 900 + 200 * cell.z + rng.below(900),
   )
   source = Cell { x: 0, y: 7, z: 0 }
-  expect Medium.new(rock).travel_times(source, each(1, 3)) == plain.travel_times(rock, source)
+  expect times_in(rock, source, each(1, 3)) == plain.travel_times(rock, source)
 }
 
 test "a source that's alone in its block reaches the others" {
   rock = rock_of(Shape { nx: 9, ny: 1, nz: 1, spacing: 1 }, _ => 1000)
-  times = Medium.new(rock).travel_times(Cell { x: 8, y: 0, z: 0 })
+  times = times_in(rock, Cell { x: 8, y: 0, z: 0 })
   expect times == [800, 700, 600, 500, 400, 300, 200, 100, 0]
 }
 
 test "a grid can be one cell" {
   rock = rock_of(Shape { nx: 1, ny: 1, nz: 1, spacing: 1 }, _ => 1000)
-  expect Medium.new(rock).travel_times(corner) == [0]
+  expect times_in(rock, corner) == [0]
 }
 
 test "blocks that the wave has left aren't swept again" {
-  medium = Medium.new(rock_of(Shape { nx: 32, ny: 32, nz: 32, spacing: 100 }, _ => 5000))
-  var field = Field.new(medium, corner)
+  crust = medium_of(rock_of(Shape { nx: 32, ny: 32, nz: 32, spacing: 100 }, _ => 5000))
+  var field = Field.new(crust, corner)
   var swept = 0
-  while field.agenda.start_sweep() { swept += field.sweep(medium) }
+  while field.agenda.start_sweep() { swept += field.sweep(crust) }
   expect swept == 64
 }
 
@@ -72,7 +72,7 @@ test "blocks that the wave has left aren't swept again" {
 // d in a plane.
 test "in uniform rock a time is never early, and only as late as the scheme makes it" {
   shape = Shape { nx: 40, ny: 40, nz: 40, spacing: 100 }
-  for i, time in Medium.new(rock_of(shape, _ => 5000)).travel_times(corner) {
+  for i, time in times_in(rock_of(shape, _ => 5000), corner) {
     Cell { x, y, z } = shape.cell_at(i)
     distance = F64(x * x + y * y + z * z).sqrt()
     expect 0.0 <= F64(time) / 2000.0 - distance <= 0.58 * (1.0 + distance).ln()
@@ -82,8 +82,7 @@ test "in uniform rock a time is never early, and only as late as the scheme make
 // The textbook time is x / v2 + 2 h sqrt(1 / v1² - 1 / v2²). The direct wave would take 10 s.
 test "far from the source, the first wave is the one that ran along a faster layer" {
   shape = Shape { nx: 301, ny: 1, nz: 30, spacing: 100 }
-  times =
-    Medium.new(rock_of(shape, cell => if cell.z < 20 { 3000 } else { 5000 })).travel_times(corner)
+  times = times_in(rock_of(shape, cell => if cell.z < 20 { 3000 } else { 5000 }), corner)
   expected = 30_000.0 / 5000.0 + 2.0 * 1950.0 * 4.0 / 15_000.0
   cells_late = (F64(times[300]) - expected * 100_000.0) / 3333.0
 
@@ -94,10 +93,10 @@ test "far from the source, the first wave is the one that ran along a faster lay
 
 test "rock that's too slow to count in ticks is refused" {
   shape = Shape { nx: 2001, ny: 1, nz: 1, spacing: 1000 }
-  expect Medium.new(rock_of(shape, cell => if cell.x == 7 { 99 } else { 100 })) fails :to_cross(
+  expect medium_of(rock_of(shape, cell => if cell.x == 7 { 99 } else { 100 })) fails :to_cross(
     Cell { x: 7, .. }
   )
-  medium = Medium.new(rock_of(shape, _ => 100))
-  expect medium.travel_times(corner) fails :to_reach(Cell { x: 2000, .. })
-  expect medium.travel_times(Cell { ..corner, x: 1 })[2000] == 1_999_000_000
+  mud = rock_of(shape, _ => 100)
+  expect times_in(mud, corner) fails :to_reach(Cell { x: 2000, .. })
+  expect times_in(mud, Cell { ..corner, x: 1 })[2000] == 1_999_000_000
 }
