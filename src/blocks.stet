@@ -80,6 +80,48 @@ pub inline fn Blocks.line(self, index: Size, y: Size, z: Size) -> Line {
   cells
 }
 
+// Returns false only if the block doesn't have this number.
+pub inline fn Blocks.may_have(self, index: Size, number: u32) -> Bool {
+  place = @places[index]
+  if number < place.base { return false }
+  offset = number - place.base
+  if not place.is_wide() { return offset <= max_narrow }
+  var count: u32 = 0
+  for line in 0..page_size {
+    for x in 0..side {
+      count +%= u32(@pages[place.near][line][x] == offset)
+        | u32(@pages[place.far][line][x] == offset)
+    }
+  }
+
+  count > 0
+}
+
+// Writes the numbers at depth `z` of `count` blocks that are side by side, as eight rows of
+// little-endian bytes.
+pub simd fn Blocks.unpack(self, first: Size, count: Size, z: Size, edit bytes: [u8]) {
+  require z < side, bytes.size == count * 4 * side * side
+
+  for i, place in @places[first..first + count] {
+    // The pages are in the order that the wave got to them, which the processor can't foresee.
+    if @places.get(first + i + 24) is some(later) {
+      @pages[later.near].prefetch(half * z)
+      @pages[later.near].prefetch(half * z + 2)
+    }
+
+    mask: u32 = if place.is_wide() { u32.max_value() } else { max_narrow }
+    shift = if place.is_wide() { 0 } else { 16 }
+    for j in 0..half {
+      near = @pages[place.near][half * z + j]
+      far = @pages[place.far][half * z + j]
+      edit near_bytes = bytes[(j * count + i) * 4 * side..][..4 * side]
+      for x in 0..side { near_bytes.store_le32(4 * x, place.base +% (near[x] & mask)) }
+      edit far_bytes = bytes[((side - 1 - j) * count + i) * 4 * side..][..4 * side]
+      for x in 0..side { far_bytes.store_le32(4 * x, place.base +% (far[x] >> shift)) }
+    }
+  }
+}
+
 // `cells` has x changing fastest, and z slowest.
 pub simd fn Blocks.set(edit self, index: Size, cells: [u32; block_size]) {
   var base = cells[0], greatest = cells[0]

@@ -64,16 +64,8 @@ simd fn add_speeds(bytes: [u8], edit speeds: List<u16>) {
   speeds.extend(piece)
 }
 
-pub fn add_times_header(shape: Shape, names: [Text], add: fn([u8]) fails io.Error) {
-  add("{times_tag} {shape_fields(shape)} {names.join(" ")}\n")
-}
-
-pub fn add_times(times: [u32], add: fn([u8]) fails io.Error) {
-  for piece in times.chunks(piece_size) {
-    var bytes = List<u8>()
-    bytes.put_le32s(piece, time => time)
-    add(bytes)
-  }
+pub fn times_header(shape: Shape, names: [Text]) -> Text {
+  "{times_tag} {shape_fields(shape)} {names.join(" ")}\n"
 }
 
 pub type TimesFile {

@@ -3,7 +3,6 @@
 import cli
 import cores
 import io
-import parallel
 import random
 import system
 import ./catalog
@@ -15,7 +14,7 @@ import ./medium { Medium, TooSlow }
 import ./records { Invalid }
 import ./simulation { Network }
 import ./stations
-import ./sweeping
+import ./survey
 
 // Computes travel times through rock, and locates earthquakes with them.
 data Options {
@@ -115,22 +114,7 @@ fn compute_times(options: Times) {
   check_output(options.out, [options.speeds, options.stations])
   (shape, slabs) = reading(options.speeds, path => grid_files.read_rock(path))
   network = reading(options.stations, path => stations.parse(io.read_text(path), shape))
-  rock = Medium.new(shape, slabs)
-  io.save_or_print(options.out.path(), add => {
-    grid_files.add_times_header(rock.shape, network.map(station => station.name), add)
-
-    // The first and last planes of a sweep are too small to fill the cores, so stations overlap
-    // too.
-    for group in network.chunks(cores.count()) {
-      threads = cores.count() / group.size
-      for times in parallel.map(
-        group,
-        station => sweeping.travel_times(rock, station.cell, threads),
-      ) {
-        grid_files.add_times(times, add)
-      }
-    }
-  })
+  survey.save(options.out.path(), Medium.new(shape, slabs), network)
 }
 
 fn simulate_events(options: Simulate) {

@@ -49,6 +49,14 @@ test "times saves a header and each station's grid" with scenarios {
   })
 }
 
+test "whatever fails, times leaves a whole file or none" with scenarios {
+  with_tool(() => {
+    write_file("speeds", concat(["quake-speeds 3 1 1 2\n", [100, 0, 200, 0, 0xe8, 3]]))
+    write_file("two", "A 0 0 0\nB 5 1 1")
+    check_all_or_nothing("times speeds two -o times")
+  })
+}
+
 test "a damaged grid of speeds is refused" with scenarios {
   (contents, message) = each(
     ("", "it isn't a quake-speeds file"),

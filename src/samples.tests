@@ -1,8 +1,8 @@
 // Rock for the tests to work on.
 import random
 import ./grid { Cell, Rock, Shape, Speed }
-import ./medium { Medium, Slab }
-import ./sweeping
+import ./medium { Medium, Slab, TooSlow }
+import ./sweeping { Field }
 
 pub type Geology = uniform | layered | rubble | maze
 
@@ -42,5 +42,16 @@ pub fn medium_of(rock: Rock) -> Medium {
 }
 
 pub fn times_in(rock: Rock, source: Cell, threads: Size = 1) -> List<u32> {
-  sweeping.travel_times(medium_of(rock), source, threads)
+  crust = medium_of(rock)
+  var field = Field.new(crust, threads)
+  field.start(crust, source)
+  while field.sweep(crust) > 0 {}
+  if field.first_unreached(crust) is some(cell) { fail TooSlow.to_reach(cell) }
+  flatten(field, crust)
+}
+
+pub fn flatten(field: Field, crust: Medium) -> List<u32> {
+  var times = List<u32>()
+  field.each_row(crust, bytes => times.append(bytes.load_le32s(time => time)))
+  times
 }

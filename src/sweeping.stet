@@ -7,29 +7,30 @@ import ./agenda { Agenda, need }
 import ./batch { Batch, Job, lanes, unchanged, wall }
 import ./blocks { Blocks, block_size, side }
 import ./grid { Cell, Shape }
-import ./medium { Medium, TooSlow, each_line }
+import ./medium { Medium, each_line }
 import ./stencil
 
-// Returns each cell's time in ticks, in the grid's order.
-pub fn travel_times(rock: Medium, source: Cell, threads: Size = 1) -> List<u32> {
-  var field = Field.new(rock, source, threads)
-  while field.agenda.start_sweep() { _ = field.sweep(rock) }
-  times = field.flatten(rock)
-  if times.find(stencil.unreached) is some(index) {
-    fail TooSlow.to_reach(rock.shape.cell_at(index))
-  }
+// The times from one source. After the grid's own blocks comes one of walls, which surrounds them
+// all.
+pub type Field { times: Blocks, agenda: Agenda, batches: List<Batch> }
 
-  times
+// The blocks of a plane are shared out among this many threads.
+pub fn Field.new(rock: Medium, threads: Size) -> Field {
+  require threads > 0
+
+  Field {
+    times: Blocks.new(),
+    agenda: Agenda.new(rock.counts, [0; 3]),
+    batches: List.filled_by(threads, _ => Batch.new()),
+  }
 }
 
-// The times so far. After the grid's own blocks comes one of walls, which surrounds them all.
-type Field { times: Blocks, agenda: Agenda, batches: List<Batch> }
-
-fn Field.new(rock: Medium, source: Cell, threads: Size = 1) -> Field {
+// Forgets the times so far, and puts the source in this cell.
+pub fn Field.start(edit self, rock: Medium, source: Cell) {
   require source.x < rock.shape.nx, source.y < rock.shape.ny, source.z < rock.shape.nz
 
   count = rock.crossings.places.size
-  var times = Blocks.new()
+  edit times = @times
   times.reset(count, stencil.unreached)
   times.push_uniform(wall)
   for index in 0..count {
@@ -44,13 +45,11 @@ fn Field.new(rock: Medium, source: Cell, threads: Size = 1) -> Field {
   times.set(home, cells)
 
   // The source may be on a face of its block.
-  var plan = Agenda.new(rock.counts, position)
-  job = plan.job(home)
+  @agenda = Agenda.new(rock.counts, position)
+  job = @agenda.job(home)
   for indexes in [job.behind, job.ahead, [home; 3]] {
-    for index in indexes { plan.wake(index, agenda.any_sweep, 0, by: index) }
+    for index in indexes { @agenda.wake(index, agenda.any_sweep, 0, by: index) }
   }
-
-  Field { times, agenda: plan, batches: List.filled_by(threads, _ => Batch.new()) }
 }
 
 fn sticks_out(shape: Shape, position: [Int; 3]) -> Bool {
@@ -75,15 +74,20 @@ spec fn are_no_later(times: Blocks, before: Blocks) -> Bool {
   }
 }
 
-// Returns how many blocks it swept.
-fn Field.sweep(edit self, rock: Medium) -> Int {
+// Makes the next sweep that has any blocks, and returns how many. It returns 0 once the times are
+// final.
+pub fn Field.sweep(edit self, rock: Medium) -> Int {
   // A sweep never increases a cell's time.
   tested claim are_no_later(@times, old @times)
 
   var swept = 0
   loop {
     jobs = @agenda.next_jobs(lanes * @batches.size)
-    if jobs.is_empty() { return swept }
+    if jobs.is_empty() {
+      if swept > 0 or not @agenda.start_sweep() { return swept }
+      continue
+    }
+
     swept += jobs.size
     count = jobs.size.ceil_div(lanes)
     @batches[..count].parallel_each((i, edit batch) => {
@@ -109,16 +113,38 @@ fn wake_after(batch: Batch, jobs: [Job], edit plan: Agenda) {
   }
 }
 
-fn Field.flatten(self, rock: Medium) -> List<u32> {
-  var flat = List.filled(rock.shape.cell_count(), u32(0))
+// Returns the first cell in the grid's order that no wave got to in time.
+pub simd fn Field.first_unreached(self, rock: Medium) -> Cell? {
+  var first: Size? = none
   for index in 0..rock.crossings.places.size {
+    if not @times.may_have(index, stencil.unreached) { continue }
     each_line(rock.shape, position_of(rock.counts, index), (in_block, in_grid, length) => {
       line = @times.line(index, in_block / side % side, in_block / (side * side))
-      flat[in_grid..][..length].copy_from(line[..length])
+      if line[..length].find(stencil.unreached) is some(x) {
+        first = min(first else in_grid + x, in_grid + x)
+      }
     })
   }
 
-  flat
+  first.map(index => rock.shape.cell_at(index))
+}
+
+// Passes the times in the grid's order, as little-endian bytes, whole rows along x at a time.
+pub fn Field.each_row<E>(self, rock: Medium, add: fn([u8]) fails E) {
+  [across, rows_of_blocks, _] = rock.counts
+  stride = 4 * side * across
+  var bytes = List.filled(side * stride, u8(0))
+  for z in 0..rock.shape.nz {
+    for y in 0..rock.shape.ny by side {
+      @times.unpack(across * (y / side + rows_of_blocks * (z / side)), across, z % side, edit bytes)
+      rows = bytes[..min(side, rock.shape.ny - y) * stride]
+      if stride == 4 * rock.shape.nx {
+        add(rows)
+      } else {
+        for row in rows.chunks(stride) { add(row[..4 * rock.shape.nx]) }
+      }
+    }
+  }
 }
 
 fn position_of(counts: [Int; 3], index: Int) -> [Int; 3] {

@@ -1,7 +1,7 @@
 import random
 import ./batch { Direction }
 import ./plain
-import ./samples { Geology, any_cell, any_rock, medium_of, rock_of, times_in }
+import ./samples { Geology, any_cell, any_rock, flatten, medium_of, rock_of, times_in }
 
 const corner = Cell { x: 0, y: 0, z: 0 }
 
@@ -20,7 +20,8 @@ test "no sweep increases a time, whatever its direction" (
   var rng = random.new(seed)
   rock = any_rock(edit rng, geology)
   crust = medium_of(rock)
-  var field = Field.new(crust, any_cell(edit rng, rock.shape))
+  var field = Field.new(crust, 1)
+  field.start(crust, any_cell(edit rng, rock.shape))
   for direction in order.first_items(16) {
     for index in 0..crust.crossings.places.size {
       for axis in 0..3 {
@@ -28,12 +29,9 @@ test "no sweep increases a time, whatever its direction" (
       }
     }
 
-    // Sweeps go down and up in turn, so one of these two is in that direction.
-    for _ in 0..2 {
-      before = field.flatten(crust)
-      if field.agenda.start_sweep() { _ = field.sweep(crust) }
-      for i, time in field.flatten(crust) { expect time <= before[i] }
-    }
+    before = flatten(field, crust)
+    _ = field.sweep(crust)
+    for i, time in flatten(field, crust) { expect time <= before[i] }
   }
 }
 
@@ -61,10 +59,10 @@ test "a grid can be one cell" {
 
 test "blocks that the wave has left aren't swept again" {
   crust = medium_of(rock_of(Shape { nx: 32, ny: 32, nz: 32, spacing: 100 }, _ => 5000))
-  var field = Field.new(crust, corner)
-  var swept = 0
-  while field.agenda.start_sweep() { swept += field.sweep(crust) }
-  expect swept == 64
+  var field = Field.new(crust, 1)
+  field.start(crust, corner)
+  expect List.filled_by(99, _ => field.sweep(crust)).sum() == 64
+  expect field.sweep(crust) == 0
 }
 
 // A first-order scheme can't follow the tight curve of the front near its source. That makes it

@@ -22,3 +22,10 @@ for network in one five; do
     cmp expected actual
   done
 done
+
+# A pipe or a link is written another way than a plain file is.
+"$PROGRAM" times speeds five -o /dev/stdout | cmp - expected
+ln -s target link
+"$PROGRAM" times speeds five -o link
+test -L link
+cmp target expected
