@@ -48,7 +48,7 @@ pub fn Event.picks(self) -> List<Pick> {
   }
 
   first = @first_time()
-  @arrivals.map(arrival => Pick { station: arrival.station, time: u32(arrival.time - first) })
+  @arrivals.map(arrival => Pick { station: u32(arrival.station), time: u32(arrival.time - first) })
 }
 
 // Returns the events in the order that they're first named.

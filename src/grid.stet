@@ -24,6 +24,11 @@ pub fn Shape.cell_at(self, index: Size) -> Cell {
   Cell { x: index % @nx, y: index / @nx % @ny, z: index / (@nx * @ny) }
 }
 
+// The same order, for a grid of anything.
+pub inline fn position_of(counts: [Int; 3], index: Int) -> [Int; 3] {
+  [index % counts[0], index / counts[0] % counts[1], index / (counts[0] * counts[1])]
+}
+
 pub data Rock { shape: Shape, speeds: List<Speed> } where speeds.size == shape.cell_count()
 
 test "cells are numbered along x first" {

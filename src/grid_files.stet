@@ -5,12 +5,14 @@
 //     quake-times NX NY NZ SPACING NAME...    and then, for each station, a u32 for each cell
 import cores
 import io
-import ./atlas
 import ./blocks
-import ./grid { Cell, Rock, Shape }
+import ./chart { Chart }
+import ./closeup { Fit }
+import ./grid { Rock, Shape }
 import ./medium { Slab }
+import ./misfit { Pick }
 import ./records { Invalid }
-import ./region { Region }
+import ./search
 import ./stencil
 
 const speeds_tag = "quake-speeds"
@@ -114,18 +116,34 @@ pub fn TimesFile.read_cells(self, indexes: [Size]) -> List<List<u32>> {
   })
 }
 
-pub fn TimesFile.read_atlas(self) -> Region {
-  slabs = cores.map(atlas.slab_tops(@shape), top => {
-    first = @shape.index_of(Cell { x: 0, y: 0, z: top })
-    count = atlas.cells_in_slab(@shape, top)
-    atlas.cut_slab(
-      @shape,
-      top,
-      List.filled_by(@stations.size, station => @read(station, first, count)),
-    )
-  })
+pub fn TimesFile.read_chart(self) -> Chart {
+  Chart.new(
+    @shape,
+    @stations.size,
+    (station, first, edit bytes) => @read_bytes(station, first, edit bytes),
+  )
+}
 
-  atlas.join_slabs(@shape, slabs)
+pub fn TimesFile.best_fits(self, tree: Chart, events: [List<Pick>]) -> List<Fit?> {
+  search.best_fits(
+    @shape,
+    @stations.size,
+    tree,
+    events,
+    (station, first, edit bytes) => @read_bytes(station, first, edit bytes),
+  )
+}
+
+// The file is read twice, and the second reading relies on what the first one found.
+pub fn TimesFile.unchanged_during<T: Owned, E>(self, work: fn() -> T fails E | io.Error) -> T {
+  @file.fail_if_changed(work)
+}
+
+// Fills `bytes` with a station's times, from the cell at the index `first` on. It doesn't check
+// them.
+fn TimesFile.read_bytes(self, station: Size, first: Size, edit bytes: [u8]) {
+  at = @header_size + 4 * (station * @shape.cell_count() + first)
+  if @file.read_at(at, edit bytes) < bytes.size { fail cut_short() }
 }
 
 fn shape_fields(shape: Shape) -> Text { "{shape.nx} {shape.ny} {shape.nz} {shape.spacing}" }

@@ -3,6 +3,7 @@
 import cli
 import cores
 import io
+import parallel
 import random
 import system
 import ./catalog
@@ -142,9 +143,14 @@ fn simulate_events(options: Simulate) {
 fn locate_events(options: Locate) {
   file = reading(options.times, path => TimesFile.open(path))
   all = reading(options.arrivals, path => events.parse(io.read_text(path), file.stations))
-  atlas = reading(options.times, _ => file.read_atlas())
-  report = catalog.report(file.shape, atlas, all, options.min_stations)
-  io.with_stdout(add => add(report))
+  picks = parallel.map(all, event => catalog.picks_to_fit(event, options.min_stations))
+  fits = reading(
+    options.times,
+    _ => file.unchanged_during(() => file.best_fits(file.read_chart(), picks)),
+  )
+  io.with_stdout(add => {
+    for lines in catalog.report(file.shape, all, fits) { add(lines) }
+  })
 }
 
 fn check_output(out: cli.File, inputs: [cli.File]) {

@@ -6,7 +6,7 @@
 import ./agenda { Agenda, need }
 import ./batch { Batch, Job, lanes, unchanged, wall }
 import ./blocks { Blocks, block_size, side }
-import ./grid { Cell, Shape }
+import ./grid { Cell, Shape, position_of }
 import ./medium { Medium, each_line }
 import ./stencil
 
@@ -145,8 +145,4 @@ pub fn Field.each_row<E>(self, rock: Medium, add: fn([u8]) fails E) {
       }
     }
   }
-}
-
-fn position_of(counts: [Int; 3], index: Int) -> [Int; 3] {
-  [index % counts[0], index / counts[0] % counts[1], index / (counts[0] * counts[1])]
 }

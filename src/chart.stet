@@ -1,0 +1,231 @@
+// A tree of the stations' trends, and the search through it for the blocks where an event may be.
+//
+// The lowest level has a trend for each block of cells, and each level above has one for each group
+// of the level below. That's a hundredth of the grids' size, and it rules out nearly every block.
+import cores
+import masks
+import parallel
+import ./blocks { block_size, side }
+import ./grid { Shape }
+import ./misfit { Pick }
+import ./records { Invalid }
+import ./stencil
+import ./strip { Strip }
+import ./trend { Extent, Group, Trend, lanes }
+
+// `parts` says what each box is: the index of a group in the level below, or else of a block.
+type Node { group: Group, parts: [u32; lanes] }
+
+// The last level has one node.
+pub type Chart { levels: List<List<Node>> }
+
+// How the parts of one level are gathered into nodes: `span` of them along each axis.
+type Plan { part_counts: [Int; 3], part_size: [Int; 3], span: [Int; 3] }
+
+// Keeps a node as near to a cube as it can. Of equal axes it takes depth first, since that's the
+// one that arrivals say least about.
+fn Plan.new(part_counts: [Int; 3], part_size: [Int; 3]) -> Plan {
+  var span = [1; 3]
+  for _ in 0..4 {
+    open = [2, 1, 0].filter(axis => span[axis] < part_counts[axis])
+    if open.min_by(axis => span[axis] * part_size[axis]) is some(axis) { span[axis] *= 2 }
+  }
+
+  Plan { part_counts, part_size, span }
+}
+
+fn Plan.lowest(shape: Shape) -> Plan { Plan.new(shape.cube_counts(side), [1; 3]) }
+fn Plan.count(self, axis: Int) -> Int { @part_counts[axis].ceil_div(@span[axis]) }
+
+fn Plan.above(self) -> Plan {
+  size = [@part_size[0] * @span[0], @part_size[1] * @span[1], @part_size[2] * @span[2]]
+  Plan.new([@count(0), @count(1), @count(2)], size)
+}
+
+// Returns the node at this index, with its boxes but no trends yet.
+fn Plan.node(self, index: Int, station_count: Size, extent: fn([Int; 3], Size) -> Extent) -> Node {
+  [x0, y0, z0] = grid.position_of([@count(0), @count(1), @count(2)], index)
+  [nx, ny, nz] = @part_counts
+  var boxes = List<Extent>(), parts = [u32(0); lanes]
+  for z in z0 * @span[2]..min((z0 + 1) * @span[2], nz) {
+    for y in y0 * @span[1]..min((y0 + 1) * @span[1], ny) {
+      for x in x0 * @span[0]..min((x0 + 1) * @span[0], nx) {
+        part = x + nx * (y + ny * z)
+        parts[boxes.size] = u32(part)
+        boxes.push(extent([x, y, z], part))
+      }
+    }
+  }
+
+  Node { group: Group.new(boxes, station_count), parts }
+}
+
+// Some rows of the lowest level's nodes, at one depth. It's the work that one core takes at a time.
+type Band { y: Int, count: Int, z: Int }
+
+fn bands(shape: Shape) -> List<Band> {
+  plan = Plan.lowest(shape)
+  step = strip.least_block_rows(shape).ceil_div(plan.span[1])
+  var all = List<Band>()
+  for z in 0..plan.count(2) {
+    for y in 0..plan.count(1) by step {
+      all.push(Band { y, count: min(step, plan.count(1) - y), z })
+    }
+  }
+
+  all
+}
+
+fn Band.nodes<E>(
+  self,
+  shape: Shape,
+  station_count: Size,
+  read: fn(Size, Size, edit [u8]) fails E | Invalid,
+) -> List<Node> {
+  plan = Plan.lowest(shape)
+  first = plan.count(0) * (@y + plan.count(1) * @z)
+  var nodes = List.filled_by(@count * plan.count(0), i => {
+    plan.node(first + i, station_count, (position, _) => strip.extent_of(shape, position))
+  })
+
+  var times = Strip.new(shape)
+  for station in 0..station_count {
+    for z in @z * plan.span[2]..min((@z + 1) * plan.span[2], plan.part_counts[2]) {
+      times.load(
+        @y * plan.span[1],
+        @count * plan.span[1],
+        z,
+        (index, edit bytes) => read(station, index, edit bytes),
+      )
+      if fit_blocks(times, station, z * side, edit nodes) >= stencil.unreached {
+        fail Invalid { message: "it has a time that's out of range" }
+      }
+    }
+  }
+
+  nodes
+}
+
+// Sets the station's trends for the blocks that start at depth `top`, and returns their latest
+// time. If that's out of range, the trends mean nothing.
+simd fn fit_blocks(times: Strip, station: Size, top: Int, edit nodes: [Node]) -> u32 {
+  var block = [u32(0); block_size], latest = [u32(0); lanes]
+  for edit node in nodes {
+    for k in 0..node.group.boxes.size {
+      box = node.group.boxes[k]
+      if box.low[2] != top { continue }
+      times.copy_block(box, edit block)
+      for i in 0..block_size / lanes {
+        for j in 0..lanes { latest[j] = max(latest[j], block[i * lanes + j]) }
+      }
+
+      node.group.set(k, station, Trend.of_block(block, box))
+    }
+  }
+
+  latest.max() else panic("there are lanes")
+}
+
+// Reads every time once, on all cores, and refuses any that's out of range. `read` fills its buffer
+// with a station's times, from the cell at that index on.
+pub fn Chart.new<E: Copy>(
+  shape: Shape,
+  station_count: Size,
+  read: concurrent fn(Size, Size, edit [u8]) fails E | Invalid,
+) -> Chart {
+  var levels = List<List<Node>>(), plan = Plan.lowest(shape), below = List<Node>()
+  for nodes in take cores.map(bands(shape), band => band.nodes(shape, station_count, read)) {
+    below.append(nodes)
+  }
+
+  while below.size > 1 {
+    plan = plan.above()
+    above = parallel.filled_by(plan.count(0) * plan.count(1) * plan.count(2), index => {
+      var node = plan.node(index, station_count, (_, part) => below[part].group.outline())
+      for k in 0..node.group.boxes.size {
+        for station, trend in below[node.parts[k]].group.joined() {
+          node.group.set(k, station, trend)
+        }
+      }
+
+      node
+    })
+
+    levels.push(replace(edit below, above))
+  }
+
+  levels.push(below)
+  Chart { levels }
+}
+
+// Returns a number for the part of the grid that looks likeliest, without going to the large
+// levels. Events that have the same one use many of the same nodes.
+pub fn Chart.guess(self, picks: [Pick]) -> Size {
+  require picks.size > 0
+
+  var index = 0
+  for level in reverse min(2, @levels.size)..@levels.size {
+    node = @levels[level][index]
+    outlook = node.group.outlook(picks)
+    index = node.parts[trend.least_of(node.all_boxes(), k => outlook.likely[k])]
+  }
+
+  index
+}
+
+// Returns a bit for each box.
+inline fn Node.all_boxes(self) -> u64 { (u64(1) << @group.boxes.size) - 1 }
+
+// A block that may have an event's best cell, and a distance that none of its cells is below.
+pub data Lead { block: u32, least: F32 }
+
+// Replaces `leads` with blocks that have all the cells of the smallest misfit, and returns a
+// distance that those cells don't exceed.
+pub fn Chart.find_leads(self, picks: [Pick], edit leads: List<Lead>) -> F32 {
+  require picks.size > 0
+
+  var limit = F32.infinity()
+  leads.clear()
+  @search(@levels.size - 1, 0, picks, edit limit, edit leads)
+  leads.retain(lead => lead.least <= limit)
+  limit
+}
+
+simd fn Chart.search(
+  self,
+  level: Size,
+  index: Size,
+  picks: [Pick],
+  edit limit: F32,
+  edit leads: List<Lead>,
+) {
+  node = @levels[level][index]
+  outlook = node.group.outlook(picks)
+  present = node.all_boxes()
+  if level == 0 {
+    if u64(masks.bitmask_x16(k => outlook.likely[k] < limit * limit)) & present != 0 {
+      for most in node.group.at_most(picks, outlook.spot)[..node.group.boxes.size] {
+        if most < limit { limit = most }
+      }
+    }
+
+    var open = u64(masks.bitmask_x16(k => outlook.least[k] <= limit)) & present
+    while open != 0 {
+      k = masks.first_set_bit(open)
+      leads.push(Lead { block: node.parts[k], least: outlook.least[k] })
+      open = masks.clear_first_set_bit(open)
+    }
+
+    return
+  }
+
+  // The order doesn't change the answer, but the sooner a good fit is found, the more it rules out.
+  var open = present
+  loop {
+    open &= u64(masks.bitmask_x16(k => outlook.least[k] <= limit))
+    if open == 0 { return }
+    next = trend.least_of(open, k => outlook.likely[k])
+    open ^= u64(1) << next
+    @search(level - 1, node.parts[next], picks, edit limit, edit leads)
+  }
+}

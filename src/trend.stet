@@ -1,0 +1,375 @@
+// A station's travel times across a box of cells are close to a linear function of position. A
+// trend is that function, with how far the times stray from it.
+//
+// Trends are floats, so each step allows for its own rounding. They only ever rule cells out. Those
+// that are left are compared in whole numbers.
+import masks
+import ./blocks { block_size, side }
+import ./misfit { Pick }
+
+pub const lanes = 16
+
+// One number for each of sixteen boxes.
+pub type Row = [F32; lanes]
+
+// An operation on F32s is never off by more than this share of its result.
+pub const rounding: F32 = 1.0 / 16_777_216.0
+
+// The cells from `low` to `high`, which are both included.
+pub data Extent { low: [Int; 3], high: [Int; 3] }
+
+pub inline fn Extent.center(self, axis: Int) -> F64 { F64(@low[axis] + @high[axis]) / 2.0 }
+pub inline fn Extent.reach(self, axis: Int) -> F64 { F64(@high[axis] - @low[axis]) / 2.0 }
+
+// The time of the cell at `d` from the box's center is within `stray` of `middle + slopes · d`.
+pub data Trend { middle: F32, slopes: [F32; 3], stray: F32 }
+
+// The times, less `slopes · d`, are from `least` to `greatest`.
+inline fn Trend.between(least: F64, greatest: F64, slopes: [F32; 3]) -> Trend {
+  stray = (greatest - least) / 2.0 + 4.0 * F64(rounding) * (least.abs() + greatest.abs())
+  Trend { middle: F32((least + greatest) / 2.0), slopes, stray: F32(stray) }
+}
+
+// Any slope gives a true trend. No rock gives one as steep as this, and with none steeper, a time
+// less its slopes fits in an i32.
+const max_slope = 1 << 21
+
+// `times` are a block's, and are all less than `stencil.unreached`. Where the block sticks out of
+// the box, it repeats the cells at the edge.
+pub inline fn Trend.of_block(times: [u32; block_size], box: Extent) -> Trend {
+  var slopes = [i32(0); 3], ramps = [[i32(0); side]; 3], shift = 0.0
+  for axis in 0..3 {
+    // The mean of the slopes along four edges.
+    var rise = 0
+    for corner in 0..8 {
+      time = Int(times[blocks.cell_at(corner & 1, (corner >> 1) & 1, corner >> 2) * (side - 1)])
+      rise += if (corner >> axis) & 1 == 1 { time } else { -time }
+    }
+
+    steps = box.high[axis] - box.low[axis]
+    slope = if steps == side - 1 { rise / (4 * (side - 1)) } else { rise / (4 * max(steps, 1)) }
+    slopes[axis] = i32(slope.clamp(-max_slope, max_slope))
+    for i in 0..side {
+      ramps[axis][i] = slopes[axis] *% min(i32(i), i32.wrap(steps))
+    }
+
+    shift += F64(slopes[axis]) * box.reach(axis)
+  }
+
+  // Each pass takes two lines.
+  var plane = [[i32(0); 2 * side]; side / 2]
+  for y in 0..side / 2 {
+    for k in 0..2 * side {
+      plane[y][k] = ramps[0][k % side] +% ramps[1][2 * y + k / side]
+    }
+  }
+
+  var least = [i32.max_value(); 2 * side], greatest = [i32.min_value(); 2 * side]
+  for z in 0..side {
+    for y in 0..side / 2 {
+      for k in 0..2 * side {
+        rest = i32.wrap(times[blocks.cell_at(k, 2 * y, z)]) -% plane[y][k] -% ramps[2][z]
+        (least[k], greatest[k]) = (min(least[k], rest), max(greatest[k], rest))
+      }
+    }
+  }
+
+  var low = least[0], high = greatest[0]
+  for k in 0..2 * side { (low, high) = (min(low, least[k]), max(high, greatest[k])) }
+  Trend.between(F64(low) + shift, F64(high) + shift, [
+    F32(slopes[0]),
+    F32(slopes[1]),
+    F32(slopes[2]),
+  ])
+}
+
+// One station's trends for the boxes of a Group.
+type Trends { middle: Row, slopes: [Row; 3], stray: Row }
+
+const blank_row: Row = [0.0; lanes]
+
+// Up to sixteen boxes, with each station's trend in each.
+pub type Group {
+  reaches: [Row; 3],
+  scale: Row,  // No time, and no part of a trend, is greater.
+  trends: List<Trends>,
+  pub readonly boxes: List<Extent>,
+}
+
+// The trends have yet to be set.
+pub fn Group.new(take boxes: List<Extent>, station_count: Size) -> Group {
+  require 1 <= boxes.size <= lanes
+
+  var reaches = [blank_row; 3]
+  for k, box in boxes {
+    for axis in 0..3 { reaches[axis][k] = F32(box.reach(axis)) }
+  }
+
+  blank = Trends { middle: blank_row, slopes: [blank_row; 3], stray: blank_row }
+  Group { reaches, scale: blank_row, trends: List.filled(station_count, blank), boxes }
+}
+
+pub inline fn Group.set(edit self, k: Size, station: Size, trend: Trend) {
+  edit trends = @trends[station]
+  (trends.middle[k], trends.stray[k]) = (trend.middle, trend.stray)
+  var scale = trend.middle.abs() + trend.stray
+  for axis in 0..3 {
+    trends.slopes[axis][k] = trend.slopes[axis]
+    scale += trend.slopes[axis].abs() * @reaches[axis][k]
+  }
+
+  if scale > @scale[k] { @scale[k] = scale }
+}
+
+// Returns the box around all of the group's.
+pub fn Group.outline(self) -> Extent {
+  var outline = @boxes[0]
+  for box in @boxes {
+    for axis in 0..3 {
+      outline.low[axis] = min(outline.low[axis], box.low[axis])
+      outline.high[axis] = max(outline.high[axis], box.high[axis])
+    }
+  }
+
+  outline
+}
+
+// Returns each station's trend across the outline.
+pub simd fn Group.joined(self) -> List<Trend> {
+  outline = @outline()
+  var offsets = [[0.0; lanes]; 3]
+  for k, box in @boxes {
+    for axis in 0..3 { offsets[axis][k] = box.center(axis) - outline.center(axis) }
+  }
+
+  @trends.map(trends => {
+    var slopes = [F32(0); 3]
+    for axis in 0..3 { slopes[axis] = trends.slopes[axis].sum() / F32(@boxes.size) }
+    var least = F64.infinity(), greatest = -F64.infinity()
+    for k in 0..@boxes.size {
+      var middle = F64(trends.middle[k]), stray = F64(trends.stray[k]) + F64(rounding * @scale[k])
+      for axis in 0..3 {
+        middle -= F64(slopes[axis]) * offsets[axis][k]
+        stray += (F64(trends.slopes[axis][k]) - F64(slopes[axis])).abs() * F64(@reaches[axis][k])
+      }
+
+      if middle - stray < least { least = middle - stray }
+      if middle + stray > greatest { greatest = middle + stray }
+    }
+
+    Trend.between(least, greatest, slopes)
+  })
+}
+
+// A cell's distance is the square root of the sum of its squared residuals. So its misfit is its
+// squared distance times the number of picks.
+pub data Outlook {
+  least: Row,      // No cell of the box has a smaller distance.
+  likely: Row,     // The squared distance at `spot`, if the trends were exact.
+  spot: [Row; 3],  // Where the trends fit best, from the box's center.
+}
+
+// Of the bits that are set, returns the one with the least value.
+pub inline fn least_of(bits: u64, value: fn(Size) -> F32) -> Size {
+  require bits != 0
+
+  var best = masks.first_set_bit(bits), least = value(best), rest = masks.clear_first_set_bit(bits)
+  while rest != 0 {
+    bit = masks.first_set_bit(rest)
+    best = if value(bit) < least { bit } else { best }
+    least = if value(bit) < least { value(bit) } else { least }
+    rest = masks.clear_first_set_bit(rest)
+  }
+
+  best
+}
+
+// For weights w that add up to 0, a cell's distance is at least w · starts / |w|, by the
+// Cauchy-Schwarz inequality. That's linear in the starts, so its least value in a box is easy to
+// find. It's closest to the truth if the weights are the residuals at the best spot.
+pub simd fn Group.outlook(self, picks: [Pick]) -> Outlook {
+  require picks.size > 0
+
+  (spot, mean) = @best_spot(picks)
+  var sums = Weighted {}, last_weights = blank_row, latest: u32 = 0
+  for i, pick in picks {
+    trends = @trends[pick.station]
+    latest = max(latest, pick.time)
+    starts = trends.starts(pick)
+    var weights = trends.residuals(starts, spot, mean)
+    if i == picks.size - 1 { weights = last_weights }
+    for k in 0..lanes { last_weights[k] -= weights[k] }
+    sums.add(weights, starts, trends)
+  }
+
+  var least = blank_row
+  share = allowance(picks.size)
+  for k in 0..lanes {
+    var lowest = sums.starts[k] - sums.strays[k] - sums.sizes[k] * share * (@scale[k] + F32(latest))
+    for axis in 0..3 { lowest -= sums.slopes[axis][k].abs() * @reaches[axis][k] }
+    least[k] = if lowest > 0.0 {
+      lowest / ((sums.squares[k] + 1.0).sqrt() * (1.0 + share))
+    } else {
+      0.0
+    }
+  }
+
+  Outlook { least, likely: sums.squares, spot }
+}
+
+// Rounding changes a few sums of `count` terms, and what's worked out from them, by less than this
+// share of the sum of the terms' sizes.
+pub inline fn allowance(count: Size) -> F32 { 4.0 * F32(count + 8) * rounding }
+
+// Sums over the picks, with a weight on each.
+type Weighted {
+  squares: Row = blank_row,  // Of the weights alone.
+  sizes: Row = blank_row,    // Of their absolute values.
+  starts: Row = blank_row,
+  slopes: [Row; 3] = [blank_row; 3],
+  strays: Row = blank_row,
+}
+
+inline fn Weighted.add(edit self, weights: Row, starts: Row, trends: Trends) {
+  for k in 0..lanes {
+    @squares[k] = weights[k].mul_add(weights[k], @squares[k])
+    @sizes[k] += weights[k].abs()
+    @starts[k] = weights[k].mul_add(starts[k], @starts[k])
+    @strays[k] = weights[k].abs().mul_add(trends.stray[k], @strays[k])
+  }
+
+  for axis in 0..3 {
+    for k in 0..lanes {
+      @slopes[axis][k] = weights[k].mul_add(trends.slopes[axis][k], @slopes[axis][k])
+    }
+  }
+}
+
+// When the event would have had to begin at the center of each box.
+inline fn Trends.starts(self, pick: Pick) -> Row {
+  var starts = blank_row
+  time = F32(pick.time)
+  for k in 0..lanes { starts[k] = time - @middle[k] }
+  starts
+}
+
+inline fn Trends.residuals(self, starts: Row, spot: [Row; 3], mean: Row) -> Row {
+  var residuals = blank_row
+  for k in 0..lanes { residuals[k] = starts[k] - mean[k] }
+  for axis in 0..3 {
+    for k in 0..lanes {
+      residuals[k] = (-@slopes[axis][k]).mul_add(spot[axis][k], residuals[k])
+    }
+  }
+
+  residuals
+}
+
+// Solves least squares within each box, roughly, by moving along one axis at a time. It also
+// returns the mean start there. A poor answer makes a bound weak, but never wrong.
+inline fn Group.best_spot(self, picks: [Pick]) -> ([Row; 3], Row) {
+  // Sums of the three slopes and the start, and of their products with the slopes.
+  var totals = [blank_row; 4], products = [[blank_row; 4]; 3]
+  for pick in picks {
+    trends = @trends[pick.station]
+    terms = [trends.slopes[0], trends.slopes[1], trends.slopes[2], trends.starts(pick)]
+    for a in 0..4 {
+      for k in 0..lanes { totals[a][k] += terms[a][k] }
+    }
+
+    for a in 0..3 {
+      for b in 0..4 {
+        if b >= a {
+          for k in 0..lanes {
+            products[a][b][k] = terms[a][k].mul_add(terms[b][k], products[a][b][k])
+          }
+        }
+      }
+    }
+  }
+
+  share = 1.0 / F32(picks.size)
+  var inverses = [blank_row; 3]
+  for a in 0..3 {
+    for b in 0..4 {
+      for k in 0..lanes {
+        products[a][b][k] = if b < a {
+          products[b][a][k]
+        } else {
+          (totals[a][k] * -share).mul_add(totals[b][k], products[a][b][k])
+        }
+      }
+    }
+
+    for k in 0..lanes { inverses[a][k] = 1.0 / (products[a][a][k].abs() + 1.0) }
+  }
+
+  var spot = [blank_row; 3]
+  for _ in 0..rounds {
+    for a in 0..3 {
+      (b, c) = ((a + 1) % 3, (a + 2) % 3)
+      for k in 0..lanes {
+        pull = (-products[a][c][k]).mul_add(
+          spot[c][k],
+          (-products[a][b][k]).mul_add(spot[b][k], products[a][3][k]),
+        )
+        spot[a][k] = within(pull * inverses[a][k], @reaches[a][k])
+      }
+    }
+  }
+
+  (spot, mean_at(spot, totals, share))
+}
+
+const rounds = 3
+
+inline fn within(value: F32, reach: F32) -> F32 {
+  capped = if value < reach { value } else { reach }
+  if capped > -reach { capped } else { -reach }
+}
+
+inline fn mean_at(spot: [Row; 3], totals: [Row; 4], share: F32) -> Row {
+  var mean = totals[3]
+  for a in 0..3 {
+    for k in 0..lanes { mean[k] = (-totals[a][k]).mul_add(spot[a][k], mean[k]) }
+  }
+
+  for k in 0..lanes { mean[k] *= share }
+  mean
+}
+
+// Returns, for each box, a distance that the cell nearest to `spot` doesn't exceed.
+pub simd fn Group.at_most(self, picks: [Pick], spot: [Row; 3]) -> Row {
+  require picks.size > 0
+
+  var cell = [blank_row; 3], mean = blank_row, latest: u32 = 0
+  for axis in 0..3 {
+    for k in 0..lanes {
+      reach = @reaches[axis][k]
+      cell[axis][k] = within((spot[axis][k] + reach).round_half_even() - reach, reach)
+    }
+  }
+
+  share = 1.0 / F32(picks.size)
+  for pick in picks {
+    trends = @trends[pick.station]
+    latest = max(latest, pick.time)
+    starts = trends.residuals(trends.starts(pick), cell, blank_row)
+    for k in 0..lanes { mean[k] = starts[k].mul_add(share, mean[k]) }
+  }
+
+  // The starts are no farther from their true mean than from any other number.
+  var squares = blank_row, most = blank_row
+  slack = allowance(picks.size)
+  for pick in picks {
+    trends = @trends[pick.station]
+    residuals = trends.residuals(trends.starts(pick), cell, mean)
+    for k in 0..lanes {
+      farthest = residuals[k].abs() + trends.stray[k] + slack * (@scale[k] + F32(latest))
+      squares[k] = farthest.mul_add(farthest, squares[k])
+    }
+  }
+
+  for k in 0..lanes { most[k] = squares[k].sqrt() * (1.0 + slack) }
+  most
+}

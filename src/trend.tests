@@ -1,0 +1,112 @@
+import random
+import ./plain
+import ./stencil
+
+// How far a station's times are from a plane.
+table Roughness | ticks: Int {
+  flat          | 1
+  gentle        | 300
+  jagged        | 600_000_000
+}
+
+// Some blocks in a row along x, and each station's times in each of them.
+type Scene { group: Group, times: List<List<[u32; block_size]>>, picks: List<Pick> }
+
+fn any_scene(seed: u32, roughness: Roughness, is_late: Bool) -> Scene {
+  var rng = random.new(seed)
+  last = [rng.below(3 * side), rng.below(side), rng.below(side)]
+  boxes = List.filled_by(last[0] / side + 1, k => {
+    Extent { low: [k * side, 0, 0], high: [min(k * side + side - 1, last[0]), last[1], last[2]] }
+  })
+
+  station_count = 1 + rng.below(6)
+  var scene = Scene { group: Group.new(boxes, station_count), times: [], picks: [] }
+  noise = [1, 1000, 100_000][rng.below(3)]
+  for station in 0..station_count {
+    base = 200_000 + rng.below(if is_late { stencil.unreached / 2 } else { 1_000_000 })
+    slopes = List.filled_by(3, _ => rng.below(9000) - 4500)
+    scene.times.push(boxes.map(box => {
+      var times = [u32(0); block_size]
+      for i, edit time in times {
+        [x, y, z] = cell_in(box, i)
+        var bump = random.new(Int(seed) + station + 9 * (x + 99 * (y + 9 * z)))
+        time =
+          u32(base + slopes[0] * x + slopes[1] * y + slopes[2] * z + bump.below(roughness.ticks))
+      }
+
+      times
+    }))
+
+    for k, box in boxes {
+      scene.group.set(k, station, Trend.of_block(scene.times[station][k], box))
+    }
+
+    scene.picks.push(Pick {
+      station: u32(station),
+      time: u32(scene.times[station][0][77] + rng.below(noise)),
+    })
+  }
+
+  scene
+}
+
+fn cell_in(box: Extent, i: Int) -> [Int; 3] {
+  [min(box.low[0] + i % 8, box.high[0]), min(i / 8 % 8, box.high[1]), min(i / 64, box.high[2])]
+}
+
+// The least distance of any cell in the box.
+fn Scene.distance(self, k: Size) -> F64 {
+  misfits = List.filled_by(block_size, i => {
+    plain.misfit(@picks.map(pick => Int(pick.time) - @times[pick.station][k][i]))
+  })
+
+  (F64(misfits.min() else panic("a block has cells")) / F64(@picks.size)).sqrt()
+}
+
+test "a box's least distance is between its two bounds" (
+  seed: u32,
+  roughness: Roughness,
+  is_late: Bool,
+) {
+  scene = any_scene(seed, roughness, is_late)
+  outlook = scene.group.outlook(scene.picks)
+  most = scene.group.at_most(scene.picks, outlook.spot)
+  for k in 0..scene.group.boxes.size {
+    expect F64(outlook.least[k]) <= scene.distance(k) <= F64(most[k])
+  }
+}
+
+test "every time is within the stray of a joined trend" (
+  seed: u32,
+  roughness: Roughness,
+  is_late: Bool,
+) {
+  scene = any_scene(seed, roughness, is_late)
+  outline = scene.group.outline()
+  for station, joined in scene.group.joined() {
+    for k, box in scene.group.boxes {
+      for i, time in scene.times[station][k] {
+        var rest = F64(time) - F64(joined.middle)
+        for axis, at in cell_in(box, i) {
+          rest -= F64(joined.slopes[axis]) * (F64(at) - outline.center(axis))
+        }
+
+        expect rest.abs() <= F64(joined.stray)
+      }
+    }
+  }
+}
+
+test "the bounds are close where the times are a plane" {
+  box = Extent { low: [0; 3], high: [7; 3] }
+  var group = Group.new([box], 2), rising = [u32(0); block_size]
+  for i, edit time in rising { time = u32(1000 * (i % 8)) }
+  group.set(0, 0, Trend.of_block([0; block_size], box))
+  group.set(0, 1, Trend.of_block(rising, box))
+
+  // The best cells have starts that are 2000 apart.
+  picks = [Pick { station: 0, time: 0 }, Pick { station: 1, time: 9000 }]
+  outlook = group.outlook(picks)
+  expect outlook.least[0].is_near(1414.2, 1.0)
+    and group.at_most(picks, outlook.spot)[0].is_near(1414.2, 1.0)
+}
