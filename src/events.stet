@@ -55,13 +55,18 @@ pub fn Event.picks(self) -> List<Pick> {
 pub fn parse(text: Str, station_names: [Text]) -> List<Event> {
   var stations = Map<Text, Size>(), positions = Map<Text, Size>(), events = List<Event>()
   for station, name in station_names { stations[name] = station }
+  var position: Size = 0
   records.each_record(text, fields => {
     if fields.size != 1 and fields.size != 3 {
       fail Invalid { message: "expected EVENT STATION SECONDS" }
     }
 
-    position = positions.get_or_insert(fields[0], events.size)
-    if position == events.size { events.push(Event.new(fields[0])) }
+    // An event's lines are usually together.
+    if events.is_empty() or events[position].name != fields[0] {
+      position = positions.get_or_insert(fields[0], events.size)
+      if position == events.size { events.push(Event.new(fields[0])) }
+    }
+
     if fields is [_, name, seconds] {
       station = stations.get(name) else fail Invalid { message: "there's no station {name}" }
       events[position].add(Arrival { station, time: parse_time(seconds) })

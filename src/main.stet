@@ -6,8 +6,10 @@ import io
 import parallel
 import random
 import system
+import tasks
 import ./catalog
-import ./events
+import ./chart { Chart }
+import ./events { Event }
 import ./grid { Cell }
 import ./grid_files { TimesFile }
 import ./layers
@@ -142,15 +144,30 @@ fn simulate_events(options: Simulate) {
 
 fn locate_events(options: Locate) {
   file = reading(options.times, path => TimesFile.open(path))
-  all = reading(options.arrivals, path => events.parse(io.read_text(path), file.stations))
-  picks = parallel.map(all, event => catalog.picks_to_fit(event, options.min_stations))
-  fits = reading(
-    options.times,
-    _ => file.unchanged_during(() => file.best_fits(file.read_chart(), picks)),
-  )
-  io.with_stdout(add => {
-    for lines in catalog.report(file.shape, all, fits) { add(lines) }
+  report = file.unchanged_during(() => {
+    (tree, all) = read_chart_and_events(options, file)
+    picks = parallel.map(all, event => catalog.picks_to_fit(event, options.min_stations))
+    catalog.report(file.shape, all, reading(options.times, _ => file.best_fits(tree, picks)))
   })
+
+  io.with_stdout(add => {
+    for lines in report { add(lines) }
+  })
+}
+
+// One core reads the arrivals while the others start on the grids. If both files are wrong, it's
+// the arrivals that are reported.
+fn read_chart_and_events(options: Locate, file: TimesFile) -> (Chart, List<Event>) {
+  var damage = ""
+  (tree, all) = tasks.all(
+    () => some(file.read_chart()) catch Invalid(e) {
+      damage = e.message
+      none
+    },
+    () => reading(options.arrivals, path => events.parse(io.read_text(path), file.stations)),
+  )
+
+  (tree else fail Failure.refused(options.times.text(), damage), all)
 }
 
 fn check_output(out: cli.File, inputs: [cli.File]) {

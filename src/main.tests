@@ -153,6 +153,14 @@ test "a damaged grid of times is refused" with scenarios {
   })
 }
 
+test "if the arrivals and the times are both wrong, the arrivals are named" with scenarios {
+  with_tool(() => {
+    write_file("times", "quake-times 1 1 1 1 A\nzzzz")
+    write_file("arrivals", "one B 1")
+    expect_error("locate times arrivals", 1, "arrivals: line 1: there's no station B")
+  })
+}
+
 // Simulates events in the crust, and returns the lines that locate prints for them.
 fn locate_simulated(options: Str) -> List<Text> {
   expect_quiet("model crust -o speeds")

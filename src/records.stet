@@ -6,10 +6,13 @@ import ./grid { Shape }
 pub data Invalid { message: Text }
 
 pub fn each_record(text: Str, handle: fn([Str]) fails Invalid) {
-  for index, line in text.trim_prefix("\u{feff}").lines() {
-    fields = line.cut('#').0.words().list()
+  var fields = List<Str>(), line_number = 0
+  for line in text.trim_prefix("\u{feff}").split('\n') {
+    line_number += 1
+    fields.clear()
+    for field in line.cut('#').0.words() { fields.push(field) }
     if fields.is_empty() { continue }
-    handle(fields) catch e { fail Invalid { message: "line {index + 1}: {e.message}" } }
+    handle(fields) catch e { fail Invalid { message: "line {line_number}: {e.message}" } }
   }
 }
 
