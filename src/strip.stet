@@ -28,33 +28,33 @@ pub fn least_block_rows(shape: Shape) -> Int {
 // the times from the cell at that index on.
 pub fn Strip.load<E>(edit self, y: Int, count: Int, z: Int, read: fn(Size, edit [u8]) fails E) {
   (@y, @z) = (y * side, z * side)
-  @rows = min(count * side, @shape.ny - @y)
-  size = 4 * @rows * @shape.nx
+  @rows = count * side
+  (pitch, real_rows) = (4 * @shape.nx, min(@rows, @shape.ny - @y))
   depths = min(side, @shape.nz - @z)
-  @bytes.grow_to(depths * size + 4 * side, 0)  // With room to read a whole line from the last cell.
+  @bytes.grow_to(depths * @rows * pitch + 4 * side, 0)  // With room for a line from the last cell.
   for depth in 0..depths {
-    read(@shape.index_of(Cell { x: 0, y: @y, z: @z + depth }), edit @bytes[depth * size..][..size])
+    edit plane = @bytes[depth * @rows * pitch..]
+    read(@shape.index_of(Cell { x: 0, y: @y, z: @z + depth }), edit plane[..real_rows * pitch])
+    for row in real_rows..real_rows.round_up(side) {
+      plane.copy_items((row - 1) * pitch, row * pitch, pitch)
+    }
   }
-}
-
-inline fn Strip.offset(self, x: Int, y: Int, z: Int) -> Int {
-  4 * (x + @shape.nx * (y - @y + @rows * (z - @z)))
 }
 
 // Copies a block's times. Where it sticks out of the grid, it repeats the cells at the edge.
 pub inline fn Strip.copy_block(self, box: Extent, edit times: [u32; block_size]) {
-  [width, height, depth] = [
-    box.high[0] - box.low[0],
-    box.high[1] - box.low[1],
-    box.high[2] - box.low[2],
-  ]
-  first = @offset(box.low[0], box.low[1], box.low[2])
-  (row, plane) = (4 * @shape.nx, 4 * @shape.nx * @rows)
+  (width, depth) = (box.high[0] - box.low[0], box.high[2] - box.low[2])
+  pitch = 4 * @shape.nx
+  var at = 4 * box.low[0] + pitch * (box.low[1] - @y)
   for z in 0..side {
+    plane = @bytes[at..][..(side - 1) * pitch + 4 * side]
     for y in 0..side {
-      line = @bytes[first +% min(z, depth) *% plane +% min(y, height) *% row..][..4 * side]
-      for x in 0..side { times[blocks.cell_at(x, y, z)] = line.load_le32(4 * x) }
+      for x in 0..side {
+        times[blocks.cell_at(x, y, z)] = plane.load_le32(y * pitch + 4 * x)
+      }
     }
+
+    if z < depth { at += pitch * @rows }
   }
 
   if width < side - 1 {
