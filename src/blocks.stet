@@ -33,15 +33,14 @@ pub type Blocks {
 
 pub fn Blocks.new() -> Blocks { Blocks { places: [], pages: [blank_page], spare: [] } }
 
-// Starts again with `count` blocks that are all `value`, and keeps the memory.
-pub fn Blocks.reset(edit self, count: Size, value: u32) {
-  @places.clear()
-  @places.grow_by(count, Place { base: value })
-  @pages.truncate(1)
-  @spare.clear()
+// Returns `count` blocks that are all `value`.
+pub fn Blocks.filled(count: Size, value: u32) -> Blocks {
+  var grid = Blocks { places: List.filled(count, Place { base: value }), pages: [], spare: [] }
 
   // Memory costs nothing until it's written, and with this much the pages never have to move.
-  @pages.reserve_exact(2 * count)
+  grid.pages.reserve_exact(2 * count + 1)
+  grid.pages.push(blank_page)
+  grid
 }
 
 // Adds a block that's all `value`.

@@ -11,8 +11,7 @@ test "each block keeps its numbers as it and the others change width" (
   seed: u32,
   changes: List<(Bool, Spread)>,
 ) {
-  var rng = random.new(seed), grid = Blocks.new(), expected = [[u32(7); block_size]; 2]
-  grid.reset(2, 7)
+  var rng = random.new(seed), grid = Blocks.filled(2, 7), expected = [[u32(7); block_size]; 2]
   for (is_second, spread) in changes.first_items(8) {
     index = Int(is_second)
     base = rng.below((1 << 32) - spread.most)

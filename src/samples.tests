@@ -43,8 +43,7 @@ pub fn medium_of(rock: Rock) -> Medium {
 
 pub fn times_in(rock: Rock, source: Cell, threads: Size = 1) -> List<u32> {
   crust = medium_of(rock)
-  var field = Field.new(crust, threads)
-  field.start(crust, source)
+  var field = Field.new(crust, source, threads)
   while field.sweep(crust) > 0 {}
   if field.first_unreached(crust) is some(cell) { fail TooSlow.to_reach(cell) }
   flatten(field, crust)

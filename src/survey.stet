@@ -2,7 +2,8 @@
 //
 // Writing a grid takes a good part of the time that computing it does, and only one thread can
 // write. So while it writes one station's grid, each other core brings one of the next stations a
-// share nearer to its end. There's one grid of times for each core, and it's used again and again.
+// share nearer to its end. A grid only takes memory as the wave gets to its blocks, and gives it
+// back once it's written.
 import cores
 import file_changes
 import io
@@ -19,21 +20,17 @@ pub fn save(path: Path, rock: Medium, network: [Station]) {
   if is_plain_file(path) {
     file_changes.save_by_writer(path, (edit writer) => {
       writer.add(header)
-      while queue.next(rock) is some(run) {
+      while queue.next(rock) is some(field) {
         _ = parallel.both_complete(
-          () => run.field.each_row(rock, bytes => writer.add(bytes)),
+          () => field.each_row(rock, bytes => writer.add(bytes)),
           () => queue.advance(rock),
         )
-        queue.reuse(run)
       }
     })
   } else {
     io.save_or_print(path, add => {
       add(header)
-      while queue.next(rock) is some(run) {
-        run.field.each_row(rock, add)
-        queue.reuse(run)
-      }
+      while queue.next(rock) is some(field) { field.each_row(rock, add) }
     })
   }
 }
@@ -46,59 +43,61 @@ fn is_plain_file(path: Path) -> Bool {
 }
 
 // One station's work so far.
-type Run { field: Field, stage: Stage, swept: Int = 0 }
-type Stage = waiting(source: Cell) | sweeping | done(unreached: Cell?)
+type Run {
+  source: Cell,
+  field: Field? = none,
+  swept: Int = 0,
+  is_done: Bool = false,
+  unreached: Cell? = none,
+}
 
-// Sweeps until the times are final, or at least `budget` more blocks have been swept.
-fn Run.advance(edit self, rock: Medium, budget: Int) {
-  if @stage is :waiting(source) {
-    @field.start(rock, source)
-    @stage = :sweeping
-  }
-
-  before = @swept
-  while @stage is :sweeping and @swept - before < budget {
-    count = @field.sweep(rock)
+// Sweeps until the times are final, or until it has swept `goal` blocks in all.
+fn Run.advance(edit self, rock: Medium, threads: Size, goal: Int) {
+  if @field is none { @field = Field.new(rock, @source, threads) }
+  edit field = @field else panic("it was just made")
+  while not @is_done and @swept < goal {
+    count = field.sweep(rock)
     @swept += count
-    if count == 0 { @stage = :done(@field.first_unreached(rock)) }
+    if count == 0 { (@is_done, @unreached) = (true, field.first_unreached(rock)) }
   }
 }
 
-// The stations that are under way, in order, and those that have yet to start, last first.
-type Queue { runs: List<Run>, sources: List<Cell>, budget: Int = Int.max_value() }
+type Queue {
+  runs: List<Run>,  // The stations that are left, last first.
+  at_once: Size,    // How many of them are under way.
+  threads: Size,    // How many threads each may use.
+  usual: Int,       // How many blocks a station is expected to sweep.
+}
 
 fn Queue.new(rock: Medium, sources: [Cell], core_count: Int) -> Queue {
-  count = min(core_count, sources.size)
-
-  // Cores that have no station of their own help with the others' planes.
-  threads = core_count / max(min(core_count - 1, sources.size), 1)
-  runs =
-    sources[..count].map(source => Run { field: Field.new(rock, threads), stage: :waiting(source) })
-  Queue { runs, sources: sources[count..].reversed() }
+  // One core writes. Any that have no station of their own help with the others' planes.
+  at_once = max(min(core_count - 1, sources.size), 1)
+  Queue {
+    runs: sources.reversed().map(source => Run { source }),
+    at_once,
+    threads: core_count / at_once,
+    usual: rock.crossings.places.size * 3 / 2,
+  }
 }
 
-// Finishes the first run, and brings the others a share nearer.
+// Finishes the next station, and leaves each of those after it one more share short of its end.
 fn Queue.advance(edit self, rock: Medium) {
-  budget = @budget
-  @runs.parallel_each(
-    (i, edit run) => run.advance(rock, if i == 0 { Int.max_value() } else { budget })
-  )
+  (threads, usual, count) = (@threads, @usual, min(@at_once, @runs.size))
+  @runs.last_items(count).parallel_each((i, edit run) => {
+    run.advance(
+      rock,
+      threads,
+      if i == count - 1 { Int.max_value() } else { usual * (i + 1) / count },
+    )
+  })
 }
 
 // Returns the next station's finished times. A failure waits its turn too, so it's the same one at
 // any thread count.
-fn Queue.next(edit self, rock: Medium) -> Run? {
-  if (try @runs.first()).stage is not :done(_) { @advance(rock) }
-  run = @runs.remove(0)
-  if run.stage is :done(some(cell)) { fail TooSlow.to_reach(cell) }
-
-  // Stations take about as long as each other.
-  @budget = run.swept / max(@runs.size, 1)
-  run
-}
-
-fn Queue.reuse(edit self, take run: Run) {
-  if @sources.pop() is some(source) {
-    @runs.push(Run { field: take run.field, stage: :waiting(source) })
-  }
+fn Queue.next(edit self, rock: Medium) -> Field? {
+  if not (try @runs.last()).is_done { @advance(rock) }
+  run = try @runs.pop()
+  if run.unreached is some(cell) { fail TooSlow.to_reach(cell) }
+  @usual = run.swept
+  take run.field
 }

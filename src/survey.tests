@@ -16,14 +16,13 @@ fn run_all(
   var queue = Queue.new(crust, sources, core_count), grids = List<List<u32>>()
   loop {
     next = queue.next(crust) catch :to_reach(cell) { return (grids, cell) }
-    run = next else return (grids, none)
-    grids.push(flatten(run.field, crust))
+    field = next else return (grids, none)
+    grids.push(flatten(field, crust))
     if overlaps { queue.advance(crust) }
-    queue.reuse(run)
   }
 }
 
-test "the stations' grids come out in order, whatever was in a field before" (
+test "the stations' grids come out in order, on any number of cores" (
   seed: u32,
   geology: Geology,
   core_count: CoreCount,

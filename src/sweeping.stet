@@ -15,23 +15,11 @@ import ./stencil
 pub type Field { times: Blocks, agenda: Agenda, batches: List<Batch> }
 
 // The blocks of a plane are shared out among this many threads.
-pub fn Field.new(rock: Medium, threads: Size) -> Field {
-  require threads > 0
-
-  Field {
-    times: Blocks.new(),
-    agenda: Agenda.new(rock.counts, [0; 3]),
-    batches: List.filled_by(threads, _ => Batch.new()),
-  }
-}
-
-// Forgets the times so far, and puts the source in this cell.
-pub fn Field.start(edit self, rock: Medium, source: Cell) {
-  require source.x < rock.shape.nx, source.y < rock.shape.ny, source.z < rock.shape.nz
+pub fn Field.new(rock: Medium, source: Cell, threads: Size) -> Field {
+  require source.x < rock.shape.nx, source.y < rock.shape.ny, source.z < rock.shape.nz, threads > 0
 
   count = rock.crossings.places.size
-  edit times = @times
-  times.reset(count, stencil.unreached)
+  var times = Blocks.filled(count, stencil.unreached)
   times.push_uniform(wall)
   for index in 0..count {
     position = position_of(rock.counts, index)
@@ -45,11 +33,13 @@ pub fn Field.start(edit self, rock: Medium, source: Cell) {
   times.set(home, cells)
 
   // The source may be on a face of its block.
-  @agenda = Agenda.new(rock.counts, position)
-  job = @agenda.job(home)
+  var plan = Agenda.new(rock.counts, position)
+  job = plan.job(home)
   for indexes in [job.behind, job.ahead, [home; 3]] {
-    for index in indexes { @agenda.wake(index, agenda.any_sweep, 0, by: index) }
+    for index in indexes { plan.wake(index, agenda.any_sweep, 0, by: index) }
   }
+
+  Field { times, agenda: plan, batches: List.filled_by(threads, _ => Batch.new()) }
 }
 
 fn sticks_out(shape: Shape, position: [Int; 3]) -> Bool {

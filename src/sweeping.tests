@@ -20,8 +20,7 @@ test "no sweep increases a time, whatever its direction" (
   var rng = random.new(seed)
   rock = any_rock(edit rng, geology)
   crust = medium_of(rock)
-  var field = Field.new(crust, 1)
-  field.start(crust, any_cell(edit rng, rock.shape))
+  var field = Field.new(crust, any_cell(edit rng, rock.shape), 1)
   for direction in order.first_items(16) {
     for index in 0..crust.crossings.places.size {
       for axis in 0..3 {
@@ -59,8 +58,7 @@ test "a grid can be one cell" {
 
 test "blocks that the wave has left aren't swept again" {
   crust = medium_of(rock_of(Shape { nx: 32, ny: 32, nz: 32, spacing: 100 }, _ => 5000))
-  var field = Field.new(crust, 1)
-  field.start(crust, corner)
+  var field = Field.new(crust, corner, 1)
   expect List.filled_by(99, _ => field.sweep(crust)).sum() == 64
   expect field.sweep(crust) == 0
 }
