@@ -263,10 +263,8 @@ simd fn Batch.update(edit self) {
   var is_unsettled = [[u32(0); lanes]; 3]
   for group in visits {
     var along = [[u32(0); group_size * lanes]; 3], crossings = [u32(0); group_size * lanes]
-    var before = [[u32(0); lanes]; group_size]
     for i in 0..group_size {
       at = Int(group[i].padded)
-      before[i] = @times[at]
       for axis in 0..3 {
         for k in 0..lanes {
           along[axis][i * lanes + k] = min(@times[at - steps[axis]][k], @times[at + steps[axis]][k])
@@ -279,7 +277,8 @@ simd fn Batch.update(edit self) {
     arrivals = stencil.arrivals(along[0], along[1], along[2], crossings)
     for i in 0..group_size {
       visit = group[i]
-      var updated = before[i], lowered = [unchanged; lanes]
+      if i > 0 and visit.cell == group[0].cell { continue }
+      var updated = @times[visit.padded], lowered = [unchanged; lanes]
       for k in 0..lanes {
         time = arrivals[i * lanes + k]
         lowered[k] = if i32.wrap(time) < i32.wrap(updated[k]) { time } else { unchanged }
@@ -408,7 +407,7 @@ const group_size = 4
 // gives the same times as three nested loops.
 const visits = plan_visits()
 
-// Goes by diagonals, and repeats a cell in its group if too few are ready.
+// Goes by diagonals, and repeats a group's first cell if too few are ready.
 fn plan_visits() -> List<[Visit; group_size]> {
   var waiting = List
     .filled_by(block_size, i => [i % side, i / side % side, i / (side * side)])
