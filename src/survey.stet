@@ -43,52 +43,45 @@ fn is_plain_file(path: Path) -> Bool {
 }
 
 // One station's work so far.
-type Run {
-  source: Cell,
-  field: Field? = none,
-  swept: Int = 0,
-  is_done: Bool = false,
-  unreached: Cell? = none,
-}
+type Run { source: Cell, field: Field? = none, is_done: Bool = false, unreached: Cell? = none }
 
-// Sweeps until the times are final, or until it has swept `goal` blocks in all.
+// Sweeps until the times are final, or until its work in all comes to `goal`.
 fn Run.advance(edit self, rock: Medium, threads: Size, goal: Int) {
   if @field is none { @field = Field.new(rock, @source, threads) }
   edit field = @field else panic("it was just made")
-  while not @is_done and @swept < goal {
-    count = field.sweep(rock)
-    @swept += count
-    if count == 0 { (@is_done, @unreached) = (true, field.first_unreached(rock)) }
+  while not @is_done and field.work < goal {
+    if field.sweep(rock) == 0 { (@is_done, @unreached) = (true, field.first_unreached(rock)) }
   }
 }
 
 type Queue {
   runs: List<Run>,  // The stations that are left, last first.
-  at_once: Size,    // How many of them are under way.
-  threads: Size,    // How many threads each may use.
-  usual: Int,       // How many blocks a station is expected to sweep.
+  core_count: Size,
+  usual: Int,  // How much work a station is expected to take.
 }
 
-fn Queue.new(rock: Medium, sources: [Cell], core_count: Int) -> Queue {
-  // One core writes. Any that have no station of their own help with the others' planes.
-  at_once = max(min(core_count - 1, sources.size), 1)
-  Queue {
-    runs: sources.reversed().map(source => Run { source }),
-    at_once,
-    threads: core_count / at_once,
-    usual: rock.crossings.places.size * 3 / 2,
-  }
+fn Queue.new(rock: Medium, sources: [Cell], core_count: Size) -> Queue {
+  runs = sources.reversed().map(source => Run { source })
+  Queue { runs, core_count, usual: rock.crossings.places.size * 3 / 2 }
 }
+
+// If a station takes more work than this for each block, writing is too small a job to keep a core
+// for. That's so in tangled rock, and in a grid that's too small or thin to fill the lanes.
+const heavy_work = 4
 
 // Finishes the next station, and leaves each of those after it one more share short of its end.
+// If the work is heavy, it finishes a station on every core instead.
 fn Queue.advance(edit self, rock: Medium) {
-  (threads, usual, count) = (@threads, @usual, min(@at_once, @runs.size))
+  usual = @usual
+  is_heavy = usual > heavy_work * rock.crossings.places.size
+  if @runs.is_empty() or (is_heavy and @runs[@runs.size - 1].is_done) { return }
+  count = min(if is_heavy { @core_count } else { max(@core_count - 1, 1) }, @runs.size)
+
+  // Cores that have no station of their own help with the others' planes.
+  threads = @core_count / count
   @runs.last_items(count).parallel_each((i, edit run) => {
-    run.advance(
-      rock,
-      threads,
-      if i == count - 1 { Int.max_value() } else { usual * (i + 1) / count },
-    )
+    goal = if is_heavy or i == count - 1 { Int.max_value() } else { usual * (i + 1) / count }
+    run.advance(rock, threads, goal)
   })
 }
 
@@ -98,6 +91,7 @@ fn Queue.next(edit self, rock: Medium) -> Field? {
   if not (try @runs.last()).is_done { @advance(rock) }
   run = try @runs.pop()
   if run.unreached is some(cell) { fail TooSlow.to_reach(cell) }
-  @usual = run.swept
-  take run.field
+  field = try take run.field
+  @usual = field.work
+  field
 }

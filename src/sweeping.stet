@@ -12,7 +12,12 @@ import ./stencil
 
 // The times from one source. After the grid's own blocks comes one of walls, which surrounds them
 // all.
-pub type Field { times: Blocks, agenda: Agenda, batches: List<Batch> }
+pub type Field {
+  times: Blocks,
+  agenda: Agenda,
+  batches: List<Batch>,
+  pub readonly work: Int = 0,  // How many lanes have been swept so far, whether full or not.
+}
 
 // The blocks of a plane are shared out among this many threads.
 pub fn Field.new(rock: Medium, source: Cell, threads: Size) -> Field {
@@ -80,6 +85,7 @@ pub fn Field.sweep(edit self, rock: Medium) -> Int {
 
     swept += jobs.size
     count = jobs.size.ceil_div(lanes)
+    @work += count * lanes
     @batches[..count].parallel_each((i, edit batch) => {
       batch.sweep(jobs.chunk_up_to(i, lanes), @times, rock.crossings)
     })
