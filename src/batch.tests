@@ -65,7 +65,7 @@ fn Scene.sweep(edit self, directions: [Direction]) -> Batch {
   batch.sweep(jobs, times, packed(@crossings))
   batch.save(jobs, edit times)
   for lane in 0..jobs.size {
-    for i, edit time in @times[lane] { time = times.get(lane, i % 8, i / 8 % 8, i / 64) }
+    for i, edit time in @times[lane] { time = times.line(lane, i / 8 % 8, i / 64)[i % 8] }
   }
 
   batch

@@ -65,8 +65,6 @@ pub fn Blocks.extend(edit self, other: Blocks) {
   }
 }
 
-pub fn Blocks.get(self, index: Size, x: Size, y: Size, z: Size) -> u32 { @line(index, y, z)[x] }
-
 // Returns a block's numbers along x.
 pub inline fn Blocks.line(self, index: Size, y: Size, z: Size) -> Line {
   place = @places[index]

@@ -20,7 +20,7 @@ test "each block keeps its numbers as it and the others change width" (
     grid.set(index, expected[index])
     expect grid.places[index].is_wide() == (spread.most > 0xffff) and grid.pages.size <= 5
     for at, cells in expected {
-      for i, cell in cells { expect grid.get(at, i % 8, i / 8 % 8, i / 64) == cell }
+      for i, cell in cells { expect grid.line(at, i / 8 % 8, i / 64)[i % 8] == cell }
     }
   }
 }

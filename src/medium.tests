@@ -8,7 +8,7 @@ test "each cell has its own crossing time" (seed: u32, geology: Geology) {
   for i, speed in rock.speeds {
     Cell { x, y, z } = rock.shape.cell_at(i)
     index = x / 8 + crust.counts[0] * (y / 8 + crust.counts[1] * (z / 8))
-    expect F64(crust.crossings.get(index, x % 8, y % 8, z % 8)) == (1e7 / F64(speed)).round()
+    expect F64(crust.crossings.line(index, y % 8, z % 8)[x % 8]) == (1e7 / F64(speed)).round()
   }
 }
 

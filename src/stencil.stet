@@ -20,15 +20,12 @@ pub const max_crossing = 1_000_000
 
 pub type Crossing = u32 where 1 <= it <= max_crossing
 
-// Returns the time that the rule gives. At least one of a, b and c has to be at most `unreached`,
-// and `crossing` has to be a Crossing. It has no branches or guards, so that it can run in vector
-// lanes, and returns a meaningless number for other arguments.
-pub fn arrival(a: u32, b: u32, c: u32, crossing: u32) -> u32 {
-  arrivals([a], [b], [c], [crossing])[0]
-}
-
-// The same for several cells. Each step is taken for all of them before the next, so that the
-// processor has other work while it waits for a result.
+// Returns the time that the rule gives each of several cells. At least one of a cell's a, b and c
+// has to be at most `unreached`, and its `crossing` has to be a Crossing. It has no branches or
+// guards, so that it can run in vector lanes, and returns a meaningless number for other arguments.
+//
+// Each step is taken for all the cells before the next, so that the processor has other work while
+// it waits for a result.
 pub inline fn arrivals<n>(a: [u32; n], b: [u32; n], c: [u32; n], crossing: [u32; n]) -> [u32; n] {
   // The second and third neighbors count from the first. One that's a whole crossing behind it
   // can't matter.

@@ -3,6 +3,8 @@ import ./plain
 
 type Time = u32 where it <= unreached
 
+fn arrival(a: u32, b: u32, c: u32, crossing: u32) -> u32 { arrivals([a], [b], [c], [crossing])[0] }
+
 fn expect_exact(a: u32, b: u32, c: u32, crossing: u32) {
   expect arrival(a, b, c, crossing) == plain.arrival([Int(a), Int(b), Int(c)], crossing)
 }

@@ -1,11 +1,11 @@
 // Finds the travel time from one cell to all the others, by fast sweeping.
 //
-// The grid is cut into blocks. A sweep crosses it in one of eight diagonal directions, a plane of
-// blocks at a time. No two blocks of a plane share a face, so they run together, and none can see
-// what another is writing. Only the blocks that are awake get swept, and it's over when none is.
+// The grid is cut into blocks, and each is swept in one of eight diagonal directions. No two blocks
+// of a diagonal plane share a face, so they run together, and none can see what another is writing.
+// Only the blocks that are awake get swept, and it's over when none is.
 import ./agenda { Agenda, need }
 import ./batch { Batch, Job, lanes, unchanged, wall }
-import ./blocks { Blocks, block_size, side }
+import ./blocks { Blocks, Line, block_size, side }
 import ./grid { Cell, Shape, position_of }
 import ./medium { Medium, each_line }
 import ./stencil
@@ -63,10 +63,14 @@ fn unreached_block(shape: Shape, position: [Int; 3]) -> [u32; block_size] {
 
 spec fn are_no_later(times: Blocks, before: Blocks) -> Bool {
   every index in 0..before.places.size {
-    every i in 0..block_size {
-      times.get(index, i % 8, i / 8 % 8, i / 64) <= before.get(index, i % 8, i / 8 % 8, i / 64)
+    every i in 0..side * side {
+      is_no_later(times.line(index, i % side, i / side), before.line(index, i % side, i / side))
     }
   }
+}
+
+spec fn is_no_later(times: Line, before: Line) -> Bool {
+  every x, time in times { time <= before[x] }
 }
 
 // Makes the next sweep that has any blocks, and returns how many. It returns 0 once the times are
