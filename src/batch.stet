@@ -274,6 +274,8 @@ simd fn Batch.update(edit self) {
       for k in 0..lanes { crossings[i * lanes + k] = @notes[group[i].cell][k] }
     }
 
+    // The stencil needs one neighbor that isn't a wall.
+    for edit time in along[0] { time = min(time, stencil.unreached) }
     arrivals = stencil.arrivals(along[0], along[1], along[2], crossings)
     for i in 0..group_size {
       visit = group[i]

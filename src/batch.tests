@@ -108,6 +108,13 @@ test "every lane gets the times of three nested loops" (
   }
 }
 
+test "a cell with walls all around it keeps its time" {
+  var scene = Scene { times: List.filled(7, [wall; block_size]), crossings: [[100; block_size]] }
+  scene.times[0][cell_at(3, 3, 3)] = 5000
+  _ = scene.sweep([0])
+  expect scene.times[0][cell_at(3, 3, 3)] == 5000
+}
+
 fn Batch.is_settled(self) -> Bool { @is_unsettled.all(row => row[0] == 0) }
 
 test "a block that's called settled has nothing left to lower" (seed: u32, first: Direction) {
