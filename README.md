@@ -38,21 +38,30 @@ The numbers in the last two are little-endian, with x changing fastest and z slo
 ## How it works
 
 - A cell's time is the exact integer solution of the first-order upwind eikonal equation (src/stencil.stet). So the order of updates can't change the final grid. Like any first-order scheme it runs a little late: in uniform rock, by up to 0.58 ln d cells at a distance of d cells.
-- The grid is cut into blocks of 8 × 8 × 8. Those on one diagonal plane run together, across threads (src/sweeping.stet) and across vector lanes (src/batch.stet). A block is skipped unless a change could lower one of its times.
-- The misfit is least squares, with the origin time solved for (src/misfit.stet). A tree of regions lets the search rule out most cells unseen (src/region.stet).
+- The grid is cut into blocks of 8 × 8 × 8, most of which keep their times in 16 bits (src/blocks.stet). Those on one diagonal plane run together, across vector lanes (src/batch.stet) and any spare threads (src/sweeping.stet). A block is skipped unless a change could lower one of its times, and it waits while a quicker wave might still overtake that change (src/agenda.stet).
+- One core writes a station's grid while the others compute the next stations (src/survey.stet).
+- The misfit is least squares, with the origin time solved for (src/misfit.stet). `locate` reads the grids twice, and never holds them. The first pass fits a linear trend to each block's times (src/trend.stet), and a tree of those rules out all but a few blocks for each event (src/chart.stet). The second pass looks at every cell of those blocks (src/search.stet, src/closeup.stet). Floats only rule cells out, with room for their rounding, and the rest are compared in whole numbers.
 
-On four cores, with 400 × 400 × 120 cells and 16 stations, `times` takes about 4 seconds, and `locate` takes 3 to 4 for 20,000 events with 0.05 s of noise. `times` needs about 6 bytes a cell, and 8 more for each thread. `locate` needs about 5 bytes a cell for each station.
+slow/survey.py times a survey of 400 × 400 × 120 cells, 32 stations and 50,000 noisy events. On four cores with AVX-512:
+
+| Command | Time | Memory | How memory grows |
+|-|-|-|-|
+| `times` | 1.2 s, most of which is writing 2.5 GB | 140 MB | About 2 bytes a cell for each thread. It's 4 where a cell takes over 0.05 s to cross, and rock that varies from cell to cell adds up to 4 more, once |
+| `locate` | 0.6 s, if the file is in the system's cache | 80 MB | About 1 byte for every 25 cells for each station, and some hundreds for each event |
+
+With only AVX2 they take 2.2 s and 0.9 s.
 
 ## What's proved
 
 These hold for every input on which the code returns.
 
-- A sweep never increases a cell's time.
-- Of the cells in the search's tree, an event gets one with the smallest misfit. Copying the file's grids into that tree is only tested.
-- An event is left unlocated exactly when it has fewer arrivals than the minimum, and no station counts twice.
+- An event is left out of the search exactly when it has fewer arrivals than the minimum, and no station counts twice. That every other event then gets a cell is only tested.
+- Updating a batch of blocks never increases a time in it, read as a signed number. Loading the blocks and storing them again is only tested.
 
 ## What's only tested
 
+- A whole sweep never increases a cell's time.
 - The sweeps end, at the same integers as a plain fast-marching solver, so skipping blocks changes nothing. The times are also compared with textbook ones for a direct wave and a head wave.
+- Each event gets the cell with the smallest misfit, as trying every cell does. The bounds that rule out blocks are tested by themselves too.
 - The grids and the list of events are the same at any thread count, in the built program.
 - How ties are broken, the origin time and the residual, the simulator, and all reading and printing, including the refusal of bad input.

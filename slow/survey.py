@@ -2,7 +2,7 @@
 """Times a regional survey: 32 stations, 19 million cells and 50,000 events.
 
 Run it in an empty folder with 3 GB free, with the built program's path in PROGRAM. It prints each
-command's time and peak memory, and a digest of what it wrote, by which to compare two builds.
+command's time and peak memory, and checks that it wrote what the program did before it was tuned.
 """
 import hashlib
 import os
@@ -21,7 +21,7 @@ def box(top, thickness, speed):
     return f"box {x} {y} {top} {x + width} {y + length} {top + thickness} {speed}\n"
 
 
-def timed(arguments, result):
+def timed(arguments, result, expected):
     with open("printed", "w") as printed:
         start = time.monotonic()
         _, status, usage = os.wait4(
@@ -31,7 +31,8 @@ def timed(arguments, result):
     with open(result, "rb") as file:
         digest = hashlib.file_digest(file, "sha256").hexdigest()[:16]
     print(f"{arguments}: {seconds:.2f} s, {usage.ru_utime + usage.ru_stime:.2f} s of CPU, "
-          f"{usage.ru_maxrss // 1024} MB, {digest}")
+          f"{usage.ru_maxrss // 1024} MB")
+    assert digest == expected, digest
 
 
 with open("crust", "w") as file:
@@ -48,7 +49,7 @@ with open("stations", "w") as file:
         file.write(f"S{i} {rng.randrange(WIDTH)} {rng.randrange(WIDTH)} {depth}\n")
 
 subprocess.run([PROGRAM, *"model crust -o speeds".split()], check=True)
-timed("times speeds stations -o times", "times")
+timed("times speeds stations -o times", "times", "a918b86929871d95")
 
 # One pick in twenty is off by up to 2 s.
 simulate = [PROGRAM, *"simulate times --events 50000 --noise 0.05 --heard 40".split()]
@@ -60,4 +61,4 @@ with subprocess.Popen(simulate, stdout=subprocess.PIPE, text=True) as simulation
                 line = f"{fields[0]} {fields[1]} {float(fields[2]) + rng.uniform(-2, 2):.5f}\n"
             file.write(line)
 assert simulation.returncode == 0
-timed("locate times arrivals", "printed")
+timed("locate times arrivals", "printed", "9ccb1d1c155b97a3")
