@@ -5,6 +5,7 @@
 //     quake-times NX NY NZ SPACING NAME...    and then, for each station, a u32 for each cell
 import cores
 import io
+import system
 import ./blocks
 import ./chart { Chart }
 import ./closeup { Fit }
@@ -72,6 +73,7 @@ pub fn times_header(shape: Shape, names: [Text]) -> Text {
 
 pub type TimesFile {
   file: io.File,
+  as_opened: system.Stat,
   header_size: Int,
   pub readonly shape: Shape,
   pub readonly stations: List<Text>,
@@ -79,6 +81,18 @@ pub type TimesFile {
 
 pub fn TimesFile.open(path: Path) -> TimesFile {
   file = io.open(path)
+  as_opened = file.stat()
+  header = unless_changed(file, as_opened, () => read_times_header(file))
+  TimesFile {
+    file,
+    as_opened,
+    header_size: header.size,
+    shape: header.shape,
+    stations: header.names,
+  }
+}
+
+fn read_times_header(file: io.File) -> Header {
   header = read_header(file, times_tag)
   if header.names.is_empty() { fail Invalid { message: "it has no stations" } }
   if Set.of(header.names).size < header.names.size {
@@ -86,7 +100,7 @@ pub fn TimesFile.open(path: Path) -> TimesFile {
   }
 
   check_size(file, header, header.names.size, 4)
-  TimesFile { file, header_size: header.size, shape: header.shape, stations: header.names }
+  header
 }
 
 // Returns a station's times for `count` cells, starting at the index `first`.
@@ -134,9 +148,25 @@ pub fn TimesFile.best_fits(self, tree: Chart, events: [List<Pick>]) -> List<Fit?
   )
 }
 
-// The file is read twice, and the second reading relies on what the first one found.
+// Fails if the file has changed since it was opened. Each reading of it relies on what the earlier
+// ones found, starting with its header.
 pub fn TimesFile.unchanged_during<T: Owned, E>(self, work: fn() -> T fails E | io.Error) -> T {
-  @file.fail_if_changed(work)
+  unless_changed(@file, @as_opened, work)
+}
+
+// A change comes before any failure of the work, since a file that's half written looks damaged.
+fn unless_changed<T: Owned, E>(
+  file: io.File,
+  before: system.Stat,
+  work: fn() -> T fails E | io.Error,
+) -> T {
+  answer = work() catch e {
+    if file.stat() != before { fail file.error(:changed) }
+    fail e
+  }
+
+  if file.stat() != before { fail file.error(:changed) }
+  answer
 }
 
 // Fills `bytes` with a station's times, from the cell at the index `first` on. It doesn't check

@@ -1,4 +1,5 @@
 // These tests run the real main on a simulated machine.
+import sim
 import server/scenarios {
   CommandResult, check_all_or_nothing, read_file, read_file_bytes, run_command, write_file,
 }
@@ -158,6 +159,63 @@ test "if the arrivals and the times are both wrong, the arrivals are named" with
     write_file("times", "quake-times 1 1 1 1 A\nzzzz")
     write_file("arrivals", "one B 1")
     expect_error("locate times arrivals", 1, "arrivals: line 1: there's no station B")
+  })
+}
+
+type Change = other_times | other_header | out_of_range | cut_short | longer
+
+fn changed_row(times: [u8], change: Change) -> List<u8> {
+  (header, grids) = (times[..times.size - 80], times[times.size - 80..])
+  match change {
+    :other_times => concat([header, List.filled_by(80, i => u8(i))])
+    :other_header => concat([header.replace("A B", "B A"), grids])
+    :out_of_range => concat([header, List.filled(80, u8(255))])
+    :cut_short => copy header
+    :longer => concat([times, "more"])
+  }
+}
+
+// Runs locate again and again, and interrupts it before each of its file operations in turn.
+// Returns the results, without repeats.
+fn locate_interrupted(interrupt: fn([u8])) -> List<CommandResult> {
+  prepare_row()
+  write_file("arrivals", "one A 10.2\none B 10.1\none C 10.1\none D 10.2")
+  times = read_file_bytes("times") else panic("it was saved")
+  var results = List<CommandResult>()
+  for operation in 1..=30 {
+    write_file("times", times)
+    (result, interruption) = sim.pause_at_file_operation(
+      operation,
+      1m,
+      () => run_command("locate times arrivals"),
+      _ => interrupt(times),
+    )
+
+    if operation == 30 { expect interruption is none }
+    results.push(result)
+  }
+
+  interrupt(times)
+  results.dedup()
+  results
+}
+
+test "locate prints no events if the times change in place while it reads them" with scenarios {
+  with_tool(() => {
+    change = each(Change.all)
+    results = locate_interrupted(times => write_file("times", changed_row(times, change)))
+
+    // The change comes before it has read anything, while it reads, or after it has finished.
+    expect results == [
+      run_command("locate times arrivals"),
+      CommandResult {
+        exit_code: 2,
+        stderr: "quake: \"times\": it has changed since it was read\n",
+      },
+      CommandResult {
+        stdout: "# event x y z origin rms stations\none 312.5 62.5 62.5 10.00000 0.00000 4\n",
+      },
+    ]
   })
 }
 

@@ -26,3 +26,27 @@ expect_text err 'no such file or folder'
 
 expect_exit 0 "$PROGRAM" --help
 expect_text out usage
+
+# Runs locate, and this command while it has the times open. It opens the pipe of arrivals after
+# the times, and can't finish before that pipe is closed.
+locate_during() {
+  "$PROGRAM" times speeds stations -o times
+  touch -t 202001010000 times  # So that a change is never in the same tick of the disk's clock.
+  timeout 60 sh -c 'exec > pipe; "$@"; cat arrivals' sh "$@" &
+  "$PROGRAM" locate times pipe
+}
+
+printf 'A 0 0 0\nB 9500 0 0\nC 0 8500 0\nD 9500 8500 0\n' > stations
+sort -r stations > reversed
+"$PROGRAM" times speeds stations -o times
+"$PROGRAM" times speeds reversed -o other
+"$PROGRAM" simulate times > arrivals
+"$PROGRAM" locate times arrivals > expected
+mkfifo pipe
+
+expect_exit 0 locate_during "$PROGRAM" times speeds reversed -o times
+cmp expected out
+
+expect_exit 2 locate_during cp other times
+expect_text err 'it has changed'
+test ! -s out
