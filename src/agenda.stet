@@ -46,14 +46,80 @@ pub type Agenda {
   has_begun: Bool = false,
   horizon: u32 = 0,
 }
+  // Each block knows where it is.
+  claim every index in 0..@entries.size - 1 { is_at(@counts, index, @entries[index].position) }
+
+  // No block that's awake is forgotten.
+  claim every entry in @entries {
+    if entry.needs != 0 { entry.is_listed }
+  }
+  claim every index, entry in @entries {
+    if entry.is_listed { @awake.has(index) }
+  }
+
+  // No block is queued twice, and the outside never is.
+  claim every index in @awake { index < @entries.size - 1 }
+  claim every plane in @planes {
+    every index in plane { index < @entries.size - 1 and @entries[index].is_queued }
+  }
+  claim has_no_repeats(@planes)
+
+spec fn is_at(counts: [Int; 3], index: Int, position: [u16; 3]) -> Bool {
+  [x, y, z] = position
+  x < counts[0] and y < counts[1] and z < counts[2] and index == x + counts[0] * (y + counts[1] * z)
+}
+
+spec fn has_no_repeats(planes: [List<Size>]) -> Bool {
+  every p in 0..planes.size {
+    every q in 0..planes.size {
+      every i in 0..planes[p].size {
+        every j in 0..planes[q].size {
+          if planes[p][i] == planes[q][j] { p == q and i == j }
+        }
+      }
+    }
+  }
+}
+
+pub spec fn Agenda.is_awake(self, index: Int) -> Bool {
+  0 <= index < @entries.size and @entries[index].needs != 0
+}
+
+pub spec fn Agenda.is_asleep(self) -> Bool {
+  every entry in @entries { entry.needs == 0 }
+}
+
+// It's 1 for two blocks that share a face.
+spec fn steps_between(a: [u16; 3], b: [u16; 3]) -> Int {
+  (Int(a[0]) - b[0]).abs() + (Int(a[1]) - b[1]).abs() + (Int(a[2]) - b[2]).abs()
+}
+
+spec fn are_apart(jobs: [Job], entries: [Entry]) -> Bool {
+  (every job in jobs { job.index < entries.size - 1 }) and every j in 0..jobs.size {
+    every i in 0..j {
+      steps_between(entries[jobs[i].index].position, entries[jobs[j].index].position) > 1
+    }
+  }
+}
 
 // `counts` is the grid's size in blocks, and `home` is the position of the source's block.
 pub fn Agenda.new(counts: [Int; 3], home: [Int; 3]) -> Agenda {
+  require counts.all(count => count > 0)
+
   var entries = List<Entry>()
   entries.reserve_exact(counts[0] * counts[1] * counts[2] + 1)
   for z in 0..counts[2] {
+    invariant entries.size == counts[0] * counts[1] * z
+    invariant are_new(entries, counts)
+
     for y in 0..counts[1] {
+      invariant entries.size == counts[0] * (y + counts[1] * z)
+      invariant are_new(entries, counts)
+
       for x in 0..counts[0] {
+        invariant entries.size == x + counts[0] * (y + counts[1] * z)
+        invariant are_new(entries, counts)
+
         outward = u8(x < home[0]) + 2 * u8(y < home[1]) + 4 * u8(z < home[2])
         entries.push(Entry { position: [u16(x), u16(y), u16(z)], direction: outward })
       }
@@ -64,8 +130,18 @@ pub fn Agenda.new(counts: [Int; 3], home: [Int; 3]) -> Agenda {
   Agenda { counts, home, entries, planes: List.filled_by(counts.sum(), _ => List<Size>()) }
 }
 
+spec fn are_new(entries: [Entry], counts: [Int; 3]) -> Bool {
+  every index, entry in entries {
+    is_at(counts, index, entry.position) and entry.needs == 0 and not entry.is_listed
+  }
+}
+
 // A block that's woken ahead of the sweep may join it, and any other waits for a later one.
 pub inline fn Agenda.wake(edit self, index: Size, needs: Needs, time: u32, by: Size) {
+  claim every other in 0..@entries.size - 1 {
+    @is_awake(other) == ((old self).is_awake(other) or (other == index and needs != 0))
+  }
+
   if index == @entries.size - 1 { return }
   edit entry = @entries[index]
   entry.since = if entry.needs == 0 { time } else { min(entry.since, time) }
@@ -81,8 +157,26 @@ pub fn Agenda.wake_again(edit self, index: Size, needs: Needs) {
 
 // Starts the next sweep, or returns false if every block is asleep.
 pub fn Agenda.start_sweep(edit self) -> Bool {
+  claim result == not @is_asleep()
+  claim every index in 0..@entries.size { @is_awake(index) == (old self).is_awake(index) }
+
   var kept = 0
   for at in 0..@awake.size {
+    invariant 0 <= kept <= at and @awake[at..] == (old @awake)[at..]
+    invariant every index in @awake { index < @entries.size - 1 }
+    invariant every i in 0..kept { @entries[@awake[i]].needs != 0 }
+    invariant every index, entry in @entries {
+      entry == Entry { ..(old @entries)[index], is_listed: entry.is_listed }
+    }
+
+    invariant every entry in @entries {
+      if entry.needs != 0 { entry.is_listed }
+    }
+
+    invariant every index, entry in @entries {
+      if entry.is_listed { @awake[..kept].has(index) or @awake[at..].has(index) }
+    }
+
     index = @awake[at]
     edit entry = @entries[index]
     entry.is_listed = entry.needs != 0
@@ -124,6 +218,8 @@ inline fn Entry.is_backward(self, axis: Int) -> Bool {
 }
 
 fn Agenda.queue(edit self, index: Size) {
+  proved require index < @entries.size - 1 and not @entries[index].is_queued
+
   plane = @plane_of(index)
   @planes[plane].push(index)
   @plane = if @queued == 0 { plane } else { min(@plane, plane) }
@@ -141,10 +237,24 @@ inline fn Agenda.plane_of(self, index: Size) -> Size {
 // few to fill the lanes, they're joined by blocks of the next planes that touch no earlier one. So
 // no two jobs share a face. It returns no jobs once the sweep is over.
 pub fn Agenda.next_jobs(edit self, most: Size) -> List<Job> {
+  // No two jobs are the same block, or share a face.
+  claim are_apart(result, @entries)
+
+  // A block only goes to sleep by becoming a job.
+  claim every index in 0..@entries.size {
+    @is_awake(index) == ((old self).is_awake(index) and result.all(job => job.index != index))
+  }
+
   var jobs = List<Job>(), held = List<Size>(), plane = @plane
   while jobs.size < most and held.size < min(@queued, look_ahead * most) {
+    invariant are_as_awake(@entries, old @entries) and are_apart(jobs, old @entries)
+    invariant are_taken(jobs, @planes) and every job in jobs { @entries[job.index].is_held }
+
     var at = @planes[plane].size
     while at > 0 and jobs.size < most {
+      invariant are_as_awake(@entries, old @entries) and are_apart(jobs, old @entries)
+      invariant are_taken(jobs, @planes) and every job in jobs { @entries[job.index].is_held }
+
       at -= 1
       job = @job(@planes[plane][at])
       held.push(job.index)
@@ -158,15 +268,31 @@ pub fn Agenda.next_jobs(edit self, most: Size) -> List<Job> {
     plane += 1
   }
 
-  for index in held { @entries[index].is_held = false }
-  for job in jobs { @entries[job.index].is_queued = false }
+  for index in held {
+    invariant are_as_awake(@entries, old @entries)
+
+    @entries[index].is_held = false
+  }
+
+  for job in jobs {
+    invariant are_as_awake(@entries, old @entries)
+
+    @entries[job.index].is_queued = false
+  }
+
   @queued -= jobs.size
   if replace(edit @has_begun, true) and jobs.size < fewest_jobs {
     @end_sweep()
     return []
   }
 
-  for job in jobs {
+  for done, job in jobs {
+    invariant every index, each in @entries {
+      each.position == (old @entries)[index].position
+        and (each.needs != 0)
+          == ((old @entries)[index].needs != 0 and jobs[..done].all(other => other.index != index))
+    }
+
     edit entry = @entries[job.index]
     (entry.direction, entry.needs) = (u8(job.direction), 0)
   }
@@ -175,10 +301,26 @@ pub fn Agenda.next_jobs(edit self, most: Size) -> List<Job> {
   jobs
 }
 
+spec fn are_taken(jobs: [Job], planes: [List<Size>]) -> Bool {
+  every job in jobs {
+    every plane in planes {
+      every index in plane { index != job.index }
+    }
+  }
+}
+
+spec fn are_as_awake(entries: [Entry], before: [Entry]) -> Bool {
+  entries.size == before.size and every index, entry in entries {
+    entry.position == before[index].position and entry.needs == before[index].needs
+  }
+}
+
 // The last few blocks of a sweep wait for the next one, unless they're all that it has.
 const fewest_jobs = 12
 
 fn Agenda.end_sweep(edit self) {
+  claim are_as_awake(@entries, old @entries)
+
   while @queued > 0 {
     for index in @planes[@plane] { @entries[index].is_queued = false }
     @queued -= @planes[@plane].size
@@ -191,6 +333,15 @@ fn Agenda.end_sweep(edit self) {
 const look_ahead = 4
 
 pub inline fn Agenda.job(self, index: Size) -> Job {
+  // It names every block that shares a face with this one.
+  claim result.index == index
+  claim every other in 0..@entries.size - 1 {
+    if index < @entries.size - 1
+        and steps_between(@entries[other].position, @entries[index].position) == 1 {
+      result.behind.has(other) or result.ahead.has(other)
+    }
+  }
+
   entry = @entries[index]
   direction = Int(entry.is_backward(0)) + 2 * Int(entry.is_backward(1)) + 4 * Int(@is_upward)
   var job = Job { index, direction: Direction(direction), behind: [0; 3], ahead: [0; 3] }

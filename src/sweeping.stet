@@ -79,6 +79,9 @@ pub fn Field.sweep(edit self, rock: Medium) -> Int {
   // A sweep never increases a cell's time.
   tested claim are_no_later(@times, old @times)
 
+  // The sweeps only end when no block is awake.
+  claim result > 0 or @agenda.is_asleep()
+
   var swept = 0
   loop {
     jobs = @agenda.next_jobs(lanes * @batches.size)
