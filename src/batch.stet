@@ -3,8 +3,10 @@
 // Each cell of a block waits for the ones before it, so vectors can't help within a block. But the
 // blocks of a diagonal plane don't touch, so they can all take the same step at once. Each block is
 // mirrored as it's loaded, so that every lane goes forward, whatever its direction in the grid.
+part proofs/batch
+
 import ./blocks {
-  Blocks, Line, Page, Place, block_size, cell_at, half, max_narrow, page_size, side,
+  Blocks, Line, Page, Place, Spot, block_size, cell_at, half, max_narrow, page_size, side,
 }
 import ./stencil
 
@@ -75,11 +77,31 @@ pub inline fn Batch.new() -> Batch {
   }
 }
 
+// A cell's time, as `save` would store it.
+pub spec fn Batch.new_time(self, k: Int, spot: Spot) -> u32 {
+  require 0 <= k < lanes
+
+  blocks.number_in(@base[k], @spread[k] > max_narrow, @near[k], @far[k], spot)
+}
+
+pub spec fn Batch.is_no_later(self, jobs: [Job], times: Blocks) -> Bool {
+  jobs.size <= lanes and every k, job in jobs {
+    every spot: Spot { @new_time(k, spot) <= times.number(job.index, spot) }
+  }
+}
+
+pub spec fn are_no_later(times: Blocks, before: Blocks) -> Bool {
+  times.places.size == before.places.size and every index in 0..before.places.size {
+    every spot: Spot { times.number(index, spot) <= before.number(index, spot) }
+  }
+}
+
 // Updates each cell of each job once, and holds the new times until `save`. The jobs all have to go
 // the same way along z.
 pub simd fn Batch.sweep(edit self, jobs: [Job], times: Blocks, crossings: Blocks) {
   require 1 <= jobs.size <= lanes
   require jobs.all(job => job.direction & 4 == jobs[0].direction & 4)
+  claim @is_no_later(jobs, times)
 
   var mirror = Mirror { x: [0; lanes], y: [0; lanes], z: jobs[0].direction & 4 != 0 }
   for k, job in jobs {
@@ -90,12 +112,28 @@ pub simd fn Batch.sweep(edit self, jobs: [Job], times: Blocks, crossings: Blocks
   @load(jobs, mirror, times, crossings)
   @update()
   @find_wakes()
+  proof moves_are_as_planned()
   @pack(mirror, own_moves)
 }
 
 // Puts the new times of the jobs that were last swept into the grid.
 pub fn Batch.save(self, jobs: [Job], edit times: Blocks) {
+  proved require times.is_unshared()
+  claim times.is_unshared()
+  claim every before: Blocks {
+    if are_no_later(old times, before) and @is_no_later(jobs, before) {
+      are_no_later(times, before)
+    }
+  }
+
   for k, job in jobs {
+    invariant times.is_unshared()
+    invariant every before: Blocks {
+      if are_no_later(old times, before) and @is_no_later(jobs, before) {
+        are_no_later(times, before)
+      }
+    }
+
     times.set_pages(job.index, @base[k], @spread[k] > max_narrow, @near[k], @far[k])
   }
 }
@@ -117,8 +155,12 @@ type View {
   has_wide: Bool,
   is_blank: [Bool; lanes],
 }
+  claim every k in 0..lanes { @near[k].size == page_size and @far[k].size == page_size }
+  claim every k in 0..lanes { @has_wide or @is_wide[k] == 0 }
 
 inline fn View.new(grid: Blocks, jobs: [Job], block: fn(Job) -> Size) -> View {
+  claim every k, job in jobs { result.shows(k, grid, block(job)) }
+
   blank = grid.pages[0][..]
   var view = View {
     near: [blank; lanes],
@@ -130,6 +172,8 @@ inline fn View.new(grid: Blocks, jobs: [Job], block: fn(Job) -> Size) -> View {
   }
 
   for k, job in jobs {
+    invariant every i in 0..k { view.shows(i, grid, block(jobs[i])) }
+
     place = grid.places[block(job)]
     view.near[k] = grid.pages[place.near][..]
     view.far[k] = grid.pages[place.far][..]
@@ -144,6 +188,12 @@ inline fn View.new(grid: Blocks, jobs: [Job], block: fn(Job) -> Size) -> View {
 
 // Turns words from the two pages into two cells, in the order that the sweep gets to them.
 inline fn View.unpack(self, near: Row, far: Row, mirror: Mirror) -> (Row, Row) {
+  claim every k in 0..lanes {
+    result.0[k] == blocks.decoded(@base[k], @is_wide[k] != 0, near[k], far[k], mirror.y[k] == 0)
+      and result.1[k]
+        == blocks.decoded(@base[k], @is_wide[k] != 0, near[k], far[k], mirror.y[k] != 0)
+  }
+
   var first = [u32(0); lanes], second = [u32(0); lanes]
   for k in 0..lanes {
     near_cell = @base[k] +% (if @is_wide[k] != 0 { near[k] } else { near[k] & max_narrow })
@@ -159,12 +209,33 @@ inline fn View.unpack(self, near: Row, far: Row, mirror: Mirror) -> (Row, Row) {
 type Move { j: u8 where it < half, z: u8 where it < side, first: u16, second: u16 }
 
 simd fn View.load(self, mirror: Mirror, moves: [Move], edit rows: [Row]) {
-  for move in moves {
+  claim if never_overlap(moves) {
+    every move in moves { @is_loaded(mirror, move, rows, side) }
+  }
+
+  claim if stay_in_halo(moves) and rows.size == padded_size { is_same_inside(rows, old rows) }
+
+  for done, move in moves {
+    invariant if never_overlap(moves) {
+      every i in 0..done { @is_loaded(mirror, moves[i], rows, side) }
+    }
+
+    invariant if stay_in_halo(moves) and rows.size == padded_size { is_same_inside(rows, old rows) }
+
     line = mirror.line(move.j, move.z)
     near = mirrored(transposed(@near, line), mirror)
     var far = near
     if @has_wide { far = mirrored(transposed(@far, line), mirror) }
     for x in 0..side {
+      invariant if never_overlap(moves) {
+        every i in 0..done { @is_loaded(mirror, moves[i], rows, side) }
+      }
+
+      invariant if never_overlap(moves) { @is_loaded(mirror, move, rows, x) }
+      invariant if stay_in_halo(moves) and rows.size == padded_size {
+        is_same_inside(rows, old rows)
+      }
+
       (rows[Int(move.first) + x], rows[Int(move.second) + x]) = @unpack(near[x], far[x], mirror)
     }
   }
@@ -172,6 +243,9 @@ simd fn View.load(self, mirror: Mirror, moves: [Move], edit rows: [Row]) {
 
 // Loads the cells at step `from` along x into the halo at `to`. That's one word of each line.
 simd fn View.load_face(self, mirror: Mirror, from: Int, to: Int, edit rows: [Row; padded_size]) {
+  proved require to == -1 or to == side
+  claim is_same_inside(rows, old rows)
+
   var near = [[u32(0); lanes]; page_size], far = [[u32(0); lanes]; page_size]
   for k in 0..lanes {
     if @is_blank[k] { continue }
@@ -193,6 +267,10 @@ simd fn View.load_face(self, mirror: Mirror, from: Int, to: Int, edit rows: [Row
 
 // Puts a line from each page in that page's lane.
 inline fn transposed(pages: [[Line]; lanes], line: Int) -> Rows {
+  claim every k in 0..lanes {
+    0 <= line < pages[k].size and every x in 0..side { result[x][k] == pages[k][line][x] }
+  }
+
   var lines = [[u32(0); side]; lanes]
   for k in 0..lanes { lines[k] = pages[k][line] }
   var rows = [[u32(0); lanes]; side]
@@ -204,6 +282,10 @@ inline fn transposed(pages: [[Line]; lanes], line: Int) -> Rows {
 }
 
 inline fn mirrored(rows: Rows, mirror: Mirror) -> Rows {
+  claim every x in 0..side {
+    every k in 0..lanes { result[x][k] == rows[mirror.along_x(x, k)][k] }
+  }
+
   var turned = [[u32(0); lanes]; side]
   for x in 0..side {
     for k in 0..lanes {
@@ -215,7 +297,25 @@ inline fn mirrored(rows: Rows, mirror: Mirror) -> Rows {
 }
 
 fn Batch.load(edit self, jobs: [Job], mirror: Mirror, times: Blocks, crossings: Blocks) {
-  View.new(times, jobs, job => job.index).load(mirror, own_moves, edit @times)
+  proved require jobs.size <= lanes
+  claim every k, job in jobs {
+    every spot: Spot {
+      @times[mirror.row_of(spot, k)][k] == times.number(job.index, spot)
+    }
+  }
+
+  proof moves_are_as_planned()
+  own = View.new(times, jobs, job => job.index)
+  own.load(mirror, own_moves, edit @times)
+  spec loaded = @times
+  prove every k, job in jobs {
+    every spot: Spot {
+      loaded[mirror.row_of(spot, k)][k] == times.number(job.index, spot)
+    }
+  } by {
+    loaded_cell(own, mirror, own_moves, loaded, times, job.index, spot, k)
+  }
+
   View.new(crossings, jobs, job => job.index).load(mirror, crossing_moves, edit @notes)
   View.new(times, jobs, job => job.behind[0]).load_face(mirror, side - 1, -1, edit @times)
   View.new(times, jobs, job => job.ahead[0]).load_face(mirror, 0, side, edit @times)
@@ -223,6 +323,7 @@ fn Batch.load(edit self, jobs: [Job], mirror: Mirror, times: Blocks, crossings: 
   View.new(times, jobs, job => job.ahead[1]).load(mirror, ahead_y_moves, edit @times)
   View.new(times, jobs, job => job.behind[2]).load(mirror, behind_z_moves, edit @times)
   View.new(times, jobs, job => job.ahead[2]).load(mirror, ahead_z_moves, edit @times)
+  prove is_same_inside(@times, loaded)
 }
 
 // An edge of the halo isn't part of any face, so it takes the lines that aren't wanted.
@@ -255,13 +356,19 @@ fn plan(j: Int, z: Int, row_for: fn(Int, Int) -> Int) -> Move {
 
 const steps = [1, padded_side, padded_side * padded_side]
 
-simd fn Batch.update(edit self) {
-  claim every at in 0..padded_size {
-    every k in 0..lanes { i32.wrap(@times[at][k]) <= i32.wrap((old @times)[at][k]) }
+spec fn are_no_greater(rows: [Row; padded_size], before: [Row; padded_size]) -> Bool {
+  every at in 0..padded_size {
+    every k in 0..lanes { rows[at][k] <= before[at][k] }
   }
+}
+
+simd fn Batch.update(edit self) {
+  claim are_no_greater(@times, old @times)
 
   var is_unsettled = [[u32(0); lanes]; 3]
   for group in visits {
+    invariant are_no_greater(@times, old @times)
+
     var along = [[u32(0); group_size * lanes]; 3], crossings = [u32(0); group_size * lanes]
     for i in 0..group_size {
       at = Int(group[i].padded)
@@ -277,11 +384,16 @@ simd fn Batch.update(edit self) {
     // The stencil needs one neighbor that isn't a wall.
     for edit time in along[0] { time = min(time, stencil.unreached) }
     arrivals = stencil.arrivals(along[0], along[1], along[2], crossings)
+    prove every time in arrivals { time < 1 << 31 }
     for i in 0..group_size {
+      invariant are_no_greater(@times, old @times)
+
       visit = group[i]
       if i > 0 and visit.cell == group[0].cell { continue }
       var updated = @times[visit.padded], lowered = [unchanged; lanes]
       for k in 0..lanes {
+        invariant every lane in 0..lanes { updated[lane] <= @times[visit.padded][lane] }
+
         time = arrivals[i * lanes + k]
         lowered[k] = if i32.wrap(time) < i32.wrap(updated[k]) { time } else { unchanged }
         updated[k] = u32.wrap(min(i32.wrap(time), i32.wrap(updated[k])))
@@ -336,9 +448,19 @@ inline fn Batch.compare(self, cell: Int, across: Int, edit earliest: Row) {
 
 // Turns each lane back into pages.
 simd fn Batch.pack(edit self, mirror: Mirror, moves: [Move]) {
+  proved require fill_block(moves)
+  claim every k in 0..lanes {
+    every spot: Spot { @new_time(k, spot) == @times[mirror.row_of(spot, k)][k] }
+  }
+
   var base = [wall; lanes], latest = [u32(0); lanes]
-  for move in moves {
+  for done, move in moves {
+    invariant every i in 0..done { moves[i].is_between(@times, base, latest, side) }
+
     for x in 0..side {
+      invariant every i in 0..done { moves[i].is_between(@times, base, latest, side) }
+      invariant move.is_between(@times, base, latest, x)
+
       first = @times[Int(move.first) + x]
       second = @times[Int(move.second) + x]
       for k in 0..lanes {
@@ -350,22 +472,69 @@ simd fn Batch.pack(edit self, mirror: Mirror, moves: [Move]) {
 
   var spread = [u32(0); lanes], widest: u32 = 0
   for k in 0..lanes {
+    invariant every i in 0..k { spread[i] == latest[i] -% base[i] and spread[i] <= widest }
+
     spread[k] = latest[k] -% base[k]
     widest = max(widest, spread[k])
   }
 
-  for move in moves {
+  for done, move in moves {
+    invariant every i in 0..done {
+      moves[i].is_packed(@times, @near, @far, base, spread, mirror)
+    }
+
     var near = [[u32(0); lanes]; side], far = [[u32(0); lanes]; side]
     for x in 0..side {
+      invariant every i in 0..x {
+        encode(
+          near[i],
+          far[i],
+          base,
+          spread,
+          mirror,
+          @times[move.first + i],
+          @times[move.second + i],
+          lanes,
+        )
+      }
+
       first = @times[Int(move.first) + x]
       second = @times[Int(move.second) + x]
       for k in 0..lanes {
+        invariant every i in 0..x {
+          encode(
+            near[i],
+            far[i],
+            base,
+            spread,
+            mirror,
+            @times[move.first + i],
+            @times[move.second + i],
+            lanes,
+          )
+        }
+
+        invariant encode(near[x], far[x], base, spread, mirror, first, second, k)
+
         near_offset = (if mirror.y[k] != 0 { second[k] } else { first[k] }) -% base[k]
         far[x][k] = (if mirror.y[k] != 0 { first[k] } else { second[k] }) -% base[k]
         near[x][k] = if spread[k] > max_narrow {
           near_offset
         } else {
           near_offset | (far[x][k] <<% 16)
+        }
+
+        prove base[k] <= first[k] <= latest[k] and base[k] <= second[k] <= latest[k]
+        prove encodes(
+          near[x][k],
+          far[x][k],
+          base[k],
+          spread[k],
+          mirror.y[k],
+          first[k],
+          second[k],
+        ) by {
+          halves_come_apart(near_offset, far[x][k])
         }
       }
     }
@@ -374,12 +543,28 @@ simd fn Batch.pack(edit self, mirror: Mirror, moves: [Move]) {
     if widest > max_narrow {
       scatter(mirrored(far, mirror), edit @far, mirror.line(move.j, move.z))
     }
+
+    prove move.is_packed(@times, @near, @far, base, spread, mirror)
   }
 
   (@base, @spread) = (base, spread)
+  prove every k in 0..lanes {
+    every spot: Spot { @new_time(k, spot) == @times[mirror.row_of(spot, k)][k] }
+  } by {
+    packed_cell(@times, @near, @far, base, spread, mirror, moves, spot, k)
+  }
 }
 
 inline fn scatter(rows: Rows, edit pages: [Page; lanes], line: Int) {
+  claim 0 <= line < page_size
+  claim every k in 0..lanes {
+    every x in 0..side { pages[k][line][x] == rows[x][k] }
+  }
+
+  claim every k in 0..lanes {
+    every i in 0..page_size { i == line or pages[k][i] == (old pages)[k][i] }
+  }
+
   var lines = [[u32(0); side]; lanes]
   for k in 0..lanes {
     for x in 0..side { lines[k][x] = rows[x][k] }

@@ -27,6 +27,10 @@ pub type Crossing = u32 where 1 <= it <= max_crossing
 // Each step is taken for all the cells before the next, so that the processor has other work while
 // it waits for a result.
 pub inline fn arrivals<n>(a: [u32; n], b: [u32; n], c: [u32; n], crossing: [u32; n]) -> [u32; n] {
+  claim every k in 0..n {
+    if a[k] <= unreached { result[k] < 1 << 31 }
+  }
+
   // The second and third neighbors count from the first. One that's a whole crossing behind it
   // can't matter.
   var first = [u32(0); n], second = [u32(0); n], third = [u32(0); n]

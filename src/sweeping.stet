@@ -4,8 +4,8 @@
 // of a diagonal plane share a face, so they run together, and none can see what another is writing.
 // Only the blocks that are awake get swept, and it's over when none is.
 import ./agenda { Agenda, need }
-import ./batch { Batch, Job, lanes, unchanged, wall }
-import ./blocks { Blocks, Line, block_size, side }
+import ./batch { Batch, Job, are_no_later, lanes, unchanged, wall }
+import ./blocks { Blocks, block_size, side }
 import ./grid { Cell, Shape, position_of }
 import ./medium { Medium, each_line }
 import ./stencil
@@ -18,6 +18,7 @@ pub type Field {
   batches: List<Batch>,
   pub readonly work: Int = 0,  // How many lanes have been swept so far, whether full or not.
 }
+  claim @times.is_unshared()
 
 // The blocks of a plane are shared out among this many threads.
 pub fn Field.new(rock: Medium, source: Cell, threads: Size) -> Field {
@@ -61,29 +62,19 @@ fn unreached_block(shape: Shape, position: [Int; 3]) -> [u32; block_size] {
   cells
 }
 
-spec fn are_no_later(times: Blocks, before: Blocks) -> Bool {
-  every index in 0..before.places.size {
-    every i in 0..side * side {
-      is_no_later(times.line(index, i % side, i / side), before.line(index, i % side, i / side))
-    }
-  }
-}
-
-spec fn is_no_later(times: Line, before: Line) -> Bool {
-  every x, time in times { time <= before[x] }
-}
-
 // Makes the next sweep that has any blocks, and returns how many. It returns 0 once the times are
 // final.
 pub fn Field.sweep(edit self, rock: Medium) -> Int {
   // A sweep never increases a cell's time.
-  tested claim are_no_later(@times, old @times)
+  claim are_no_later(@times, old @times)
 
   // The sweeps only end when no block is awake.
   claim result > 0 or @agenda.is_asleep()
 
   var swept = 0
   loop {
+    invariant are_no_later(@times, old @times)
+
     jobs = @agenda.next_jobs(lanes * @batches.size)
     if jobs.is_empty() {
       if swept > 0 or not @agenda.start_sweep() { return swept }
@@ -97,7 +88,11 @@ pub fn Field.sweep(edit self, rock: Medium) -> Int {
       batch.sweep(jobs.chunk_up_to(i, lanes), @times, rock.crossings)
     })
 
+    spec before = @times
+    prove every i in 0..count { @batches[i].is_no_later(jobs.chunk_up_to(i, lanes), before) }
     for i, batch in @batches[..count] {
+      invariant are_no_later(@times, before)
+
       batch.save(jobs.chunk_up_to(i, lanes), edit @times)
       wake_after(batch, jobs.chunk_up_to(i, lanes), edit @agenda)
     }
