@@ -8,6 +8,7 @@
 // where a neighbor that's later than t counts as 0. That's the first-order upwind form of the
 // eikonal equation. Since it's solved exactly, an earlier neighbor never gives a later time, and so
 // repeated updates end at the same grid in whatever order they're made.
+part proofs/stencil
 
 // Times are counted in ticks of 10 microseconds.
 pub const ticks_per_second = 100_000
@@ -20,6 +21,18 @@ pub const max_crossing = 1_000_000
 
 pub type Crossing = u32 where 1 <= it <= max_crossing
 
+// The rule above.
+spec fn is_arrival(t: Int, a: Int, b: Int, c: Int, f: Int) -> Bool {
+  opaque
+  leads(t - 1, a, b, c) < f * f <= leads(t, a, b, c)
+}
+
+spec fn leads(t: Int, a: Int, b: Int, c: Int) -> Int { lead(t, a) + lead(t, b) + lead(t, c) }
+
+spec fn lead(t: Int, neighbor: Int) -> Int {
+  if t > neighbor { (t - neighbor) * (t - neighbor) } else { 0 }
+}
+
 // Returns the time that the rule gives each of several cells. At least one of a cell's a, b and c
 // has to be at most `unreached`, and its `crossing` has to be a Crossing. It has no branches or
 // guards, so that it can run in vector lanes, and returns a meaningless number for other arguments.
@@ -28,51 +41,118 @@ pub type Crossing = u32 where 1 <= it <= max_crossing
 // it waits for a result.
 pub inline fn arrivals<n>(a: [u32; n], b: [u32; n], c: [u32; n], crossing: [u32; n]) -> [u32; n] {
   claim every k in 0..n {
-    if a[k] <= unreached { result[k] < 1 << 31 }
+    if min(min(a[k], b[k]), c[k]) <= unreached {
+      result[k] < 1 << 31
+        and if 1 <= crossing[k] <= max_crossing {
+          is_arrival(result[k], a[k], b[k], c[k], crossing[k])
+        }
+    }
   }
 
-  // The second and third neighbors count from the first. One that's a whole crossing behind it
-  // can't matter.
   var first = [u32(0); n], second = [u32(0); n], third = [u32(0); n]
   for k in 0..n {
-    (low, high) = (min(a[k], b[k]), max(a[k], b[k]))
-    first[k] = min(low, c[k])
-    second[k] = min(max(low, min(high, c[k])) -% first[k], crossing[k])
-    third[k] = min(max(high, c[k]) -% first[k], crossing[k])
+    invariant every i in 0..k {
+      (first[i], second[i], third[i]) == in_order(a[i], b[i], c[i], crossing[i])
+    }
+
+    (first[k], second[k], third[k]) = in_order(a[k], b[k], c[k], crossing[k])
   }
 
-  // Solve the quadratic, and round to the nearest tick. `spare` is what's left of f² when the wave
-  // gets to the third neighbor's time.
+  // Solve the quadratic, and round to the nearest tick.
   var sum = [F32(0); n], discriminant = [F32(0); n], share = [F32(0); n]
   for k in 0..n {
-    (p, q, f) = (to_float(second[k]), to_float(third[k]), to_float(crossing[k]))
-    spare = (p - q).mul_add(q - p, (-q).mul_add(q, f * f))
-    of_two = (-p).mul_add(p, f * f + f * f)
-    discriminant[k] = if spare > 0.0 { of_two + spare } else { of_two }
-    sum[k] = if spare > 0.0 { p + q } else { p }
-    share[k] = if spare > 0.0 { F32(1.0 / 3.0) } else { 0.5 }
+    invariant every i in 0..k {
+      is_close(guessed(sum[i], discriminant[i], share[i]), second[i], third[i], crossing[i])
+    }
+
+    (sum[k], discriminant[k], share[k]) = quadratic(second[k], third[k], crossing[k])
   }
 
   var root = [F32(0); n], guess = [u32(0); n]
   for k in 0..n { root[k] = discriminant[k].sqrt() }
   for k in 0..n {
+    invariant every i in 0..k {
+      guess[i] <= 2 * max_crossing and is_close(guess[i], second[i], third[i], crossing[i])
+    }
+
     guess[k] =
       u32.wrap((sum[k] + root[k]).mul_add(share[k], 0.5).to_int_clamped(0, 2 * max_crossing))
   }
 
-  // The answer is the guess or the next tick, and neither is before the second neighbor. The
-  // squares wrap, but they differ from f² by only a few times f, so the difference is exact.
+  // The answer is the guess or the next tick.
   var excess = [u32(0); n], times = [u32(0); n]
   for k in 0..n {
-    past_second = guess[k] -% second[k]
-    past_third = max(guess[k], third[k]) -% third[k]
-    excess[k] = (guess[k] -% crossing[k]) *% (guess[k] +% crossing[k])
-      +% past_second *% past_second
-      +% past_third *% past_third
+    invariant every i in 0..k {
+      settles(guess[i] + (excess[i] >> 31), second[i], third[i], crossing[i])
+    }
+
+    excess[k] = excess_at(guess[k], second[k], third[k], crossing[k])
   }
 
   for k in 0..n { times[k] = first[k] +% guess[k] +% (excess[k] >> 31) }
+  prove every k in 0..n {
+    if min(min(a[k], b[k]), c[k]) <= unreached {
+      times[k] < 1 << 31
+        and if 1 <= crossing[k] <= max_crossing {
+          is_arrival(times[k], a[k], b[k], c[k], crossing[k])
+        }
+    }
+  } by {
+    adds_up(a[k], b[k], c[k], crossing[k], guess[k], excess[k] >> 31)
+  }
+
   times
+}
+
+// The second and third neighbors count from the first. One that's a whole crossing behind it can't
+// matter.
+inline fn in_order(a: u32, b: u32, c: u32, crossing: u32) -> (u32, u32, u32) {
+  (low, high) = (min(a, b), max(a, b))
+  first = min(low, c)
+  (first, min(max(low, min(high, c)) -% first, crossing), min(max(high, c) -% first, crossing))
+}
+
+const one_third: F32 = 0.33333334
+
+// Returns the sum, discriminant and share for which the root is (sum + √discriminant) × share.
+inline fn quadratic(second: u32, third: u32, crossing: u32) -> (F32, F32, F32) {
+  claim is_close(guessed(result.0, result.1, result.2), second, third, crossing)
+
+  // `spare` is what's left of f² when the wave gets to the third neighbor's time.
+  (p, q, f) = (to_float(second), to_float(third), to_float(crossing))
+  spare = (p - q).mul_add(q - p, (-q).mul_add(q, f * f))
+  of_two = (-p).mul_add(p, f * f + f * f)
+  proof if are_in_order(second, third, crossing) {
+    terms_are_near(second, third, crossing)
+    if spare > 0.0 {
+      guess_by_three(second, third, crossing, of_two, spare)
+    } else {
+      guess_by_two(second, third, crossing, of_two, spare)
+    }
+  }
+
+  discriminant = if spare > 0.0 { of_two + spare } else { of_two }
+  sum = if spare > 0.0 { p + q } else { p }
+  (sum, discriminant, if spare > 0.0 { one_third } else { 0.5 })
+}
+
+// Returns the sum of the squares less f², whose top bit is set if the guess is too early. The
+// squares wrap, but they differ from f² by only a few times f, so the difference is exact.
+inline fn excess_at(guess: u32, second: u32, third: u32, crossing: u32) -> u32 {
+  claim if guess <= 2 * max_crossing and is_close(guess, second, third, crossing) {
+    settles(guess + (result >> 31), second, third, crossing)
+  } by {
+    if are_in_order(second, third, crossing) {
+      excess_decides(guess, second, third, crossing)
+      squares_wrap(guess, second, third, crossing)
+    }
+  }
+
+  past_second = guess -% second
+  past_third = max(guess, third) -% third
+  (guess -% crossing) *% (guess +% crossing)
+    +% past_second *% past_second
+    +% past_third *% past_third
 }
 
 // Vectors convert signed numbers in one instruction, and unsigned ones in several.
