@@ -2,10 +2,12 @@
 //
 // It takes one depth at a time, so that all the stations' times fit in the cache. Floats rule out
 // nearly every cell, and the misfits of the rest are worked out exactly.
+part proofs/closeup
+
 import masks
 import ./blocks { side }
 import ./grid { Cell, Shape }
-import ./misfit { Pick, Starts }
+import ./misfit { Grids, Pick, Starts, misfit_of, starts_at, time_at }
 import ./trend { Row, lanes }
 
 // `index` is the cell's place in the grid's order, and `total` is the sum of its starts.
@@ -17,11 +19,83 @@ pub inline fn Fit.beats(self, best: Fit?) -> Bool {
   if @misfit != other.misfit { @misfit < other.misfit } else { @index < other.index }
 }
 
+// The fit is for a cell of the grid, and has that cell's misfit and total.
+pub spec fn Fit.is_exact(self, shape: Shape, grids: Grids, picks: [Pick]) -> Bool {
+  opaque
+  starts = starts_at(grids, picks, @index)
+  @index < shape.cell_count() and @misfit == misfit_of(starts) and @total == starts.sum()
+}
+
+// No cell has a smaller misfit, and no earlier one has the same.
+pub spec fn Fit.is_unbeaten(self, shape: Shape, grids: Grids, picks: [Pick]) -> Bool {
+  opaque
+  every index in 0..shape.cell_count() {
+    other = misfit_of(starts_at(grids, picks, index))
+    @misfit < other or (@misfit == other and @index <= index)
+  }
+}
+
+// The right answer for one event, given some grids. The search's claims follow that cell through
+// it.
+pub data Answer { shape: Shape, grids: Grids, event: u32, picks: List<Pick>, cell: Cell, fit: Fit }
+
+pub spec fn Answer.is_right(self) -> Bool {
+  @cell.x < @shape.nx
+    and @cell.y < @shape.ny
+    and @cell.z < @shape.nz
+    and @fit.index == @cell.x + @shape.nx * (@cell.y + @shape.ny * @cell.z)
+    and @fit.is_exact(@shape, @grids, @picks)
+    and @fit.is_unbeaten(@shape, @grids, @picks)
+}
+
+pub spec fn Answer.allows(self, found: Fit?) -> Bool {
+  if found is some(fit) { fit.is_exact(@shape, @grids, @picks) }
+}
+
+pub spec fn Answer.distance(self) -> F32 {
+  opaque
+  misfit = if @fit.misfit <= Int.max_value() {
+    F64(Int(max(@fit.misfit, Int.min_value())))
+  } else {
+    F64(@fit.misfit)
+  }
+
+  F32((misfit / F64(@picks.size)).sqrt())
+}
+
+// Every reading so far gave the times that these grids have.
+pub spec fn readings_match(grids: Grids) -> Bool {
+  every read_times(station, first, bytes, _) returned _ { are_times(bytes, grids, station, first) }
+}
+
+spec fn are_times(bytes: [u8], grids: Grids, station: Int, first: Int) -> Bool {
+  every i in 0..bytes.size / 4 { bytes.load_le32(4 * i) == time_at(grids, station, first + i) }
+}
+
+// No estimate so far put the answer's cell beyond a limit that it's really within. This is about
+// floats, and is only tested.
+pub spec fn estimates_hold(answer: Answer) -> Bool {
+  every Probe.estimate(probe, sheet, picks) returned estimates {
+    if picks == answer.picks and probe.has(answer.cell) and sheet.z == answer.cell.z {
+      is_fair(estimates, probe.bit_of(answer.cell), answer.distance(), probe.blur)
+    }
+  }
+}
+
+spec fn is_fair(estimates: [Row; row_count], i: Int, distance: F32, blur: F32) -> Bool {
+  0 <= i < side * side and every limit: F32 {
+    if distance <= limit {
+      estimates[i / lanes][i % lanes] <= greatest_estimate(limit, blur)
+    }
+  }
+}
+
 // Some whole rows along x at one depth, for each station, as they are in the file.
 pub type Sheet {
-  shape: Shape,
-  y: Int = 0,
-  z: Int = 0,
+  pub readonly shape: Shape,
+  pub readonly y: Int = 0,
+  pub readonly z: Int = 0,
+  pub readonly rows: Size = 0,
   stride: Size,  // The bytes for each station.
   bytes: List<u8>,
 }
@@ -42,26 +116,90 @@ pub fn Sheet.load<E>(
   stations: [Size],
   read: fn(Size, Size, edit [u8]) fails E,
 ) {
-  (@y, @z) = (y, z)
-  for station in stations {
-    read(
+  require 4 * rows * @shape.nx <= @stride
+  claim @shape == old @shape and @y == y and @rows == rows and @z == z
+  claim every grids: Grids {
+    if succeeds and readings_match(grids) {
+      every station in stations { @shows(grids, station) }
+    }
+  }
+
+  (@y, @rows, @z) = (y, rows, z)
+  for done, station in stations {
+    invariant every grids: Grids {
+      if readings_match(grids) {
+        every i in 0..done { @shows(grids, stations[i]) }
+      }
+    }
+
+    read_times(
       station,
       @shape.index_of(Cell { x: 0, y, z }),
       edit @bytes[station * @stride..][..4 * rows * @shape.nx],
+      read,
     )
   }
+}
+
+// Claims can name this function's calls, but not a parameter's.
+fn read_times<E>(
+  station: Size,
+  first: Size,
+  edit bytes: [u8],
+  read: fn(Size, Size, edit [u8]) fails E,
+) {
+  read(station, first, edit bytes)
+}
+
+pub spec fn Sheet.shows(self, grids: Grids, station: Int) -> Bool {
+  opaque
+  (start, end) = (station * @stride, station * @stride + 4 * @rows * @shape.nx)
+  0 <= start <= end <= @bytes.size
+    and are_times(@bytes[start..end], grids, station, @shape.nx * (@y + @shape.ny * @z))
+}
+
+// These are the answer's picks, and the sheet has their stations' times.
+pub spec fn Sheet.serves(self, answer: Answer, picks: [Pick]) -> Bool {
+  answer.is_right()
+    and answer.picks == picks
+    and answer.shape == @shape
+    and 0 <= @z < @shape.nz
+    and every pick in picks { @shows(answer.grids, pick.station) }
 }
 
 inline fn Sheet.offset(self, x: Int, y: Int) -> Int { 4 * (x + @shape.nx * (y - @y)) }
 
 // The search of one block for one event.
 pub type Probe {
-  x: Size,  // The block's first cell.
-  y: Size,
-  limit: F32,   // No cell with a greater distance is wanted.
+  pub readonly x: Size,  // The block's first cell.
+  pub readonly y: Size,
+  pub readonly limit: F32,  // No cell with a greater distance is wanted.
   origin: F32,  // Starts count from here, which is near their mean, so that little cancels.
-  blur: F32,    // Rounding the starts moves a distance by no more than this.
+  blur: F32,  // Rounding the starts moves a distance by no more than this.
   pub readonly best: Fit? = none,
+}
+
+pub spec fn Probe.has(self, cell: Cell) -> Bool {
+  @x <= cell.x < @x + side and @y <= cell.y < @y + side
+}
+
+spec fn Probe.bit_of(self, cell: Cell) -> Int { cell.x - @x + side * (cell.y - @y) }
+
+// The block is in the grid, and in these rows of it.
+inline fn Probe.is_on(self, shape: Shape, y: Int, rows: Int) -> Bool {
+  @x < shape.nx and 0 <= y <= @y < shape.ny and min(@y + side, shape.ny) <= y + rows
+}
+
+// Nothing keeps the probe from finding the answer, once it gets to the right depth.
+pub spec fn Probe.seeks(self, answer: Answer) -> Bool {
+  @has(answer.cell) and answer.distance() <= @limit and answer.allows(@best)
+}
+
+// Since then, the probe has taken no wrong fit, and hasn't ruled out the answer or let go of it.
+pub spec fn Probe.follows(self, before: Probe, answer: Answer) -> Bool {
+  (if answer.allows(before.best) { answer.allows(@best) })
+    and (if answer.distance() <= before.limit { answer.distance() <= @limit })
+    and (if before.best == answer.fit { @best == answer.fit })
 }
 
 // The sheet has to have the block, at any of its depths.
@@ -83,16 +221,64 @@ pub fn Probe.new(sheet: Sheet, x: Size, y: Size, picks: [Pick], limit: F32) -> P
 // A block's cells at one depth take this many Rows.
 const row_count = side * side / lanes
 
-// Tries the block's cells at the sheet's depth. If any is within the limit, the best of them is
-// among those that `best` has been compared with.
+// Tries the block's cells at the sheet's depth.
 pub inline fn Probe.look(edit self, sheet: Sheet, picks: [Pick]) {
+  require @is_on(sheet.shape, sheet.y, sheet.rows)
+  claim @x == old @x and @y == old @y
+  claim every answer: Answer {
+    if sheet.serves(answer, picks) { @follows(old self, answer) }
+  }
+
+  // If the answer's cell is one of them, and is within the limit, it's found.
+  claim every answer: Answer {
+    if sheet.serves(answer, picks)
+        and (old self).seeks(answer)
+        and answer.cell.z == sheet.z
+        and estimates_hold(answer) {
+      @best == answer.fit
+    }
+  }
+
   estimates = @estimate(sheet, picks)
+  @try_cells(sheet, picks, estimates)
+}
+
+inline fn Probe.try_cells(edit self, sheet: Sheet, picks: [Pick], estimates: [Row; row_count]) {
+  proved require @is_on(sheet.shape, sheet.y, sheet.rows)
+  claim @x == old @x and @y == old @y
+  claim every answer: Answer {
+    if sheet.serves(answer, picks) { @follows(old self, answer) }
+  }
+
+  claim every answer: Answer {
+    if (old self).will_find(answer, sheet, picks, estimates) { @best == answer.fit }
+  }
+
   var open = @within_limit(estimates) & @in_grid(sheet.shape)
+  prove every answer: Answer {
+    if @will_find(answer, sheet, picks, estimates) { has_bit(open, @bit_of(answer.cell)) }
+  }
+
   if open == 0 { return }
 
   // The cell that looks best goes first, since it rules out nearly all the others.
   var next = trend.least_of(open, i => estimates[i / lanes][i % lanes])
   while open != 0 {
+    invariant open == 0 or has_bit(open, next)
+    invariant every i in 0..64 {
+      if has_bit(open, i) { @is_inside(sheet.shape, i) }
+    }
+
+    invariant every answer: Answer {
+      if sheet.serves(answer, picks) { @follows(old self, answer) }
+    }
+
+    invariant every answer: Answer {
+      if (old self).will_find(answer, sheet, picks, estimates) {
+        @best == answer.fit or has_bit(open, @bit_of(answer.cell))
+      }
+    }
+
     @try_cell(sheet, picks, next)
     open &= @within_limit(estimates) & ~(u64(1) << next)
     next = masks.first_set_bit(open)
@@ -101,16 +287,33 @@ pub inline fn Probe.look(edit self, sheet: Sheet, picks: [Pick]) {
 
 // Returns a bit for each cell that may be within the limit.
 inline fn Probe.within_limit(self, estimates: [Row; row_count]) -> u64 {
-  most = (@limit + @blur) * (@limit + @blur) * (1.0 + 16.0 * trend.rounding)
+  claim every i in 0..64 {
+    if estimates[i / lanes][i % lanes] <= greatest_estimate(@limit, @blur) { has_bit(result, i) }
+  }
+
+  most = greatest_estimate(@limit, @blur)
   var cells: u64 = 0
   for i in 0..row_count {
+    invariant every bit in 0..i * lanes {
+      if estimates[bit / lanes][bit % lanes] <= most { has_bit(cells, bit) }
+    }
+
     cells |= u64(masks.bitmask_x16(k => estimates[i][k] <= most)) << (i * lanes)
   }
 
   cells
 }
 
+inline fn greatest_estimate(limit: F32, blur: F32) -> F32 {
+  (limit + blur) * (limit + blur) * (1.0 + 16.0 * trend.rounding)
+}
+
 inline fn Probe.in_grid(self, shape: Shape) -> u64 {
+  proved require @x < shape.nx and @y < shape.ny
+  claim every i in 0..64 { has_bit(result, i) == @is_inside(shape, i) } by {
+    corner_mask(min(shape.nx - @x, side), min(shape.ny - @y, side))
+  }
+
   line = (u64(1) << min(shape.nx - @x, side)) - 1
   (line * 0x0101_0101_0101_0101) >> (side * (side - min(shape.ny - @y, side)))
 }
@@ -150,13 +353,62 @@ inline fn Probe.estimate(self, sheet: Sheet, picks: [Pick]) -> [Row; row_count] 
 
 // Works out one cell's misfit exactly.
 fn Probe.try_cell(edit self, sheet: Sheet, picks: [Pick], i: Size) {
+  proved require @is_on(sheet.shape, sheet.y, sheet.rows) and i < 64 and @is_inside(sheet.shape, i)
+  claim every answer: Answer {
+    if sheet.serves(answer, picks) { @follows(old self, answer) }
+  }
+
+  claim every answer: Answer {
+    if sheet.serves(answer, picks)
+        and (old self).seeks(answer)
+        and answer.cell.z == sheet.z
+        and i == @bit_of(answer.cell) {
+      @best == answer.fit
+    }
+  }
+
   cell = Cell { x: @x + i % side, y: @y + i / side, z: sheet.z }
   at = sheet.offset(cell.x, cell.y)
   starts = Starts.of(picks, station => sheet.bytes.load_le32(station * sheet.stride + at))
   fit = Fit { misfit: starts.misfit(), index: sheet.shape.index_of(cell), total: starts.total }
+  prove every answer: Answer {
+    if sheet.serves(answer, picks) { answer.allows(fit) }
+  } by {
+    prove every pick in picks {
+      sheet.bytes.load_le32(pick.station * sheet.stride + at)
+        == time_at(answer.grids, pick.station, fit.index)
+    } by {
+      shown_time(sheet, answer.grids, pick.station, cell)
+    }
+
+    prove fit.index < sheet.shape.cell_count()
+    prove starts.total == starts_at(answer.grids, picks, fit.index).sum()
+    prove starts.squares == starts_at(answer.grids, picks, fit.index).sum(start => start * start)
+  }
+
+  prove every answer: Answer {
+    if sheet.serves(answer, picks) {
+      not fit.beats(answer.fit)
+        and answer.is_no_farther(fit)
+        and (fit.index != answer.fit.index or fit == answer.fit)
+    }
+  } by {
+    answer_is_best(answer, fit)
+  }
+
+  prove every answer: Answer {
+    if answer.is_right() and answer.allows(@best) { @best == answer.fit or answer.fit.beats(@best) }
+  } by {
+    if @best is some(best) { answer_is_best(answer, best) }
+  }
+
   if fit.beats(@best) {
     @best = fit
-    distance = F32((F64(fit.misfit) / F64(picks.size)).sqrt())
+
+    // Nothing is proved about how a larger misfit rounds, so that leaves the limit as it is.
+    distance = distance_of(Int.of(fit.misfit) else return, picks.size)
     if distance < @limit { @limit = distance }
   }
 }
+
+inline fn distance_of(misfit: Int, count: Size) -> F32 { F32((F64(misfit) / F64(count)).sqrt()) }

@@ -7,6 +7,40 @@
 // A station's arrival time, in ticks after the event's first arrival.
 pub data Pick { station: u32, time: u32 }
 
+// The terms that claims use. Grids have each station's travel time to each cell, in the grid's
+// order.
+pub type Grids = List<List<u32>>
+
+pub spec fn time_at(grids: Grids, station: Int, index: Int) -> u32 {
+  times = grids.get(station) else return 0
+  times.get(index) else 0
+}
+
+pub spec fn starts_at(grids: Grids, picks: [Pick], index: Int) -> [Int] {
+  picks.map(pick => Int(pick.time) - time_at(grids, pick.station, index))
+}
+
+pub spec fn misfit_of(starts: [Int]) -> Int {
+  starts.size * starts.sum(start => start * start) - starts.sum() * starts.sum()
+}
+
+// The misfit is least squares. At any origin time, the squared residuals times their count come to
+// the misfit plus a square, which is 0 at the mean start.
+pub proof fn is_least_squares(starts: [Int], origin: Int) {
+  spec off_mean = starts.sum() - starts.size * origin
+  claim starts.size * starts.sum(start => (start - origin) * (start - origin))
+    == misfit_of(starts) + off_mean * off_mean
+
+  squares_expand(starts, origin)
+}
+
+proof fn squares_expand(starts: [Int], origin: Int) {
+  claim starts.sum(start => (start - origin) * (start - origin))
+    == starts.sum(start => start * start)
+      - 2 * origin * starts.sum()
+      + starts.size * origin * origin
+}
+
 // The sums that a cell's misfit and origin time come from.
 pub data Starts { count: Size = 0, total: Int = 0, squares: i128 = 0 }
 
@@ -14,6 +48,10 @@ pub fn Starts.misfit(self) -> i128 { @count * @squares - i128(@total) * @total }
 
 // Works out one cell's sums, from its travel time to each station.
 pub inline fn Starts.of(picks: [Pick], travel_time: fn(Size) -> u32) -> Starts {
+  spec starts = picks.map(pick => Int(pick.time) - travel_time(pick.station))
+  claim result.count == starts.size and result.total == starts.sum()
+  claim result.squares == starts.sum(start => start * start)
+
   var total = 0, squares: i128 = 0
   for pick in picks {
     start = Int(pick.time) - travel_time(pick.station)

@@ -172,9 +172,14 @@ pub data Outlook {
 // Of the bits that are set, returns the one with the least value.
 pub inline fn least_of(bits: u64, value: fn(Size) -> F32) -> Size {
   require bits != 0
+  claim has_bit(bits, result)
 
   var best = masks.first_set_bit(bits), least = value(best), rest = masks.clear_first_set_bit(bits)
   while rest != 0 {
+    invariant has_bit(bits, best) and every k in 0..64 {
+      if has_bit(rest, k) { has_bit(bits, k) }
+    }
+
     bit = masks.first_set_bit(rest)
     best = if value(bit) < least { bit } else { best }
     least = if value(bit) < least { value(bit) } else { least }
