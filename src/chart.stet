@@ -11,7 +11,7 @@ import ./misfit { Pick }
 import ./records { Invalid }
 import ./stencil
 import ./strip { Strip }
-import ./trend { Extent, Group, Trend, lanes }
+import ./trend { Extent, Group, Row, Trend, lanes }
 
 // `parts` says what each box is: the index of a group in the level below, or else of a block.
 type Node { group: Group, parts: [u32; lanes] }
@@ -174,15 +174,68 @@ pub fn Chart.guess(self, picks: [Pick]) -> Size {
 }
 
 // Returns a bit for each box.
-inline fn Node.all_boxes(self) -> u64 { (u64(1) << @group.boxes.size) - 1 }
+inline fn Node.all_boxes(self) -> u64 {
+  claim every k in 0..@group.boxes.size { has_bit(result, k) }
+
+  (u64(1) << @group.boxes.size) - 1
+}
 
 // A block that may have an event's best cell, and a distance that none of its cells is below.
 pub data Lead { block: u32, least: F32 }
+
+// The block that has an event's best cell, and that cell's distance. Only claims use it.
+pub data Goal { block: Size, distance: F32 }
+
+// The block is somewhere below the node at this index. Level -1 has the blocks themselves.
+spec fn leads_to(levels: [List<Node>], level: Int, index: Int, block: Int) -> Bool {
+  decreases level + 1
+
+  if level < 0 { return index == block }
+  if level >= levels.size or not 0 <= index < levels[level].size { return false }
+  node = levels[level][index]
+  any k in 0..node.group.boxes.size { leads_to(levels, level - 1, node.parts[k], block) }
+}
+
+pub spec fn Chart.has_block(self, block: Int) -> Bool {
+  leads_to(@levels, @levels.size - 1, 0, block)
+}
+
+// No box that has the goal gets a lower bound above its distance, and no block gets an upper bound
+// below it. This is about floats, and is only tested.
+pub spec fn Chart.bounds_hold(self, picks: [Pick], goal: Goal) -> Bool {
+  opaque
+  picks.size > 0 and every level, nodes in @levels {
+    every node in nodes {
+      outlook = node.group.outlook(picks)
+      @are_lower_bounds(level, node, outlook.least, goal)
+        and (level > 0 or are_upper_bounds(node, node.group.at_most(picks, outlook.spot), goal))
+    }
+  }
+}
+
+spec fn Chart.are_lower_bounds(self, level: Int, node: Node, least: Row, goal: Goal) -> Bool {
+  every k in 0..node.group.boxes.size {
+    if leads_to(@levels, level - 1, node.parts[k], goal.block) { least[k] <= goal.distance }
+  }
+}
+
+spec fn are_upper_bounds(node: Node, most: Row, goal: Goal) -> Bool {
+  every k in 0..node.group.boxes.size { not most[k] < goal.distance }
+}
+
+spec fn Goal.is_among(self, leads: [Lead]) -> Bool {
+  any lead in leads { lead.block == @block and lead.least <= @distance }
+}
 
 // Replaces `leads` with blocks that have all the cells of the smallest misfit, and returns a
 // distance that those cells don't exceed.
 pub fn Chart.find_leads(self, picks: [Pick], edit leads: List<Lead>) -> F32 {
   require picks.size > 0
+  claim every goal: Goal {
+    if @has_block(goal.block) and @bounds_hold(picks, goal) {
+      goal.distance <= result and any lead in leads { lead.block == goal.block }
+    }
+  }
 
   var limit = F32.infinity()
   leads.clear()
@@ -199,33 +252,109 @@ simd fn Chart.search(
   edit limit: F32,
   edit leads: List<Lead>,
 ) {
+  claim every goal: Goal {
+    if goal.is_among(old leads) { goal.is_among(leads) }
+  }
+
+  claim every goal: Goal {
+    if @bounds_hold(picks, goal) and goal.distance <= old limit {
+      goal.distance <= limit
+        and if leads_to(@levels, level, index, goal.block) { goal.is_among(leads) }
+    }
+  }
+
   node = @levels[level][index]
   outlook = node.group.outlook(picks)
+  prove every goal: Goal {
+    if @bounds_hold(picks, goal) { @are_lower_bounds(level, node, outlook.least, goal) }
+  } by {
+    unfold @bounds_hold(picks, goal)
+  }
+
   present = node.all_boxes()
   if level == 0 {
     if u64(masks.bitmask_x16(k => outlook.likely[k] < limit * limit)) & present != 0 {
-      for most in node.group.at_most(picks, outlook.spot)[..node.group.boxes.size] {
+      bounds = node.group.at_most(picks, outlook.spot)
+      prove every goal: Goal {
+        if @bounds_hold(picks, goal) { are_upper_bounds(node, bounds, goal) }
+      } by {
+        unfold @bounds_hold(picks, goal)
+      }
+
+      for most in bounds[..node.group.boxes.size] {
+        invariant every goal: Goal {
+          if @bounds_hold(picks, goal) and goal.distance <= old limit { goal.distance <= limit }
+        }
+
         if most < limit { limit = most }
       }
     }
 
-    var open = u64(masks.bitmask_x16(k => outlook.least[k] <= limit)) & present
-    while open != 0 {
-      k = masks.first_set_bit(open)
-      leads.push(Lead { block: node.parts[k], least: outlook.least[k] })
-      open = masks.clear_first_set_bit(open)
-    }
-
+    node.add_leads(outlook.least, limit, edit leads)
     return
   }
 
   // The order doesn't change the answer, but the sooner a good fit is found, the more it rules out.
   var open = present
   loop {
-    open &= u64(masks.bitmask_x16(k => outlook.least[k] <= limit))
+    invariant every goal: Goal {
+      if goal.is_among(old leads) { goal.is_among(leads) }
+    }
+
+    invariant every goal: Goal {
+      if @bounds_hold(picks, goal) and goal.distance <= old limit {
+        goal.distance <= limit and every k in 0..node.group.boxes.size {
+          if leads_to(@levels, level - 1, node.parts[k], goal.block) {
+            has_bit(open, k) or goal.is_among(leads)
+          }
+        }
+      }
+    }
+
+    open = within_limit(open, outlook.least, limit)
     if open == 0 { return }
     next = trend.least_of(open, k => outlook.likely[k])
     open ^= u64(1) << next
     @search(level - 1, node.parts[next], picks, edit limit, edit leads)
   }
+}
+
+inline fn Node.add_leads(self, least: Row, limit: F32, edit leads: List<Lead>) {
+  claim every goal: Goal {
+    if goal.is_among(old leads) { goal.is_among(leads) }
+  }
+
+  claim every goal: Goal {
+    every k in 0..@group.boxes.size {
+      if @parts[k] == goal.block and least[k] <= goal.distance <= limit { goal.is_among(leads) }
+    }
+  }
+
+  var open = within_limit(@all_boxes(), least, limit)
+  while open != 0 {
+    invariant every goal: Goal {
+      if goal.is_among(old leads) { goal.is_among(leads) }
+    }
+
+    invariant every goal: Goal {
+      every i in 0..@group.boxes.size {
+        if @parts[i] == goal.block and least[i] <= goal.distance <= limit {
+          has_bit(open, i) or goal.is_among(leads)
+        }
+      }
+    }
+
+    k = masks.first_set_bit(open)
+    leads.push(Lead { block: @parts[k], least: least[k] })
+    open = masks.clear_first_set_bit(open)
+  }
+}
+
+// Returns the bits of the boxes that the limit doesn't rule out.
+inline fn within_limit(boxes: u64, least: Row, limit: F32) -> u64 {
+  claim every k in 0..lanes {
+    if has_bit(boxes, k) and least[k] <= limit { has_bit(result, k) }
+  }
+
+  boxes & u64(masks.bitmask_x16(k => least[k] <= limit))
 }

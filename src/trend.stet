@@ -95,6 +95,7 @@ pub type Group {
   trends: List<Trends>,
   pub readonly boxes: List<Extent>,
 }
+  claim 1 <= @boxes.size <= lanes
 
 // The trends have yet to be set.
 pub fn Group.new(take boxes: List<Extent>, station_count: Size) -> Group {
