@@ -2,11 +2,13 @@
 //
 // The lowest level has a trend for each block of cells, and each level above has one for each group
 // of the level below. That's a hundredth of the grids' size, and it rules out nearly every block.
+part proofs/chart
+
 import cores
 import masks
 import parallel
 import ./blocks { block_size, side }
-import ./grid { Shape }
+import ./grid { Cell, Shape }
 import ./misfit { Pick }
 import ./records { Invalid }
 import ./stencil
@@ -20,36 +22,55 @@ type Node { group: Group, parts: [u32; lanes] }
 pub type Chart { levels: List<List<Node>> }
 
 // How the parts of one level are gathered into nodes: `span` of them along each axis.
-type Plan { part_counts: [Int; 3], part_size: [Int; 3], span: [Int; 3] }
+// `counts` is how many nodes that takes.
+type Plan { part_counts: [Int; 3], part_size: [Int; 3], span: [Int; 3], counts: [Int; 3] }
+  claim are_sides(@part_counts) and are_sides(@counts)
+  claim every axis in 0..3 {
+    @span[axis] >= 1 and @part_counts[axis] <= @counts[axis] * @span[axis]
+  }
 
 // Keeps a node as near to a cube as it can. Of equal axes it takes depth first, since that's the
 // one that arrivals say least about.
 fn Plan.new(part_counts: [Int; 3], part_size: [Int; 3]) -> Plan {
+  proved require are_sides(part_counts)
+  claim result.part_counts == part_counts
+
   var span = [1; 3]
   for _ in 0..4 {
+    invariant every each in span { each >= 1 }
+
     open = [2, 1, 0].filter(axis => span[axis] < part_counts[axis])
     if open.min_by(axis => span[axis] * part_size[axis]) is some(axis) { span[axis] *= 2 }
   }
 
-  Plan { part_counts, part_size, span }
+  var counts = part_counts
+  for axis in 0..3 { counts[axis] = part_counts[axis].ceil_div(span[axis]) }
+  Plan { part_counts, part_size, span, counts }
 }
 
 fn Plan.lowest(shape: Shape) -> Plan { Plan.new(shape.cube_counts(side), [1; 3]) }
-fn Plan.count(self, axis: Int) -> Int { @part_counts[axis].ceil_div(@span[axis]) }
 
 fn Plan.above(self) -> Plan {
   size = [@part_size[0] * @span[0], @part_size[1] * @span[1], @part_size[2] * @span[2]]
-  Plan.new([@count(0), @count(1), @count(2)], size)
+  Plan.new(@counts, size)
 }
 
 // Returns the node at this index, with its boxes but no trends yet.
-fn Plan.node(self, index: Int, station_count: Size, extent: fn([Int; 3], Size) -> Extent) -> Node {
-  [x0, y0, z0] = grid.position_of([@count(0), @count(1), @count(2)], index)
+fn Plan.node(self, index: Size, station_count: Size, extent: fn([Int; 3], Size) -> Extent) -> Node {
+  claim @is_whole(result.parts, result.group.boxes.size, index)
+
+  [x0, y0, z0] = grid.position_of(@counts, index)
   [nx, ny, nz] = @part_counts
   var boxes = List<Extent>(), parts = [u32(0); lanes]
   for z in z0 * @span[2]..min((z0 + 1) * @span[2], nz) {
+    invariant @lists_up_to([x0, y0, z0], 0, 0, z, parts, boxes.size)
+
     for y in y0 * @span[1]..min((y0 + 1) * @span[1], ny) {
+      invariant @lists_up_to([x0, y0, z0], 0, y, z, parts, boxes.size)
+
       for x in x0 * @span[0]..min((x0 + 1) * @span[0], nx) {
+        invariant @lists_up_to([x0, y0, z0], x, y, z, parts, boxes.size)
+
         part = x + nx * (y + ny * z)
         parts[boxes.size] = u32(part)
         boxes.push(extent([x, y, z], part))
@@ -63,13 +84,18 @@ fn Plan.node(self, index: Int, station_count: Size, extent: fn([Int; 3], Size) -
 // Some rows of the lowest level's nodes, at one depth. It's the work that one core takes at a time.
 type Band { y: Int, count: Int, z: Int }
 
-fn bands(shape: Shape) -> List<Band> {
-  plan = Plan.lowest(shape)
+fn bands(shape: Shape, plan: Plan) -> List<Band> {
+  claim are_in_order(result, plan.counts[1], plan.counts[1] * plan.counts[2])
+
   step = strip.least_block_rows(shape).ceil_div(plan.span[1])
   var all = List<Band>()
-  for z in 0..plan.count(2) {
-    for y in 0..plan.count(1) by step {
-      all.push(Band { y, count: min(step, plan.count(1) - y), z })
+  for z in 0..plan.counts[2] {
+    invariant are_in_order(all, plan.counts[1], plan.counts[1] * z)
+
+    for y in 0..plan.counts[1] by step {
+      invariant are_in_order(all, plan.counts[1], y + plan.counts[1] * z)
+
+      all.push(Band { y, count: min(step, plan.counts[1] - y), z })
     }
   }
 
@@ -79,18 +105,25 @@ fn bands(shape: Shape) -> List<Band> {
 fn Band.nodes<E>(
   self,
   shape: Shape,
+  plan: Plan,
   station_count: Size,
   read: fn(Size, Size, edit [u8]) fails E | Invalid,
 ) -> List<Node> {
-  plan = Plan.lowest(shape)
-  first = plan.count(0) * (@y + plan.count(1) * @z)
-  var nodes = List.filled_by(@count * plan.count(0), i => {
+  claim if succeeds { @has_nodes(plan, result) }
+
+  first = plan.counts[0] * (@y + plan.counts[1] * @z)
+  var nodes = List.filled_by(@count * plan.counts[0], i => {
     plan.node(first + i, station_count, (position, _) => strip.extent_of(shape, position))
   })
 
   var times = Strip.new(shape)
+  spec planned = nodes
   for station in 0..station_count {
+    invariant have_same_parts(nodes, planned)
+
     for z in @z * plan.span[2]..min((@z + 1) * plan.span[2], plan.part_counts[2]) {
+      invariant have_same_parts(nodes, planned)
+
       times.load(
         @y * plan.span[1],
         @count * plan.span[1],
@@ -109,6 +142,8 @@ fn Band.nodes<E>(
 // Sets the station's trends for the blocks that start at depth `top`, and returns their latest
 // time. If that's out of range, the trends mean nothing.
 simd fn fit_blocks(times: Strip, station: Size, top: Int, edit nodes: [Node]) -> u32 {
+  claim have_same_parts(nodes, old nodes)
+
   var block = [u32(0); block_size], latest = [u32(0); lanes]
   for edit node in nodes {
     for k in 0..node.group.boxes.size {
@@ -133,29 +168,87 @@ pub fn Chart.new<E: Copy>(
   station_count: Size,
   read: concurrent fn(Size, Size, edit [u8]) fails E | Invalid,
 ) -> Chart {
-  var levels = List<List<Node>>(), plan = Plan.lowest(shape), below = List<Node>()
-  for nodes in take cores.map(bands(shape), band => band.nodes(shape, station_count, read)) {
-    below.append(nodes)
+  claim if succeeds {
+    every block in 0..block_count(shape) { result.has_block(block) }
   }
 
+  var levels = List<List<Node>>(), plan = Plan.lowest(shape)
+  var below = lowest_nodes(shape, plan, station_count, read)
+  prove plan.part_count() == block_count(shape)
   while below.size > 1 {
+    invariant below.size == plan.node_count() and are_stacked(levels, block_count(shape))
+    invariant have_parts(below, count_below(levels, levels.size, block_count(shape)))
+
     plan = plan.above()
-    above = parallel.filled_by(plan.count(0) * plan.count(1) * plan.count(2), index => {
-      var node = plan.node(index, station_count, (_, part) => below[part].group.outline())
-      for k in 0..node.group.boxes.size {
-        for station, trend in below[node.parts[k]].group.joined() {
-          node.group.set(k, station, trend)
-        }
-      }
-
-      node
-    })
-
+    above = nodes_above(below, plan, station_count)
     levels.push(replace(edit below, above))
   }
 
   levels.push(below)
+  prove every block in 0..block_count(shape) { leads_to(levels, levels.size - 1, 0, block) } by {
+    some_node_leads_to(levels, block_count(shape), levels.size - 1, block)
+  }
+
   Chart { levels }
+}
+
+pub spec fn block_count(shape: Shape) -> Int {
+  shape.nx.ceil_div(side) * shape.ny.ceil_div(side) * shape.nz.ceil_div(side)
+}
+
+fn lowest_nodes<E: Copy>(
+  shape: Shape,
+  plan: Plan,
+  station_count: Size,
+  read: concurrent fn(Size, Size, edit [u8]) fails E | Invalid,
+) -> List<Node> {
+  claim if succeeds {
+    result.size == plan.node_count() and have_parts(result, plan.part_count())
+  }
+
+  all = bands(shape, plan)
+  var level = List<Node>()
+  made = cores.map(all, band => band.nodes(shape, plan, station_count, read))
+  prove every i, band in all { band.has_nodes(plan, made[i]) }
+  for done, nodes in take made {
+    invariant level.size == plan.counts[0] * row_before(all, done, plan.counts[1])
+    invariant plan.are_whole(level, 0)
+
+    proof band_extends(
+      plan,
+      all[done],
+      level,
+      nodes,
+      row_before(all, done, plan.counts[1]),
+      row_before(all, done + 1, plan.counts[1]),
+    )
+    level.append(nodes)
+  }
+
+  proof level_has_parts(plan, level)
+  level
+}
+
+fn nodes_above(below: [Node], plan: Plan, station_count: Size) -> List<Node> {
+  claim result.size == plan.node_count() and have_parts(result, plan.part_count())
+
+  level = parallel.filled_by(plan.counts[0] * plan.counts[1] * plan.counts[2], index => {
+    node_above(below, plan, index, station_count)
+  })
+
+  proof level_has_parts(plan, level)
+  level
+}
+
+fn node_above(below: [Node], plan: Plan, index: Size, station_count: Size) -> Node {
+  claim plan.is_whole(result.parts, result.group.boxes.size, index)
+
+  var node = plan.node(index, station_count, (_, part) => below[part].group.outline())
+  for k in 0..node.group.boxes.size {
+    for station, trend in below[node.parts[k]].group.joined() { node.group.set(k, station, trend) }
+  }
+
+  node
 }
 
 // Returns a number for the part of the grid that looks likeliest, without going to the large
