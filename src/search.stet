@@ -8,6 +8,7 @@ import ./blocks { side }
 import ./chart { Chart, Lead }
 import ./closeup { Fit, Probe, Sheet }
 import ./grid { Shape }
+import ./lead_index { Leads, Query, Share, Visit }
 import ./misfit { Pick }
 import ./strip
 
@@ -60,56 +61,21 @@ pub fn best_fits<E: Copy>(
 // A round's events are cut into this many shares, whatever the number of cores.
 const share_count = 64
 
-// An event, and a distance that its best cell doesn't exceed.
-type Query { event: u32, limit: F32 }
-
-// The leads of some events. `ends` says where each query's blocks end.
-type Share { queries: List<Query>, ends: List<Size>, blocks: List<u32>, left_over: List<u32> }
-
 // Stops once it has `most` leads.
 fn find_share(tree: Chart, events: [List<Pick>], waiting: [u32], most: Size) -> Share {
-  var share = Share { queries: [], ends: [], blocks: [], left_over: [] }, leads = List<Lead>()
+  var share = Share { visits: [], left_over: [] }, leads = List<Lead>()
   for i, event in waiting {
-    if i > 0 and share.blocks.size >= most {
+    if i > 0 and share.visits.size >= most {
       share.left_over = copy waiting[i..]
       break
     }
 
-    share.queries.push(Query { event, limit: tree.find_leads(events[event], edit leads) })
-    for lead in leads { share.blocks.push(lead.block) }
-    share.ends.push(share.blocks.size)
+    query = Query { event, limit: tree.find_leads(events[event], edit leads) }
+    for lead in leads { share.visits.push(Visit { block: lead.block, query }) }
   }
 
   share
 }
-
-// The queries for block b are from `starts[b]` up to `starts[b + 1]`.
-type Leads { starts: List<Size>, queries: List<Query> }
-
-fn Leads.new(block_count: Size, take shares: List<Share>) -> Leads {
-  var starts = List.filled(block_count + 1, Size(0))
-  for share in shares {
-    for block in share.blocks { starts[block] += 1 }
-  }
-
-  for block in 0..block_count { starts[block + 1] += starts[block] }
-  var queries = List.filled(starts[block_count], Query { event: 0, limit: 0.0 })
-  for share in shares {
-    var from = 0
-    for i, end in share.ends {
-      for block in share.blocks[from..end] {
-        starts[block] -= 1
-        queries[starts[block]] = share.queries[i]
-      }
-
-      from = end
-    }
-  }
-
-  Leads { starts, queries }
-}
-
-fn Leads.between(self, first: Size, end: Size) -> [Query] { @queries[@starts[first]..@starts[end]] }
 
 // Some rows of blocks at one depth, which are read together.
 type Stretch { y: Int, count: Int, z: Int, first_block: Size, end_block: Size }

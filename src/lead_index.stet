@@ -1,0 +1,119 @@
+// The chart's leads for many events, sorted by block.
+part proofs/lead_index
+
+// An event, and a distance that its best cell doesn't exceed.
+pub data Query { event: u32, limit: F32 }
+
+// A block to search for a query.
+pub data Visit { block: u32, query: Query }
+
+// The visits for some events, and the events that have to wait for another round.
+pub data Share { visits: List<Visit>, left_over: List<u32> }
+
+// The queries for block b are from `starts[b]` up to `starts[b + 1]`.
+pub type Leads { starts: List<Size>, queries: List<Query> }
+  claim is_rising(@starts) and every start in @starts { start <= @queries.size }
+
+// The block is searched for the event, with a limit that's at least this distance.
+pub spec fn Leads.has(self, block: Int, event: u32, distance: F32) -> Bool {
+  opaque
+  0 <= block < @starts.size - 1 and any at in @starts[block]..@starts[block + 1] {
+    @queries[at].event == event and distance <= @queries[at].limit
+  }
+}
+
+pub fn Leads.new(block_count: Size, shares: [Share]) -> Leads {
+  // No visit is lost.
+  claim every share in shares {
+    every visit in share.visits {
+      every distance: F32 {
+        if visit.block < block_count and distance <= visit.query.limit {
+          result.has(visit.block, visit.query.event, distance)
+        }
+      }
+    }
+  }
+
+  var starts = ends_of_blocks(block_count, shares)
+  var queries = List.filled(starts[block_count], Query { event: 0, limit: 0.0 })
+  spec ends = starts
+  spec all = visits_of(shares)
+  for done, share in shares {
+    invariant queries.size == ends[block_count]
+      and are_placed(visits_of(shares[..done]), starts, ends, queries)
+
+    for i, visit in share.visits {
+      invariant queries.size == ends[block_count]
+        and are_placed(visits_of(shares[..done]) + share.visits[..i], starts, ends, queries)
+
+      proof comes_next(shares, done, i)
+      spec (starts_before, queries_before) = (starts, queries)
+      starts[visit.block] -= 1
+      queries[starts[visit.block]] = visit.query
+      proof places_one(
+        all,
+        visits_of(shares[..done]) + share.visits[..i],
+        visit,
+        ends,
+        starts_before,
+        starts,
+        queries_before,
+        queries,
+      )
+      prove identical(
+        visits_of(shares[..done]) + share.visits[..i] + [visit],
+        visits_of(shares[..done]) + share.visits[..i + 1],
+      )
+    }
+  }
+
+  proof all_are_placed(all, starts, ends, queries)
+  Leads { starts, queries }
+}
+
+// Returns where each block's queries will end.
+fn ends_of_blocks(block_count: Size, shares: [Share]) -> List<Size> {
+  claim result.size == block_count + 1 and are_ends(result, visits_of(shares))
+
+  var ends = List.filled(block_count + 1, Size(0))
+  for done, share in shares {
+    invariant every block, end in ends { end == count_in(visits_of(shares[..done]), block) }
+
+    for i, visit in share.visits {
+      invariant every block, end in ends {
+        end == count_in(visits_of(shares[..done]), block) + count_in(share.visits[..i], block)
+      }
+
+      ends[visit.block] += 1
+    }
+  }
+
+  spec counts = ends
+  for block in 0..block_count {
+    invariant every later in block + 1..ends.size { ends[later] == counts[later] }
+    invariant every earlier in 0..block + 1 {
+      ends[earlier] == end_before(ends, earlier) + counts[earlier]
+    }
+
+    invariant is_rising(ends[..block + 1])
+
+    ends[block + 1] += ends[block]
+  }
+
+  ends
+}
+
+// Returns the queries for the blocks from `first` up to `end`.
+pub fn Leads.between(self, first: Size, end: Size) -> [Query] {
+  claim every block in first..end {
+    every event: u32 {
+      every distance: F32 {
+        if @has(block, event, distance) {
+          any query in result { query.event == event and distance <= query.limit }
+        }
+      }
+    }
+  }
+
+  @queries[@starts[first]..@starts[end]]
+}
