@@ -205,6 +205,7 @@ pub spec fn Probe.follows(self, before: Probe, answer: Answer) -> Bool {
 // The sheet has to have the block, at any of its depths.
 pub fn Probe.new(sheet: Sheet, x: Size, y: Size, picks: [Pick], limit: F32) -> Probe {
   require picks.size > 0
+  claim result.x == x and result.y == y and identical(result.limit, limit) and result.best is none
 
   at = sheet.offset(min(x + side / 2, sheet.shape.nx - 1), min(y + side / 2, sheet.shape.ny - 1))
   var total = 0, latest: u32 = 0

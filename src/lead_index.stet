@@ -14,11 +14,15 @@ pub data Share { visits: List<Visit>, left_over: List<u32> }
 pub type Leads { starts: List<Size>, queries: List<Query> }
   claim is_rising(@starts) and every start in @starts { start <= @queries.size }
 
-// The block is searched for the event, with a limit that's at least this distance.
-pub spec fn Leads.has(self, block: Int, event: u32, distance: F32) -> Bool {
+pub spec fn Leads.at(self, block: Int) -> [Query] {
   opaque
-  0 <= block < @starts.size - 1 and any at in @starts[block]..@starts[block + 1] {
-    @queries[at].event == event and distance <= @queries[at].limit
+  if 0 <= block < @starts.size - 1 { @queries[@starts[block]..@starts[block + 1]] } else { [] }
+}
+
+// The event of each of the block's queries has one among these.
+pub spec fn Leads.are_among(self, block: Int, queries: [Query]) -> Bool {
+  every query in @at(block) {
+    any each in queries { each.event == query.event }
   }
 }
 
@@ -26,10 +30,8 @@ pub fn Leads.new(block_count: Size, shares: [Share]) -> Leads {
   // No visit is lost.
   claim every share in shares {
     every visit in share.visits {
-      every distance: F32 {
-        if visit.block < block_count and distance <= visit.query.limit {
-          result.has(visit.block, visit.query.event, distance)
-        }
+      if visit.block < block_count {
+        any query in result.at(visit.block) { identical(query, visit.query) }
       }
     }
   }
@@ -105,15 +107,13 @@ fn ends_of_blocks(block_count: Size, shares: [Share]) -> List<Size> {
 
 // Returns the queries for the blocks from `first` up to `end`.
 pub fn Leads.between(self, first: Size, end: Size) -> [Query] {
-  claim every block in first..end {
-    every event: u32 {
-      every distance: F32 {
-        if @has(block, event, distance) {
-          any query in result { query.event == event and distance <= query.limit }
-        }
-      }
-    }
-  }
+  claim every block in first..end { @are_among(block, result) }
 
   @queries[@starts[first]..@starts[end]]
+}
+
+pub fn Leads.of_block(self, block: Size) -> [Query] {
+  claim identical(result, @at(block))
+
+  @between(block, block + 1)
 }

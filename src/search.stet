@@ -2,15 +2,25 @@
 //
 // The chart gives each event a few leads. Those are sorted by block, and then one more pass over
 // the file follows them all.
+part proofs/search
+
 import cores
 import parallel
 import ./blocks { side }
 import ./chart { Chart, Lead }
-import ./closeup { Fit, Probe, Sheet }
-import ./grid { Shape }
+import ./closeup { Answer, Fit, Probe, Sheet, estimates_hold, readings_match }
+import ./grid { Cell, Shape }
 import ./lead_index { Leads, Query, Share, Visit }
-import ./misfit { Pick }
+import ./misfit { Grids, Pick }
 import ./strip
+
+// It's the right answer for one of these events.
+pub spec fn is_asked(answer: Answer, shape: Shape, events: [List<Pick>]) -> Bool {
+  answer.is_right()
+    and answer.shape == shape
+    and answer.event < events.size
+    and answer.picks == events[answer.event]
+}
 
 // An event that has no picks gets no fit. `read` fills its buffer with a station's times, from the
 // cell at that index on.
@@ -77,26 +87,94 @@ fn find_share(tree: Chart, events: [List<Pick>], waiting: [u32], most: Size) -> 
   share
 }
 
-// Some rows of blocks at one depth, which are read together.
-type Stretch { y: Int, count: Int, z: Int, first_block: Size, end_block: Size }
+type InBlocks = Int where 0 <= it <= grid.max_side
 
-// Returns the stretches that have leads, in lots that each reuse one set of buffers.
+// Some rows of blocks at one depth, which are read together.
+type Stretch { y: InBlocks, count: InBlocks, z: InBlocks }
+
+spec fn Stretch.has(self, cell: Cell) -> Bool {
+  @z == cell.z / side and @y <= cell.y / side < @y + @count
+}
+
+fn Stretch.queries(self, shape: Shape, leads: Leads) -> [Query] {
+  claim every at: Cell {
+    if @has_block(shape, at) { leads.are_among(block_at(shape, at), result) }
+  }
+
+  [nx, ny, _] = shape.cube_counts(side)
+  first = nx * (@y + ny * @z)
+  prove every at: Cell {
+    if @has_block(shape, at) { first <= block_at(shape, at) < first + nx * @count }
+  }
+
+  leads.between(first, first + nx * @count)
+}
+
+// Returns the stretches that have leads, in lots that each reuse one sheet.
 fn stretches(shape: Shape, leads: Leads) -> List<List<Stretch>> {
-  [nx, ny, nz] = shape.cube_counts(side)
-  step = strip.least_block_rows(shape)
-  var all = List<Stretch>()
-  for z in 0..nz {
-    for y in 0..ny by step {
-      (count, first_block) = (min(step, ny - y), nx * (y + ny * z))
-      end_block = first_block + nx * count
-      if leads.between(first_block, end_block).size > 0 {
-        all.push(Stretch { y, count, z, first_block, end_block })
-      }
+  claim every answer: Answer {
+    if answer.is_right() and answer.shape == shape and is_led_to(answer, leads) {
+      any lot in result { covers(lot, answer.cell) }
     }
   }
 
-  all.chunks(max(all.size.ceil_div(share_count), 1)).map(lot => copy lot)
+  [_, ny, nz] = shape.cube_counts(side)
+  step = strip.least_block_rows(shape)
+  var all = List<Stretch>()
+  for z in 0..nz {
+    invariant covers_up_to(all, shape, leads, 0, z)
+
+    for y in 0..ny by step {
+      invariant covers_up_to(all, shape, leads, y, z)
+
+      stretch = Stretch { y, count: min(step, ny - y), z }
+      is_wanted = stretch.queries(shape, leads).size > 0
+      prove every answer: Answer {
+        if answer.is_right()
+            and answer.shape == shape
+            and is_led_to(answer, leads)
+            and stretch.has(answer.cell) {
+          is_wanted
+        }
+      } by {
+        prove stretch.has_block(shape, block_of(answer.cell))
+      }
+
+      if is_wanted { all.push(stretch) }
+    }
+  }
+
+  in_lots(all)
 }
+
+// Cuts a list into at most `share_count` lots.
+fn in_lots<T: Copy + Equal>(all: [T]) -> List<List<T>> {
+  claim every item in all {
+    any lot in result {
+      any each in lot { identical(each, item) }
+    }
+  }
+
+  size = max(all.size.ceil_div(share_count), 1)
+  var lots = List<List<T>>()
+  for first in 0..all.size by size {
+    invariant every i in 0..first {
+      any lot in lots {
+        any each in lot { identical(each, all[i]) }
+      }
+    }
+
+    lots.push(copy all[first..].first_items(size))
+    prove every i in first..min(first + size, all.size) {
+      identical(lots[lots.size - 1][i - first], all[i])
+    }
+  }
+
+  lots
+}
+
+// The search of one block for this event.
+type Pursuit { event: u32, probe: Probe }
 
 // Returns each lead's event and best cell, but for most of those that are sure to be beaten.
 fn follow<E>(
@@ -107,46 +185,204 @@ fn follow<E>(
   lot: [Stretch],
   read: fn(Size, Size, edit [u8]) fails E,
 ) -> List<(u32, Fit)> {
+  claim every answer: Answer {
+    if succeeds and is_asked(answer, shape, events) and readings_match(answer.grids) {
+      are_exact(result, answer)
+        and if is_led_to(answer, leads) and covers(lot, answer.cell) and estimates_hold(answer) {
+          is_found(result, answer)
+        }
+    }
+  }
+
   var sheet = Sheet.new(shape, station_count, strip.least_block_rows(shape))
   var found = List<(u32, Fit)>()
-  var probes = List<Probe>()
-  var is_needed = List.filled(station_count, false)
-  for stretch in lot {
-    queries = leads.between(stretch.first_block, stretch.end_block)
-    is_needed.fill(false)
-    for i, query in queries {
-      if queries.get(i + 8) is some(later) { events[later.event].prefetch(0) }
-      for pick in events[query.event] { is_needed[pick.station] = true }
-    }
-
-    stations =
-      List.filled_by(station_count, station => Size(station)).filter(station => is_needed[station])
-    y = stretch.y * side
-    probes.clear()
-    for z in stretch.z * side..min((stretch.z + 1) * side, shape.nz) {
-      sheet.load(y, min(stretch.count * side, shape.ny - y), z, stations, read)
-      if probes.is_empty() {
-        for block in stretch.first_block..stretch.end_block {
-          [across, along, _] = grid.position_of(shape.cube_counts(side), block)
-          for query in leads.between(block, block + 1) {
-            probes.push(
-              Probe.new(sheet, across * side, along * side, events[query.event], query.limit)
-            )
-          }
-        }
+  for done, stretch in lot {
+    invariant sheet.shape == shape
+    invariant every answer: Answer {
+      if is_asked(answer, shape, events) and readings_match(answer.grids) {
+        are_exact(found, answer)
+          and if is_led_to(answer, leads)
+              and covers(lot[..done], answer.cell)
+              and estimates_hold(answer) {
+                is_found(found, answer)
+              }
       }
-
-      look(sheet, events, queries, edit probes)
     }
 
-    for i, probe in probes {
-      if probe.best is some(fit) { found.push((queries[i].event, fit)) }
-    }
+    add_fits(stretch.search(station_count, events, leads, edit sheet, read), edit found)
   }
 
   found
 }
 
-simd fn look(sheet: Sheet, events: [List<Pick>], queries: [Query], edit probes: [Probe]) {
-  for i, edit probe in probes { probe.look(sheet, events[queries[i].event]) }
+fn add_fits(pursuits: [Pursuit], edit found: List<(u32, Fit)>) {
+  claim every answer: Answer { adds_fits(pursuits, old found, found, answer) }
+
+  for done, pursuit in pursuits {
+    invariant every answer: Answer { adds_fits(pursuits[..done], old found, found, answer) }
+
+    if pursuit.probe.best is some(fit) { found.push((pursuit.event, fit)) }
+  }
+}
+
+// Takes a probe for each of the stretch's leads through every depth.
+fn Stretch.search<E>(
+  self,
+  station_count: Size,
+  events: [List<Pick>],
+  leads: Leads,
+  edit sheet: Sheet,
+  read: fn(Size, Size, edit [u8]) fails E,
+) -> List<Pursuit> {
+  claim sheet.shape == old sheet.shape
+  claim every answer: Answer {
+    if succeeds and is_asked(answer, sheet.shape, events) and readings_match(answer.grids) {
+      are_sound(result, answer)
+        and if is_led_to(answer, leads) and @has(answer.cell) and estimates_hold(answer) {
+          is_caught(result, answer)
+        }
+    }
+  }
+
+  shape = sheet.shape
+  queries = @queries(shape, leads)
+  stations = stations_for(station_count, events, queries)
+  (y, top) = (@y * side, @z * side)
+  rows = min(@count * side, shape.ny - y)
+  sheet.load(y, rows, top, stations, read)
+  var pursuits = @start(sheet, events, leads)
+  prove have_stations(pursuits, events, stations)
+  for z in top..min(top + side, shape.nz) {
+    invariant sheet.shape == shape and (z > top or sheet.z == top)
+    invariant have_stations(pursuits, events, stations)
+    invariant every grids: Grids {
+      if readings_match(grids) {
+        every station in stations { sheet.shows(grids, station) }
+      }
+    }
+
+    invariant every answer: Answer {
+      if is_asked(answer, shape, events) and readings_match(answer.grids) {
+        are_sound(pursuits, answer)
+          and if is_led_to(answer, leads) and @has(answer.cell) and estimates_hold(answer) {
+            is_sought(pursuits, answer) and (answer.cell.z >= z or is_caught(pursuits, answer))
+          }
+      }
+    }
+
+    if z > top { sheet.load(y, rows, z, stations, read) }
+    look(sheet, events, edit pursuits)
+  }
+
+  pursuits
+}
+
+// Returns the stations that heard any of these queries' events.
+fn stations_for(station_count: Size, events: [List<Pick>], queries: [Query]) -> List<Size> {
+  claim every query in queries { has_stations(query.event, events, result) }
+
+  var is_needed = List.filled(station_count, false)
+  for i, query in queries {
+    invariant every done in 0..i {
+      queries[done].event < events.size and are_marked(events[queries[done].event], is_needed)
+    }
+
+    if queries.get(i + 8) is some(later) { events[later.event].prefetch(0) }
+    for at, pick in events[query.event] {
+      invariant every done in 0..i {
+        queries[done].event < events.size and are_marked(events[queries[done].event], is_needed)
+      }
+
+      invariant are_marked(events[query.event][..at], is_needed)
+
+      is_needed[pick.station] = true
+    }
+  }
+
+  var stations = List<Size>()
+  for station in 0..station_count {
+    invariant every done in 0..station {
+      if is_needed[done] { stations.has(done) }
+    }
+
+    if is_needed[station] { stations.push(station) }
+  }
+
+  stations
+}
+
+// The sheet has to have the stretch, at any of its depths.
+fn Stretch.start(self, sheet: Sheet, events: [List<Pick>], leads: Leads) -> List<Pursuit> {
+  claim @has_started(result, sheet.shape, leads, 0, @y + @count)
+
+  [nx, ny, _] = sheet.shape.cube_counts(side)
+  var pursuits = List<Pursuit>()
+  for y in @y..@y + @count {
+    invariant @has_started(pursuits, sheet.shape, leads, 0, y)
+
+    for x in 0..nx {
+      invariant @has_started(pursuits, sheet.shape, leads, x, y)
+
+      block = x + nx * (y + ny * @z)
+      spec at = Cell { x, y, z: @z }
+      prove @has_block(sheet.shape, at) and block == block_at(sheet.shape, at)
+      queries = leads.of_block(block)
+      for done, query in queries {
+        invariant @has_started(pursuits, sheet.shape, leads, x, y)
+        invariant every answer: Answer {
+          if block_of(answer.cell) == at and asks_for(queries[..done], answer) {
+            is_sought(pursuits, answer)
+          }
+        }
+
+        probe = Probe.new(sheet, x * side, y * side, events[query.event], query.limit)
+        pursuits.push(Pursuit { event: query.event, probe })
+      }
+    }
+  }
+
+  pursuits
+}
+
+simd fn look(sheet: Sheet, events: [List<Pick>], edit pursuits: [Pursuit]) {
+  claim every i, pursuit in pursuits { pursuit.event == (old pursuits)[i].event }
+  claim every answer: Answer {
+    if is_served(answer, sheet, events, old pursuits) and are_sound(old pursuits, answer) {
+      are_sound(pursuits, answer)
+        and (if is_caught(old pursuits, answer) { is_caught(pursuits, answer) })
+        and if is_sought(old pursuits, answer) {
+          is_sought(pursuits, answer)
+            and if answer.cell.z == sheet.z and estimates_hold(answer) {
+              is_caught(pursuits, answer)
+            }
+        }
+    }
+  }
+
+  for i in 0..pursuits.size {
+    invariant every k in i..pursuits.size { identical(pursuits[k], (old pursuits)[k]) }
+    invariant every k in 0..i { pursuits[k].is_at((old pursuits)[k]) }
+    invariant every answer: Answer {
+      every k in 0..i {
+        if is_served(answer, sheet, events, old pursuits) and pursuits[k].event == answer.event {
+          pursuits[k].probe.follows((old pursuits)[k].probe, answer)
+        }
+      }
+    }
+
+    invariant every answer: Answer {
+      if is_served(answer, sheet, events, old pursuits)
+          and answer.cell.z == sheet.z
+          and estimates_hold(answer) {
+        every k in 0..i {
+          if pursuits[k].event == answer.event and (old pursuits)[k].probe.seeks(answer) {
+            pursuits[k].probe.best == answer.fit
+          }
+        }
+      }
+    }
+
+    edit pursuit = pursuits[i]
+    pursuit.probe.look(sheet, events[pursuit.event])
+  }
 }
