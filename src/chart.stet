@@ -19,7 +19,11 @@ import ./trend { Extent, Group, Row, Trend, lanes }
 type Node { group: Group, parts: [u32; lanes] }
 
 // The last level has one node.
-pub type Chart { levels: List<List<Node>> }
+pub type Chart { pub readonly shape: Shape, levels: List<List<Node>> }
+  claim @levels.size > 0
+
+  // It leaves out no block of the grid.
+  claim every block in 0..block_count(@shape) { leads_to(@levels, @levels.size - 1, 0, block) }
 
 // How the parts of one level are gathered into nodes: `span` of them along each axis.
 // `counts` is how many nodes that takes.
@@ -168,9 +172,7 @@ pub fn Chart.new<E: Copy>(
   station_count: Size,
   read: concurrent fn(Size, Size, edit [u8]) fails E | Invalid,
 ) -> Chart {
-  claim if succeeds {
-    every block in 0..block_count(shape) { result.has_block(block) }
-  }
+  claim if succeeds { result.shape == shape }
 
   var levels = List<List<Node>>(), plan = Plan.lowest(shape)
   var below = lowest_nodes(shape, plan, station_count, read)
@@ -189,7 +191,7 @@ pub fn Chart.new<E: Copy>(
     some_node_leads_to(levels, block_count(shape), levels.size - 1, block)
   }
 
-  Chart { levels }
+  Chart { shape, levels }
 }
 
 pub spec fn block_count(shape: Shape) -> Int {
@@ -289,10 +291,6 @@ spec fn leads_to(levels: [List<Node>], level: Int, index: Int, block: Int) -> Bo
   any k in 0..node.group.boxes.size { leads_to(levels, level - 1, node.parts[k], block) }
 }
 
-pub spec fn Chart.has_block(self, block: Int) -> Bool {
-  leads_to(@levels, @levels.size - 1, 0, block)
-}
-
 // No box that has the goal gets a lower bound above its distance, and no block gets an upper bound
 // below it. This is about floats, and is only tested.
 pub spec fn Chart.bounds_hold(self, picks: [Pick], goal: Goal) -> Bool {
@@ -325,9 +323,17 @@ spec fn Goal.is_among(self, leads: [Lead]) -> Bool {
 pub fn Chart.find_leads(self, picks: [Pick], edit leads: List<Lead>) -> F32 {
   require picks.size > 0
   claim every goal: Goal {
-    if @has_block(goal.block) and @bounds_hold(picks, goal) {
+    if goal.block < block_count(@shape) and @bounds_hold(picks, goal) {
       goal.distance <= result and any lead in leads { lead.block == goal.block }
     }
+  }
+
+  prove every goal: Goal {
+    if goal.block < block_count(@shape) and @bounds_hold(picks, goal) {
+      goal.distance <= F32.infinity()
+    }
+  } by {
+    is_a_number(self, picks, goal)
   }
 
   var limit = F32.infinity()

@@ -9,12 +9,14 @@ import system
 import tasks
 import ./catalog
 import ./chart { Chart }
+import ./closeup { Answer, Fit, estimates_hold, readings_match }
 import ./events { Event }
 import ./grid { Cell }
 import ./grid_files { TimesFile }
 import ./layers
 import ./medium { Medium, TooSlow }
 import ./records { Invalid }
+import ./search
 import ./simulation { Network }
 import ./stations
 import ./survey
@@ -146,13 +148,41 @@ fn locate_events(options: Locate) {
   file = reading(options.times, path => TimesFile.open(path))
   report = file.unchanged_during(() => {
     (tree, all) = read_chart_and_events(options, file)
-    picks = parallel.map(all, event => catalog.picks_to_fit(event, options.min_stations))
-    catalog.report(file.shape, all, reading(options.times, _ => file.best_fits(tree, picks)))
+    fits = reading(options.times, _ => fit_events(file, tree, all, options.min_stations))
+    catalog.report(file.shape, all, fits)
   })
 
   io.with_stdout(add => {
     for lines in report { add(lines) }
   })
+}
+
+fn fit_events(
+  file: TimesFile,
+  tree: Chart,
+  all: [Event],
+  min_stations: catalog.MinStations,
+) -> List<Fit?> {
+  require tree.shape == file.shape
+
+  // Each event that enough stations heard gets the cell with the smallest misfit.
+  // - It supposes that the bounds and estimates in floats hold for that cell, which is only tested.
+  // - It's about the times that were read. Finding them in the file is only tested.
+  claim every answer: Answer {
+    if succeeds
+        and answer.is_right()
+        and answer.shape == file.shape
+        and readings_match(answer.grids)
+        and all.get(answer.event) is some(event)
+        and event.arrivals.size >= min_stations
+        and answer.picks == event.picks()
+        and tree.bounds_hold(answer.picks, search.goal_of(answer))
+        and estimates_hold(answer) {
+      result.size == all.size and result[answer.event] == answer.fit
+    }
+  }
+
+  file.best_fits(tree, parallel.map(all, event => catalog.picks_to_fit(event, min_stations)))
 }
 
 // One core reads the arrivals while the others start on the grids. If both files are wrong, it's

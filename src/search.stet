@@ -7,7 +7,7 @@ part proofs/search
 import cores
 import parallel
 import ./blocks { side }
-import ./chart { Chart, Lead }
+import ./chart { Chart, Goal, Lead }
 import ./closeup { Answer, Fit, Probe, Sheet, estimates_hold, readings_match }
 import ./grid { Cell, Shape }
 import ./lead_index { Leads, Query, Share, Visit }
@@ -22,6 +22,18 @@ pub spec fn is_asked(answer: Answer, shape: Shape, events: [List<Pick>]) -> Bool
     and answer.picks == events[answer.event]
 }
 
+// The chart is of the answer's grid, and its bounds hold for the answer's cell.
+pub spec fn is_charted(answer: Answer, tree: Chart) -> Bool {
+  tree.shape == answer.shape and tree.bounds_hold(answer.picks, goal_of(answer))
+}
+
+pub spec fn goal_of(answer: Answer) -> Goal {
+  Goal {
+    block: Size.of(block_at(answer.shape, block_of(answer.cell))) else 0,
+    distance: answer.distance(),
+  }
+}
+
 // An event that has no picks gets no fit. `read` fills its buffer with a station's times, from the
 // cell at that index on.
 pub fn best_fits<E: Copy>(
@@ -32,40 +44,163 @@ pub fn best_fits<E: Copy>(
   read: concurrent fn(Size, Size, edit [u8]) fails E,
   leads_per_share: Size = 1 << 16,
 ) -> List<Fit?> {
-  var fits = List<Fit?>.filled(events.size, none), waiting = List<u32>()
-  for event, picks in events {
-    if not picks.is_empty() { waiting.push(u32(event)) }
+  claim if succeeds { result.size == events.size }
+
+  // Each event gets the cell with the smallest misfit, if no float rules that cell out. Even if one
+  // does, any fit is for a cell of the grid, and has its exact misfit.
+  claim every answer: Answer {
+    if succeeds and is_asked(answer, shape, events) and readings_match(answer.grids) {
+      answer.allows(result[answer.event])
+        and if is_charted(answer, tree) and estimates_hold(answer) {
+          result[answer.event] == answer.fit
+        }
+    }
   }
 
-  // Events that are near each other go together, so that they find the chart's nodes in the cache.
-  guesses = parallel.map(events, picks => if picks.is_empty() { 0 } else { tree.guess(picks) })
-  waiting.sort_by_int(event => guesses[event])
+  var fits = List<Fit?>.filled(events.size, none), waiting = in_order_of_place(tree, events)
 
   // Events that could be almost anywhere have many leads, so there may be several rounds.
-  counts = shape.cube_counts(side)
-  block_count = counts[0] * counts[1] * counts[2]
   while not waiting.is_empty() {
-    shares = parallel.map(
-      waiting.chunks(waiting.size.ceil_div(share_count)).list(),
-      some_events => { find_share(tree, events, some_events, leads_per_share) },
-    )
+    invariant fits.size == events.size
+    invariant every answer: Answer {
+      if is_asked(answer, shape, events) and readings_match(answer.grids) {
+        answer.allows(fits[answer.event])
+          and if is_charted(answer, tree) and estimates_hold(answer) {
+            fits[answer.event] == answer.fit or waiting.has(answer.event)
+          }
+      }
+    }
 
-    waiting = shares.flat_map(share => share.left_over)
-    leads = Leads.new(block_count, shares)
-    fits = cores.fold(
-      stretches(shape, leads),
-      :any_order,
-      fits,
-      stretch => follow(shape, station_count, events, leads, stretch, read),
-      (edit best, take found) => {
-        for (event, fit) in found {
-          if fit.beats(best[event]) { best[event] = fit }
-        }
-      },
-    )
+    leads = next_leads(shape, tree, events, edit waiting, leads_per_share)
+    fits = follow_all(shape, station_count, events, leads, stretches(shape, leads), fits, read)
   }
 
   fits
+}
+
+// Returns the events that have picks. Those that are near each other go together, so that they find
+// the chart's nodes in the cache.
+fn in_order_of_place(tree: Chart, events: [List<Pick>]) -> List<u32> {
+  claim every event: u32 {
+    if event < events.size and events[event].size > 0 { result.has(event) }
+  }
+
+  var waiting = List<u32>()
+  for event, picks in events {
+    invariant every done: u32 {
+      if done < event and events[done].size > 0 { waiting.has(done) }
+    }
+
+    if not picks.is_empty() { waiting.push(u32(event)) }
+  }
+
+  guesses = parallel.map(events, picks => if picks.is_empty() { 0 } else { tree.guess(picks) })
+  waiting.sort_by_int(event => guesses[event])
+  waiting
+}
+
+// Takes some of the events that are waiting, and returns their leads.
+fn next_leads(
+  shape: Shape,
+  tree: Chart,
+  events: [List<Pick>],
+  edit waiting: List<u32>,
+  most: Size,
+) -> Leads {
+  claim every answer: Answer {
+    if is_asked(answer, shape, events)
+        and is_charted(answer, tree)
+        and (old waiting).has(answer.event) {
+      waiting.has(answer.event) or is_led_to(answer, result)
+    }
+  }
+
+  lots = in_lots(waiting)
+  shares = parallel.map(lots, lot => find_share(tree, events, lot, most))
+  prove every answer: Answer {
+    every i, lot in lots {
+      if is_asked(answer, shape, events) and is_charted(answer, tree) and lot.has(answer.event) {
+        is_kept(answer, shares[i])
+      }
+    }
+  }
+
+  waiting = shares.flat_map(share => share.left_over)
+  [nx, ny, nz] = shape.cube_counts(side)
+  leads = Leads.new(nx * ny * nz, shares)
+  prove every answer: Answer {
+    every share in shares {
+      if is_asked(answer, shape, events) and is_kept(answer, share) {
+        waiting.has(answer.event) or is_led_to(answer, leads)
+      }
+    }
+  } by {
+    block_is_in_grid(answer)
+  }
+
+  leads
+}
+
+// Follows the leads on all cores, and returns the best of the new fits and the old.
+fn follow_all<E: Copy>(
+  shape: Shape,
+  station_count: Size,
+  events: [List<Pick>],
+  leads: Leads,
+  lots: [List<Stretch>],
+  take fits: List<Fit?>,
+  read: concurrent fn(Size, Size, edit [u8]) fails E,
+) -> List<Fit?> {
+  proved require fits.size == events.size
+  claim if succeeds { result.size == events.size }
+  claim every answer: Answer {
+    if succeeds
+        and is_asked(answer, shape, events)
+        and readings_match(answer.grids)
+        and answer.allows(fits[answer.event]) {
+      answer.allows(result[answer.event])
+        and (if fits[answer.event] == answer.fit { result[answer.event] == answer.fit })
+        and every lot in lots {
+          if is_led_to(answer, leads) and covers(lot, answer.cell) and estimates_hold(answer) {
+            result[answer.event] == answer.fit
+          }
+        }
+    }
+  }
+
+  // Any order would give the same fits, but the prover can only follow this one.
+  cores.fold(
+    lots,
+    :in_order,
+    fits,
+    lot => follow(shape, station_count, events, leads, lot, read),
+    (edit best, take found) => keep_best(found, edit best),
+  )
+}
+
+fn keep_best(found: [(u32, Fit)], edit best: List<Fit?>) {
+  claim best.size == old best.size
+  claim every answer: Answer { keeps_best(found, old best, best, answer) }
+
+  for done, (event, fit) in found {
+    invariant every answer: Answer { keeps_best(found[..done], old best, best, answer) }
+
+    prove every answer: Answer {
+      if answer.is_right() and answer.allows(fit) { not fit.beats(answer.fit) }
+    } by {
+      closeup.answer_is_best(answer, fit)
+    }
+
+    prove every answer: Answer {
+      if answer.is_right() and event < best.size and answer.allows(best[event]) {
+        best[event] == answer.fit or answer.fit.beats(best[event])
+      }
+    } by {
+      if best[event] is some(other) { closeup.answer_is_best(answer, other) }
+    }
+
+    if fit.beats(best[event]) { best[event] = fit }
+  }
 }
 
 // A round's events are cut into this many shares, whatever the number of cores.
@@ -73,15 +208,39 @@ const share_count = 64
 
 // Stops once it has `most` leads.
 fn find_share(tree: Chart, events: [List<Pick>], waiting: [u32], most: Size) -> Share {
+  claim every answer: Answer {
+    if is_asked(answer, answer.shape, events)
+        and is_charted(answer, tree)
+        and waiting.has(answer.event) {
+      is_kept(answer, result)
+    }
+  }
+
+  prove every answer: Answer {
+    if answer.is_right() { goal_of(answer).block < chart.block_count(answer.shape) }
+  } by {
+    block_is_in_grid(answer)
+  }
+
   var share = Share { visits: [], left_over: [] }, leads = List<Lead>()
   for i, event in waiting {
+    invariant every answer: Answer {
+      if is_asked(answer, answer.shape, events)
+          and is_charted(answer, tree)
+          and waiting[..i].has(answer.event) {
+        is_visited(answer, share.visits)
+      }
+    }
+
     if i > 0 and share.visits.size >= most {
       share.left_over = copy waiting[i..]
       break
     }
 
     query = Query { event, limit: tree.find_leads(events[event], edit leads) }
+    spec before = share.visits
     for lead in leads { share.visits.push(Visit { block: lead.block, query }) }
+    prove identical(share.visits, before + leads.map(lead => Visit { block: lead.block, query }))
   }
 
   share

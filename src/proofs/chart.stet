@@ -194,3 +194,13 @@ proof fn level_has_parts(plan: Plan, nodes: [Node]) {
     part_has_node(plan, nodes, part)
   }
 }
+
+// A distance that's above some bound isn't NaN.
+proof fn is_a_number(tree: Chart, picks: [Pick], goal: Goal) {
+  require leads_to(tree.levels, tree.levels.size - 1, 0, goal.block), tree.bounds_hold(picks, goal)
+  claim goal.distance <= F32.infinity()
+
+  unfold tree.bounds_hold(picks, goal)
+  top = tree.levels[tree.levels.size - 1][0]
+  prove tree.are_lower_bounds(tree.levels.size - 1, top, top.group.outlook(picks).least, goal)
+}

@@ -11,6 +11,32 @@ spec fn block_at(shape: Shape, at: Cell) -> Int {
   at.x + shape.nx.ceil_div(side) * (at.y + shape.ny.ceil_div(side) * at.z)
 }
 
+pub proof fn block_is_in_grid(answer: Answer) {
+  require answer.is_right()
+
+  spec at = block_of(answer.cell)
+  claim goal_of(answer).block == block_at(answer.shape, at)
+  claim goal_of(answer).block < chart.block_count(answer.shape)
+
+  (nx, ny, nz) =
+    (answer.shape.nx.ceil_div(side), answer.shape.ny.ceil_div(side), answer.shape.nz.ceil_div(side))
+  prove at.x < nx and at.y < ny and at.z < nz
+  prove at.y + ny * at.z < ny * nz
+  prove 0 <= block_at(answer.shape, at) < nx * ny * nz
+}
+
+spec fn is_visited(answer: Answer, visits: [Visit]) -> Bool {
+  any visit in visits {
+    visit.block == goal_of(answer).block
+      and visit.query.event == answer.event
+      and answer.distance() <= visit.query.limit
+  }
+}
+
+spec fn is_kept(answer: Answer, share: Share) -> Bool {
+  is_visited(answer, share.visits) or share.left_over.has(answer.event)
+}
+
 spec fn asks_for(queries: [Query], answer: Answer) -> Bool {
   any query in queries {
     query.event == answer.event and answer.distance() <= query.limit
@@ -128,4 +154,17 @@ spec fn adds_fits(
 ) -> Bool {
   (if are_exact(before, answer) and are_sound(pursuits, answer) { are_exact(found, answer) })
     and if is_found(before, answer) or is_caught(pursuits, answer) { is_found(found, answer) }
+}
+
+spec fn keeps_best(found: [(u32, Fit)], before: [Fit?], best: [Fit?], answer: Answer) -> Bool {
+  best.size == before.size
+    and if answer.is_right()
+        and answer.event < best.size
+        and answer.allows(before[answer.event])
+        and are_exact(found, answer) {
+          answer.allows(best[answer.event])
+            and if before[answer.event] == answer.fit or is_found(found, answer) {
+              best[answer.event] == answer.fit
+            }
+        }
 }
