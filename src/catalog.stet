@@ -17,24 +17,56 @@ pub fn picks_to_fit(event: Event, min_stations: MinStations) -> List<Pick> {
 }
 
 // Returns the list in pieces.
-pub fn report(shape: Shape, all: [Event], fits: [Fit?]) -> List<Text> {
-  pieces = parallel.filled_by(all.size.ceil_div(lines_per_piece), piece => {
-    var lines = ""
-    for i in piece * lines_per_piece..min((piece + 1) * lines_per_piece, all.size) {
-      lines.add(line(shape, all[i], fits[i]))
-    }
+pub fn report(shape: Shape, all: [Event], fits: [Fit?], min_stations: MinStations) -> List<Text> {
+  require fits.size == all.size
 
-    lines
-  })
+  // After the heading, it has each event's line, in order.
+  claim result.size == 1 + all.size.ceil_div(lines_per_piece)
+  claim every i in 1..result.size { result[i] == piece(shape, all, fits, min_stations, i - 1) }
 
+  pieces = parallel.filled_by(
+    all.size.ceil_div(lines_per_piece),
+    i => piece(shape, all, fits, min_stations, i),
+  )
   ["# event x y z origin rms stations\n"] + pieces
 }
 
 const lines_per_piece = 1024
 
-fn line(shape: Shape, event: Event, location: Fit?) -> Text {
+fn piece(
+  shape: Shape,
+  all: [Event],
+  fits: [Fit?],
+  min_stations: MinStations,
+  number: Size,
+) -> Text {
+  require fits.size == all.size
+  claim result
+    == range_list(number * lines_per_piece, min((number + 1) * lines_per_piece, all.size))
+      .flat_map(i => line(shape, all[i], fits[i], min_stations).bytes)
+
+  var lines = ""
+  for i in number * lines_per_piece..min((number + 1) * lines_per_piece, all.size) {
+    lines.add(line(shape, all[i], fits[i], min_stations))
+  }
+
+  lines
+}
+
+fn line(shape: Shape, event: Event, location: Fit?, min_stations: MinStations) -> Text {
+  // An event is listed as unlocated exactly when too few stations heard it. Any other is listed at
+  // its fit.
+  claim (result == "{event.name} unlocated {event.arrivals.size}\n")
+    == (event.arrivals.size < min_stations)
+  claim event.arrivals.size < min_stations
+    or (location is some(fit) and result == located_line(shape, event, fit))
+
+  if event.arrivals.size < min_stations { return "{event.name} unlocated {event.arrivals.size}\n" }
+  located_line(shape, event, location else panic("the search's bounds ruled out every cell"))
+}
+
+fn located_line(shape: Shape, event: Event, fit: Fit) -> Text {
   count = event.arrivals.size
-  fit = location else return "{event.name} unlocated {count}\n"
   origin = event.first_time() + (2 * fit.total + count).floor_div(2 * count)
   rms = (F64(fit.misfit).sqrt() / F64(count)).round().to_int() else panic("a misfit isn't negative")
   "{event.name} {center(shape, shape.cell_at(fit.index))} {Seconds.units(origin)} {Seconds.units(rms)} {count}\n"

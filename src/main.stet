@@ -145,13 +145,22 @@ fn simulate_events(options: Simulate) {
 }
 
 fn locate_events(options: Locate) {
+  // The list is made from the search's own fits, with the minimum that the user asked for.
+  claim before catalog.report(_, reported, their_fits, minimum) {
+    minimum == options.min_stations and any fit_events(_, _, searched, least) returned best {
+      searched == reported and least == minimum and best == their_fits
+    }
+  }
+
   file = reading(options.times, path => TimesFile.open(path))
-  report = file.unchanged_during(() => {
-    (tree, all) = read_chart_and_events(options, file)
-    fits = reading(options.times, _ => fit_events(file, tree, all, options.min_stations))
-    catalog.report(file.shape, all, fits)
+  (all, fits) = file.unchanged_during(() => {
+    (tree, listed) = read_chart_and_events(options, file)
+    found = reading(options.times, _ => fit_events(file, tree, listed, options.min_stations))
+    (listed, found)
   })
 
+  // This comes after the check, since a changed file can leave an event with no fit.
+  report = catalog.report(file.shape, all, fits, options.min_stations)
   io.with_stdout(add => {
     for lines in report { add(lines) }
   })
