@@ -12,3 +12,8 @@ test "the misfit is the plain one" (readings: List<(u32, u32)>) {
   expect Starts.of(picks, station => readings[station].1).misfit()
     == plain.misfit(readings.map(((pick, time)) => Int(pick) - time))
 }
+
+test "the two plain misfits agree" (first: i32, others: List<i32>) {
+  starts = [Int(first)] + others.map(start => Int(start))
+  expect plain.misfit_by_mean(starts) == plain.misfit(starts)
+}

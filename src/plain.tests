@@ -60,10 +60,21 @@ pub fn misfit(starts: [Int]) -> i128 {
   sum
 }
 
+// The same number, by the residuals from the mean. It's quick enough for hundreds of stations.
+pub fn misfit_by_mean(starts: [Int]) -> i128 {
+  var sum: i128 = 0
+  total = starts.sum()
+  for start in starts {
+    sum += i128(starts.size * start - total) * (starts.size * start - total)
+  }
+
+  sum / starts.size
+}
+
 // Tries every cell, and returns the index of the first with the smallest misfit, and that misfit.
 pub fn best_fit(grids: [List<u32>], picks: [Pick]) -> (Int, i128) {
   misfits = List.filled_by(grids[0].size, index => {
-    misfit(picks.map(pick => Int(pick.time) - grids[pick.station][index]))
+    misfit_by_mean(picks.map(pick => Int(pick.time) - grids[pick.station][index]))
   })
 
   index = misfits.find_min_by(each => each) else panic("a grid has a cell")

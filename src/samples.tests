@@ -6,6 +6,17 @@ import ./sweeping { Field }
 
 pub type Geology = uniform | layered | rubble | maze
 
+// The room that's left for rounding has to grow with the number of stations.
+pub table NetworkSize | least: Int | most: Int {
+  few                 | 1          | 6
+  dozens              | 7          | 99
+  hundreds            | 100        | 999
+}
+
+pub fn NetworkSize.any_count(self, edit rng: random.Rng) -> Size {
+  @least + rng.below(@most - @least + 1)
+}
+
 pub fn rock_of(shape: Shape, speed: fn(Cell) -> Int) -> Rock {
   Rock { shape, speeds: List.filled_by(shape.cell_count(), i => Speed(speed(shape.cell_at(i)))) }
 }

@@ -1,8 +1,7 @@
 import random
-import ./grid { Cell }
 import ./plain
 import ./records
-import ./samples { Geology, any_cell, any_rock, rock_of, times_in }
+import ./samples { Geology, NetworkSize, any_cell, any_rock, rock_of, times_in }
 import ./stencil
 
 fn fits_in(
@@ -68,6 +67,54 @@ test "the search finds the cell that trying them all does" (
   rock = any_rock(edit rng, geology)
   grids = List.filled_by(6, _ => times_in(rock, any_cell(edit rng, rock.shape)))
   expect_plain_fits(rock.shape, grids, [any_picks(edit rng, grids, 1 + rng.below(6), noise.ticks)])
+}
+
+// The times in uniform rock, from stations that may be far outside the grid. From far enough away,
+// many cells fit almost equally well.
+fn any_grids(edit rng: random.Rng, shape: Shape, count: Size) -> List<List<u32>> {
+  reach = [20, 2000, 200_000][rng.below(3)]
+  List.filled_by(count, _ => {
+    (east, north) = (rng.below(reach), rng.below(reach))
+    List.filled_by(shape.cell_count(), i => {
+      Cell { x, y, z } = shape.cell_at(i)
+      u32((4_000_000 * ((x - east).pow(2) + (y - north).pow(2) + z * z)).isqrt())
+    })
+  })
+}
+
+test "the search finds the same cell with dozens and hundreds of stations" {
+  set_time_limit(120s)
+  var rng = random.new(each(0..8))
+  shape = Shape { nx: 9 + rng.below(12), ny: 1 + rng.below(12), nz: 1 + rng.below(10), spacing: 1 }
+  count = each(NetworkSize.dozens, :hundreds).any_count(edit rng)
+  grids = any_grids(edit rng, shape, count)
+  events = Noise.all.flat_map(noise => {
+    [count, count / 2].map(heard => any_picks(edit rng, grids, heard, noise.ticks))
+  })
+
+  expect_plain_fits(shape, grids, events)
+}
+
+// The search's claim would say nothing if real runs didn't meet its conditions.
+fn search_for_any(seed: u32, network: NetworkSize, noise: Noise) -> (Answer, Fit?) {
+  tested claim result.0.is_right() and readings_match(result.0.grids) and estimates_hold(result.0)
+  tested claim any best_fits(_, _, tree, _, _, _) returned _ { is_charted(result.0, tree) }
+
+  var rng = random.new(seed)
+  shape = Shape { nx: 130, ny: 2, nz: 1, spacing: 1 }
+  grids = any_grids(edit rng, shape, network.any_count(edit rng))
+  picks = any_picks(edit rng, grids, grids.size, noise.ticks)
+  (index, least) = plain.best_fit(grids, picks)
+  total = picks.sum(pick => Int(pick.time) - grids[pick.station][index])
+  fit = Fit { misfit: least, index, total }
+  found = fits_in(shape, grids, [picks]) catch _ { panic("the times are in range") }
+  (Answer { shape, grids, event: 0, picks, cell: shape.cell_at(index), fit }, found[0])
+}
+
+test "real searches meet the conditions of the proof" {
+  set_time_limit(120s)
+  (answer, found) = search_for_any(u32(each(0..2)), each(NetworkSize.all), each(Noise.all))
+  expect found == answer.fit
 }
 
 // With two values, most cells tie. With huge ones, the sums don't fit in 64 bits.

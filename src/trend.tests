@@ -1,5 +1,6 @@
 import random
 import ./plain
+import ./samples { NetworkSize }
 import ./stencil
 
 // How far a station's times are from a plane.
@@ -12,14 +13,14 @@ table Roughness | ticks: Int {
 // Some blocks in a row along x, and each station's times in each of them.
 type Scene { group: Group, times: List<List<[u32; block_size]>>, picks: List<Pick> }
 
-fn any_scene(seed: u32, roughness: Roughness, is_late: Bool) -> Scene {
+fn any_scene(seed: u32, roughness: Roughness, is_late: Bool, network: NetworkSize = :few) -> Scene {
   var rng = random.new(seed)
   last = [rng.below(3 * side), rng.below(side), rng.below(side)]
   boxes = List.filled_by(last[0] / side + 1, k => {
     Extent { low: [k * side, 0, 0], high: [min(k * side + side - 1, last[0]), last[1], last[2]] }
   })
 
-  station_count = 1 + rng.below(6)
+  station_count = network.any_count(edit rng)
   var scene = Scene { group: Group.new(boxes, station_count), times: [], picks: [] }
   noise = [1, 1000, 100_000][rng.below(3)]
   for station in 0..station_count {
@@ -57,10 +58,16 @@ fn cell_in(box: Extent, i: Int) -> [Int; 3] {
 // The least distance of any cell in the box.
 fn Scene.distance(self, k: Size) -> F64 {
   misfits = List.filled_by(block_size, i => {
-    plain.misfit(@picks.map(pick => Int(pick.time) - @times[pick.station][k][i]))
+    plain.misfit_by_mean(@picks.map(pick => Int(pick.time) - @times[pick.station][k][i]))
   })
 
   (F64(misfits.min() else panic("a block has cells")) / F64(@picks.size)).sqrt()
+}
+
+fn Scene.expect_bounds(self) {
+  outlook = @group.outlook(@picks)
+  most = @group.at_most(@picks, outlook.spot)
+  for k in 0..@group.boxes.size { expect F64(outlook.least[k]) <= @distance(k) <= F64(most[k]) }
 }
 
 test "a box's least distance is between its two bounds" (
@@ -68,12 +75,37 @@ test "a box's least distance is between its two bounds" (
   roughness: Roughness,
   is_late: Bool,
 ) {
-  scene = any_scene(seed, roughness, is_late)
-  outlook = scene.group.outlook(scene.picks)
-  most = scene.group.at_most(scene.picks, outlook.spot)
-  for k in 0..scene.group.boxes.size {
-    expect F64(outlook.least[k]) <= scene.distance(k) <= F64(most[k])
+  any_scene(seed, roughness, is_late).expect_bounds()
+}
+
+test "the bounds hold for dozens and hundreds of stations" {
+  set_time_limit(120s)
+  network = each(NetworkSize.dozens, :hundreds)
+  any_scene(u32(each(0..3)), each(Roughness.all), each(false, true), network).expect_bounds()
+}
+
+// With one cell, all that keeps a bound from the true distance is its room for rounding. And with
+// only two kinds of station, the roundings add up instead of canceling.
+test "the bounds leave enough room for rounding alone" (seed: u32, network: NetworkSize) {
+  var rng = random.new(seed)
+  count = network.any_count(edit rng)
+  kinds = List.filled_by(2, _ => {
+    (rng.below(1 << rng.below(25)), rng.below(stencil.unreached >> rng.below(20)))
+  })
+
+  var group = Group.new([Extent { low: [0; 3], high: [0; 3] }], count)
+  var picks = List<Pick>(), starts = List<Int>()
+  of_first_kind = rng.below(count)
+  for station in 0..count {
+    (travel_time, time) = kinds[Int(station >= of_first_kind)]
+    group.set(0, station, Trend { middle: F32(travel_time), slopes: [0.0; 3], stray: 0.0 })
+    picks.push(Pick { station: u32(station), time: u32(time) })
+    starts.push(time - travel_time)
   }
+
+  distance = (F64(plain.misfit_by_mean(starts)) / F64(count)).sqrt()
+  outlook = group.outlook(picks)
+  expect F64(outlook.least[0]) <= distance <= F64(group.at_most(picks, outlook.spot)[0])
 }
 
 test "every time is within the stray of a joined trend" (

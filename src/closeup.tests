@@ -1,0 +1,37 @@
+import random
+import ./plain
+import ./samples { NetworkSize }
+
+// How far apart the stations' starts are. With equal ones, every rounding goes the same way.
+table Scatter | ticks: Int {
+  equal       | 1
+  slight      | 2000
+  wild        | 600_000_000
+}
+
+// The proof of the search supposes this of the best cell.
+test "no cell is ruled out by a limit that it's within" (
+  seed: u32,
+  network: NetworkSize,
+  scatter: Scatter,
+) {
+  var rng = random.new(seed)
+  count = network.any_count(edit rng)
+  latest = [1, 1_000_000, 600_000_000][rng.below(3)]
+  step = [2, 5000, 10_000_000][rng.below(3)]
+  delays = List.filled_by(64, i => i * step + rng.below(step))
+  bases = List.filled_by(count, _ => rng.below(latest))
+  picks = List.filled_by(count, i => {
+    Pick { station: u32(i), time: u32(bases[i] + rng.below(scatter.ticks)) }
+  })
+
+  var sheet = Sheet.new(Shape { nx: 8, ny: 8, nz: 1, spacing: 1 }, count, 1)
+  sheet.load(0, 8, 0, List.filled_by(count, i => Size(i)), (station, _, edit bytes) => {
+    for i, delay in delays { bytes.store_le32(4 * i, u32(bases[station] + delay)) }
+  })
+
+  // Every cell has this misfit, since it delays all the stations alike.
+  least = plain.misfit_by_mean(picks.map(pick => Int(pick.time) - bases[pick.station]))
+  probe = Probe.new(sheet, 0, 0, picks, F32((F64(least) / F64(count)).sqrt()))
+  expect probe.within_limit(probe.estimate(sheet, picks)) == u64.max_value()
+}
