@@ -26,6 +26,12 @@ pub data Trend { middle: F32, slopes: [F32; 3], stray: F32 }
 
 // The times, less `slopes · d`, are from `least` to `greatest`.
 inline fn Trend.between(least: F64, greatest: F64, slopes: [F32; 3]) -> Trend {
+  // Rounding to F32 never narrows the range, but for numbers that are too small for one to hold.
+  claim if -1e30 <= least <= greatest <= 1e30 {
+    F64(result.middle) - F64(result.stray) <= least + 1e-30
+      and F64(result.middle) + F64(result.stray) >= greatest - 1e-30
+  }
+
   stray = (greatest - least) / 2.0 + 4.0 * F64(rounding) * (least.abs() + greatest.abs())
   Trend { middle: F32((least + greatest) / 2.0), slopes, stray: F32(stray) }
 }
@@ -56,6 +62,27 @@ pub inline fn Trend.of_block(times: [u32; block_size], box: Extent) -> Trend {
     shift += F64(slopes[axis]) * box.reach(axis)
   }
 
+  (low, high) = range_of_rests(times, ramps)
+  Trend.between(F64(low) + shift, F64(high) + shift, [
+    F32(slopes[0]),
+    F32(slopes[1]),
+    F32(slopes[2]),
+  ])
+}
+
+// A time less its ramps, for the cell that's at `k` in the pair of lines that starts at (0, 2y, z).
+spec fn rest_at(times: [u32; block_size], ramps: [[i32; side]; 3], k: Int, y: Int, z: Int) -> i32 {
+  require 0 <= k < 2 * side, 0 <= y < side / 2, 0 <= z < side
+
+  i32.wrap(times[k + side * (2 * y + side * z)])
+    -% (ramps[0][k % side] +% ramps[1][2 * y + k / side])
+    -% ramps[2][z]
+}
+
+inline fn range_of_rests(times: [u32; block_size], ramps: [[i32; side]; 3]) -> (i32, i32) {
+  // No cell of the block is left out.
+  claim every k in 0..2 * side { spans(result.0, result.1, times, ramps, k, 0, side) }
+
   // Each pass takes two lines.
   var plane = [[i32(0); 2 * side]; side / 2]
   for y in 0..side / 2 {
@@ -66,8 +93,16 @@ pub inline fn Trend.of_block(times: [u32; block_size], box: Extent) -> Trend {
 
   var least = [i32.max_value(); 2 * side], greatest = [i32.min_value(); 2 * side]
   for z in 0..side {
+    invariant every k in 0..2 * side { spans(least[k], greatest[k], times, ramps, k, 0, z) }
+
     for y in 0..side / 2 {
+      invariant every k in 0..2 * side { spans(least[k], greatest[k], times, ramps, k, y, z) }
+
       for k in 0..2 * side {
+        invariant every i in 0..2 * side {
+          spans(least[i], greatest[i], times, ramps, i, y + Int(i < k), z)
+        }
+
         rest = i32.wrap(times[blocks.cell_at(k, 2 * y, z)]) -% plane[y][k] -% ramps[2][z]
         (least[k], greatest[k]) = (min(least[k], rest), max(greatest[k], rest))
       }
@@ -75,12 +110,30 @@ pub inline fn Trend.of_block(times: [u32; block_size], box: Extent) -> Trend {
   }
 
   var low = least[0], high = greatest[0]
-  for k in 0..2 * side { (low, high) = (min(low, least[k]), max(high, greatest[k])) }
-  Trend.between(F64(low) + shift, F64(high) + shift, [
-    F32(slopes[0]),
-    F32(slopes[1]),
-    F32(slopes[2]),
-  ])
+  for k in 0..2 * side {
+    invariant every i in 0..k { low <= least[i] and greatest[i] <= high }
+
+    (low, high) = (min(low, least[k]), max(high, greatest[k]))
+  }
+
+  (low, high)
+}
+
+// The rests at `k`, in the pairs of lines before this one, are from `low` to `high`.
+spec fn spans(
+  low: i32,
+  high: i32,
+  times: [u32; block_size],
+  ramps: [[i32; side]; 3],
+  k: Int,
+  end_y: Int,
+  end_z: Int,
+) -> Bool {
+  0 <= k < 2 * side and every z in 0..side {
+    every y in 0..side / 2 {
+      if z < end_z or (z == end_z and y < end_y) { low <= rest_at(times, ramps, k, y, z) <= high }
+    }
+  }
 }
 
 // One station's trends for the boxes of a Group.
