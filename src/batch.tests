@@ -141,3 +141,35 @@ test "a wave wakes the blocks ahead of it, and only once" {
   expect second.is_settled()
   expect [second.wakes_behind, second.wakes_ahead].all(rows => rows.all(row => row[0] == unchanged))
 }
+
+// The earliest of the cells on this face that were lowered to before the cell across from them.
+fn Scene.wake_time(self, before: Scene, lane: Int, axis: Int, is_high: Bool) -> u32 {
+  var earliest = unchanged
+  for i, time in @times[lane] {
+    var at = [i % 8, i / 8 % 8, i / 64]
+    if at[axis] != (if is_high { 7 } else { 0 }) or time == before.times[lane][i] { continue }
+    at[axis] = if is_high { 8 } else { -1 }
+    across = @time(lane, at[0], at[1], at[2])
+    if across != wall and time < across { earliest = min(earliest, time) }
+  }
+
+  earliest
+}
+
+test "every lane wakes just the neighbors that it may have lowered" (
+  seed: u32,
+  count: JobCount,
+  first: Direction,
+) {
+  before = any_scene(seed, count)
+  var scene = copy before, rng = random.new(seed)
+  directions = List.filled_by(count, _ => Direction(first ^ rng.below(4)))
+  batch = scene.sweep(directions)
+  for lane, direction in directions {
+    for axis in 0..3 {
+      is_backward = (direction >> axis) & 1 == 1
+      expect batch.wakes_behind[axis][lane] == scene.wake_time(before, lane, axis, is_backward)
+      expect batch.wakes_ahead[axis][lane] == scene.wake_time(before, lane, axis, not is_backward)
+    }
+  }
+}
