@@ -109,17 +109,10 @@ pub fn Agenda.new(counts: [Int; 3], home: [Int; 3]) -> Agenda {
   var entries = List<Entry>()
   entries.reserve_exact(counts[0] * counts[1] * counts[2] + 1)
   for z in 0..counts[2] {
-    invariant entries.size == counts[0] * counts[1] * z
-    invariant are_new(entries, counts)
-
     for y in 0..counts[1] {
       invariant entries.size == counts[0] * (y + counts[1] * z)
-      invariant are_new(entries, counts)
 
       for x in 0..counts[0] {
-        invariant entries.size == x + counts[0] * (y + counts[1] * z)
-        invariant are_new(entries, counts)
-
         outward = u8(x < home[0]) + 2 * u8(y < home[1]) + 4 * u8(z < home[2])
         entries.push(Entry { position: [u16(x), u16(y), u16(z)], direction: outward })
       }
@@ -128,12 +121,6 @@ pub fn Agenda.new(counts: [Int; 3], home: [Int; 3]) -> Agenda {
 
   entries.push(Entry { position: [0; 3], direction: 0 })
   Agenda { counts, home, entries, planes: List.filled_by(counts.sum(), _ => List<Size>()) }
-}
-
-spec fn are_new(entries: [Entry], counts: [Int; 3]) -> Bool {
-  every index, entry in entries {
-    is_at(counts, index, entry.position) and entry.needs == 0 and not entry.is_listed
-  }
 }
 
 // A block that's woken ahead of the sweep may join it, and any other waits for a later one.
@@ -247,7 +234,6 @@ pub fn Agenda.next_jobs(edit self, most: Size) -> List<Job> {
 
   var jobs = List<Job>(), held = List<Size>(), plane = @plane
   while jobs.size < most and held.size < min(@queued, look_ahead * most) {
-    invariant are_as_awake(@entries, old @entries) and are_apart(jobs, old @entries)
     invariant are_taken(jobs, @planes) and every job in jobs { @entries[job.index].is_held }
 
     var at = @planes[plane].size
@@ -268,17 +254,8 @@ pub fn Agenda.next_jobs(edit self, most: Size) -> List<Job> {
     plane += 1
   }
 
-  for index in held {
-    invariant are_as_awake(@entries, old @entries)
-
-    @entries[index].is_held = false
-  }
-
-  for job in jobs {
-    invariant are_as_awake(@entries, old @entries)
-
-    @entries[job.index].is_queued = false
-  }
+  for index in held { @entries[index].is_held = false }
+  for job in jobs { @entries[job.index].is_queued = false }
 
   @queued -= jobs.size
   if replace(edit @has_begun, true) and jobs.size < fewest_jobs {

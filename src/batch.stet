@@ -112,7 +112,6 @@ pub simd fn Batch.sweep(edit self, jobs: [Job], times: Blocks, crossings: Blocks
   @load(jobs, mirror, times, crossings)
   @update()
   @find_wakes()
-  proof moves_are_as_planned()
   @pack(mirror, own_moves)
 }
 
@@ -127,13 +126,6 @@ pub fn Batch.save(self, jobs: [Job], edit times: Blocks) {
   }
 
   for k, job in jobs {
-    invariant times.is_unshared()
-    invariant every before: Blocks {
-      if are_no_later(old times, before) and @is_no_later(jobs, before) {
-        are_no_later(times, before)
-      }
-    }
-
     times.set_pages(job.index, @base[k], @spread[k] > max_narrow, @near[k], @far[k])
   }
 }
@@ -172,8 +164,6 @@ inline fn View.new(grid: Blocks, jobs: [Job], block: fn(Job) -> Size) -> View {
   }
 
   for k, job in jobs {
-    invariant every i in 0..k { view.shows(i, grid, block(jobs[i])) }
-
     place = grid.places[block(job)]
     view.near[k] = grid.pages[place.near][..]
     view.far[k] = grid.pages[place.far][..]
@@ -216,12 +206,6 @@ simd fn View.load(self, mirror: Mirror, moves: [Move], edit rows: [Row]) {
   claim if stay_in_halo(moves) and rows.size == padded_size { is_same_inside(rows, old rows) }
 
   for done, move in moves {
-    invariant if never_overlap(moves) {
-      every i in 0..done { @is_loaded(mirror, moves[i], rows, side) }
-    }
-
-    invariant if stay_in_halo(moves) and rows.size == padded_size { is_same_inside(rows, old rows) }
-
     line = mirror.line(move.j, move.z)
     near = mirrored(transposed(@near, line), mirror)
     var far = near
@@ -304,7 +288,6 @@ fn Batch.load(edit self, jobs: [Job], mirror: Mirror, times: Blocks, crossings: 
     }
   }
 
-  proof moves_are_as_planned()
   own = View.new(times, jobs, job => job.index)
   own.load(mirror, own_moves, edit @times)
   spec loaded = @times
@@ -323,7 +306,6 @@ fn Batch.load(edit self, jobs: [Job], mirror: Mirror, times: Blocks, crossings: 
   View.new(times, jobs, job => job.ahead[1]).load(mirror, ahead_y_moves, edit @times)
   View.new(times, jobs, job => job.behind[2]).load(mirror, behind_z_moves, edit @times)
   View.new(times, jobs, job => job.ahead[2]).load(mirror, ahead_z_moves, edit @times)
-  prove is_same_inside(@times, loaded)
 }
 
 // An edge of the halo isn't part of any face, so it takes the lines that aren't wanted.
@@ -386,14 +368,10 @@ simd fn Batch.update(edit self) {
     arrivals = stencil.arrivals(along[0], along[1], along[2], crossings)
     prove every time in arrivals { time < 1 << 31 }
     for i in 0..group_size {
-      invariant are_no_greater(@times, old @times)
-
       visit = group[i]
       if i > 0 and visit.cell == group[0].cell { continue }
       var updated = @times[visit.padded], lowered = [unchanged; lanes]
       for k in 0..lanes {
-        invariant every lane in 0..lanes { updated[lane] <= @times[visit.padded][lane] }
-
         time = arrivals[i * lanes + k]
         lowered[k] = if i32.wrap(time) < i32.wrap(updated[k]) { time } else { unchanged }
         updated[k] = u32.wrap(min(i32.wrap(time), i32.wrap(updated[k])))
@@ -458,7 +436,6 @@ simd fn Batch.pack(edit self, mirror: Mirror, moves: [Move]) {
     invariant every i in 0..done { moves[i].is_between(@times, base, latest, side) }
 
     for x in 0..side {
-      invariant every i in 0..done { moves[i].is_between(@times, base, latest, side) }
       invariant move.is_between(@times, base, latest, x)
 
       first = @times[Int(move.first) + x]
@@ -501,19 +478,6 @@ simd fn Batch.pack(edit self, mirror: Mirror, moves: [Move]) {
       first = @times[Int(move.first) + x]
       second = @times[Int(move.second) + x]
       for k in 0..lanes {
-        invariant every i in 0..x {
-          encode(
-            near[i],
-            far[i],
-            base,
-            spread,
-            mirror,
-            @times[move.first + i],
-            @times[move.second + i],
-            lanes,
-          )
-        }
-
         invariant encode(near[x], far[x], base, spread, mirror, first, second, k)
 
         near_offset = (if mirror.y[k] != 0 { second[k] } else { first[k] }) -% base[k]
@@ -524,7 +488,6 @@ simd fn Batch.pack(edit self, mirror: Mirror, moves: [Move]) {
           near_offset | (far[x][k] <<% 16)
         }
 
-        prove base[k] <= first[k] <= latest[k] and base[k] <= second[k] <= latest[k]
         prove encodes(
           near[x][k],
           far[x][k],

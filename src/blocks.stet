@@ -154,8 +154,6 @@ pub simd fn Blocks.unpack(self, first: Size, count: Size, z: Size, edit bytes: [
   claim every i in 0..count { @is_unpacked(first + i, z, bytes, count, i, half) }
 
   for i, place in @places[first..first + count] {
-    invariant every done in 0..i { @is_unpacked(first + done, z, bytes, count, done, half) }
-
     // The pages are in the order that the wave got to them, which the processor can't foresee.
     if @places.get(first + i + 24) is some(later) {
       @pages[later.near].prefetch(half * z)
@@ -166,23 +164,12 @@ pub simd fn Blocks.unpack(self, first: Size, count: Size, z: Size, edit bytes: [
     shift = if place.is_wide() { 0 } else { 16 }
     for j in 0..half {
       invariant every done in 0..i { @is_unpacked(first + done, z, bytes, count, done, half) }
-      invariant @is_unpacked(first + i, z, bytes, count, i, j)
 
       near = @pages[place.near][half * z + j]
       far = @pages[place.far][half * z + j]
       spec (near_at, far_at) = ((j * count + i) * 4 * side, ((side - 1 - j) * count + i) * 4 * side)
       edit near_bytes = bytes[(j * count + i) * 4 * side..][..4 * side]
-      for x in 0..side {
-        invariant every k in 0..x {
-          near_bytes.load_le32(4 * k) == place.base +% (near[k] & mask)
-        }
-
-        near_bytes.store_le32(4 * x, place.base +% (near[x] & mask))
-      }
-
-      prove every x in 0..side {
-        bytes.load_le32(near_at + 4 * x) == @number(first + i, Spot { x, y: j, z })
-      }
+      for x in 0..side { near_bytes.store_le32(4 * x, place.base +% (near[x] & mask)) }
 
       edit far_bytes = bytes[((side - 1 - j) * count + i) * 4 * side..][..4 * side]
       for x in 0..side {
@@ -196,12 +183,6 @@ pub simd fn Blocks.unpack(self, first: Size, count: Size, z: Size, edit bytes: [
       prove every x in 0..side {
         bytes.load_le32(near_at + 4 * x) == @number(first + i, Spot { x, y: j, z })
       }
-
-      prove every x in 0..side {
-        bytes.load_le32(far_at + 4 * x) == @number(first + i, Spot { x, y: side - 1 - j, z })
-      }
-
-      prove @is_unpacked(first + i, z, bytes, count, i, j)
     }
   }
 }

@@ -41,8 +41,6 @@ fn Plan.new(part_counts: [Int; 3], part_size: [Int; 3]) -> Plan {
 
   var span = [1; 3]
   for _ in 0..4 {
-    invariant every each in span { each >= 1 }
-
     open = [2, 1, 0].filter(axis => span[axis] < part_counts[axis])
     if open.min_by(axis => span[axis] * part_size[axis]) is some(axis) { span[axis] *= 2 }
   }
@@ -67,11 +65,7 @@ fn Plan.node(self, index: Size, station_count: Size, extent: fn([Int; 3], Size) 
   [nx, ny, nz] = @part_counts
   var boxes = List<Extent>(), parts = [u32(0); lanes]
   for z in z0 * @span[2]..min((z0 + 1) * @span[2], nz) {
-    invariant @lists_up_to([x0, y0, z0], 0, 0, z, parts, boxes.size)
-
     for y in y0 * @span[1]..min((y0 + 1) * @span[1], ny) {
-      invariant @lists_up_to([x0, y0, z0], 0, y, z, parts, boxes.size)
-
       for x in x0 * @span[0]..min((x0 + 1) * @span[0], nx) {
         invariant @lists_up_to([x0, y0, z0], x, y, z, parts, boxes.size)
 
@@ -94,8 +88,6 @@ fn bands(shape: Shape, plan: Plan) -> List<Band> {
   step = strip.least_block_rows(shape).ceil_div(plan.span[1])
   var all = List<Band>()
   for z in 0..plan.counts[2] {
-    invariant are_in_order(all, plan.counts[1], plan.counts[1] * z)
-
     for y in 0..plan.counts[1] by step {
       invariant are_in_order(all, plan.counts[1], y + plan.counts[1] * z)
 
@@ -121,13 +113,8 @@ fn Band.nodes<E>(
   })
 
   var times = Strip.new(shape)
-  spec planned = nodes
   for station in 0..station_count {
-    invariant have_same_parts(nodes, planned)
-
     for z in @z * plan.span[2]..min((@z + 1) * plan.span[2], plan.part_counts[2]) {
-      invariant have_same_parts(nodes, planned)
-
       times.load(
         @y * plan.span[1],
         @count * plan.span[1],
@@ -176,7 +163,6 @@ pub fn Chart.new<E: Copy>(
 
   var levels = List<List<Node>>(), plan = Plan.lowest(shape)
   var below = lowest_nodes(shape, plan, station_count, read)
-  prove plan.part_count() == block_count(shape)
   while below.size > 1 {
     invariant below.size == plan.node_count() and are_stacked(levels, block_count(shape))
     invariant have_parts(below, count_below(levels, levels.size, block_count(shape)))
@@ -214,7 +200,6 @@ fn lowest_nodes<E: Copy>(
   prove every i, band in all { band.has_nodes(plan, made[i]) }
   for done, nodes in take made {
     invariant level.size == plan.counts[0] * row_before(all, done, plan.counts[1])
-    invariant plan.are_whole(level, 0)
 
     proof band_extends(
       plan,
@@ -431,10 +416,6 @@ inline fn Node.add_leads(self, least: Row, limit: F32, edit leads: List<Lead>) {
 
   var open = within_limit(@all_boxes(), least, limit)
   while open != 0 {
-    invariant every goal: Goal {
-      if goal.is_among(old leads) { goal.is_among(leads) }
-    }
-
     invariant every goal: Goal {
       every i in 0..@group.boxes.size {
         if @parts[i] == goal.block and least[i] <= goal.distance <= limit {

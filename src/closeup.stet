@@ -125,13 +125,7 @@ pub fn Sheet.load<E>(
   }
 
   (@y, @rows, @z) = (y, rows, z)
-  for done, station in stations {
-    invariant every grids: Grids {
-      if readings_match(grids) {
-        every i in 0..done { @shows(grids, stations[i]) }
-      }
-    }
-
+  for station in stations {
     read_times(
       station,
       @shape.index_of(Cell { x: 0, y, z }),

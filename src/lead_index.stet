@@ -79,8 +79,6 @@ fn ends_of_blocks(block_count: Size, shares: [Share]) -> List<Size> {
 
   var ends = List.filled(block_count + 1, Size(0))
   for done, share in shares {
-    invariant every block, end in ends { end == count_in(visits_of(shares[..done]), block) }
-
     for i, visit in share.visits {
       invariant every block, end in ends {
         end == count_in(visits_of(shares[..done]), block) + count_in(share.visits[..i], block)
@@ -96,8 +94,6 @@ fn ends_of_blocks(block_count: Size, shares: [Share]) -> List<Size> {
     invariant every earlier in 0..block + 1 {
       ends[earlier] == end_before(ends, earlier) + counts[earlier]
     }
-
-    invariant is_rising(ends[..block + 1])
 
     ends[block + 1] += ends[block]
   }

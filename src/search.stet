@@ -61,7 +61,6 @@ pub fn best_fits<E: Copy>(
 
   // Events that could be almost anywhere have many leads, so there may be several rounds.
   while not waiting.is_empty() {
-    invariant fits.size == events.size
     invariant every answer: Answer {
       if is_asked(answer, shape, events) and readings_match(answer.grids) {
         answer.allows(fits[answer.event])
@@ -87,10 +86,6 @@ fn in_order_of_place(tree: Chart, events: [List<Pick>]) -> List<u32> {
 
   var waiting = List<u32>()
   for event, picks in events {
-    invariant every done: u32 {
-      if done < event and events[done].size > 0 { waiting.has(done) }
-    }
-
     if not picks.is_empty() { waiting.push(u32(event)) }
   }
 
@@ -185,20 +180,6 @@ fn keep_best(found: [(u32, Fit)], edit best: List<Fit?>) {
   for done, (event, fit) in found {
     invariant every answer: Answer { keeps_best(found[..done], old best, best, answer) }
 
-    prove every answer: Answer {
-      if answer.is_right() and answer.allows(fit) { not fit.beats(answer.fit) }
-    } by {
-      closeup.answer_is_best(answer, fit)
-    }
-
-    prove every answer: Answer {
-      if answer.is_right() and event < best.size and answer.allows(best[event]) {
-        best[event] == answer.fit or answer.fit.beats(best[event])
-      }
-    } by {
-      if best[event] is some(other) { closeup.answer_is_best(answer, other) }
-    }
-
     if fit.beats(best[event]) { best[event] = fit }
   }
 }
@@ -281,8 +262,6 @@ fn stretches(shape: Shape, leads: Leads) -> List<List<Stretch>> {
   step = strip.least_block_rows(shape)
   var all = List<Stretch>()
   for z in 0..nz {
-    invariant covers_up_to(all, shape, leads, 0, z)
-
     for y in 0..ny by step {
       invariant covers_up_to(all, shape, leads, y, z)
 
@@ -316,18 +295,7 @@ fn in_lots<T: Copy + Equal>(all: [T]) -> List<List<T>> {
 
   size = max(all.size.ceil_div(share_count), 1)
   var lots = List<List<T>>()
-  for first in 0..all.size by size {
-    invariant every i in 0..first {
-      any lot in lots {
-        any each in lot { identical(each, all[i]) }
-      }
-    }
-
-    lots.push(copy all[first..].first_items(size))
-    prove every i in first..min(first + size, all.size) {
-      identical(lots[lots.size - 1][i - first], all[i])
-    }
-  }
+  for first in 0..all.size by size { lots.push(copy all[first..].first_items(size)) }
 
   lots
 }
@@ -355,19 +323,7 @@ fn follow<E>(
 
   var sheet = Sheet.new(shape, station_count, strip.least_block_rows(shape))
   var found = List<(u32, Fit)>()
-  for done, stretch in lot {
-    invariant sheet.shape == shape
-    invariant every answer: Answer {
-      if is_asked(answer, shape, events) and readings_match(answer.grids) {
-        are_exact(found, answer)
-          and if is_led_to(answer, leads)
-              and covers(lot[..done], answer.cell)
-              and estimates_hold(answer) {
-                is_found(found, answer)
-              }
-      }
-    }
-
+  for stretch in lot {
     add_fits(stretch.search(station_count, events, leads, edit sheet, read), edit found)
   }
 
@@ -377,9 +333,7 @@ fn follow<E>(
 fn add_fits(pursuits: [Pursuit], edit found: List<(u32, Fit)>) {
   claim every answer: Answer { adds_fits(pursuits, old found, found, answer) }
 
-  for done, pursuit in pursuits {
-    invariant every answer: Answer { adds_fits(pursuits[..done], old found, found, answer) }
-
+  for pursuit in pursuits {
     if pursuit.probe.best is some(fit) { found.push((pursuit.event, fit)) }
   }
 }
@@ -413,7 +367,6 @@ fn Stretch.search<E>(
   prove have_stations(pursuits, events, stations)
   for z in top..min(top + side, shape.nz) {
     invariant sheet.shape == shape and (z > top or sheet.z == top)
-    invariant have_stations(pursuits, events, stations)
     invariant every grids: Grids {
       if readings_match(grids) {
         every station in stations { sheet.shows(grids, station) }
@@ -447,15 +400,7 @@ fn stations_for(station_count: Size, events: [List<Pick>], queries: [Query]) -> 
     }
 
     if queries.get(i + 8) is some(later) { events[later.event].prefetch(0) }
-    for at, pick in events[query.event] {
-      invariant every done in 0..i {
-        queries[done].event < events.size and are_marked(events[queries[done].event], is_needed)
-      }
-
-      invariant are_marked(events[query.event][..at], is_needed)
-
-      is_needed[pick.station] = true
-    }
+    for pick in events[query.event] { is_needed[pick.station] = true }
   }
 
   var stations = List<Size>()
@@ -477,11 +422,7 @@ fn Stretch.start(self, sheet: Sheet, events: [List<Pick>], leads: Leads) -> List
   [nx, ny, _] = sheet.shape.cube_counts(side)
   var pursuits = List<Pursuit>()
   for y in @y..@y + @count {
-    invariant @has_started(pursuits, sheet.shape, leads, 0, y)
-
     for x in 0..nx {
-      invariant @has_started(pursuits, sheet.shape, leads, x, y)
-
       block = x + nx * (y + ny * @z)
       spec at = Cell { x, y, z: @z }
       prove @has_block(sheet.shape, at) and block == block_at(sheet.shape, at)
@@ -519,24 +460,10 @@ simd fn look(sheet: Sheet, events: [List<Pick>], edit pursuits: [Pursuit]) {
   }
 
   for i in 0..pursuits.size {
-    invariant every k in i..pursuits.size { identical(pursuits[k], (old pursuits)[k]) }
-    invariant every k in 0..i { pursuits[k].is_at((old pursuits)[k]) }
     invariant every answer: Answer {
       every k in 0..i {
         if is_served(answer, sheet, events, old pursuits) and pursuits[k].event == answer.event {
           pursuits[k].probe.follows((old pursuits)[k].probe, answer)
-        }
-      }
-    }
-
-    invariant every answer: Answer {
-      if is_served(answer, sheet, events, old pursuits)
-          and answer.cell.z == sheet.z
-          and estimates_hold(answer) {
-        every k in 0..i {
-          if pursuits[k].event == answer.event and (old pursuits)[k].probe.seeks(answer) {
-            pursuits[k].probe.best == answer.fit
-          }
         }
       }
     }

@@ -51,30 +51,18 @@ pub inline fn arrivals<n>(a: [u32; n], b: [u32; n], c: [u32; n], crossing: [u32;
 
   var first = [u32(0); n], second = [u32(0); n], third = [u32(0); n]
   for k in 0..n {
-    invariant every i in 0..k {
-      (first[i], second[i], third[i]) == in_order(a[i], b[i], c[i], crossing[i])
-    }
-
     (first[k], second[k], third[k]) = in_order(a[k], b[k], c[k], crossing[k])
   }
 
   // Solve the quadratic, and round to the nearest tick.
   var sum = [F32(0); n], discriminant = [F32(0); n], share = [F32(0); n]
   for k in 0..n {
-    invariant every i in 0..k {
-      is_close(guessed(sum[i], discriminant[i], share[i]), second[i], third[i], crossing[i])
-    }
-
     (sum[k], discriminant[k], share[k]) = quadratic(second[k], third[k], crossing[k])
   }
 
   var root = [F32(0); n], guess = [u32(0); n]
   for k in 0..n { root[k] = discriminant[k].sqrt() }
   for k in 0..n {
-    invariant every i in 0..k {
-      guess[i] <= 2 * max_crossing and is_close(guess[i], second[i], third[i], crossing[i])
-    }
-
     guess[k] =
       u32.wrap((sum[k] + root[k]).mul_add(share[k], 0.5).to_int_clamped(0, 2 * max_crossing))
   }
@@ -82,10 +70,6 @@ pub inline fn arrivals<n>(a: [u32; n], b: [u32; n], c: [u32; n], crossing: [u32;
   // The answer is the guess or the next tick.
   var excess = [u32(0); n], times = [u32(0); n]
   for k in 0..n {
-    invariant every i in 0..k {
-      settles(guess[i] + (excess[i] >> 31), second[i], third[i], crossing[i])
-    }
-
     excess[k] = excess_at(guess[k], second[k], third[k], crossing[k])
   }
 

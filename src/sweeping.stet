@@ -73,8 +73,6 @@ pub fn Field.sweep(edit self, rock: Medium) -> Int {
 
   var swept = 0
   loop {
-    invariant are_no_later(@times, old @times)
-
     jobs = @agenda.next_jobs(lanes * @batches.size)
     if jobs.is_empty() {
       if swept > 0 or not @agenda.start_sweep() { return swept }

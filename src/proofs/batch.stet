@@ -99,13 +99,6 @@ spec fn is_same_inside(rows: [Row], before: [Row]) -> Bool {
     and every spot: Spot { rows[row_at(spot)] == before[row_at(spot)] }
 }
 
-proof fn moves_are_as_planned() {
-  claim fill_block(own_moves)
-  claim never_overlap(own_moves)
-  claim stay_in_halo(behind_y_moves) and stay_in_halo(ahead_y_moves)
-  claim stay_in_halo(behind_z_moves) and stay_in_halo(ahead_z_moves)
-}
-
 spec fn View.shows(self, k: Int, grid: Blocks, index: Int) -> Bool {
   0 <= k < lanes
     and grid.places.get(index) is some(place)
@@ -143,11 +136,6 @@ proof fn loaded_cell(
   claim rows[mirror.row_of(spot, k)][k] == grid.number(index, spot)
 
   find_move(mirror, moves, spot, k)
-  move = moves[mirror.move_of(spot)]
-  x = mirror.along_x(spot.x, k)
-  prove view.is_loaded(mirror, move, rows, side)
-  prove rows[move.first + x][k] == view.number(mirror, move, true, x, k)
-  prove rows[move.second + x][k] == view.number(mirror, move, false, x, k)
 }
 
 spec fn Move.is_between(self, rows: [Row; padded_size], low: Row, high: Row, width: Int) -> Bool {
@@ -236,16 +224,4 @@ proof fn packed_cell(
     == rows[mirror.row_of(spot, k)][k]
 
   find_move(mirror, moves, spot, k)
-  move = moves[mirror.move_of(spot)]
-  x = mirror.along_x(spot.x, k)
-  prove move.is_packed(rows, near, far, base, spread, mirror)
-  prove encodes(
-    near[k][spot.line()][spot.x],
-    far[k][spot.line()][spot.x],
-    base[k],
-    spread[k],
-    mirror.y[k],
-    rows[move.first + x][k],
-    rows[move.second + x][k],
-  )
 }

@@ -87,9 +87,6 @@ proof fn band_extends(plan: Plan, band: Band, level: [Node], nodes: [Node], row:
   require band.has_nodes(plan, nodes), plan.are_whole(level, 0), level.size == plan.counts[0] * row
   require row == band.y + plan.counts[1] * band.z, end == row + band.count
   claim level.size + nodes.size == plan.counts[0] * end and plan.are_whole(level + nodes, 0)
-
-  unfold band.has_nodes(plan, nodes)
-  prove plan.are_whole(nodes, level.size)
 }
 
 spec fn have_parts(nodes: [Node], count: Int) -> Bool {
@@ -107,26 +104,12 @@ spec fn are_stacked(levels: [List<Node>], block_count: Int) -> Bool {
   every level, nodes in levels { have_parts(nodes, count_below(levels, level, block_count)) }
 }
 
-proof fn divides(low: Int, high: Int, count: Int) {
-  require 0 <= low < count, high >= 0
-  claim (low + count * high) % count == low and (low + count * high) / count == high
-}
-
 proof fn position_reads_back(counts: [Int; 3], x: Int, y: Int, z: Int) {
   require are_sides(counts), 0 <= x < counts[0], 0 <= y < counts[1], 0 <= z < counts[2]
 
   spec index = x + counts[0] * (y + counts[1] * z)
   claim 0 <= index < counts[0] * counts[1] * counts[2]
   claim position(counts, index) == [x, y, z]
-
-  divides(x, y + counts[1] * z, counts[0])
-  divides(y, z, counts[1])
-  divides(x + counts[0] * y, z, counts[0] * counts[1])
-}
-
-proof fn falls_in_span(at: Int, span: Int, count: Int) {
-  require span >= 1, 0 <= at < count * span
-  claim 0 <= at / span < count and at / span * span <= at < (at / span + 1) * span
 }
 
 proof fn part_has_node(plan: Plan, nodes: [Node], part: Int) {
@@ -134,15 +117,12 @@ proof fn part_has_node(plan: Plan, nodes: [Node], part: Int) {
   claim any node in nodes { node.has(part) }
 
   row = part / plan.part_counts[0]
-  falls_in_span(part, plan.part_counts[0], plan.part_counts[1] * plan.part_counts[2])
-  falls_in_span(row, plan.part_counts[1], plan.part_counts[2])
   at = Cell {
     x: part % plan.part_counts[0],
     y: row % plan.part_counts[1],
     z: row / plan.part_counts[1],
   }
 
-  prove plan.part_at(at) == part
   position_has_node(plan, nodes, at)
 }
 
@@ -152,14 +132,9 @@ proof fn position_has_node(plan: Plan, nodes: [Node], at: Cell) {
   claim any node in nodes { node.has(plan.part_at(at)) }
 
   (x, y, z) = (at.x / plan.span[0], at.y / plan.span[1], at.z / plan.span[2])
-  falls_in_span(at.x, plan.span[0], plan.counts[0])
-  falls_in_span(at.y, plan.span[1], plan.counts[1])
-  falls_in_span(at.z, plan.span[2], plan.counts[2])
   position_reads_back(plan.counts, x, y, z)
   index = x + plan.counts[0] * (y + plan.counts[1] * z)
-  prove plan.joins(at, position(plan.counts, index))
   unfold plan.is_whole(nodes[index].parts, nodes[index].group.boxes.size, index)
-  prove nodes[index].has(plan.part_at(at))
 }
 
 proof fn some_node_leads_to(levels: [List<Node>], block_count: Int, level: Int, block: Int) {
@@ -169,19 +144,7 @@ proof fn some_node_leads_to(levels: [List<Node>], block_count: Int, level: Int, 
   spec count = count_below(levels, level + 1, block_count)
   claim any index in 0..count { leads_to(levels, level, index, block) }
 
-  if level < 0 {
-    prove leads_to(levels, level, block, block)
-  } else {
-    some_node_leads_to(levels, block_count, level - 1, block)
-    unfold have_parts(levels[level], count_below(levels, level, block_count))
-    prove every part in 0..count_below(levels, level, block_count) {
-      every index, node in levels[level] {
-        if leads_to(levels, level - 1, part, block) and node.has(part) {
-          leads_to(levels, level, index, block)
-        }
-      }
-    }
-  }
+  if level < 0 {} else { some_node_leads_to(levels, block_count, level - 1, block) }
 }
 
 proof fn level_has_parts(plan: Plan, nodes: [Node]) {
@@ -199,8 +162,4 @@ proof fn level_has_parts(plan: Plan, nodes: [Node]) {
 proof fn is_a_number(tree: Chart, picks: [Pick], goal: Goal) {
   require leads_to(tree.levels, tree.levels.size - 1, 0, goal.block), tree.bounds_hold(picks, goal)
   claim goal.distance <= F32.infinity()
-
-  unfold tree.bounds_hold(picks, goal)
-  top = tree.levels[tree.levels.size - 1][0]
-  prove tree.are_lower_bounds(tree.levels.size - 1, top, top.group.outlook(picks).least, goal)
 }

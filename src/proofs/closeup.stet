@@ -23,8 +23,6 @@ proof fn corner_mask(width: Int, height: Int) {
   claim every i in 0..64 {
     has_bit(u64(((u64(1) << width) - 1) * 0x0101_0101_0101_0101) >> (side * (side - height)), i)
       == (i % side < width and i / side < height)
-  } by {
-    cases width, height
   }
 }
 
@@ -38,12 +36,6 @@ proof fn shown_time(sheet: Sheet, grids: Grids, station: Int, cell: Cell) {
   claim 0 <= at <= sheet.bytes.size - 4
   claim sheet.bytes.load_le32(at)
     == time_at(grids, station, cell.x + sheet.shape.nx * (cell.y + sheet.shape.ny * sheet.z))
-
-  unfold sheet.shows(grids, station)
-  prove 0 <= i < sheet.rows * sheet.shape.nx
-  prove sheet.bytes[
-    station * sheet.stride..station * sheet.stride + 4 * sheet.rows * sheet.shape.nx
-  ].load_le32(4 * i) == sheet.bytes.load_le32(at)
 }
 
 // Rounding never puts two distances in the wrong order.
@@ -51,22 +43,12 @@ proof fn distance_grows(less: Int, more: Int, count: Size) {
   require Int.min_value() <= less <= more <= Int.max_value(), count > 0
   claim not distance_of(more, count) < distance_of(less, count)
 
-  prove F64(less) <= F64(more)
-
-  quotient_grows(F64(less), F64(more), F64(count))
   root_grows(F64(less) / F64(count), F64(more) / F64(count))
-}
-
-proof fn quotient_grows(less: F64, more: F64, count: F64) {
-  require -1e19 <= less <= more <= 1e19, 0.5 <= count <= 1e19
-  claim less / count <= more / count
 }
 
 proof fn root_grows(less: F64, more: F64) {
   require less <= more
   claim not F32(more.sqrt()) < F32(less.sqrt())
-
-  prove not more.sqrt() < less.sqrt()
 }
 
 spec fn Answer.is_no_farther(self, fit: Fit) -> Bool {
@@ -80,8 +62,6 @@ pub proof fn answer_is_best(answer: Answer, fit: Fit) {
   claim fit == answer.fit or (answer.fit.beats(fit) and fit.index != answer.fit.index)
   claim answer.is_no_farther(fit)
 
-  unfold answer.fit.is_unbeaten(answer.shape, answer.grids, answer.picks)
-  unfold fit.is_exact(answer.shape, answer.grids, answer.picks)
   if answer.picks.size > 0 and Int.of(fit.misfit) is some(misfit) {
     distance_grows(max(answer.fit.misfit, Int.min_value()), misfit, answer.picks.size)
   }

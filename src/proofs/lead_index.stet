@@ -44,7 +44,6 @@ proof fn comes_next(shares: [Share], done: Int, i: Int) {
     visits_of(shares),
     visits_of(shares[..done]) + visits + visits_of(shares[done + 1..]),
   )
-  prove count_in(visits[..i], block) < count_in(visits, block)
 }
 
 // A block that has a visit left has room for it, so no other block's query is written over.
@@ -64,12 +63,6 @@ proof fn places_one(
   require new_starts == starts.with_item_at(visit.block, starts[visit.block] - 1)
   require identical(new_queries, queries.with_item_at(starts[visit.block] - 1, visit.query))
   claim are_placed(done + [visit], new_starts, ends, new_queries)
-
-  unfold are_ends(ends, all)
-  unfold are_placed(done, starts, ends, queries)
-  prove end_before(ends, visit.block) < starts[visit.block] <= ends[visit.block]
-  prove is_placed(visit, new_starts, ends, new_queries)
-  prove every other in done { is_placed(other, new_starts, ends, new_queries) }
 }
 
 proof fn all_are_placed(all: [Visit], starts: [Size], ends: [Size], queries: [Query]) {

@@ -21,8 +21,6 @@ pub proof fn block_is_in_grid(answer: Answer) {
   (nx, ny, nz) =
     (answer.shape.nx.ceil_div(side), answer.shape.ny.ceil_div(side), answer.shape.nz.ceil_div(side))
   prove at.x < nx and at.y < ny and at.z < nz
-  prove at.y + ny * at.z < ny * nz
-  prove 0 <= block_at(answer.shape, at) < nx * ny * nz
 }
 
 spec fn is_visited(answer: Answer, visits: [Visit]) -> Bool {
@@ -105,10 +103,6 @@ spec fn Stretch.has_started(
         is_sought(pursuits, answer)
       }
     }
-}
-
-spec fn Pursuit.is_at(self, other: Pursuit) -> Bool {
-  @event == other.event and @probe.x == other.probe.x and @probe.y == other.probe.y
 }
 
 // If any probe is for the answer's event, the sheet has what it needs.

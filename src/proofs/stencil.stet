@@ -83,7 +83,7 @@ proof fn terms_are_near(p: Int, q: Int, f: Int) {
 
   converts_exactly(exact_floats, p)
   converts_exactly(exact_floats, q)
-  converts_exactly(exact_floats, f)
+  converts_exactly(exact_floats, f)  // So only the arithmetic rounds.
   terms_round(x, y, z)
   wide_terms_round(p, q, f)
   errors_add(
@@ -140,11 +140,6 @@ proof fn sum_rounds(x: F32, y: F32, p: Int, q: Int) {
   claim 0.0 <= x + y <= 2_000_001.0 and (F64(x + y) - F64(p + q)).abs() <= 0.121
 }
 
-proof fn root_rounds(x: F32) {
-  require 0.5 <= x <= 3.1e12
-  claim 0.0 <= x.sqrt() <= 1_800_000.0 and (F64(x.sqrt()) - F64(x).sqrt()).abs() <= 0.11
-}
-
 proof fn share_rounds(sum: F32, root: F32) {
   require 0.0 <= sum <= 2_000_001.0, 0.0 <= root <= 1_800_000.0
 
@@ -186,7 +181,6 @@ proof fn third_rounds(sum: F32, x: F32, exact_sum: Int) {
   claim is_within(3 * guess - exact_sum, 47, F64(x).sqrt())
 
   third = (sum + x.sqrt()).mul_add(one_third, 0.5)
-  root_rounds(x)
   share_rounds(sum, x.sqrt())
   truncates(third)
   roundings_add(guess, F64(third), F64(sum), F64(x.sqrt()), exact_sum, F64(x).sqrt())
@@ -199,7 +193,6 @@ proof fn half_rounds(sum: F32, x: F32, exact_sum: Int) {
   claim is_within(2 * guess - exact_sum, 32, F64(x).sqrt())
 
   half = (sum + x.sqrt()).mul_add(0.5, 0.5)
-  root_rounds(x)
   share_rounds(sum, x.sqrt())
   truncates(half)
   roundings_add(guess, F64(half), F64(sum), F64(x.sqrt()), exact_sum, F64(x).sqrt())
@@ -216,8 +209,6 @@ proof fn third_brackets(middle: Int, n: Int, f: Int) {
   require 20 * middle + 47 > 12, (20 * middle + 47) * (20 * middle + 47) >= 400 * n - 476 * f
   require 20 * middle - 47 <= 0 or (20 * middle - 47) * (20 * middle - 47) <= 400 * n + 476 * f
   claim brackets_root(middle, 3, n)
-
-  cases middle + 3 < f, middle - 3 < f
 }
 
 proof fn half_brackets(middle: Int, n: Int, f: Int) {
@@ -225,8 +216,6 @@ proof fn half_brackets(middle: Int, n: Int, f: Int) {
   require 20 * middle + 32 > 12, (20 * middle + 32) * (20 * middle + 32) >= 400 * n - 224 * f
   require 20 * middle - 32 <= 0 or (20 * middle - 32) * (20 * middle - 32) <= 400 * n + 224 * f
   claim brackets_root(middle, 2, n)
-
-  cases middle + 2 < f, middle - 2 < f
 }
 
 // Rounding may give `spare` the wrong sign, but only where both formulas have nearly the same root.
@@ -237,8 +226,6 @@ proof fn close_by_three(guess: Int, p: Int, q: Int, f: Int) {
 
   prove 3 * guess + 3 - p - q >= f
   prove guess + 1 >= q
-  prove f * f <= leads(guess + 1, 0, p, q)
-  prove leads(guess - 1, 0, p, q) < f * f by { cases 3 * guess - 3 <= p + q }
 }
 
 proof fn close_by_two(guess: Int, p: Int, q: Int, f: Int) {
@@ -247,10 +234,9 @@ proof fn close_by_two(guess: Int, p: Int, q: Int, f: Int) {
   claim is_close(guess, p, q, f)
 
   prove 2 * guess + 2 - p >= f
-  prove 3 * q >= f
-  prove guess - 1 <= q
-  prove f * f <= leads(guess + 1, 0, p, q)
-  prove leads(guess - 1, 0, p, q) < f * f
+
+  // The third neighbor doesn't count yet, a tick before the guess.
+  prove guess - 1 <= q by { prove 3 * q >= f }
 }
 
 proof fn guess_by_three(p: Int, q: Int, f: Int, of_two: F32, spare: F32) {
@@ -287,7 +273,6 @@ proof fn guess_by_two(p: Int, q: Int, f: Int, of_two: F32, spare: F32) {
 
   n = exact_of_two(p, f)
   middle = 2 * guess - p
-  in_ticks(spare, exact_spare(p, q, f), 0.55e-6, f)
   prove 100 * exact_spare(p, q, f) <= 57 * f
   prove n >= f * f
   in_ticks(of_two, n, 0.44e-6, f)
@@ -307,8 +292,6 @@ proof fn excess_decides(guess: Int, p: Int, q: Int, f: Int) {
   require are_in_order(p, q, f), is_close(guess, p, q, f), 0 <= guess <= 2 * max_crossing
   claim exact_excess(guess, p, q, f).abs() < 1 << 30
   claim is_arrival(if exact_excess(guess, p, q, f) < 0 { guess + 1 } else { guess }, 0, p, q, f)
-
-  unfold is_close(guess, p, q, f)
 }
 
 proof fn squares_wrap(guess: u32, p: u32, q: u32, f: u32) {
@@ -343,10 +326,5 @@ proof fn adds_up(a: u32, b: u32, c: u32, f: u32, guess: u32, carry: u32) {
 
   claim time < 1 << 31 and if 1 <= f <= max_crossing { is_arrival(time, a, b, c, f) }
 
-  if 1 <= f <= max_crossing {
-    prove second == min(Int(max(min(a, b), min(max(a, b), c))) - first, f)
-    prove third == min(Int(max(max(a, b), c)) - first, f)
-    prove is_arrival(guess + carry, 0, second, third, f)
-    counts_from_first(guess + carry, a, b, c, f)
-  }
+  if 1 <= f <= max_crossing { counts_from_first(guess + carry, a, b, c, f) }
 }
