@@ -21,6 +21,7 @@
 - So that times fit in ticks, rock is refused if a wave would take over 10 seconds to cross a cell, or 20,000 seconds to reach one.
 - An arrival's time is rounded to the nearest tick, and has to be within 10,000,000,000 seconds of 0.
 - One wrong line refuses a whole file of arrivals. That includes an unknown station, a second arrival of one event at one station, and two arrivals of one event that are 20,000 seconds or more apart.
+- If the search ever found no cell for an event that enough stations heard, `locate` would print no events and exit with 101. No input is known to do that.
 - Events are listed in the order that they're first named.
 - An event that began outside the grid still gets the cell that fits best, which is usually on the edge.
 - The files of speeds and times have no checksum, so a number that's changed but still in range isn't noticed.

@@ -53,15 +53,33 @@ With only AVX2 they take 2.2 s and 0.9 s.
 
 ## What's proved
 
-These hold for every input on which the code returns.
+These are about the functions that the commands call, and hold for every input on which those return. Nothing proves that they do return.
 
-- An event is left out of the search exactly when it has fewer arrivals than the minimum, and no station counts twice. That every other event then gets a cell is only tested.
-- Updating a batch of blocks never increases a time in it, read as a signed number. Loading the blocks and storing them again is only tested.
+**A sweep never increases a cell's time** (`Field.sweep`). That covers loading the blocks, updating them, packing them into 16 bits and storing them, with any number of threads. Unpacking a row of blocks gives those same times as bytes. Putting the rows in order in the file is only tested.
+
+**Each event that enough stations heard gets the cell with the smallest misfit, if three bounds in floats hold** (`fit_events` in src/main.stet). Of cells that tie, it gets the first in the grid's order. The misfit is exact, and is least squares. The tree leaves out no block, and no step that sorts, shares out or merges the work loses the best cell. The proof stops at two places:
+
+- It supposes these three things, which are only tested. A cell's distance is the root of the sum of its squared residuals.
+  - `Group.outlook` gives no box that has the best cell a lower bound above that cell's distance.
+  - `Group.at_most` gives no block an upper bound below that distance.
+  - `Probe.estimate`, with its room for rounding, doesn't put the best cell beyond a limit that it's within.
+
+  The first two rest on the trends. Of those it's proved only that a block's range takes in every one of its cells, and that rounding a range to F32 doesn't narrow it by more than 1e-30.
+- It's about the times that were read, and supposes that they all come from one set of grids. Finding them in the file, and noticing that the file has changed, are only tested.
+
+**An event is listed as unlocated exactly when fewer stations heard it than the minimum** (`line` in src/catalog.stet), and no station counts twice. That doesn't depend on floats. The list has every event's line, in order, made from the search's own fits. That a well-heard event has a fit is checked on every call: if a bound ever ruled out all its cells, `locate` would print no events and exit with 101. The numbers on a located event's line, and printing the list, are only tested.
+
+**Three reasons why the grids match at any thread count** are proved, but that they do match is only tested.
+
+- The stencil gives exactly the least whole time that solves its equation, for every crossing time from 1 tick to 10 s and any neighbors of which one isn't a wall (`arrivals`). This proof does follow its floats.
+- No two blocks that run together are the same block or share a face (`Agenda.next_jobs`).
+- The sweeps end only when no block is awake (`Field.sweep`), and a block goes to sleep only by being handed out for a sweep.
 
 ## What's only tested
 
-- A whole sweep never increases a cell's time.
-- The sweeps end, at the same integers as a plain fast-marching solver, so skipping blocks changes nothing. The times are also compared with textbook ones for a direct wave and a head wave.
-- Each event gets the cell with the smallest misfit, as trying every cell does. The bounds that rule out blocks are tested by themselves too.
+- The sweeps end, at the same integers as a plain fast-marching solver, so skipping blocks changes nothing. That takes in what the proofs leave out: that each cell is given the right neighbors and crossing time, and that a change wakes every block that it should. The times are also compared with textbook ones for a direct wave and a head wave.
 - The grids and the list of events are the same at any thread count, in the built program.
-- How ties are broken, the origin time and the residual, the simulator, and all reading and printing, including the refusal of bad input.
+- The three bounds hold, with up to 999 stations, even where every rounding goes the same way. Real searches are checked against the very conditions that the proof supposes.
+- The search finds the cell that trying them all does, with hundreds of stations, in the built program too.
+- `locate` prints no events and exits with 2 if the file of times changes in place, at any step of reading it.
+- The origin time and the residual, the simulator, and all other reading and printing, including the refusal of bad input.
