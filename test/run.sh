@@ -50,3 +50,10 @@ cmp expected out
 expect_exit 2 locate_during cp other times
 expect_text err 'it has changed'
 test ! -s out
+
+# This copy leaves the size and the modification time as they were. It waits for the disk's clock to
+# tick.
+touch -t 202001010000 other
+expect_exit 2 locate_during sh -c 'sleep 1; cp -p other times'
+expect_text err 'it has changed'
+test ! -s out
