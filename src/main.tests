@@ -1,7 +1,9 @@
 // These tests run the real main on a simulated machine.
+import file_details
 import sim
 import server/scenarios {
-  CommandResult, check_all_or_nothing, read_file, read_file_bytes, run_command, write_file,
+  CommandResult, check_all_or_nothing, main_host, read_file, read_file_bytes, run_command,
+  write_file,
 }
 
 const crust = "grid 10 9 6 1000\nlayer 0 4000\nlayer 3000 6000\n"
@@ -162,60 +164,105 @@ test "if the arrivals and the times are both wrong, the arrivals are named" with
   })
 }
 
-type Change = other_times | other_header | out_of_range | cut_short | longer
+// Each command that reads a grid, and the file that has it.
+table Reader | command: Str                   | grid: Str {
+  times      | "times speeds four -o saved"   | "speeds"
+  simulate   | "simulate times --truth saved" | "times"
+  locate     | "locate times arrivals"        | "times"
+}
 
-fn changed_row(times: [u8], change: Change) -> List<u8> {
-  (header, grids) = (times[..times.size - 80], times[times.size - 80..])
+type Change = other_numbers | other_header | out_of_range | cut_short | longer
+
+fn changed_grid(contents: [u8], change: Change) -> List<u8> {
+  header = contents[..contents.find_or_end('\n') + 1]
+  numbers = contents[header.size..]
+  bad_byte: u8 = if header.starts_with("quake-speeds") { 0 } else { 255 }
   match change {
-    :other_times => concat([header, List.filled_by(80, i => u8(i))])
-    :other_header => concat([header.replace("A B", "B A"), grids])
-    :out_of_range => concat([header, List.filled(80, u8(255))])
+    :other_numbers => concat([header, List.filled_by(numbers.size, i => u8(i))])
+    :other_header => concat([header.replace("A B", "B A").replace("125", "126"), numbers])
+    :out_of_range => concat([header, List.filled(numbers.size, bad_byte)])
     :cut_short => copy header
-    :longer => concat([times, "more"])
+    :longer => concat([contents, "more"])
   }
 }
 
-// Runs locate again and again, and interrupts it before each of its file operations in turn.
-// Returns the results, without repeats.
-fn locate_interrupted(interrupt: fn([u8])) -> List<CommandResult> {
+type Outcome { result: CommandResult, saved: List<u8>? }
+
+fn Reader.run(self) -> Outcome {
+  write_file("saved", "old")
+  Outcome { result: run_command(@command), saved: read_file_bytes("saved") }
+}
+
+// Writes the inputs, and returns the outcome if nothing disturbs them.
+fn Reader.prepare(self) -> Outcome {
   prepare_row()
   write_file("arrivals", "one A 10.2\none B 10.1\none C 10.1\none D 10.2")
-  times = read_file_bytes("times") else panic("it was saved")
-  var results = List<CommandResult>()
-  for operation in 1..=30 {
-    write_file("times", times)
-    (result, interruption) = sim.pause_at_file_operation(
-      operation,
-      1m,
-      () => run_command("locate times arrivals"),
-      _ => interrupt(times),
-    )
-
-    if operation == 30 { expect interruption is none }
-    results.push(result)
-  }
-
-  interrupt(times)
-  results.dedup()
-  results
+  outcome = @run()
+  expect outcome.result.exit_code == 0
+  outcome
 }
 
-test "locate prints no events if the times change in place while it reads them" with scenarios {
+// Runs the command again and again, and interrupts it before each of its file operations in turn.
+// Returns the outcomes, without repeats.
+fn Reader.interrupted(self, interrupt: fn([u8]) fails io.Error) -> List<Outcome> {
+  contents = read_file_bytes(@grid) else panic("it was saved")
+  var outcomes = List<Outcome>()
+  for operation in 1..=50 {
+    write_file(@grid, contents)
+    (outcome, interruption) = sim.pause_at_file_operation(
+      operation,
+      1m,
+      () => @run(),
+      _ => {
+        _ = tasks.sleep(1s)  // The disk's clock has to tick.
+        interrupt(contents) catch e { panic("{e}") }
+      },
+    )
+
+    if operation == 50 { expect interruption is none }
+    outcomes.push(outcome)
+  }
+
+  interrupt(contents)
+  outcomes.dedup()
+  outcomes
+}
+
+// With `keeps_time`, it puts the modification time back, as `cp -p` may.
+fn overwrite(name: Str, contents: [u8], keeps_time: Bool) {
+  main_host().run_function(() => {
+    before = io.stat("./{name}") else panic("it was saved")
+    write_file(name, contents)
+    if keeps_time {
+      file_details.set_times("./{name}", before.modified, before.modified)
+    }
+  })
+}
+
+test "nothing is printed or saved if a grid changes in place while it's read" with scenarios {
   with_tool(() => {
-    change = each(Change.all)
-    results = locate_interrupted(times => write_file("times", changed_row(times, change)))
+    (reader, change, keeps_time) = (each(Reader.all), each(Change.all), each(false, true))
+    undisturbed = reader.prepare()
+    outcomes = reader.interrupted(contents => {
+      overwrite(reader.grid, changed_grid(contents, change), keeps_time)
+    })
 
     // The change comes before it has read anything, while it reads, or after it has finished.
-    expect results == [
-      run_command("locate times arrivals"),
-      CommandResult {
-        exit_code: 2,
-        stderr: "quake: \"times\": it has changed since it was read\n",
-      },
-      CommandResult {
-        stdout: "# event x y z origin rms stations\none 312.5 62.5 62.5 10.00000 0.00000 4\n",
-      },
-    ]
+    stderr = "quake: \"{reader.grid}\": it has changed since it was read\n"
+    stopped = Outcome { result: CommandResult { exit_code: 2, stderr }, saved: copy "old".bytes }
+    expect outcomes == [reader.run(), stopped, undisturbed]
+  })
+}
+
+test "a grid that's replaced while it's read does no harm" with scenarios {
+  with_tool(() => {
+    reader = each(Reader.all)
+    undisturbed = reader.prepare()
+    outcomes = reader.interrupted(contents => main_host().run_function(() => {
+      io.save("./{reader.grid}", changed_grid(contents, :other_numbers))
+    }))
+
+    expect outcomes == [reader.run(), undisturbed]
   })
 }
 
