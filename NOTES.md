@@ -25,6 +25,6 @@
 - Events are listed in the order that they're first named.
 - An event that began outside the grid still gets the cell that fits best, which is usually on the edge.
 - The files of speeds and times have no checksum, so a number that's changed but still in range isn't noticed.
-- `locate` reads the file of times twice. If that file is changed in place meanwhile, it prints no events and exits with 2, even if the change makes the file look damaged. It judges by the file's size and modification time. Replacing the file, as `times` does, is harmless.
+- If a file of speeds or times is changed in place while a command reads it, the command prints and saves nothing and exits with 2, even if the change makes the file look damaged. It judges by the file's size, modification time and status time, so `chmod` or a new hard link counts as a change. One that moves none of those, as a write through a mapping may, isn't noticed. Replacing the file, as `model` and `times` do, is harmless, and so is renaming or removing it.
 - An output file is replaced whole or not at all, and may not be one of the inputs.
 - `simulate` puts one event in each minute, at the center of a random cell. It reads its arrivals from the same grids that `locate` uses, so it shows the effect of noise and missed picks, and not of a wrong model.

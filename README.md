@@ -81,5 +81,5 @@ These are about the functions that the commands call, and hold for every input o
 - The grids and the list of events are the same at any thread count, in the built program.
 - The three bounds hold, with up to 999 stations, even where every rounding goes the same way. Real searches are checked against the very conditions that the proof supposes.
 - The search finds the cell that trying them all does, with hundreds of stations, in the built program too.
-- `locate` prints no events and exits with 2 if the file of times changes in place, at any step of reading it.
+- A command prints and saves nothing and exits with 2 if its file of speeds or times changes in place, at any step of reading it.
 - The origin time and the residual, the simulator, and all other reading and printing, including the refusal of bad input.

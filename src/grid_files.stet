@@ -5,7 +5,6 @@
 //     quake-times NX NY NZ SPACING NAME...    and then, for each station, a u32 for each cell
 import cores
 import io
-import system
 import ./blocks
 import ./chart { Chart }
 import ./closeup { Fit }
@@ -15,6 +14,7 @@ import ./misfit { Pick }
 import ./records { Invalid }
 import ./search
 import ./stencil
+import ./watched_file { WatchedFile }
 
 const speeds_tag = "quake-speeds"
 const times_tag = "quake-times"
@@ -33,9 +33,13 @@ pub fn save_rock(path: Path, rock: Rock) {
   })
 }
 
-// The speeds are never in memory all at once.
 pub fn read_rock(path: Path) -> (Shape, List<Slab>) {
-  file = io.open(path)
+  source = WatchedFile.open(path)
+  source.unchanged_during(() => read_slabs(source.file))
+}
+
+// The speeds are never in memory all at once.
+fn read_slabs(file: io.File) -> (Shape, List<Slab>) {
   header = read_header(file, speeds_tag)
   if not header.names.is_empty() {
     fail Invalid { message: "its first line has too many fields" }
@@ -72,24 +76,16 @@ pub fn times_header(shape: Shape, names: [Text]) -> Text {
 }
 
 pub type TimesFile {
-  file: io.File,
-  as_opened: system.Stat,
+  source: WatchedFile,
   header_size: Int,
   pub readonly shape: Shape,
   pub readonly stations: List<Text>,
 }
 
 pub fn TimesFile.open(path: Path) -> TimesFile {
-  file = io.open(path)
-  as_opened = file.stat()
-  header = unless_changed(file, as_opened, () => read_times_header(file))
-  TimesFile {
-    file,
-    as_opened,
-    header_size: header.size,
-    shape: header.shape,
-    stations: header.names,
-  }
+  source = WatchedFile.open(path)
+  header = source.unchanged_during(() => read_times_header(source.file))
+  TimesFile { source, header_size: header.size, shape: header.shape, stations: header.names }
 }
 
 fn read_times_header(file: io.File) -> Header {
@@ -110,7 +106,7 @@ fn TimesFile.read(self, station: Size, first: Size, count: Size) -> List<u32> {
   var times = List<u32>()
   times.reserve_exact(count)
   at = @header_size + 4 * (station * @shape.cell_count() + first)
-  each_piece(@file, at, count, 4, bytes => {
+  each_piece(@source.file, at, count, 4, bytes => {
     piece = bytes.load_le32s(time => time)
     if piece.count(time => time >= stencil.unreached) > 0 {
       fail Invalid { message: "it has a time that's out of range" }
@@ -124,10 +120,10 @@ fn TimesFile.read(self, station: Size, first: Size, count: Size) -> List<u32> {
 
 // Returns, for each station, its times for the cells at these indexes.
 pub fn TimesFile.read_cells(self, indexes: [Size]) -> List<List<u32>> {
-  cores.map(List.filled_by(@stations.size, station => station), station => {
+  @unchanged_during(() => cores.map(List.filled_by(@stations.size, station => station), station => {
     times = @read(station, 0, @shape.cell_count())
     indexes.map(index => times[index])
-  })
+  }))
 }
 
 pub fn TimesFile.read_chart(self) -> Chart {
@@ -151,29 +147,14 @@ pub fn TimesFile.best_fits(self, tree: Chart, events: [List<Pick>]) -> List<Fit?
 // Fails if the file has changed since it was opened. Each reading of it relies on what the earlier
 // ones found, starting with its header.
 pub fn TimesFile.unchanged_during<T: Owned, E>(self, work: fn() -> T fails E | io.Error) -> T {
-  unless_changed(@file, @as_opened, work)
-}
-
-// A change comes before any failure of the work, since a file that's half written looks damaged.
-fn unless_changed<T: Owned, E>(
-  file: io.File,
-  before: system.Stat,
-  work: fn() -> T fails E | io.Error,
-) -> T {
-  answer = work() catch e {
-    if file.stat() != before { fail file.error(:changed) }
-    fail e
-  }
-
-  if file.stat() != before { fail file.error(:changed) }
-  answer
+  @source.unchanged_during(work)
 }
 
 // Fills `bytes` with a station's times, from the cell at the index `first` on. It doesn't check
 // them.
 fn TimesFile.read_bytes(self, station: Size, first: Size, edit bytes: [u8]) {
   at = @header_size + 4 * (station * @shape.cell_count() + first)
-  if @file.read_at(at, edit bytes) < bytes.size { fail cut_short() }
+  if @source.file.read_at(at, edit bytes) < bytes.size { fail cut_short() }
 }
 
 fn shape_fields(shape: Shape) -> Text { "{shape.nx} {shape.ny} {shape.nz} {shape.spacing}" }
