@@ -37,6 +37,13 @@ test "a file that's wrong, missing or also the output is named" with scenarios {
   })
 }
 
+test "text that isn't UTF-8 is refused" with scenarios {
+  with_tool(() => {
+    write_file("latin", concat([crust, "# Z", [0xfc], "rich\n"]))
+    expect_error("model latin -o speeds", 1, "latin: it isn't UTF-8 text")
+  })
+}
+
 test "whatever fails, model leaves a whole file or none" with scenarios {
   with_tool(() => check_all_or_nothing("model crust -o speeds"))
 }
