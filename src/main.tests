@@ -171,6 +171,28 @@ test "if the arrivals and the times are both wrong, the arrivals are named" with
   })
 }
 
+test "whatever byte is in an input, it's accepted or refused with exit code 1" (at: u8, byte: u8)
+    with scenarios {
+  (name, command) = each(
+    ("row", "model row -o saved"),
+    ("speeds", "times speeds four -o saved"),
+    ("four", "times speeds four -o saved"),
+    ("times", "simulate times"),
+    ("times", "locate times arrivals"),
+    ("arrivals", "locate times arrivals"),
+  )
+
+  with_tool(() => {
+    prepare_row()
+    write_file("arrivals", "one A 10.2\none B 10.1\none C 10.1\none D 10.2\n")
+    var contents = read_file_bytes(name) else panic("it was written")
+    contents[at % contents.size] = byte
+    write_file(name, contents)
+    result = run_command(command)
+    if result.exit_code != 0 { expect result.exit_code == 1 and result.stdout == "" }
+  })
+}
+
 // Each command that reads a grid, and the file that has it.
 table Reader | command: Str                   | grid: Str {
   times      | "times speeds four -o saved"   | "speeds"
