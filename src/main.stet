@@ -111,14 +111,14 @@ fn run(command: Command) {
 
 fn build_model(options: Model) {
   check_output(options.out, [options.layers])
-  rock = reading(options.layers, path => layers.parse(io.read_text(path)))
+  rock = reading(options.layers, path => layers.parse(records.read(path)))
   grid_files.save_rock(options.out.path(), rock)
 }
 
 fn compute_times(options: Times) {
   check_output(options.out, [options.speeds, options.stations])
   (shape, slabs) = reading(options.speeds, path => grid_files.read_rock(path))
-  network = reading(options.stations, path => stations.parse(io.read_text(path), shape))
+  network = reading(options.stations, path => stations.parse(records.read(path), shape))
   survey.save(options.out.path(), Medium.new(shape, slabs), network)
 }
 
@@ -203,7 +203,7 @@ fn read_chart_and_events(options: Locate, file: TimesFile) -> (Chart, List<Event
       damage = e.message
       none
     },
-    () => reading(options.arrivals, path => events.parse(io.read_text(path), file.stations)),
+    () => reading(options.arrivals, path => events.parse(records.read(path), file.stations)),
   )
 
   (tree else fail Failure.refused(options.times.text(), damage), all)

@@ -1,9 +1,14 @@
 // What the text files have in common: a record on each line, with spaces between its fields. Blank
 // lines are skipped, and so is anything after a #.
+import io
 import ./grid { Shape }
 
 // Input that can't be used, and why, in words for the user.
 pub data Invalid { message: Text }
+
+pub fn read(path: Path) -> Text {
+  io.read(path).into_text() else fail Invalid { message: "it isn't UTF-8 text" }
+}
 
 pub fn each_record(text: Str, handle: fn([Str]) fails Invalid) {
   var fields = List<Str>(), line_number = 0
