@@ -8,6 +8,7 @@ import server/scenarios {
 
 const crust = "grid 10 9 6 1000\nlayer 0 4000\nlayer 3000 6000\n"
 const network = "NW 0 0 0\nNE 9500 0 0\nSW 0 8500 0\nSE 9500 8500 0\nMID 4500 3500 0\n"
+const no_line_ending = "its last line has no line ending, so it may be cut short"
 
 fn with_tool(scene: fn()) {
   scenarios.run(main, autostart: false, files: [("crust", crust), ("network", network)], scene)
@@ -144,6 +145,14 @@ test "locate prints nothing if any arrival is wrong" with scenarios {
     prepare_row()
     write_file("arrivals", "one A 1\ntwo E 1")
     expect_error("locate times arrivals", 1, "arrivals: line 2: there's no station E")
+  })
+}
+
+test "arrivals that are cut off in a number aren't turned into a position" with scenarios {
+  with_tool(() => {
+    prepare_row()
+    write_file("arrivals", "one A 10.2\none B 10.1\none C 10.1\none D 1")
+    expect_error("locate times arrivals", 1, "arrivals: {no_line_ending}")
   })
 }
 
