@@ -156,6 +156,27 @@ test "arrivals that are cut off in a number aren't turned into a position" with 
   })
 }
 
+test "a text file that's cut anywhere inside a line is refused" with scenarios {
+  (text, command) = each(
+    (crust, "model cut -o saved"),
+    ("A 0 0 10\nB 125 0 100 # a well\n", "times speeds cut -o saved"),
+    ("# picks\none A 10.2\ntwo\n", "locate times cut"),
+  )
+
+  with_tool(() => {
+    prepare_row()
+    for size in 1..text.size {
+      if text[size - 1] == '\n' { continue }
+      write_file("cut", text[..size])
+      expect_error(command, 1, "cut: {no_line_ending}")
+    }
+
+    expect read_file_bytes("saved") is none
+    write_file("cut", text)
+    expect run_command(command).exit_code == 0
+  })
+}
+
 test "a damaged grid of times is refused" with scenarios {
   (contents, message) = each(
     ("quake-speeds 1 1 1 1\nab", "it isn't a quake-times file"),
