@@ -22,7 +22,7 @@ fn expect_error(command: Str, exit_code: Int, message: Str) {
 
 test "model saves a header and the speeds" with scenarios {
   with_tool(() => {
-    write_file("thin", "grid 1 1 2 50\nlayer 0 258\nlayer 50 3")
+    write_file("thin", "grid 1 1 2 50\nlayer 0 258\nlayer 50 3\n")
     expect_quiet("model thin -o speeds")
     expect read_file_bytes("speeds") == concat(["quake-speeds 1 1 2 50\n", [2, 1, 3, 0]])
   })
@@ -30,7 +30,7 @@ test "model saves a header and the speeds" with scenarios {
 
 test "a file that's wrong, missing or also the output is named" with scenarios {
   with_tool(() => {
-    write_file("bad", "grid 1 1 1 1\nlayer 7 100")
+    write_file("bad", "grid 1 1 1 1\nlayer 7 100\n")
     expect_error("model bad -o speeds", 1, "bad: line 2: the first layer's top must be 0")
     expect_error("model x -o speeds", 2, "\"x\": no such file or folder")
     expect_error("model crust -o ./crust", 2, "the output would overwrite an input")
@@ -52,7 +52,7 @@ test "whatever fails, model leaves a whole file or none" with scenarios {
 test "times saves a header and each station's grid" with scenarios {
   with_tool(() => {
     write_file("speeds", concat(["quake-speeds 3 1 1 2\n", [100, 0, 200, 0, 0xe8, 3]]))
-    write_file("two", "A 0 0 0\nB 5 1 1")
+    write_file("two", "A 0 0 0\nB 5 1 1\n")
     var expected = copy "quake-times 3 1 1 2 A B\n".bytes
     for time in [0, 1000, 1200, 3000, 1000, 0] { expected.put_le32(u32(time)) }
     expect_quiet("{each("", "-j 1 ", "-j 3 ")}times speeds two -o times")
@@ -63,7 +63,7 @@ test "times saves a header and each station's grid" with scenarios {
 test "whatever fails, times leaves a whole file or none" with scenarios {
   with_tool(() => {
     write_file("speeds", concat(["quake-speeds 3 1 1 2\n", [100, 0, 200, 0, 0xe8, 3]]))
-    write_file("two", "A 0 0 0\nB 5 1 1")
+    write_file("two", "A 0 0 0\nB 5 1 1\n")
     check_all_or_nothing("times speeds two -o times")
   })
 }
@@ -90,13 +90,13 @@ test "a damaged grid of speeds is refused" with scenarios {
 
 test "rock that's too slow is refused, and nothing is saved" with scenarios {
   (layers, message) = each(
-    ("grid 2 1 1 1000\nlayer 0 99", "more than 10 seconds to cross cell (0, 0, 0)"),
-    ("grid 2001 1 1 1000\nlayer 0 100", "20000 seconds or more to reach cell (2000, 0, 0)"),
+    ("grid 2 1 1 1000\nlayer 0 99\n", "more than 10 seconds to cross cell (0, 0, 0)"),
+    ("grid 2001 1 1 1000\nlayer 0 100\n", "20000 seconds or more to reach cell (2000, 0, 0)"),
   )
 
   with_tool(() => {
     write_file("mud", layers)
-    write_file("one", "A 0 0 0")
+    write_file("one", "A 0 0 0\n")
     expect_quiet("model mud -o speeds")
     expect_error("times speeds one -o times", 1, "a wave would take {message}")
     expect read_file_bytes("times") is none
@@ -105,8 +105,8 @@ test "rock that's too slow is refused, and nothing is saved" with scenarios {
 
 // A row of five cells that each take 0.1 s to cross, with a station in all but the middle one.
 fn prepare_row() {
-  write_file("row", "grid 5 1 1 125\nlayer 0 1250")
-  write_file("four", "A 0 0 0\nB 125 0 0\nC 375 0 0\nD 500 0 0")
+  write_file("row", "grid 5 1 1 125\nlayer 0 1250\n")
+  write_file("four", "A 0 0 0\nB 125 0 0\nC 375 0 0\nD 500 0 0\n")
   expect_quiet("model row -o speeds")
   expect_quiet("times speeds four -o times")
 }
@@ -121,6 +121,7 @@ test "locate lists positions, origin times and what it can't locate" with scenar
         noisy A -6.89\nnoisy B -7.01\nnoisy C -6.79\nnoisy D -6.71
         faint A 1\nfaint B 1\nfaint C 1
         silent
+
         """,
     )
     expect run_command("locate times arrivals") == CommandResult {
@@ -143,7 +144,7 @@ test "locate lists positions, origin times and what it can't locate" with scenar
 test "locate prints nothing if any arrival is wrong" with scenarios {
   with_tool(() => {
     prepare_row()
-    write_file("arrivals", "one A 1\ntwo E 1")
+    write_file("arrivals", "one A 1\ntwo E 1\n")
     expect_error("locate times arrivals", 1, "arrivals: line 2: there's no station E")
   })
 }
@@ -196,7 +197,7 @@ test "a damaged grid of times is refused" with scenarios {
 test "if the arrivals and the times are both wrong, the arrivals are named" with scenarios {
   with_tool(() => {
     write_file("times", "quake-times 1 1 1 1 A\nzzzz")
-    write_file("arrivals", "one B 1")
+    write_file("arrivals", "one B 1\n")
     expect_error("locate times arrivals", 1, "arrivals: line 1: there's no station B")
   })
 }
@@ -255,7 +256,7 @@ fn Reader.run(self) -> Outcome {
 // Writes the inputs, and returns the outcome if nothing disturbs them.
 fn Reader.prepare(self) -> Outcome {
   prepare_row()
-  write_file("arrivals", "one A 10.2\none B 10.1\none C 10.1\none D 10.2")
+  write_file("arrivals", "one A 10.2\none B 10.1\none C 10.1\none D 10.2\n")
   outcome = @run()
   expect outcome.result.exit_code == 0
   outcome

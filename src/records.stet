@@ -6,13 +6,22 @@ import ./grid { Shape }
 // Input that can't be used, and why, in words for the user.
 pub data Invalid { message: Text }
 
+const byte_order_mark = "\u{feff}"
+
 pub fn read(path: Path) -> Text {
-  io.read(path).into_text() else fail Invalid { message: "it isn't UTF-8 text" }
+  text = io.read(path).into_text() else fail Invalid { message: "it isn't UTF-8 text" }
+
+  // A number that's cut short still looks like a number.
+  if text.trim_prefix(byte_order_mark).bytes.last() is some(byte) and byte != '\n' {
+    fail Invalid { message: "its last line has no line ending, so it may be cut short" }
+  }
+
+  text
 }
 
 pub fn each_record(text: Str, handle: fn([Str]) fails Invalid) {
   var fields = List<Str>(), line_number = 0
-  for line in text.trim_prefix("\u{feff}").split('\n') {
+  for line in text.trim_prefix(byte_order_mark).split('\n') {
     line_number += 1
     fields.clear()
     for field in line.cut('#').0.words() { fields.push(field) }
