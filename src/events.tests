@@ -13,6 +13,14 @@ test "arrivals are gathered by event, and count from the earliest" {
   expect events[1].arrivals.is_empty()
 }
 
+test "a comment that ends in a carriage return doesn't hide the next arrival" {
+  expect parse("one A 1\n# by hand\rone B 2\n", names).map(event => event.arrivals.size) == [2]
+}
+
+test "joining files that have byte order marks doesn't split an event" {
+  expect parse("\u{feff}one A 1\n\u{feff}one B 2\n", names).map(event => event.arrivals.size) == [2]
+}
+
 test "a time is rounded to the nearest tick" {
   expect parse_time("12.340000000000002") == 1_234_000
   expect parse_time("0.000016") == 2
