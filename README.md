@@ -23,7 +23,7 @@ A line has the center of the event's cell, when it began, the root mean square o
 
 ## Files
 
-Positions are in whole meters from the grid's top corner, and z is depth. Speeds are in whole meters a second. The text files are in UTF-8, and `#` starts a comment. Every line needs a line ending, even the last.
+Positions are in whole meters from the grid's top corner, and z is depth. Speeds are in whole meters a second. The text files are in UTF-8, and `#` starts a comment. Every line ends in LF, CR LF or CR, even the last.
 
 | File | What it has |
 |-|-|

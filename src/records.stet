@@ -12,7 +12,7 @@ pub fn read(path: Path) -> Text {
   text = io.read(path).into_text() else fail Invalid { message: "it isn't UTF-8 text" }
 
   // A number that's cut short still looks like a number.
-  if text.trim_prefix(byte_order_mark).bytes.last() is some(byte) and byte != '\n' {
+  if text.trim_prefix(byte_order_mark).bytes.last() is some(byte) and byte is not '\n' | '\r' {
     fail Invalid { message: "its last line has no line ending, so it may be cut short" }
   }
 
@@ -21,12 +21,16 @@ pub fn read(path: Path) -> Text {
 
 pub fn each_record(text: Str, handle: fn([Str]) fails Invalid) {
   var fields = List<Str>(), line_number = 0
-  for line in text.trim_prefix(byte_order_mark).split('\n') {
-    line_number += 1
-    fields.clear()
-    for field in line.cut('#').0.words() { fields.push(field) }
-    if fields.is_empty() { continue }
-    handle(fields) catch e { fail Invalid { message: "line {line_number}: {e.message}" } }
+  for piece in text.split('\n') {
+    for line in piece.trim_suffix("\r").split('\r') {
+      line_number += 1
+      fields.clear()
+
+      // Where files were joined, any line may have been the first of one.
+      for field in line.trim_prefix(byte_order_mark).cut('#').0.words() { fields.push(field) }
+      if fields.is_empty() { continue }
+      handle(fields) catch e { fail Invalid { message: "line {line_number}: {e.message}" } }
+    }
   }
 }
 
