@@ -1,0 +1,33 @@
+#!/usr/bin/env python3
+"""Checks that the time it takes to read arrivals grows no faster than their number."""
+import os
+import subprocess
+
+STATIONS = 100_000
+
+
+def cost_of_each(arrivals):
+    """Returns locate's processor time for each (event, station) pair."""
+    with open("arrivals", "w") as file:
+        file.writelines(f"E{event} S{station} 1.5\n" for event, station in arrivals)
+    command = [os.environ["PROGRAM"], "-j", "1", "locate", "times", "arrivals"]
+    with open("found", "w") as found:
+        _, status, usage = os.wait4(subprocess.Popen(command, stdout=found).pid, 0)
+    assert status == 0
+    with open("found") as found:
+        assert sum(int(line.split()[-1]) for line in found.readlines()[1:]) == len(arrivals)
+    return (usage.ru_utime + usage.ru_stime) / len(arrivals)
+
+
+def heard_by_all(events, stations):
+    return [(event, station) for event in range(events) for station in range(stations)]
+
+
+# With only one cell, the search takes next to no time.
+with open("times", "wb") as file:
+    names = " ".join(f"S{station}" for station in range(STATIONS))
+    file.write(f"quake-times 1 1 1 1 {names}\n".encode() + bytes(4 * STATIONS))
+
+usual = cost_of_each(heard_by_all(10_000, 40))
+dense = cost_of_each(heard_by_all(4, STATIONS))
+assert dense < 10 * usual, f"an arrival takes {dense / usual:.0f} times as long"
