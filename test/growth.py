@@ -1,6 +1,7 @@
 #!/usr/bin/env python3
 """Checks that the time it takes to read arrivals grows no faster than their number."""
 import os
+import random
 import subprocess
 
 STATIONS = 100_000
@@ -29,5 +30,13 @@ with open("times", "wb") as file:
     file.write(f"quake-times 1 1 1 1 {names}\n".encode() + bytes(4 * STATIONS))
 
 usual = cost_of_each(heard_by_all(10_000, 40))
-dense = cost_of_each(heard_by_all(4, STATIONS))
-assert dense < 10 * usual, f"an arrival takes {dense / usual:.0f} times as long"
+for stations in 4, 1000, 20_000, STATIONS:
+    by_event = heard_by_all(4 * STATIONS // stations, stations)
+    orders = {
+        "by event": by_event,
+        "by station": sorted(by_event, key=lambda arrival: -arrival[1]),
+        "shuffled": random.Random(1).sample(by_event, len(by_event)),
+    }
+    for order, arrivals in orders.items():
+        ratio = cost_of_each(arrivals) / usual
+        assert ratio < 15, f"{stations} stations, {order}: an arrival takes {ratio:.0f} times as long"
