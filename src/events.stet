@@ -13,31 +13,52 @@ const max_seconds = 10_000_000_000
 pub type Instant = Int where it.abs() <= max_seconds * stencil.ticks_per_second
 pub data Arrival { station: Size, time: Instant }
 
-pub type Event { pub name: Text, pub readonly arrivals: List<Arrival> = [] }
+// An event's first few arrivals are quicker to look through than a set, and most have no more.
+const scanned_count = 64
+
+pub type Event {
+  pub name: Text,
+  pub readonly arrivals: List<Arrival> = [],
+  later_stations: Set<Size> = Set(),  // Of the arrivals after those.
+
+  // The least and the greatest of the arrivals' times, if there are any.
+  earliest: Instant = 0,
+  latest: Instant = 0,
+}
   // No station counts twice toward the number that heard an event.
   claim every i in 0..@arrivals.size {
     every j in 0..i { @arrivals[i].station != @arrivals[j].station }
   }
+  claim every i in scanned_count..@arrivals.size { @later_stations.has(@arrivals[i].station) }
 
 pub fn Event.new(take name: Text) -> Event { Event { name } }
 
 pub fn Event.add(edit self, arrival: Arrival) {
-  for other in @arrivals {
-    if other.station == arrival.station {
-      fail Invalid { message: "{@name} already has an arrival at this station" }
-    }
+  // An arrival is either refused or counted.
+  claim @arrivals == if succeeds { old @arrivals + [arrival] } else { old @arrivals }
 
-    // No travel time is that long, so these are two events with one name.
-    if (other.time - arrival.time).abs() >= stencil.unreached {
-      fail Invalid { message: "{@name} has arrivals that are 20000 seconds or more apart" }
-    }
+  if @arrivals.first_items(scanned_count).any(other => other.station == arrival.station)
+      or @later_stations.has(arrival.station) {
+    fail Invalid { message: "{@name} already has an arrival at this station" }
   }
 
+  if @arrivals.is_empty() { (@earliest, @latest) = (arrival.time, arrival.time) }
+  (earliest, latest) = (min(@earliest, arrival.time), max(@latest, arrival.time))
+
+  // No travel time is that long, so these are two events with one name.
+  if latest - earliest >= stencil.unreached {
+    fail Invalid { message: "{@name} has arrivals that are 20000 seconds or more apart" }
+  }
+
+  (@earliest, @latest) = (earliest, latest)
+  if @arrivals.size >= scanned_count { @later_stations.add(arrival.station) }
   @arrivals.push(arrival)
 }
 
 pub fn Event.first_time(self) -> Int {
-  @arrivals.map(arrival => arrival.time).min() else panic("the event has an arrival")
+  require not @arrivals.is_empty()
+
+  @earliest
 }
 
 pub fn Event.picks(self) -> List<Pick> {

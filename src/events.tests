@@ -1,3 +1,5 @@
+import random
+
 const names: List<Text> = ["A", "B"]
 
 fn refusal(text: Str) -> Text {
@@ -19,6 +21,23 @@ test "a comment that ends in a carriage return doesn't hide the next arrival" {
 
 test "joining files that have byte order marks doesn't split an event" {
   expect parse("\u{feff}one A 1\n\u{feff}one B 2\n", names).map(event => event.arrivals.size) == [2]
+}
+
+test "an arrival is refused just when it clashes with an earlier one" (seed: u32) {
+  var rng = random.new(seed), event = Event.new("e")
+  start = rng.below(20) * stencil.unreached - 10 * stencil.unreached
+  for _ in 0..400 {
+    time = start + rng.below(3) * (stencil.unreached / 2) + rng.below(2)
+    arrival = Arrival { station: rng.below(300), time }
+    clashes = event.arrivals.any(other => {
+      other.station == arrival.station or (other.time - time).abs() >= stencil.unreached
+    })
+
+    if clashes { expect event.add(arrival) fails Invalid { .. } } else { event.add(arrival) }
+  }
+
+  expect event.arrivals.size > scanned_count
+  expect event.arrivals.map(arrival => arrival.time).min() == event.first_time()
 }
 
 test "a time is rounded to the nearest tick" {
