@@ -23,6 +23,13 @@ test "joining files that have byte order marks doesn't split an event" {
   expect parse("\u{feff}one A 1\n\u{feff}one B 2\n", names).map(event => event.arrivals.size) == [2]
 }
 
+test "an arrival with no-break spaces or zeroed bytes isn't taken for another event" {
+  expect refusal("one A 1\none\u{a0}B\u{a0}2\n")
+    == "line 2: an event's name can't have the invisible character U+00A0"
+  expect refusal("one A 1\n\0\0\0one B 2\n")
+    == "line 2: an event's name can't have the invisible character U+0000"
+}
+
 test "an arrival is refused just when it clashes with an earlier one" (seed: u32) {
   var rng = random.new(seed), event = Event.new("e")
   start = rng.below(20) * stencil.unreached - 10 * stencil.unreached
