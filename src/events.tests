@@ -1,4 +1,5 @@
 import random
+import unicode
 
 const names: List<Text> = ["A", "B"]
 
@@ -28,6 +29,30 @@ test "an arrival with no-break spaces or zeroed bytes isn't taken for another ev
     == "line 2: an event's name can't have the invisible character U+00A0"
   expect refusal("one A 1\n\0\0\0one B 2\n")
     == "line 2: an event's name can't have the invisible character U+0000"
+}
+
+test "whatever invisible character is in an arrival's line, it's counted or refused" {
+  for c in chars_where(c => is_unseen(c) and c is not '\n' | '\r') {
+    for line in ["{c}one B 2", " {c}one B 2", "o{c}ne B 2", "one{c} B 2", "one{c}B{c}2"] {
+      events = parse("one A 1\n{line}\n", names) catch _ { continue }
+      expect events.map(event => event.arrivals.size) == [2]
+    }
+  }
+}
+
+test "an event's name can have any other character" {
+  var name = ""
+  for c in chars_where(c => not is_unseen(c) and c != '#') { name.push_char(c) }
+  expect parse("{name} A 1\n", names).map(event => event.name) == [name]
+}
+
+fn chars_where(is_wanted: fn(Char) -> Bool) -> List<Char> {
+  List.filled_by(0x110000, code => u32(code)).filter_map(code => Char.of(code)).filter(is_wanted)
+}
+
+fn is_unseen(c: Char) -> Bool {
+  unicode.category(c) is :space_separator | :line_separator | :paragraph_separator | :control
+    or unicode.is_default_ignorable(c)
 }
 
 test "an arrival is refused just when it clashes with an earlier one" (seed: u32) {
