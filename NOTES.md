@@ -22,6 +22,7 @@
 - An arrival's time is rounded to the nearest tick, and has to be within 10,000,000,000 seconds of 0.
 - A text file whose last line has no line ending is taken to be cut short. One that's cut exactly between two lines can't be told from a whole one.
 - A byte order mark is skipped at the start of any line, so text files can be joined with `cat`.
+- An event's name may not have an invisible character, such as a control character, a no-break space or a zero-width joiner. Otherwise, names are compared byte for byte.
 - One wrong line refuses a whole file of arrivals. That includes an unknown station, a second arrival of one event at one station, and two arrivals of one event that are 20,000 seconds or more apart.
 - If the search ever found no cell for an event that enough stations heard, `locate` would print no events and exit with 101. No input is known to do that.
 - Events are listed in the order that they're first named.

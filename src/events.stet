@@ -1,5 +1,6 @@
 // The recorded arrivals. Each line is EVENT STATION SECONDS, in any order, or just EVENT to name
 // one that no station may have heard.
+import unicode
 import ./misfit { Pick }
 import ./records { Invalid }
 import ./stencil
@@ -31,7 +32,17 @@ pub type Event {
   }
   claim every i in scanned_count..@arrivals.size { @later_stations.has(@arrivals[i].station) }
 
-pub fn Event.new(take name: Text) -> Event { Event { name } }
+pub fn Event.new(take name: Text) -> Event {
+  // Such a name would look like another event's, or like a whole line of that event's arrivals.
+  for c in name.chars {
+    if c.is_space() or unicode.category(c) is :control or unicode.is_default_ignorable(c) {
+      code = Int(c).hex(4).upper_ascii()
+      fail Invalid { message: "an event's name can't have the invisible character U+{code}" }
+    }
+  }
+
+  Event { name }
+}
 
 pub fn Event.add(edit self, arrival: Arrival) {
   // An arrival is either refused or counted.
