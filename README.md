@@ -73,7 +73,7 @@ These are about the functions that the commands call, and hold for every input o
 
 - The stencil gives exactly the least whole time that solves its equation, for every crossing time from 1 tick to 10 s and any neighbors of which one isn't a wall (`arrivals`). This proof does follow its floats.
 - No two blocks that run together are the same block or share a face (`Agenda.next_jobs`).
-- The sweeps end only when no block is awake (`Field.sweep`), and a block goes to sleep only by being handed out for a sweep.
+- The sweeps end only when no block is awake (`Field.sweep`), and a block goes to sleep only by being handed out for a sweep. That a grid's sweeps have ended before it's saved is checked on every call (`Queue.next`).
 
 ## What's only tested
 

@@ -44,6 +44,7 @@ fn is_plain_file(path: Path) -> Bool {
 
 // One station's work so far.
 type Run { source: Cell, field: Field? = none, is_done: Bool = false, unreached: Cell? = none }
+  claim if @is_done { @field is some(field) and field.is_asleep() }
 
 // Sweeps until the times are final, or until its work in all comes to `goal`.
 fn Run.advance(edit self, rock: Medium, threads: Size, goal: Int) {
@@ -88,10 +89,15 @@ fn Queue.advance(edit self, rock: Medium) {
 // Returns the next station's finished times. A failure waits its turn too, so it's the same one at
 // any thread count.
 fn Queue.next(edit self, rock: Medium) -> Field? {
+  // No station is left out, and no grid is handed over while a block of it is awake.
+  claim if succeeds { (result is none) == (old @runs).is_empty() }
+  claim if succeeds and result is some(field) { field.is_asleep() }
+
   if not (try @runs.last()).is_done { @advance(rock) }
-  run = try @runs.pop()
+  run = @runs.pop() else panic("there's a last run")
+  if not run.is_done { panic("advancing finishes the next station") }
   if run.unreached is some(cell) { fail TooSlow.to_reach(cell) }
-  field = try take run.field
+  field = take run.field else panic("a run that's done has its times")
   @usual = field.work
   field
 }

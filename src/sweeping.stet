@@ -62,6 +62,9 @@ fn unreached_block(shape: Shape, position: [Int; 3]) -> [u32; block_size] {
   cells
 }
 
+// No block is waiting for a sweep.
+pub spec fn Field.is_asleep(self) -> Bool { @agenda.is_asleep() }
+
 // Makes the next sweep that has any blocks, and returns how many. It returns 0 once the times are
 // final.
 pub fn Field.sweep(edit self, rock: Medium) -> Int {
@@ -69,7 +72,7 @@ pub fn Field.sweep(edit self, rock: Medium) -> Int {
   claim are_no_later(@times, old @times)
 
   // The sweeps only end when no block is awake.
-  claim result > 0 or @agenda.is_asleep()
+  claim result > 0 or @is_asleep()
 
   var swept = 0
   loop {
