@@ -16,6 +16,30 @@ test "arrivals are gathered by event, and count from the earliest" {
   expect events[1].arrivals.is_empty()
 }
 
+// The proofs start from the parsed events, so they'd all allow an arrival to be lost or misfiled.
+test "in any order of lines, each event gets just its own arrivals" (seed: u32) {
+  var rng = random.new(seed), lines = List<(Text, Arrival?)>()
+  stations = List.filled_by(12, station => "S{station}")
+  for name in ["E1", "E10", "e1", "S1"] {
+    for _ in 0..rng.below(3) { lines.push((name, none)) }
+    for station in 0..rng.below(13) {
+      lines.push((name, Arrival { station, time: rng.below(2_000_000) - 1_000_000 }))
+    }
+  }
+
+  rng.shuffle(edit lines)
+  text = lines.map(((name, heard)) => match heard {
+    some(arrival) => "{name} S{arrival.station} {Seconds.units(arrival.time)}\n"
+    none => "{name}\n"
+  })
+
+  events = parse(text.join(""), stations)
+  expect events.map(event => event.name) == Set.of(lines.map(line => line.0)).keys()
+  for event in events {
+    expect event.arrivals == lines.filter(line => line.0 == event.name).filter_map(line => line.1)
+  }
+}
+
 test "a comment that ends in a carriage return doesn't hide the next arrival" {
   expect parse("one A 1\n# by hand\rone B 2\n", names).map(event => event.arrivals.size) == [2]
 }
