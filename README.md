@@ -80,6 +80,6 @@ These are about the functions that the commands call, and hold for every input o
 - The sweeps end, at the same integers as a plain fast-marching solver, so skipping blocks changes nothing. That takes in what the proofs leave out: that each cell is given the right neighbors and crossing time, and that a change wakes every block that it should. The times are also compared with textbook ones for a direct wave and a head wave.
 - The grids and the list of events are the same at any thread count, in the built program.
 - The three bounds hold, with up to 999 stations, even where every rounding goes the same way. Real searches are checked against the very conditions that the proof supposes.
-- The search finds the cell that trying them all does, with hundreds of stations, in the built program too.
+- The search finds the cell that trying them all does, with hundreds of stations, in the built program too. On a grid of one row, that's tested with up to 200,000.
 - A command prints and saves nothing and exits with 2 if its file of speeds or times changes in place, at any step of reading it.
 - The origin time and the residual, the simulator, and all other reading and printing, including the refusal of bad input.
