@@ -3,7 +3,10 @@
 ## Open questions about the spec
 - **What is the misfit?** The spec doesn't say. It's the sum of the squared residuals, at the origin time that makes that sum least. That's the likeliest cell if all picks have the same normal error, but one bad pick can pull an event far away.
 - **How many stations are too few?** Fewer than four, since an event has four unknowns: three coordinates and a time. The user can ask for more, but not for fewer.
-- **What if several cells fit equally well?** The event gets the first in the grid's order, which is the shallowest, and nothing marks it as uncertain. Exact ties do occur: in a slow basin that every first wave leaves through the floor, depth can't be told from origin time. They also occur if stations share a cell, since each still counts toward the minimum.
+- **What if several cells fit equally well?** The event gets the first in the grid's order, which is the shallowest, and nothing marks it as uncertain. Exact ties do occur: in a slow basin that every first wave leaves through the floor, depth can't be told from origin time. They also occur if stations share a cell, since each still counts toward the minimum. If all of an event's stations share one, it's put in the grid's top corner with a residual of 0. The alternatives are to mark ties, or to count such stations once.
+- **How fine may a grid be?** Any spacing from 1 m is accepted, but the time to cross a cell is rounded to a tick of 10 µs. At 1 m, rock of 5,715 and of 6,000 m/s gives the same times, which for the faster are 2% late. At 100 m that's 0.02%. The alternatives are to refuse such grids, or to choose the tick by the spacing.
+- **May a line of arrivals have just a name?** It may, for an event that no station heard. So a line such as `E1,NORTH,41.38` is listed as an unlocated event of that name, and E1 goes without the arrival. The alternative is a keyword for such lines.
+- **Should the files have checksums?** They have none, so that other programs can write them easily. So a number that's changed but still in range isn't noticed, and nor is a text file that's cut exactly between two lines. Either can move an event, against rule 6.
 - **Which waves?** One kind, such as P waves, and only its first arrival.
 
 ## Rules that must always hold
@@ -20,14 +23,14 @@
 - A grid has at most 65,535 cells on a side, a spacing of at most 100 km, and speeds from 1 to 65,535 m/s. One that doesn't fit in memory stops the program with exit code 102.
 - So that times fit in ticks, rock is refused if a wave would take over 10 seconds to cross a cell, or 20,000 seconds to reach one.
 - An arrival's time is rounded to the nearest tick, and has to be within 10,000,000,000 seconds of 0.
-- A text file whose last line has no line ending is taken to be cut short. One that's cut exactly between two lines can't be told from a whole one.
+- A text file whose last line has no line ending is taken to be cut short.
 - A byte order mark is skipped at the start of any line, so text files can be joined with `cat`.
 - An event's name may not have an invisible character, such as a control character, a no-break space or a zero-width joiner. Otherwise, names are compared byte for byte.
 - One wrong line refuses a whole file of arrivals. That includes an unknown station, a second arrival of one event at one station, and two arrivals of one event that are 20,000 seconds or more apart.
-- If the search ever found no cell for an event that enough stations heard, `locate` would print no events and exit with 101. No input is known to do that.
+- If the search ever found no cell for an event that enough stations heard, `locate` would print no events and exit with 101. Only an unnoticed change to the file of times is known to do that.
 - Events are listed in the order that they're first named.
 - An event that began outside the grid still gets the cell that fits best, which is usually on the edge.
-- The files of speeds and times have no checksum, so a number that's changed but still in range isn't noticed.
-- If a file of speeds or times is changed in place while a command reads it, the command prints and saves nothing and exits with 2, even if the change makes the file look damaged. It judges by the file's size, modification time and status time, so `chmod` or a new hard link counts as a change. One that moves none of those, as a write through a mapping may, isn't noticed. Replacing the file, as `model` and `times` do, is harmless, and so is renaming or removing it.
-- An output file is replaced whole or not at all, and may not be one of the inputs.
+- If a file of speeds or times is changed in place while a command reads it, the command prints and saves nothing and exits with 2, even if the change makes the file look damaged. It judges by the file's size, modification time and status time, so `chmod` or a new hard link counts as a change. One that moves none of those, as a write through a mapping may, isn't noticed. Nor is one that keeps the size and the modification time, if the file is also renamed, replaced or removed. Replacing the file, as `model` and `times` do, is harmless, and so is renaming or removing it.
+- An output file is replaced whole or not at all, and may not be one of the inputs. A run that's interrupted or killed can leave a hidden `.NAME.*.saving~` beside it, which the next save to that name removes.
+- A closed pipe, as after `| head`, ends a command quietly with exit code 141.
 - `simulate` puts one event in each minute, at the center of a random cell. It reads its arrivals from the same grids that `locate` uses, so it shows the effect of noise and missed picks, and not of a wrong model.

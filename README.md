@@ -37,7 +37,7 @@ The numbers in the last two are little-endian, with x changing fastest and z slo
 
 ## How it works
 
-- A cell's time is the exact integer solution of the first-order upwind eikonal equation (src/stencil.stet). So the order of updates can't change the final grid. Like any first-order scheme it runs a little late: in uniform rock, by up to 0.58 ln d cells at a distance of d cells.
+- A cell's time is the exact integer solution of the first-order upwind eikonal equation (src/stencil.stet). So the order of updates can't change the final grid. Like any first-order scheme it runs a little late: in uniform rock, by up to 0.58 ln (1 + d) cells at a distance of d cells. Rounding to ticks adds an error of about a tick for each cell crossed, which matters if cells are only a few meters wide.
 - The grid is cut into blocks of 8 × 8 × 8, most of which keep their times in 16 bits (src/blocks.stet). Those on one diagonal plane run together, across vector lanes (src/batch.stet) and any spare threads (src/sweeping.stet). A block is skipped unless a change could lower one of its times, and it waits while a quicker wave might still overtake that change (src/agenda.stet).
 - One core writes a station's grid while the others compute the next stations (src/survey.stet).
 - The misfit is least squares, with the origin time solved for (src/misfit.stet). `locate` reads the grids twice, and never holds them. The first pass fits a linear trend to each block's times (src/trend.stet), and a tree of those rules out all but a few blocks for each event (src/chart.stet). The second pass looks at every cell of those blocks (src/search.stet, src/closeup.stet). Floats only rule cells out, with room for their rounding, and the rest are compared in whole numbers.
@@ -46,7 +46,7 @@ slow/survey.py times a survey of 400 × 400 × 120 cells, 32 stations and 50,000
 
 | Command | Time | Memory | How memory grows |
 |-|-|-|-|
-| `times` | 1.2 s, most of which is writing 2.5 GB | 140 MB | About 2 bytes a cell for each thread. It's 4 where a cell takes over 0.05 s to cross, and rock that varies from cell to cell adds up to 4 more, once |
+| `times` | 1.2 s, most of which is writing 2.5 GB | 140 MB | About 2 bytes a cell for each thread. It's 4 where a cell takes over 0.05 s to cross, and rock that varies from cell to cell adds up to 4 more, once. Each side is rounded up to a multiple of 8, so a grid that's one cell thick takes about 32 |
 | `locate` | 0.6 s, if the file is in the system's cache | 80 MB | About 1 byte for every 25 cells for each station, and some hundreds for each event |
 
 With only AVX2 they take 2.2 s and 0.9 s.
@@ -67,7 +67,7 @@ These are about the functions that the commands call, and hold for every input o
   The first two rest on the trends. Of those it's proved only that a block's range takes in every one of its cells, and that rounding a range to F32 doesn't narrow it by more than 1e-30.
 - It's about the times that were read, and supposes that they all come from one set of grids. Finding them in the file, and noticing that the file has changed, are only tested.
 
-**An event is listed as unlocated exactly when fewer stations heard it than the minimum** (`line` in src/catalog.stet), and no station counts twice. That doesn't depend on floats. The list has every event's line, in order, made from the search's own fits. That a well-heard event has a fit is checked on every call: if a bound ever ruled out all its cells, `locate` would print no events and exit with 101. The numbers on a located event's line, and printing the list, are only tested.
+**An event is listed as unlocated exactly when fewer stations heard it than the minimum** (`line` in src/catalog.stet), and no station counts twice. That doesn't depend on floats. The list has every event's line, in order, made from the search's own fits. That a well-heard event has a fit is checked on every call: if a bound ever ruled out all its cells, `locate` would print no events and exit with 101. Gathering each event's arrivals from the file, the numbers on a located event's line, and printing the list, are only tested.
 
 **Three reasons why the grids match at any thread count** are proved, but that they do match is only tested.
 
@@ -81,5 +81,5 @@ These are about the functions that the commands call, and hold for every input o
 - The grids and the list of events are the same at any thread count, in the built program.
 - The three bounds hold, with up to 999 stations, even where every rounding goes the same way. Real searches are checked against the very conditions that the proof supposes.
 - The search finds the cell that trying them all does, with hundreds of stations, in the built program too. On a grid of one row, that's tested with up to 200,000.
-- A command prints and saves nothing and exits with 2 if its file of speeds or times changes in place, at any step of reading it.
+- A command prints and saves nothing and exits with 2 if its file of speeds or times changes in place, at any step of reading it. NOTES.md has two kinds of change that it misses.
 - The origin time and the residual, the simulator, and all other reading and printing, including the refusal of bad input.
