@@ -149,6 +149,18 @@ test "locate prints nothing if any arrival is wrong" with scenarios {
   })
 }
 
+test "an arrival with commas isn't listed as an event" with scenarios {
+  with_tool(() => {
+    prepare_row()
+    write_file("commas", "E1 A 1.5\nE1,B,1.6\nE1 C 1.7\nE1 D 1.8\n")
+    expect_error(
+      "locate times commas",
+      1,
+      "commas: line 2: expected EVENT STATION SECONDS or EVENT unheard",
+    )
+  })
+}
+
 test "arrivals that are cut off in a number aren't turned into a position" with scenarios {
   with_tool(() => {
     prepare_row()
