@@ -40,6 +40,28 @@ test "in any order of lines, each event gets just its own arrivals" (seed: u32) 
   }
 }
 
+test "a line is an arrival, says that an event is unheard, or is refused" {
+  words = ["", "one", "B", "2", "unheard", "Unheard"]
+  separator = each(" ", "\t", ",", ", ", ";", "|", ":", "")
+  for number in 0..words.size.pow(4) {
+    chosen = List.filled_by(4, i => words[number / words.size.pow(i) % words.size])
+    line = chosen.filter(word => word != "").join(separator)
+    text = "one A 1\n{line}\n"
+    (name, stations) = match line.words().list() {
+      [] => ("one", List<Size>())
+      [event, "unheard"] => (event, List<Size>())
+      [event, "B", "2"] => (event, List<Size>.filled(1, 1))
+      else => {
+        expect refusal(text).starts_with("line 2: ")
+        continue
+      }
+    }
+
+    expect parse(text, names).map(event => (event.name, event.arrivals.map(each => each.station)))
+      == if name == "one" { [("one", [0] + stations)] } else { [("one", [0]), (name, stations)] }
+  }
+}
+
 test "a comment that ends in a carriage return doesn't hide the next arrival" {
   expect parse("one A 1\n# by hand\rone B 2\n", names).map(event => event.arrivals.size) == [2]
 }
