@@ -5,7 +5,6 @@
 - **How many stations are too few?** Fewer than four, since an event has four unknowns: three coordinates and a time. The user can ask for more, but not for fewer.
 - **What if several cells fit equally well?** The event gets the first in the grid's order, which is the shallowest, and nothing marks it as uncertain. Exact ties do occur: in a slow basin that every first wave leaves through the floor, depth can't be told from origin time. They also occur if stations share a cell, since each still counts toward the minimum. If all of an event's stations share one, it's put in the grid's top corner with a residual of 0. The alternatives are to mark ties, or to count such stations once.
 - **How fine may a grid be?** Any spacing from 1 m is accepted, but the time to cross a cell is rounded to a tick of 10 µs. At 1 m, rock of 5,715 and of 6,000 m/s gives the same times, which for the faster are 2% late. At 100 m that's 0.02%. The alternatives are to refuse such grids, or to choose the tick by the spacing.
-- **May a line of arrivals have just a name?** It may, for an event that no station heard. So a line such as `E1,NORTH,41.38` is listed as an unlocated event of that name, and E1 goes without the arrival. The alternative is a keyword for such lines.
 - **Should the files have checksums?** They have none, so that other programs can write them easily. So a number that's changed but still in range isn't noticed, and nor is a text file that's cut exactly between two lines. Either can move an event, against rule 6.
 - **Which waves?** One kind, such as P waves, and only its first arrival.
 
@@ -16,6 +15,7 @@
 4. Each event gets the cell with the smallest misfit.
 5. An event that too few stations heard is reported as unlocated, and no other event is.
 6. Input that's malformed, cut short or out of range is refused with a reason, and never turned into a position.
+7. Every line of arrivals, other than a blank or a comment, is either used or refused. None turns into an event's name.
 
 ## Other rules
 - A station is treated as if it were at the center of the cell that holds it, and has to be inside the grid.
@@ -26,6 +26,7 @@
 - A text file whose last line has no line ending is taken to be cut short.
 - A byte order mark is skipped at the start of any line, so text files can be joined with `cat`.
 - An event's name may not have an invisible character, such as a control character, a no-break space or a zero-width joiner. Otherwise, names are compared byte for byte.
+- `simulate` prints `EVENT unheard` for an event that no station heard. The word has to be in lower case. A name alone is refused, even in a file that an earlier `simulate` wrote.
 - One wrong line refuses a whole file of arrivals. That includes an unknown station, a second arrival of one event at one station, and two arrivals of one event that are 20,000 seconds or more apart.
 - If the search ever found no cell for an event that enough stations heard, `locate` would print no events and exit with 101. Only an unnoticed change to the file of times is known to do that.
 - Events are listed in the order that they're first named.

@@ -29,7 +29,7 @@ Positions are in whole meters from the grid's top corner, and z is depth. Speeds
 |-|-|
 | Layers | `grid NX NY NZ SPACING`, then `layer TOP SPEED` for each layer from the top down, and any number of `box X0 Y0 Z0 X1 Y1 Z1 SPEED` |
 | Stations | `NAME X Y Z` on each line |
-| Arrivals | `EVENT STATION SECONDS` on each line, in any order and on any one clock. `EVENT` alone names an event that no station need have heard |
+| Arrivals | `EVENT STATION SECONDS` on each line, in any order and on any one clock. `EVENT unheard` names an event that no station need have heard, and takes away none of its arrivals. Any other line is refused |
 | Speeds | The line `quake-speeds NX NY NZ SPACING`, and then a u16 for each cell. Write this yourself if layers and boxes won't do |
 | Times | The line `quake-times NX NY NZ SPACING NAME...`, and then for each station a u32 for each cell, in ticks of 10 µs |
 

@@ -1,4 +1,4 @@
-// The recorded arrivals. Each line is EVENT STATION SECONDS, in any order, or just EVENT to name
+// The recorded arrivals. Each line is EVENT STATION SECONDS, in any order, or EVENT unheard to name
 // one that no station may have heard.
 import unicode
 import ./misfit { Pick }
@@ -89,8 +89,8 @@ pub fn parse(text: Str, station_names: [Text]) -> List<Event> {
   for station, name in station_names { stations[name] = station }
   var position: Size = 0
   records.each_record(text, fields => {
-    if fields.size != 1 and fields.size != 3 {
-      fail Invalid { message: "expected EVENT STATION SECONDS" }
+    if fields is not [_, _, _] | [_, "unheard"] {
+      fail Invalid { message: "expected EVENT STATION SECONDS or EVENT unheard" }
     }
 
     // An event's lines are usually together.

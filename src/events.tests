@@ -9,7 +9,7 @@ fn refusal(text: Str) -> Text {
 }
 
 test "arrivals are gathered by event, and count from the earliest" {
-  events = parse("two B 1.5\nquiet\none A 7\ntwo A -0.25\ntwo", names)
+  events = parse("two B 1.5\nquiet unheard\none A 7\ntwo A -0.25\ntwo unheard", names)
   expect events.map(event => event.name) == ["two", "quiet", "one"]
   expect events[0].first_time() == -25_000
   expect events[0].picks() == [Pick { station: 1, time: 175_000 }, Pick { station: 0, time: 0 }]
@@ -30,7 +30,7 @@ test "in any order of lines, each event gets just its own arrivals" (seed: u32) 
   rng.shuffle(edit lines)
   text = lines.map(((name, heard)) => match heard {
     some(arrival) => "{name} S{arrival.station} {Seconds.units(arrival.time)}\n"
-    none => "{name}\n"
+    none => "{name} unheard\n"
   })
 
   events = parse(text.join(""), stations)
@@ -62,6 +62,11 @@ test "a line is an arrival, says that an event is unheard, or is refused" {
   }
 }
 
+test "a station may be called unheard" {
+  expect parse("one unheard 1\n", ["unheard"])[0].arrivals
+    == [Arrival { station: 0, time: 100_000 }]
+}
+
 test "a comment that ends in a carriage return doesn't hide the next arrival" {
   expect parse("one A 1\n# by hand\rone B 2\n", names).map(event => event.arrivals.size) == [2]
 }
@@ -72,6 +77,8 @@ test "joining files that have byte order marks doesn't split an event" {
 
 test "an arrival with no-break spaces or zeroed bytes isn't taken for another event" {
   expect refusal("one A 1\none\u{a0}B\u{a0}2\n")
+    == "line 2: expected EVENT STATION SECONDS or EVENT unheard"
+  expect refusal("one A 1\none\u{a0} unheard\n")
     == "line 2: an event's name can't have the invisible character U+00A0"
   expect refusal("one A 1\n\0\0\0one B 2\n")
     == "line 2: an event's name can't have the invisible character U+0000"
@@ -129,7 +136,10 @@ test "a time that's printed reads back the same" (time: Instant) {
 }
 
 test "each mistake is named" {
-  expect refusal("e A") == "line 1: expected EVENT STATION SECONDS"
+  for line in ["e", "e A", "e UNHEARD", "e A 1 unheard"] {
+    expect refusal(line) == "line 1: expected EVENT STATION SECONDS or EVENT unheard"
+  }
+
   expect refusal("e C 1") == "line 1: there's no station C"
   expect refusal("e A 1\ne A 1") == "line 2: e already has an arrival at this station"
   expect refusal("e A 1\ne B 20000.99999") == "accepted"

@@ -120,7 +120,7 @@ test "locate lists positions, origin times and what it can't locate" with scenar
         exact A 10.2\nexact B 10.1\nexact C 10.1\nexact D 10.2
         noisy A -6.89\nnoisy B -7.01\nnoisy C -6.79\nnoisy D -6.71
         faint A 1\nfaint B 1\nfaint C 1
-        silent
+        silent unheard
 
         """,
     )
@@ -173,7 +173,7 @@ test "a text file that's cut anywhere inside a line is refused" with scenarios {
   (text, command) = each(
     (crust, "model cut -o saved"),
     ("A 0 0 10\nB 125 0 100 # a well\n", "times speeds cut -o saved"),
-    ("# picks\none A 10.2\ntwo\n", "locate times cut"),
+    ("# picks\none A 10.2\ntwo unheard\n", "locate times cut"),
   )
 
   with_tool(() => {
@@ -358,11 +358,21 @@ test "just the events with fewer than four arrivals are unlocated" with scenario
   with_tool(() => {
     found = locate_simulated("--events 60 --heard 50 --noise 0.05")
     arrivals = read_file("arrivals") else panic("it was written")
-    counts = List.filled_by(60, i => arrivals.count("\nE{i + 1} "))
+    counts = List.filled_by(60, i => network.lines()
+      .count(station => { arrivals.contains("\nE{i + 1} {station.cut(' ').0} ") }))
+
     expect found.size == 60 and [0, 3, 4].all(count => counts.has(count))
     for i, count in counts {
       expect (found[i] == "E{i + 1} unlocated {count}") == (count < 4)
     }
+  })
+}
+
+test "simulate says which events were unheard" with scenarios {
+  with_tool(() => {
+    prepare_row()
+    expect run_command("simulate times --events 2 --heard 0")
+      == CommandResult { stdout: "# event station seconds\nE1 unheard\nE2 unheard\n" }
   })
 }
 

@@ -53,5 +53,5 @@ pub fn Network.record(
     }
   }
 
-  if lines.is_empty() { "E{quake.number}\n" } else { lines }
+  if lines.is_empty() { "E{quake.number} unheard\n" } else { lines }
 }
