@@ -206,6 +206,40 @@ test "a damaged grid of times is refused" with scenarios {
   })
 }
 
+// The stations are A, B, C and so on, and the cells are 2 m wide.
+fn write_times(sides: [Int; 3], grids: [List<u32>]) {
+  names = List.filled_by(grids.size, station => station_name(station)).join(" ")
+  var contents = copy "quake-times {sides[0]} {sides[1]} {sides[2]} 2 {names}\n".bytes
+  for times in grids { contents.put_le32s(times, time => time) }
+  write_file("times", contents)
+}
+
+fn station_name(station: Size) -> Text { "{Char(u8('A' + station))}" }
+
+fn two_zeros(station: Str) -> Text {
+  "times: station {station}'s grid has a time of 0 in more than one cell"
+}
+
+test "a grid that's partly zeroed is refused, even if no event uses it" with scenarios {
+  with_tool(() => {
+    write_times(
+      [5, 1, 1],
+      [
+        [0, 25, 50, 75, 100],
+        [25, 0, 25, 50, 75],
+        [75, 50, 25, 0, 25],
+        [100, 75, 50, 25, 0],
+        [50, 25, 0, 25, 0],
+      ],
+    )
+    write_file("arrivals", "E1 A 1.00050\nE1 B 1.00025\nE1 C 1.00025\nE1 D 1.00050\n")
+    command =
+      each("locate times arrivals", "simulate times --truth saved", "simulate times --events 0")
+    expect_error(command, 1, two_zeros("E"))
+    expect read_file_bytes("saved") is none
+  })
+}
+
 test "if the arrivals and the times are both wrong, the arrivals are named" with scenarios {
   with_tool(() => {
     write_file("times", "quake-times 1 1 1 1 A\nzzzz")
