@@ -1,5 +1,6 @@
 // These tests run the real main on a simulated machine.
 import file_details
+import random
 import sim
 import server/scenarios {
   CommandResult, check_all_or_nothing, main_host, read_file, read_file_bytes, run_command,
@@ -240,6 +241,49 @@ test "a grid that's partly zeroed is refused, even if no event uses it" with sce
   })
 }
 
+// These have blocks that stick out of the grid, and parts that are read separately along y and z.
+const odd_sides: List<[Int; 3]> = [[1, 1, 1], [3, 2, 1], [9, 9, 9], [1, 2, 140], [130, 35, 1]]
+
+test "times are refused just if a station has two zeros, wherever they are" (seed: u32)
+    with scenarios {
+  set_time_limit(120s)
+  var rng = random.new(seed)
+  sides = odd_sides[rng.below(odd_sides.size)]
+  size = sides[0] * sides[1] * sides[2]
+  grids = List.filled_by(4, _ => {
+    // Each of these has bytes that are 0.
+    var times = List.filled_by(size, _ => u32(1) << (8 * rng.below(4)))
+    for _ in 0..[0, 1, 1, 1, 2][rng.below(5)] {
+      at = [0, size - 1, rng.below(size)][rng.below(3)]
+      times[at..].first_items(if rng.below(8) == 0 { 100 } else { 1 }).fill(0)
+    }
+
+    times
+  })
+
+  with_tool(() => {
+    write_times(sides, grids)
+    write_file("arrivals", "one A 1\n")
+    for command in ["locate times arrivals", "simulate times"] {
+      match grids.find_where(times => times.count(time => time == 0) > 1) {
+        some(station) => expect_error(command, 1, two_zeros(station_name(station)))
+        none => expect run_command(command).exit_code == 0
+      }
+    }
+  })
+}
+
+test "the shortest times that can be saved aren't taken for damage" with scenarios {
+  with_tool(() => {
+    write_file("fine", "grid 9 3 3 1\nlayer 0 65535\n")
+    write_file("two", "A 4 1 1\nB 8 2 2\n")
+    write_file("arrivals", "")
+    expect_quiet("model fine -o speeds")
+    expect_quiet("times speeds two -o times")
+    expect run_command(each("locate times arrivals", "simulate times")).exit_code == 0
+  })
+}
+
 test "if the arrivals and the times are both wrong, the arrivals are named" with scenarios {
   with_tool(() => {
     write_file("times", "quake-times 1 1 1 1 A\nzzzz")
@@ -277,7 +321,7 @@ table Reader | command: Str                   | grid: Str {
   locate     | "locate times arrivals"        | "times"
 }
 
-type Change = other_numbers | other_header | out_of_range | cut_short | longer
+type Change = other_numbers | other_header | out_of_range | zeroed | cut_short | longer
 
 fn changed_grid(contents: [u8], change: Change) -> List<u8> {
   header = contents[..contents.find_or_end('\n') + 1]
@@ -287,6 +331,7 @@ fn changed_grid(contents: [u8], change: Change) -> List<u8> {
     :other_numbers => concat([header, List.filled_by(numbers.size, i => u8(i))])
     :other_header => concat([header.replace("A B", "B A").replace("125", "126"), numbers])
     :out_of_range => concat([header, List.filled(numbers.size, bad_byte)])
+    :zeroed => concat([header, List.filled(numbers.size, u8(0))])
     :cut_short => copy header
     :longer => concat([contents, "more"])
   }

@@ -79,3 +79,14 @@ for true_line, line in zip(truth, found):
 # Those with noisy ones get the same answers at any thread count.
 write("arrivals", quake("simulate times --events 2000 --noise 0.1 --heard 70"))
 assert quake("-j 1 locate times arrivals") == quake("-j 4 locate times arrivals")
+
+# A second 0 is refused, however far it is from the first. The first station that has one is named.
+for station, index, count in (7, CELLS - 1, 1), (5, 0, 1), (2, CELLS // 2, 200_000):
+    with open("times", "r+b") as file:
+        file.seek(len(file.readline()) + 4 * (station * CELLS + index))
+        file.write(bytes(4 * count))
+    for arguments in "-j 1 locate times arrivals", "-j 4 locate times arrivals", "simulate times":
+        command = [os.environ["PROGRAM"], *arguments.split()]
+        result = subprocess.run(command, capture_output=True, text=True)
+        assert (result.returncode, result.stdout) == (1, ""), (arguments, station)
+        assert f"times: station S{station}'s grid has a time of 0" in result.stderr, result.stderr
