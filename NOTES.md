@@ -16,6 +16,7 @@
 5. An event that too few stations heard is reported as unlocated, and no other event is.
 6. Input that's malformed, cut short or out of range is refused with a reason, and never turned into a position.
 7. Every line of arrivals, other than a blank or a comment, is either used or refused. None turns into an event's name.
+8. No position or simulated arrival comes from a file in which a station's grid has two times of 0.
 
 ## Other rules
 - A station is treated as if it were at the center of the cell that holds it, and has to be inside the grid.
@@ -28,6 +29,7 @@
 - An event's name may not have an invisible character, such as a control character, a no-break space or a zero-width joiner. Otherwise, names are compared byte for byte.
 - `simulate` prints `EVENT unheard` for an event that no station heard. The word has to be in lower case. A name alone is refused, even in a file that an earlier `simulate` wrote.
 - One wrong line refuses a whole file of arrivals. That includes an unknown station, a second arrival of one event at one station, and two arrivals of one event that are 20,000 seconds or more apart.
+- A file of times is refused for a second 0 in any station's grid, even one that no event uses, and the message names the first such station in the file. If the file also has a time that's out of range, that's reported instead.
 - If the search ever found no cell for an event that enough stations heard, `locate` would print no events and exit with 101. Only an unnoticed change to the file of times is known to do that.
 - Events are listed in the order that they're first named.
 - An event that began outside the grid still gets the cell that fits best, which is usually on the edge.

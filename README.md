@@ -33,7 +33,7 @@ Positions are in whole meters from the grid's top corner, and z is depth. Speeds
 | Speeds | The line `quake-speeds NX NY NZ SPACING`, and then a u16 for each cell. Write this yourself if layers and boxes won't do |
 | Times | The line `quake-times NX NY NZ SPACING NAME...`, and then for each station a u32 for each cell, in ticks of 10 µs |
 
-The numbers in the last two are little-endian, with x changing fastest and z slowest.
+The numbers in the last two are little-endian, with x changing fastest and z slowest. A station's time is 0 only in its own cell, so `locate` and `simulate` refuse a file in which any station's grid has two zeros.
 
 ## How it works
 
@@ -68,6 +68,8 @@ These are about the functions that the commands call, and hold for every input o
 - It's about the times that were read, and supposes that they all come from one set of grids. Finding them in the file, and noticing that the file has changed, are only tested.
 
 **An event is listed as unlocated exactly when fewer stations heard it than the minimum** (`line` in src/catalog.stet), and no station counts twice. That doesn't depend on floats. The list has every event's line, in order, made from the search's own fits. That a well-heard event has a fit is checked on every call: if a bound ever ruled out all its cells, `locate` would print no events and exit with 101. Gathering each event's arrivals from the file, the numbers on a located event's line, and printing the list, are only tested.
+
+**No position or simulated arrival is made until the check for zeroed times has passed** (the top of src/main.stet). Each piece that it's given is rightly found to have no 0, one or several, and the check fails exactly if a station was found to have several (src/zeros.stet). That the pieces take in every cell once, adding them up, and which station is named, are only tested.
 
 **Three reasons why the grids match at any thread count** are proved, but that they do match is only tested.
 

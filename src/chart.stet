@@ -14,12 +14,17 @@ import ./records { Invalid }
 import ./stencil
 import ./strip { Strip }
 import ./trend { Extent, Group, Row, Trend, lanes }
+import ./zeros { Zeros }
 
 // `parts` says what each box is: the index of a group in the level below, or else of a block.
 type Node { group: Group, parts: [u32; lanes] }
 
-// The last level has one node.
-pub type Chart { pub readonly shape: Shape, levels: List<List<Node>> }
+// The last level has one node. `station_zeros` says where each station's time is 0.
+pub type Chart {
+  pub readonly shape: Shape,
+  pub readonly station_zeros: List<Zeros>,
+  levels: List<List<Node>>,
+}
   claim @levels.size > 0
 
   // It leaves out no block of the grid.
@@ -98,36 +103,36 @@ fn bands(shape: Shape, plan: Plan) -> List<Band> {
   all
 }
 
+// Also returns each station's zeros in the band.
 fn Band.nodes<E>(
   self,
   shape: Shape,
   plan: Plan,
   station_count: Size,
   read: fn(Size, Size, edit [u8]) fails E | Invalid,
-) -> List<Node> {
-  claim if succeeds { @has_nodes(plan, result) }
+) -> (List<Node>, List<Zeros>) {
+  claim if succeeds { @has_nodes(plan, result.0) }
 
   first = plan.counts[0] * (@y + plan.counts[1] * @z)
   var nodes = List.filled_by(@count * plan.counts[0], i => {
     plan.node(first + i, station_count, (position, _) => strip.extent_of(shape, position))
   })
 
-  var times = Strip.new(shape)
+  var times = Strip.new(shape), found = List.filled(station_count, Zeros.nowhere)
   for station in 0..station_count {
     for z in @z * plan.span[2]..min((@z + 1) * plan.span[2], plan.part_counts[2]) {
-      times.load(
-        @y * plan.span[1],
-        @count * plan.span[1],
-        z,
-        (index, edit bytes) => read(station, index, edit bytes),
-      )
+      times.load(@y * plan.span[1], @count * plan.span[1], z, (index, edit bytes) => {
+        read(station, index, edit bytes)
+        found[station] = zeros.joined(found[station], Zeros.find(index, bytes))
+      })
+
       if fit_blocks(times, station, z * side, edit nodes) >= stencil.unreached {
         fail Invalid { message: "it has a time that's out of range" }
       }
     }
   }
 
-  nodes
+  (nodes, found)
 }
 
 // Sets the station's trends for the blocks that start at depth `top`, and returns their latest
@@ -162,7 +167,8 @@ pub fn Chart.new<E: Copy>(
   claim if succeeds { result.shape == shape }
 
   var levels = List<List<Node>>(), plan = Plan.lowest(shape)
-  var below = lowest_nodes(shape, plan, station_count, read)
+  (lowest, station_zeros) = lowest_nodes(shape, plan, station_count, read)
+  var below = lowest
   while below.size > 1 {
     invariant below.size == plan.node_count() and are_stacked(levels, block_count(shape))
     invariant have_parts(below, count_below(levels, levels.size, block_count(shape)))
@@ -177,7 +183,7 @@ pub fn Chart.new<E: Copy>(
     some_node_leads_to(levels, block_count(shape), levels.size - 1, block)
   }
 
-  Chart { shape, levels }
+  Chart { shape, station_zeros, levels }
 }
 
 pub spec fn block_count(shape: Shape) -> Int {
@@ -189,16 +195,16 @@ fn lowest_nodes<E: Copy>(
   plan: Plan,
   station_count: Size,
   read: concurrent fn(Size, Size, edit [u8]) fails E | Invalid,
-) -> List<Node> {
+) -> (List<Node>, List<Zeros>) {
   claim if succeeds {
-    result.size == plan.node_count() and have_parts(result, plan.part_count())
+    result.0.size == plan.node_count() and have_parts(result.0, plan.part_count())
   }
 
   all = bands(shape, plan)
-  var level = List<Node>()
+  var level = List<Node>(), found = List.filled(station_count, Zeros.nowhere)
   made = cores.map(all, band => band.nodes(shape, plan, station_count, read))
-  prove every i, band in all { band.has_nodes(plan, made[i]) }
-  for done, nodes in take made {
+  prove every i, band in all { band.has_nodes(plan, made[i].0) }
+  for done, (nodes, in_band) in take made {
     invariant level.size == plan.counts[0] * row_before(all, done, plan.counts[1])
 
     proof band_extends(
@@ -210,10 +216,11 @@ fn lowest_nodes<E: Copy>(
       row_before(all, done + 1, plan.counts[1]),
     )
     level.append(nodes)
+    for station, more in in_band { found[station] = zeros.joined(found[station], more) }
   }
 
   proof level_has_parts(plan, level)
-  level
+  (level, found)
 }
 
 fn nodes_above(below: [Node], plan: Plan, station_count: Size) -> List<Node> {

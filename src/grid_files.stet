@@ -15,6 +15,7 @@ import ./records { Invalid }
 import ./search
 import ./stencil
 import ./watched_file { WatchedFile }
+import ./zeros { Zeros }
 
 const speeds_tag = "quake-speeds"
 const times_tag = "quake-times"
@@ -99,11 +100,11 @@ fn read_times_header(file: io.File) -> Header {
   header
 }
 
-// Returns a station's times for `count` cells, starting at the index `first`.
-fn TimesFile.read(self, station: Size, first: Size, count: Size) -> List<u32> {
+// Returns a station's times for `count` cells, starting at the index `first`, and their zeros.
+fn TimesFile.read(self, station: Size, first: Size, count: Size) -> (List<u32>, Zeros) {
   require station < @stations.size, first + count <= @shape.cell_count()
 
-  var times = List<u32>()
+  var times = List<u32>(), found = Zeros.nowhere
   times.reserve_exact(count)
   at = @header_size + 4 * (station * @shape.cell_count() + first)
   each_piece(@source.file, at, count, 4, bytes => {
@@ -112,26 +113,38 @@ fn TimesFile.read(self, station: Size, first: Size, count: Size) -> List<u32> {
       fail Invalid { message: "it has a time that's out of range" }
     }
 
+    found = zeros.joined(found, Zeros.find(first + times.size, bytes))
     times.extend(piece)
   })
 
-  times
+  (times, found)
 }
 
 // Returns, for each station, its times for the cells at these indexes.
 pub fn TimesFile.read_cells(self, indexes: [Size]) -> List<List<u32>> {
-  @unchanged_during(() => cores.map(List.filled_by(@stations.size, station => station), station => {
-    times = @read(station, 0, @shape.cell_count())
-    indexes.map(index => times[index])
-  }))
+  @unchanged_during(() => {
+    grids = cores.map(List.filled_by(@stations.size, station => station), station => {
+      (times, found) = @read(station, 0, @shape.cell_count())
+      (indexes.map(index => times[index]), found)
+    })
+
+    zeros.check(@stations, grids.map(each => each.1))
+
+    // Mapping would copy them.
+    var cells = List<List<u32>>()
+    for (times, _) in take grids { cells.push(times) }
+    cells
+  })
 }
 
 pub fn TimesFile.read_chart(self) -> Chart {
-  Chart.new(
+  tree = Chart.new(
     @shape,
     @stations.size,
     (station, first, edit bytes) => @read_bytes(station, first, edit bytes),
   )
+  zeros.check(@stations, tree.station_zeros)
+  tree
 }
 
 pub fn TimesFile.best_fits(self, tree: Chart, events: [List<Pick>]) -> List<Fit?> {

@@ -20,6 +20,12 @@ import ./search
 import ./simulation { Network }
 import ./stations
 import ./survey
+import ./zeros
+
+// No position or simulated arrival is made until the grids' zeros have been checked.
+claim before catalog.report(_, _, _, _) { zeros.check returned _ }
+claim before simulation.Network.record(_, _, _, _) { zeros.check returned _ }
+claim before simulation.Quake.truth(_, _) { zeros.check returned _ }
 
 // Computes travel times through rock, and locates earthquakes with them.
 data Options {
