@@ -142,6 +142,65 @@ test "locate lists positions, origin times and what it can't locate" with scenar
   })
 }
 
+test "stations that share a cell count as one, and all their arrivals are used" with scenarios {
+  with_tool(() => {
+    write_file("crust", "grid 8 8 4 1000\nlayer 0 4000\nlayer 2000 6000\n")
+    write_file(
+      "twins",
+      """
+        A 100 100 0\nA2 999 999 999\nB 7500 500 0\nB2 7505 505 0\nC 500 7500 0\nD 7500 7500 0
+        NEXT 1000 999 999\nDEEP 100 100 1000
+
+        """,
+    )
+    write_file(
+      "arrivals",
+      """
+        QUIET unheard
+        TWO A 11.28167\nTWO A2 11.28167\nTWO B 11.39953\nTWO B2 11.39953
+        THREE A 21.28167\nTHREE A2 21.28167\nTHREE B 21.39953\nTHREE C 21.15235
+        FOUR A 31.47194\nFOUR A2 31.50194\nFOUR B 31.82218\nFOUR B2 31.81218
+        FOUR C 30.91657\nFOUR D 31.47194
+        TWINS A2 41.47194\nTWINS B2 41.82218\nTWINS C 40.91657\nTWINS D 41.47194
+        CLOSE A2 51.32442\nCLOSE NEXT 51.17652\nCLOSE DEEP 51.11578
+        CLOSE B 50.90152\nCLOSE C 51.64456\nCLOSE D 51.32442
+        ONE A 60.57112\nONE A2 60.57112
+        FOUR unheard
+
+        """,
+    )
+    expect_quiet("model crust -o speeds")
+    expect_quiet("times speeds twins -o times")
+    expect run_command("locate times arrivals") == CommandResult {
+      stdout: """
+        # event x y z origin rms stations
+        QUIET unlocated 0
+        TWO unlocated 2
+        THREE unlocated 3
+        FOUR 2500 5500 1500 30.00333 0.01247 4
+        TWINS 2500 5500 1500 40.00000 0.00000 4
+        CLOSE 5500 2500 2500 50.00000 0.00000 6
+        ONE unlocated 1
+
+        """,
+    }
+
+    expect run_command("locate times arrivals --min-stations 5") == CommandResult {
+      stdout: """
+        # event x y z origin rms stations
+        QUIET unlocated 0
+        TWO unlocated 2
+        THREE unlocated 3
+        FOUR unlocated 4
+        TWINS unlocated 4
+        CLOSE 5500 2500 2500 50.00000 0.00000 6
+        ONE unlocated 1
+
+        """,
+    }
+  })
+}
+
 test "locate prints nothing if any arrival is wrong" with scenarios {
   with_tool(() => {
     prepare_row()
