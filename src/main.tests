@@ -6,6 +6,9 @@ import server/scenarios {
   CommandResult, check_all_or_nothing, main_host, read_file, read_file_bytes, run_command,
   write_file,
 }
+import ./grid { Shape }
+import ./misfit { Pick }
+import ./plain
 
 const crust = "grid 10 9 6 1000\nlayer 0 4000\nlayer 3000 6000\n"
 const network = "NW 0 0 0\nNE 9500 0 0\nSW 0 8500 0\nSE 9500 8500 0\nMID 4500 3500 0\n"
@@ -329,6 +332,66 @@ test "times are refused just if a station has two zeros, wherever they are" (see
         none => expect run_command(command).exit_code == 0
       }
     }
+  })
+}
+
+// Works out an event's line from the rules. `count` is how many places heard it.
+fn plain_line(shape: Shape, grids: [List<u32>], picks: [Pick], count: Int, minimum: Int) -> Text {
+  if count < minimum { return "unlocated {count}" }
+  (index, _) = plain.best_fit(grids, picks)
+  starts = picks.map(pick => F64(Int(pick.time) - grids[pick.station][index]))
+  origin = starts.sum() / F64(starts.size)
+  rms = (starts.sum(start => (start - origin) * (start - origin)) / F64(starts.size)).sqrt()
+  seconds = [origin, rms].map(ticks => ((ticks + 0.5).floor() / 100_000.0).to_fixed(5))
+  Cell { x, y, z } = shape.cell_at(index)
+  "{2 * x + 1} {2 * y + 1} {2 * z + 1} {seconds.join(" ")} {count}"
+}
+
+test "an event is located just if enough places heard it, wherever the stations are" (seed: u32)
+    with scenarios {
+  set_time_limit(120s)
+  var rng = random.new(seed)
+  [nx, ny, nz] = odd_sides[rng.below(odd_sides.size)]
+  (size, minimum) = (nx * ny * nz, 4 + rng.below(2))
+
+  // A station is in one of a few cells, or its grid has no 0. Some cells are 64 depths apart.
+  cells = [0, 1 % size, nx * ny * 64 % size, size - 1, rng.below(size), rng.below(size)]
+  homes = List.filled_by(10, _ => cells.get(rng.below(cells.size + 1)).map(cell => Int(cell)))
+  grids = homes.map(home => {
+    List.filled_by(size, index => u32(if home == index { 0 } else { 1 + rng.below(9000) }))
+  })
+
+  var arrivals = "", expected = "# event x y z origin rms stations\n"
+  for heard in 1..=homes.size {
+    picks = rng.sample(List.filled_by(homes.size, station => u32(station)), heard)
+      .map(station => Pick { station, time: u32(10_000 + rng.below(9000)) })
+    for pick in picks {
+      arrivals.add("E{heard} {station_name(pick.station)} 0.{pick.time}\n")
+    }
+
+    places = Set.of(picks.filter_map(pick => homes[pick.station])).size
+      + picks.count(pick => homes[pick.station] is none)
+    line = plain_line(Shape { nx, ny, nz, spacing: 2 }, grids, picks, places, minimum)
+    expected.add("E{heard} {line}\n")
+  }
+
+  with_tool(() => {
+    write_times([nx, ny, nz], grids)
+    write_file("arrivals", arrivals)
+    expect run_command("locate times arrivals --min-stations {minimum}")
+      == CommandResult { stdout: expected }
+  })
+}
+
+test "stations whose grids have no 0 count separately, even if the grids match" with scenarios {
+  with_tool(() => {
+    write_times(
+      [5, 1, 1],
+      [[0, 25, 50, 75, 100], [100, 75, 50, 25, 0], [30, 5, 30, 55, 80], [30, 5, 30, 55, 80]],
+    )
+    write_file("arrivals", "E1 A 1.00050\nE1 B 1.00050\nE1 C 1.00030\nE1 D 1.00030\n")
+    expect run_command("locate times arrivals")
+      == CommandResult { stdout: "# event x y z origin rms stations\nE1 5 1 1 1.00000 0.00000 4\n" }
   })
 }
 
