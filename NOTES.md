@@ -3,7 +3,7 @@
 ## Open questions about the spec
 - **What is the misfit?** The spec doesn't say. It's the sum of the squared residuals, at the origin time that makes that sum least. That's the likeliest cell if all picks have the same normal error, but one bad pick can pull an event far away.
 - **How many stations are too few?** Fewer than four, since an event has four unknowns: three coordinates and a time. The user can ask for more, but not for fewer.
-- **What if several cells fit equally well?** The event gets the first in the grid's order, which is the shallowest, and nothing marks it as uncertain. Exact ties do occur: in a slow basin that every first wave leaves through the floor, depth can't be told from origin time. They also occur if stations share a cell, since each still counts toward the minimum. If all of an event's stations share one, it's put in the grid's top corner with a residual of 0. The alternatives are to mark ties, or to count such stations once.
+- **What if several cells fit equally well?** The event gets the first in the grid's order, which is the shallowest, and nothing marks it as uncertain. Exact ties do occur: in a slow basin that every first wave leaves through the floor, depth can't be told from origin time. The alternative is to mark ties.
 - **How fine may a grid be?** Any spacing from 1 m is accepted, but the time to cross a cell is rounded to a tick of 10 µs. At 1 m, rock of 5,715 and of 6,000 m/s gives the same times, which for the faster are 2% late. At 100 m that's 0.02%. The alternatives are to refuse such grids, or to choose the tick by the spacing.
 - **Should the files have checksums?** They have none, so that other programs can write them easily. So a number that's changed but still in range isn't noticed, and nor is a text file that's cut exactly between two lines. Either can move an event, against rule 6.
 - **Which waves?** One kind, such as P waves, and only its first arrival.
@@ -13,13 +13,14 @@
 2. The finished grid has the earliest time for every cell. Skipping blocks saves work and never changes an answer.
 3. I get the same grids, byte for byte, at any thread count.
 4. Each event gets the cell with the smallest misfit.
-5. An event that too few stations heard is reported as unlocated, and no other event is.
+5. An event that too few stations heard is reported as unlocated, and no other event is. Stations in one cell count as one.
 6. Input that's malformed, cut short or out of range is refused with a reason, and never turned into a position.
 7. Every line of arrivals, other than a blank or a comment, is either used or refused. None turns into an event's name.
 8. No position or simulated arrival comes from a file in which a station's grid has two times of 0.
 
 ## Other rules
 - A station is treated as if it were at the center of the cell that holds it, and has to be inside the grid.
+- To `locate`, a station's cell is the one where its time is 0. An event's stations that share a cell count as one, toward the minimum and in the number at the end of its line, but all their arrivals go into the misfit, the origin and the rms. Stations in different cells count separately, however close, and so does one whose grid has no 0.
 - A cell gets the speed of the layer that its center is in. Boxes cover layers and earlier boxes, and may reach out of the grid.
 - A grid has at most 65,535 cells on a side, a spacing of at most 100 km, and speeds from 1 to 65,535 m/s. One that doesn't fit in memory stops the program with exit code 102.
 - So that times fit in ticks, rock is refused if a wave would take over 10 seconds to cross a cell, or 20,000 seconds to reach one.

@@ -19,7 +19,7 @@ The last command prints this, which you can compare with tmp/truth:
     E5 unlocated 2
     E6 unlocated 3
 
-A line has the center of the event's cell, when it began, the root mean square of its residuals, and how many stations heard it. Every command takes `--threads N` and `--help`. The exit code is 1 if an input's contents are refused, and 2 for a wrong option or a file that can't be read or written.
+A line has the center of the event's cell, when it began, the root mean square of its residuals, and how many stations heard it. Stations that share a cell count as one, though every arrival is used. An event needs four, or more if you ask with `--min-stations`. Every command takes `--threads N` and `--help`. The exit code is 1 if an input's contents are refused, and 2 for a wrong option or a file that can't be read or written.
 
 ## Files
 
@@ -67,7 +67,7 @@ These are about the functions that the commands call, and hold for every input o
   The first two rest on the trends. Of those it's proved only that a block's range takes in every one of its cells, and that rounding a range to F32 doesn't narrow it by more than 1e-30.
 - It's about the times that were read, and supposes that they all come from one set of grids. Finding them in the file, and noticing that the file has changed, are only tested.
 
-**An event is listed as unlocated exactly when fewer stations heard it than the minimum** (`line` in src/catalog.stet), and no station counts twice. That doesn't depend on floats. The list has every event's line, in order, made from the search's own fits. That a well-heard event has a fit is checked on every call: if a bound ever ruled out all its cells, `locate` would print no events and exit with 101. Gathering each event's arrivals from the file, the numbers on a located event's line, and printing the list, are only tested.
+**An event is listed as unlocated exactly when fewer stations heard it than the minimum, with those in one cell counted once** (`line` in src/catalog.stet, and src/sites.stet). However many stations a few cells have, they never count as more than those few, and no station counts twice. That doesn't depend on floats. The list has every event's line, in order, made from the search's own fits. That a well-heard event has a fit is checked on every call: if a bound ever ruled out all its cells, `locate` would print no events and exit with 101. Finding each station's cell in the whole of its grid, gathering each event's arrivals from the file, the numbers on a located event's line, and printing the list, are only tested.
 
 **No position or simulated arrival is made until the check for zeroed times has passed** (the top of src/main.stet). Each piece that it's given is rightly found to have no 0, one or several, and the check fails exactly if a station was found to have several (src/zeros.stet). That the pieces take in every cell once, adding them up, and which station is named, are only tested.
 

@@ -4,29 +4,39 @@ import ./events { Event, Seconds }
 import ./grid { Cell, Shape }
 import ./closeup { Fit }
 import ./misfit { Pick }
+import ./sites
+import ./zeros { Zeros }
 
 // An event has four unknowns: three coordinates and a time.
 pub type MinStations = Int where it >= 4
 
 // Returns no picks if too few stations heard the event.
-pub fn picks_to_fit(event: Event, min_stations: MinStations) -> List<Pick> {
-  claim result.is_empty() == (event.arrivals.size < min_stations)
+pub fn picks_to_fit(event: Event, station_zeros: [Zeros], min_stations: MinStations) -> List<Pick> {
+  claim result.is_empty() == (sites.count(event.arrivals, station_zeros) < min_stations)
   claim result.is_empty() or result == event.picks()
 
-  if event.arrivals.size < min_stations { [] } else { event.picks() }
+  if sites.count(event.arrivals, station_zeros) < min_stations { [] } else { event.picks() }
 }
 
 // Returns the list in pieces.
-pub fn report(shape: Shape, all: [Event], fits: [Fit?], min_stations: MinStations) -> List<Text> {
+pub fn report(
+  shape: Shape,
+  station_zeros: [Zeros],
+  all: [Event],
+  fits: [Fit?],
+  min_stations: MinStations,
+) -> List<Text> {
   require fits.size == all.size
 
   // After the heading, it has each event's line, in order.
   claim result.size == 1 + all.size.ceil_div(lines_per_piece)
-  claim every i in 1..result.size { result[i] == piece(shape, all, fits, min_stations, i - 1) }
+  claim every i in 1..result.size {
+    result[i] == piece(shape, station_zeros, all, fits, min_stations, i - 1)
+  }
 
   pieces = parallel.filled_by(
     all.size.ceil_div(lines_per_piece),
-    i => piece(shape, all, fits, min_stations, i),
+    i => piece(shape, station_zeros, all, fits, min_stations, i),
   )
   ["# event x y z origin rms stations\n"] + pieces
 }
@@ -35,6 +45,7 @@ const lines_per_piece = 1024
 
 fn piece(
   shape: Shape,
+  station_zeros: [Zeros],
   all: [Event],
   fits: [Fit?],
   min_stations: MinStations,
@@ -43,33 +54,41 @@ fn piece(
   require fits.size == all.size
   claim result
     == range_list(number * lines_per_piece, min((number + 1) * lines_per_piece, all.size))
-      .flat_map(i => line(shape, all[i], fits[i], min_stations).bytes)
+      .flat_map(i => line(shape, station_zeros, all[i], fits[i], min_stations).bytes)
 
   var lines = ""
   for i in number * lines_per_piece..min((number + 1) * lines_per_piece, all.size) {
-    lines.add(line(shape, all[i], fits[i], min_stations))
+    lines.add(line(shape, station_zeros, all[i], fits[i], min_stations))
   }
 
   lines
 }
 
-fn line(shape: Shape, event: Event, location: Fit?, min_stations: MinStations) -> Text {
-  // An event is listed as unlocated exactly when too few stations heard it. Any other is listed at
-  // its fit.
-  claim (result == "{event.name} unlocated {event.arrivals.size}\n")
-    == (event.arrivals.size < min_stations)
-  claim event.arrivals.size < min_stations
-    or (location is some(fit) and result == located_line(shape, event, fit))
+fn line(
+  shape: Shape,
+  station_zeros: [Zeros],
+  event: Event,
+  location: Fit?,
+  min_stations: MinStations,
+) -> Text {
+  // An event is listed as unlocated exactly when too few stations heard it, with those in one cell
+  // counted once. Any other is listed at its fit.
+  spec count = sites.count(event.arrivals, station_zeros)
+  claim (result == "{event.name} unlocated {count}\n") == (count < min_stations)
+  claim count < min_stations
+    or (location is some(fit) and result == located_line(shape, event, fit, count))
 
-  if event.arrivals.size < min_stations { return "{event.name} unlocated {event.arrivals.size}\n" }
-  located_line(shape, event, location else panic("the search's bounds ruled out every cell"))
+  heard = sites.count(event.arrivals, station_zeros)
+  if heard < min_stations { return "{event.name} unlocated {heard}\n" }
+  located_line(shape, event, location else panic("the search's bounds ruled out every cell"), heard)
 }
 
-fn located_line(shape: Shape, event: Event, fit: Fit) -> Text {
+// The fit is to every arrival, even if fewer stations count as having heard the event.
+fn located_line(shape: Shape, event: Event, fit: Fit, heard: Size) -> Text {
   count = event.arrivals.size
   origin = event.first_time() + (2 * fit.total + count).floor_div(2 * count)
   rms = (F64(fit.misfit).sqrt() / F64(count)).round().to_int() else panic("a misfit isn't negative")
-  "{event.name} {center(shape, shape.cell_at(fit.index))} {Seconds.units(origin)} {Seconds.units(rms)} {count}\n"
+  "{event.name} {center(shape, shape.cell_at(fit.index))} {Seconds.units(origin)} {Seconds.units(rms)} {heard}\n"
 }
 
 // In meters.

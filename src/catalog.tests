@@ -3,6 +3,7 @@ import tasks
 import ./events { Arrival }
 
 const row = Shape { nx: 3000, ny: 1, nz: 1, spacing: 2 }
+const apart = List.filled_by(6, station => Zeros.at(station))
 
 fn heard_by(name: Str, count: Int) -> Event {
   var event = Event.new(name)
@@ -20,10 +21,12 @@ test "every event has its own line, however the list is cut into pieces" {
     "E{i} {2 * i + 1} 1 1 0.00000 0.00000 {i % 7}\n"
   })
 
-  expect report(row, all, fits, 5)[1..].join("") == expected.join("")
+  expect report(row, apart, all, fits, 5)[1..].join("") == expected.join("")
 }
 
 test "a well-heard event that the search lost isn't passed off as unlocated" {
   sim.allow_panics(1)
-  expect tasks.isolated(() => line(row, heard_by("lost", 4), none, 4)) fails tasks.StopReport { .. }
+  expect tasks.isolated(
+    () => line(row, apart, heard_by("lost", 4), none, 4)
+  ) fails tasks.StopReport { .. }
 }

@@ -18,12 +18,13 @@ import ./medium { Medium, TooSlow }
 import ./records { Invalid }
 import ./search
 import ./simulation { Network }
+import ./sites
 import ./stations
 import ./survey
 import ./zeros
 
 // No position or simulated arrival is made until the grids' zeros have been checked.
-claim before catalog.report(_, _, _, _) { zeros.check returned _ }
+claim before catalog.report(_, found, _, _, _) { zeros.check(_, found) returned _ }
 claim before simulation.Network.record(_, _, _, _) { zeros.check returned _ }
 claim before simulation.Quake.truth(_, _) { zeros.check returned _ }
 
@@ -151,22 +152,26 @@ fn simulate_events(options: Simulate) {
 }
 
 fn locate_events(options: Locate) {
-  // The list is made from the search's own fits, with the minimum that the user asked for.
-  claim before catalog.report(_, reported, their_fits, minimum) {
-    minimum == options.min_stations and any fit_events(_, _, searched, least) returned best {
-      searched == reported and least == minimum and best == their_fits
+  // The list is made from the search's own fits and stations' cells, with the minimum that the user
+  // asked for.
+  claim before catalog.report(_, their_zeros, reported, their_fits, minimum) {
+    minimum == options.min_stations and any fit_events(_, charted, searched, least) returned best {
+      searched == reported
+        and least == minimum
+        and best == their_fits
+        and charted.station_zeros == their_zeros
     }
   }
 
   file = reading(options.times, path => TimesFile.open(path))
-  (all, fits) = file.unchanged_during(() => {
+  (station_zeros, all, fits) = file.unchanged_during(() => {
     (tree, listed) = read_chart_and_events(options, file)
     found = reading(options.times, _ => fit_events(file, tree, listed, options.min_stations))
-    (listed, found)
+    (tree.station_zeros, listed, found)
   })
 
   // This comes after the check, since a changed file can leave an event with no fit.
-  report = catalog.report(file.shape, all, fits, options.min_stations)
+  report = catalog.report(file.shape, station_zeros, all, fits, options.min_stations)
   io.with_stdout(add => {
     for lines in report { add(lines) }
   })
@@ -189,7 +194,7 @@ fn fit_events(
         and answer.shape == file.shape
         and readings_match(answer.grids)
         and all.get(answer.event) is some(event)
-        and event.arrivals.size >= min_stations
+        and sites.count(event.arrivals, tree.station_zeros) >= min_stations
         and answer.picks == event.picks()
         and tree.bounds_hold(answer.picks, search.goal_of(answer))
         and estimates_hold(answer) {
@@ -197,7 +202,8 @@ fn fit_events(
     }
   }
 
-  file.best_fits(tree, parallel.map(all, event => catalog.picks_to_fit(event, min_stations)))
+  picks = parallel.map(all, event => catalog.picks_to_fit(event, tree.station_zeros, min_stations))
+  file.best_fits(tree, picks)
 }
 
 // One core reads the arrivals while the others start on the grids. If both files are wrong, it's
