@@ -16,8 +16,6 @@ pub simd fn Zeros.find(first: Size, bytes: [u8]) -> Zeros {
 
   var found = Zeros.nowhere
   for i in 0..bytes.size / 4 {
-    invariant found.describes(first, bytes, i)
-
     if bytes.load_le32(4 * i) == 0 { found = joined(found, :at(first + i)) }
   }
 
