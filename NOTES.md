@@ -1,12 +1,7 @@
 # Notes
 
 ## Open questions about the spec
-- **What is the misfit?** The spec doesn't say. It's the sum of the squared residuals, at the origin time that makes that sum least. That's the likeliest cell if all picks have the same normal error, but one bad pick can pull an event far away.
-- **How many stations are too few?** Fewer than four, since an event has four unknowns: three coordinates and a time. The user can ask for more, but not for fewer.
-- **What if several cells fit equally well?** The event gets the first in the grid's order, which is the shallowest, and nothing marks it as uncertain. Exact ties do occur: in a slow basin that every first wave leaves through the floor, depth can't be told from origin time. The alternative is to mark ties.
-- **How fine may a grid be?** Any spacing from 1 m is accepted, but the time to cross a cell is rounded to a tick of 10 µs. At 1 m, rock of 5,715 and of 6,000 m/s gives the same times, which for the faster are 2% late. At 100 m that's 0.02%. The alternatives are to refuse such grids, or to choose the tick by the spacing.
-- **Should the files have checksums?** They have none, so that other programs can write them easily. So a number that's changed but still in range isn't noticed, and nor is a text file that's cut exactly between two lines. Either can move an event, against rule 6.
-- **Which waves?** One kind, such as P waves, and only its first arrival.
+None.
 
 ## Rules that must always hold
 1. A sweep never increases a cell's time.
@@ -14,11 +9,16 @@
 3. I get the same grids, byte for byte, at any thread count.
 4. Each event gets the cell with the smallest misfit.
 5. An event that too few stations heard is reported as unlocated, and no other event is. Stations in one cell count as one.
-6. Input that's malformed, cut short or out of range is refused with a reason, and never turned into a position.
+6. Input that's malformed, cut short or out of range is refused with a reason, and never turned into a position. There are no checksums, so damage that leaves a file well formed goes unnoticed, and can move an event. That's a number or a name that's changed but still allowed, zeros that leave each station's grid with at most one time of 0, and a text file that has lost whole lines or is cut exactly between two.
 7. Every line of arrivals, other than a blank or a comment, is either used or refused. None turns into an event's name.
 8. No position or simulated arrival comes from a file in which a station's grid has two times of 0.
 
 ## Other rules
+- The misfit is least squares: the sum of the squared residuals, at the origin time that makes that sum least. So one bad pick can pull an event far away.
+- There's one kind of wave, such as P waves, and only its first arrival is used.
+- The minimum is four stations, since an event has four unknowns. The user can ask for more, but not for fewer.
+- If several cells fit equally well, the event gets the first in the grid's order, which is the shallowest, and nothing marks it as uncertain. Exact ties do occur, as in a slow basin that every first wave leaves through the floor.
+- A tick is 10 µs at any spacing. README.md gives the error for fine grids.
 - A station is treated as if it were at the center of the cell that holds it, and has to be inside the grid.
 - To `locate`, a station's cell is the one where its time is 0. An event's stations that share a cell count as one, toward the minimum and in the number at the end of its line, but all their arrivals go into the misfit, the origin and the rms. Stations in different cells count separately, however close, and so does one whose grid has no 0.
 - A cell gets the speed of the layer that its center is in. Boxes cover layers and earlier boxes, and may reach out of the grid.

@@ -35,9 +35,20 @@ Positions are in whole meters from the grid's top corner, and z is depth. Speeds
 
 The numbers in the last two are little-endian, with x changing fastest and z slowest. A station's time is 0 only in its own cell, so `locate` and `simulate` refuse a file in which any station's grid has two zeros.
 
+### Damage that goes unnoticed
+
+There are no checksums. These kinds of damage are accepted with exit code 0, and can move an event or change whether it's located:
+
+- A speed, a time or any other number that's changed but still in range.
+- Zeros that leave each station's grid with at most one time of 0, as when only some of a time's bytes are zeroed. If a station's own 0 is overwritten, it counts on its own, even if it shares a cell.
+- A name that's changed to another that's allowed. A misspelled event is another event.
+- A text file that has lost whole lines, or is cut exactly between two.
+
+NOTES.md also has two ways to change a file during a run that aren't noticed.
+
 ## How it works
 
-- A cell's time is the exact integer solution of the first-order upwind eikonal equation (src/stencil.stet). So the order of updates can't change the final grid. Like any first-order scheme it runs a little late: in uniform rock, by up to 0.58 ln (1 + d) cells at a distance of d cells. Rounding to ticks adds an error of about a tick for each cell crossed, which matters if cells are only a few meters wide.
+- A cell's time is the exact integer solution of the first-order upwind eikonal equation (src/stencil.stet). So the order of updates can't change the final grid. Like any first-order scheme it runs a little late: in uniform rock, by up to 0.58 ln (1 + d) cells at a distance of d cells. Rounding to ticks adds an error of about a tick for each cell crossed, which matters if cells are only a few meters wide, since a tick is 10 µs at any spacing. At 1 m, rock of 5,715 and of 6,000 m/s gives the same times, which for the faster are 2% late along an axis. At 100 m that's 0.02%.
 - The grid is cut into blocks of 8 × 8 × 8, most of which keep their times in 16 bits (src/blocks.stet). Those on one diagonal plane run together, across vector lanes (src/batch.stet) and any spare threads (src/sweeping.stet). A block is skipped unless a change could lower one of its times, and it waits while a quicker wave might still overtake that change (src/agenda.stet).
 - One core writes a station's grid while the others compute the next stations (src/survey.stet).
 - The misfit is least squares, with the origin time solved for (src/misfit.stet). `locate` reads the grids twice, and never holds them. The first pass fits a linear trend to each block's times (src/trend.stet), and a tree of those rules out all but a few blocks for each event (src/chart.stet). The second pass looks at every cell of those blocks (src/search.stet, src/closeup.stet). Floats only rule cells out, with room for their rounding, and the rest are compared in whole numbers.
@@ -84,4 +95,6 @@ These are about the functions that the commands call, and hold for every input o
 - The three bounds hold, with up to 999 stations, even where every rounding goes the same way. Real searches are checked against the very conditions that the proof supposes.
 - The search finds the cell that trying them all does, with hundreds of stations, in the built program too. On a grid of one row, that's tested with up to 200,000.
 - A command prints and saves nothing and exits with 2 if its file of speeds or times changes in place, at any step of reading it. NOTES.md has two kinds of change that it misses.
+- Every line of arrivals, other than a blank or a comment, is used or refused.
+- A file of times is refused just if a station's grid has two zeros, wherever they are, and the finest, fastest grid that `times` can write still opens.
 - The origin time and the residual, the simulator, and all other reading and printing, including the refusal of bad input.
