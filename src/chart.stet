@@ -445,3 +445,43 @@ inline fn within_limit(boxes: u64, least: Row, limit: F32) -> u64 {
 
   boxes & u64(masks.bitmask_x16(k => least[k] <= limit))
 }
+
+// Where the cells within some limit may be. No cell is in two of these.
+pub data Cover {
+  filled: List<Extent> = [],  // All of their cells are below the limit.
+  blocks: List<u32> = [],
+}
+
+// Without `may_fill`, it returns only blocks.
+pub fn Chart.cover(self, picks: [Pick], limit: F32, may_fill: Bool) -> Cover {
+  require picks.size > 0
+
+  var cover = Cover {}
+  @add_cover(@levels.size - 1, 0, picks, limit, may_fill, edit cover)
+  cover
+}
+
+simd fn Chart.add_cover(
+  self,
+  level: Size,
+  index: Size,
+  picks: [Pick],
+  limit: F32,
+  may_fill: Bool,
+  edit cover: Cover,
+) {
+  node = @levels[level][index]
+  open = within_limit(node.all_boxes(), node.group.outlook(picks).least, limit)
+  filled = if may_fill { node.group.all_below(picks, open, limit) } else { 0 }
+  for k, box in node.group.boxes {
+    if (filled >> k) & 1 == 1 {
+      cover.filled.push(box)
+    } else if (open >> k) & 1 == 0 {
+      continue
+    } else if level == 0 {
+      cover.blocks.push(node.parts[k])
+    } else {
+      @add_cover(level - 1, node.parts[k], picks, limit, may_fill, edit cover)
+    }
+  }
+}

@@ -71,12 +71,16 @@ pub fn misfit_by_mean(starts: [Int]) -> i128 {
   sum / starts.size
 }
 
-// Tries every cell, and returns the index of the first with the smallest misfit, and that misfit.
-pub fn best_fit(grids: [List<u32>], picks: [Pick]) -> (Int, i128) {
-  misfits = List.filled_by(grids[0].size, index => {
+// Returns each cell's misfit, in the grid's order.
+pub fn misfits(grids: [List<u32>], picks: [Pick]) -> List<i128> {
+  List.filled_by(grids[0].size, index => {
     misfit_by_mean(picks.map(pick => Int(pick.time) - grids[pick.station][index]))
   })
+}
 
-  index = misfits.find_min_by(each => each) else panic("a grid has a cell")
-  (index, misfits[index])
+// Tries every cell, and returns the index of the first with the smallest misfit, and that misfit.
+pub fn best_fit(grids: [List<u32>], picks: [Pick]) -> (Int, i128) {
+  all = misfits(grids, picks)
+  index = all.find_min_by(each => each) else panic("a grid has a cell")
+  (index, all[index])
 }

@@ -1,7 +1,9 @@
-// Rock for the tests to work on.
+// Rock, grids and picks for the tests to work on.
 import random
+import ./chart { Chart }
 import ./grid { Cell, Rock, Shape, Speed }
 import ./medium { Medium, Slab, TooSlow }
+import ./misfit { Pick }
 import ./sweeping { Field }
 
 pub type Geology = uniform | layered | rubble | maze
@@ -64,4 +66,42 @@ pub fn flatten(field: Field, crust: Medium) -> List<u32> {
   var times = List<u32>()
   field.each_row(crust, bytes => times.append(bytes.load_le32s(time => time)))
   times
+}
+
+pub fn copy_out(times: [u32], edit bytes: [u8]) {
+  for i in 0..bytes.size / 4 { bytes.store_le32(4 * i, times[i]) }
+}
+
+pub fn any_picks(edit rng: random.Rng, grids: [List<u32>], count: Size, noise: Int) -> List<Pick> {
+  source = rng.below(grids[0].size)
+  rng.sample(List.filled_by(grids.size, station => u32(station)), count).map(station => {
+    Pick { station, time: u32(grids[station][source] + rng.below(noise)) }
+  })
+}
+
+pub table Noise | ticks: Int {
+  exact         | 1
+  slight        | 2000
+  wild          | 2_000_000_000
+}
+
+// The times in uniform rock, from stations that may be far outside the grid. From far enough away,
+// many cells fit almost equally well.
+pub fn any_grids(edit rng: random.Rng, shape: Shape, count: Size) -> List<List<u32>> {
+  reach = [20, 2000, 200_000][rng.below(3)]
+  List.filled_by(count, _ => {
+    (east, north) = (rng.below(reach), rng.below(reach))
+    List.filled_by(shape.cell_count(), i => {
+      Cell { x, y, z } = shape.cell_at(i)
+      u32((4_000_000 * ((x - east).pow(2) + (y - north).pow(2) + z * z)).isqrt())
+    })
+  })
+}
+
+pub fn chart_of(shape: Shape, grids: [List<u32>]) -> Chart {
+  Chart.new(
+    shape,
+    grids.size,
+    (station, first, edit bytes) => copy_out(grids[station][first..], edit bytes),
+  )
 }

@@ -1,7 +1,10 @@
 import random
 import ./plain
 import ./records
-import ./samples { Geology, NetworkSize, any_cell, any_rock, rock_of, times_in }
+import ./samples {
+  Geology, NetworkSize, Noise, any_cell, any_grids, any_picks, any_rock, chart_of, copy_out,
+  rock_of, times_in,
+}
 import ./stencil
 
 fn fits_in(
@@ -10,11 +13,7 @@ fn fits_in(
   events: [List<Pick>],
   leads_per_share: Size = 1000,
 ) -> List<Fit?> {
-  tree = Chart.new(
-    shape,
-    grids.size,
-    (station, first, edit bytes) => copy_out(grids[station][first..], edit bytes),
-  )
+  tree = chart_of(shape, grids)
   best_fits(
     shape,
     grids.size,
@@ -23,10 +22,6 @@ fn fits_in(
     (station, first, edit bytes) => copy_out(grids[station][first..], edit bytes),
     leads_per_share,
   )
-}
-
-fn copy_out(times: [u32], edit bytes: [u8]) {
-  for i in 0..bytes.size / 4 { bytes.store_le32(4 * i, times[i]) }
 }
 
 fn expect_plain_fits(
@@ -45,19 +40,6 @@ fn expect_plain_fits(
   }
 }
 
-fn any_picks(edit rng: random.Rng, grids: [List<u32>], count: Size, noise: Int) -> List<Pick> {
-  source = rng.below(grids[0].size)
-  rng.sample(List.filled_by(grids.size, station => u32(station)), count).map(station => {
-    Pick { station, time: u32(grids[station][source] + rng.below(noise)) }
-  })
-}
-
-table Noise | ticks: Int {
-  exact     | 1
-  slight    | 2000
-  wild      | 2_000_000_000
-}
-
 test "the search finds the cell that trying them all does" (
   seed: u32,
   geology: Geology,
@@ -67,19 +49,6 @@ test "the search finds the cell that trying them all does" (
   rock = any_rock(edit rng, geology)
   grids = List.filled_by(6, _ => times_in(rock, any_cell(edit rng, rock.shape)))
   expect_plain_fits(rock.shape, grids, [any_picks(edit rng, grids, 1 + rng.below(6), noise.ticks)])
-}
-
-// The times in uniform rock, from stations that may be far outside the grid. From far enough away,
-// many cells fit almost equally well.
-fn any_grids(edit rng: random.Rng, shape: Shape, count: Size) -> List<List<u32>> {
-  reach = [20, 2000, 200_000][rng.below(3)]
-  List.filled_by(count, _ => {
-    (east, north) = (rng.below(reach), rng.below(reach))
-    List.filled_by(shape.cell_count(), i => {
-      Cell { x, y, z } = shape.cell_at(i)
-      u32((4_000_000 * ((x - east).pow(2) + (y - north).pow(2) + z * z)).isqrt())
-    })
-  })
 }
 
 test "the search finds the same cell with dozens and hundreds of stations" {

@@ -3,6 +3,7 @@
 //
 // Trends are floats, so each step allows for its own rounding. They only ever rule cells out. Those
 // that are left are compared in whole numbers.
+import arrays
 import masks
 import ./blocks { block_size, side }
 import ./misfit { Pick }
@@ -431,4 +432,24 @@ pub simd fn Group.at_most(self, picks: [Pick], spot: [Row; 3]) -> Row {
 
   for k in 0..lanes { most[k] = squares[k].sqrt() * (1.0 + slack) }
   most
+}
+
+// Of these boxes, returns the bits of some whose cells all have a distance below the limit. The
+// bound from `at_most` is convex in the cell's position, so it's greatest at a corner.
+pub inline fn Group.all_below(self, picks: [Pick], boxes: u64, limit: F32) -> u64 {
+  require picks.size > 0
+
+  var below = boxes
+  for corner in 0..8 {
+    if below == 0 { break }
+    var spot = @reaches
+    for axis in 0..3 {
+      if (corner >> axis) & 1 == 1 { spot[axis] = arrays.map(spot[axis], reach => -reach) }
+    }
+
+    most = @at_most(picks, spot)
+    below &= u64(masks.bitmask_x16(k => most[k] < limit))
+  }
+
+  below
 }

@@ -55,26 +55,28 @@ fn cell_in(box: Extent, i: Int) -> [Int; 3] {
   [min(box.low[0] + i % 8, box.high[0]), min(i / 8 % 8, box.high[1]), min(i / 64, box.high[2])]
 }
 
-// The least distance of any cell in the box.
-fn Scene.distance(self, k: Size) -> F64 {
+// The least and the greatest distance of any cell in the box.
+fn Scene.distances(self, k: Size) -> [F64; 2] {
   misfits = List.filled_by(block_size, i => {
     plain.misfit_by_mean(@picks.map(pick => Int(pick.time) - @times[pick.station][k][i]))
   })
 
-  (F64(misfits.min() else panic("a block has cells")) / F64(@picks.size)).sqrt()
+  arrays.map([misfits.min(), misfits.max()], misfit => {
+    (F64(misfit else panic("a block has cells")) / F64(@picks.size)).sqrt()
+  })
 }
 
 fn Scene.expect_bounds(self) {
   outlook = @group.outlook(@picks)
   most = @group.at_most(@picks, outlook.spot)
-  for k in 0..@group.boxes.size { expect F64(outlook.least[k]) <= @distance(k) <= F64(most[k]) }
+  for k in 0..@group.boxes.size {
+    [least, greatest] = @distances(k)
+    expect F64(outlook.least[k]) <= least <= F64(most[k])
+    expect @group.all_below(@picks, u64(1) << k, F32(greatest)) == 0
+  }
 }
 
-test "a box's least distance is between its two bounds" (
-  seed: u32,
-  roughness: Roughness,
-  is_late: Bool,
-) {
+test "a box's distances are within its bounds" (seed: u32, roughness: Roughness, is_late: Bool) {
   any_scene(seed, roughness, is_late).expect_bounds()
 }
 
@@ -141,4 +143,7 @@ test "the bounds are close where the times are a plane" {
   outlook = group.outlook(picks)
   expect outlook.least[0].is_near(1414.2, 1.0)
     and group.at_most(picks, outlook.spot)[0].is_near(1414.2, 1.0)
+
+  // The worst have starts that are 9000 apart.
+  expect [6363.0, 6365.0].map(limit => group.all_below(picks, 1, F32(limit))) == [0, 1]
 }
