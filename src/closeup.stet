@@ -407,3 +407,23 @@ fn Probe.try_cell(edit self, sheet: Sheet, picks: [Pick], i: Size) {
 }
 
 inline fn distance_of(misfit: Int, count: Size) -> F32 { F32((F64(misfit) / F64(count)).sqrt()) }
+
+pub fn distance(misfit: i128, count: Size) -> F32 { F32((F64(misfit) / F64(count)).sqrt()) }
+
+// Visits the block's cells at the sheet's depth, but for those that are surely beyond the limit.
+pub inline fn Probe.each_near_cell(self, sheet: Sheet, picks: [Pick], visit: fn(Cell)) {
+  require @is_on(sheet.shape, sheet.y, sheet.rows)
+
+  var open = @within_limit(@estimate(sheet, picks)) & @in_grid(sheet.shape)
+  while open != 0 {
+    i = masks.first_set_bit(open)
+    visit(Cell { x: @x + i % side, y: @y + i / side, z: sheet.z })
+    open = masks.clear_first_set_bit(open)
+  }
+}
+
+// The sheet has to have the cell.
+pub inline fn Sheet.starts(self, picks: [Pick], cell: Cell) -> Starts {
+  at = @offset(cell.x, cell.y)
+  Starts.of(picks, station => @bytes.load_le32(station * @stride + at))
+}

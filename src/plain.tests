@@ -84,3 +84,17 @@ pub fn best_fit(grids: [List<u32>], picks: [Pick]) -> (Int, i128) {
   index = all.find_min_by(each => each) else panic("a grid has a cell")
   (index, all[index])
 }
+
+// Returns how many cells have a misfit of at most `most`, and their least and greatest x, y and z.
+pub fn region(shape: Shape, all: [i128], most: i128) -> (Int, [Int; 3], [Int; 3]) {
+  var count = 0, low = [Int.max_value(); 3], high = [-1; 3]
+  for i, each in all {
+    if each > most { continue }
+    count += 1
+    for axis, at in [i % shape.nx, i / shape.nx % shape.ny, i / shape.nx / shape.ny] {
+      (low[axis], high[axis]) = (min(low[axis], at), max(high[axis], at))
+    }
+  }
+
+  (count, low, high)
+}

@@ -2,7 +2,7 @@
 //
 // The chart gives each event a few leads. Those are sorted by block, and then one more pass over
 // the file follows them all.
-part proofs/search
+part sifting, proofs/search
 
 import cores
 import parallel
