@@ -1,5 +1,6 @@
 // Decides where each event was, and writes the list.
 import parallel
+import ./appraisal { Appraisal }
 import ./events { Event, Seconds }
 import ./grid { Cell, Shape }
 import ./closeup { Fit }
@@ -18,27 +19,29 @@ pub fn picks_to_fit(event: Event, station_zeros: [Zeros], min_stations: MinStati
   if sites.count(event.arrivals, station_zeros) < min_stations { [] } else { event.picks() }
 }
 
-// Returns the list in pieces.
+// Returns the list in pieces. With appraisals, it has more columns.
 pub fn report(
   shape: Shape,
   station_zeros: [Zeros],
   all: [Event],
   fits: [Fit?],
   min_stations: MinStations,
+  appraisals: List<Appraisal?>?,
 ) -> List<Text> {
   require fits.size == all.size
 
   // After the heading, it has each event's line, in order.
   claim result.size == 1 + all.size.ceil_div(lines_per_piece)
   claim every i in 1..result.size {
-    result[i] == piece(shape, station_zeros, all, fits, min_stations, i - 1)
+    result[i] == piece(shape, station_zeros, all, fits, min_stations, appraisals, i - 1)
   }
 
   pieces = parallel.filled_by(
     all.size.ceil_div(lines_per_piece),
-    i => piece(shape, station_zeros, all, fits, min_stations, i),
+    i => piece(shape, station_zeros, all, fits, min_stations, appraisals, i),
   )
-  ["# event x y z origin rms stations\n"] + pieces
+  more = if appraisals is none { "" } else { " cells x0 y0 z0 x1 y1 z1 flags aside" }
+  ["# event x y z origin rms stations{more}\n"] + pieces
 }
 
 const lines_per_piece = 1024
@@ -49,19 +52,34 @@ fn piece(
   all: [Event],
   fits: [Fit?],
   min_stations: MinStations,
+  appraisals: List<Appraisal?>?,
   number: Size,
 ) -> Text {
   require fits.size == all.size
   claim result
-    == range_list(number * lines_per_piece, min((number + 1) * lines_per_piece, all.size))
-      .flat_map(i => line(shape, station_zeros, all[i], fits[i], min_stations).bytes)
+    == range_list(number * lines_per_piece, min((number + 1) * lines_per_piece, all.size)).flat_map(
+      i => line(
+        shape,
+        station_zeros,
+        all[i],
+        fits[i],
+        min_stations,
+        appraisal_at(appraisals, i),
+      ).bytes
+    )
 
   var lines = ""
   for i in number * lines_per_piece..min((number + 1) * lines_per_piece, all.size) {
-    lines.add(line(shape, station_zeros, all[i], fits[i], min_stations))
+    lines.add(
+      line(shape, station_zeros, all[i], fits[i], min_stations, appraisal_at(appraisals, i))
+    )
   }
 
   lines
+}
+
+fn appraisal_at(appraisals: List<Appraisal?>?, event: Size) -> Appraisal? {
+  (try appraisals)[event]
 }
 
 fn line(
@@ -70,25 +88,42 @@ fn line(
   event: Event,
   location: Fit?,
   min_stations: MinStations,
+  appraised: Appraisal?,
 ) -> Text {
   // An event is listed as unlocated exactly when too few stations heard it, with those in one cell
   // counted once. Any other is listed at its fit.
   spec count = sites.count(event.arrivals, station_zeros)
   claim (result == "{event.name} unlocated {count}\n") == (count < min_stations)
   claim count < min_stations
-    or (location is some(fit) and result == located_line(shape, event, fit, count))
+    or (location is some(fit) and result == located_line(shape, event, fit, count, appraised))
 
   heard = sites.count(event.arrivals, station_zeros)
   if heard < min_stations { return "{event.name} unlocated {heard}\n" }
-  located_line(shape, event, location else panic("the search's bounds ruled out every cell"), heard)
+  best = location else panic("the search's bounds ruled out every cell")
+  located_line(shape, event, best, heard, appraised)
 }
 
 // The fit is to every arrival, even if fewer stations count as having heard the event.
-fn located_line(shape: Shape, event: Event, fit: Fit, heard: Size) -> Text {
+fn located_line(shape: Shape, event: Event, fit: Fit, heard: Size, appraised: Appraisal?) -> Text {
   count = event.arrivals.size
   origin = event.first_time() + (2 * fit.total + count).floor_div(2 * count)
   rms = (F64(fit.misfit).sqrt() / F64(count)).round().to_int() else panic("a misfit isn't negative")
-  "{event.name} {center(shape, shape.cell_at(fit.index))} {Seconds.units(origin)} {Seconds.units(rms)} {heard}\n"
+  more = if appraised is some(each) { " {appraisal_fields(shape, each)}" } else { "" }
+  "{event.name} {center(shape, shape.cell_at(fit.index))} {Seconds.units(origin)} {Seconds.units(rms)} {heard}{more}\n"
+}
+
+fn appraisal_fields(shape: Shape, appraised: Appraisal) -> Text {
+  Appraisal { region, is_poor } = appraised
+  low = region.box.low.map(at => "{at * shape.spacing}")
+  high = region.box.high.map(at => "{(at + 1) * shape.spacing}")
+  "{region.cell_count} {low.join(" ")} {high.join(" ")} {flags(region.is_on_edge(shape), is_poor)}"
+}
+
+table flags(is_on_edge: Bool, is_poor: Bool) -> Str {
+  true  | true  => "edge,poor"
+  true  | false => "edge"
+  false | true  => "poor"
+  false | false => "-"
 }
 
 // In meters.

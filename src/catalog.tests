@@ -21,12 +21,12 @@ test "every event has its own line, however the list is cut into pieces" {
     "E{i} {2 * i + 1} 1 1 0.00000 0.00000 {i % 7}\n"
   })
 
-  expect report(row, apart, all, fits, 5)[1..].join("") == expected.join("")
+  expect report(row, apart, all, fits, 5, none)[1..].join("") == expected.join("")
 }
 
 test "a well-heard event that the search lost isn't passed off as unlocated" {
   sim.allow_panics(1)
   expect tasks.isolated(
-    () => line(row, apart, heard_by("lost", 4), none, 4)
+    () => line(row, apart, heard_by("lost", 4), none, 4, none)
   ) fails tasks.StopReport { .. }
 }

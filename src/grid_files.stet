@@ -12,7 +12,7 @@ import ./grid { Rock, Shape }
 import ./medium { Slab }
 import ./misfit { Pick }
 import ./records { Invalid }
-import ./search
+import ./search { Inquiry }
 import ./stencil
 import ./watched_file { WatchedFile }
 import ./zeros { Zeros }
@@ -153,6 +153,14 @@ pub fn TimesFile.best_fits(self, tree: Chart, events: [List<Pick>]) -> List<Fit?
     @stations.size,
     tree,
     events,
+    (station, first, edit bytes) => @read_bytes(station, first, edit bytes),
+  )
+}
+
+pub fn TimesFile.sift<I: Inquiry>(self, tree: Chart, inquiries: [I]) -> List<I.Finding?> {
+  search.sift(
+    tree,
+    inquiries,
     (station, first, edit bytes) => @read_bytes(station, first, edit bytes),
   )
 }

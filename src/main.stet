@@ -7,6 +7,7 @@ import parallel
 import random
 import system
 import tasks
+import ./appraisal { Lost }
 import ./catalog
 import ./chart { Chart }
 import ./closeup { Answer, Fit, estimates_hold, readings_match }
@@ -15,6 +16,7 @@ import ./grid { Cell }
 import ./grid_files { TimesFile }
 import ./layers
 import ./medium { Medium, TooSlow }
+import ./pick_error { PickError }
 import ./records { Invalid }
 import ./search
 import ./simulation { Network }
@@ -24,7 +26,7 @@ import ./survey
 import ./zeros
 
 // No position or simulated arrival is made until the grids' zeros have been checked.
-claim before catalog.report(_, found, _, _, _) { zeros.check(_, found) returned _ }
+claim before catalog.report(_, found, _, _, _, _) { zeros.check(_, found) returned _ }
 claim before simulation.Network.record(_, _, _, _) { zeros.check returned _ }
 claim before simulation.Quake.truth(_, _) { zeros.check returned _ }
 
@@ -66,6 +68,7 @@ data Locate {
   times: cli.File,
   arrivals: cli.File,
   min_stations: catalog.MinStations = 4,  // leave an event unlocated if fewer than N heard it
+  pick_error: PickError?,                 // how far off a good arrival usually is
 }
 
 Options is cli.Cli { threads as "-j --threads N", command as "COMMAND" }
@@ -80,7 +83,10 @@ Simulate is cli.Cli {
 }
 
 Locate is cli.Cli {
-  times as "TIMES", arrivals as "ARRIVALS", min_stations as "--min-stations N"
+  times as "TIMES"
+  arrivals as "ARRIVALS"
+  min_stations as "--min-stations N"
+  pick_error as "--pick-error SECONDS"
 }
 
 type Failure = refused(file: Text, reason: Text) | overwrites_input
@@ -96,6 +102,7 @@ fn main() -> u8 {
       Failure(:overwrites_input) => io.report(2, "quake: the output would overwrite an input")
       TooSlow(:to_cross(cell)) => too_slow("more than 10 seconds to cross", cell)
       TooSlow(:to_reach(cell)) => too_slow("20000 seconds or more to reach", cell)
+      Lost(_) => panic("the search's bounds ruled out every cell")
       io.Error(error) => io.report(2, "quake: {error}")
     }
   }
@@ -154,7 +161,7 @@ fn simulate_events(options: Simulate) {
 fn locate_events(options: Locate) {
   // The list is made from the search's own fits and stations' cells, with the minimum that the user
   // asked for.
-  claim before catalog.report(_, their_zeros, reported, their_fits, minimum) {
+  claim before catalog.report(_, their_zeros, reported, their_fits, minimum, _) {
     minimum == options.min_stations and any fit_events(_, charted, searched, least) returned best {
       searched == reported
         and least == minimum
@@ -164,14 +171,20 @@ fn locate_events(options: Locate) {
   }
 
   file = reading(options.times, path => TimesFile.open(path))
-  (station_zeros, all, fits) = file.unchanged_during(() => {
+  (station_zeros, all, fits, appraisals) = file.unchanged_during(() => {
     (tree, listed) = read_chart_and_events(options, file)
     found = reading(options.times, _ => fit_events(file, tree, listed, options.min_stations))
-    (tree.station_zeros, listed, found)
+    appraised = if options.pick_error is some(error) {
+      some(reading(options.times, _ => appraisal.appraise(file, tree, listed, found, error)))
+    } else {
+      none
+    }
+
+    (tree.station_zeros, listed, found, appraised)
   })
 
   // This comes after the check, since a changed file can leave an event with no fit.
-  report = catalog.report(file.shape, station_zeros, all, fits, options.min_stations)
+  report = catalog.report(file.shape, station_zeros, all, fits, options.min_stations, appraisals)
   io.with_stdout(add => {
     for lines in report { add(lines) }
   })
@@ -228,6 +241,6 @@ fn check_output(out: cli.File, inputs: [cli.File]) {
 }
 
 // Adds the file's name to a complaint about its contents.
-fn reading<T: Owned>(file: cli.File, read: fn(Path) -> T fails Invalid | io.Error) -> T {
+fn reading<T: Owned, E>(file: cli.File, read: fn(Path) -> T fails Invalid | E) -> T {
   read(file.path()) catch Invalid(e) { fail Failure.refused(file.text(), e.message) }
 }

@@ -422,6 +422,7 @@ test "whatever byte is in an input, it's accepted or refused with exit code 1" (
     ("four", "times speeds four -o saved"),
     ("times", "simulate times"),
     ("times", "locate times arrivals"),
+    ("times", "locate times arrivals --pick-error 0.01"),
     ("arrivals", "locate times arrivals"),
   )
 
@@ -437,10 +438,11 @@ test "whatever byte is in an input, it's accepted or refused with exit code 1" (
 }
 
 // Each command that reads a grid, and the file that has it.
-table Reader | command: Str                   | grid: Str {
-  times      | "times speeds four -o saved"   | "speeds"
-  simulate   | "simulate times --truth saved" | "times"
-  locate     | "locate times arrivals"        | "times"
+table Reader | command: Str                              | grid: Str {
+  times      | "times speeds four -o saved"              | "speeds"
+  simulate   | "simulate times --truth saved"            | "times"
+  locate     | "locate times arrivals"                   | "times"
+  appraise   | "locate times arrivals --pick-error 0.01" | "times"
 }
 
 type Change = other_numbers | other_header | out_of_range | zeroed | cut_short | longer
@@ -583,5 +585,113 @@ test "simulate refuses options that are out of range" with scenarios {
     prepare_row()
     result = run_command("simulate times {option}")
     expect result.exit_code == 2 and result.stdout == ""
+  })
+}
+
+// Events with good picks, late ones and too few.
+fn prepare_mixed_events() {
+  write_file("crust", "grid 12 12 6 1000\nlayer 0 4000\nlayer 2000 6000\n")
+  write_file(
+    "stations",
+    """
+      A 500 500 0\nA2 507 500 0\nB 11500 1500 0\nC 1500 11500 0\nD 10500 10500 0
+      E 5500 6500 0\nF 6500 500 0\nG 500 5500 0
+      H 11500 6500 0\nI 6500 11500 0\nMINE 8500 3500 3500
+
+      """,
+  )
+  write_file(
+    "arrivals",
+    """
+      GOOD A 11.811\nGOOD B 12.008\nGOOD C 11.281\nGOOD D 11.575\nGOOD E 10.657\nGOOD F 11.638
+      GOOD G 11.163
+      TOP A 22.080\nTOP B 21.742\nTOP C 22.087\nTOP D 21.734\nTOP E 20.418\nTOP MINE 21.016
+      LOOSE A 31.571\nLOOSE B 31.609\nLOOSE C 31.832\nLOOSE D 31.808
+      SIDE A 41.880\nSIDE B 42.829\nSIDE C 40.970\nSIDE D 42.287\nSIDE E 41.457\nSIDE G 40.876
+      LATE A 51.794\nLATE B 51.283\nLATE C 52.009\nLATE D 53.554\nLATE E 50.902\nLATE F 51.081
+      LATE G 51.557
+      TWIN A 61.813\nTWIN A2 61.032\nTWIN B 61.849\nTWIN C 61.842\nTWIN D 61.812\nTWIN E 60.417
+      FIVE A 71.807\nFIVE A2 71.807\nFIVE B 71.833\nFIVE C 72.433\nFIVE D 71.814\nFIVE E 70.419
+      THREE A 81.658\nTHREE B 82.200\nTHREE C 81.412\nTHREE D 81.668\nTHREE E 80.552\nTHREE F 81.487
+      THREE G 81.083\nTHREE H 80.021\nTHREE I 82.038\nTHREE MINE 80.963
+      MANY A 91.662\nMANY B 92.199\nMANY C 91.405\nMANY D 91.661\nMANY E 90.541\nMANY F 91.018
+      MANY G 91.080\nMANY H 90.025\nMANY I 92.012\nMANY MINE 90.969
+      FEW A 101.658\nFEW A2 101.671\nFEW B 101.911\nFEW C 101.404
+
+      """,
+  )
+  expect_quiet("model crust -o speeds")
+  expect_quiet("times speeds stations -o times")
+}
+
+fn expect_list(command: Str, stdout: Str) {
+  expect run_command(command) == CommandResult { stdout }
+}
+
+test "without a pick error, every arrival is used and nothing is flagged" with scenarios {
+  with_tool(() => {
+    prepare_mixed_events()
+    expect_list(
+      "locate times arrivals",
+      """
+        # event x y z origin rms stations
+        GOOD 4500 7500 2500 10.00333 0.00925 7
+        TOP 6500 5500 500 19.99668 0.00852 6
+        LOOSE 5500 4500 4500 29.93946 0.00318 4
+        SIDE 500 8500 1500 40.00008 0.01103 6
+        LATE 5500 2500 500 50.15793 0.50484 7
+        TWIN 4500 4500 500 59.79987 0.24527 5
+        FIVE 5500 4500 500 70.02265 0.17483 5
+        THREE 5500 6500 2500 79.99600 0.52141 10
+        MANY 6500 5500 500 89.78954 0.50998 10
+        FEW unlocated 3
+
+        """,
+    )
+  })
+}
+
+test "with a huge pick error, the region is the whole grid" with scenarios {
+  with_tool(() => {
+    prepare_mixed_events()
+    expect_list(
+      "locate times arrivals --pick-error 100",
+      """
+        # event x y z origin rms stations cells x0 y0 z0 x1 y1 z1 flags aside
+        GOOD 4500 7500 2500 10.00333 0.00925 7 864 0 0 0 12000 12000 6000 edge
+        TOP 6500 5500 500 19.99668 0.00852 6 864 0 0 0 12000 12000 6000 edge
+        LOOSE 5500 4500 4500 29.93946 0.00318 4 864 0 0 0 12000 12000 6000 edge
+        SIDE 500 8500 1500 40.00008 0.01103 6 864 0 0 0 12000 12000 6000 edge
+        LATE 5500 2500 500 50.15793 0.50484 7 864 0 0 0 12000 12000 6000 edge
+        TWIN 4500 4500 500 59.79987 0.24527 5 864 0 0 0 12000 12000 6000 edge
+        FIVE 5500 4500 500 70.02265 0.17483 5 864 0 0 0 12000 12000 6000 edge
+        THREE 5500 6500 2500 79.99600 0.52141 10 864 0 0 0 12000 12000 6000 edge
+        MANY 6500 5500 500 89.78954 0.50998 10 864 0 0 0 12000 12000 6000 edge
+        FEW unlocated 3
+
+        """,
+    )
+  })
+}
+
+test "a pick error that isn't in range is refused by name" with scenarios {
+  value = each("0", "0.000004", "100.00001", "-1", "nan", "soon")
+  with_tool(() => {
+    prepare_mixed_events()
+    result = run_command("locate times arrivals --pick-error {value}")
+    expect result.exit_code == 2 and result.stdout == "" and result.stderr.contains("--pick-error")
+  })
+}
+
+test "a loose position has a larger box, and a poor one is flagged" with scenarios {
+  with_tool(() => {
+    prepare_mixed_events()
+    list = run_command("locate times arrivals --pick-error 0.03").stdout
+    expect list.contains(
+      "LOOSE 5500 4500 4500 29.93946 0.00318 4 5 5000 4000 1000 6000 5000 6000 edge\n"
+    )
+    expect list.contains(
+      "FIVE 5500 4500 500 70.02265 0.17483 5 2 5000 4000 0 7000 5000 1000 poor\n"
+    )
   })
 }
