@@ -98,3 +98,12 @@ pub fn region(shape: Shape, all: [i128], most: i128) -> (Int, [Int; 3], [Int; 3]
 
   (count, low, high)
 }
+
+// Locates the picks afresh without each of these stations. Returns the least of the best misfits,
+// and the first station in the file that leaves it.
+pub fn worst_pick(grids: [List<u32>], picks: [Pick], stations: [u32]) -> (i128, u32) {
+  stations
+      .map(station => (best_fit(grids, picks.filter(pick => pick.station != station)).1, station))
+      .min()
+    else panic("there's a station to try")
+}

@@ -1,0 +1,65 @@
+import random
+import ./grid { Shape }
+import ./plain
+import ./samples {
+  Geology, Noise, any_cell, any_grids, any_picks, any_rock, chart_of, copy_out, times_in,
+}
+import ./stencil
+
+// It spoils up to three picks, and suspects either all of them or just some.
+fn expect_plain_omission(edit rng: random.Rng, shape: Shape, grids: [List<u32>], noise: Int) {
+  var picks = any_picks(edit rng, grids, grids.size, noise)
+  for _ in 0..rng.below(4) {
+    picks[rng.below(picks.size)].time += u32(rng.below([1, 20_000, 300_000_000][rng.below(3)]))
+  }
+
+  count = if rng.below(3) == 0 { 1 + rng.below(picks.size) } else { picks.size }
+  tree = chart_of(shape, grids)
+  found = search.sift(
+    tree,
+    trials(tree, picks[..count], picks[count..]),
+    (station, first, edit bytes) => copy_out(grids[station][first..], edit bytes),
+  )
+
+  expect found.filter_map(omission => omission.map(each => (each.misfit, each.station))).min()
+    == plain.worst_pick(grids, picks, picks[..count].map(pick => pick.station))
+}
+
+test "the worst pick is what locating afresh without each one finds" (
+  seed: u32,
+  geology: Geology,
+  noise: Noise,
+) {
+  set_time_limit(120s)
+  var rng = random.new(seed)
+  rock = any_rock(edit rng, geology)
+  grids = List.filled_by(6, _ => times_in(rock, any_cell(edit rng, rock.shape)))
+  expect_plain_omission(edit rng, rock.shape, grids, noise.ticks)
+}
+
+// With more than 16 picks they're tried in groups, and with more than 256 in groups of groups.
+test "so it is with dozens and hundreds of stations" {
+  set_time_limit(120s)
+  var rng = random.new(each(0..6))
+  (count, nx, ny) = each((16, 300, 1), (17, 20, 20), (40, 150, 1), (260, 9, 1))
+  shape = Shape { nx, ny, nz: 1, spacing: 1 }
+  expect_plain_omission(
+    edit rng,
+    shape,
+    any_grids(edit rng, shape, count),
+    each(Noise.all).ticks / 2 + 1,
+  )
+}
+
+// Here many stations tie. A float can't tell the late times apart, and with the huge steps the sums
+// don't fit in 64 bits.
+test "so it is in grids that no rock would give" (seed: u32) {
+  var rng = random.new(seed)
+  shape = Shape { nx: 1 + rng.below(18), ny: 1 + rng.below(3), nz: 1 + rng.below(2), spacing: 1 }
+  (base, step) = [(0, 1), (1_900_000_000, 1), (0, stencil.unreached - 1)][rng.below(3)]
+  grids = List.filled_by(6 + rng.below(20), _ => {
+    List.filled_by(shape.cell_count(), _ => u32(base + rng.below(2) * step))
+  })
+
+  expect_plain_omission(edit rng, shape, grids, 2)
+}
