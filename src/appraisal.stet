@@ -7,17 +7,20 @@ import ./grid_files { TimesFile }
 import ./pick_error { PickError }
 import ./region { Region, Tolerance }
 
-pub data Appraisal { region: Region, is_poor: Bool }
+// `aside` names the stations whose arrivals were set aside.
+pub data Appraisal { region: Region, is_poor: Bool, aside: List<Text> }
 
 // A search found no cell, though there had to be one. Only a file that has changed should do that.
 pub data Lost {}
 
-// An event that has no fit gets no appraisal.
+// The events and their fits have only the arrivals that are kept. One that has no fit gets no
+// appraisal.
 pub fn appraise(
   file: TimesFile,
   tree: Chart,
   all: [Event],
   fits: [Fit?],
+  asides: [List<Size>],
   error: PickError,
 ) -> List<Appraisal?> {
   require fits.size == all.size
@@ -37,6 +40,7 @@ pub fn appraise(
     appraisals[i] = Appraisal {
       region: regions[k] else fail Lost {},
       is_poor: error.is_poor(fit.misfit, all[i].arrivals.size),
+      aside: asides[i].map(station => file.stations[station]),
     }
   }
 

@@ -103,7 +103,7 @@ fn line(
   located_line(shape, event, best, heard, appraised)
 }
 
-// The fit is to every arrival, even if fewer stations count as having heard the event.
+// The fit is to every arrival that's kept, even if fewer stations count as having heard the event.
 fn located_line(shape: Shape, event: Event, fit: Fit, heard: Size, appraised: Appraisal?) -> Text {
   count = event.arrivals.size
   origin = event.first_time() + (2 * fit.total + count).floor_div(2 * count)
@@ -113,10 +113,12 @@ fn located_line(shape: Shape, event: Event, fit: Fit, heard: Size, appraised: Ap
 }
 
 fn appraisal_fields(shape: Shape, appraised: Appraisal) -> Text {
-  Appraisal { region, is_poor } = appraised
+  Appraisal { region, is_poor, aside } = appraised
   low = region.box.low.map(at => "{at * shape.spacing}")
   high = region.box.high.map(at => "{(at + 1) * shape.spacing}")
-  "{region.cell_count} {low.join(" ")} {high.join(" ")} {flags(region.is_on_edge(shape), is_poor)}"
+  marks = flags(region.is_on_edge(shape), is_poor)
+  names = aside.map(name => " {name}").join("")
+  "{region.cell_count} {low.join(" ")} {high.join(" ")} {marks}{names}"
 }
 
 table flags(is_on_edge: Bool, is_poor: Bool) -> Str {

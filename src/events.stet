@@ -66,6 +66,18 @@ pub fn Event.add(edit self, arrival: Arrival) {
   @arrivals.push(arrival)
 }
 
+// Returns the event as it would be if these stations hadn't heard it.
+pub fn Event.without(self, stations: [Size]) -> Event {
+  var rest = Event { name: @name }
+  for arrival in @arrivals {
+    if not stations.has(arrival.station) {
+      rest.add(arrival) catch _ { panic("an event's arrivals were all accepted once") }
+    }
+  }
+
+  rest
+}
+
 pub fn Event.first_time(self) -> Int {
   require not @arrivals.is_empty()
 

@@ -7,7 +7,7 @@ import parallel
 import random
 import system
 import tasks
-import ./appraisal { Lost }
+import ./appraisal { Appraisal, Lost }
 import ./catalog
 import ./chart { Chart }
 import ./closeup { Answer, Fit, estimates_hold, readings_match }
@@ -18,6 +18,7 @@ import ./layers
 import ./medium { Medium, TooSlow }
 import ./pick_error { PickError }
 import ./records { Invalid }
+import ./screening
 import ./search
 import ./simulation { Network }
 import ./sites
@@ -171,23 +172,36 @@ fn locate_events(options: Locate) {
   }
 
   file = reading(options.times, path => TimesFile.open(path))
-  (station_zeros, all, fits, appraisals) = file.unchanged_during(() => {
+  (station_zeros, found) = file.unchanged_during(() => {
     (tree, listed) = read_chart_and_events(options, file)
-    found = reading(options.times, _ => fit_events(file, tree, listed, options.min_stations))
-    appraised = if options.pick_error is some(error) {
-      some(reading(options.times, _ => appraisal.appraise(file, tree, listed, found, error)))
-    } else {
-      none
+    findings = findings_for(options, file, tree, listed) catch Invalid(e) {
+      fail Failure.refused(options.times.text(), e.message)
     }
 
-    (tree.station_zeros, listed, found, appraised)
+    (tree.station_zeros, findings)
   })
 
   // This comes after the check, since a changed file can leave an event with no fit.
-  report = catalog.report(file.shape, station_zeros, all, fits, options.min_stations, appraisals)
+  report = catalog.report(
+    file.shape, station_zeros, found.kept, found.fits, options.min_stations, found.appraisals,
+  )
   io.with_stdout(add => {
     for lines in report { add(lines) }
   })
+}
+
+// Each event with the arrivals that it keeps, and its fit to those.
+type Findings { kept: List<Event>, fits: List<Fit?>, appraisals: List<Appraisal?>? }
+
+fn findings_for(options: Locate, file: TimesFile, tree: Chart, take all: List<Event>) -> Findings {
+  first_fits = fit_events(file, tree, all, options.min_stations)
+  error = options.pick_error else return Findings { kept: all, fits: first_fits, appraisals: none }
+
+  asides = screening.bad_picks(file, tree, all, first_fits, error, options.min_stations)
+  kept = parallel.filled_by(all.size, i => all[i].without(asides[i]))
+  fits = fit_events(file, tree, kept, options.min_stations)
+  appraisals = appraisal.appraise(file, tree, kept, fits, asides, error)
+  Findings { kept, fits, appraisals }
 }
 
 fn fit_events(
@@ -241,6 +255,6 @@ fn check_output(out: cli.File, inputs: [cli.File]) {
 }
 
 // Adds the file's name to a complaint about its contents.
-fn reading<T: Owned, E>(file: cli.File, read: fn(Path) -> T fails Invalid | E) -> T {
+fn reading<T: Owned>(file: cli.File, read: fn(Path) -> T fails Invalid | io.Error) -> T {
   read(file.path()) catch Invalid(e) { fail Failure.refused(file.text(), e.message) }
 }

@@ -695,3 +695,167 @@ test "a loose position has a larger box, and a poor one is flagged" with scenari
     )
   })
 }
+
+test "up to three bad picks are set aside, and named" with scenarios {
+  with_tool(() => {
+    prepare_mixed_events()
+    expect_list(
+      "locate times arrivals --pick-error 0.03",
+      """
+        # event x y z origin rms stations cells x0 y0 z0 x1 y1 z1 flags aside
+        GOOD 4500 7500 2500 10.00333 0.00925 7 2 4000 7000 2000 5000 8000 4000 -
+        TOP 6500 5500 500 19.99668 0.00852 6 1 6000 5000 0 7000 6000 1000 -
+        LOOSE 5500 4500 4500 29.93946 0.00318 4 5 5000 4000 1000 6000 5000 6000 edge
+        SIDE 500 8500 1500 40.00008 0.01103 6 1 0 8000 1000 1000 9000 2000 edge
+        LATE 7500 4500 2500 49.99514 0.00482 6 3 7000 4000 2000 8000 5000 5000 - D
+        TWIN 5500 5500 1500 59.99677 0.00825 5 1 5000 5000 1000 6000 6000 2000 - A2
+        FIVE 5500 4500 500 70.02265 0.17483 5 2 5000 4000 0 7000 5000 1000 poor
+        THREE 4500 6500 2500 80.00102 0.00810 7 1 4000 6000 2000 5000 7000 3000 - H I B
+        MANY 6500 5500 500 89.78954 0.50998 10 1 6000 5000 0 7000 6000 1000 poor
+        FEW unlocated 3
+
+        """,
+    )
+  })
+}
+
+test "setting picks aside leaves the user's minimum" with scenarios {
+  with_tool(() => {
+    prepare_mixed_events()
+    expect_list(
+      "locate times arrivals --pick-error 0.03 --min-stations 7",
+      """
+        # event x y z origin rms stations cells x0 y0 z0 x1 y1 z1 flags aside
+        GOOD 4500 7500 2500 10.00333 0.00925 7 2 4000 7000 2000 5000 8000 4000 -
+        TOP unlocated 6
+        LOOSE unlocated 4
+        SIDE unlocated 6
+        LATE 5500 2500 500 50.15793 0.50484 7 1 5000 2000 0 6000 3000 1000 poor
+        TWIN unlocated 5
+        FIVE unlocated 5
+        THREE 4500 6500 2500 80.00102 0.00810 7 1 4000 6000 2000 5000 7000 3000 - H I B
+        MANY 6500 5500 500 89.78954 0.50998 10 1 6000 5000 0 7000 6000 1000 poor
+        FEW unlocated 3
+
+        """,
+    )
+  })
+}
+
+test "a sum just at a limit is within it, and a tie goes to the first station" with scenarios {
+  with_tool(() => {
+    var times = copy "quake-times 3 1 1 10 U T S R Q P\n".bytes
+    for time in [40, 42, 80, 40, 42, 20, 40, 38, 80, 40, 38, 20, 40, 40, 80, 40, 40, 20] {
+      times.put_le32(u32(time))
+    }
+
+    write_file("times", times)
+    write_file(
+      "arrivals",
+      """
+        RIM P 1.00040\nRIM Q 1.00040\nRIM R 1.00040\nRIM S 1.00040\nRIM T 1.00040\nRIM U 1.00036
+        PAST P 1.00040\nPAST Q 1.00040\nPAST R 1.00040\nPAST S 1.00040\nPAST T 1.00040
+        PAST U 1.00035
+        LIMIT P 1.00040\nLIMIT Q 1.00044\nLIMIT R 1.00042\nLIMIT S 1.00040\nLIMIT T 1.00040
+        LIMIT U 1.00034
+        OVER P 1.00040\nOVER Q 1.00046\nOVER R 1.00040\nOVER S 1.00035\nOVER T 1.00040
+        OVER U 1.00040
+        TIE P 1.00046\nTIE Q 1.00034\nTIE R 1.00040\nTIE S 1.00040\nTIE T 1.00040\nTIE U 1.00040
+
+        """,
+    )
+    expect_list(
+      "locate times arrivals --pick-error 0.00002",
+      """
+        # event x y z origin rms stations cells x0 y0 z0 x1 y1 z1 flags aside
+        RIM 5 5 5 0.99999 0.00001 6 2 0 0 0 20 10 10 edge
+        PAST 5 5 5 0.99999 0.00002 6 1 0 0 0 10 10 10 edge
+        LIMIT 5 5 5 1.00000 0.00003 6 1 0 0 0 10 10 10 edge
+        OVER 15 5 5 0.99999 0.00002 5 2 0 0 0 20 10 10 edge Q
+        TIE 5 5 5 1.00001 0.00002 5 2 0 0 0 20 10 10 edge Q
+
+        """,
+    )
+  })
+}
+
+// Stations in one cell count once. A station's cell is the one where its time is 0.
+fn plain_places(grids: [List<u32>], picks: [Pick]) -> Int {
+  Set.of(picks.map(pick => grids[pick.station].find(0) else (-1 - Int(pick.station)))).size
+}
+
+fn is_plainly_poor(grids: [List<u32>], picks: [Pick], e: Int) -> Bool {
+  plain.best_fit(grids, picks).1 > i128(2 * picks.size + 2) * e * e * picks.size
+}
+
+// Works out an event's line from the rules for a pick error of `e` ticks.
+fn plain_appraisal(shape: Shape, grids: [List<u32>], picks: [Pick], e: Int, minimum: Int) -> Text {
+  if plain_places(grids, picks) < minimum { return "unlocated {plain_places(grids, picks)}" }
+  var kept = copy picks, aside = ""
+  while is_plainly_poor(grids, kept, e) and picks.size - kept.size < 3 {
+    choices = kept.map(pick => pick.station).filter(station => {
+      plain_places(grids, kept.filter(pick => pick.station != station)) >= max(5, minimum)
+    })
+
+    if choices.is_empty() { break }
+    (_, worst) = plain.worst_pick(grids, kept, choices)
+    kept.retain(pick => pick.station != worst)
+    aside.add(" {station_name(worst)}")
+  }
+
+  is_poor = is_plainly_poor(grids, kept, e)
+  if is_poor { (kept, aside) = (copy picks, "") }
+  most = plain.best_fit(grids, kept).1 + i128(8) * e * e * kept.size
+  (count, low, high) = plain.region(shape, plain.misfits(grids, kept), most)
+  box = (low.map(at => 2 * at) + high.map(at => 2 * at + 2)).map(meters => "{meters}").join(" ")
+  is_edge =
+    low[..2].has(0) or high[0] + 1 == shape.nx or high[1] + 1 == shape.ny or high[2] + 1 == shape.nz
+  flags = ["-", "edge", "poor", "edge,poor"][Int(is_edge) + 2 * Int(is_poor)]
+  line = plain_line(shape, grids, kept, plain_places(grids, kept), minimum)
+  "{line} {count} {box} {flags}{aside}"
+}
+
+test "with a pick error, each line is what the rules give by trying every cell" (seed: u32)
+    with scenarios {
+  set_time_limit(120s)
+  var rng = random.new(seed)
+  [nx, ny, nz] = [[1, 1, 1], [5, 4, 3], [9, 9, 2], [3, 3, 17]][rng.below(4)]
+  shape = Shape { nx, ny, nz, spacing: 2 }
+  (e, minimum) = ([1, 3, 40, 300][rng.below(4)], [4, 4, 5, 6, 8][rng.below(5)])
+
+  // Some stations share a cell, and some have no 0.
+  var grids = List<List<u32>>()
+  for _ in 0..11 {
+    (home, delay) = (shape.cell_at(rng.below(nx * ny * nz)), Int(rng.below(4) == 0))
+    times = List.filled_by(nx * ny * nz, index => {
+      Cell { x, y, z } = shape.cell_at(index)
+      u32(
+        delay + (10_000 * ((x - home.x).pow(2) + (y - home.y).pow(2) + (z - home.z).pow(2))).isqrt()
+      )
+    })
+
+    grids.push(if rng.below(5) == 0 { grids.first() else times } else { times })
+  }
+
+  var arrivals = ""
+  var expected = "# event x y z origin rms stations cells x0 y0 z0 x1 y1 z1 flags aside\n"
+  for heard in 3..=grids.size {
+    source = rng.below(nx * ny * nz)
+    picks = rng.sample(List.filled_by(grids.size, station => u32(station)), heard).map(station => {
+      error = if rng.below(5) == 0 { rng.below(40 * e) - 20 * e } else { rng.below(2 * e) }
+      Pick { station, time: u32(50_000 + grids[station][source] + error) }
+    })
+
+    for pick in picks {
+      arrivals.add("E{heard} {station_name(pick.station)} 0.{pick.time}\n")
+    }
+
+    expected.add("E{heard} {plain_appraisal(shape, grids, picks, e, minimum)}\n")
+  }
+
+  with_tool(() => {
+    write_times([nx, ny, nz], grids)
+    write_file("arrivals", arrivals)
+    expect_list("locate times arrivals --pick-error {e}e-5 --min-stations {minimum}", expected)
+  })
+}

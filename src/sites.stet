@@ -41,6 +41,23 @@ pub fn count(arrivals: [Arrival], station_zeros: [Zeros]) -> Size {
   total
 }
 
+// Returns what the count would be if each arrival alone were left out.
+pub fn counts_without_each(arrivals: [Arrival], station_zeros: [Zeros]) -> List<Size> {
+  var in_cell = Map<Size, Int>()
+  for arrival in arrivals {
+    if station_zeros[arrival.station] is :at(cell) { in_cell.increment(cell) }
+  }
+
+  total = count(arrivals, station_zeros)
+  arrivals.map(arrival => {
+    if station_zeros[arrival.station] is :at(cell) and in_cell[cell] > 1 {
+      total
+    } else {
+      total - 1
+    }
+  })
+}
+
 spec fn cell_of(arrival: Arrival, station_zeros: [Zeros]) -> Size? {
   if station_zeros.get(arrival.station) is some(:at(cell)) { cell } else { none }
 }

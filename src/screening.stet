@@ -1,0 +1,92 @@
+// Sets bad picks aside.
+import parallel
+import ./appraisal { Lost }
+import ./catalog { MinStations }
+import ./chart { Chart }
+import ./closeup { Fit }
+import ./events { Event }
+import ./grid_files { TimesFile }
+import ./misfit { Pick }
+import ./pick_error { PickError }
+import ./sites
+import ./worst_pick { Omission, Trial }
+
+const max_aside = 3
+
+// Four stations fit some place whatever their picks are, so it takes five to show that they agree.
+const min_left = 5
+
+// Takes each event's fit to all its arrivals. Returns the stations that it sets aside, in order.
+pub fn bad_picks(
+  file: TimesFile,
+  tree: Chart,
+  all: [Event],
+  fits: [Fit?],
+  error: PickError,
+  min_stations: MinStations,
+) -> List<List<Size>> {
+  require fits.size == all.size
+
+  var asides = List.filled(all.size, List<Size>()), poor = List<Size>()
+  for i, found in fits {
+    if found is some(fit) and error.is_poor(fit.misfit, all[i].arrivals.size) { poor.push(i) }
+  }
+
+  least = max(min_left, min_stations)
+  for _ in 0..max_aside {
+    trials = parallel.map(poor, i => trials_for(tree, all[i].without(asides[i]), least))
+    var still_poor = List<Size>()
+    for k, worst in best_omissions(file, tree, trials) {
+      i = poor[k]
+      Omission { misfit, station } = worst else {
+        asides[i].clear()
+        continue
+      }
+
+      asides[i].push(station)
+      if error.is_poor(misfit, all[i].arrivals.size - asides[i].size) { still_poor.push(i) }
+    }
+
+    poor = still_poor
+  }
+
+  for i in poor { asides[i].clear() }
+  asides
+}
+
+// There are none if every pick is needed to keep `least` stations.
+fn trials_for(tree: Chart, event: Event, least: Size) -> List<Trial> {
+  left = sites.counts_without_each(event.arrivals, tree.station_zeros)
+  var suspects = List<Pick>(), others = List<Pick>()
+  for i, pick in event.picks() {
+    if left[i] >= least { suspects.push(pick) } else { others.push(pick) }
+  }
+
+  if suspects.is_empty() { [] } else { worst_pick.trials(tree, suspects, others) }
+}
+
+// Takes each event's trials. An event that has none gets no omission.
+fn best_omissions(
+  file: TimesFile,
+  tree: Chart,
+  take by_event: List<List<Trial>>,
+) -> List<Omission?> {
+  counts = by_event.map(trials => trials.size)
+  var all = List<Trial>()
+  for trials in take by_event { all.append(trials) }
+  found = file.sift(tree, all)
+
+  var omissions = List<Omission?>(), first = 0
+  for count in counts {
+    var best: Omission? = none
+    for each in found[first..][..count] {
+      if each is some(omission) { best = omission.better_of(best) }
+    }
+
+    if count > 0 and best is none { fail Lost {} }
+    omissions.push(best)
+    first += count
+  }
+
+  omissions
+}
