@@ -316,6 +316,13 @@ inline fn Probe.in_grid(self, shape: Shape) -> u64 {
 // Returns each cell's squared distance, less what rounding may have added to the sums. For a cell
 // that's outside the grid it means nothing.
 inline fn Probe.estimate(self, sheet: Sheet, picks: [Pick]) -> [Row; row_count] {
+  @sums(sheet, picks).spreads(picks.size, 1.0 - trend.allowance(picks.size))
+}
+
+// Of each cell's starts, which count from the probe's origin.
+type Sums { totals: [Row; row_count], squares: [Row; row_count] }
+
+inline fn Probe.sums(self, sheet: Sheet, picks: [Pick]) -> Sums {
   var totals = [[F32(0); lanes]; row_count], squares = [[F32(0); lanes]; row_count]
   (corner, pitch) = (sheet.offset(@x, @y), 4 * sheet.shape.nx)
   for pick in picks {
@@ -336,14 +343,20 @@ inline fn Probe.estimate(self, sheet: Sheet, picks: [Pick]) -> [Row; row_count] 
     }
   }
 
-  (kept, share) = (1.0 - trend.allowance(picks.size), 1.0 / F32(picks.size))
+  Sums { totals, squares }
+}
+
+// Returns each cell's squared distance, with its squares scaled to allow for rounding.
+inline fn Sums.spreads(self, count: Size, scale: F32) -> [Row; row_count] {
+  var spreads = @squares
+  share = 1.0 / F32(count)
   for i in 0..row_count {
     for k in 0..lanes {
-      squares[i][k] = (totals[i][k] * -share).mul_add(totals[i][k], squares[i][k] * kept)
+      spreads[i][k] = (@totals[i][k] * -share).mul_add(@totals[i][k], @squares[i][k] * scale)
     }
   }
 
-  squares
+  spreads
 }
 
 // Works out one cell's misfit exactly.
@@ -416,10 +429,33 @@ pub inline fn Probe.each_near_cell(self, sheet: Sheet, picks: [Pick], visit: fn(
 
   var open = @within_limit(@estimate(sheet, picks)) & @in_grid(sheet.shape)
   while open != 0 {
-    i = masks.first_set_bit(open)
-    visit(Cell { x: @x + i % side, y: @y + i / side, z: sheet.z })
+    visit(@cell_at(masks.first_set_bit(open), sheet.z))
     open = masks.clear_first_set_bit(open)
   }
+}
+
+// Returns a bit for each of those same cells: the ones that are surely within the limit, and then
+// the doubtful ones.
+pub inline fn Probe.sure_and_doubtful_cells(self, sheet: Sheet, picks: [Pick]) -> (u64, u64) {
+  require @is_on(sheet.shape, sheet.y, sheet.rows)
+
+  sums = @sums(sheet, picks)
+  room = trend.allowance(picks.size)
+  near = @within_limit(sums.spreads(picks.size, 1.0 - room)) & @in_grid(sheet.shape)
+  if near == 0 or @limit <= @blur { return (0, near) }
+
+  highs = sums.spreads(picks.size, 1.0 + room)
+  most = (@limit - @blur) * (@limit - @blur) * (1.0 - 16.0 * trend.rounding)
+  var below: u64 = 0
+  for i in 0..row_count {
+    below |= u64(masks.bitmask_x16(k => highs[i][k] < most)) << (i * lanes)
+  }
+
+  (near & below, near & ~below)
+}
+
+pub inline fn Probe.cell_at(self, bit: Size, z: Size) -> Cell {
+  Cell { x: @x + bit % side, y: @y + bit / side, z }
 }
 
 // The sheet has to have the cell.

@@ -9,8 +9,8 @@ table Scatter | ticks: Int {
   wild        | 600_000_000
 }
 
-// The proof of the search supposes this of the best cell.
-test "no cell is ruled out by a limit that it's within" (
+// The proof of the search supposes the first of these of the best cell.
+test "no cell is ruled out by a limit that it's within, or taken as sure at one that it isn't" (
   seed: u32,
   network: NetworkSize,
   scatter: Scatter,
@@ -34,4 +34,5 @@ test "no cell is ruled out by a limit that it's within" (
   least = plain.misfit_by_mean(picks.map(pick => Int(pick.time) - bases[pick.station]))
   probe = Probe.new(sheet, 0, 0, picks, F32((F64(least) / F64(count)).sqrt()))
   expect probe.within_limit(probe.estimate(sheet, picks)) == u64.max_value()
+  expect probe.sure_and_doubtful_cells(sheet, picks) == (0, u64.max_value())
 }

@@ -1,4 +1,6 @@
 // The cells that fit an event's arrivals nearly as well as its best one does.
+import masks
+import ./blocks { side }
 import ./chart { Chart }
 import ./closeup { Probe, Sheet }
 import ./grid { Cell, Shape }
@@ -15,9 +17,20 @@ fn Region.filling(box: Extent) -> Region {
   Region { cell_count, box }
 }
 
-inline fn Region.of_cell(cell: Cell) -> Region {
-  at: [Int; 3] = [cell.x, cell.y, cell.z]
-  Region { cell_count: 1, box: Extent { low: at, high: at } }
+// Takes a bit for each cell of a block at one depth, of which `corner` is the first.
+inline fn Region.of_cells(corner: Cell, cells: u64) -> Region {
+  require cells != 0
+
+  var columns = cells | (cells >> 32)
+  columns |= columns >> 16
+  columns = (columns | (columns >> 8)) & 0xff
+  low = [corner.x + columns.trailing_zeros(), corner.y + cells.trailing_zeros() / side, corner.z]
+  high = [
+    corner.x + 63 - columns.leading_zeros(),
+    corner.y + (63 - cells.leading_zeros()) / side,
+    corner.z,
+  ]
+  Region { cell_count: cells.count_ones(), box: Extent { low, high } }
 }
 
 // The two have no cell in common.
@@ -58,12 +71,21 @@ pub Tolerance is Inquiry {
     (found, take cover.blocks)
   }
 
-  inline fn look(self, sheet: Sheet, edit probe: Probe, edit found: Region?) {
-    probe.each_near_cell(sheet, @picks, cell => {
-      if sheet.starts(@picks, cell).misfit() <= @misfit {
-        found = Region.of_cell(cell).joined(found)
+  inline fn look(self, sheet: Sheet, probe: Probe, edit found: Region?) {
+    (sure, doubtful) = probe.sure_and_doubtful_cells(sheet, @picks)
+    var cells = sure, open = doubtful
+    while open != 0 {
+      bit = masks.first_set_bit(open)
+      if sheet.starts(@picks, probe.cell_at(bit, sheet.z)).misfit() <= @misfit {
+        cells |= u64(1) << bit
       }
-    })
+
+      open = masks.clear_first_set_bit(open)
+    }
+
+    if cells != 0 {
+      found = Region.of_cells(probe.cell_at(0, sheet.z), cells).joined(found)
+    }
   }
 
   fn join(edit found: Region?, more: Region) { found = more.joined(found) }

@@ -88,6 +88,6 @@ test "a region that waits for a later round is counted once" {
 test "the four sides and the bottom are edges, and the top isn't" {
   shape = Shape { nx: 3, ny: 4, nz: 5, spacing: 1 }
   cells = List.filled_by(shape.cell_count(), index => shape.cell_at(index))
-  expect cells.filter(cell => not Region.of_cell(cell).is_on_edge(shape))
+  expect cells.filter(cell => not Region.of_cells(cell, 1).is_on_edge(shape))
     == cells.filter(cell => cell.x == 1 and cell.y is 1 | 2 and cell.z < 4)
 }

@@ -16,7 +16,7 @@ pub trait Inquiry {
   start(self, tree: Chart) -> (Self.Finding?, List<u32>)
 
   // Takes in the cells of the probe's block that are at the sheet's depth.
-  look(self, sheet: Sheet, edit probe: Probe, edit found: Self.Finding?)
+  look(self, sheet: Sheet, probe: Probe, edit found: Self.Finding?)
 
   // Adds what other cells showed. The order mustn't matter.
   join(edit found: Self.Finding?, more: Self.Finding)
@@ -154,6 +154,6 @@ fn Stretch.errands<I: Inquiry>(
 
 simd fn run_errands<I: Inquiry>(sheet: Sheet, inquiries: [I], edit errands: [Errand<I.Finding>]) {
   for edit errand in errands {
-    inquiries[errand.inquiry].look(sheet, edit errand.probe, edit errand.found)
+    inquiries[errand.inquiry].look(sheet, errand.probe, edit errand.found)
   }
 }

@@ -36,7 +36,7 @@ pub Trial is Inquiry {
     (none, tree.cover(@others, @limit, may_fill: false).blocks)
   }
 
-  inline fn look(self, sheet: Sheet, edit probe: Probe, edit found: Omission?) {
+  inline fn look(self, sheet: Sheet, probe: Probe, edit found: Omission?) {
     probe.each_near_cell(sheet, @others, cell => {
       all = sheet.starts(@others, cell).plus(sheet.starts(@suspects, cell))
       for i, suspect in @suspects {
