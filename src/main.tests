@@ -472,8 +472,17 @@ fn Reader.run(self) -> Outcome {
 fn Reader.prepare(self) -> Outcome {
   prepare_row()
   write_file("arrivals", "one A 10.2\none B 10.1\none C 10.1\none D 10.2\n")
+
+  // With a bad pick, the grids are read to find it, to fit the rest and to count the region.
+  if self is :appraise {
+    write_file("six", "A 0 0 0\nB 125 0 0\nMID 250 0 0\nC 375 0 0\nD 500 0 0\nD2 500 0 0\n")
+    write_file("arrivals", "one A 2.2\none B 2.1\none MID 2\none C 2.1\none D 2.2\none D2 3\n")
+    expect_quiet("times speeds six -o times")
+  }
+
   outcome = @run()
   expect outcome.result.exit_code == 0
+  expect outcome.result.stdout.ends_with(" D2\n") == (self is :appraise)
   outcome
 }
 

@@ -80,6 +80,17 @@ for true_line, line in zip(truth, found):
 write("arrivals", quake("simulate times --events 2000 --noise 0.1 --heard 70"))
 assert quake("-j 1 locate times arrivals") == quake("-j 4 locate times arrivals")
 
+# So do their regions, whether those are a few cells or much of the grid, and their bad picks.
+for error in 0.02, 0.1, 0.5:
+    arguments = f"locate times arrivals --pick-error {error}"
+    assert quake(f"-j 1 {arguments}") == quake(f"-j 4 {arguments}")
+
+# With the greatest pick error, nothing is set aside, and a region is the whole grid.
+whole = f" {CELLS} 0 0 0 {NX * SPACING} {NY * SPACING} {NZ * SPACING} edge"
+assert quake("locate times arrivals --pick-error 100").splitlines()[1:] == [
+    line if "unlocated" in line else line + whole
+    for line in quake("locate times arrivals").splitlines()[1:]]
+
 # A second 0 is refused, however far it is from the first. The first station that has one is named.
 for station, index, count in (7, CELLS - 1, 1), (5, 0, 1), (2, CELLS // 2, 200_000):
     with open("times", "r+b") as file:

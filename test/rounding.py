@@ -1,9 +1,10 @@
 #!/usr/bin/env python3
-"""Checks that floats don't rule out the best cell, even with 200,000 stations.
+"""Checks that floats don't rule out the best cell or misplace a region's rim.
 
-There are only a few kinds of station, so that the roundings add up instead of canceling.
+It has up to 200,000 stations, of only a few kinds, so that roundings add up instead of canceling.
 """
 import array
+import math
 import os
 import random
 import subprocess
@@ -43,3 +44,16 @@ for count in [5000, 50_000, 200_000] * 10:
     found = subprocess.check_output([os.environ["PROGRAM"], "locate", "times", "arrivals"])
     line = found.splitlines()[1]
     assert int(line.split()[1]) // 2 == min(range(CELLS), key=lambda x: misfit(kinds, x)), line
+
+    # Of two pick errors a tick apart, only the greater takes in the middle cell.
+    misfits = [misfit(kinds, x) for x in range(CELLS)]
+    rim = math.isqrt((misfits[CELLS // 2] - min(misfits)) // (8 * count))
+    least = math.isqrt(min(misfits) // (count * (2 * count + 2))) + 1  # Or it's poor.
+    if not least <= rim < 10_000_000:
+        continue
+    for error in rim, rim + 1:
+        cells = [x for x in range(CELLS) if misfits[x] - min(misfits) <= 8 * error ** 2 * count]
+        found = subprocess.check_output(
+            [os.environ["PROGRAM"], "locate", "times", "arrivals", f"--pick-error={error}e-5"])
+        assert found.splitlines()[1].decode() == (
+            f"{line.decode()} {len(cells)} {2 * cells[0]} 0 0 {2 * cells[-1] + 2} 2 2 edge"), found
