@@ -2,7 +2,7 @@
 """Times a regional survey: 32 stations, 19 million cells and 50,000 events.
 
 Run it in an empty folder with 3 GB free, with the built program's path in PROGRAM. It prints each
-command's time and peak memory, and checks that it wrote what the program did before it was tuned.
+command's time and peak memory, and checks that what it writes hasn't changed.
 """
 import hashlib
 import os
@@ -62,3 +62,4 @@ with subprocess.Popen(simulate, stdout=subprocess.PIPE, text=True) as simulation
             file.write(line)
 assert simulation.returncode == 0
 timed("locate times arrivals", "printed", "9ccb1d1c155b97a3")
+timed("locate times arrivals --pick-error 0.05", "printed", "429885427dff7501")
