@@ -1,5 +1,4 @@
 // Says how far each event's position can be trusted.
-import parallel
 import ./chart { Chart }
 import ./closeup { Fit }
 import ./events { Event }
@@ -23,26 +22,48 @@ pub fn appraise(
   asides: [List<Size>],
   error: PickError,
 ) -> List<Appraisal?> {
-  require fits.size == all.size
-
-  var located = List<(Size, Fit)>()
-  for i, found in fits {
-    if found is some(fit) { located.push((i, fit)) }
+  require fits.size == all.size, asides.size == all.size
+  claim if succeeds {
+    result.size == all.size and name_all(result, fits, asides, file.stations)
   }
 
-  tolerances = parallel.map(located, ((i, fit)) => {
-    Tolerance { picks: all[i].picks(), misfit: error.tolerance(fit.misfit, all[i].arrivals.size) }
-  })
+  var tolerances = List<Tolerance>()
+  for i, found in fits {
+    fit = found else continue
+    picks = all[i].picks()
+    tolerances.push(Tolerance { misfit: error.tolerance(fit.misfit, picks.size), picks })
+  }
 
   regions = file.sift(tree, tolerances)
-  var appraisals = List<Appraisal?>.filled(all.size, none)
-  for k, (i, fit) in located {
+  var appraisals = List<Appraisal?>.filled(all.size, none), next = 0
+  for i, found in fits {
+    invariant name_all(appraisals[..i], fits, asides, file.stations)
+
+    fit = found else continue
     appraisals[i] = Appraisal {
-      region: regions[k] else fail Lost {},
+      region: regions[next] else fail Lost {},
       is_poor: error.is_poor(fit.misfit, all[i].arrivals.size),
       aside: asides[i].map(station => file.stations[station]),
     }
+
+    next += 1
   }
 
   appraisals
+}
+
+// Each event that has a fit names all the stations that it set aside.
+spec fn name_all(
+  appraisals: [Appraisal?],
+  fits: [Fit?],
+  asides: [List<Size>],
+  names: [Text],
+) -> Bool {
+  appraisals.size <= min(fits.size, asides.size) and every i, appraised in appraisals {
+    fits[i] is none or every station in asides[i] { is_named(station, appraised, names) }
+  }
+}
+
+pub spec fn is_named(station: Size, appraised: Appraisal?, names: [Text]) -> Bool {
+  appraised is some(each) and names.get(station) is some(name) and each.aside.has(name)
 }

@@ -68,6 +68,9 @@ pub fn Event.add(edit self, arrival: Arrival) {
 
 // Returns the event as it would be if these stations hadn't heard it.
 pub fn Event.without(self, stations: [Size]) -> Event {
+  claim result.name == @name
+  claim result.arrivals == @arrivals.filter(arrival => not stations.has(arrival.station))
+
   var rest = Event { name: @name }
   for arrival in @arrivals {
     if not stations.has(arrival.station) {

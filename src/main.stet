@@ -171,6 +171,13 @@ fn locate_events(options: Locate) {
     }
   }
 
+  // It names the stations that were set aside for those very events.
+  claim before catalog.report(_, _, reported, _, _, their_appraisals) {
+    any findings_for(_, _, _, _) returned made {
+      made.kept == reported and made.appraisals == their_appraisals
+    }
+  }
+
   file = reading(options.times, path => TimesFile.open(path))
   (station_zeros, found) = file.unchanged_during(() => {
     (tree, listed) = read_chart_and_events(options, file)
@@ -194,11 +201,41 @@ fn locate_events(options: Locate) {
 type Findings { kept: List<Event>, fits: List<Fit?>, appraisals: List<Appraisal?>? }
 
 fn findings_for(options: Locate, file: TimesFile, tree: Chart, take all: List<Event>) -> Findings {
+  claim if succeeds {
+    result.kept.size == all.size and result.fits.size == all.size
+  }
+
+  // No arrival is made up, and none is left out of a fit unless its station is named.
+  claim if succeeds {
+    every i, event in all {
+      kept = result.kept[i]
+      kept.name == event.name
+        and (every arrival in kept.arrivals { event.arrivals.has(arrival) })
+        and every arrival in event.arrivals {
+          kept.arrivals.has(arrival)
+            or result.fits[i] is none
+            or (result.appraisals is some(list)
+              and appraisal.is_named(arrival.station, list[i], file.stations))
+        }
+    }
+  }
+
+  // The pick error never changes which events are unlocated.
+  claim if succeeds {
+    every i, event in all {
+      (sites.count(result.kept[i].arrivals, tree.station_zeros) < options.min_stations)
+        == (sites.count(event.arrivals, tree.station_zeros) < options.min_stations)
+    }
+  }
+
   first_fits = fit_events(file, tree, all, options.min_stations)
   error = options.pick_error else return Findings { kept: all, fits: first_fits, appraisals: none }
 
   asides = screening.bad_picks(file, tree, all, first_fits, error, options.min_stations)
-  kept = parallel.filled_by(all.size, i => all[i].without(asides[i]))
+  kept = parallel.filled_by(
+    all.size,
+    i => screening.keep(all[i], asides[i], tree.station_zeros, options.min_stations),
+  )
   fits = fit_events(file, tree, kept, options.min_stations)
   appraisals = appraisal.appraise(file, tree, kept, fits, asides, error)
   Findings { kept, fits, appraisals }

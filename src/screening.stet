@@ -10,6 +10,7 @@ import ./misfit { Pick }
 import ./pick_error { PickError }
 import ./sites
 import ./worst_pick { Omission, Trial }
+import ./zeros { Zeros }
 
 const max_aside = 3
 
@@ -52,6 +53,27 @@ pub fn bad_picks(
 
   for i in poor { asides[i].clear() }
   asides
+}
+
+// Returns the event with the arrivals that it keeps.
+pub fn keep(
+  event: Event,
+  aside: [Size],
+  station_zeros: [Zeros],
+  min_stations: MinStations,
+) -> Event {
+  // Only an event that stays located, by five stations or more, ever loses an arrival.
+  claim result.arrivals == event.arrivals
+    or (sites.count(event.arrivals, station_zeros) >= min_stations
+      and sites.count(result.arrivals, station_zeros) >= max(5, min_stations))
+
+  kept = event.without(aside)
+  if aside.is_empty() { return kept }
+  fewest =
+    min(sites.count(event.arrivals, station_zeros), sites.count(kept.arrivals, station_zeros))
+  if fewest < max(min_left, min_stations) { panic("too few stations are left") }
+
+  kept
 }
 
 // There are none if every pick is needed to keep `least` stations.
