@@ -11,6 +11,15 @@ import ./trend { Extent }
 // Some cells, and the smallest box that holds them.
 pub data Region { cell_count: Size, box: Extent }
 
+// It counts just these cells, they're all in its box, and each face of the box touches one.
+spec fn Region.describes(self, cells: [[Int; 3]]) -> Bool {
+  @cell_count == cells.size and every axis in 0..3 {
+    (every cell in cells { @box.low[axis] <= cell[axis] <= @box.high[axis] })
+      and (any cell in cells { cell[axis] == @box.low[axis] })
+      and any cell in cells { cell[axis] == @box.high[axis] }
+  }
+}
+
 fn Region.filling(box: Extent) -> Region {
   var cell_count = 1
   for axis in 0..3 { cell_count *= box.high[axis] - box.low[axis] + 1 }
@@ -21,20 +30,47 @@ fn Region.filling(box: Extent) -> Region {
 inline fn Region.of_cells(corner: Cell, cells: u64) -> Region {
   require cells != 0
 
+  ((x0, x1), (y0, y1)) = (columns_of(cells), rows_of(cells))
+  low = [corner.x + x0, corner.y + y0, corner.z]
+  high = [corner.x + x1, corner.y + y1, corner.z]
+  Region { cell_count: cells.count_ones(), box: Extent { low, high } }
+}
+
+// Returns the first and the last that have a cell.
+inline fn columns_of(cells: u64) -> (Int, Int) {
+  require cells != 0
+  claim spans(result, cells, bit => bit % side) by bits
+
   var columns = cells | (cells >> 32)
   columns |= columns >> 16
   columns = (columns | (columns >> 8)) & 0xff
-  low = [corner.x + columns.trailing_zeros(), corner.y + cells.trailing_zeros() / side, corner.z]
-  high = [
-    corner.x + 63 - columns.leading_zeros(),
-    corner.y + (63 - cells.leading_zeros()) / side,
-    corner.z,
-  ]
-  Region { cell_count: cells.count_ones(), box: Extent { low, high } }
+  (columns.trailing_zeros(), 63 - columns.leading_zeros())
+}
+
+inline fn rows_of(cells: u64) -> (Int, Int) {
+  require cells != 0
+  claim spans(result, cells, bit => bit / side) by bits
+
+  (cells.trailing_zeros() / side, (63 - cells.leading_zeros()) / side)
+}
+
+spec fn spans(range: (Int, Int), cells: u64, place: fn(Int) -> Int) -> Bool {
+  (every bit in 0..64 {
+    if has_bit(cells, bit) { range.0 <= place(bit) <= range.1 }
+  })
+    and (any bit in 0..64 { has_bit(cells, bit) and place(bit) == range.0 })
+    and any bit in 0..64 { has_bit(cells, bit) and place(bit) == range.1 }
 }
 
 // The two have no cell in common.
 inline fn Region.joined(self, other: Region?) -> Region {
+  claim other is not none or result == self
+  claim every these: List<[Int; 3]>, those: List<[Int; 3]> {
+    if @describes(these) and other is some(more) and more.describes(those) {
+      result.describes(these + those)
+    }
+  }
+
   Region { cell_count, box } = other else return self
   var both = @box
   for axis in 0..3 {
@@ -47,11 +83,27 @@ inline fn Region.joined(self, other: Region?) -> Region {
 
 // The top is the ground, and isn't an edge.
 pub fn Region.is_on_edge(self, shape: Shape) -> Bool {
+  claim every cells: List<[Int; 3]> {
+    if @describes(cells) and every cell in cells { is_in_grid(cell, shape) } {
+      result == any cell in cells {
+        cell[0] == 0
+          or cell[0] == shape.nx - 1
+          or cell[1] == 0
+          or cell[1] == shape.ny - 1
+          or cell[2] == shape.nz - 1
+      }
+    }
+  }
+
   @box.low[0] == 0
     or @box.low[1] == 0
     or @box.high[0] == shape.nx - 1
     or @box.high[1] == shape.ny - 1
     or @box.high[2] == shape.nz - 1
+}
+
+spec fn is_in_grid(cell: [Int; 3], shape: Shape) -> Bool {
+  0 <= cell[0] < shape.nx and 0 <= cell[1] < shape.ny and 0 <= cell[2] < shape.nz
 }
 
 // Asks for the cells whose misfit is no greater than this.
