@@ -21,6 +21,35 @@ The last command prints this, which you can compare with tmp/truth:
 
 A line has the center of the event's cell, when it began, the root mean square of its residuals, and how many stations heard it. Stations that share a cell count as one, though every arrival is used. An event needs four, or more if you ask with `--min-stations`. Every command takes `--threads N` and `--help`. The exit code is 1 if an input's contents are refused, and 2 for a wrong option or a file that can't be read or written.
 
+## How far to trust a position
+
+Tell `locate` how far off a good arrival usually is, with `--pick-error SECONDS`, from 0.00001 to 100. Call that e. Here one pick is made 2 s late:
+
+    tmp/quake simulate tmp/times --events 4 --noise 0.02 --heard 90 |
+      awk '$1 == "E2" && $2 == "EAST" { $3 = sprintf("%.5f", $3 + 2) } 1' > tmp/late
+    tmp/quake locate tmp/times tmp/late --pick-error 0.02
+
+Without the option, that pick would move E2 by 6 km. With it, this is printed:
+
+    # event x y z origin rms stations cells x0 y0 z0 x1 y1 z1 flags aside
+    E1 2750 10750 21250 31.26455 0.00807 5 12 1500 10000 19500 4000 12000 22000 -
+    E2 33750 26750 17250 83.47450 0.01726 6 4 33500 26500 16500 34000 27000 18500 - EAST
+    E3 41250 49750 20750 128.61406 0.01275 6 8 41000 49000 19500 42000 50500 22500 -
+    E4 31750 15750 2250 202.87774 0.01931 7 6 31500 15500 0 32000 16000 3000 -
+
+A cell's *sum* is the sum of its squared residuals, and n arrivals are *poor* if their best cell's sum is more than (2n + 2) × e². The first seven columns are what `locate` gives for the arrivals that are kept. The others are:
+
+| Column | What it has |
+|-|-|
+| `cells` | The size of the event's *region*, which is every cell whose sum is at most 8 × e² more than the best cell's. It may be in several pieces |
+| `x0` to `z1` | The smallest box that holds those cells whole, in meters |
+| `flags` | `edge` if the region reaches a side or the bottom of the grid, so that the event may have begun outside. `poor` if setting arrivals aside couldn't mend them, in which case all are kept. Both are `edge,poor`, and neither is `-` |
+| `aside` | The stations whose arrivals were set aside, if any, in the order that they went |
+
+While an event's arrivals are poor, the one whose absence leaves the smallest best sum is set aside, up to three in all. At least five stations have to be left, and at least `--min-stations`.
+
+**The box is no guarantee.** It shows where the grids' times fit the arrivals, and those times have errors of their own. So e has to cover the errors of the rock model and of the grid too, and not just those of picking. If it's too small, the boxes are too small, and good arrivals are set aside or flagged as poor. And with only four stations, a bad pick often fits some wrong place well, and isn't flagged.
+
 ## Files
 
 Positions are in whole meters from the grid's top corner, and z is depth. Speeds are in whole meters a second. The text files are in UTF-8, and `#` starts a comment. Every line ends in LF, CR LF or CR, even the last.
@@ -52,6 +81,7 @@ NOTES.md also has two ways to change a file during a run that aren't noticed.
 - The grid is cut into blocks of 8 × 8 × 8, most of which keep their times in 16 bits (src/blocks.stet). Those on one diagonal plane run together, across vector lanes (src/batch.stet) and any spare threads (src/sweeping.stet). A block is skipped unless a change could lower one of its times, and it waits while a quicker wave might still overtake that change (src/agenda.stet).
 - One core writes a station's grid while the others compute the next stations (src/survey.stet).
 - The misfit is least squares, with the origin time solved for (src/misfit.stet). `locate` reads the grids twice, and never holds them. The first pass fits a linear trend to each block's times (src/trend.stet), and a tree of those rules out all but a few blocks for each event (src/chart.stet). The second pass looks at every cell of those blocks (src/search.stet, src/closeup.stet). Floats only rule cells out, with room for their rounding, and the rest are compared in whole numbers.
+- With a pick error it reads the grids again: to find each round's bad picks (src/screening.stet, src/worst_pick.stet), to fit the arrivals that are kept, and to count the regions (src/region.stet, src/sifting.stet). Picks are tried in groups, so a dense array doesn't take a search for each one. Boxes and cells that are inside a region by more than floats can be off are counted as they are, and its rim is compared in whole numbers.
 
 slow/survey.py times a survey of 400 × 400 × 120 cells, 32 stations and 50,000 noisy events. On four cores with AVX-512:
 
@@ -59,8 +89,9 @@ slow/survey.py times a survey of 400 × 400 × 120 cells, 32 stations and 50,000
 |-|-|-|-|
 | `times` | 1.2 s, most of which is writing 2.5 GB | 140 MB | About 2 bytes a cell for each thread. It's 4 where a cell takes over 0.05 s to cross, and rock that varies from cell to cell adds up to 4 more, once. Each side is rounded up to a multiple of 8, so a grid that's one cell thick takes about 32 |
 | `locate` | 0.6 s, if the file is in the system's cache | 80 MB | About 1 byte for every 25 cells for each station, and some hundreds for each event |
+| `locate --pick-error 0.05` | 3 s, likewise | 115 MB | The same, and up to a few hundred bytes for each arrival of an event that's poor |
 
-With only AVX2 they take 2.2 s and 0.9 s.
+With only AVX2 they take 2.2 s, 0.9 s and 3.4 s. One pick in twenty is bad there. A pick error that makes every event poor takes 10 s, and one of 1 to 3 s, whose regions have millions of cells, takes 17 to 31 s. Those need up to 240 MB.
 
 ## What's proved
 
@@ -68,7 +99,7 @@ These are about the functions that the commands call, and hold for every input o
 
 **A sweep never increases a cell's time** (`Field.sweep`). That covers loading the blocks, updating them, packing them into 16 bits and storing them, with any number of threads. Unpacking a row of blocks gives those same times as bytes. Putting the rows in order in the file is only tested.
 
-**Each event that enough stations heard gets the cell with the smallest misfit, if three bounds in floats hold** (`fit_events` in src/main.stet). Of cells that tie, it gets the first in the grid's order. The misfit is exact, and is least squares. The tree leaves out no block, and no step that sorts, shares out or merges the work loses the best cell. The proof stops at two places:
+**Each event that enough stations heard gets the cell with the smallest misfit, if three bounds in floats hold** (`fit_events` in src/main.stet). With a pick error, that's for the arrivals that it keeps. Of cells that tie, it gets the first in the grid's order. The misfit is exact, and is least squares. The tree leaves out no block, and no step that sorts, shares out or merges the work loses the best cell. The proof stops at two places:
 
 - It supposes these three things, which are only tested. A cell's distance is the root of the sum of its squared residuals.
   - `Group.outlook` gives no box that has the best cell a lower bound above that cell's distance.
@@ -79,6 +110,12 @@ These are about the functions that the commands call, and hold for every input o
 - It's about the times that were read, and supposes that they all come from one set of grids. Finding them in the file, and noticing that the file has changed, are only tested.
 
 **An event is listed as unlocated exactly when fewer stations heard it than the minimum, with those in one cell counted once** (`line` in src/catalog.stet, and src/sites.stet). However many stations a few cells have, they never count as more than those few, and no station counts twice. That doesn't depend on floats. The list has every event's line, in order, made from the search's own fits. That a well-heard event has a fit is checked on every call: if a bound ever ruled out all its cells, `locate` would print no events and exit with 101. Finding each station's cell in the whole of its grid, gathering each event's arrivals from the file, the numbers on a located event's line, and printing the list, are only tested.
+
+**No arrival is left out of a fit unless its station is among those that the event's line is given to name** (`findings_for` in src/main.stet), and none is made up. Writing the names on the line is only tested, and so is choosing which arrivals to set aside.
+
+**A pick error never changes which events are unlocated,** and an event that loses an arrival still has five stations (`keep` in src/screening.stet). That's checked on every call: if the choice of bad picks ever broke it, `locate` would print no events and exit with 101.
+
+**Three steps in making a region** are proved, but that a region has just the right cells is only tested (src/region.stet). The first and last row and column of a block's cells at one depth are found rightly. Joining two parts that have the right count and the smallest box gives the same for both together. And given such a box, `edge` is flagged exactly if one of the cells is on a side or the bottom.
 
 **No position or simulated arrival is made until the check for zeroed times has passed** (the top of src/main.stet). Each piece that it's given is rightly found to have no 0, one or several, and the check fails exactly if a station was found to have several (src/zeros.stet). That the pieces take in every cell once, adding them up, and which station is named, are only tested.
 
@@ -94,6 +131,7 @@ These are about the functions that the commands call, and hold for every input o
 - The grids and the list of events are the same at any thread count, in the built program.
 - The three bounds hold, with up to 999 stations, even where every rounding goes the same way. Real searches are checked against the very conditions that the proof supposes.
 - The search finds the cell that trying them all does, with hundreds of stations, in the built program too. On a grid of one row, that's tested with up to 200,000.
+- With a pick error, each line is what trying every cell gives, with the rest located afresh without each arrival in turn. So every cell of a region is counted once and lies in its box, and no other counts or widens it. That's tested with up to 300 stations in the built program, at several thread counts, and a region's rim with up to 200,000 on a grid of one row.
 - A command prints and saves nothing and exits with 2 if its file of speeds or times changes in place, at any step of reading it. NOTES.md has two kinds of change that it misses.
 - Every line of arrivals, other than a blank or a comment, is used or refused.
 - A file of times is refused just if a station's grid has two zeros, wherever they are, and the finest, fastest grid that `times` can write still opens.
