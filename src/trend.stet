@@ -3,7 +3,6 @@
 //
 // Trends are floats, so each step allows for its own rounding. They only ever rule cells out. Those
 // that are left are compared in whole numbers.
-import arrays
 import masks
 import ./blocks { block_size, side }
 import ./misfit { Pick }
@@ -444,7 +443,8 @@ pub inline fn Group.all_below(self, picks: [Pick], boxes: u64, limit: F32) -> u6
     if below == 0 { break }
     var spot = @reaches
     for axis in 0..3 {
-      if (corner >> axis) & 1 == 1 { spot[axis] = arrays.map(spot[axis], reach => -reach) }
+      if (corner >> axis) & 1 == 0 { continue }
+      for edit at in spot[axis] { at = -at }
     }
 
     most = @at_most(picks, spot)

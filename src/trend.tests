@@ -61,9 +61,8 @@ fn Scene.distances(self, k: Size) -> [F64; 2] {
     plain.misfit_by_mean(@picks.map(pick => Int(pick.time) - @times[pick.station][k][i]))
   })
 
-  arrays.map([misfits.min(), misfits.max()], misfit => {
-    (F64(misfit else panic("a block has cells")) / F64(@picks.size)).sqrt()
-  })
+  all = misfits.sorted().map(misfit => (F64(misfit) / F64(@picks.size)).sqrt())
+  [all[0], all[block_size - 1]]
 }
 
 fn Scene.expect_bounds(self) {
