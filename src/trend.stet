@@ -1,8 +1,8 @@
 // A station's travel times across a box of cells are close to a linear function of position. A
 // trend is that function, with how far the times stray from it.
 //
-// Trends are floats, so each step allows for its own rounding. They only ever rule cells out. Those
-// that are left are compared in whole numbers.
+// Trends are floats, so each step allows for its own rounding. They only settle the cells that are
+// clearly beyond a limit or within it. Those that are left are compared in whole numbers.
 import masks
 import ./blocks { block_size, side }
 import ./misfit { Pick }
