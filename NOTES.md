@@ -1,7 +1,7 @@
 # Notes
 
 ## Open questions about the spec
-None.
+- Should a second arrival of one event at one station, with a different time, be passed over as a repeat is? For now it refuses the file. It may be a corrected pick, or another event with the same name, and dropping it unnamed would break rules 4 and 7.
 
 ## Rules that must always hold
 1. A sweep never increases a cell's time.
@@ -10,9 +10,10 @@ None.
 4. Each event gets the cell with the smallest misfit for the arrivals that it keeps. No arrival is left out unless its station is named on the event's line.
 5. An event that too few stations heard is reported as unlocated, and no other event is. Stations in one cell count as one. `--pick-error` never changes which events are unlocated.
 6. Input that's malformed, cut short or out of range is refused with a reason, and never turned into a position. There are no checksums, so damage that leaves a file well formed goes unnoticed, and can move an event. That's a number or a name that's changed but still allowed, zeros that leave each station's grid with at most one time of 0, and a text file that has lost whole lines or is cut exactly between two.
-7. Every line of arrivals, other than a blank or a comment, is either used or refused. None turns into an event's name.
+7. Every line of arrivals, other than a blank or a comment, is either used or refused, unless it repeats an arrival that's used. None turns into an event's name.
 8. No position or simulated arrival comes from a file in which a station's grid has two times of 0.
 9. Every cell of an event's region is counted once and lies in its box, and no other cell counts or widens the box, at any thread count.
+10. A repeat never counts as another station, and never weighs twice in a position, an origin, an rms or a region. The list is the one that the file would give without its repeats.
 
 ## Other rules
 - The misfit is least squares: the sum of the squared residuals, at the origin time that makes that sum least. So without `--pick-error`, one bad pick can pull an event far away.
@@ -34,7 +35,8 @@ None.
 - A byte order mark is skipped at the start of any line, so text files can be joined with `cat`.
 - An event's name may not have an invisible character, such as a control character, a no-break space or a zero-width joiner. Otherwise, names are compared byte for byte.
 - `simulate` prints `EVENT unheard` for an event that no station heard. The word has to be in lower case. A name alone is refused, even in a file that an earlier `simulate` wrote.
-- One wrong line refuses a whole file of arrivals. That includes an unknown station, a second arrival of one event at one station, and two arrivals of one event that are 20,000 seconds or more apart.
+- A repeat is a line with the same event, station and time as an earlier one, once both times are rounded to ticks. It's passed over with no message.
+- One wrong line refuses a whole file of arrivals. That includes an unknown station, a second arrival of one event at one station with a different time, even by a tick, and two arrivals of one event that are 20,000 seconds or more apart.
 - A file of times is refused for a second 0 in any station's grid, even one that no event uses, and the message names the first such station in the file. If the file also has a time that's out of range, that's reported instead.
 - If the search ever found no cell or no region for an event that enough stations heard, `locate` would print no events and exit with 101. Only an unnoticed change to the file of times is known to do that.
 - Events are listed in the order that they're first named.
