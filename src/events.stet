@@ -1,5 +1,5 @@
 // The recorded arrivals. Each line is EVENT STATION SECONDS, in any order, or EVENT unheard to name
-// one that no station may have heard.
+// one that no station may have heard. An arrival that's repeated counts once.
 import unicode
 import ./misfit { Pick }
 import ./records { Invalid }
@@ -14,13 +14,13 @@ const max_seconds = 10_000_000_000
 pub type Instant = Int where it.abs() <= max_seconds * stencil.ticks_per_second
 pub data Arrival { station: Size, time: Instant }
 
-// An event's first few arrivals are quicker to look through than a set, and most have no more.
+// An event's first few arrivals are quicker to look through than a map, and most have no more.
 const scanned_count = 64
 
 pub type Event {
   pub name: Text,
   pub readonly arrivals: List<Arrival> = [],
-  later_stations: Set<Size> = Set(),  // Of the arrivals after those.
+  later_times: Map<Size, Instant> = Map(),  // Of the arrivals after those, by station.
 
   // The least and the greatest of the arrivals' times, if there are any.
   earliest: Instant = 0,
@@ -30,7 +30,12 @@ pub type Event {
   claim every i in 0..@arrivals.size {
     every j in 0..i { @arrivals[i].station != @arrivals[j].station }
   }
-  claim every i in scanned_count..@arrivals.size { @later_stations.has(@arrivals[i].station) }
+  claim every i in scanned_count..@arrivals.size {
+    @later_times.get(@arrivals[i].station) == @arrivals[i].time
+  }
+  claim every station: Size {
+    if @later_times.get(station) is some(time) { @arrivals.has(Arrival { station, time }) }
+  }
 
 pub fn Event.new(take name: Text) -> Event {
   // Such a name would look like another event's, or like a whole line of that event's arrivals.
@@ -45,12 +50,17 @@ pub fn Event.new(take name: Text) -> Event {
 }
 
 pub fn Event.add(edit self, arrival: Arrival) {
-  // An arrival is either refused or counted.
-  claim @arrivals == if succeeds { old @arrivals + [arrival] } else { old @arrivals }
+  // A repeat is never refused, and changes nothing.
+  claim if (old @arrivals).has(arrival) { succeeds and self == old self }
 
-  if @arrivals.first_items(scanned_count).any(other => other.station == arrival.station)
-      or @later_stations.has(arrival.station) {
-    fail Invalid { message: "{@name} already has an arrival at this station" }
+  // Any other arrival is either refused or counted.
+  claim if not (old @arrivals).has(arrival) {
+    @arrivals == if succeeds { old @arrivals + [arrival] } else { old @arrivals }
+  }
+
+  if @time_at(arrival.station) is some(time) {
+    if time == arrival.time { return }
+    fail Invalid { message: "{@name} already has an arrival at this station, at a different time" }
   }
 
   if @arrivals.is_empty() { (@earliest, @latest) = (arrival.time, arrival.time) }
@@ -62,8 +72,16 @@ pub fn Event.add(edit self, arrival: Arrival) {
   }
 
   (@earliest, @latest) = (earliest, latest)
-  if @arrivals.size >= scanned_count { @later_stations.add(arrival.station) }
+  if @arrivals.size >= scanned_count { @later_times[arrival.station] = arrival.time }
   @arrivals.push(arrival)
+}
+
+fn Event.time_at(self, station: Size) -> Instant? {
+  for arrival in @arrivals.first_items(scanned_count) {
+    if arrival.station == station { return arrival.time }
+  }
+
+  @later_times.get(station)
 }
 
 // Returns the event as it would be if these stations hadn't heard it.

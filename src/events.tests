@@ -40,6 +40,48 @@ test "in any order of lines, each event gets just its own arrivals" (seed: u32) 
   }
 }
 
+test "a repeat is passed over, however it's written" {
+  repeat = each(
+    "e A 11.811",
+    " e\tA   11.81100  # checked",
+    "\u{feff}e A +011.811\r",
+    "e A 11811e-3",
+    "e A 11.811004",
+    "e A 11.810996",
+  )
+  expect parse("e A 11.811\n{repeat}\nf A 11.811\ne B 11.811\n{repeat}\n", names)
+    == parse("e A 11.811\nf A 11.811\ne B 11.811\n", names)
+}
+
+test "wherever repeats come, the events are those of the file without them" (seed: u32) {
+  var rng = random.new(seed), lines = List<Text>(), joined = ""
+  stations = List.filled_by(2 * scanned_count, station => "S{station}")
+  for name, count in Map.of_pairs([("few", 3), ("some", scanned_count), ("all", stations.size)]) {
+    for station in 0..count { lines.push("{name} S{station} {rng.below(5) - 2}\n") }
+  }
+
+  rng.shuffle(edit lines)
+  for i, line in lines {
+    joined.add(line)
+    for _ in 0..rng.below(3) { joined.add(lines[rng.below(i + 1)]) }
+  }
+
+  expect parse(joined, stations) == parse(lines.join(""), stations)
+}
+
+test "at any of an event's stations, a time that's a tick off isn't a repeat" {
+  stations = List.filled_by(scanned_count + 3, station => "S{station}")
+  text = List.filled_by(stations.size, station => "e S{station} {station}\n").join("")
+  for station in 0..stations.size {
+    for off in [-1, 1] {
+      other = "e S{station} {Seconds.units(station * stencil.ticks_per_second + off)}\n"
+      expect parse(text + text + other, stations) fails Invalid {
+        message: "line 135: e already has an arrival at this station, at a different time",
+      }
+    }
+  }
+}
+
 test "a line is an arrival, says that an event is unheard, or is refused" {
   words = ["", "one", "B", "2", "unheard", "Unheard"]
   separator = each(" ", "\t", ",", ", ", ";", "|", ":", "")
@@ -115,7 +157,8 @@ test "an arrival is refused just when it clashes with an earlier one" (seed: u32
     time = start + rng.below(3) * (stencil.unreached / 2) + rng.below(2)
     arrival = Arrival { station: rng.below(300), time }
     clashes = event.arrivals.any(other => {
-      other.station == arrival.station or (other.time - time).abs() >= stencil.unreached
+      (other.station == arrival.station and other.time != time)
+        or (other.time - time).abs() >= stencil.unreached
     })
 
     if clashes { expect event.add(arrival) fails Invalid { .. } } else { event.add(arrival) }
@@ -141,7 +184,8 @@ test "each mistake is named" {
   }
 
   expect refusal("e C 1") == "line 1: there's no station C"
-  expect refusal("e A 1\ne A 1") == "line 2: e already has an arrival at this station"
+  expect refusal("e A 1\ne A 1.00001")
+    == "line 2: e already has an arrival at this station, at a different time"
   expect refusal("e A 1\ne B 20000.99999") == "accepted"
   expect refusal("e A 1\ne B 20001")
     == "line 2: e has arrivals that are 20000 seconds or more apart"
