@@ -45,6 +45,11 @@ for stations in 4, 1000, 20_000, STATIONS:
         ratio = cost_of_each(arrivals, len(arrivals)) / usual
         assert ratio < 15, f"{stations} stations, {order}: an arrival takes {ratio:.0f} times as long"
 
+    # A file that's joined to itself is as long as those, and only half of it counts.
+    half = by_event[:len(by_event) // 2]
+    ratio = cost_of_each(half + half, len(half)) / usual
+    assert ratio < 15, f"{stations} stations, repeated: an arrival takes {ratio:.0f} times as long"
+
 # They're all in it, so each event counts one.
 write_times(0)
 ratio = cost_of_each(heard_by_all(4, STATIONS), 4) / usual
