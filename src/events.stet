@@ -58,6 +58,9 @@ pub fn Event.add(edit self, arrival: Arrival) {
     @arrivals == if succeeds { old @arrivals + [arrival] } else { old @arrivals }
   }
 
+  // No pick is lost unnoticed: one that's accepted is there, with its own time.
+  claim if succeeds { @arrivals.has(arrival) }
+
   if @time_at(arrival.station) is some(time) {
     if time == arrival.time { return }
     fail Invalid { message: "{@name} already has an arrival at this station, at a different time" }
