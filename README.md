@@ -58,11 +58,19 @@ Positions are in whole meters from the grid's top corner, and z is depth. Speeds
 |-|-|
 | Layers | `grid NX NY NZ SPACING`, then `layer TOP SPEED` for each layer from the top down, and any number of `box X0 Y0 Z0 X1 Y1 Z1 SPEED` |
 | Stations | `NAME X Y Z` on each line |
-| Arrivals | `EVENT STATION SECONDS` on each line, in any order and on any one clock. `EVENT unheard` names an event that no station need have heard, and takes away none of its arrivals. Any other line is refused |
+| Arrivals | `EVENT STATION SECONDS` on each line, in any order and on any one clock. `EVENT unheard` names an event that no station need have heard, and takes away none of its arrivals. A repeat is passed over. Any other line is refused |
 | Speeds | The line `quake-speeds NX NY NZ SPACING`, and then a u16 for each cell. Write this yourself if layers and boxes won't do |
 | Times | The line `quake-times NX NY NZ SPACING NAME...`, and then for each station a u32 for each cell, in ticks of 10 µs |
 
 The numbers in the last two are little-endian, with x changing fastest and z slowest. A station's time is 0 only in its own cell, so `locate` and `simulate` refuse a file in which any station's grid has two zeros.
+
+### Repeated arrivals
+
+Exports that overlap can be joined with `cat`. A line is a *repeat* if an earlier one, anywhere in the file, has the same event, station and time. The first one stands, and the repeat is passed over with no message, so the list is the one that the file would give without it, with any options. Spacing and comments don't matter, and times are compared after rounding to 10 µs, so `11.81100` repeats `11.811`.
+
+A *different* time for the same event and station isn't a repeat, even if one export has only rounded it to fewer places. `locate` can't tell which is right, so it refuses the file and gives the later line's number:
+
+    quake: joined: line 36: E5 already has an arrival at this station, at a different time
 
 ### Damage that goes unnoticed
 
@@ -111,6 +119,8 @@ These are about the functions that the commands call, and hold for every input o
 
 **An event is listed as unlocated exactly when fewer stations heard it than the minimum, with those in one cell counted once** (`line` in src/catalog.stet, and src/sites.stet). However many stations a few cells have, they never count as more than those few, and no station counts twice. That doesn't depend on floats. The list has every event's line, in order, made from the search's own fits. That a well-heard event has a fit is checked on every call: if a bound ever ruled out all its cells, `locate` would print no events and exit with 101. Finding each station's cell in the whole of its grid, gathering each event's arrivals from the file, the numbers on a located event's line, and printing the list, are only tested.
 
+**An event never has two arrivals at one station, and adding a repeat leaves it just as it was** (`Event.add` in src/events.stet). A repeat is never refused. Any other arrival is either added or refused, so none is taken for a repeat and lost. Which of those are refused is only tested, and so is reading each line's event, station and time.
+
 **No arrival is left out of a fit unless its station is among those that the event's line is given to name** (`findings_for` in src/main.stet), and none is made up. Writing the names on the line is only tested, and so is choosing which arrivals to set aside.
 
 **A pick error never changes which events are unlocated,** and an event that loses an arrival still has five stations (`keep` in src/screening.stet). That's checked on every call: if the choice of bad picks ever broke it, `locate` would print no events and exit with 101.
@@ -133,6 +143,6 @@ These are about the functions that the commands call, and hold for every input o
 - The search finds the cell that trying them all does, with hundreds of stations, in the built program too. On a grid of one row, that's tested with up to 200,000.
 - With a pick error, each line is what trying every cell gives, with the rest located afresh without each arrival in turn. So every cell of a region is counted once and lies in its box, and no other counts or widens it. That's tested with up to 300 stations in the built program, at several thread counts, and a region's rim with up to 200,000 on a grid of one row.
 - A command prints and saves nothing and exits with 2 if its file of speeds or times changes in place, at any step of reading it. NOTES.md has two kinds of change that it misses.
-- Every line of arrivals, other than a blank or a comment, is used or refused.
+- Every line of arrivals, other than a blank or a comment, is used, refused or passed over as a repeat. A file gives the same events with its repeats as without them, and one that's joined to itself takes about as long as any other of its length, with up to 100,000 stations.
 - A file of times is refused just if a station's grid has two zeros, wherever they are, and the finest, fastest grid that `times` can write still opens.
 - The origin time and the residual, the simulator, and all other reading and printing, including the refusal of bad input.
