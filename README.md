@@ -103,43 +103,43 @@ With only AVX2 they take 2.2 s, 0.9 s and 3.4 s. One pick in twenty is bad there
 
 ## What's proved
 
-These are about the functions that the commands call, and hold for every input on which those return. Nothing proves that they do return.
+These are about the functions that the commands call, and hold for every input on which those return. Nothing proves that they do return, or how soon.
 
-**A sweep never increases a cell's time** (`Field.sweep`). That covers loading the blocks, updating them, packing them into 16 bits and storing them, with any number of threads. Unpacking a row of blocks gives those same times as bytes. Putting the rows in order in the file is only tested.
+They all leave out reading and writing, which are only tested. That takes in finding the times in their file, noticing that it has changed, giving each line of arrivals to its event and station, rounding its time, saving a grid in order, and the numbers and names on a located event's line.
 
-**Each event that enough stations heard gets the cell with the smallest misfit, if three bounds in floats hold** (`fit_events` in src/main.stet). With a pick error, that's for the arrivals that it keeps. Of cells that tie, it gets the first in the grid's order. The misfit is exact, and is least squares. The tree leaves out no block, and no step that sorts, shares out or merges the work loses the best cell. The proof stops at two places:
+**A sweep never increases a cell's time,** with any number of threads (`Field.sweep`). That covers packing the times into 16 bits and unpacking them. That the finished times are the earliest ones is only tested.
 
-- It supposes these three things, which are only tested. A cell's distance is the root of the sum of its squared residuals.
-  - `Group.outlook` gives no box that has the best cell a lower bound above that cell's distance.
-  - `Group.at_most` gives no block an upper bound below that distance.
-  - `Probe.estimate`, with its room for rounding, doesn't put the best cell beyond a limit that it's within.
+**Each event that enough stations heard gets the cell with the smallest misfit, provided that the search's shortcuts never rule that cell out** (`fit_events` in src/main.stet). The misfit is exact, and is least squares over the arrivals that the event keeps. Of cells that tie, it gets the first in the grid's order.
 
-  The first two rest on the trends. Of those it's proved only that a block's range takes in every one of its cells, and that rounding a range to F32 doesn't narrow it by more than 1e-30.
-- It's about the times that were read, and supposes that they all come from one set of grids. Finding them in the file, and noticing that the file has changed, are only tested.
+The shortcuts are three bounds in floats, and **that they hold is only tested.** Each is about the best cell's *distance*, which is the root of the sum of its squared residuals:
 
-**An event is listed as unlocated exactly when fewer stations heard it than the minimum, with those in one cell counted once** (`line` in src/catalog.stet, and src/sites.stet). However many stations a few cells have, they never count as more than those few, and no station counts twice. That doesn't depend on floats. The list has every event's line, in order, made from the search's own fits. That a well-heard event has a fit is checked on every call: if a bound ever ruled out all its cells, `locate` would print no events and exit with 101. Finding each station's cell in the whole of its grid, gathering each event's arrivals from the file, the numbers on a located event's line, and printing the list, are only tested.
+- `Group.outlook` gives no box that has the best cell a lower bound above that distance.
+- `Group.at_most` gives no block an upper bound below it.
+- `Probe.estimate` doesn't put the best cell beyond a limit that it's within.
 
-**An event never has two arrivals at one station, and adding a repeat leaves it just as it was** (`Event.add` in src/events.stet). A repeat is never refused. Any other arrival is either added or refused, so none is taken for a repeat and lost. Which of those are refused is only tested, and so is reading each line's event, station and time.
+**An event is listed as unlocated exactly when fewer stations heard it than the minimum** (`line` in src/catalog.stet, and src/sites.stet). Stations in one cell count as one, and the list has a line for every event, in order. None of that depends on floats, but finding which cell each station is in is only tested. That every other event has a position is checked on every call: if one had none, `locate` would print no events and exit with 101.
 
-**No arrival is left out of a fit unless its station is among those that the event's line is given to name** (`findings_for` in src/main.stet), and none is made up. Writing the names on the line is only tested, and so is choosing which arrivals to set aside.
+**An event never has two arrivals at one station, and a repeat changes nothing** (`Event.add` in src/events.stet). An arrival with the same station and tick as one that the event has is never refused. Any other is either added or refused, so none is lost unnoticed. Which of those are refused is only tested.
 
-**A pick error never changes which events are unlocated,** and an event that loses an arrival still has five stations (`keep` in src/screening.stet). That's checked on every call: if the choice of bad picks ever broke it, `locate` would print no events and exit with 101.
+**An event's fit uses all its arrivals, but for those that are named as set aside,** and none is made up (`findings_for` in src/main.stet). Choosing which to set aside, leaving out every one that's named, and the `poor` flag, are only tested.
 
-**Three steps in making a region** are proved, but that a region has just the right cells is only tested (src/region.stet). The first and last row and column of a block's cells at one depth are found rightly. Joining two parts that have the right count and the smallest box gives the same for both together. And given such a box, `edge` is flagged exactly if one of the cells is on a side or the bottom.
+**A pick error never changes which events are unlocated,** and an event that loses an arrival still has at least five stations (`keep` in src/screening.stet). That's checked on every call: if the choice of bad picks ever broke it, `locate` would print no events and exit with 101.
 
-**No position or simulated arrival is made until the check for zeroed times has passed** (the top of src/main.stet). Each piece that it's given is rightly found to have no 0, one or several, and the check fails exactly if a station was found to have several (src/zeros.stet). That the pieces take in every cell once, adding them up, and which station is named, are only tested.
+**If a region's box is right, so is its `edge` flag** (src/region.stet). That a region has the right cells, count and box is only tested, though two steps toward it are proved: finding the rows and columns that some cells span, and joining two parts of a region.
+
+**No position or simulated arrival is made from a file in which a station's grid was found to have two times of 0** (the top of src/main.stet, and src/zeros.stet). The grids are looked through in pieces, and it's proved that no 0 in a piece is missed. That the pieces take in every cell once, adding them up, and which station is named, are only tested.
 
 **Three reasons why the grids match at any thread count** are proved, but that they do match is only tested.
 
-- The stencil gives exactly the least whole time that solves its equation, for every crossing time from 1 tick to 10 s and any neighbors of which one isn't a wall (`arrivals`). This proof does follow its floats.
+- A cell's update gives exactly the least whole time that solves its equation, in any rock that `times` accepts (`arrivals` in src/stencil.stet). Its floats are part of this proof.
 - No two blocks that run together are the same block or share a face (`Agenda.next_jobs`).
-- The sweeps end only when no block is awake (`Field.sweep`), and a block goes to sleep only by being handed out for a sweep. That a grid's sweeps have ended before it's saved is checked on every call (`Queue.next`).
+- The sweeps end only when no block is waiting for one (`Field.sweep`), and a block stops waiting only by being handed out for a sweep. That a grid's sweeps have ended before it's saved is checked on every call (`Queue.next`).
 
 ## What's only tested
 
-- The sweeps end, at the same integers as a plain fast-marching solver, so skipping blocks changes nothing. That takes in what the proofs leave out: that each cell is given the right neighbors and crossing time, and that a change wakes every block that it should. The times are also compared with textbook ones for a direct wave and a head wave.
+- The sweeps end, at the same integers as a plain fast-marching solver, so skipping blocks changes nothing. That takes in what the proofs leave out: that each cell is given the right neighbors and crossing time, and that every block that a change affects gets another sweep. The times are also compared with textbook ones for a direct wave and a head wave.
 - The grids and the list of events are the same at any thread count, in the built program.
-- The three bounds hold, with up to 999 stations, even where every rounding goes the same way. Real searches are checked against the very conditions that the proof supposes.
+- The search's three bounds hold, with up to 999 stations, even where every rounding goes the same way. Real searches are checked against the very conditions that the proof supposes.
 - The search finds the cell that trying them all does, with hundreds of stations, in the built program too. On a grid of one row, that's tested with up to 200,000.
 - With a pick error, each line is what trying every cell gives, with the rest located afresh without each arrival in turn. So every cell of a region is counted once and lies in its box, and no other counts or widens it. That's tested with up to 300 stations in the built program, at several thread counts, and a region's rim with up to 200,000 on a grid of one row.
 - A command prints and saves nothing and exits with 2 if its file of speeds or times changes in place, at any step of reading it. NOTES.md has two kinds of change that it misses.
