@@ -57,3 +57,46 @@ These are tried on the demo. E1 is the first event of README.md's first example,
 - Files that are cut short, replaced during a run or reached through links, an output that's also an input, a killed save, two saves at once, a full disk, and the program's output as its input. No saved file was lost or left half written.
 - slow/survey.py, up to 2,000 stations, a borehole, a maze and sides of 65,535 cells. `times` took under 5 s on each.
 - README.md's list of what's proved, against the claims. Nothing in it was false.
+
+## 2027-01-07, a second look, at 3553cdf
+
+The code is the same as above, so those three bugs still stand. I found two more: another run that takes minutes, and a box that's wrongly refused. I found no wrong time or position.
+
+### Bugs, worst first
+
+**1. With `--pick-error`, one bad pick on a dense line of stations turns seconds into minutes.** Here a fiber-optic cable has a channel every meter for 8 km, and one channel is 3 s late. The pick error is the true one.
+
+    printf 'grid 40 40 20 500\nlayer 0 3500\nlayer 2000 5600\n' > rock
+    awk 'BEGIN { for (i = 0; i < 8000; i++) print "S" i, 5000 + i, 10000, 0 }' > stations
+    quake model rock -o speeds
+    quake times speeds stations -o cable
+    quake simulate cable --events 40 --noise 0.02 > good
+    awk '$2 == "S77" { $3 = sprintf("%.5f", $3 + 3) } 1' good > bad
+    quake locate cable bad --pick-error 0.02
+
+- Right: about 10 s. README.md says that "a dense array doesn't take a search for each" pick, and the last ticket speaks of thousands of stations. On the same four cores, `good` takes 7.7 s, and `bad` takes 3.2 s without the option. A plain C program that tries every cell and every pick takes 11 s on `bad`.
+- Seen: **166 s** for the 40 events. The positions and the pick that's set aside are the C program's.
+- The time grows as the square of the number of stations. With 1,000, 2,000 and 4,000 along the same 8 km, it's 2.3, 8 and 40 s, where the C program takes 0.8, 1.7 and 4.8 s.
+- Unlike the first review's slow case, it needs no clock that's far off, nor any bad pick. With those 4,000 stations, `good` takes **128 s** with `--pick-error 0.01`, against 4.9 s in C. It takes 179 s with 0.02 if S100 to S199 are 0.3 s late.
+- Stations that are spread over the ground, each in its own cell, didn't show it. With a pick error that's too small, 5,000 of those took no longer than the C program.
+
+**2. A box that reaches out of the grid is refused on three of the six sides.**
+
+    printf 'grid 10 10 10 1000\nlayer 0 5000\nbox -2000 0 0 3000 3000 3000 2000\n' > basin
+    quake model basin -o speeds
+
+- Right: exit code 0, and the grid that `box 0 0 0 3000 3000 3000 2000` gives. NOTES.md says that boxes "may reach out of the grid", and neither it nor README.md rules out a side. The mirror image, `box 7000 0 0 12000 3000 3000 2000`, is accepted.
+- Seen: exit code 1, and `line 3: a position must be a whole number from 0 to 6553500000, not -2000`. It's a small thing, since the message is clear and writing 0 gets around it.
+
+### Known gaps that could hurt, for the owner to decide
+
+- **The grid's own error puts most events outside their box, even if the rock model and the pick error are both right.** I took the demo's grid and stations in uniform rock of 6,000 m/s, and 1,000 events at random places. Their arrivals were distance over speed, with noise of 0.02 s. With `--pick-error 0.02`, 772 had no flag, and **532 of those were outside their box**. A good pick was set aside in 424 events. One at 30612 33444 1487 lost BASIN and was listed 18 km too deep, with an rms of 0.02 and no flag. With 0.05, 15 were outside, and with 0.1 none was. README.md warns that e has to cover the grid's error, but its example uses 0.02 on this grid, and `simulate` can't show the effect.
+- **A layer that has no cell's center is dropped with no message.** In cells of 500 m, 200 m of soil at 500 m/s over rock at 6,000 m/s gives the same file of speeds as bare rock. That soil would delay a wave from below by 0.37 s.
+
+### What else I tried
+
+- About 4,900 random files of times against an exact search of my own, with and without `--pick-error`, and with shuffled repeats. They had up to 3,000 stations, speeds of 1 and 65,535 m/s side by side, grids written by hand (noise, spikes, planes and cones, with and without a 0), times up to the last tick, and clocks near 0, today and -9,000,000,000 s. All 78,000 lines matched.
+- A grid of 1.1 billion cells, whose four stations' times take 17.6 GB. All 2,000 simulated events came back to their cell and origin.
+- Nine million cells of rough rock: random speeds, gradients, hills under air, and voids. `times` took under 7 s on each. `locate` took under a second for 3,000 events, unless some cells were over a hundred times slower than their neighbors. Then it took from 4 s to over 25 s, where I stopped it. I didn't count that as a bug, since no real rock is like that.
+- 1,000 events that began beyond the grid's sides. Every one was flagged.
+- Pipes, `/dev/stdin`, `/dev/stdout`, closed streams, a dangling link, a name of 255 bytes, odd station names, twenty ways to write a time, origins around 0, cells of 100 km, the largest values of `--threads` and `--min-stations`, and the spread of `simulate`'s noise.
