@@ -1024,3 +1024,32 @@ test "two times for one event at one station refuse the file" with scenarios {
     )
   })
 }
+
+test "a time with many decimals is repeated by its nearest tick" with scenarios {
+  with_tool(() => {
+    prepare_row()
+    write_file(
+      "unix",
+      """
+        ONE A 1700000000.1234849\nONE A 1700000000.12348
+        LONG A 1700000001.4168449999999999999999999\nLONG A 1700000001.41684
+        HALF A 1700000000.123485\nHALF A 1700000000.12349
+        EARLY A -0.000005\nEARLY A -0.00001
+        SHORT A 1e3\nSHORT A 1000
+
+        """,
+    )
+    expect_list(
+      "locate times unix",
+      """
+        # event x y z origin rms stations
+        ONE unlocated 1
+        LONG unlocated 1
+        HALF unlocated 1
+        EARLY unlocated 1
+        SHORT unlocated 1
+
+        """,
+    )
+  })
+}
