@@ -1,5 +1,6 @@
 import random
 import unicode
+import ./samples
 
 const names: List<Text> = ["A", "B"]
 
@@ -172,6 +173,43 @@ test "a time is rounded to the nearest tick" {
   expect parse_time("12.340000000000002") == 1_234_000
   expect parse_time("0.000016") == 2
   expect parse_time("9999999999.99999") == 999_999_999_999_999
+}
+
+test "a time goes to the nearest tick however it's written, and a half away from 0" (seed: u32) {
+  var rng = random.new(seed)
+  for size in 0..=15 {
+    (text, nearest) = samples.any_spelling(edit rng, rng.below(Int(10).pow(size)))
+    expect [text, "+{text}", "-{text}"].map(each => parse_time(each))
+      == [nearest, nearest, -nearest]
+  }
+}
+
+test "a time is accepted just if it's a number whose nearest tick is in range" {
+  signs = "+-.eE02"
+  for number in 0..(signs.size + 1).pow(5) {
+    var text = ""
+    for i in 0..5 {
+      if signs.get(number / (signs.size + 1).pow(i) % (signs.size + 1)) is some(c) { text.push(c) }
+    }
+
+    // A float is near enough for these, which have no halves.
+    if text.to_float() is some(seconds) and seconds.abs() <= 1e10 {
+      expect F64(parse_time(text)) == (seconds * 1e5).round()
+    } else {
+      expect parse_time(text) fails Invalid { .. }
+    }
+  }
+
+  (zeros, huge) = ("0".repeat(5000), "9".repeat(40))
+  for text in ["0e{huge}", "1e-{huge}", "0.{zeros}1", "-{zeros}"] { expect parse_time(text) == 0 }
+  for text in ["1e{zeros}3", "1{zeros}e-4997", ".{zeros}1e5004"] {
+    expect parse_time(text) == 100_000_000
+  }
+
+  expect parse_time("-10000000000.00000499999") == -1_000_000_000_000_000
+  for text in ["10000000000.000005", "-10000000000.000005", "1e{huge}", huge] {
+    expect parse_time(text) fails Invalid { .. }
+  }
 }
 
 test "a time that's printed reads back the same" (time: Instant) {

@@ -105,3 +105,23 @@ pub fn chart_of(shape: Shape, grids: [List<u32>]) -> Chart {
     (station, first, edit bytes) => copy_out(grids[station][first..], edit bytes),
   )
 }
+
+// Writes so many ticks and a part of one as seconds, with the point and the exponent anywhere. It
+// also returns the nearest whole number of ticks. Most of the parts are a half, or very near one.
+pub fn any_spelling(edit rng: random.Rng, ticks: Int) -> (Text, Int) {
+  run = rng.below(30)
+  (part, nearest) = match rng.below(6) {
+    0 => ("", ticks)
+    1 => ("{rng.below(5)}{rng.below(1_000_000)}", ticks)
+    2 => ("4{"9".repeat(run)}", ticks)
+    3 => ("5{"0".repeat(run)}", ticks + 1)
+    4 => ("5{"0".repeat(run)}1", ticks + 1)
+    else => ("{5 + rng.below(5)}{rng.below(1_000_000)}", ticks + 1)
+  }
+
+  digits = "{ticks.zero_pad(5 + rng.below(20))}{part}"
+  usual = digits.size - part.size - 5
+  if rng.below(2) == 0 { return ("{digits[..usual]}.{digits[usual..]}", nearest) }
+  point = rng.below(digits.size + 1)
+  ("{digits[..point]}.{digits[point..]}{["e", "E"][rng.below(2)]}{usual - point}", nearest)
+}
