@@ -1,8 +1,5 @@
 # Notes
 
-## Open questions about the spec
-- Should a second arrival of one event at one station, with a different time, be passed over as a repeat is? For now it refuses the file. It may be a corrected pick, or another event with the same name, and dropping it unnamed would break rules 4 and 7.
-
 ## Rules that must always hold
 1. A sweep never increases a cell's time.
 2. The finished grid has the earliest time for every cell. Skipping blocks saves work and never changes an answer.
@@ -14,6 +11,7 @@
 8. No position or simulated arrival comes from a file in which a station's grid has two times of 0.
 9. Every cell of an event's region is counted once and lies in its box, and no other cell counts or widens the box, at any thread count.
 10. A repeat never counts as another station, and never weighs twice in a position, an origin, an rms or a region. The list is the one that the file would give without its repeats.
+11. Two times are the same just when their nearest ticks are.
 
 ## Other rules
 - The misfit is least squares: the sum of the squared residuals, at the origin time that makes that sum least. So without `--pick-error`, one bad pick can pull an event far away.
@@ -30,13 +28,13 @@
 - A cell gets the speed of the layer that its center is in. Boxes cover layers and earlier boxes, and may reach out of the grid.
 - A grid has at most 65,535 cells on a side, a spacing of at most 100 km, and speeds from 1 to 65,535 m/s. One that doesn't fit in memory stops the program with exit code 102.
 - So that times fit in ticks, rock is refused if a wave would take over 10 seconds to cross a cell, or 20,000 seconds to reach one.
-- An arrival's time is rounded to the nearest tick, and has to be within 10,000,000,000 seconds of 0.
+- An arrival's time goes to the tick that's nearest to the number as written, however many digits it has, and an exact half goes away from zero. It may have an exponent, as in `1e3`. That tick has to be within 10,000,000,000 seconds of 0.
 - A text file whose last line has no line ending is taken to be cut short.
 - A byte order mark is skipped at the start of any line, so text files can be joined with `cat`.
 - An event's name may not have an invisible character, such as a control character, a no-break space or a zero-width joiner. Otherwise, names are compared byte for byte.
 - `simulate` prints `EVENT unheard` for an event that no station heard. The word has to be in lower case. A name alone is refused, even in a file that an earlier `simulate` wrote.
 - A repeat is a line with the same event, station and time as an earlier one, once both times are rounded to ticks. It's passed over with no message.
-- One wrong line refuses a whole file of arrivals. That includes an unknown station, a second arrival of one event at one station with a different time, even by a tick, and two arrivals of one event that are 20,000 seconds or more apart.
+- One wrong line refuses a whole file of arrivals. That includes an unknown station, a second arrival of one event at one station with a different time, even by a tick or because one export rounded it to fewer places, and two arrivals of one event that are 20,000 seconds or more apart.
 - A file of times is refused for a second 0 in any station's grid, even one that no event uses, and the message names the first such station in the file. If the file also has a time that's out of range, that's reported instead.
 - If the search ever found no cell or no region for an event that enough stations heard, `locate` would print no events and exit with 101. Only an unnoticed change to the file of times is known to do that.
 - Events are listed in the order that they're first named.

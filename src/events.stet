@@ -1,5 +1,6 @@
 // The recorded arrivals. Each line is EVENT STATION SECONDS, in any order, or EVENT unheard to name
 // one that no station may have heard. An arrival that's repeated counts once.
+import decimal
 import unicode
 import ./misfit { Pick }
 import ./records { Invalid }
@@ -8,7 +9,7 @@ import ./stencil
 // Its unit is the tick.
 pub type Seconds = Decimal(5)
 
-// Up to here a float tells every tick apart. As a Unix time, it's 317 years either side of 1970.
+// As a Unix time, it's 317 years either side of 1970.
 const max_seconds = 10_000_000_000
 
 pub type Instant = Int where it.abs() <= max_seconds * stencil.ticks_per_second
@@ -145,13 +146,28 @@ pub fn parse(text: Str, station_names: [Text]) -> List<Event> {
 }
 
 fn parse_time(field: Str) -> Instant {
-  limit = max_seconds * stencil.ticks_per_second
-  if field.to_float() is some(seconds)
-      and (seconds * F64(stencil.ticks_per_second)).round().to_int(-limit, limit) is some(ticks) {
-    return ticks
-  }
-
-  fail Invalid {
+  nearest_tick(field) else fail Invalid {
     message: "a time must be seconds from -{max_seconds} to {max_seconds}, not {field}",
   }
+}
+
+// Rounds seconds by their digits, since a float would round them twice. A half goes away from 0.
+pub fn nearest_tick(seconds: Str) -> Instant? {
+  number = try decimal.split(seconds)
+
+  // So many digits come before the point, once the number is in ticks.
+  whole_count = number.whole.size + number.exponent + Seconds.places
+  var ticks: Instant = 0
+  for i in 0..whole_count {
+    if ticks == 0 and i >= seconds.size { break }  // Only zeros are left, and there may be many.
+    ticks = try Instant.of(10 * ticks + digit_at(number, i))
+  }
+
+  if digit_at(number, whole_count) >= 5 { ticks = try Instant.of(ticks + 1) }
+  if number.is_negative { -ticks } else { ticks }
+}
+
+// Counts from the first digit that's written. Those before it and after the last are 0.
+inline fn digit_at(number: decimal.Written, i: Int) -> Int {
+  Int(number.whole.get(i) else number.fraction.get(i - number.whole.size) else '0') - '0'
 }

@@ -18,8 +18,7 @@ pub PickError is FromText {
   misfit = "must be seconds from 0.00001 to 100"
 
   fn read(text: Str) -> PickError? {
-    seconds = try text.to_float()
-    PickError { ticks: try (seconds * F64(stencil.ticks_per_second)).round().to_int(1, max_ticks) }
+    PickError { ticks: try Ticks.of(try events.nearest_tick(text)) }
   }
 }
 
