@@ -1053,3 +1053,12 @@ test "a time with many decimals is repeated by its nearest tick" with scenarios 
     )
   })
 }
+
+test "a quiet day's export, which is only a byte order mark, can be joined" with scenarios {
+  (busy, quiet) = ("\u{feff}E1 A 41.38\n", "\u{feff}")
+  with_tool(() => {
+    prepare_row()
+    write_file("joined", each(busy + quiet + busy, busy + quiet))
+    expect_list("locate times joined", "# event x y z origin rms stations\nE1 unlocated 1\n")
+  })
+}
