@@ -1062,3 +1062,33 @@ test "a quiet day's export, which is only a byte order mark, can be joined" with
     expect_list("locate times joined", "# event x y z origin rms stations\nE1 unlocated 1\n")
   })
 }
+
+test "in any text file, exports that are empty change nothing" (seed: u32) with scenarios {
+  var rng = random.new(seed)
+  (text, command) = [
+    (crust, "model joined -o saved"),
+    ("A 0 0 10\n\nB 125 0 100 # a well\n", "times speeds joined -o saved"),
+    ("# picks\none A 10.2\none B 10.1\none C 10.1\none D 10.2\n", "locate times joined"),
+    ("one A 10.2\n\none wrong\n", "locate times joined"),
+    ("", "locate times joined"),
+  ][rng.below(5)]
+
+  ending = ["\n", "\r\n", "\r"][rng.below(3)]
+  var joined = "\u{feff}".repeat(rng.below(4))
+  for line in text.lines() {
+    joined.add("{line}{ending}{"\u{feff}".repeat(rng.below(4))}")
+  }
+
+  with_tool(() => {
+    prepare_row()
+    write_file("joined", text)
+    expected = (run_command(command), read_file_bytes("saved"))
+    write_file("joined", joined)
+    expect (run_command(command), read_file_bytes("saved")) == expected
+
+    // Marks don't hide that the last export was cut short.
+    cut = ["1", " ", "#"][rng.below(3)]
+    write_file("joined", "{joined}{cut}{"\u{feff}".repeat(rng.below(3))}")
+    expect_error(command, 1, "joined: {no_line_ending}")
+  })
+}
