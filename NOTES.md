@@ -29,8 +29,8 @@
 - A grid has at most 65,535 cells on a side, a spacing of at most 100 km, and speeds from 1 to 65,535 m/s. One that doesn't fit in memory stops the program with exit code 102.
 - So that times fit in ticks, rock is refused if a wave would take over 10 seconds to cross a cell, or 20,000 seconds to reach one.
 - An arrival's time goes to the tick that's nearest to the number as written, however many digits it has, and an exact half goes away from zero. It may have an exponent, as in `1e3`. That tick has to be within 10,000,000,000 seconds of 0.
-- A text file whose last line has no line ending is taken to be cut short.
-- A byte order mark is skipped at the start of any line, so text files can be joined with `cat`.
+- A text file whose last line has no line ending is taken to be cut short, unless that line has only byte order marks.
+- Any number of byte order marks are skipped at the start of any line, so text files can be joined with `cat`, even those that have only a mark.
 - An event's name may not have an invisible character, such as a control character, a no-break space or a zero-width joiner. Otherwise, names are compared byte for byte.
 - `simulate` prints `EVENT unheard` for an event that no station heard. The word has to be in lower case. A name alone is refused, even in a file that an earlier `simulate` wrote.
 - A repeat is a line with the same event, station and time as an earlier one, once both times are rounded to ticks. It's passed over with no message.

@@ -12,7 +12,8 @@ pub fn read(path: Path) -> Text {
   text = io.read(path).into_text() else fail Invalid { message: "it isn't UTF-8 text" }
 
   // A number that's cut short still looks like a number.
-  if text.trim_prefix(byte_order_mark).bytes.last() is some(byte) and byte is not '\n' | '\r' {
+  last_line = text.cut_last('\n').1 else text
+  if not without_marks(last_line.cut_last('\r').1 else last_line).is_empty() {
     fail Invalid { message: "its last line has no line ending, so it may be cut short" }
   }
 
@@ -25,13 +26,19 @@ pub fn each_record(text: Str, handle: fn([Str]) fails Invalid) {
     for line in piece.trim_suffix("\r").split('\r') {
       line_number += 1
       fields.clear()
-
-      // Where files were joined, any line may have been the first of one.
-      for field in line.trim_prefix(byte_order_mark).cut('#').0.words() { fields.push(field) }
+      for field in without_marks(line).cut('#').0.words() { fields.push(field) }
       if fields.is_empty() { continue }
       handle(fields) catch e { fail Invalid { message: "line {line_number}: {e.message}" } }
     }
   }
+}
+
+// Where files were joined, any line may have been the first of one, and have come after any number
+// that had only their mark.
+inline fn without_marks(line: Str) -> Str {
+  var rest = line
+  while rest.strip_prefix(byte_order_mark) is some(after) { rest = after }
+  rest
 }
 
 pub fn whole_number(field: Str, what: Str, low: Int, high: Int) -> Int {
