@@ -40,3 +40,9 @@ test "each mistake is named" {
   expect refusal("box 0 5 0 9 5 9 1").starts_with("line 1: a box's second corner")
   expect refusal("layer 0").starts_with("line 1: expected grid NX")
 }
+
+test "a box may reach out of the grid's low sides too" {
+  rock = "grid 10 10 10 1000\nlayer 0 5000\n"
+  expect parse("{rock}box -2000 0 0 3000 3000 3000 2000").speeds
+    == parse("{rock}box 0 0 0 3000 3000 3000 2000").speeds
+}
