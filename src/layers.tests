@@ -1,3 +1,5 @@
+import random
+
 fn refusal(text: Str) -> Text {
   _ = parse(text) catch e { return e.message }
   "accepted"
@@ -45,4 +47,28 @@ test "a box may reach out of the grid's low sides too" {
   rock = "grid 10 10 10 1000\nlayer 0 5000\n"
   expect parse("{rock}box -2000 0 0 3000 3000 3000 2000").speeds
     == parse("{rock}box 0 0 0 3000 3000 3000 2000").speeds
+}
+
+test "wherever a box is, it has just the cells whose centers are in it" (seed: u32) {
+  var rng = random.new(seed), low = [0; 3], high = [0; 3]
+  spacing = [1, 7, 8, 100_000][rng.below(4)]
+  for axis in 0..3 {
+    near = List.filled_by(4, _ => rng.below(9 * spacing) - 3 * spacing)
+    ends = rng.sample(Set.of(near + [-6_553_500_000, 6_553_500_000]).keys(), 2).sorted()
+    (low[axis], high[axis]) = (ends[0], ends[1])
+  }
+
+  corners = [low, high].flat_map(corner => corner.map(meters => "{meters}")).join(" ")
+  for i, speed in parse("grid 3 3 3 {spacing}\nlayer 0 1\nbox {corners} 2").speeds {
+    center = [i % 3, i / 3 % 3, i / 9].map(at => (F64(at) + 0.5) * F64(spacing))
+    expect (speed == 2) == [0, 1, 2].all(axis => F64(low[axis]) <= center[axis] < F64(high[axis]))
+  }
+}
+
+test "only a box's position may be negative, and no lower than the largest grid is long" {
+  expect refusal("layer -100 4000")
+    == "line 1: a position must be a whole number from 0 to 6553500000, not -100"
+  expect refusal("box 0 -6553500001 0 1 1 1 1")
+    == "line 1: a position must be a whole number from -6553500000 to 6553500000, not -6553500001"
+  expect refusal("box -1 0 0 -2 1 1 1").starts_with("line 1: a box's second corner")
 }
