@@ -25,7 +25,7 @@
 - A tick is 10 µs at any spacing. README.md gives the error for fine grids.
 - A station is treated as if it were at the center of the cell that holds it, and has to be inside the grid.
 - To `locate`, a station's cell is the one where its time is 0. An event's stations that share a cell count as one, toward the minimum and in the number at the end of its line, but all their arrivals go into the misfit, the origin and the rms. Stations in different cells count separately, however close, and so does one whose grid has no 0.
-- A cell gets the speed of the layer that its center is in. Boxes cover layers and earlier boxes, and may reach out of the grid.
+- A cell gets the speed of the layer that its center is in. Boxes cover layers and earlier boxes, and may reach out of the grid on any side, with corners from -6,553,500,000 to 6,553,500,000. One that holds no cell's center changes nothing. A layer's top may not be negative.
 - A grid has at most 65,535 cells on a side, a spacing of at most 100 km, and speeds from 1 to 65,535 m/s. One that doesn't fit in memory stops the program with exit code 102.
 - So that times fit in ticks, rock is refused if a wave would take over 10 seconds to cross a cell, or 20,000 seconds to reach one.
 - An arrival's time goes to the tick that's nearest to the number as written, however many digits it has, and an exact half goes away from zero. It may have an exponent, as in `1e3`. That tick has to be within 10,000,000,000 seconds of 0.

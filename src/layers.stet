@@ -18,7 +18,7 @@ pub fn parse(text: Str) -> Rock {
       if found_shape is not none { fail Invalid { message: "there's already a grid line" } }
       found_shape = records.shape(nx, ny, nz, spacing)
     }
-    ["layer", top, speed] => add_layer(edit layers, parse_meters(top), parse_speed(speed))
+    ["layer", top, speed] => add_layer(edit layers, parse_meters(top, 0), parse_speed(speed))
     ["box", x0, y0, z0, x1, y1, z1, speed] =>
       boxes.push(parse_box([x0, y0, z0], [x1, y1, z1], speed))
     else => fail Invalid {
@@ -50,7 +50,7 @@ fn add_layer(edit layers: List<Body>, top: Int, speed: Speed) {
 }
 
 fn parse_box(low: [Str; 3], high: [Str; 3], speed: Str) -> Body {
-  box = Body { low: parse_point(low), high: parse_point(high), speed: parse_speed(speed) }
+  box = Body { low: parse_corner(low), high: parse_corner(high), speed: parse_speed(speed) }
 
   if [0, 1, 2].any(axis => box.low[axis] >= box.high[axis]) {
     fail Invalid { message: "a box's second corner must be beyond its first on every axis" }
@@ -59,11 +59,17 @@ fn parse_box(low: [Str; 3], high: [Str; 3], speed: Str) -> Body {
   box
 }
 
-fn parse_point(fields: [Str; 3]) -> [Int; 3] {
-  [parse_meters(fields[0]), parse_meters(fields[1]), parse_meters(fields[2])]
+// A box may reach out of the grid on any side.
+fn parse_corner(fields: [Str; 3]) -> [Int; 3] {
+  var corner = [0; 3]
+  for axis, field in fields { corner[axis] = parse_meters(field, -max_meters) }
+  corner
 }
 
-fn parse_meters(field: Str) -> Int { records.whole_number(field, "a position", 0, max_meters) }
+fn parse_meters(field: Str, lowest: Int) -> Int {
+  records.whole_number(field, "a position", lowest, max_meters)
+}
+
 fn parse_speed(field: Str) -> Speed { Speed(records.whole_number(field, "a speed", 1, 65_535)) }
 
 // A cell takes the body's speed if its center is in the body.
@@ -84,5 +90,5 @@ fn cells_within(body: Body, axis: Int, count: Int, spacing: Int) -> (Int, Int) {
 }
 
 fn centers_before(meters: Int, count: Int, spacing: Int) -> Int {
-  min((2 * meters + spacing - 1) / (2 * spacing), count)
+  (2 * meters + spacing - 1).floor_div(2 * spacing).clamp(0, count)
 }
