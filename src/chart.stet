@@ -268,10 +268,10 @@ inline fn Node.all_boxes(self) -> u64 {
 }
 
 // A block that may have an event's best cell, and a distance that none of its cells is below.
-pub data Lead { block: u32, least: F32 }
+pub data Lead { block: u32, least: F64 }
 
 // The block that has an event's best cell, and that cell's distance. Only claims use it.
-pub data Goal { block: Size, distance: F32 }
+pub data Goal { block: Size, distance: F64 }
 
 // The block is somewhere below the node at this index. Level -1 has the blocks themselves.
 spec fn leads_to(levels: [List<Node>], level: Int, index: Int, block: Int) -> Bool {
@@ -296,13 +296,13 @@ pub spec fn Chart.bounds_hold(self, picks: [Pick], goal: Goal) -> Bool {
   }
 }
 
-spec fn Chart.are_lower_bounds(self, level: Int, node: Node, least: Row, goal: Goal) -> Bool {
+spec fn Chart.are_lower_bounds(self, level: Int, node: Node, least: Row<F64>, goal: Goal) -> Bool {
   every k in 0..node.group.boxes.size {
     if leads_to(@levels, level - 1, node.parts[k], goal.block) { least[k] <= goal.distance }
   }
 }
 
-spec fn are_upper_bounds(node: Node, most: Row, goal: Goal) -> Bool {
+spec fn are_upper_bounds(node: Node, most: Row<F64>, goal: Goal) -> Bool {
   every k in 0..node.group.boxes.size { not most[k] < goal.distance }
 }
 
@@ -312,7 +312,7 @@ spec fn Goal.is_among(self, leads: [Lead]) -> Bool {
 
 // Replaces `leads` with blocks that have all the cells of the smallest misfit, and returns a
 // distance that those cells don't exceed.
-pub fn Chart.find_leads(self, picks: [Pick], edit leads: List<Lead>) -> F32 {
+pub fn Chart.find_leads(self, picks: [Pick], edit leads: List<Lead>) -> F64 {
   require picks.size > 0
   claim every goal: Goal {
     if goal.block < block_count(@shape) and @bounds_hold(picks, goal) {
@@ -322,13 +322,13 @@ pub fn Chart.find_leads(self, picks: [Pick], edit leads: List<Lead>) -> F32 {
 
   prove every goal: Goal {
     if goal.block < block_count(@shape) and @bounds_hold(picks, goal) {
-      goal.distance <= F32.infinity()
+      goal.distance <= F64.infinity()
     }
   } by {
     is_a_number(self, picks, goal)
   }
 
-  var limit = F32.infinity()
+  var limit = F64.infinity()
   leads.clear()
   @search(@levels.size - 1, 0, picks, edit limit, edit leads)
   leads.retain(lead => lead.least <= limit)
@@ -340,7 +340,7 @@ simd fn Chart.search(
   level: Size,
   index: Size,
   picks: [Pick],
-  edit limit: F32,
+  edit limit: F64,
   edit leads: List<Lead>,
 ) {
   claim every goal: Goal {
@@ -410,7 +410,7 @@ simd fn Chart.search(
   }
 }
 
-inline fn Node.add_leads(self, least: Row, limit: F32, edit leads: List<Lead>) {
+inline fn Node.add_leads(self, least: Row<F64>, limit: F64, edit leads: List<Lead>) {
   claim every goal: Goal {
     if goal.is_among(old leads) { goal.is_among(leads) }
   }
@@ -438,7 +438,7 @@ inline fn Node.add_leads(self, least: Row, limit: F32, edit leads: List<Lead>) {
 }
 
 // Returns the bits of the boxes that the limit doesn't rule out.
-inline fn within_limit(boxes: u64, least: Row, limit: F32) -> u64 {
+inline fn within_limit(boxes: u64, least: Row<F64>, limit: F64) -> u64 {
   claim every k in 0..lanes {
     if has_bit(boxes, k) and least[k] <= limit { has_bit(result, k) }
   }
@@ -453,7 +453,7 @@ pub data Cover {
 }
 
 // Without `may_fill`, it returns only blocks.
-pub fn Chart.cover(self, picks: [Pick], limit: F32, may_fill: Bool) -> Cover {
+pub fn Chart.cover(self, picks: [Pick], limit: F64, may_fill: Bool) -> Cover {
   require picks.size > 0
 
   var cover = Cover {}
@@ -466,7 +466,7 @@ simd fn Chart.add_cover(
   level: Size,
   index: Size,
   picks: [Pick],
-  limit: F32,
+  limit: F64,
   may_fill: Bool,
   edit cover: Cover,
 ) {

@@ -27,7 +27,7 @@ test "a cover has each cell that's within the limit once, and fills in no others
   shape = Shape { nx, ny, nz, spacing: 1 }
   grids = any_grids(edit rng, shape, 5)
   picks = any_picks(edit rng, grids, 5, noise.ticks)
-  distances = plain.misfits(grids, picks).map(misfit => F32((F64(misfit) / 5.0).sqrt()))
+  distances = plain.misfits(grids, picks).map(misfit => (F64(misfit) / 5.0).sqrt())
   limit = distances[rng.below(distances.size)]
 
   cover = chart_of(shape, grids).cover(picks, limit, may_fill)

@@ -8,6 +8,7 @@ import masks
 import ./blocks { side }
 import ./grid { Cell, Shape }
 import ./misfit { Grids, Pick, Starts, misfit_of, starts_at, time_at }
+import ./precision { allowance, rounding }
 import ./trend { Row, lanes }
 
 // `index` is the cell's place in the grid's order, and `total` is the sum of its starts.
@@ -52,7 +53,7 @@ pub spec fn Answer.allows(self, found: Fit?) -> Bool {
   if found is some(fit) { fit.is_exact(@shape, @grids, @picks) }
 }
 
-pub spec fn Answer.distance(self) -> F32 {
+pub spec fn Answer.distance(self) -> F64 {
   opaque
   misfit = if @fit.misfit <= Int.max_value() {
     F64(Int(max(@fit.misfit, Int.min_value())))
@@ -60,7 +61,7 @@ pub spec fn Answer.distance(self) -> F32 {
     F64(@fit.misfit)
   }
 
-  F32((misfit / F64(@picks.size)).sqrt())
+  (misfit / F64(@picks.size)).sqrt()
 }
 
 // Every reading so far gave the times that these grids have.
@@ -82,8 +83,8 @@ pub spec fn estimates_hold(answer: Answer) -> Bool {
   }
 }
 
-spec fn is_fair(estimates: [Row; row_count], i: Int, distance: F32, blur: F32) -> Bool {
-  0 <= i < side * side and every limit: F32 {
+spec fn is_fair(estimates: Cells<F64>, i: Int, distance: F64, blur: F64) -> Bool {
+  0 <= i < side * side and every limit: F64 {
     if distance <= limit {
       estimates[i / lanes][i % lanes] <= greatest_estimate(limit, blur)
     }
@@ -167,9 +168,10 @@ inline fn Sheet.offset(self, x: Int, y: Int) -> Int { 4 * (x + @shape.nx * (y - 
 pub type Probe {
   pub readonly x: Size,  // The block's first cell.
   pub readonly y: Size,
-  pub readonly limit: F32,  // No cell with a greater distance is wanted.
-  origin: F32,  // Starts count from here, which is near their mean, so that little cancels.
-  blur: F32,  // Rounding the starts moves a distance by no more than this.
+  pub readonly limit: F64,  // No cell with a greater distance is wanted.
+  origin: F64,  // Starts count from here, which is near their mean, so that little cancels.
+  blur: F64,  // Rounding the starts moves a distance by no more than this.
+  needs_f64: Bool,
   pub readonly best: Fit? = none,
 }
 
@@ -197,23 +199,27 @@ pub spec fn Probe.follows(self, before: Probe, answer: Answer) -> Bool {
 }
 
 // The sheet has to have the block, at any of its depths.
-pub fn Probe.new(sheet: Sheet, x: Size, y: Size, picks: [Pick], limit: F32) -> Probe {
+pub fn Probe.new(sheet: Sheet, x: Size, y: Size, picks: [Pick], limit: F64) -> Probe {
   require picks.size > 0
   claim result.x == x and result.y == y and identical(result.limit, limit) and result.best is none
 
   at = sheet.offset(min(x + side / 2, sheet.shape.nx - 1), min(y + side / 2, sheet.shape.ny - 1))
-  var total = 0, latest: u32 = 0
+  var total = 0, latest: u32 = 0, longest: u32 = 0
   for pick in picks {
-    total += Int(pick.time) - sheet.bytes.load_le32(pick.station * sheet.stride + at)
-    latest = max(latest, pick.time)
+    time = sheet.bytes.load_le32(pick.station * sheet.stride + at)
+    total += Int(pick.time) - time
+    (latest, longest) = (max(latest, pick.time), max(longest, time))
   }
 
-  origin = F32(total) / F32(picks.size)
-  blur = 8.0 * trend.rounding * (F32(latest) + origin.abs()) * F32(picks.size).sqrt()
-  Probe { x, y, limit, origin, blur }
+  origin = F64(total) / F64(picks.size)
+  needs_f64 = precision.needs_f64(picks.size, latest, F64(longest))
+  share = if needs_f64 { rounding<F64>() } else { F64(rounding<F32>()) }
+  blur = 8.0 * share * (F64(latest) + origin.abs()) * F64(picks.size).sqrt()
+  Probe { x, y, limit, origin, blur, needs_f64 }
 }
 
-// A block's cells at one depth take this many Rows.
+// A number for each of a block's cells at one depth.
+type Cells<F> = [Row<F>; row_count]
 const row_count = side * side / lanes
 
 // Tries the block's cells at the sheet's depth.
@@ -238,7 +244,7 @@ pub inline fn Probe.look(edit self, sheet: Sheet, picks: [Pick]) {
   @try_cells(sheet, picks, estimates)
 }
 
-inline fn Probe.try_cells(edit self, sheet: Sheet, picks: [Pick], estimates: [Row; row_count]) {
+inline fn Probe.try_cells(edit self, sheet: Sheet, picks: [Pick], estimates: Cells<F64>) {
   proved require @is_on(sheet.shape, sheet.y, sheet.rows)
   claim @x == old @x and @y == old @y
   claim every answer: Answer {
@@ -281,7 +287,7 @@ inline fn Probe.try_cells(edit self, sheet: Sheet, picks: [Pick], estimates: [Ro
 }
 
 // Returns a bit for each cell that may be within the limit.
-inline fn Probe.within_limit(self, estimates: [Row; row_count]) -> u64 {
+inline fn Probe.within_limit(self, estimates: Cells<F64>) -> u64 {
   claim every i in 0..64 {
     if estimates[i / lanes][i % lanes] <= greatest_estimate(@limit, @blur) { has_bit(result, i) }
   }
@@ -299,8 +305,8 @@ inline fn Probe.within_limit(self, estimates: [Row; row_count]) -> u64 {
   cells
 }
 
-inline fn greatest_estimate(limit: F32, blur: F32) -> F32 {
-  (limit + blur) * (limit + blur) * (1.0 + 16.0 * trend.rounding)
+inline fn greatest_estimate(limit: F64, blur: F64) -> F64 {
+  (limit + blur) * (limit + blur) * (1.0 + 16.0 * rounding<F64>())
 }
 
 inline fn Probe.in_grid(self, shape: Shape) -> u64 {
@@ -315,19 +321,28 @@ inline fn Probe.in_grid(self, shape: Shape) -> u64 {
 
 // Returns each cell's squared distance, less what rounding may have added to the sums. For a cell
 // that's outside the grid it means nothing.
-inline fn Probe.estimate(self, sheet: Sheet, picks: [Pick]) -> [Row; row_count] {
-  @sums(sheet, picks).spreads(picks.size, 1.0 - trend.allowance(picks.size))
+inline fn Probe.estimate(self, sheet: Sheet, picks: [Pick]) -> Cells<F64> {
+  @spreads(sheet, picks).0
+}
+
+// Returns each cell's squared distance, less and then plus what rounding may have changed it by.
+inline fn Probe.spreads(self, sheet: Sheet, picks: [Pick]) -> (Cells<F64>, Cells<F64>) {
+  if @needs_f64 {
+    @sums<F64>(sheet, picks).spreads(picks.size)
+  } else {
+    @sums<F32>(sheet, picks).spreads(picks.size)
+  }
 }
 
 // Of each cell's starts, which count from the probe's origin.
-type Sums { totals: [Row; row_count], squares: [Row; row_count] }
+type Sums<F> { totals: Cells<F>, squares: Cells<F> }
 
-inline fn Probe.sums(self, sheet: Sheet, picks: [Pick]) -> Sums {
-  var totals = [[F32(0); lanes]; row_count], squares = [[F32(0); lanes]; row_count]
+inline fn Probe.sums<F: Float>(self, sheet: Sheet, picks: [Pick]) -> Sums<F> {
+  var totals = [[F(0); lanes]; row_count], squares = [[F(0); lanes]; row_count]
   (corner, pitch) = (sheet.offset(@x, @y), 4 * sheet.shape.nx)
   for pick in picks {
     bytes = sheet.bytes[pick.station * sheet.stride + corner..][..(side - 1) * pitch + 4 * side]
-    time = F32(pick.time) - @origin
+    time = F(pick.time) - F(@origin)
     for i in 0..row_count {
       var lines = [[u32(0); side]; 2], times = [u32(0); lanes]
       for y in 0..2 {
@@ -336,7 +351,7 @@ inline fn Probe.sums(self, sheet: Sheet, picks: [Pick]) -> Sums {
 
       for k in 0..lanes { times[k] = lines[k / side][k % side] }
       for k in 0..lanes {
-        start = time - F32(i32.wrap(times[k]))
+        start = time - F(i32.wrap(times[k]))
         totals[i][k] += start
         squares[i][k] = start.mul_add(start, squares[i][k])
       }
@@ -346,17 +361,18 @@ inline fn Probe.sums(self, sheet: Sheet, picks: [Pick]) -> Sums {
   Sums { totals, squares }
 }
 
-// Returns each cell's squared distance, with its squares scaled to allow for rounding.
-inline fn Sums.spreads(self, count: Size, scale: F32) -> [Row; row_count] {
-  var spreads = @squares
-  share = 1.0 / F32(count)
+inline fn Sums.spreads<F: Float + Ordered>(self, count: Size) -> (Cells<F64>, Cells<F64>) {
+  var lows = [[0.0; lanes]; row_count], highs = lows
+  (share, room) = (1.0 / F(count), allowance<F>(count))
   for i in 0..row_count {
     for k in 0..lanes {
-      spreads[i][k] = (@totals[i][k] * -share).mul_add(@totals[i][k], @squares[i][k] * scale)
+      (total, squares) = (@totals[i][k], @squares[i][k])
+      lows[i][k] = F64((total * -share).mul_add(total, squares * (1.0 - room)))
+      highs[i][k] = F64((total * -share).mul_add(total, squares * (1.0 + room)))
     }
   }
 
-  spreads
+  (lows, highs)
 }
 
 // Works out one cell's misfit exactly.
@@ -419,9 +435,9 @@ fn Probe.try_cell(edit self, sheet: Sheet, picks: [Pick], i: Size) {
   }
 }
 
-inline fn distance_of(misfit: Int, count: Size) -> F32 { F32((F64(misfit) / F64(count)).sqrt()) }
+inline fn distance_of(misfit: Int, count: Size) -> F64 { (F64(misfit) / F64(count)).sqrt() }
 
-pub fn distance(misfit: i128, count: Size) -> F32 { F32((F64(misfit) / F64(count)).sqrt()) }
+pub fn distance(misfit: i128, count: Size) -> F64 { (F64(misfit) / F64(count)).sqrt() }
 
 // Visits the block's cells at the sheet's depth, but for those that are surely beyond the limit.
 pub inline fn Probe.each_near_cell(self, sheet: Sheet, picks: [Pick], visit: fn(Cell)) {
@@ -439,13 +455,11 @@ pub inline fn Probe.each_near_cell(self, sheet: Sheet, picks: [Pick], visit: fn(
 pub inline fn Probe.sure_and_doubtful_cells(self, sheet: Sheet, picks: [Pick]) -> (u64, u64) {
   require @is_on(sheet.shape, sheet.y, sheet.rows)
 
-  sums = @sums(sheet, picks)
-  room = trend.allowance(picks.size)
-  near = @within_limit(sums.spreads(picks.size, 1.0 - room)) & @in_grid(sheet.shape)
+  (lows, highs) = @spreads(sheet, picks)
+  near = @within_limit(lows) & @in_grid(sheet.shape)
   if near == 0 or @limit <= @blur { return (0, near) }
 
-  highs = sums.spreads(picks.size, 1.0 + room)
-  most = (@limit - @blur) * (@limit - @blur) * (1.0 - 16.0 * trend.rounding)
+  most = (@limit - @blur) * (@limit - @blur) * (1.0 - 16.0 * rounding<F64>())
   var below: u64 = 0
   for i in 0..row_count {
     below |= u64(masks.bitmask_x16(k => highs[i][k] < most)) << (i * lanes)

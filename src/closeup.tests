@@ -32,7 +32,23 @@ test "no cell is ruled out by a limit that it's within, or taken as sure at one 
 
   // Every cell has this misfit, since it delays all the stations alike.
   least = plain.misfit_by_mean(picks.map(pick => Int(pick.time) - bases[pick.station]))
-  probe = Probe.new(sheet, 0, 0, picks, F32((F64(least) / F64(count)).sqrt()))
+  probe = Probe.new(sheet, 0, 0, picks, (F64(least) / F64(count)).sqrt())
   expect probe.within_limit(probe.estimate(sheet, picks)) == u64.max_value()
   expect probe.sure_and_doubtful_cells(sheet, picks) == (0, u64.max_value())
+}
+
+test "with a clock that's hours off, cells that are a tick apart are still told apart" {
+  var sheet = Sheet.new(Shape { nx: 8, ny: 8, nz: 1, spacing: 1 }, 1000, 1)
+  sheet.load(0, 8, 0, List.filled_by(1000, i => Size(i)), (station, _, edit bytes) => {
+    for i in 0..64 {
+      bytes.store_le32(4 * i, u32(if station == 0 { 63 - i } else { 0 }))
+    }
+  })
+
+  // The limit is between the distances of the eighth cell and the ninth.
+  late = each(360_000_000, 1_999_999_999)
+  picks = List.filled_by(1000, i => Pick { station: u32(i), time: u32(late * Int(i == 0)) })
+  probe = Probe.new(sheet, 0, 0, picks, (F64(late) - 55.5) * 0.999.sqrt())
+  expect probe.within_limit(probe.estimate(sheet, picks)) == 0xff
+  expect probe.sure_and_doubtful_cells(sheet, picks) == (0xff, 0)
 }

@@ -2,7 +2,7 @@
 part proofs/lead_index
 
 // An event, and a distance that its best cell doesn't exceed.
-pub data Query { event: u32, limit: F32 }
+pub data Query { event: u32, limit: F64 }
 
 // A block to search for a query.
 pub data Visit { block: u32, query: Query }

@@ -7,6 +7,12 @@
 // A station's arrival time, in ticks after the event's first arrival.
 pub data Pick { station: u32, time: u32 }
 
+pub inline fn latest(picks: [Pick]) -> u32 {
+  var time: u32 = 0
+  for pick in picks { time = max(time, pick.time) }
+  time
+}
+
 // The terms that claims use. Grids have each station's travel time to each cell, in the grid's
 // order.
 pub type Grids = List<List<u32>>

@@ -113,7 +113,7 @@ pub Tolerance is Inquiry {
   Finding = Region
 
   inline fn picks(self) -> [Pick] { @picks }
-  fn limit(self) -> F32 { closeup.distance(@misfit, @picks.size) }
+  fn limit(self) -> F64 { closeup.distance(@misfit, @picks.size) }
   inline fn other_picks(self) -> [Pick] { @picks[..0] }
 
   fn start(self, tree: Chart) -> (Region?, List<u32>) {

@@ -7,7 +7,7 @@ pub trait Inquiry {
 
   // A cell's distance is for these picks.
   picks(self) -> [Pick]
-  limit(self) -> F32
+  limit(self) -> F64
 
   // The sheet has the times of these picks' stations too.
   other_picks(self) -> [Pick]

@@ -6,14 +6,14 @@
 import masks
 import ./blocks { block_size, side }
 import ./misfit { Pick }
+import ./precision { allowance, rounding }
 
 pub const lanes = 16
 
 // One number for each of sixteen boxes.
-pub type Row = [F32; lanes]
+pub type Row<F> = [F; lanes]
 
-// An operation on F32s is never off by more than this share of its result.
-pub const rounding: F32 = 1.0 / 16_777_216.0
+inline fn blank_row<F: Float>() -> Row<F> { [F(0); lanes] }
 
 // The cells from `low` to `high`, which are both included.
 pub data Extent { low: [Int; 3], high: [Int; 3] }
@@ -32,7 +32,7 @@ inline fn Trend.between(least: F64, greatest: F64, slopes: [F32; 3]) -> Trend {
       and F64(result.middle) + F64(result.stray) >= greatest - 1e-30
   }
 
-  stray = (greatest - least) / 2.0 + 4.0 * F64(rounding) * (least.abs() + greatest.abs())
+  stray = (greatest - least) / 2.0 + 4.0 * F64(rounding<F32>()) * (least.abs() + greatest.abs())
   Trend { middle: F32((least + greatest) / 2.0), slopes, stray: F32(stray) }
 }
 
@@ -137,14 +137,12 @@ spec fn spans(
 }
 
 // One station's trends for the boxes of a Group.
-type Trends { middle: Row, slopes: [Row; 3], stray: Row }
-
-const blank_row: Row = [0.0; lanes]
+type Trends { middle: Row<F32>, slopes: [Row<F32>; 3], stray: Row<F32> }
 
 // Up to sixteen boxes, with each station's trend in each.
 pub type Group {
-  reaches: [Row; 3],
-  scale: Row,  // No time, and no part of a trend, is greater.
+  reaches: [Row<F32>; 3],
+  scale: Row<F32>,  // No time, and no part of a trend, is greater.
   trends: List<Trends>,
   pub readonly boxes: List<Extent>,
 }
@@ -154,13 +152,14 @@ pub type Group {
 pub fn Group.new(take boxes: List<Extent>, station_count: Size) -> Group {
   require 1 <= boxes.size <= lanes
 
-  var reaches = [blank_row; 3]
+  zeros = blank_row<F32>()
+  var reaches = [zeros; 3]
   for k, box in boxes {
     for axis in 0..3 { reaches[axis][k] = F32(box.reach(axis)) }
   }
 
-  blank = Trends { middle: blank_row, slopes: [blank_row; 3], stray: blank_row }
-  Group { reaches, scale: blank_row, trends: List.filled(station_count, blank), boxes }
+  blank = Trends { middle: zeros, slopes: [zeros; 3], stray: zeros }
+  Group { reaches, scale: zeros, trends: List.filled(station_count, blank), boxes }
 }
 
 pub inline fn Group.set(edit self, k: Size, station: Size, trend: Trend) {
@@ -201,7 +200,8 @@ pub simd fn Group.joined(self) -> List<Trend> {
     for axis in 0..3 { slopes[axis] = trends.slopes[axis].sum() / F32(@boxes.size) }
     var least = F64.infinity(), greatest = -F64.infinity()
     for k in 0..@boxes.size {
-      var middle = F64(trends.middle[k]), stray = F64(trends.stray[k]) + F64(rounding * @scale[k])
+      var middle = F64(trends.middle[k])
+      var stray = F64(trends.stray[k]) + F64(rounding<F32>() * @scale[k])
       for axis in 0..3 {
         middle -= F64(slopes[axis]) * offsets[axis][k]
         stray += (F64(trends.slopes[axis][k]) - F64(slopes[axis])).abs() * F64(@reaches[axis][k])
@@ -218,13 +218,13 @@ pub simd fn Group.joined(self) -> List<Trend> {
 // A cell's distance is the square root of the sum of its squared residuals. So its misfit is its
 // squared distance times the number of picks.
 pub data Outlook {
-  least: Row,      // No cell of the box has a smaller distance.
-  likely: Row,     // The squared distance at `spot`, if the trends were exact.
-  spot: [Row; 3],  // Where the trends fit best, from the box's center.
+  least: Row<F64>,      // No cell of the box has a smaller distance.
+  likely: Row<F64>,     // The squared distance at `spot`, if the trends were exact.
+  spot: [Row<F32>; 3],  // Where the trends fit best, from the box's center.
 }
 
 // Of the bits that are set, returns the one with the least value.
-pub inline fn least_of(bits: u64, value: fn(Size) -> F32) -> Size {
+pub inline fn least_of(bits: u64, value: fn(Size) -> F64) -> Size {
   require bits != 0
   claim has_bit(bits, result)
 
@@ -249,23 +249,23 @@ pub inline fn least_of(bits: u64, value: fn(Size) -> F32) -> Size {
 pub simd fn Group.outlook(self, picks: [Pick]) -> Outlook {
   require picks.size > 0
 
-  (spot, mean) = @best_spot(picks)
-  var sums = Weighted {}, last_weights = blank_row, latest: u32 = 0
-  for i, pick in picks {
-    trends = @trends[pick.station]
-    latest = max(latest, pick.time)
-    starts = trends.starts(pick)
-    var weights = trends.residuals(starts, spot, mean)
-    if i == picks.size - 1 { weights = last_weights }
-    for k in 0..lanes { last_weights[k] -= weights[k] }
-    sums.add(weights, starts, trends)
+  latest = misfit.latest(picks)
+  if precision.needs_f64(picks.size, latest, F64(@scale[0])) {
+    @outlook_in<F64>(picks, latest)
+  } else {
+    @outlook_in<F32>(picks, latest)
   }
+}
 
-  var least = blank_row
-  share = allowance(picks.size)
+inline fn Group.outlook_in<F: Float + Ordered>(self, picks: [Pick], latest: u32) -> Outlook {
+  (spot, mean) = @best_spot<F>(picks)
+  sums = @weigh(picks, spot, mean)
+  var least = blank_row<F>()
+  share = allowance<F>(picks.size)
   for k in 0..lanes {
-    var lowest = sums.starts[k] - sums.strays[k] - sums.sizes[k] * share * (@scale[k] + F32(latest))
-    for axis in 0..3 { lowest -= sums.slopes[axis][k].abs() * @reaches[axis][k] }
+    room = sums.sizes[k] * share * (F(@scale[k]) + F(latest))
+    var lowest = sums.starts[k] - sums.strays[k] - room
+    for axis in 0..3 { lowest -= sums.slopes[axis][k].abs() * F(@reaches[axis][k]) }
     least[k] = if lowest > 0.0 {
       lowest / ((sums.squares[k] + 1.0).sqrt() * (1.0 + share))
     } else {
@@ -273,51 +273,92 @@ pub simd fn Group.outlook(self, picks: [Pick]) -> Outlook {
     }
   }
 
-  Outlook { least, likely: sums.squares, spot }
+  Outlook {
+    least: converted(least),
+    likely: converted(sums.squares),
+    spot: [converted(spot[0]), converted(spot[1]), converted(spot[2])],
+  }
 }
 
-// Rounding changes a few sums of `count` terms, and what's worked out from them, by less than this
-// share of the sum of the terms' sizes.
-pub inline fn allowance(count: Size) -> F32 { 4.0 * F32(count + 8) * rounding }
+inline fn converted<From: Float + Ordered, To: Float>(row: Row<From>) -> Row<To> {
+  var result = blank_row<To>()
+  for k in 0..lanes { result[k] = To(F64(row[k])) }
+  result
+}
 
 // Sums over the picks, with a weight on each.
-type Weighted {
-  squares: Row = blank_row,  // Of the weights alone.
-  sizes: Row = blank_row,    // Of their absolute values.
-  starts: Row = blank_row,
-  slopes: [Row; 3] = [blank_row; 3],
-  strays: Row = blank_row,
+type Weighted<F> {
+  squares: Row<F>,  // Of the weights alone.
+  sizes: Row<F>,    // Of their absolute values.
+  starts: Row<F>,
+  slopes: [Row<F>; 3],
+  strays: Row<F>,
 }
 
-inline fn Weighted.add(edit self, weights: Row, starts: Row, trends: Trends) {
+inline fn no_sums<F: Float>() -> Weighted<F> {
+  zeros = blank_row<F>()
+  Weighted { squares: zeros, sizes: zeros, starts: zeros, slopes: [zeros; 3], strays: zeros }
+}
+
+// The weights are the residuals at the spot, but for the last, which makes them add up to 0.
+inline fn Group.weigh<F: Float + Ordered>(
+  self,
+  picks: [Pick],
+  spot: [Row<F>; 3],
+  mean: Row<F>,
+) -> Weighted<F> {
+  var sums = no_sums<F>(), last_weights = blank_row<F>()
+  for i, pick in picks {
+    trends = @trends[pick.station]
+    starts = trends.starts<F>(pick)
+    var weights = trends.residuals(starts, spot, mean)
+    if i == picks.size - 1 { weights = last_weights }
+    for k in 0..lanes { last_weights[k] -= weights[k] }
+    sums.add(weights, starts, trends)
+  }
+
+  sums
+}
+
+inline fn Weighted.add<F: Float + Ordered>(
+  edit self,
+  weights: Row<F>,
+  starts: Row<F>,
+  trends: Trends,
+) {
   for k in 0..lanes {
     @squares[k] = weights[k].mul_add(weights[k], @squares[k])
     @sizes[k] += weights[k].abs()
     @starts[k] = weights[k].mul_add(starts[k], @starts[k])
-    @strays[k] = weights[k].abs().mul_add(trends.stray[k], @strays[k])
+    @strays[k] = weights[k].abs().mul_add(F(trends.stray[k]), @strays[k])
   }
 
   for axis in 0..3 {
     for k in 0..lanes {
-      @slopes[axis][k] = weights[k].mul_add(trends.slopes[axis][k], @slopes[axis][k])
+      @slopes[axis][k] = weights[k].mul_add(F(trends.slopes[axis][k]), @slopes[axis][k])
     }
   }
 }
 
 // When the event would have had to begin at the center of each box.
-inline fn Trends.starts(self, pick: Pick) -> Row {
-  var starts = blank_row
-  time = F32(pick.time)
-  for k in 0..lanes { starts[k] = time - @middle[k] }
+inline fn Trends.starts<F: Float>(self, pick: Pick) -> Row<F> {
+  var starts = blank_row<F>()
+  time = F(pick.time)
+  for k in 0..lanes { starts[k] = time - F(@middle[k]) }
   starts
 }
 
-inline fn Trends.residuals(self, starts: Row, spot: [Row; 3], mean: Row) -> Row {
-  var residuals = blank_row
+inline fn Trends.residuals<F: Float>(
+  self,
+  starts: Row<F>,
+  spot: [Row<F>; 3],
+  mean: Row<F>,
+) -> Row<F> {
+  var residuals = blank_row<F>()
   for k in 0..lanes { residuals[k] = starts[k] - mean[k] }
   for axis in 0..3 {
     for k in 0..lanes {
-      residuals[k] = (-@slopes[axis][k]).mul_add(spot[axis][k], residuals[k])
+      residuals[k] = F(-@slopes[axis][k]).mul_add(spot[axis][k], residuals[k])
     }
   }
 
@@ -326,12 +367,13 @@ inline fn Trends.residuals(self, starts: Row, spot: [Row; 3], mean: Row) -> Row 
 
 // Solves least squares within each box, roughly, by moving along one axis at a time. It also
 // returns the mean start there. A poor answer makes a bound weak, but never wrong.
-inline fn Group.best_spot(self, picks: [Pick]) -> ([Row; 3], Row) {
+inline fn Group.best_spot<F: Float + Ordered>(self, picks: [Pick]) -> ([Row<F>; 3], Row<F>) {
   // Sums of the three slopes and the start, and of their products with the slopes.
-  var totals = [blank_row; 4], products = [[blank_row; 4]; 3]
+  var totals = [blank_row<F>(); 4], products = [[blank_row<F>(); 4]; 3]
   for pick in picks {
     trends = @trends[pick.station]
-    terms = [trends.slopes[0], trends.slopes[1], trends.slopes[2], trends.starts(pick)]
+    [x, y, z] = trends.slopes
+    terms: [Row<F>; 4] = [converted(x), converted(y), converted(z), trends.starts(pick)]
     for a in 0..4 {
       for k in 0..lanes { totals[a][k] += terms[a][k] }
     }
@@ -347,8 +389,8 @@ inline fn Group.best_spot(self, picks: [Pick]) -> ([Row; 3], Row) {
     }
   }
 
-  share = 1.0 / F32(picks.size)
-  var inverses = [blank_row; 3]
+  share = 1.0 / F(picks.size)
+  var inverses = [blank_row<F>(); 3]
   for a in 0..3 {
     for b in 0..4 {
       for k in 0..lanes {
@@ -363,7 +405,7 @@ inline fn Group.best_spot(self, picks: [Pick]) -> ([Row; 3], Row) {
     for k in 0..lanes { inverses[a][k] = 1.0 / (products[a][a][k].abs() + 1.0) }
   }
 
-  var spot = [blank_row; 3]
+  var spot = [blank_row<F>(); 3]
   for _ in 0..rounds {
     for a in 0..3 {
       (b, c) = ((a + 1) % 3, (a + 2) % 3)
@@ -372,7 +414,7 @@ inline fn Group.best_spot(self, picks: [Pick]) -> ([Row; 3], Row) {
           spot[c][k],
           (-products[a][b][k]).mul_add(spot[b][k], products[a][3][k]),
         )
-        spot[a][k] = within(pull * inverses[a][k], @reaches[a][k])
+        spot[a][k] = within(pull * inverses[a][k], F(@reaches[a][k]))
       }
     }
   }
@@ -382,12 +424,12 @@ inline fn Group.best_spot(self, picks: [Pick]) -> ([Row; 3], Row) {
 
 const rounds = 3
 
-inline fn within(value: F32, reach: F32) -> F32 {
+inline fn within<F: Float + Ordered>(value: F, reach: F) -> F {
   capped = if value < reach { value } else { reach }
   if capped > -reach { capped } else { -reach }
 }
 
-inline fn mean_at(spot: [Row; 3], totals: [Row; 4], share: F32) -> Row {
+inline fn mean_at<F: Float>(spot: [Row<F>; 3], totals: [Row<F>; 4], share: F) -> Row<F> {
   var mean = totals[3]
   for a in 0..3 {
     for k in 0..lanes { mean[k] = (-totals[a][k]).mul_add(spot[a][k], mean[k]) }
@@ -398,44 +440,57 @@ inline fn mean_at(spot: [Row; 3], totals: [Row; 4], share: F32) -> Row {
 }
 
 // Returns, for each box, a distance that the cell nearest to `spot` doesn't exceed.
-pub simd fn Group.at_most(self, picks: [Pick], spot: [Row; 3]) -> Row {
+pub simd fn Group.at_most(self, picks: [Pick], spot: [Row<F32>; 3]) -> Row<F64> {
   require picks.size > 0
 
-  var cell = [blank_row; 3], mean = blank_row, latest: u32 = 0
+  latest = misfit.latest(picks)
+  if precision.needs_f64(picks.size, latest, F64(@scale[0])) {
+    @at_most_in<F64>(picks, latest, spot)
+  } else {
+    @at_most_in<F32>(picks, latest, spot)
+  }
+}
+
+inline fn Group.at_most_in<F: Float + Ordered>(
+  self,
+  picks: [Pick],
+  latest: u32,
+  spot: [Row<F32>; 3],
+) -> Row<F64> {
+  var cell = [blank_row<F>(); 3], mean = blank_row<F>()
   for axis in 0..3 {
     for k in 0..lanes {
       reach = @reaches[axis][k]
-      cell[axis][k] = within((spot[axis][k] + reach).round_half_even() - reach, reach)
+      cell[axis][k] = F(within((spot[axis][k] + reach).round_half_even() - reach, reach))
     }
   }
 
-  share = 1.0 / F32(picks.size)
+  share = 1.0 / F(picks.size)
   for pick in picks {
     trends = @trends[pick.station]
-    latest = max(latest, pick.time)
-    starts = trends.residuals(trends.starts(pick), cell, blank_row)
+    starts = trends.residuals(trends.starts<F>(pick), cell, blank_row<F>())
     for k in 0..lanes { mean[k] = starts[k].mul_add(share, mean[k]) }
   }
 
   // The starts are no farther from their true mean than from any other number.
-  var squares = blank_row, most = blank_row
-  slack = allowance(picks.size)
+  var squares = blank_row<F>(), most = blank_row<F>()
+  slack = allowance<F>(picks.size)
   for pick in picks {
     trends = @trends[pick.station]
-    residuals = trends.residuals(trends.starts(pick), cell, mean)
+    residuals = trends.residuals(trends.starts<F>(pick), cell, mean)
     for k in 0..lanes {
-      farthest = residuals[k].abs() + trends.stray[k] + slack * (@scale[k] + F32(latest))
+      farthest = residuals[k].abs() + F(trends.stray[k]) + slack * (F(@scale[k]) + F(latest))
       squares[k] = farthest.mul_add(farthest, squares[k])
     }
   }
 
   for k in 0..lanes { most[k] = squares[k].sqrt() * (1.0 + slack) }
-  most
+  converted(most)
 }
 
 // Of these boxes, returns the bits of some whose cells all have a distance below the limit. The
 // bound from `at_most` is convex in the cell's position, so it's greatest at a corner.
-pub inline fn Group.all_below(self, picks: [Pick], boxes: u64, limit: F32) -> u64 {
+pub inline fn Group.all_below(self, picks: [Pick], boxes: u64, limit: F64) -> u64 {
   require picks.size > 0
 
   var below = boxes

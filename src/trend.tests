@@ -70,8 +70,8 @@ fn Scene.expect_bounds(self) {
   most = @group.at_most(@picks, outlook.spot)
   for k in 0..@group.boxes.size {
     [least, greatest] = @distances(k)
-    expect F64(outlook.least[k]) <= least <= F64(most[k])
-    expect @group.all_below(@picks, u64(1) << k, F32(greatest)) == 0
+    expect outlook.least[k] <= least <= most[k]
+    expect @group.all_below(@picks, u64(1) << k, greatest) == 0
   }
 }
 
@@ -106,7 +106,7 @@ test "the bounds leave enough room for rounding alone" (seed: u32, network: Netw
 
   distance = (F64(plain.misfit_by_mean(starts)) / F64(count)).sqrt()
   outlook = group.outlook(picks)
-  expect F64(outlook.least[0]) <= distance <= F64(group.at_most(picks, outlook.spot)[0])
+  expect outlook.least[0] <= distance <= group.at_most(picks, outlook.spot)[0]
 }
 
 test "every time is within the stray of a joined trend" (
@@ -144,5 +144,23 @@ test "the bounds are close where the times are a plane" {
     and group.at_most(picks, outlook.spot)[0].is_near(1414.2, 1.0)
 
   // The worst have starts that are 9000 apart.
-  expect [6363.0, 6365.0].map(limit => group.all_below(picks, 1, F32(limit))) == [0, 1]
+  expect [6363.0, 6365.0].map(limit => group.all_below(picks, 1, limit)) == [0, 1]
+}
+
+test "they're as close with a clock that's hours off" {
+  box = Extent { low: [0; 3], high: [7; 3] }
+  var group = Group.new([box], 1000), rising = [u32(0); block_size]
+  for i, edit time in rising { time = u32(10 * (i % 8)) }
+  for station in 0..1000 {
+    group.set(0, station, Trend.of_block(if station == 0 { rising } else { [0; block_size] }, box))
+  }
+
+  // The best cells take 70 ticks off the late start, and the worst take none.
+  late = each(360_000_000, stencil.unreached - 1)
+  picks = List.filled_by(1000, i => Pick { station: u32(i), time: u32(late * Int(i == 0)) })
+  (best, worst) = (F64(late - 70) * 0.999.sqrt(), F64(late) * 0.999.sqrt())
+  outlook = group.outlook(picks)
+  expect outlook.least[0].is_near(best, 0.1)
+    and group.at_most(picks, outlook.spot)[0].is_near(best, 0.1)
+  expect [worst - 0.1, worst + 0.1].map(limit => group.all_below(picks, 1, limit)) == [0, 1]
 }

@@ -23,13 +23,13 @@ pub inline fn Omission.better_of(self, other: Omission?) -> Omission {
 }
 
 // Asks for the best omission of one of the suspects, if that leaves a distance within the limit.
-pub data Trial { suspects: List<Pick>, others: List<Pick>, limit: F32 }
+pub data Trial { suspects: List<Pick>, others: List<Pick>, limit: F64 }
 
 pub Trial is Inquiry {
   Finding = Omission
 
   inline fn picks(self) -> [Pick] { @others }
-  fn limit(self) -> F32 { @limit }
+  fn limit(self) -> F64 { @limit }
   inline fn other_picks(self) -> [Pick] { @suspects }
 
   fn start(self, tree: Chart) -> (Omission?, List<u32>) {
@@ -54,7 +54,7 @@ pub Trial is Inquiry {
 pub fn trials(tree: Chart, suspects: [Pick], others: [Pick]) -> List<Trial> {
   require suspects.size > 0 and suspects.size + others.size >= 2
 
-  var all = List<Trial>(), limit = F32.infinity()
+  var all = List<Trial>(), limit = F64.infinity()
   add_trials(tree, suspects, others, edit limit, edit all)
   all
 }
@@ -64,14 +64,14 @@ const group_count = 16
 
 // Without the group, the other picks' best cell has a distance from `least` to `most`, and it takes
 // a look at `lead_count` blocks to find it.
-type Group { suspects: List<Pick>, others: List<Pick>, least: F32, most: F32, lead_count: Size }
+type Group { suspects: List<Pick>, others: List<Pick>, least: F64, most: F64, lead_count: Size }
 
 // `limit` is a distance that some cell is within, if the right suspect is left out.
 fn add_trials(
   tree: Chart,
   suspects: [Pick],
   others: [Pick],
-  edit limit: F32,
+  edit limit: F64,
   edit all: List<Trial>,
 ) {
   // The order doesn't change the answer, but the likeliest group gives the limit that's lowest.
@@ -118,8 +118,8 @@ fn in_groups(tree: Chart, suspects: [Pick], others: [Pick]) -> List<Group> {
 
 // Only a lone suspect can give the first limit. After that, a group is cut if it would take more
 // blocks than its parts are likely to.
-fn Group.is_worth_cutting(self, tree: Chart, limit: F32) -> Bool {
-  limit == F32.infinity()
+fn Group.is_worth_cutting(self, tree: Chart, limit: F64) -> Bool {
+  limit == F64.infinity()
     or tree.cover(@others, limit, may_fill: false).blocks.size
       > min(@suspects.size, group_count) * @lead_count
 }

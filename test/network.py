@@ -38,6 +38,13 @@ for count in 4, 12, 50, 150, 400:
         events.append([
             (station, times[station * CELLS + source] + rng.randrange(noise))
             for station in rng.sample(range(STATIONS), count)])
+
+    # A few of the clocks are off by the same amount.
+    for offset in 100_000, -1_800_000, 360_000_000, -1_900_000_000:
+        source, wrong = rng.randrange(CELLS), rng.randint(1, 3)
+        events.append([
+            (station, times[station * CELLS + source] + rng.randrange(5000) + offset * (i < wrong))
+            for i, station in enumerate(rng.sample(range(STATIONS), count))])
 with open("arrivals", "w") as file:
     for i, picks in enumerate(events):
         file.writelines(f"E{i} S{station} {time / 100_000:.5f}\n" for station, time in picks)

@@ -161,5 +161,5 @@ proof fn level_has_parts(plan: Plan, nodes: [Node]) {
 // A distance that's above some bound isn't NaN.
 proof fn is_a_number(tree: Chart, picks: [Pick], goal: Goal) {
   require leads_to(tree.levels, tree.levels.size - 1, 0, goal.block), tree.bounds_hold(picks, goal)
-  claim goal.distance <= F32.infinity()
+  claim goal.distance <= F64.infinity()
 }

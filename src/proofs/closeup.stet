@@ -10,7 +10,7 @@ spec fn Probe.will_find(
   answer: Answer,
   sheet: Sheet,
   picks: [Pick],
-  estimates: [Row; row_count],
+  estimates: Cells<F64>,
 ) -> Bool {
   sheet.serves(answer, picks)
     and @seeks(answer)
@@ -48,7 +48,7 @@ proof fn distance_grows(less: Int, more: Int, count: Size) {
 
 proof fn root_grows(less: F64, more: F64) {
   require less <= more
-  claim not F32(more.sqrt()) < F32(less.sqrt())
+  claim not more.sqrt() < less.sqrt()
 }
 
 spec fn Answer.is_no_farther(self, fit: Fit) -> Bool {
