@@ -88,8 +88,8 @@ NOTES.md also has two ways to change a file during a run that aren't noticed.
 - A cell's time is the exact integer solution of the first-order upwind eikonal equation (src/stencil.stet). So the order of updates can't change the final grid. Like any first-order scheme it runs a little late: in uniform rock, by up to 0.58 ln (1 + d) cells at a distance of d cells. Rounding to ticks adds an error of about a tick for each cell crossed, which matters if cells are only a few meters wide, since a tick is 10 µs at any spacing. At 1 m, rock of 5,715 and of 6,000 m/s gives the same times, which for the faster are 2% late along an axis. At 100 m that's 0.02%.
 - The grid is cut into blocks of 8 × 8 × 8, most of which keep their times in 16 bits (src/blocks.stet). Those on one diagonal plane run together, across vector lanes (src/batch.stet) and any spare threads (src/sweeping.stet). A block is skipped unless a change could lower one of its times, and it waits while a quicker wave might still overtake that change (src/agenda.stet).
 - One core writes a station's grid while the others compute the next stations (src/survey.stet).
-- The misfit is least squares, with the origin time solved for (src/misfit.stet). `locate` reads the grids twice, and never holds them. The first pass fits a linear trend to each block's times (src/trend.stet), and a tree of those rules out all but a few blocks for each event (src/chart.stet). The second pass looks at every cell of those blocks (src/search.stet, src/closeup.stet). Floats only rule cells out, with room for their rounding, and the rest are compared in whole numbers.
-- With a pick error it reads the grids again: to find each round's bad picks (src/screening.stet, src/worst_pick.stet), to fit the arrivals that are kept, and to count the regions (src/region.stet, src/sifting.stet). Picks are tried in groups, so a dense array doesn't take a search for each one. Boxes and cells that are inside a region by more than floats can be off are counted as they are, and its rim is compared in whole numbers.
+- The misfit is least squares, with the origin time solved for (src/misfit.stet). `locate` reads the grids twice, and never holds them. The first pass fits a linear trend to each block's times (src/trend.stet), and a tree of those rules out all but a few blocks for each event (src/chart.stet). The second pass looks at every cell of those blocks (src/search.stet, src/closeup.stet). Floats only rule cells out, with room for their rounding, and the rest are compared in whole numbers. They have 32 bits, or 64 where a clock that's far off would make that room too great (src/precision.stet).
+- With a pick error it reads the grids again: to find each round's bad picks (src/screening.stet, src/worst_pick.stet), to fit the arrivals that are kept, and to count the regions (src/region.stet, src/sifting.stet). The eight picks that look worst each get a search of the tree, and one more serves for all the rest. Each block that's left is then looked at once, for all the picks together, so the time grows with the number of stations and not with its square. Boxes and cells that are inside a region by more than floats can be off are counted as they are, and its rim is compared in whole numbers.
 
 slow/survey.py times a survey of 400 × 400 × 120 cells, 32 stations and 50,000 noisy events. On four cores with AVX-512:
 

@@ -13,7 +13,7 @@ import ./misfit { Pick }
 import ./records { Invalid }
 import ./stencil
 import ./strip { Strip }
-import ./trend { Extent, Group, Row, Trend, lanes }
+import ./trend { Extent, Group, Outlook, Row, Trend, lanes }
 import ./zeros { Zeros }
 
 // `parts` says what each box is: the index of a group in the level below, or else of a block.
@@ -250,14 +250,31 @@ fn node_above(below: [Node], plan: Plan, index: Size, station_count: Size) -> No
 pub fn Chart.guess(self, picks: [Pick]) -> Size {
   require picks.size > 0
 
+  @likeliest_node(picks, min(2, @levels.size) - 1)
+}
+
+// Returns how far off each pick is, roughly, in the part of the grid that looks likeliest.
+pub fn Chart.rough_residuals(self, picks: [Pick]) -> List<F64> {
+  require picks.size > 0
+
+  node = @levels[0][@likeliest_node(picks, 0)]
+  outlook = node.group.outlook(picks)
+  node.group.rough_residuals(picks, node.likeliest_box(outlook), outlook.spot)
+}
+
+// Returns the index of a node in this level.
+fn Chart.likeliest_node(self, picks: [Pick], level: Size) -> Size {
   var index = 0
-  for level in reverse min(2, @levels.size)..@levels.size {
-    node = @levels[level][index]
-    outlook = node.group.outlook(picks)
-    index = node.parts[trend.least_of(node.all_boxes(), k => outlook.likely[k])]
+  for above in reverse level + 1..@levels.size {
+    node = @levels[above][index]
+    index = node.parts[node.likeliest_box(node.group.outlook(picks))]
   }
 
   index
+}
+
+inline fn Node.likeliest_box(self, outlook: Outlook) -> Size {
+  trend.least_of(@all_boxes(), k => outlook.likely[k])
 }
 
 // Returns a bit for each box.
@@ -333,6 +350,14 @@ pub fn Chart.find_leads(self, picks: [Pick], edit leads: List<Lead>) -> F64 {
   @search(@levels.size - 1, 0, picks, edit limit, edit leads)
   leads.retain(lead => lead.least <= limit)
   limit
+}
+
+// Does the same for one of several sets of picks, of which only the best is wanted. It adds to the
+// leads, and lowers the limit. Leads that are beyond the last limit can be dropped.
+pub fn Chart.add_leads(self, picks: [Pick], edit limit: F64, edit leads: List<Lead>) {
+  require picks.size > 0
+
+  @search(@levels.size - 1, 0, picks, edit limit, edit leads)
 }
 
 simd fn Chart.search(
@@ -452,27 +477,41 @@ pub data Cover {
   blocks: List<u32> = [],
 }
 
-// Without `may_fill`, it returns only blocks.
-pub fn Chart.cover(self, picks: [Pick], limit: F64, may_fill: Bool) -> Cover {
+pub fn Chart.cover(self, picks: [Pick], limit: F64) -> Cover {
   require picks.size > 0
 
   var cover = Cover {}
-  @add_cover(@levels.size - 1, 0, picks, limit, may_fill, edit cover)
+  @add_cover(@levels.size - 1, 0, edit cover, node => {
+    open = within_limit(node.all_boxes(), node.group.outlook(picks).least, limit)
+    (open, node.group.all_below(picks, open, limit))
+  })
+
   cover
 }
 
+// Returns the blocks that may have a cell within the limit, if any one of the first `count` picks
+// is left out.
+pub fn Chart.blocks_without_one(self, picks: [Pick], count: Size, limit: F64) -> List<u32> {
+  require count < picks.size
+
+  var cover = Cover {}
+  @add_cover(@levels.size - 1, 0, edit cover, node => {
+    (node.group.open_without_one(picks, count, limit), 0)
+  })
+
+  take cover.blocks
+}
+
+// `judge` returns the bits of the boxes that aren't ruled out, and of those that are filled.
 simd fn Chart.add_cover(
   self,
   level: Size,
   index: Size,
-  picks: [Pick],
-  limit: F64,
-  may_fill: Bool,
   edit cover: Cover,
+  judge: fn(Node) -> (u64, u64),
 ) {
   node = @levels[level][index]
-  open = within_limit(node.all_boxes(), node.group.outlook(picks).least, limit)
-  filled = if may_fill { node.group.all_below(picks, open, limit) } else { 0 }
+  (open, filled) = judge(node)
   for k, box in node.group.boxes {
     if (filled >> k) & 1 == 1 {
       cover.filled.push(box)
@@ -481,7 +520,7 @@ simd fn Chart.add_cover(
     } else if level == 0 {
       cover.blocks.push(node.parts[k])
     } else {
-      @add_cover(level - 1, node.parts[k], picks, limit, may_fill, edit cover)
+      @add_cover(level - 1, node.parts[k], edit cover, judge)
     }
   }
 }

@@ -337,28 +337,41 @@ inline fn Probe.spreads(self, sheet: Sheet, picks: [Pick]) -> (Cells<F64>, Cells
 // Of each cell's starts, which count from the probe's origin.
 type Sums<F> { totals: Cells<F>, squares: Cells<F> }
 
+inline fn no_sums<F: Float>() -> Sums<F> {
+  zeros = [[F(0); lanes]; row_count]
+  Sums { totals: zeros, squares: zeros }
+}
+
+inline fn Sums.add<F: Float>(edit self, i: Size, starts: Row<F>) {
+  for k in 0..lanes {
+    @totals[i][k] += starts[k]
+    @squares[i][k] = starts[k].mul_add(starts[k], @squares[i][k])
+  }
+}
+
 inline fn Probe.sums<F: Float>(self, sheet: Sheet, picks: [Pick]) -> Sums<F> {
-  var totals = [[F(0); lanes]; row_count], squares = [[F(0); lanes]; row_count]
+  var sums = no_sums<F>()
+  @each_row<F>(sheet, picks, (i, starts) => sums.add(i, starts))
+  sums
+}
+
+// Visits each pick's starts, a Row of cells at a time.
+inline fn Probe.each_row<F: Float>(self, sheet: Sheet, picks: [Pick], visit: fn(Size, Row<F>)) {
   (corner, pitch) = (sheet.offset(@x, @y), 4 * sheet.shape.nx)
   for pick in picks {
     bytes = sheet.bytes[pick.station * sheet.stride + corner..][..(side - 1) * pitch + 4 * side]
     time = F(pick.time) - F(@origin)
     for i in 0..row_count {
-      var lines = [[u32(0); side]; 2], times = [u32(0); lanes]
+      var lines = [[u32(0); side]; 2], times = [u32(0); lanes], starts = [F(0); lanes]
       for y in 0..2 {
         for x in 0..side { lines[y][x] = bytes.load_le32((2 * i + y) * pitch + 4 * x) }
       }
 
       for k in 0..lanes { times[k] = lines[k / side][k % side] }
-      for k in 0..lanes {
-        start = time - F(i32.wrap(times[k]))
-        totals[i][k] += start
-        squares[i][k] = start.mul_add(start, squares[i][k])
-      }
+      for k in 0..lanes { starts[k] = time - F(i32.wrap(times[k])) }
+      visit(i, starts)
     }
   }
-
-  Sums { totals, squares }
 }
 
 inline fn Sums.spreads<F: Float + Ordered>(self, count: Size) -> (Cells<F64>, Cells<F64>) {
@@ -439,19 +452,70 @@ inline fn distance_of(misfit: Int, count: Size) -> F64 { (F64(misfit) / F64(coun
 
 pub fn distance(misfit: i128, count: Size) -> F64 { (F64(misfit) / F64(count)).sqrt() }
 
-// Visits the block's cells at the sheet's depth, but for those that are surely beyond the limit.
-pub inline fn Probe.each_near_cell(self, sheet: Sheet, picks: [Pick], visit: fn(Cell)) {
+// Tries the block's cells at the sheet's depth, but for those that are surely beyond the limit
+// whichever one of the first `count` picks is left out. `try_cell` returns the least such distance,
+// which lowers the limit.
+pub inline fn Probe.look_without_one(
+  edit self,
+  sheet: Sheet,
+  picks: [Pick],
+  count: Size,
+  try_cell: fn(Cell) -> F64,
+) {
   require @is_on(sheet.shape, sheet.y, sheet.rows)
 
-  var open = @within_limit(@estimate(sheet, picks)) & @in_grid(sheet.shape)
+  estimates = if @needs_f64 {
+    @estimate_without_one<F64>(sheet, picks, count)
+  } else {
+    @estimate_without_one<F32>(sheet, picks, count)
+  }
+
+  var open = @within_limit(estimates) & @in_grid(sheet.shape)
   while open != 0 {
-    visit(@cell_at(masks.first_set_bit(open), sheet.z))
-    open = masks.clear_first_set_bit(open)
+    next = trend.least_of(open, i => estimates[i / lanes][i % lanes])
+    found = try_cell(@cell_at(next, sheet.z))
+    if found < @limit { @limit = found }
+    open &= @within_limit(estimates) & ~(u64(1) << next)
   }
 }
 
-// Returns a bit for each of those same cells: the ones that are surely within the limit, and then
-// the doubtful ones.
+// The farther a start is from the mean, the more its absence helps. So at each cell, only the
+// earliest and the latest have to be tried.
+inline fn Probe.estimate_without_one<F: Float + Ordered>(
+  self,
+  sheet: Sheet,
+  picks: [Pick],
+  count: Size,
+) -> Cells<F64> {
+  require 1 <= count <= picks.size, picks.size >= 2
+
+  var sums = @sums<F>(sheet, picks[count..])
+  var earliest = [[F.infinity(); lanes]; row_count], latest = [[-F.infinity(); lanes]; row_count]
+  @each_row<F>(sheet, picks[..count], (i, starts) => {
+    sums.add(i, starts)
+    for k in 0..lanes {
+      earliest[i][k] = if starts[k] < earliest[i][k] { starts[k] } else { earliest[i][k] }
+      latest[i][k] = if starts[k] > latest[i][k] { starts[k] } else { latest[i][k] }
+    }
+  })
+
+  var estimates = [[0.0; lanes]; row_count]
+  (share, room) = (1.0 / F(picks.size - 1), allowance<F>(picks.size))
+  for i in 0..row_count {
+    for k in 0..lanes {
+      (total, first, last) = (sums.totals[i][k], earliest[i][k], latest[i][k])
+      without_first = first * first + (total - first) * (total - first) * share
+      without_last = last * last + (total - last) * (total - last) * share
+      most = if without_first > without_last { without_first } else { without_last }
+      estimates[i][k] = F64(sums.squares[i][k] * (1.0 - room) - most)
+    }
+  }
+
+  estimates
+}
+
+// Returns a bit for each of the block's cells at the sheet's depth that's surely within the limit,
+// and then for each that's doubtful.
 pub inline fn Probe.sure_and_doubtful_cells(self, sheet: Sheet, picks: [Pick]) -> (u64, u64) {
   require @is_on(sheet.shape, sheet.y, sheet.rows)
 

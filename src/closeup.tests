@@ -35,6 +35,25 @@ test "no cell is ruled out by a limit that it's within, or taken as sure at one 
   probe = Probe.new(sheet, 0, 0, picks, (F64(least) / F64(count)).sqrt())
   expect probe.within_limit(probe.estimate(sheet, picks)) == u64.max_value()
   expect probe.sure_and_doubtful_cells(sheet, picks) == (0, u64.max_value())
+  if count == 1 { return }
+
+  // Nor is one ruled out if it's within the limit without some suspect.
+  (suspect_count, starts) =
+    (1 + rng.below(count), picks.map(pick => Int(pick.time) - bases[pick.station]))
+  ends = [
+    starts[..suspect_count].find_min_by(start => start),
+    starts[..suspect_count].find_max_by(start => start),
+  ]
+  for i in ends.filter_map(end => end) {
+    limit = (F64(plain.misfit_by_mean(starts[..i] + starts[i + 1..])) / F64(count - 1)).sqrt()
+    var trial = Probe.new(sheet, 0, 0, picks, limit), tried = 0
+    trial.look_without_one(sheet, picks, suspect_count, _ => {
+      tried += 1
+      limit
+    })
+
+    expect tried == 64
+  }
 }
 
 test "with a clock that's hours off, cells that are a tick apart are still told apart" {

@@ -52,14 +52,6 @@ pub data Starts { count: Size = 0, total: Int = 0, squares: i128 = 0 }
 
 pub fn Starts.misfit(self) -> i128 { @count * @squares - i128(@total) * @total }
 
-pub inline fn Starts.plus(self, other: Starts) -> Starts {
-  Starts {
-    count: @count + other.count,
-    total: @total + other.total,
-    squares: @squares + other.squares,
-  }
-}
-
 // The other's starts have to be among these.
 pub inline fn Starts.minus(self, other: Starts) -> Starts {
   Starts {

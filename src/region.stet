@@ -5,7 +5,7 @@ import ./chart { Chart }
 import ./closeup { Probe, Sheet }
 import ./grid { Cell, Shape }
 import ./misfit { Pick }
-import ./search { Inquiry }
+import ./search { Inquiry, Scope }
 import ./trend { Extent }
 
 // Some cells, and the smallest box that holds them.
@@ -113,17 +113,16 @@ pub Tolerance is Inquiry {
   Finding = Region
 
   inline fn picks(self) -> [Pick] { @picks }
-  fn limit(self) -> F64 { closeup.distance(@misfit, @picks.size) }
-  inline fn other_picks(self) -> [Pick] { @picks[..0] }
 
-  fn start(self, tree: Chart) -> (Region?, List<u32>) {
-    cover = tree.cover(@picks, @limit(), may_fill: true)
+  fn start(self, tree: Chart) -> (Region?, Scope) {
+    limit = closeup.distance(@misfit, @picks.size)
+    cover = tree.cover(@picks, limit)
     var found: Region? = none
     for box in cover.filled { found = Region.filling(box).joined(found) }
-    (found, take cover.blocks)
+    (found, Scope { blocks: take cover.blocks, limit })
   }
 
-  inline fn look(self, sheet: Sheet, probe: Probe, edit found: Region?) {
+  inline fn look(self, sheet: Sheet, edit probe: Probe, edit found: Region?) {
     (sure, doubtful) = probe.sure_and_doubtful_cells(sheet, @picks)
     var cells = sure, open = doubtful
     while open != 0 {

@@ -35,7 +35,7 @@ pub fn bad_picks(
 
   least = max(min_left, min_stations)
   for _ in 0..max_aside {
-    trials = parallel.map(poor, i => trials_for(tree, all[i].without(asides[i]), least))
+    trials = parallel.map(poor, i => trial_for(tree, all[i].without(asides[i]), least))
     var still_poor = List<Size>()
     for k, worst in best_omissions(file, tree, trials) {
       i = poor[k]
@@ -76,38 +76,26 @@ pub fn keep(
   kept
 }
 
-// There are none if every pick is needed to keep `least` stations.
-fn trials_for(tree: Chart, event: Event, least: Size) -> List<Trial> {
+// It's none if every pick is needed to keep `least` stations.
+fn trial_for(tree: Chart, event: Event, least: Size) -> Trial? {
   left = sites.counts_without_each(event.arrivals, tree.station_zeros)
   var suspects = List<Pick>(), others = List<Pick>()
   for i, pick in event.picks() {
     if left[i] >= least { suspects.push(pick) } else { others.push(pick) }
   }
 
-  if suspects.is_empty() { [] } else { worst_pick.trials(tree, suspects, others) }
+  if suspects.is_empty() { return none }
+  Trial { picks: suspects + others, suspect_count: suspects.size }
 }
 
-// Takes each event's trials. An event that has none gets no omission.
-fn best_omissions(
-  file: TimesFile,
-  tree: Chart,
-  take by_event: List<List<Trial>>,
-) -> List<Omission?> {
-  counts = by_event.map(trials => trials.size)
-  var all = List<Trial>()
-  for trials in take by_event { all.append(trials) }
-  found = file.sift(tree, all)
-
-  var omissions = List<Omission?>(), first = 0
-  for count in counts {
-    var best: Omission? = none
-    for each in found[first..][..count] {
-      if each is some(omission) { best = omission.better_of(best) }
-    }
-
-    if count > 0 and best is none { fail Lost {} }
-    omissions.push(best)
-    first += count
+// An event that has no trial gets no omission.
+fn best_omissions(file: TimesFile, tree: Chart, trials: [Trial?]) -> List<Omission?> {
+  found = file.sift(tree, trials.filter_map(trial => trial))
+  var omissions = List<Omission?>.filled(trials.size, none), next = 0
+  for i, trial in trials {
+    if trial is none { continue }
+    omissions[i] = found[next] else fail Lost {}
+    next += 1
   }
 
   omissions

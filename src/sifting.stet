@@ -5,22 +5,20 @@ part of search
 pub trait Inquiry {
   type Finding: Plain
 
-  // A cell's distance is for these picks.
   picks(self) -> [Pick]
-  limit(self) -> F64
 
-  // The sheet has the times of these picks' stations too.
-  other_picks(self) -> [Pick]
-
-  // Returns what the chart alone shows, and the blocks that have to be looked at.
-  start(self, tree: Chart) -> (Self.Finding?, List<u32>)
+  // Returns what the chart alone shows, and where to look for the rest.
+  start(self, tree: Chart) -> (Self.Finding?, Scope)
 
   // Takes in the cells of the probe's block that are at the sheet's depth.
-  look(self, sheet: Sheet, probe: Probe, edit found: Self.Finding?)
+  look(self, sheet: Sheet, edit probe: Probe, edit found: Self.Finding?)
 
   // Adds what other cells showed. The order mustn't matter.
   join(edit found: Self.Finding?, more: Self.Finding)
 }
+
+// The cells that matter are in these blocks, of which none comes twice, and within this distance.
+pub data Scope { blocks: List<u32>, limit: F64 }
 
 // Each depth of each block that an inquiry asks for is looked at once. `read` fills its buffer with
 // a station's times, from the cell at that index on.
@@ -76,10 +74,10 @@ fn start_share<I: Inquiry>(
       break
     }
 
-    (found, blocks) = inquiries[i].start(tree)
+    (found, scope) = inquiries[i].start(tree)
     if found is some(finding) { known.push((i, finding)) }
-    query = Query { event: i, limit: inquiries[i].limit() }
-    for block in blocks { share.visits.push(Visit { block, query }) }
+    query = Query { event: i, limit: scope.limit }
+    for block in scope.blocks { share.visits.push(Visit { block, query }) }
   }
 
   (share, known)
@@ -125,7 +123,6 @@ fn stations_asked_of<I: Inquiry>(
   var is_needed = List.filled(station_count, false)
   for query in queries {
     for pick in inquiries[query.event].picks() { is_needed[pick.station] = true }
-    for pick in inquiries[query.event].other_picks() { is_needed[pick.station] = true }
   }
 
   List.filled_by(station_count, station => Size(station)).filter(station => is_needed[station])
@@ -154,6 +151,6 @@ fn Stretch.errands<I: Inquiry>(
 
 simd fn run_errands<I: Inquiry>(sheet: Sheet, inquiries: [I], edit errands: [Errand<I.Finding>]) {
   for edit errand in errands {
-    inquiries[errand.inquiry].look(sheet, errand.probe, edit errand.found)
+    inquiries[errand.inquiry].look(sheet, edit errand.probe, edit errand.found)
   }
 }

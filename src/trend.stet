@@ -286,6 +286,64 @@ inline fn converted<From: Float + Ordered, To: Float>(row: Row<From>) -> Row<To>
   result
 }
 
+// Returns the bits of the boxes that may have a cell within the limit, if any one of the first
+// `count` picks is left out. The bits past the last box mean nothing.
+//
+// It's the bound of `outlook`, with that pick's weight shared among the others. So the sums are
+// only made once, and each pick takes a few more steps. They cancel too much for F32s.
+pub simd fn Group.open_without_one(self, picks: [Pick], count: Size, limit: F64) -> u64 {
+  require count < picks.size  // The last pick's weight isn't its residual.
+
+  (spot, mean) = @best_spot<F64>(picks)
+  sums = @weigh(picks, spot, mean)
+  var even = no_sums<F64>()
+  for pick in picks {
+    trends = @trends[pick.station]
+    even.add([1.0 / F64(picks.size - 1); lanes], trends.starts<F64>(pick), trends)
+  }
+
+  (share, latest) = (allowance<F64>(picks.size), F64(misfit.latest(picks)))
+  own = F64(picks.size) / F64(picks.size - 1)
+  var open: u64 = 0
+  for pick in picks[..count] {
+    trends = @trends[pick.station]
+    starts = trends.starts<F64>(pick)
+    weights = trends.residuals(starts, spot, mean)
+    var lowest = blank_row<F64>(), squares = blank_row<F64>()
+    for k in 0..lanes {
+      weight = weights[k]
+      room = 3.0 * sums.sizes[k] * share * (F64(@scale[k]) + latest)
+      strays = sums.strays[k] + weight.abs() * (even.strays[k] - F64(trends.stray[k]))
+      lowest[k] = sums.starts[k] + weight * (even.starts[k] - own * starts[k]) - strays - room
+      squares[k] = sums.squares[k] * (1.0 + share) - own * weight * weight + 1.0
+    }
+
+    for axis in 0..3 {
+      for k in 0..lanes {
+        shift = even.slopes[axis][k] - own * F64(trends.slopes[axis][k])
+        lowest[k] -= (sums.slopes[axis][k] + weights[k] * shift).abs() * F64(@reaches[axis][k])
+      }
+    }
+
+    open |= u64(masks.bitmask_x16(k => lowest[k] * lowest[k].abs() <= limit * limit * squares[k]))
+  }
+
+  open
+}
+
+// Returns how far off each pick is at the box's spot, if the trends were exact.
+pub fn Group.rough_residuals(self, picks: [Pick], k: Size, spot: [Row<F32>; 3]) -> List<F64> {
+  starts = picks.map(pick => {
+    trends = @trends[pick.station]
+    var start = F64(pick.time) - F64(trends.middle[k])
+    for axis in 0..3 { start -= F64(trends.slopes[axis][k] * spot[axis][k]) }
+    start
+  })
+
+  mean = starts.sum() / F64(picks.size)
+  starts.map(start => start - mean)
+}
+
 // Sums over the picks, with a weight on each.
 type Weighted<F> {
   squares: Row<F>,  // Of the weights alone.

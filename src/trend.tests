@@ -56,22 +56,27 @@ fn cell_in(box: Extent, i: Int) -> [Int; 3] {
 }
 
 // The least and the greatest distance of any cell in the box.
-fn Scene.distances(self, k: Size) -> [F64; 2] {
+fn Scene.distances(self, k: Size, picks: [Pick]) -> [F64; 2] {
   misfits = List.filled_by(block_size, i => {
-    plain.misfit_by_mean(@picks.map(pick => Int(pick.time) - @times[pick.station][k][i]))
+    plain.misfit_by_mean(picks.map(pick => Int(pick.time) - @times[pick.station][k][i]))
   })
 
-  all = misfits.sorted().map(misfit => (F64(misfit) / F64(@picks.size)).sqrt())
+  all = misfits.sorted().map(misfit => (F64(misfit) / F64(picks.size)).sqrt())
   [all[0], all[block_size - 1]]
 }
+
+fn is_set(bits: u64, k: Size) -> Bool { (bits >> k) & 1 == 1 }
 
 fn Scene.expect_bounds(self) {
   outlook = @group.outlook(@picks)
   most = @group.at_most(@picks, outlook.spot)
   for k in 0..@group.boxes.size {
-    [least, greatest] = @distances(k)
+    [least, greatest] = @distances(k, @picks)
     expect outlook.least[k] <= least <= most[k]
     expect @group.all_below(@picks, u64(1) << k, greatest) == 0
+    if @picks.size > 1 {
+      expect is_set(@group.open_without_one(@picks, 1, @distances(k, @picks[1..])[0]), k)
+    }
   }
 }
 
@@ -107,6 +112,10 @@ test "the bounds leave enough room for rounding alone" (seed: u32, network: Netw
   distance = (F64(plain.misfit_by_mean(starts)) / F64(count)).sqrt()
   outlook = group.outlook(picks)
   expect outlook.least[0] <= distance <= group.at_most(picks, outlook.spot)[0]
+  if count > 1 {
+    without_first = (F64(plain.misfit_by_mean(starts[1..])) / F64(count - 1)).sqrt()
+    expect is_set(group.open_without_one(picks, 1, without_first), 0)
+  }
 }
 
 test "every time is within the stray of a joined trend" (
@@ -163,4 +172,12 @@ test "they're as close with a clock that's hours off" {
   expect outlook.least[0].is_near(best, 0.1)
     and group.at_most(picks, outlook.spot)[0].is_near(best, 0.1)
   expect [worst - 0.1, worst + 0.1].map(limit => group.all_below(picks, 1, limit)) == [0, 1]
+
+  // Leaving out a good pick helps only a little, and leaving out the late one mends the rest.
+  without_one = F64(late - 70) * (998.0 / 999.0).sqrt()
+  expect [without_one - 0.1, without_one].map(limit => {
+    is_set(group.open_without_one(picks.reversed(), 999, limit), 0)
+  }) == [false, true]
+
+  expect is_set(group.open_without_one(picks, 1, 0.0), 0)
 }

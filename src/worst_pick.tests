@@ -14,14 +14,18 @@ fn expect_plain_omission(edit rng: random.Rng, shape: Shape, grids: [List<u32>],
   }
 
   count = if rng.below(3) == 0 { 1 + rng.below(picks.size) } else { picks.size }
-  tree = chart_of(shape, grids)
+  expect_plain_worst(shape, grids, picks, count)
+}
+
+// The first `count` picks are the suspects.
+fn expect_plain_worst(shape: Shape, grids: [List<u32>], picks: [Pick], count: Size) {
   found = search.sift(
-    tree,
-    trials(tree, picks[..count], picks[count..]),
+    chart_of(shape, grids),
+    [Trial { picks, suspect_count: count }],
     (station, first, edit bytes) => copy_out(grids[station][first..], edit bytes),
   )
 
-  expect found.filter_map(omission => omission.map(each => (each.misfit, each.station))).min()
+  expect found[0].map(omission => (omission.misfit, omission.station))
     == plain.worst_pick(grids, picks, picks[..count].map(pick => pick.station))
 }
 
@@ -37,7 +41,7 @@ test "the worst pick is what locating afresh without each one finds" (
   expect_plain_omission(edit rng, rock.shape, grids, noise.ticks)
 }
 
-// With more than 16 picks they're tried in groups, and with more than 256 in groups of groups.
+// Most of these picks get no search of their own.
 test "so it is with dozens and hundreds of stations" {
   set_time_limit(120s)
   var rng = random.new(each(0..6))
@@ -62,4 +66,17 @@ test "so it is in grids that no rock would give" (seed: u32) {
   })
 
   expect_plain_omission(edit rng, shape, grids, 2)
+}
+
+// The chart's bounds alone can't tell which of these is worst, and there are too many to search
+// for.
+test "so it is when many clocks are off by the same amount" (seed: u32) {
+  set_time_limit(120s)
+  var rng = random.new(seed)
+  shape = Shape { nx: 1 + rng.below(150), ny: 1, nz: 1, spacing: 1 }
+  grids = any_grids(edit rng, shape, 3 * prime_count)
+  var picks = any_picks(edit rng, grids, grids.size, 1 + rng.below(2000))
+  offset = [5000, 1_800_000, 360_000_000, 1_500_000_000][rng.below(4)]
+  for edit pick in picks[..1 + rng.below(picks.size - 1)] { pick.time += u32(offset) }
+  expect_plain_worst(shape, grids, picks, picks.size)
 }
