@@ -91,7 +91,9 @@ spec fn is_fair(estimates: Cells<F64>, i: Int, distance: F64, blur: F64) -> Bool
   }
 }
 
-// Some whole rows along x at one depth, for each station, as they are in the file.
+// Some whole rows along x at one depth, for each station, as they are in the file. Stations that
+// follow one another with the same times share them, as a cable's channels in one cell do. So
+// thousands of those still fit in the cache.
 pub type Sheet {
   pub readonly shape: Shape,
   pub readonly y: Int = 0,
@@ -99,12 +101,14 @@ pub type Sheet {
   pub readonly rows: Size = 0,
   stride: Size,  // The bytes for each station.
   bytes: List<u8>,
+  places: List<Size>,  // Where each station's bytes start.
 }
 
 // It has room for `count` rows of blocks. A block may stick out past the last row's last cell.
 pub fn Sheet.new(shape: Shape, station_count: Size, count: Size) -> Sheet {
   stride = (4 * (count * side * shape.nx + side)).round_up(64)
-  Sheet { shape, stride, bytes: List.filled(station_count * stride, u8(0)) }
+  bytes = List.filled(station_count * stride, u8(0))
+  Sheet { shape, stride, bytes, places: List.filled(station_count, Size(0)) }
 }
 
 // Takes in these stations' times for the `rows` rows that start at the cell (0, y, z). `read` fills
@@ -126,13 +130,15 @@ pub fn Sheet.load<E>(
   }
 
   (@y, @rows, @z) = (y, rows, z)
+  (first, size) = (@shape.index_of(Cell { x: 0, y, z }), 4 * rows * @shape.nx)
+  var free: Size = 0, last: Size = 0
   for station in stations {
-    read_times(
-      station,
-      @shape.index_of(Cell { x: 0, y, z }),
-      edit @bytes[station * @stride..][..4 * rows * @shape.nx],
-      read,
-    )
+    read_times(station, first, edit @bytes[free..][..size], read)
+    if free == 0 or @bytes[free..][..size] != @bytes[last..][..size] {
+      (last, free) = (free, free + @stride)
+    }
+
+    @places[station] = last
   }
 }
 
@@ -148,8 +154,9 @@ fn read_times<E>(
 
 pub spec fn Sheet.shows(self, grids: Grids, station: Int) -> Bool {
   opaque
-  (start, end) = (station * @stride, station * @stride + 4 * @rows * @shape.nx)
-  0 <= start <= end <= @bytes.size
+  start = @places.get(station) else return false
+  end = start + 4 * @rows * @shape.nx
+  end <= @bytes.size
     and are_times(@bytes[start..end], grids, station, @shape.nx * (@y + @shape.ny * @z))
 }
 
@@ -206,7 +213,7 @@ pub fn Probe.new(sheet: Sheet, x: Size, y: Size, picks: [Pick], limit: F64) -> P
   at = sheet.offset(min(x + side / 2, sheet.shape.nx - 1), min(y + side / 2, sheet.shape.ny - 1))
   var total = 0, latest: u32 = 0, longest: u32 = 0
   for pick in picks {
-    time = sheet.bytes.load_le32(pick.station * sheet.stride + at)
+    time = sheet.bytes.load_le32(sheet.places[pick.station] + at)
     total += Int(pick.time) - time
     (latest, longest) = (max(latest, pick.time), max(longest, time))
   }
@@ -359,7 +366,7 @@ inline fn Probe.sums<F: Float>(self, sheet: Sheet, picks: [Pick]) -> Sums<F> {
 inline fn Probe.each_row<F: Float>(self, sheet: Sheet, picks: [Pick], visit: fn(Size, Row<F>)) {
   (corner, pitch) = (sheet.offset(@x, @y), 4 * sheet.shape.nx)
   for pick in picks {
-    bytes = sheet.bytes[pick.station * sheet.stride + corner..][..(side - 1) * pitch + 4 * side]
+    bytes = sheet.bytes[sheet.places[pick.station] + corner..][..(side - 1) * pitch + 4 * side]
     time = F(pick.time) - F(@origin)
     for i in 0..row_count {
       var lines = [[u32(0); side]; 2], times = [u32(0); lanes], starts = [F(0); lanes]
@@ -406,13 +413,13 @@ fn Probe.try_cell(edit self, sheet: Sheet, picks: [Pick], i: Size) {
 
   cell = Cell { x: @x + i % side, y: @y + i / side, z: sheet.z }
   at = sheet.offset(cell.x, cell.y)
-  starts = Starts.of(picks, station => sheet.bytes.load_le32(station * sheet.stride + at))
+  starts = Starts.of(picks, station => sheet.bytes.load_le32(sheet.places[station] + at))
   fit = Fit { misfit: starts.misfit(), index: sheet.shape.index_of(cell), total: starts.total }
   prove every answer: Answer {
     if sheet.serves(answer, picks) { answer.allows(fit) }
   } by {
     prove every pick in picks {
-      sheet.bytes.load_le32(pick.station * sheet.stride + at)
+      sheet.bytes.load_le32(sheet.places[pick.station] + at)
         == time_at(answer.grids, pick.station, fit.index)
     } by {
       shown_time(sheet, answer.grids, pick.station, cell)
@@ -539,5 +546,5 @@ pub inline fn Probe.cell_at(self, bit: Size, z: Size) -> Cell {
 // The sheet has to have the cell.
 pub inline fn Sheet.starts(self, picks: [Pick], cell: Cell) -> Starts {
   at = @offset(cell.x, cell.y)
-  Starts.of(picks, station => @bytes.load_le32(station * @stride + at))
+  Starts.of(picks, station => @bytes.load_le32(@places[station] + at))
 }

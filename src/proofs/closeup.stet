@@ -28,11 +28,12 @@ proof fn corner_mask(width: Int, height: Int) {
 
 proof fn shown_time(sheet: Sheet, grids: Grids, station: Int, cell: Cell) {
   require sheet.shows(grids, station),
+    0 <= station < sheet.places.size,
     cell.x < sheet.shape.nx,
     sheet.y <= cell.y < sheet.y + sheet.rows
 
   spec i = cell.x + sheet.shape.nx * (cell.y - sheet.y)
-  spec at = station * sheet.stride + 4 * i
+  spec at = sheet.places[station] + 4 * i
   claim 0 <= at <= sheet.bytes.size - 4
   claim sheet.bytes.load_le32(at)
     == time_at(grids, station, cell.x + sheet.shape.nx * (cell.y + sheet.shape.ny * sheet.z))
