@@ -132,9 +132,20 @@ pub fn Sheet.load<E>(
   (@y, @rows, @z) = (y, rows, z)
   (first, size) = (@shape.index_of(Cell { x: 0, y, z }), 4 * rows * @shape.nx)
   var free: Size = 0, last: Size = 0
-  for station in stations {
+  for done, station in stations {
+    invariant done == 0 or last + size <= free
+    invariant every earlier in stations[..done] {
+      earlier < @places.size and @places[earlier] <= last
+    }
+
+    invariant every grids: Grids {
+      if readings_match(grids) {
+        every earlier in stations[..done] { @shows(grids, earlier) }
+      }
+    }
+
     read_times(station, first, edit @bytes[free..][..size], read)
-    if free == 0 or @bytes[free..][..size] != @bytes[last..][..size] {
+    if done == 0 or @bytes[free..][..size] != @bytes[last..][..size] {
       (last, free) = (free, free + @stride)
     }
 
