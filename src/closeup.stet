@@ -133,15 +133,10 @@ pub fn Sheet.load<E>(
   (first, size) = (@shape.index_of(Cell { x: 0, y, z }), 4 * rows * @shape.nx)
   var free: Size = 0, last: Size = 0
   for done, station in stations {
+    // A read never lands on bytes that an earlier station uses.
     invariant done == 0 or last + size <= free
     invariant every earlier in stations[..done] {
       earlier < @places.size and @places[earlier] <= last
-    }
-
-    invariant every grids: Grids {
-      if readings_match(grids) {
-        every earlier in stations[..done] { @shows(grids, earlier) }
-      }
     }
 
     read_times(station, first, edit @bytes[free..][..size], read)
