@@ -1092,3 +1092,118 @@ test "in any text file, exports that are empty change nothing" (seed: u32) with 
     expect_error(command, 1, "joined: {no_line_ending}")
   })
 }
+
+// The boxes reach out of the grid, and L0 to L39 are the channels of a cable.
+fn prepare_cable() {
+  write_file(
+    "crust",
+    """
+      grid 10 10 5 1000
+      layer 0 4000
+      layer 2000 6000
+      box -2000 -700 -300 3000 4000 2000 2500
+      box 6000 -6553500000 -1 12000 2000 1000 3000
+      box -9000 -9000 -9000 -1000 20000 20000 1000
+      box 0 0 -3000 10000 10000 400 1000
+
+      """,
+  )
+  stations = """
+    A 500 500 0\nB 9500 1500 0\nC 1500 9500 0\nD 8500 8500 0\nE 4500 5500 0\nF 5500 500 0
+    G 500 4500 0\nH 9500 5500 0\nI 5500 9500 0
+
+    """
+  channels = List.filled_by(40, i => "L{i} {1050 + 200 * i} 3000 0\n")
+  write_file("stations", stations + channels.join(""))
+  expect_quiet("model crust -o speeds")
+  expect_quiet("times speeds stations -o times")
+}
+
+test "clocks that are far off and a cable's late channel are set aside" with scenarios {
+  set_time_limit(120s)
+  with_tool(() => {
+    prepare_cable()
+    write_file(
+      "far",
+      """
+        HOUR A 7201.843\nHOUR B 3601.663\nHOUR C 7201.167\nHOUR D 7201.169\nHOUR E 3600.520
+        HOUR F 7201.407\nHOUR G 3601.184\nHOUR H 7201.264\nHOUR I 7200.916
+        GPS A 7301.374\nGPS B 7301.890\nGPS C 7319.901\nGPS D 7302.205\nGPS E 7301.250
+        GPS F 7301.235\nGPS G 7301.201\nGPS H 7302.034\nGPS I 7302.001
+        CABLE L0 7401.458\nCABLE L1 7401.452\nCABLE L2 7401.471\nCABLE L3 7401.472
+        CABLE L4 7401.464\nCABLE L5 7401.241\nCABLE L6 7401.246\nCABLE L7 7404.252
+        CABLE L8 7401.258\nCABLE L9 7401.245\nCABLE L10 7401.008\nCABLE L11 7401.045
+        CABLE L12 7401.013\nCABLE L13 7401.032\nCABLE L14 7401.012\nCABLE L15 7400.902
+        CABLE L16 7400.890\nCABLE L17 7400.905\nCABLE L18 7400.951\nCABLE L19 7400.901
+        CABLE L20 7400.796\nCABLE L21 7400.764\nCABLE L22 7400.779\nCABLE L23 7400.794
+        CABLE L24 7400.782\nCABLE L25 7400.701\nCABLE L26 7400.697\nCABLE L27 7400.680
+        CABLE L28 7400.704\nCABLE L29 7400.683\nCABLE L30 7400.812\nCABLE L31 7400.776
+        CABLE L32 7400.794\nCABLE L33 7400.784\nCABLE L34 7400.798\nCABLE L35 7400.892
+        CABLE L36 7400.917\nCABLE L37 7400.900\nCABLE L38 7400.920\nCABLE L39 7400.911
+
+        """,
+    )
+    expect_list(
+      "locate times far --pick-error 0.03",
+      """
+        # event x y z origin rms stations cells x0 y0 z0 x1 y1 z1 flags aside
+        HOUR 4500 6500 2500 7199.99774 0.01397 6 3 4000 6000 2000 5000 7000 5000 edge E G B
+        GPS 2500 2500 1500 7300.00704 0.01697 8 1 2000 2000 1000 3000 3000 2000 - C
+        CABLE 6500 5500 2500 7400.00089 0.01452 8 5 6000 1000 2000 7000 6000 5000 edge L7
+
+        """,
+    )
+  })
+}
+
+test "exports can be joined, with their marks and however many decimals they have" with scenarios {
+  set_time_limit(120s)
+  with_tool(() => {
+    prepare_cable()
+    write_file(
+      "unix",
+      """
+        UNIX A 1700000001.6263749\nUNIX B 1700000001.68240499\nUNIX C 1700000001.173044999
+        UNIX D 1700000001.4168449999999999999999999\nUNIX E 1700000000.5322649
+        UNIX F 1700000001.32179499\nUNIX A 1700000001.62637\nUNIX B 1700000001.68240
+        UNIX C 1700000001.17304\nUNIX D 1700000001.41684\nUNIX E 1700000000.53226
+        UNIX F 1700000001.32179
+
+        """,
+    )
+    expect_list(
+      "locate times unix",
+      """
+        # event x y z origin rms stations
+        UNIX 3500 5500 2500 1699999999.99939 0.00491 6
+
+        """,
+    )
+
+    marks = """
+      \u{feff}\u{feff}DUSK A 102.077\nDUSK B 100.985\nDUSK C 102.072\nDUSK D 101.372\nDUSK E 101.102
+      \u{feff}\u{feff}\u{feff}DAWN A 901.876\nDAWN C 900.903\nDAWN D 901.466\nDAWN G 901.111
+      DAWN I 901.120
+
+      """
+    write_file("marks", "{marks}\u{feff}\u{feff}")
+    expect_list(
+      "locate times marks",
+      """
+        # event x y z origin rms stations
+        DUSK 7500 3500 1500 100.00128 0.01757 5
+        DAWN 2500 7500 3500 900.01342 0.00701 5
+
+        """,
+    )
+
+    write_file("cut", "{marks}\u{feff}\u{feff}DUSK F 10")
+    expect_error("locate times cut", 1, "cut: {no_line_ending}")
+    write_file("rounded", "E1 A 11.811\nE1 B 11.402\nE1 A 11.81100\nE1 A 11.81\n")
+    expect_error(
+      "locate times rounded",
+      1,
+      "rounded: line 4: E1 already has an arrival at this station, at a different time",
+    )
+  })
+}
