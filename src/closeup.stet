@@ -78,15 +78,15 @@ spec fn are_times(bytes: [u8], grids: Grids, station: Int, first: Int) -> Bool {
 pub spec fn estimates_hold(answer: Answer) -> Bool {
   every Probe.estimate(probe, sheet, picks) returned estimates {
     if picks == answer.picks and probe.has(answer.cell) and sheet.z == answer.cell.z {
-      is_fair(estimates, probe.bit_of(answer.cell), answer.distance(), probe.blur)
+      is_fair(estimates, probe.bit_of(answer.cell), answer.distance(), probe.gauge)
     }
   }
 }
 
-spec fn is_fair(estimates: Cells<F64>, i: Int, distance: F64, blur: F64) -> Bool {
+spec fn is_fair(estimates: Cells<F32>, i: Int, distance: F64, gauge: Gauge) -> Bool {
   0 <= i < side * side and every limit: F64 {
     if distance <= limit {
-      estimates[i / lanes][i % lanes] <= greatest_estimate(limit, blur)
+      estimates[i / lanes][i % lanes] <= gauge.greatest_estimate(limit)
     }
   }
 }
@@ -177,14 +177,28 @@ pub spec fn Sheet.serves(self, answer: Answer, picks: [Pick]) -> Bool {
 
 inline fn Sheet.offset(self, x: Int, y: Int) -> Int { 4 * (x + @shape.nx * (y - @y)) }
 
+// How a probe estimates squared distances. Whatever floats it adds up, it keeps the estimates in
+// F32s, which are quicker to compare. Rounding never puts two numbers in the wrong order.
+type Gauge {
+  needs_f64: Bool,
+  blur: F64,  // Rounding the starts moves a distance by no more than this.
+  base: F64,  // Estimates count from here, so that those near a huge limit can be told apart.
+}
+
+inline fn Gauge.estimate_of<F: Float + Ordered>(self, square: F) -> F32 { F32(square - F(@base)) }
+
+// A cell that's within the limit has no greater estimate.
+inline fn Gauge.greatest_estimate(self, limit: F64) -> F32 {
+  @estimate_of((limit + @blur) * (limit + @blur) * (1.0 + 16.0 * rounding<F64>()))
+}
+
 // The search of one block for one event.
 pub type Probe {
   pub readonly x: Size,  // The block's first cell.
   pub readonly y: Size,
   pub readonly limit: F64,  // No cell with a greater distance is wanted.
   origin: F64,  // Starts count from here, which is near their mean, so that little cancels.
-  blur: F64,  // Rounding the starts moves a distance by no more than this.
-  needs_f64: Bool,
+  gauge: Gauge,
   pub readonly best: Fit? = none,
 }
 
@@ -228,7 +242,8 @@ pub fn Probe.new(sheet: Sheet, x: Size, y: Size, picks: [Pick], limit: F64) -> P
   needs_f64 = precision.needs_f64(picks.size, latest, F64(longest))
   share = if needs_f64 { rounding<F64>() } else { F64(rounding<F32>()) }
   blur = 8.0 * share * (F64(latest) + origin.abs()) * F64(picks.size).sqrt()
-  Probe { x, y, limit, origin, blur, needs_f64 }
+  base = if needs_f64 and limit < F64.infinity() { limit * limit } else { 0.0 }
+  Probe { x, y, limit, origin, gauge: Gauge { needs_f64, blur, base } }
 }
 
 // A number for each of a block's cells at one depth.
@@ -257,7 +272,7 @@ pub inline fn Probe.look(edit self, sheet: Sheet, picks: [Pick]) {
   @try_cells(sheet, picks, estimates)
 }
 
-inline fn Probe.try_cells(edit self, sheet: Sheet, picks: [Pick], estimates: Cells<F64>) {
+inline fn Probe.try_cells(edit self, sheet: Sheet, picks: [Pick], estimates: Cells<F32>) {
   proved require @is_on(sheet.shape, sheet.y, sheet.rows)
   claim @x == old @x and @y == old @y
   claim every answer: Answer {
@@ -300,12 +315,12 @@ inline fn Probe.try_cells(edit self, sheet: Sheet, picks: [Pick], estimates: Cel
 }
 
 // Returns a bit for each cell that may be within the limit.
-inline fn Probe.within_limit(self, estimates: Cells<F64>) -> u64 {
+inline fn Probe.within_limit(self, estimates: Cells<F32>) -> u64 {
   claim every i in 0..64 {
-    if estimates[i / lanes][i % lanes] <= greatest_estimate(@limit, @blur) { has_bit(result, i) }
+    if estimates[i / lanes][i % lanes] <= @gauge.greatest_estimate(@limit) { has_bit(result, i) }
   }
 
-  most = greatest_estimate(@limit, @blur)
+  most = @gauge.greatest_estimate(@limit)
   var cells: u64 = 0
   for i in 0..row_count {
     invariant every bit in 0..i * lanes {
@@ -316,10 +331,6 @@ inline fn Probe.within_limit(self, estimates: Cells<F64>) -> u64 {
   }
 
   cells
-}
-
-inline fn greatest_estimate(limit: F64, blur: F64) -> F64 {
-  (limit + blur) * (limit + blur) * (1.0 + 16.0 * rounding<F64>())
 }
 
 inline fn Probe.in_grid(self, shape: Shape) -> u64 {
@@ -334,16 +345,16 @@ inline fn Probe.in_grid(self, shape: Shape) -> u64 {
 
 // Returns each cell's squared distance, less what rounding may have added to the sums. For a cell
 // that's outside the grid it means nothing.
-inline fn Probe.estimate(self, sheet: Sheet, picks: [Pick]) -> Cells<F64> {
+inline fn Probe.estimate(self, sheet: Sheet, picks: [Pick]) -> Cells<F32> {
   @spreads(sheet, picks).0
 }
 
 // Returns each cell's squared distance, less and then plus what rounding may have changed it by.
-inline fn Probe.spreads(self, sheet: Sheet, picks: [Pick]) -> (Cells<F64>, Cells<F64>) {
-  if @needs_f64 {
-    @sums<F64>(sheet, picks).spreads(picks.size)
+inline fn Probe.spreads(self, sheet: Sheet, picks: [Pick]) -> (Cells<F32>, Cells<F32>) {
+  if @gauge.needs_f64 {
+    @sums<F64>(sheet, picks).spreads(picks.size, @gauge)
   } else {
-    @sums<F32>(sheet, picks).spreads(picks.size)
+    @sums<F32>(sheet, picks).spreads(picks.size, @gauge)
   }
 }
 
@@ -387,14 +398,18 @@ inline fn Probe.each_row<F: Float>(self, sheet: Sheet, picks: [Pick], visit: fn(
   }
 }
 
-inline fn Sums.spreads<F: Float + Ordered>(self, count: Size) -> (Cells<F64>, Cells<F64>) {
-  var lows = [[0.0; lanes]; row_count], highs = lows
+inline fn Sums.spreads<F: Float + Ordered>(
+  self,
+  count: Size,
+  gauge: Gauge,
+) -> (Cells<F32>, Cells<F32>) {
+  var lows = [[F32(0); lanes]; row_count], highs = lows
   (share, room) = (1.0 / F(count), allowance<F>(count))
   for i in 0..row_count {
     for k in 0..lanes {
       (total, squares) = (@totals[i][k], @squares[i][k])
-      lows[i][k] = F64((total * -share).mul_add(total, squares * (1.0 - room)))
-      highs[i][k] = F64((total * -share).mul_add(total, squares * (1.0 + room)))
+      lows[i][k] = gauge.estimate_of((total * -share).mul_add(total, squares * (1.0 - room)))
+      highs[i][k] = gauge.estimate_of((total * -share).mul_add(total, squares * (1.0 + room)))
     }
   }
 
@@ -477,7 +492,7 @@ pub inline fn Probe.look_without_one(
 ) {
   require @is_on(sheet.shape, sheet.y, sheet.rows)
 
-  estimates = if @needs_f64 {
+  estimates = if @gauge.needs_f64 {
     @estimate_without_one<F64>(sheet, picks, count)
   } else {
     @estimate_without_one<F32>(sheet, picks, count)
@@ -499,7 +514,7 @@ inline fn Probe.estimate_without_one<F: Float + Ordered>(
   sheet: Sheet,
   picks: [Pick],
   count: Size,
-) -> Cells<F64> {
+) -> Cells<F32> {
   require 1 <= count <= picks.size, picks.size >= 2
 
   var sums = @sums<F>(sheet, picks[count..])
@@ -512,7 +527,7 @@ inline fn Probe.estimate_without_one<F: Float + Ordered>(
     }
   })
 
-  var estimates = [[0.0; lanes]; row_count]
+  var estimates = [[F32(0); lanes]; row_count]
   (share, room) = (1.0 / F(picks.size - 1), allowance<F>(picks.size))
   for i in 0..row_count {
     for k in 0..lanes {
@@ -520,7 +535,7 @@ inline fn Probe.estimate_without_one<F: Float + Ordered>(
       without_first = first * first + (total - first) * (total - first) * share
       without_last = last * last + (total - last) * (total - last) * share
       most = if without_first > without_last { without_first } else { without_last }
-      estimates[i][k] = F64(sums.squares[i][k] * (1.0 - room) - most)
+      estimates[i][k] = @gauge.estimate_of(sums.squares[i][k] * (1.0 - room) - most)
     }
   }
 
@@ -534,9 +549,10 @@ pub inline fn Probe.sure_and_doubtful_cells(self, sheet: Sheet, picks: [Pick]) -
 
   (lows, highs) = @spreads(sheet, picks)
   near = @within_limit(lows) & @in_grid(sheet.shape)
-  if near == 0 or @limit <= @blur { return (0, near) }
+  sure = @limit - @gauge.blur
+  if near == 0 or sure <= 0.0 { return (0, near) }
 
-  most = (@limit - @blur) * (@limit - @blur) * (1.0 - 16.0 * rounding<F64>())
+  most = @gauge.estimate_of(sure * sure * (1.0 - 16.0 * rounding<F64>()))
   var below: u64 = 0
   for i in 0..row_count {
     below |= u64(masks.bitmask_x16(k => highs[i][k] < most)) << (i * lanes)

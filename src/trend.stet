@@ -224,7 +224,7 @@ pub data Outlook {
 }
 
 // Of the bits that are set, returns the one with the least value.
-pub inline fn least_of(bits: u64, value: fn(Size) -> F64) -> Size {
+pub inline fn least_of<F: Float + Ordered>(bits: u64, value: fn(Size) -> F) -> Size {
   require bits != 0
   claim has_bit(bits, result)
 

@@ -10,12 +10,12 @@ spec fn Probe.will_find(
   answer: Answer,
   sheet: Sheet,
   picks: [Pick],
-  estimates: Cells<F64>,
+  estimates: Cells<F32>,
 ) -> Bool {
   sheet.serves(answer, picks)
     and @seeks(answer)
     and answer.cell.z == sheet.z
-    and is_fair(estimates, @bit_of(answer.cell), answer.distance(), @blur)
+    and is_fair(estimates, @bit_of(answer.cell), answer.distance(), @gauge)
 }
 
 proof fn corner_mask(width: Int, height: Int) {
