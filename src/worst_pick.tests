@@ -80,3 +80,17 @@ test "so it is when many clocks are off by the same amount" (seed: u32) {
   for edit pick in picks[..1 + rng.below(picks.size - 1)] { pick.time += u32(offset) }
   expect_plain_worst(shape, grids, picks, picks.size)
 }
+
+// With all the picks, the first block fits best, and there the worst pick is the only good one. The
+// second block fits exactly without it.
+test "so it is when the worst pick doesn't look it" {
+  count = 3 * prime_count + 1
+  (worst, step) = (each(0, prime_count, count - 1), each(10, 10_000_000))
+  grids = List.filled_by(count, station => {
+    (first, second) = if station == worst { (1, 6) } else { (2 * (station % 2), 0) }
+    List.filled_by(16, x => u32(step * if x < 8 { first } else { second }))
+  })
+
+  picks = List.filled_by(count, station => Pick { station: u32(station), time: 0 })
+  expect_plain_worst(Shape { nx: 16, ny: 1, nz: 1, spacing: 1 }, grids, picks, count)
+}
