@@ -52,11 +52,11 @@ While an event's arrivals are poor, the one whose absence leaves the smallest be
 
 ## Files
 
-Positions are in whole meters from the grid's top corner, and z is depth. Speeds are in whole meters a second. The text files are in UTF-8, and `#` starts a comment. Every line ends in LF, CR LF or CR, even the last.
+Positions are in whole meters from the grid's top corner, and z is depth. Speeds are in whole meters a second. The text files are in UTF-8, and `#` starts a comment. Every line ends in LF, CR LF or CR, even the last. Byte order marks at the start of a line are skipped.
 
 | File | What it has |
 |-|-|
-| Layers | `grid NX NY NZ SPACING`, then `layer TOP SPEED` for each layer from the top down, and any number of `box X0 Y0 Z0 X1 Y1 Z1 SPEED` |
+| Layers | `grid NX NY NZ SPACING`, then `layer TOP SPEED` for each layer from the top down, and any number of `box X0 Y0 Z0 X1 Y1 Z1 SPEED`. A box may reach out of the grid on any side |
 | Stations | `NAME X Y Z` on each line |
 | Arrivals | `EVENT STATION SECONDS` on each line, in any order and on any one clock. `EVENT unheard` names an event that no station need have heard, and takes away none of its arrivals. A repeat is passed over. Any other line is refused |
 | Speeds | The line `quake-speeds NX NY NZ SPACING`, and then a u16 for each cell. Write this yourself if layers and boxes won't do |
@@ -66,7 +66,7 @@ The numbers in the last two are little-endian, with x changing fastest and z slo
 
 ### Repeated arrivals
 
-Exports that overlap can be joined with `cat`. A line is a *repeat* if an earlier one, anywhere in the file, has the same event, station and time. The first one stands, and the repeat is passed over with no message, so the list is the one that the file would give without it, with any options. Spacing and comments don't matter, and times are compared after rounding to 10 µs, so `11.81100` repeats `11.811`.
+Exports that overlap can be joined with `cat`. A line is a *repeat* if an earlier one, anywhere in the file, has the same event, station and time. The first one stands, and the repeat is passed over with no message, so the list is the one that the file would give without it, with any options. Spacing and comments don't matter, and times are compared after rounding to the nearest 10 µs, however many digits they have. So `11.81100` repeats `11.811`, and `1700000000.12348` repeats `1700000000.1234849`.
 
 A *different* time for the same event and station isn't a repeat, even if one export has only rounded it to fewer places. `locate` can't tell which is right, so it refuses the file and gives the later line's number:
 
@@ -97,9 +97,11 @@ slow/survey.py times a survey of 400 × 400 × 120 cells, 32 stations and 50,000
 |-|-|-|-|
 | `times` | 1.2 s, most of which is writing 2.5 GB | 140 MB | About 2 bytes a cell for each thread. It's 4 where a cell takes over 0.05 s to cross, and rock that varies from cell to cell adds up to 4 more, once. Each side is rounded up to a multiple of 8, so a grid that's one cell thick takes about 32 |
 | `locate` | 0.6 s, if the file is in the system's cache | 80 MB | About 1 byte for every 25 cells for each station, and some hundreds for each event |
-| `locate --pick-error 0.05` | 3 s, likewise | 115 MB | The same, and up to a few hundred bytes for each arrival of an event that's poor |
+| `locate --pick-error 0.05` | 2 s, likewise | 115 MB | The same, and up to a few hundred bytes for each arrival of an event that's poor |
 
-With only AVX2 they take 2.2 s, 0.9 s and 3.4 s. One pick in twenty is bad there. A pick error that makes every event poor takes 10 s, and one of 1 to 3 s, whose regions have millions of cells, takes 17 to 31 s. Those need up to 240 MB.
+With only AVX2 they take 1.7 s, 0.6 s and 2.3 s. One pick in twenty is bad there. A pick error that makes every event poor takes 4 s, and one of 1 to 3 s, whose regions have millions of cells, takes 12 to 25 s. Those need up to 280 MB.
+
+slow/arrays.py times dense arrays with a pick error. With 1,000 stations, of which three are an hour behind, 50 events take 1 s. On a cable of 8,000 channels, of which one is late, 40 events take 3 s. List a cable's channels in order, since neighbors that share a cell then share their times in memory. Otherwise, thousands of them take about twice as long.
 
 ## What's proved
 
@@ -143,6 +145,8 @@ The shortcuts are three bounds in floats, and **that they hold is only tested.**
 - The search finds the cell that trying them all does, with hundreds of stations, in the built program too. On a grid of one row, that's tested with up to 200,000.
 - With a pick error, each line is what trying every cell gives, with the rest located afresh without each arrival in turn. So every cell of a region is counted once and lies in its box, and no other counts or widens it. That's tested with up to 300 stations in the built program, at several thread counts, and a region's rim with up to 200,000 on a grid of one row.
 - A command prints and saves nothing and exits with 2 if its file of speeds or times changes in place, at any step of reading it. NOTES.md has two kinds of change that it misses.
+- Clocks that are off by up to 19,999 s, and bad picks on a cable, in a borehole or on a patch of ground, take less than ten times as long as good picks. That's tested with up to 4,000 stations.
+- A time or a pick error goes to its nearest tick, however it's written. Exports that have only a byte order mark change nothing, and a box has just the cells whose centers are in it, wherever it is.
 - Every line of arrivals, other than a blank or a comment, is used, refused or passed over as a repeat. A file gives the same events with its repeats as without them, and one that's joined to itself takes about as long as any other of its length, with up to 100,000 stations.
 - A file of times is refused just if a station's grid has two zeros, wherever they are, and the finest, fastest grid that `times` can write still opens.
 - The origin time and the residual, the simulator, and all other reading and printing, including the refusal of bad input.
