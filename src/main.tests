@@ -20,8 +20,20 @@ fn with_tool(scene: fn()) {
 
 fn expect_quiet(command: Str) { expect run_command(command) == CommandResult {} }
 
+fn expect_list(command: Str, stdout: Str) {
+  expect run_command(command) == CommandResult { stdout }
+}
+
 fn expect_error(command: Str, exit_code: Int, message: Str) {
   expect run_command(command) == CommandResult { exit_code, stderr: "quake: {message}\n" }
+}
+
+// Makes the files "speeds" and "times".
+fn prepare(layers: Str, stations: Str) {
+  write_file("crust", layers)
+  write_file("stations", stations)
+  expect_quiet("model crust -o speeds")
+  expect_quiet("times speeds stations -o times")
 }
 
 test "model saves a header and the speeds" with scenarios {
@@ -109,10 +121,7 @@ test "rock that's too slow is refused, and nothing is saved" with scenarios {
 
 // A row of five cells that each take 0.1 s to cross, with a station in all but the middle one.
 fn prepare_row() {
-  write_file("row", "grid 5 1 1 125\nlayer 0 1250\n")
-  write_file("four", "A 0 0 0\nB 125 0 0\nC 375 0 0\nD 500 0 0\n")
-  expect_quiet("model row -o speeds")
-  expect_quiet("times speeds four -o times")
+  prepare("grid 5 1 1 125\nlayer 0 1250\n", "A 0 0 0\nB 125 0 0\nC 375 0 0\nD 500 0 0\n")
 }
 
 test "locate lists positions, origin times and what it can't locate" with scenarios {
@@ -128,8 +137,9 @@ test "locate lists positions, origin times and what it can't locate" with scenar
 
         """,
     )
-    expect run_command("locate times arrivals") == CommandResult {
-      stdout: """
+    expect_list(
+      "locate times arrivals",
+      """
         # event x y z origin rms stations
         exact 312.5 62.5 62.5 10.00000 0.00000 4
         noisy 187.5 62.5 62.5 -7.00000 0.01000 4
@@ -137,7 +147,7 @@ test "locate lists positions, origin times and what it can't locate" with scenar
         silent unlocated 0
 
         """,
-    }
+    )
 
     expect run_command("locate times arrivals --min-stations 5").stdout
       .contains("exact unlocated 4")
@@ -147,9 +157,8 @@ test "locate lists positions, origin times and what it can't locate" with scenar
 
 test "stations that share a cell count as one, and all their arrivals are used" with scenarios {
   with_tool(() => {
-    write_file("crust", "grid 8 8 4 1000\nlayer 0 4000\nlayer 2000 6000\n")
-    write_file(
-      "twins",
+    prepare(
+      "grid 8 8 4 1000\nlayer 0 4000\nlayer 2000 6000\n",
       """
         A 100 100 0\nA2 999 999 999\nB 7500 500 0\nB2 7505 505 0\nC 500 7500 0\nD 7500 7500 0
         NEXT 1000 999 999\nDEEP 100 100 1000
@@ -172,10 +181,9 @@ test "stations that share a cell count as one, and all their arrivals are used" 
 
         """,
     )
-    expect_quiet("model crust -o speeds")
-    expect_quiet("times speeds twins -o times")
-    expect run_command("locate times arrivals") == CommandResult {
-      stdout: """
+    expect_list(
+      "locate times arrivals",
+      """
         # event x y z origin rms stations
         QUIET unlocated 0
         TWO unlocated 2
@@ -186,10 +194,11 @@ test "stations that share a cell count as one, and all their arrivals are used" 
         ONE unlocated 1
 
         """,
-    }
+    )
 
-    expect run_command("locate times arrivals --min-stations 5") == CommandResult {
-      stdout: """
+    expect_list(
+      "locate times arrivals --min-stations 5",
+      """
         # event x y z origin rms stations
         QUIET unlocated 0
         TWO unlocated 2
@@ -200,7 +209,7 @@ test "stations that share a cell count as one, and all their arrivals are used" 
         ONE unlocated 1
 
         """,
-    }
+    )
   })
 }
 
@@ -378,8 +387,7 @@ test "an event is located just if enough places heard it, wherever the stations 
   with_tool(() => {
     write_times([nx, ny, nz], grids)
     write_file("arrivals", arrivals)
-    expect run_command("locate times arrivals --min-stations {minimum}")
-      == CommandResult { stdout: expected }
+    expect_list("locate times arrivals --min-stations {minimum}", expected)
   })
 }
 
@@ -390,18 +398,17 @@ test "stations whose grids have no 0 count separately, even if the grids match" 
       [[0, 25, 50, 75, 100], [100, 75, 50, 25, 0], [30, 5, 30, 55, 80], [30, 5, 30, 55, 80]],
     )
     write_file("arrivals", "E1 A 1.00050\nE1 B 1.00050\nE1 C 1.00030\nE1 D 1.00030\n")
-    expect run_command("locate times arrivals")
-      == CommandResult { stdout: "# event x y z origin rms stations\nE1 5 1 1 1.00000 0.00000 4\n" }
+    expect_list(
+      "locate times arrivals",
+      "# event x y z origin rms stations\nE1 5 1 1 1.00000 0.00000 4\n",
+    )
   })
 }
 
 test "the shortest times that can be saved aren't taken for damage" with scenarios {
   with_tool(() => {
-    write_file("fine", "grid 9 3 3 1\nlayer 0 65535\n")
-    write_file("two", "A 4 1 1\nB 8 2 2\n")
+    prepare("grid 9 3 3 1\nlayer 0 65535\n", "A 4 1 1\nB 8 2 2\n")
     write_file("arrivals", "")
-    expect_quiet("model fine -o speeds")
-    expect_quiet("times speeds two -o times")
     expect run_command(each("locate times arrivals", "simulate times")).exit_code == 0
   })
 }
@@ -417,9 +424,9 @@ test "if the arrivals and the times are both wrong, the arrivals are named" with
 test "whatever byte is in an input, it's accepted or refused with exit code 1" (at: u8, byte: u8)
     with scenarios {
   (name, command) = each(
-    ("row", "model row -o saved"),
-    ("speeds", "times speeds four -o saved"),
-    ("four", "times speeds four -o saved"),
+    ("crust", "model crust -o saved"),
+    ("speeds", "times speeds stations -o saved"),
+    ("stations", "times speeds stations -o saved"),
     ("times", "simulate times"),
     ("times", "locate times arrivals"),
     ("times", "locate times arrivals --pick-error 0.01"),
@@ -439,7 +446,7 @@ test "whatever byte is in an input, it's accepted or refused with exit code 1" (
 
 // Each command that reads a grid, and the file that has it.
 table Reader | command: Str                              | grid: Str {
-  times      | "times speeds four -o saved"              | "speeds"
+  times      | "times speeds stations -o saved"          | "speeds"
   simulate   | "simulate times --truth saved"            | "times"
   locate     | "locate times arrivals"                   | "times"
   appraise   | "locate times arrivals --pick-error 0.01" | "times"
@@ -552,8 +559,7 @@ test "a grid that's replaced while it's read does no harm" with scenarios {
 
 // Simulates events in the crust, and returns the lines that locate prints for them.
 fn locate_simulated(options: Str) -> List<Text> {
-  expect_quiet("model crust -o speeds")
-  expect_quiet("times speeds network -o times")
+  prepare(crust, network)
   write_file("arrivals", run_command("simulate times --truth truth {options}").stdout)
   run_command("locate times arrivals").stdout.lines()[1..].map(line => copy line)
 }
@@ -583,8 +589,10 @@ test "just the events with fewer than four arrivals are unlocated" with scenario
 test "simulate says which events were unheard" with scenarios {
   with_tool(() => {
     prepare_row()
-    expect run_command("simulate times --events 2 --heard 0")
-      == CommandResult { stdout: "# event station seconds\nE1 unheard\nE2 unheard\n" }
+    expect_list(
+      "simulate times --events 2 --heard 0",
+      "# event station seconds\nE1 unheard\nE2 unheard\n",
+    )
   })
 }
 
@@ -599,9 +607,8 @@ test "simulate refuses options that are out of range" with scenarios {
 
 // Events with good picks, late ones and too few.
 fn prepare_mixed_events() {
-  write_file("crust", "grid 12 12 6 1000\nlayer 0 4000\nlayer 2000 6000\n")
-  write_file(
-    "stations",
+  prepare(
+    "grid 12 12 6 1000\nlayer 0 4000\nlayer 2000 6000\n",
     """
       A 500 500 0\nA2 507 500 0\nB 11500 1500 0\nC 1500 11500 0\nD 10500 10500 0
       E 5500 6500 0\nF 6500 500 0\nG 500 5500 0
@@ -629,12 +636,6 @@ fn prepare_mixed_events() {
 
       """,
   )
-  expect_quiet("model crust -o speeds")
-  expect_quiet("times speeds stations -o times")
-}
-
-fn expect_list(command: Str, stdout: Str) {
-  expect run_command(command) == CommandResult { stdout }
 }
 
 test "without a pick error, every arrival is used and nothing is flagged" with scenarios {
@@ -871,17 +872,14 @@ test "with a pick error, each line is what the rules give by trying every cell" 
 
 // A and A2 share a cell.
 fn prepare_ten_stations() {
-  write_file("crust", "grid 10 10 5 1000\nlayer 0 4000\nlayer 2000 6000\n")
-  write_file(
-    "stations",
+  prepare(
+    "grid 10 10 5 1000\nlayer 0 4000\nlayer 2000 6000\n",
     """
       A 500 500 0\nA2 520 500 0\nB 9500 1500 0\nC 1500 9500 0\nD 8500 8500 0
       E 4500 5500 0\nF 5500 500 0\nG 500 4500 0\nH 9500 5500 0\nI 5500 9500 0
 
       """,
   )
-  expect_quiet("model crust -o speeds")
-  expect_quiet("times speeds stations -o times")
 }
 
 test "exports that overlap can be joined" with scenarios {
@@ -1095,28 +1093,23 @@ test "in any text file, exports that are empty change nothing" (seed: u32) with 
 
 // The boxes reach out of the grid, and L0 to L39 are the channels of a cable.
 fn prepare_cable() {
-  write_file(
-    "crust",
-    """
-      grid 10 10 5 1000
-      layer 0 4000
-      layer 2000 6000
-      box -2000 -700 -300 3000 4000 2000 2500
-      box 6000 -6553500000 -1 12000 2000 1000 3000
-      box -9000 -9000 -9000 -1000 20000 20000 1000
-      box 0 0 -3000 10000 10000 400 1000
+  layers = """
+    grid 10 10 5 1000
+    layer 0 4000
+    layer 2000 6000
+    box -2000 -700 -300 3000 4000 2000 2500
+    box 6000 -6553500000 -1 12000 2000 1000 3000
+    box -9000 -9000 -9000 -1000 20000 20000 1000
+    box 0 0 -3000 10000 10000 400 1000
 
-      """,
-  )
+    """
   stations = """
     A 500 500 0\nB 9500 1500 0\nC 1500 9500 0\nD 8500 8500 0\nE 4500 5500 0\nF 5500 500 0
     G 500 4500 0\nH 9500 5500 0\nI 5500 9500 0
 
     """
   channels = List.filled_by(40, i => "L{i} {1050 + 200 * i} 3000 0\n")
-  write_file("stations", stations + channels.join(""))
-  expect_quiet("model crust -o speeds")
-  expect_quiet("times speeds stations -o times")
+  prepare(layers, stations + channels.join(""))
 }
 
 test "clocks that are far off and a cable's late channel are set aside" with scenarios {
@@ -1156,7 +1149,7 @@ test "clocks that are far off and a cable's late channel are set aside" with sce
   })
 }
 
-test "exports can be joined, with their marks and however many decimals they have" with scenarios {
+test "Unix times with many decimals locate an event, and are used once" with scenarios {
   set_time_limit(120s)
   with_tool(() => {
     prepare_cable()
@@ -1179,14 +1172,21 @@ test "exports can be joined, with their marks and however many decimals they hav
 
         """,
     )
+  })
+}
 
-    marks = """
-      \u{feff}\u{feff}DUSK A 102.077\nDUSK B 100.985\nDUSK C 102.072\nDUSK D 101.372\nDUSK E 101.102
-      \u{feff}\u{feff}\u{feff}DAWN A 901.876\nDAWN C 900.903\nDAWN D 901.466\nDAWN G 901.111
-      DAWN I 901.120
+const marked_exports = """
+  \u{feff}\u{feff}DUSK A 102.077\nDUSK B 100.985\nDUSK C 102.072\nDUSK D 101.372\nDUSK E 101.102
+  \u{feff}\u{feff}\u{feff}DAWN A 901.876\nDAWN C 900.903\nDAWN D 901.466\nDAWN G 901.111
+  DAWN I 901.120
 
-      """
-    write_file("marks", "{marks}\u{feff}\u{feff}")
+  """
+
+test "exports that have several byte order marks can be joined" with scenarios {
+  set_time_limit(120s)
+  with_tool(() => {
+    prepare_cable()
+    write_file("marks", "{marked_exports}\u{feff}\u{feff}")
     expect_list(
       "locate times marks",
       """
@@ -1196,9 +1196,22 @@ test "exports can be joined, with their marks and however many decimals they hav
 
         """,
     )
+  })
+}
 
-    write_file("cut", "{marks}\u{feff}\u{feff}DUSK F 10")
+test "byte order marks don't hide that the last export is cut short" with scenarios {
+  set_time_limit(120s)
+  with_tool(() => {
+    prepare_cable()
+    write_file("cut", "{marked_exports}\u{feff}\u{feff}DUSK F 10")
     expect_error("locate times cut", 1, "cut: {no_line_ending}")
+  })
+}
+
+test "a time that's rounded to fewer places isn't a repeat" with scenarios {
+  set_time_limit(120s)
+  with_tool(() => {
+    prepare_cable()
     write_file("rounded", "E1 A 11.811\nE1 B 11.402\nE1 A 11.81100\nE1 A 11.81\n")
     expect_error(
       "locate times rounded",
