@@ -8,7 +8,7 @@ import server/scenarios {
 }
 import ./grid { Shape }
 import ./misfit { Pick }
-import ./plain
+import ./plain { station_name }
 
 const crust = "grid 10 9 6 1000\nlayer 0 4000\nlayer 3000 6000\n"
 const network = "NW 0 0 0\nNE 9500 0 0\nSW 0 8500 0\nSE 9500 8500 0\nMID 4500 3500 0\n"
@@ -286,8 +286,6 @@ fn write_times(sides: [Int; 3], grids: [List<u32>]) {
   write_file("times", contents)
 }
 
-fn station_name(station: Size) -> Text { "{Char(u8('A' + station))}" }
-
 fn two_zeros(station: Str) -> Text {
   "times: station {station}'s grid has a time of 0 in more than one cell"
 }
@@ -344,18 +342,6 @@ test "times are refused just if a station has two zeros, wherever they are" (see
   })
 }
 
-// Works out an event's line from the rules. `count` is how many places heard it.
-fn plain_line(shape: Shape, grids: [List<u32>], picks: [Pick], count: Int, minimum: Int) -> Text {
-  if count < minimum { return "unlocated {count}" }
-  (index, _) = plain.best_fit(grids, picks)
-  starts = picks.map(pick => F64(Int(pick.time) - grids[pick.station][index]))
-  origin = starts.sum() / F64(starts.size)
-  rms = (starts.sum(start => (start - origin) * (start - origin)) / F64(starts.size)).sqrt()
-  seconds = [origin, rms].map(ticks => ((ticks + 0.5).floor() / 100_000.0).to_fixed(5))
-  Cell { x, y, z } = shape.cell_at(index)
-  "{2 * x + 1} {2 * y + 1} {2 * z + 1} {seconds.join(" ")} {count}"
-}
-
 test "an event is located just if enough places heard it, wherever the stations are" (seed: u32)
     with scenarios {
   set_time_limit(120s)
@@ -380,7 +366,7 @@ test "an event is located just if enough places heard it, wherever the stations 
 
     places = Set.of(picks.filter_map(pick => homes[pick.station])).size
       + picks.count(pick => homes[pick.station] is none)
-    line = plain_line(Shape { nx, ny, nz, spacing: 2 }, grids, picks, places, minimum)
+    line = plain.line(Shape { nx, ny, nz, spacing: 2 }, grids, picks, places, minimum)
     expected.add("E{heard} {line}\n")
   }
 
@@ -789,42 +775,6 @@ test "a sum just at a limit is within it, and a tie goes to the first station" w
   })
 }
 
-// Stations in one cell count once. A station's cell is the one where its time is 0.
-fn plain_places(grids: [List<u32>], picks: [Pick]) -> Int {
-  Set.of(picks.map(pick => grids[pick.station].find(0) else (-1 - Int(pick.station)))).size
-}
-
-fn is_plainly_poor(grids: [List<u32>], picks: [Pick], e: Int) -> Bool {
-  plain.best_fit(grids, picks).1 > i128(2 * picks.size + 2) * e * e * picks.size
-}
-
-// Works out an event's line from the rules for a pick error of `e` ticks.
-fn plain_appraisal(shape: Shape, grids: [List<u32>], picks: [Pick], e: Int, minimum: Int) -> Text {
-  if plain_places(grids, picks) < minimum { return "unlocated {plain_places(grids, picks)}" }
-  var kept = copy picks, aside = ""
-  while is_plainly_poor(grids, kept, e) and picks.size - kept.size < 3 {
-    choices = kept.map(pick => pick.station).filter(station => {
-      plain_places(grids, kept.filter(pick => pick.station != station)) >= max(5, minimum)
-    })
-
-    if choices.is_empty() { break }
-    (_, worst) = plain.worst_pick(grids, kept, choices)
-    kept.retain(pick => pick.station != worst)
-    aside.add(" {station_name(worst)}")
-  }
-
-  is_poor = is_plainly_poor(grids, kept, e)
-  if is_poor { (kept, aside) = (copy picks, "") }
-  most = plain.best_fit(grids, kept).1 + i128(8) * e * e * kept.size
-  (count, low, high) = plain.region(shape, plain.misfits(grids, kept), most)
-  box = (low.map(at => 2 * at) + high.map(at => 2 * at + 2)).map(meters => "{meters}").join(" ")
-  is_edge =
-    low[..2].has(0) or high[0] + 1 == shape.nx or high[1] + 1 == shape.ny or high[2] + 1 == shape.nz
-  flags = ["-", "edge", "poor", "edge,poor"][Int(is_edge) + 2 * Int(is_poor)]
-  line = plain_line(shape, grids, kept, plain_places(grids, kept), minimum)
-  "{line} {count} {box} {flags}{aside}"
-}
-
 test "with a pick error, each line is what the rules give by trying every cell" (seed: u32)
     with scenarios {
   set_time_limit(120s)
@@ -860,7 +810,7 @@ test "with a pick error, each line is what the rules give by trying every cell" 
       arrivals.add("E{heard} {station_name(pick.station)} 0.{pick.time}\n")
     }
 
-    expected.add("E{heard} {plain_appraisal(shape, grids, picks, e, minimum)}\n")
+    expected.add("E{heard} {plain.appraised_line(shape, grids, picks, e, minimum)}\n")
   }
 
   with_tool(() => {

@@ -32,7 +32,7 @@ pub fn PickError.tolerance(self, best_misfit: i128, count: Size) -> i128 {
   best_misfit + i128(count) * 8 * @ticks * @ticks
 }
 
-test "it's rounded to the nearest tick, and then has to be in range" {
+test "a pick error is rounded to the nearest tick, and then has to be in range" {
   for (text, ticks) in [
     ("0.0000051", 1),
     ("0.000026", 3),

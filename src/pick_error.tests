@@ -1,7 +1,7 @@
 import random
 import ./samples
 
-test "it goes to the nearest tick however it's written, and a half goes up" (seed: u32) {
+test "a pick error goes to the nearest tick however it's written, and a half goes up" (seed: u32) {
   var rng = random.new(seed)
   for ticks in [0, rng.below(100), rng.below(max_ticks), max_ticks] {
     (text, nearest) = samples.any_spelling(edit rng, ticks)

@@ -107,3 +107,60 @@ pub fn worst_pick(grids: [List<u32>], picks: [Pick], stations: [u32]) -> (i128, 
       .min()
     else panic("there's a station to try")
 }
+
+// The lines below are for cells that are 2 m wide, and stations that are called A, B, C and so on.
+pub fn station_name(station: Size) -> Text { "{Char(u8('A' + station))}" }
+
+// Works out an event's line from the rules. `count` is how many places heard it.
+pub fn line(shape: Shape, grids: [List<u32>], picks: [Pick], count: Int, minimum: Int) -> Text {
+  if count < minimum { return "unlocated {count}" }
+  (index, _) = best_fit(grids, picks)
+  starts = picks.map(pick => F64(Int(pick.time) - grids[pick.station][index]))
+  origin = starts.sum() / F64(starts.size)
+  rms = (starts.sum(start => (start - origin) * (start - origin)) / F64(starts.size)).sqrt()
+  seconds = [origin, rms].map(ticks => ((ticks + 0.5).floor() / 100_000.0).to_fixed(5))
+  (x, y, z) = (index % shape.nx, index / shape.nx % shape.ny, index / shape.nx / shape.ny)
+  "{2 * x + 1} {2 * y + 1} {2 * z + 1} {seconds.join(" ")} {count}"
+}
+
+// Stations in one cell count once. A station's cell is the one where its time is 0.
+fn places(grids: [List<u32>], picks: [Pick]) -> Int {
+  Set.of(picks.map(pick => grids[pick.station].find(0) else (-1 - Int(pick.station)))).size
+}
+
+fn are_poor(grids: [List<u32>], picks: [Pick], e: Int) -> Bool {
+  best_fit(grids, picks).1 > i128(2 * picks.size + 2) * e * e * picks.size
+}
+
+// Works out an event's line from the rules for a pick error of `e` ticks.
+pub fn appraised_line(
+  shape: Shape,
+  grids: [List<u32>],
+  picks: [Pick],
+  e: Int,
+  minimum: Int,
+) -> Text {
+  if places(grids, picks) < minimum { return "unlocated {places(grids, picks)}" }
+  var kept = copy picks, aside = ""
+  while are_poor(grids, kept, e) and picks.size - kept.size < 3 {
+    choices = kept.map(pick => pick.station).filter(station => {
+      places(grids, kept.filter(pick => pick.station != station)) >= max(5, minimum)
+    })
+
+    if choices.is_empty() { break }
+    (_, worst) = worst_pick(grids, kept, choices)
+    kept.retain(pick => pick.station != worst)
+    aside.add(" {station_name(worst)}")
+  }
+
+  is_poor = are_poor(grids, kept, e)
+  if is_poor { (kept, aside) = (copy picks, "") }
+  most = best_fit(grids, kept).1 + i128(8) * e * e * kept.size
+  (count, low, high) = region(shape, misfits(grids, kept), most)
+  box = (low.map(at => 2 * at) + high.map(at => 2 * at + 2)).map(meters => "{meters}").join(" ")
+  is_edge =
+    low[..2].has(0) or high[0] + 1 == shape.nx or high[1] + 1 == shape.ny or high[2] + 1 == shape.nz
+  flags = ["-", "edge", "poor", "edge,poor"][Int(is_edge) + 2 * Int(is_poor)]
+  start = line(shape, grids, kept, places(grids, kept), minimum)
+  "{start} {count} {box} {flags}{aside}"
+}

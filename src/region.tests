@@ -44,7 +44,7 @@ test "a region is what trying every cell finds" (seed: u32, geology: Geology, no
   expect_plain_regions(edit rng, rock.shape, grids, [picks])
 }
 
-test "so it is with dozens and hundreds of stations" {
+test "a region has the right cells with dozens and hundreds of stations" {
   set_time_limit(120s)
   var rng = random.new(each(0..4))
   shape = Shape { nx: 9 + rng.below(12), ny: 1 + rng.below(12), nz: 1 + rng.below(4), spacing: 1 }
@@ -54,7 +54,7 @@ test "so it is with dozens and hundreds of stations" {
 }
 
 // These have three levels, and several stretches.
-test "so it is in long, flat and deep grids" {
+test "a region has the right cells in long, flat and deep grids" {
   set_time_limit(120s)
   [nx, ny, nz] = each([2100, 1, 1], [1, 2100, 1], [1, 1, 2100], [140, 131, 1], [260, 17, 2])
   shape = Shape { nx, ny, nz, spacing: 1 }
@@ -66,7 +66,7 @@ test "so it is in long, flat and deep grids" {
 
 // These regions are in many pieces. A float can't tell the late times apart, and with the huge
 // steps the sums don't fit in 64 bits.
-test "so it is in grids that no rock would give" (seed: u32) {
+test "a region has the right cells in grids that no rock would give" (seed: u32) {
   var rng = random.new(seed)
   shape = Shape { nx: 1 + rng.below(18), ny: 1 + rng.below(10), nz: 1 + rng.below(10), spacing: 1 }
   (base, step) = [(0, 1), (1_900_000_000, 1), (0, stencil.unreached / 3)][rng.below(3)]

@@ -156,7 +156,7 @@ test "the bounds are close where the times are a plane" {
   expect [6363.0, 6365.0].map(limit => group.all_below(picks, 1, limit)) == [0, 1]
 }
 
-test "they're as close with a clock that's hours off" {
+test "the bounds are still close with a clock that's hours off" {
   box = Extent { low: [0; 3], high: [7; 3] }
   var group = Group.new([box], 1000), rising = [u32(0); block_size]
   for i, edit time in rising { time = u32(10 * (i % 8)) }

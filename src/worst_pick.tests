@@ -42,7 +42,7 @@ test "the worst pick is what locating afresh without each one finds" (
 }
 
 // Most of these picks get no search of their own.
-test "so it is with dozens and hundreds of stations" {
+test "the worst pick is found with dozens and hundreds of stations" {
   set_time_limit(120s)
   var rng = random.new(each(0..6))
   (count, nx, ny) = each((16, 300, 1), (17, 20, 20), (40, 150, 1), (260, 9, 1))
@@ -57,7 +57,7 @@ test "so it is with dozens and hundreds of stations" {
 
 // Here many stations tie. A float can't tell the late times apart, and with the huge steps the sums
 // don't fit in 64 bits.
-test "so it is in grids that no rock would give" (seed: u32) {
+test "the worst pick is found in grids that no rock would give" (seed: u32) {
   var rng = random.new(seed)
   shape = Shape { nx: 1 + rng.below(18), ny: 1 + rng.below(3), nz: 1 + rng.below(2), spacing: 1 }
   (base, step) = [(0, 1), (1_900_000_000, 1), (0, stencil.unreached - 1)][rng.below(3)]
@@ -70,7 +70,7 @@ test "so it is in grids that no rock would give" (seed: u32) {
 
 // The chart's bounds alone can't tell which of these is worst, and there are too many to search
 // for.
-test "so it is when many clocks are off by the same amount" (seed: u32) {
+test "the worst pick is found when many clocks are off by the same amount" (seed: u32) {
   set_time_limit(120s)
   var rng = random.new(seed)
   shape = Shape { nx: 1 + rng.below(150), ny: 1, nz: 1, spacing: 1 }
@@ -83,7 +83,7 @@ test "so it is when many clocks are off by the same amount" (seed: u32) {
 
 // With all the picks, the first block fits best, and there the worst pick is the only good one. The
 // second block fits exactly without it.
-test "so it is when the worst pick doesn't look it" {
+test "the worst pick is found when others look worse" {
   count = 3 * prime_count + 1
   (worst, step) = (each(0, prime_count, count - 1), each(10, 10_000_000))
   grids = List.filled_by(count, station => {
