@@ -1,7 +1,9 @@
 // Where `locate` puts an event, and which events it leaves unlocated.
 import random
 import server/scenarios { run_command, write_file }
-import ./tool { expect_list, odd_sides, prepare, prepare_row, with_tool, write_times }
+import ./tool {
+  expect_list, odd_sides, prepare, prepare_row, prepare_small_cells, with_tool, write_times,
+}
 import /src/grid { Shape }
 import /src/misfit { Pick }
 import /src/plain { station_name }
@@ -140,6 +142,55 @@ test "stations whose grids have no 0 count separately, even if the grids match" 
     expect_list(
       "locate times arrivals",
       "# event x y z origin rms stations\nE1 5 1 1 1.00000 0.00000 4\n",
+    )
+  })
+}
+
+// The names e1 and E1 differ only in case, and LINE's stations are all in a line.
+const mixed_endings = """
+  Zürich NW -6.89141\re1 NW 0.13113\r\nBOTH NW 9.47216\nE1 NW 12.33808\rZürich NE -7.01528\r
+  e1 NE 0.23203\nBOTH NE 9.22666\rE1 NE 12.32782\r\nZürich SW -6.93257
+  e1 SW 0.18545\rBOTH SW 9.41307\r\nE1 SW 12.28430\nZürich SE -7.08728\re1 SE 0.27412\r
+  BOTH SE 9.22709\nZürich MID -7.11152\rLINE MID 5.17574\r\ne1 MID 0.08216
+  BOTH MID 9.25758\rZürich WELL -7.14937\r\nLINE L1 5.37822\nLINE L2 5.26746\rLINE L3 5.10000\r
+  LINE L4 5.16263
+
+  """
+
+test "events are told apart byte for byte, whatever their lines end in" with scenarios {
+  with_tool(() => {
+    prepare_small_cells()
+    write_file("arrivals", mixed_endings)
+    expect_list(
+      "locate times arrivals",
+      """
+        # event x y z origin rms stations
+        Zürich 812.5 562.5 312.5 -7.29956 0.00064 6
+        e1 312.5 312.5 437.5 -0.10023 0.00138 5
+        BOTH 1062.5 437.5 437.5 9.02541 0.02088 5
+        E1 unlocated 3
+        LINE 812.5 187.5 62.5 5.00000 0.00000 5
+
+        """,
+    )
+  })
+}
+
+test "a pick error shows that stations in a line fit two places" with scenarios {
+  with_tool(() => {
+    prepare_small_cells()
+    write_file("arrivals", mixed_endings)
+    expect_list(
+      "-j 3 locate times arrivals --pick-error 2e-3",
+      """
+        # event x y z origin rms stations cells x0 y0 z0 x1 y1 z1 flags aside
+        Zürich 812.5 562.5 312.5 -7.29956 0.00064 6 1 750 500 250 875 625 375 -
+        e1 312.5 312.5 437.5 -0.10023 0.00138 5 1 250 250 375 375 375 500 -
+        BOTH 1062.5 437.5 437.5 9.02541 0.02088 5 1 1000 375 375 1125 500 500 edge,poor
+        E1 unlocated 3
+        LINE 812.5 187.5 62.5 5.00000 0.00000 5 2 750 125 0 875 750 125 -
+
+        """,
     )
   })
 }

@@ -1,6 +1,6 @@
 // What `model` and `times` save, and what they refuse to.
 import server/scenarios { check_all_or_nothing, read_file_bytes, write_file }
-import ./tool { expect_error, expect_quiet, with_tool }
+import ./tool { expect_error, expect_quiet, prepare_small_cells, with_tool }
 
 test "model saves a header and the speeds" with scenarios {
   with_tool(() => {
@@ -55,5 +55,33 @@ test "rock that's too slow is refused, and nothing is saved" with scenarios {
     expect_quiet("model mud -o speeds")
     expect_error("times speeds one -o times", 1, "a wave would take {message}")
     expect read_file_bytes("times") is none
+  })
+}
+
+test "the first cell that's too slow to cross is named" with scenarios {
+  with_tool(() => {
+    write_file("mud", concat(["quake-speeds 2 1 1 2571\n", [2, 1, 1, 1]]))
+    write_file("one", "A 0 0 0\n")
+    expect_error(
+      "times mud one -o times",
+      1,
+      "a wave would take more than 10 seconds to cross cell (1, 0, 0)",
+    )
+  })
+}
+
+test "times leaves the old files if a station is outside, or it's told to overwrite an input"
+    with scenarios {
+  with_tool(() => {
+    prepare_small_cells()
+    before = (read_file_bytes("speeds"), read_file_bytes("times"))
+    write_file("outside", "NW 0 0 0\nFAR 1125 0 0\n")
+    expect_error(
+      "times speeds outside -o times",
+      1,
+      "outside: line 2: x must be a whole number from 0 to 1124, not 1125",
+    )
+    expect_error("times speeds stations -o speeds", 2, "the output would overwrite an input")
+    expect (read_file_bytes("speeds"), read_file_bytes("times")) == before
   })
 }

@@ -20,6 +20,18 @@ test "locate prints nothing if any arrival is wrong" with scenarios {
   })
 }
 
+test "an event's arrivals have to be less than 20,000 seconds apart" with scenarios {
+  with_tool(() => {
+    prepare_row()
+    write_file("apart", "E1 A 5\nE1 B 20004.99999\nE2 A 5\nE2 B 20005\n")
+    expect_error(
+      "locate times apart",
+      1,
+      "apart: line 4: E2 has arrivals that are 20000 seconds or more apart",
+    )
+  })
+}
+
 test "an arrival with commas isn't listed as an event" with scenarios {
   with_tool(() => {
     prepare_row()

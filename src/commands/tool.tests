@@ -55,6 +55,19 @@ pub fn prepare_cable() {
   prepare(layers, stations + channels.join(""))
 }
 
+// The lines end in CR LF or in CR, and a box comes before the grid. MID and L1 to L4 are in a line.
+pub fn prepare_small_cells() {
+  prepare(
+    """
+      box 0 0 0 563 875 187 1500\r\ngrid 9 7 5 125\r\nlayer 0 2500\r
+      layer 313 4000  # just below a center\r\nbox 250 250 0 438 625 625 3200\r
+
+      """,
+    "NW 0 0 0\rNE 1124 0 0\rSW 0 874 0\rSE 1124 874 0\rMID 560 440 0\rWELL 800 200 624\r"
+      + "L1 60 440 0\rL2 310 440 0\rL3 810 440 0\rL4 1060 440 0\r",
+  )
+}
+
 // These have blocks that stick out of the grid, and parts that are read separately along y and z.
 pub const odd_sides: List<[Int; 3]> = [[1, 1, 1], [3, 2, 1], [9, 9, 9], [1, 2, 140], [130, 35, 1]]
 
