@@ -16,7 +16,7 @@ pub data Lost {}
 // appraisal.
 pub fn appraise(
   file: TimesFile,
-  tree: Chart,
+  chart: Chart,
   all: [Event],
   fits: [Fit?],
   asides: [List<Size>],
@@ -34,7 +34,7 @@ pub fn appraise(
     tolerances.push(Tolerance { misfit: error.tolerance(fit.misfit, picks.size), picks })
   }
 
-  regions = file.sift(tree, tolerances)
+  regions = file.sift(chart, tolerances)
   var appraisals = List<Appraisal?>.filled(all.size, none), next = 0
   for i, found in fits {
     invariant name_all(appraisals[..i], fits, asides, file.stations)

@@ -312,27 +312,27 @@ fn Batch.load(edit self, jobs: [Job], mirror: Mirror, times: Blocks, crossings: 
 const unwanted = padded_at(0, -1, -1)
 
 const own_moves =
-  List.filled_by(page_size, i => plan(i % half, i / half, (y, z) => padded_at(0, y, z)))
+  List.filled_by(page_size, i => Move(i % half, i / half, (y, z) => padded_at(0, y, z)))
 
 const crossing_moves =
-  List.filled_by(page_size, i => plan(i % half, i / half, (y, z) => cell_at(0, y, z)))
+  List.filled_by(page_size, i => Move(i % half, i / half, (y, z) => cell_at(0, y, z)))
 
-const behind_y_moves = List.filled_by(side, i => plan(0, i, (y, z) => if y == 0 {
+const behind_y_moves = List.filled_by(side, i => Move(0, i, (y, z) => if y == 0 {
   unwanted
 } else {
   padded_at(0, -1, z)
 }))
 
-const ahead_y_moves = List.filled_by(side, i => plan(0, i, (y, z) => if y == 0 {
+const ahead_y_moves = List.filled_by(side, i => Move(0, i, (y, z) => if y == 0 {
   padded_at(0, side, z)
 } else {
   unwanted
 }))
 
-const behind_z_moves = List.filled_by(half, j => plan(j, side - 1, (y, _) => padded_at(0, y, -1)))
-const ahead_z_moves = List.filled_by(half, j => plan(j, 0, (y, _) => padded_at(0, y, side)))
+const behind_z_moves = List.filled_by(half, j => Move(j, side - 1, (y, _) => padded_at(0, y, -1)))
+const ahead_z_moves = List.filled_by(half, j => Move(j, 0, (y, _) => padded_at(0, y, side)))
 
-fn plan(j: Int, z: Int, row_for: fn(Int, Int) -> Int) -> Move {
+fn Move.new(j: Int, z: Int, row_for: fn(Int, Int) -> Int) -> Move {
   Move { j: u8(j), z: u8(z), first: u16(row_for(j, z)), second: u16(row_for(side - 1 - j, z)) }
 }
 
@@ -555,10 +555,10 @@ const group_size = 4
 
 // The cells in the order that a sweep visits them. No cell of a group waits for another, and that
 // gives the same times as three nested loops.
-const visits = plan_visits()
+const visits = grouped_visits()
 
 // Goes by diagonals, and repeats a group's first cell if too few are ready.
-fn plan_visits() -> List<[Visit; group_size]> {
+fn grouped_visits() -> List<[Visit; group_size]> {
   var waiting = List
     .filled_by(block_size, i => [i % side, i / side % side, i / (side * side)])
     .sorted_by(position => position.sum())

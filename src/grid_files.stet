@@ -138,28 +138,28 @@ pub fn TimesFile.read_cells(self, indexes: [Size]) -> List<List<u32>> {
 }
 
 pub fn TimesFile.read_chart(self) -> Chart {
-  tree = Chart.new(
+  chart = Chart.new(
     @shape,
     @stations.size,
     (station, first, edit bytes) => @read_bytes(station, first, edit bytes),
   )
-  zeros.check(@stations, tree.station_zeros)
-  tree
+  zeros.check(@stations, chart.station_zeros)
+  chart
 }
 
-pub fn TimesFile.best_fits(self, tree: Chart, events: [List<Pick>]) -> List<Fit?> {
+pub fn TimesFile.best_fits(self, chart: Chart, events: [List<Pick>]) -> List<Fit?> {
   search.best_fits(
     @shape,
     @stations.size,
-    tree,
+    chart,
     events,
     (station, first, edit bytes) => @read_bytes(station, first, edit bytes),
   )
 }
 
-pub fn TimesFile.sift<I: Inquiry>(self, tree: Chart, inquiries: [I]) -> List<I.Finding?> {
+pub fn TimesFile.sift<I: Inquiry>(self, chart: Chart, inquiries: [I]) -> List<I.Finding?> {
   search.sift(
-    tree,
+    chart,
     inquiries,
     (station, first, edit bytes) => @read_bytes(station, first, edit bytes),
   )

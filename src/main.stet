@@ -180,12 +180,12 @@ fn locate_events(options: Locate) {
 
   file = reading(options.times, path => TimesFile.open(path))
   (station_zeros, found) = file.unchanged_during(() => {
-    (tree, listed) = read_chart_and_events(options, file)
-    findings = findings_for(options, file, tree, listed) catch Invalid(e) {
+    (chart, listed) = read_chart_and_events(options, file)
+    findings = findings_for(options, file, chart, listed) catch Invalid(e) {
       fail Failure.refused(options.times.text(), e.message)
     }
 
-    (tree.station_zeros, findings)
+    (chart.station_zeros, findings)
   })
 
   // This comes after the check, since a changed file can leave an event with no fit.
@@ -200,7 +200,7 @@ fn locate_events(options: Locate) {
 // Each event with the arrivals that it keeps, and its fit to those.
 type Findings { kept: List<Event>, fits: List<Fit?>, appraisals: List<Appraisal?>? }
 
-fn findings_for(options: Locate, file: TimesFile, tree: Chart, take all: List<Event>) -> Findings {
+fn findings_for(options: Locate, file: TimesFile, chart: Chart, take all: List<Event>) -> Findings {
   claim if succeeds {
     result.kept.size == all.size and result.fits.size == all.size
   }
@@ -223,31 +223,31 @@ fn findings_for(options: Locate, file: TimesFile, tree: Chart, take all: List<Ev
   // The pick error never changes which events are unlocated.
   claim if succeeds {
     every i, event in all {
-      (sites.count(result.kept[i].arrivals, tree.station_zeros) < options.min_stations)
-        == (sites.count(event.arrivals, tree.station_zeros) < options.min_stations)
+      (sites.count(result.kept[i].arrivals, chart.station_zeros) < options.min_stations)
+        == (sites.count(event.arrivals, chart.station_zeros) < options.min_stations)
     }
   }
 
-  first_fits = fit_events(file, tree, all, options.min_stations)
+  first_fits = fit_events(file, chart, all, options.min_stations)
   error = options.pick_error else return Findings { kept: all, fits: first_fits, appraisals: none }
 
-  asides = screening.bad_picks(file, tree, all, first_fits, error, options.min_stations)
+  asides = screening.bad_picks(file, chart, all, first_fits, error, options.min_stations)
   kept = parallel.filled_by(
     all.size,
-    i => screening.keep(all[i], asides[i], tree.station_zeros, options.min_stations),
+    i => screening.keep(all[i], asides[i], chart.station_zeros, options.min_stations),
   )
-  fits = fit_events(file, tree, kept, options.min_stations)
-  appraisals = appraisal.appraise(file, tree, kept, fits, asides, error)
+  fits = fit_events(file, chart, kept, options.min_stations)
+  appraisals = appraisal.appraise(file, chart, kept, fits, asides, error)
   Findings { kept, fits, appraisals }
 }
 
 fn fit_events(
   file: TimesFile,
-  tree: Chart,
+  chart: Chart,
   all: [Event],
   min_stations: catalog.MinStations,
 ) -> List<Fit?> {
-  require tree.shape == file.shape
+  require chart.shape == file.shape
 
   // Each event that enough stations heard gets the cell with the smallest misfit.
   // - It supposes that the bounds and estimates in floats hold for that cell, which is only tested.
@@ -258,23 +258,23 @@ fn fit_events(
         and answer.shape == file.shape
         and readings_match(answer.grids)
         and all.get(answer.event) is some(event)
-        and sites.count(event.arrivals, tree.station_zeros) >= min_stations
+        and sites.count(event.arrivals, chart.station_zeros) >= min_stations
         and answer.picks == event.picks()
-        and tree.bounds_hold(answer.picks, search.goal_of(answer))
+        and chart.bounds_hold(answer.picks, search.goal_of(answer))
         and estimates_hold(answer) {
       result.size == all.size and result[answer.event] == answer.fit
     }
   }
 
-  picks = parallel.map(all, event => catalog.picks_to_fit(event, tree.station_zeros, min_stations))
-  file.best_fits(tree, picks)
+  picks = parallel.map(all, event => catalog.picks_to_fit(event, chart.station_zeros, min_stations))
+  file.best_fits(chart, picks)
 }
 
 // One core reads the arrivals while the others start on the grids. If both files are wrong, it's
 // the arrivals that are reported.
 fn read_chart_and_events(options: Locate, file: TimesFile) -> (Chart, List<Event>) {
   var damage = ""
-  (tree, all) = tasks.all(
+  (chart, all) = tasks.all(
     () => some(file.read_chart()) catch Invalid(e) {
       damage = e.message
       none
@@ -282,7 +282,7 @@ fn read_chart_and_events(options: Locate, file: TimesFile) -> (Chart, List<Event
     () => reading(options.arrivals, path => events.parse(records.read(path), file.stations)),
   )
 
-  (tree else fail Failure.refused(options.times.text(), damage), all)
+  (chart else fail Failure.refused(options.times.text(), damage), all)
 }
 
 fn check_output(out: cli.File, inputs: [cli.File]) {

@@ -114,9 +114,9 @@ pub Tolerance is Inquiry {
 
   inline fn picks(self) -> [Pick] { @picks }
 
-  fn start(self, tree: Chart) -> (Region?, Scope) {
+  fn start(self, chart: Chart) -> (Region?, Scope) {
     limit = closeup.distance(@misfit, @picks.size)
-    cover = tree.cover(@picks, limit)
+    cover = chart.cover(@picks, limit)
     var found: Region? = none
     for box in cover.filled { found = Region.filling(box).joined(found) }
     (found, Scope { blocks: take cover.blocks, limit })

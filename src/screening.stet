@@ -20,7 +20,7 @@ const min_left = 5
 // Takes each event's fit to all its arrivals. Returns the stations that it sets aside, in order.
 pub fn bad_picks(
   file: TimesFile,
-  tree: Chart,
+  chart: Chart,
   all: [Event],
   fits: [Fit?],
   error: PickError,
@@ -35,9 +35,9 @@ pub fn bad_picks(
 
   least = max(min_left, min_stations)
   for _ in 0..max_aside {
-    trials = parallel.map(poor, i => trial_for(tree, all[i].without(asides[i]), least))
+    trials = parallel.map(poor, i => trial_for(chart, all[i].without(asides[i]), least))
     var still_poor = List<Size>()
-    for k, worst in best_omissions(file, tree, trials) {
+    for k, worst in best_omissions(file, chart, trials) {
       i = poor[k]
       Omission { misfit, station } = worst else {
         asides[i].clear()
@@ -77,8 +77,8 @@ pub fn keep(
 }
 
 // It's none if every pick is needed to keep `least` stations.
-fn trial_for(tree: Chart, event: Event, least: Size) -> Trial? {
-  left = sites.counts_without_each(event.arrivals, tree.station_zeros)
+fn trial_for(chart: Chart, event: Event, least: Size) -> Trial? {
+  left = sites.counts_without_each(event.arrivals, chart.station_zeros)
   var suspects = List<Pick>(), others = List<Pick>()
   for i, pick in event.picks() {
     if left[i] >= least { suspects.push(pick) } else { others.push(pick) }
@@ -89,8 +89,8 @@ fn trial_for(tree: Chart, event: Event, least: Size) -> Trial? {
 }
 
 // An event that has no trial gets no omission.
-fn best_omissions(file: TimesFile, tree: Chart, trials: [Trial?]) -> List<Omission?> {
-  found = file.sift(tree, trials.filter_map(trial => trial))
+fn best_omissions(file: TimesFile, chart: Chart, trials: [Trial?]) -> List<Omission?> {
+  found = file.sift(chart, trials.filter_map(trial => trial))
   var omissions = List<Omission?>.filled(trials.size, none), next = 0
   for i, trial in trials {
     if trial is none { continue }

@@ -7,10 +7,10 @@ part sifting, proofs/search
 import cores
 import parallel
 import ./blocks { side }
-import ./chart { Chart, Goal, Lead }
+import ./chart { Chart, Goal, Lead, block_count }
 import ./closeup { Answer, Fit, Probe, Sheet, estimates_hold, readings_match }
 import ./grid { Cell, Shape }
-import ./lead_index { Leads, Query, Share, Visit }
+import ./schedule { Schedule, Query, Share, Visit }
 import ./misfit { Grids, Pick }
 import ./strip
 
@@ -23,8 +23,8 @@ pub spec fn is_asked(answer: Answer, shape: Shape, events: [List<Pick>]) -> Bool
 }
 
 // The chart is of the answer's grid, and its bounds hold for the answer's cell.
-pub spec fn is_charted(answer: Answer, tree: Chart) -> Bool {
-  tree.shape == answer.shape and tree.bounds_hold(answer.picks, goal_of(answer))
+pub spec fn is_charted(answer: Answer, chart: Chart) -> Bool {
+  chart.shape == answer.shape and chart.bounds_hold(answer.picks, goal_of(answer))
 }
 
 pub spec fn goal_of(answer: Answer) -> Goal {
@@ -39,7 +39,7 @@ pub spec fn goal_of(answer: Answer) -> Goal {
 pub fn best_fits<E: Copy>(
   shape: Shape,
   station_count: Size,
-  tree: Chart,
+  chart: Chart,
   events: [List<Pick>],
   read: concurrent fn(Size, Size, edit [u8]) fails E,
   leads_per_share: Size = 1 << 16,
@@ -51,27 +51,28 @@ pub fn best_fits<E: Copy>(
   claim every answer: Answer {
     if succeeds and is_asked(answer, shape, events) and readings_match(answer.grids) {
       answer.allows(result[answer.event])
-        and if is_charted(answer, tree) and estimates_hold(answer) {
+        and if is_charted(answer, chart) and estimates_hold(answer) {
           result[answer.event] == answer.fit
         }
     }
   }
 
-  var fits = List<Fit?>.filled(events.size, none), waiting = in_order_of_place(tree, events)
+  var fits = List<Fit?>.filled(events.size, none), waiting = in_order_of_place(chart, events)
 
   // Events that could be almost anywhere have many leads, so there may be several rounds.
   while not waiting.is_empty() {
     invariant every answer: Answer {
       if is_asked(answer, shape, events) and readings_match(answer.grids) {
         answer.allows(fits[answer.event])
-          and if is_charted(answer, tree) and estimates_hold(answer) {
+          and if is_charted(answer, chart) and estimates_hold(answer) {
             fits[answer.event] == answer.fit or waiting.has(answer.event)
           }
       }
     }
 
-    leads = next_leads(shape, tree, events, edit waiting, leads_per_share)
-    fits = follow_all(shape, station_count, events, leads, stretches(shape, leads), fits, read)
+    schedule = next_schedule(shape, chart, events, edit waiting, leads_per_share)
+    fits =
+      follow_all(shape, station_count, events, schedule, stretches(shape, schedule), fits, read)
   }
 
   fits
@@ -79,7 +80,7 @@ pub fn best_fits<E: Copy>(
 
 // Returns the events that have picks. Those that are near each other go together, so that they find
 // the chart's nodes in the cache.
-fn in_order_of_place(tree: Chart, events: [List<Pick>]) -> List<u32> {
+fn in_order_of_place(chart: Chart, events: [List<Pick>]) -> List<u32> {
   claim every event: u32 {
     if event < events.size and events[event].size > 0 { result.has(event) }
   }
@@ -89,32 +90,32 @@ fn in_order_of_place(tree: Chart, events: [List<Pick>]) -> List<u32> {
     if not picks.is_empty() { waiting.push(u32(event)) }
   }
 
-  guesses = parallel.map(events, picks => if picks.is_empty() { 0 } else { tree.guess(picks) })
+  guesses = parallel.map(events, picks => if picks.is_empty() { 0 } else { chart.guess(picks) })
   waiting.sort_by_int(event => guesses[event])
   waiting
 }
 
 // Takes some of the events that are waiting, and returns their leads.
-fn next_leads(
+fn next_schedule(
   shape: Shape,
-  tree: Chart,
+  chart: Chart,
   events: [List<Pick>],
   edit waiting: List<u32>,
   most: Size,
-) -> Leads {
+) -> Schedule {
   claim every answer: Answer {
     if is_asked(answer, shape, events)
-        and is_charted(answer, tree)
+        and is_charted(answer, chart)
         and (old waiting).has(answer.event) {
-      waiting.has(answer.event) or is_led_to(answer, result)
+      waiting.has(answer.event) or is_scheduled(answer, result)
     }
   }
 
   lots = in_lots(waiting)
-  shares = parallel.map(lots, lot => find_share(tree, events, lot, most))
+  shares = parallel.map(lots, lot => find_share(chart, events, lot, most))
   prove every answer: Answer {
     every i, lot in lots {
-      if is_asked(answer, shape, events) and is_charted(answer, tree) and lot.has(answer.event) {
+      if is_asked(answer, shape, events) and is_charted(answer, chart) and lot.has(answer.event) {
         is_kept(answer, shares[i])
       }
     }
@@ -122,18 +123,18 @@ fn next_leads(
 
   waiting = shares.flat_map(share => share.left_over)
   [nx, ny, nz] = shape.cube_counts(side)
-  leads = Leads.new(nx * ny * nz, shares)
+  schedule = Schedule.new(nx * ny * nz, shares)
   prove every answer: Answer {
     every share in shares {
       if is_asked(answer, shape, events) and is_kept(answer, share) {
-        waiting.has(answer.event) or is_led_to(answer, leads)
+        waiting.has(answer.event) or is_scheduled(answer, schedule)
       }
     }
   } by {
     block_is_in_grid(answer)
   }
 
-  leads
+  schedule
 }
 
 // Follows the leads on all cores, and returns the best of the new fits and the old.
@@ -141,7 +142,7 @@ fn follow_all<E: Copy>(
   shape: Shape,
   station_count: Size,
   events: [List<Pick>],
-  leads: Leads,
+  schedule: Schedule,
   lots: [List<Stretch>],
   take fits: List<Fit?>,
   read: concurrent fn(Size, Size, edit [u8]) fails E,
@@ -156,7 +157,9 @@ fn follow_all<E: Copy>(
       answer.allows(result[answer.event])
         and (if fits[answer.event] == answer.fit { result[answer.event] == answer.fit })
         and every lot in lots {
-          if is_led_to(answer, leads) and covers(lot, answer.cell) and estimates_hold(answer) {
+          if is_scheduled(answer, schedule)
+              and covers(lot, answer.cell)
+              and estimates_hold(answer) {
             result[answer.event] == answer.fit
           }
         }
@@ -168,7 +171,7 @@ fn follow_all<E: Copy>(
     lots,
     :in_order,
     fits,
-    lot => follow(shape, station_count, events, leads, lot, read),
+    lot => follow(shape, station_count, events, schedule, lot, read),
     (edit best, take found) => keep_best(found, edit best),
   )
 }
@@ -188,17 +191,17 @@ fn keep_best(found: [(u32, Fit)], edit best: List<Fit?>) {
 const share_count = 64
 
 // Stops once it has `most` leads.
-fn find_share(tree: Chart, events: [List<Pick>], waiting: [u32], most: Size) -> Share {
+fn find_share(chart: Chart, events: [List<Pick>], waiting: [u32], most: Size) -> Share {
   claim every answer: Answer {
     if is_asked(answer, answer.shape, events)
-        and is_charted(answer, tree)
+        and is_charted(answer, chart)
         and waiting.has(answer.event) {
       is_kept(answer, result)
     }
   }
 
   prove every answer: Answer {
-    if answer.is_right() { goal_of(answer).block < chart.block_count(answer.shape) }
+    if answer.is_right() { goal_of(answer).block < block_count(answer.shape) }
   } by {
     block_is_in_grid(answer)
   }
@@ -207,7 +210,7 @@ fn find_share(tree: Chart, events: [List<Pick>], waiting: [u32], most: Size) -> 
   for i, event in waiting {
     invariant every answer: Answer {
       if is_asked(answer, answer.shape, events)
-          and is_charted(answer, tree)
+          and is_charted(answer, chart)
           and waiting[..i].has(answer.event) {
         is_visited(answer, share.visits)
       }
@@ -218,7 +221,7 @@ fn find_share(tree: Chart, events: [List<Pick>], waiting: [u32], most: Size) -> 
       break
     }
 
-    query = Query { event, limit: tree.find_leads(events[event], edit leads) }
+    query = Query { event, limit: chart.find_leads(events[event], edit leads) }
     spec before = share.visits
     for lead in leads { share.visits.push(Visit { block: lead.block, query }) }
     prove identical(share.visits, before + leads.map(lead => Visit { block: lead.block, query }))
@@ -236,9 +239,9 @@ spec fn Stretch.has(self, cell: Cell) -> Bool {
   @z == cell.z / side and @y <= cell.y / side < @y + @count
 }
 
-fn Stretch.queries(self, shape: Shape, leads: Leads) -> [Query] {
+fn Stretch.queries(self, shape: Shape, schedule: Schedule) -> [Query] {
   claim every at: Cell {
-    if @has_block(shape, at) { leads.are_among(block_at(shape, at), result) }
+    if @has_block(shape, at) { schedule.are_among(block_at(shape, at), result) }
   }
 
   [nx, ny, _] = shape.cube_counts(side)
@@ -247,13 +250,13 @@ fn Stretch.queries(self, shape: Shape, leads: Leads) -> [Query] {
     if @has_block(shape, at) { first <= block_at(shape, at) < first + nx * @count }
   }
 
-  leads.between(first, first + nx * @count)
+  schedule.between(first, first + nx * @count)
 }
 
 // Returns the stretches that have leads, in lots that each reuse one sheet.
-fn stretches(shape: Shape, leads: Leads) -> List<List<Stretch>> {
+fn stretches(shape: Shape, schedule: Schedule) -> List<List<Stretch>> {
   claim every answer: Answer {
-    if answer.is_right() and answer.shape == shape and is_led_to(answer, leads) {
+    if answer.is_right() and answer.shape == shape and is_scheduled(answer, schedule) {
       any lot in result { covers(lot, answer.cell) }
     }
   }
@@ -263,14 +266,14 @@ fn stretches(shape: Shape, leads: Leads) -> List<List<Stretch>> {
   var all = List<Stretch>()
   for z in 0..nz {
     for y in 0..ny by step {
-      invariant covers_up_to(all, shape, leads, y, z)
+      invariant covers_up_to(all, shape, schedule, y, z)
 
       stretch = Stretch { y, count: min(step, ny - y), z }
-      is_wanted = stretch.queries(shape, leads).size > 0
+      is_wanted = stretch.queries(shape, schedule).size > 0
       prove every answer: Answer {
         if answer.is_right()
             and answer.shape == shape
-            and is_led_to(answer, leads)
+            and is_scheduled(answer, schedule)
             and stretch.has(answer.cell) {
           is_wanted
         }
@@ -308,23 +311,25 @@ fn follow<E>(
   shape: Shape,
   station_count: Size,
   events: [List<Pick>],
-  leads: Leads,
+  schedule: Schedule,
   lot: [Stretch],
   read: fn(Size, Size, edit [u8]) fails E,
 ) -> List<(u32, Fit)> {
   claim every answer: Answer {
     if succeeds and is_asked(answer, shape, events) and readings_match(answer.grids) {
       are_exact(result, answer)
-        and if is_led_to(answer, leads) and covers(lot, answer.cell) and estimates_hold(answer) {
-          is_found(result, answer)
-        }
+        and if is_scheduled(answer, schedule)
+            and covers(lot, answer.cell)
+            and estimates_hold(answer) {
+              is_found(result, answer)
+            }
     }
   }
 
   var sheet = Sheet.new(shape, station_count, strip.least_block_rows(shape))
   var found = List<(u32, Fit)>()
   for stretch in lot {
-    add_fits(stretch.search(station_count, events, leads, edit sheet, read), edit found)
+    add_fits(stretch.search(station_count, events, schedule, edit sheet, read), edit found)
   }
 
   found
@@ -343,7 +348,7 @@ fn Stretch.search<E>(
   self,
   station_count: Size,
   events: [List<Pick>],
-  leads: Leads,
+  schedule: Schedule,
   edit sheet: Sheet,
   read: fn(Size, Size, edit [u8]) fails E,
 ) -> List<Pursuit> {
@@ -351,19 +356,19 @@ fn Stretch.search<E>(
   claim every answer: Answer {
     if succeeds and is_asked(answer, sheet.shape, events) and readings_match(answer.grids) {
       are_sound(result, answer)
-        and if is_led_to(answer, leads) and @has(answer.cell) and estimates_hold(answer) {
+        and if is_scheduled(answer, schedule) and @has(answer.cell) and estimates_hold(answer) {
           is_caught(result, answer)
         }
     }
   }
 
   shape = sheet.shape
-  queries = @queries(shape, leads)
+  queries = @queries(shape, schedule)
   stations = stations_for(station_count, events, queries)
   (y, top) = (@y * side, @z * side)
   rows = min(@count * side, shape.ny - y)
   sheet.load(y, rows, top, stations, read)
-  var pursuits = @start(sheet, events, leads)
+  var pursuits = @start(sheet, events, schedule)
   prove have_stations(pursuits, events, stations)
   for z in top..min(top + side, shape.nz) {
     invariant sheet.shape == shape and (z > top or sheet.z == top)
@@ -376,7 +381,7 @@ fn Stretch.search<E>(
     invariant every answer: Answer {
       if is_asked(answer, shape, events) and readings_match(answer.grids) {
         are_sound(pursuits, answer)
-          and if is_led_to(answer, leads) and @has(answer.cell) and estimates_hold(answer) {
+          and if is_scheduled(answer, schedule) and @has(answer.cell) and estimates_hold(answer) {
             is_sought(pursuits, answer) and (answer.cell.z >= z or is_caught(pursuits, answer))
           }
       }
@@ -416,8 +421,8 @@ fn stations_for(station_count: Size, events: [List<Pick>], queries: [Query]) -> 
 }
 
 // The sheet has to have the stretch, at any of its depths.
-fn Stretch.start(self, sheet: Sheet, events: [List<Pick>], leads: Leads) -> List<Pursuit> {
-  claim @has_started(result, sheet.shape, leads, 0, @y + @count)
+fn Stretch.start(self, sheet: Sheet, events: [List<Pick>], schedule: Schedule) -> List<Pursuit> {
+  claim @has_started(result, sheet.shape, schedule, 0, @y + @count)
 
   [nx, ny, _] = sheet.shape.cube_counts(side)
   var pursuits = List<Pursuit>()
@@ -426,9 +431,9 @@ fn Stretch.start(self, sheet: Sheet, events: [List<Pick>], leads: Leads) -> List
       block = x + nx * (y + ny * @z)
       spec at = Cell { x, y, z: @z }
       prove @has_block(sheet.shape, at) and block == block_at(sheet.shape, at)
-      queries = leads.of_block(block)
+      queries = schedule.of_block(block)
       for done, query in queries {
-        invariant @has_started(pursuits, sheet.shape, leads, x, y)
+        invariant @has_started(pursuits, sheet.shape, schedule, x, y)
         invariant every answer: Answer {
           if block_of(answer.cell) == at and asks_for(queries[..done], answer) {
             is_sought(pursuits, answer)

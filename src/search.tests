@@ -13,11 +13,11 @@ fn fits_in(
   events: [List<Pick>],
   leads_per_share: Size = 1000,
 ) -> List<Fit?> {
-  tree = chart_of(shape, grids)
+  chart = chart_of(shape, grids)
   best_fits(
     shape,
     grids.size,
-    tree,
+    chart,
     events,
     (station, first, edit bytes) => copy_out(grids[station][first..], edit bytes),
     leads_per_share,
@@ -67,7 +67,7 @@ test "the search finds the same cell with dozens and hundreds of stations" {
 // The search's claim would say nothing if real runs didn't meet its conditions.
 fn search_for_any(seed: u32, network: NetworkSize, noise: Noise) -> (Answer, Fit?) {
   tested claim result.0.is_right() and readings_match(result.0.grids) and estimates_hold(result.0)
-  tested claim any best_fits(_, _, tree, _, _, _) returned _ { is_charted(result.0, tree) }
+  tested claim any best_fits(_, _, chart, _, _, _) returned _ { is_charted(result.0, chart) }
 
   var rng = random.new(seed)
   shape = Shape { nx: 130, ny: 2, nz: 1, spacing: 1 }

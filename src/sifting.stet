@@ -8,7 +8,7 @@ pub trait Inquiry {
   picks(self) -> [Pick]
 
   // Returns what the chart alone shows, and where to look for the rest.
-  start(self, tree: Chart) -> (Self.Finding?, Scope)
+  start(self, chart: Chart) -> (Self.Finding?, Scope)
 
   // Takes in the cells of the probe's block that are at the sheet's depth.
   look(self, sheet: Sheet, edit probe: Probe, edit found: Self.Finding?)
@@ -23,7 +23,7 @@ pub data Scope { blocks: List<u32>, limit: F64 }
 // Each depth of each block that an inquiry asks for is looked at once. `read` fills its buffer with
 // a station's times, from the cell at that index on.
 pub fn sift<I: Inquiry, E: Copy>(
-  tree: Chart,
+  chart: Chart,
   inquiries: [I],
   read: concurrent fn(Size, Size, edit [u8]) fails E,
   leads_per_share: Size = 1 << 16,
@@ -32,12 +32,12 @@ pub fn sift<I: Inquiry, E: Copy>(
 
   var all = List<I.Finding?>.filled(inquiries.size, none)
   var waiting = List.filled_by(inquiries.size, i => u32(i))
-  guesses = parallel.map(inquiries, inquiry => tree.guess(inquiry.picks()))
+  guesses = parallel.map(inquiries, inquiry => chart.guess(inquiry.picks()))
   waiting.sort_by_int(i => guesses[i])
-  [nx, ny, nz] = tree.shape.cube_counts(side)
+  [nx, ny, nz] = chart.shape.cube_counts(side)
   while not waiting.is_empty() {
     starts =
-      parallel.map(in_lots(waiting), lot => start_share(tree, inquiries, lot, leads_per_share))
+      parallel.map(in_lots(waiting), lot => start_share(chart, inquiries, lot, leads_per_share))
     var shares = List<Share>()
     for (share, known) in take starts {
       for (i, finding) in known { I.join(edit all[i], finding) }
@@ -45,12 +45,12 @@ pub fn sift<I: Inquiry, E: Copy>(
     }
 
     waiting = shares.flat_map(share => share.left_over)
-    leads = Leads.new(nx * ny * nz, shares)
+    schedule = Schedule.new(nx * ny * nz, shares)
     all = cores.fold(
-      stretches(tree.shape, leads),
+      stretches(chart.shape, schedule),
       :in_order,
       all,
-      lot => sift_lot(tree, inquiries, leads, lot, read),
+      lot => sift_lot(chart, inquiries, schedule, lot, read),
       (edit so_far, take found) => {
         for (i, finding) in found { I.join(edit so_far[i], finding) }
       },
@@ -62,7 +62,7 @@ pub fn sift<I: Inquiry, E: Copy>(
 
 // Stops once it has `most` leads. It also returns what the chart alone shows.
 fn start_share<I: Inquiry>(
-  tree: Chart,
+  chart: Chart,
   inquiries: [I],
   waiting: [u32],
   most: Size,
@@ -74,7 +74,7 @@ fn start_share<I: Inquiry>(
       break
     }
 
-    (found, scope) = inquiries[i].start(tree)
+    (found, scope) = inquiries[i].start(chart)
     if found is some(finding) { known.push((i, finding)) }
     query = Query { event: i, limit: scope.limit }
     for block in scope.blocks { share.visits.push(Visit { block, query }) }
@@ -87,21 +87,21 @@ fn start_share<I: Inquiry>(
 type Errand<T> { inquiry: u32, probe: Probe, found: T? = none }
 
 fn sift_lot<I: Inquiry, E>(
-  tree: Chart,
+  chart: Chart,
   inquiries: [I],
-  leads: Leads,
+  schedule: Schedule,
   lot: [Stretch],
   read: fn(Size, Size, edit [u8]) fails E,
 ) -> List<(u32, I.Finding)> {
-  (shape, station_count) = (tree.shape, tree.station_zeros.size)
+  (shape, station_count) = (chart.shape, chart.station_zeros.size)
   var sheet = Sheet.new(shape, station_count, strip.least_block_rows(shape))
   var found = List<(u32, I.Finding)>()
   for stretch in lot {
-    stations = stations_asked_of(station_count, inquiries, stretch.queries(shape, leads))
+    stations = stations_asked_of(station_count, inquiries, stretch.queries(shape, schedule))
     (y, top) = (stretch.y * side, stretch.z * side)
     rows = min(stretch.count * side, shape.ny - y)
     sheet.load(y, rows, top, stations, read)
-    var errands = stretch.errands(sheet, inquiries, leads)
+    var errands = stretch.errands(sheet, inquiries, schedule)
     for z in top..min(top + side, shape.nz) {
       if z > top { sheet.load(y, rows, z, stations, read) }
       run_errands(sheet, inquiries, edit errands)
@@ -133,13 +133,13 @@ fn Stretch.errands<I: Inquiry>(
   self,
   sheet: Sheet,
   inquiries: [I],
-  leads: Leads,
+  schedule: Schedule,
 ) -> List<Errand<I.Finding>> {
   [nx, ny, _] = sheet.shape.cube_counts(side)
   var errands = List<Errand<I.Finding>>()
   for y in @y..@y + @count {
     for x in 0..nx {
-      for query in leads.of_block(x + nx * (y + ny * @z)) {
+      for query in schedule.of_block(x + nx * (y + ny * @z)) {
         probe = Probe.new(sheet, x * side, y * side, inquiries[query.event].picks(), query.limit)
         errands.push(Errand { inquiry: query.event, probe })
       }

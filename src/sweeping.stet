@@ -3,7 +3,7 @@
 // The grid is cut into blocks, and each is swept in one of eight diagonal directions. No two blocks
 // of a diagonal plane share a face, so they run together, and none can see what another is writing.
 // Only the blocks that are awake get swept, and it's over when none is.
-import ./agenda { Agenda, need }
+import ./agenda { Agenda, any_sweep, need }
 import ./batch { Batch, Job, are_no_later, lanes, unchanged, wall }
 import ./blocks { Blocks, block_size, side }
 import ./grid { Cell, Shape, position_of }
@@ -39,13 +39,13 @@ pub fn Field.new(rock: Medium, source: Cell, threads: Size) -> Field {
   times.set(home, cells)
 
   // The source may be on a face of its block.
-  var plan = Agenda.new(rock.counts, position)
-  job = plan.job(home)
+  var agenda = Agenda.new(rock.counts, position)
+  job = agenda.job(home)
   for indexes in [job.behind, job.ahead, [home; 3]] {
-    for index in indexes { plan.wake(index, agenda.any_sweep, 0, by: index) }
+    for index in indexes { agenda.wake(index, any_sweep, 0, by: index) }
   }
 
-  Field { times, agenda: plan, batches: List.filled_by(threads, _ => Batch.new()) }
+  Field { times, agenda, batches: List.filled_by(threads, _ => Batch.new()) }
 }
 
 fn sticks_out(shape: Shape, position: [Int; 3]) -> Bool {
@@ -100,14 +100,14 @@ pub fn Field.sweep(edit self, rock: Medium) -> Int {
   }
 }
 
-fn wake_after(batch: Batch, jobs: [Job], edit plan: Agenda) {
+fn wake_after(batch: Batch, jobs: [Job], edit agenda: Agenda) {
   for k, job in jobs {
     for axis in 0..3 {
       (onward, back) = (need(axis, job.is_backward(axis)), need(axis, not job.is_backward(axis)))
       (behind, ahead) = (batch.wakes_behind[axis][k], batch.wakes_ahead[axis][k])
-      if batch.is_unsettled[axis][k] != 0 { plan.wake_again(job.index, back) }
-      if behind != unchanged { plan.wake(job.behind[axis], back, behind, by: job.index) }
-      if ahead != unchanged { plan.wake(job.ahead[axis], onward, ahead, by: job.index) }
+      if batch.is_unsettled[axis][k] != 0 { agenda.wake_again(job.index, back) }
+      if behind != unchanged { agenda.wake(job.behind[axis], back, behind, by: job.index) }
+      if ahead != unchanged { agenda.wake(job.ahead[axis], onward, ahead, by: job.index) }
     }
   }
 }

@@ -33,19 +33,19 @@ pub Trial is Inquiry {
 
   inline fn picks(self) -> [Pick] { @picks }
 
-  fn start(self, tree: Chart) -> (Omission?, Scope) {
-    picks = @worst_suspects_last(tree)
+  fn start(self, chart: Chart) -> (Omission?, Scope) {
+    picks = @worst_suspects_last(chart)
     lesser_count = max(@suspect_count - prime_count, 0)
 
     // The worst goes first, since it's the likeliest to give a limit that rules the others out.
     var limit = F64.infinity(), leads = List<Lead>()
     for i in reverse lesser_count..@suspect_count {
-      tree.add_leads(picks[..i] + picks[i + 1..], edit limit, edit leads)
+      chart.add_leads(picks[..i] + picks[i + 1..], edit limit, edit leads)
     }
 
     var blocks = leads.filter(lead => lead.least <= limit).map(lead => lead.block)
     if lesser_count > 0 {
-      blocks.append(tree.blocks_without_one(picks, lesser_count, limit))
+      blocks.append(chart.blocks_without_one(picks, lesser_count, limit))
     }
 
     blocks.sort()
@@ -70,8 +70,8 @@ pub Trial is Inquiry {
 }
 
 // Returns the picks with the suspects in order, and still ahead of the others.
-fn Trial.worst_suspects_last(self, tree: Chart) -> List<Pick> {
-  residuals = tree.rough_residuals(@picks)
+fn Trial.worst_suspects_last(self, chart: Chart) -> List<Pick> {
+  residuals = chart.rough_residuals(@picks)
   order = List.filled_by(@suspect_count, i => i).sorted_by(i => residuals[i].abs())
   order.map(i => @picks[i]) + @picks[@suspect_count..]
 }

@@ -16,7 +16,7 @@ pub proof fn block_is_in_grid(answer: Answer) {
 
   spec at = block_of(answer.cell)
   claim goal_of(answer).block == block_at(answer.shape, at)
-  claim goal_of(answer).block < chart.block_count(answer.shape)
+  claim goal_of(answer).block < block_count(answer.shape)
 
   (nx, ny, nz) =
     (answer.shape.nx.ceil_div(side), answer.shape.ny.ceil_div(side), answer.shape.nz.ceil_div(side))
@@ -41,8 +41,8 @@ spec fn asks_for(queries: [Query], answer: Answer) -> Bool {
   }
 }
 
-spec fn is_led_to(answer: Answer, leads: Leads) -> Bool {
-  asks_for(leads.at(block_at(answer.shape, block_of(answer.cell))), answer)
+spec fn is_scheduled(answer: Answer, schedule: Schedule) -> Bool {
+  asks_for(schedule.at(block_at(answer.shape, block_of(answer.cell))), answer)
 }
 
 spec fn Stretch.has_block(self, shape: Shape, at: Cell) -> Bool {
@@ -53,11 +53,14 @@ spec fn covers(lot: [Stretch], cell: Cell) -> Bool {
   any stretch in lot { stretch.has(cell) }
 }
 
-spec fn covers_up_to(all: [Stretch], shape: Shape, leads: Leads, y: Int, z: Int) -> Bool {
+spec fn covers_up_to(all: [Stretch], shape: Shape, schedule: Schedule, y: Int, z: Int) -> Bool {
   every answer: Answer {
     at = block_of(answer.cell)
     is_before = at.z < z or (at.z == z and at.y < y)
-    if is_before and answer.is_right() and answer.shape == shape and is_led_to(answer, leads) {
+    if is_before
+        and answer.is_right()
+        and answer.shape == shape
+        and is_scheduled(answer, schedule) {
       covers(all, answer.cell)
     }
   }
@@ -75,9 +78,9 @@ spec fn have_stations(pursuits: [Pursuit], events: [List<Pick>], stations: [Size
   every pursuit in pursuits { has_stations(pursuit.event, events, stations) }
 }
 
-spec fn Stretch.wants(self, shape: Shape, leads: Leads, event: u32) -> Bool {
+spec fn Stretch.wants(self, shape: Shape, schedule: Schedule, event: u32) -> Bool {
   any at: Cell {
-    @has_block(shape, at) and any query in leads.at(block_at(shape, at)) { query.event == event }
+    @has_block(shape, at) and any query in schedule.at(block_at(shape, at)) { query.event == event }
   }
 }
 
@@ -86,12 +89,12 @@ spec fn Stretch.has_started(
   self,
   pursuits: [Pursuit],
   shape: Shape,
-  leads: Leads,
+  schedule: Schedule,
   x: Int,
   y: Int,
 ) -> Bool {
   (every pursuit in pursuits {
-    pursuit.probe.best is none and @wants(shape, leads, pursuit.event)
+    pursuit.probe.best is none and @wants(shape, schedule, pursuit.event)
   })
     and every answer: Answer {
       at = block_of(answer.cell)
@@ -99,7 +102,7 @@ spec fn Stretch.has_started(
       if is_before
           and answer.shape == shape
           and @has_block(shape, at)
-          and is_led_to(answer, leads) {
+          and is_scheduled(answer, schedule) {
         is_sought(pursuits, answer)
       }
     }

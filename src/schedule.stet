@@ -1,5 +1,5 @@
-// The chart's leads for many events, sorted by block.
-part proofs/lead_index
+// Which queries each block has to be looked at for.
+part proofs/schedule
 
 // An event, and a distance that its best cell doesn't exceed.
 pub data Query { event: u32, limit: F64 }
@@ -11,22 +11,22 @@ pub data Visit { block: u32, query: Query }
 pub data Share { visits: List<Visit>, left_over: List<u32> }
 
 // The queries for block b are from `starts[b]` up to `starts[b + 1]`.
-pub type Leads { starts: List<Size>, queries: List<Query> }
+pub type Schedule { starts: List<Size>, queries: List<Query> }
   claim is_rising(@starts) and every start in @starts { start <= @queries.size }
 
-pub spec fn Leads.at(self, block: Int) -> [Query] {
+pub spec fn Schedule.at(self, block: Int) -> [Query] {
   opaque
   if 0 <= block < @starts.size - 1 { @queries[@starts[block]..@starts[block + 1]] } else { [] }
 }
 
 // The event of each of the block's queries has one among these.
-pub spec fn Leads.are_among(self, block: Int, queries: [Query]) -> Bool {
+pub spec fn Schedule.are_among(self, block: Int, queries: [Query]) -> Bool {
   every query in @at(block) {
     any each in queries { each.event == query.event }
   }
 }
 
-pub fn Leads.new(block_count: Size, shares: [Share]) -> Leads {
+pub fn Schedule.new(block_count: Size, shares: [Share]) -> Schedule {
   // No visit is lost.
   claim every share in shares {
     every visit in share.visits {
@@ -70,7 +70,7 @@ pub fn Leads.new(block_count: Size, shares: [Share]) -> Leads {
   }
 
   proof all_are_placed(all, starts, ends, queries)
-  Leads { starts, queries }
+  Schedule { starts, queries }
 }
 
 // Returns where each block's queries will end.
@@ -102,13 +102,13 @@ fn ends_of_blocks(block_count: Size, shares: [Share]) -> List<Size> {
 }
 
 // Returns the queries for the blocks from `first` up to `end`.
-pub fn Leads.between(self, first: Size, end: Size) -> [Query] {
+pub fn Schedule.between(self, first: Size, end: Size) -> [Query] {
   claim every block in first..end { @are_among(block, result) }
 
   @queries[@starts[first]..@starts[end]]
 }
 
-pub fn Leads.of_block(self, block: Size) -> [Query] {
+pub fn Schedule.of_block(self, block: Size) -> [Query] {
   claim identical(result, @at(block))
 
   @between(block, block + 1)

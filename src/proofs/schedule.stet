@@ -1,5 +1,5 @@
 // Terms and lemmas for the proof that the counting sort loses nothing.
-part of lead_index
+part of schedule
 
 spec fn visits_of(shares: [Share]) -> [Visit] { shares.flat_map(share => share.visits) }
 spec fn count_in(visits: [Visit], block: Int) -> Int { visits.count(visit => visit.block == block) }
