@@ -10,8 +10,7 @@ import parallel
 import ./blocks { block_size, side }
 import ./grid { Cell, Shape }
 import ./misfit { Pick }
-import ./records { Invalid }
-import ./stencil
+import ./readings { ReadTimes }
 import ./strip { Strip }
 import ./trend { Extent, Group, Outlook, Row, Trend, lanes }
 import ./zeros { Zeros }
@@ -109,7 +108,7 @@ fn Band.nodes<E>(
   shape: Shape,
   plan: Plan,
   station_count: Size,
-  read: fn(Size, Size, edit [u8]) fails E | Invalid,
+  read: ReadTimes<E>,
 ) -> (List<Node>, List<Zeros>) {
   claim if succeeds { @has_nodes(plan, result.0) }
 
@@ -126,9 +125,7 @@ fn Band.nodes<E>(
         found[station] = zeros.joined(found[station], Zeros.find(index, bytes))
       })
 
-      if fit_blocks(times, station, z * side, edit nodes) >= stencil.unreached {
-        fail Invalid { message: "it has a time that's out of range" }
-      }
+      readings.check_range(fit_blocks(times, station, z * side, edit nodes))
     }
   }
 
@@ -157,13 +154,8 @@ simd fn fit_blocks(times: Strip, station: Size, top: Int, edit nodes: [Node]) ->
   latest.max() else panic("there are lanes")
 }
 
-// Reads every time once, on all cores, and refuses any that's out of range. `read` fills its buffer
-// with a station's times, from the cell at that index on.
-pub fn Chart.new<E: Copy>(
-  shape: Shape,
-  station_count: Size,
-  read: concurrent fn(Size, Size, edit [u8]) fails E | Invalid,
-) -> Chart {
+// Reads every time once, on all cores, and refuses any that's out of range.
+pub fn Chart.new<E: Copy>(shape: Shape, station_count: Size, read: ReadTimes<E>) -> Chart {
   claim if succeeds { result.shape == shape }
 
   var levels = List<List<Node>>(), plan = Plan.lowest(shape)
@@ -194,7 +186,7 @@ fn lowest_nodes<E: Copy>(
   shape: Shape,
   plan: Plan,
   station_count: Size,
-  read: concurrent fn(Size, Size, edit [u8]) fails E | Invalid,
+  read: ReadTimes<E>,
 ) -> (List<Node>, List<Zeros>) {
   claim if succeeds {
     result.0.size == plan.node_count() and have_parts(result.0, plan.part_count())

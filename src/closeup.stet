@@ -9,6 +9,7 @@ import ./blocks { side }
 import ./grid { Cell, Shape }
 import ./misfit { Grids, Pick, Starts, misfit_of, starts_at, time_at }
 import ./precision { allowance, rounding }
+import ./readings { ReadTimes }
 import ./trend { Row, lanes }
 
 // `index` is the cell's place in the grid's order, and `total` is the sum of its starts.
@@ -111,15 +112,14 @@ pub fn Sheet.new(shape: Shape, station_count: Size, count: Size) -> Sheet {
   Sheet { shape, stride, bytes, places: List.filled(station_count, Size(0)) }
 }
 
-// Takes in these stations' times for the `rows` rows that start at the cell (0, y, z). `read` fills
-// its buffer with a station's times, from the cell at that index on.
+// Takes in these stations' times for the `rows` rows that start at the cell (0, y, z).
 pub fn Sheet.load<E>(
   edit self,
   y: Size,
   rows: Size,
   z: Size,
   stations: [Size],
-  read: fn(Size, Size, edit [u8]) fails E,
+  read: ReadTimes<E>,
 ) {
   require 4 * rows * @shape.nx <= @stride
   claim @shape == old @shape and @y == y and @rows == rows and @z == z
@@ -149,12 +149,7 @@ pub fn Sheet.load<E>(
 }
 
 // Claims can name this function's calls, but not a parameter's.
-fn read_times<E>(
-  station: Size,
-  first: Size,
-  edit bytes: [u8],
-  read: fn(Size, Size, edit [u8]) fails E,
-) {
+fn read_times<E>(station: Size, first: Size, edit bytes: [u8], read: ReadTimes<E>) {
   read(station, first, edit bytes)
 }
 

@@ -11,9 +11,9 @@ import ./closeup { Fit }
 import ./grid { Rock, Shape }
 import ./medium { Slab }
 import ./misfit { Pick }
+import ./readings
 import ./records { Invalid }
 import ./search { Inquiry }
-import ./stencil
 import ./watched_file { WatchedFile }
 import ./zeros { Zeros }
 
@@ -109,10 +109,9 @@ fn TimesFile.read(self, station: Size, first: Size, count: Size) -> (List<u32>, 
   at = @header_size + 4 * (station * @shape.cell_count() + first)
   each_piece(@source.file, at, count, 4, bytes => {
     piece = bytes.load_le32s(time => time)
-    if piece.count(time => time >= stencil.unreached) > 0 {
-      fail Invalid { message: "it has a time that's out of range" }
-    }
-
+    var latest: u32 = 0
+    for time in piece { latest = max(latest, time) }
+    readings.check_range(latest)
     found = zeros.joined(found, Zeros.find(first + times.size, bytes))
     times.extend(piece)
   })
@@ -171,8 +170,7 @@ pub fn TimesFile.unchanged_during<T: Owned, E>(self, work: fn() -> T fails E | i
   @source.unchanged_during(work)
 }
 
-// Fills `bytes` with a station's times, from the cell at the index `first` on. It doesn't check
-// them.
+// This is the `ReadTimes` of a file.
 fn TimesFile.read_bytes(self, station: Size, first: Size, edit bytes: [u8]) {
   at = @header_size + 4 * (station * @shape.cell_count() + first)
   if @source.file.read_at(at, edit bytes) < bytes.size { fail cut_short() }

@@ -12,6 +12,7 @@ import ./closeup { Answer, Fit, Probe, Sheet, estimates_hold, readings_match }
 import ./grid { Cell, Shape }
 import ./schedule { Schedule, Query, Share, Visit }
 import ./misfit { Grids, Pick }
+import ./readings { ReadTimes }
 import ./strip
 
 // It's the right answer for one of these events.
@@ -34,14 +35,13 @@ pub spec fn goal_of(answer: Answer) -> Goal {
   }
 }
 
-// An event that has no picks gets no fit. `read` fills its buffer with a station's times, from the
-// cell at that index on.
+// An event that has no picks gets no fit.
 pub fn best_fits<E: Copy>(
   shape: Shape,
   station_count: Size,
   chart: Chart,
   events: [List<Pick>],
-  read: concurrent fn(Size, Size, edit [u8]) fails E,
+  read: ReadTimes<E>,
   leads_per_share: Size = 1 << 16,
 ) -> List<Fit?> {
   claim if succeeds { result.size == events.size }
@@ -145,7 +145,7 @@ fn follow_all<E: Copy>(
   schedule: Schedule,
   lots: [List<Stretch>],
   take fits: List<Fit?>,
-  read: concurrent fn(Size, Size, edit [u8]) fails E,
+  read: ReadTimes<E>,
 ) -> List<Fit?> {
   proved require fits.size == events.size
   claim if succeeds { result.size == events.size }
@@ -313,7 +313,7 @@ fn follow<E>(
   events: [List<Pick>],
   schedule: Schedule,
   lot: [Stretch],
-  read: fn(Size, Size, edit [u8]) fails E,
+  read: ReadTimes<E>,
 ) -> List<(u32, Fit)> {
   claim every answer: Answer {
     if succeeds and is_asked(answer, shape, events) and readings_match(answer.grids) {
@@ -350,7 +350,7 @@ fn Stretch.search<E>(
   events: [List<Pick>],
   schedule: Schedule,
   edit sheet: Sheet,
-  read: fn(Size, Size, edit [u8]) fails E,
+  read: ReadTimes<E>,
 ) -> List<Pursuit> {
   claim sheet.shape == old sheet.shape
   claim every answer: Answer {

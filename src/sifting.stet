@@ -20,12 +20,11 @@ pub trait Inquiry {
 // The cells that matter are in these blocks, of which none comes twice, and within this distance.
 pub data Scope { blocks: List<u32>, limit: F64 }
 
-// Each depth of each block that an inquiry asks for is looked at once. `read` fills its buffer with
-// a station's times, from the cell at that index on.
+// Each depth of each block that an inquiry asks for is looked at once.
 pub fn sift<I: Inquiry, E: Copy>(
   chart: Chart,
   inquiries: [I],
-  read: concurrent fn(Size, Size, edit [u8]) fails E,
+  read: ReadTimes<E>,
   leads_per_share: Size = 1 << 16,
 ) -> List<I.Finding?> {
   claim if succeeds { result.size == inquiries.size }
@@ -91,7 +90,7 @@ fn sift_lot<I: Inquiry, E>(
   inquiries: [I],
   schedule: Schedule,
   lot: [Stretch],
-  read: fn(Size, Size, edit [u8]) fails E,
+  read: ReadTimes<E>,
 ) -> List<(u32, I.Finding)> {
   (shape, station_count) = (chart.shape, chart.station_zeros.size)
   var sheet = Sheet.new(shape, station_count, strip.least_block_rows(shape))
