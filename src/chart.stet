@@ -276,11 +276,11 @@ inline fn Node.all_boxes(self) -> u64 {
   (u64(1) << @group.boxes.size) - 1
 }
 
-// A block that may have an event's best cell, and a distance that none of its cells is below.
+// A block that may have an event's best cell, and a norm that none of its cells is below.
 pub data Lead { block: u32, least: F64 }
 
-// The block that has an event's best cell, and that cell's distance. Only claims use it.
-pub data Goal { block: Size, distance: F64 }
+// The block that has an event's best cell, and that cell's norm. Only claims use it.
+pub data Goal { block: Size, norm: F64 }
 
 // The block is somewhere below the node at this index. Level -1 has the blocks themselves.
 spec fn leads_to(levels: [List<Node>], level: Int, index: Int, block: Int) -> Bool {
@@ -292,7 +292,7 @@ spec fn leads_to(levels: [List<Node>], level: Int, index: Int, block: Int) -> Bo
   any k in 0..node.group.boxes.size { leads_to(levels, level - 1, node.parts[k], block) }
 }
 
-// No box that has the goal gets a lower bound above its distance, and no block gets an upper bound
+// No box that has the goal gets a lower bound above its norm, and no block gets an upper bound
 // below it. This is about floats, and is only tested.
 pub spec fn Chart.bounds_hold(self, picks: [Pick], goal: Goal) -> Bool {
   opaque
@@ -307,31 +307,31 @@ pub spec fn Chart.bounds_hold(self, picks: [Pick], goal: Goal) -> Bool {
 
 spec fn Chart.are_lower_bounds(self, level: Int, node: Node, least: Row<F64>, goal: Goal) -> Bool {
   every k in 0..node.group.boxes.size {
-    if leads_to(@levels, level - 1, node.parts[k], goal.block) { least[k] <= goal.distance }
+    if leads_to(@levels, level - 1, node.parts[k], goal.block) { least[k] <= goal.norm }
   }
 }
 
 spec fn are_upper_bounds(node: Node, most: Row<F64>, goal: Goal) -> Bool {
-  every k in 0..node.group.boxes.size { not most[k] < goal.distance }
+  every k in 0..node.group.boxes.size { not most[k] < goal.norm }
 }
 
 spec fn Goal.is_among(self, leads: [Lead]) -> Bool {
-  any lead in leads { lead.block == @block and lead.least <= @distance }
+  any lead in leads { lead.block == @block and lead.least <= @norm }
 }
 
 // Replaces `leads` with blocks that have all the cells of the smallest misfit, and returns a
-// distance that those cells don't exceed.
+// norm that those cells don't exceed.
 pub fn Chart.find_leads(self, picks: [Pick], edit leads: List<Lead>) -> F64 {
   require picks.size > 0
   claim every goal: Goal {
     if goal.block < block_count(@shape) and @bounds_hold(picks, goal) {
-      goal.distance <= result and any lead in leads { lead.block == goal.block }
+      goal.norm <= result and any lead in leads { lead.block == goal.block }
     }
   }
 
   prove every goal: Goal {
     if goal.block < block_count(@shape) and @bounds_hold(picks, goal) {
-      goal.distance <= F64.infinity()
+      goal.norm <= F64.infinity()
     }
   } by {
     is_a_number(self, picks, goal)
@@ -365,9 +365,8 @@ simd fn Chart.search(
   }
 
   claim every goal: Goal {
-    if @bounds_hold(picks, goal) and goal.distance <= old limit {
-      goal.distance <= limit
-        and if leads_to(@levels, level, index, goal.block) { goal.is_among(leads) }
+    if @bounds_hold(picks, goal) and goal.norm <= old limit {
+      goal.norm <= limit and if leads_to(@levels, level, index, goal.block) { goal.is_among(leads) }
     }
   }
 
@@ -391,7 +390,7 @@ simd fn Chart.search(
 
       for most in bounds[..node.group.boxes.size] {
         invariant every goal: Goal {
-          if @bounds_hold(picks, goal) and goal.distance <= old limit { goal.distance <= limit }
+          if @bounds_hold(picks, goal) and goal.norm <= old limit { goal.norm <= limit }
         }
 
         if most < limit { limit = most }
@@ -410,8 +409,8 @@ simd fn Chart.search(
     }
 
     invariant every goal: Goal {
-      if @bounds_hold(picks, goal) and goal.distance <= old limit {
-        goal.distance <= limit and every k in 0..node.group.boxes.size {
+      if @bounds_hold(picks, goal) and goal.norm <= old limit {
+        goal.norm <= limit and every k in 0..node.group.boxes.size {
           if leads_to(@levels, level - 1, node.parts[k], goal.block) {
             has_bit(open, k) or goal.is_among(leads)
           }
@@ -434,7 +433,7 @@ inline fn Node.add_leads(self, least: Row<F64>, limit: F64, edit leads: List<Lea
 
   claim every goal: Goal {
     every k in 0..@group.boxes.size {
-      if @parts[k] == goal.block and least[k] <= goal.distance <= limit { goal.is_among(leads) }
+      if @parts[k] == goal.block and least[k] <= goal.norm <= limit { goal.is_among(leads) }
     }
   }
 
@@ -442,7 +441,7 @@ inline fn Node.add_leads(self, least: Row<F64>, limit: F64, edit leads: List<Lea
   while open != 0 {
     invariant every goal: Goal {
       every i in 0..@group.boxes.size {
-        if @parts[i] == goal.block and least[i] <= goal.distance <= limit {
+        if @parts[i] == goal.block and least[i] <= goal.norm <= limit {
           has_bit(open, i) or goal.is_among(leads)
         }
       }

@@ -32,16 +32,16 @@ test "a cover has each cell that's within the limit once, and fills in no others
   shape = Shape { nx, ny, nz, spacing: 1 }
   grids = any_grids(edit rng, shape, 5)
   picks = any_picks(edit rng, grids, 5, noise.ticks)
-  distances = plain.misfits(grids, picks).map(misfit => (F64(misfit) / 5.0).sqrt())
-  limit = distances[rng.below(distances.size)]
+  norms = plain.misfits(grids, picks).map(misfit => (F64(misfit) / 5.0).sqrt())
+  limit = norms[rng.below(norms.size)]
 
   cover = chart_of(shape, grids).cover(picks, limit)
   filled = cover.filled.flat_map(box => indexes_in(shape, box))
   others = indexes_of(shape, cover.blocks)
   covered = Set.of(filled + others)
   expect covered.size == filled.size + others.size
-  expect filled.all(index => distances[index] < limit)
-  for index, distance in distances { expect distance > limit or covered.has(index) }
+  expect filled.all(index => norms[index] < limit)
+  for index, norm in norms { expect norm > limit or covered.has(index) }
 }
 
 test "without one pick, no block is left out that has a cell within the limit" (

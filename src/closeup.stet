@@ -54,15 +54,9 @@ pub spec fn Answer.allows(self, found: Fit?) -> Bool {
   if found is some(fit) { fit.is_exact(@shape, @grids, @picks) }
 }
 
-pub spec fn Answer.distance(self) -> F64 {
+pub spec fn Answer.norm(self) -> F64 {
   opaque
-  misfit = if @fit.misfit <= Int.max_value() {
-    F64(Int(max(@fit.misfit, Int.min_value())))
-  } else {
-    F64(@fit.misfit)
-  }
-
-  (misfit / F64(@picks.size)).sqrt()
+  (F64(max(@fit.misfit, Int.min_value())) / F64(@picks.size)).sqrt()
 }
 
 // Every reading so far gave the times that these grids have.
@@ -79,14 +73,14 @@ spec fn are_times(bytes: [u8], grids: Grids, station: Int, first: Int) -> Bool {
 pub spec fn estimates_hold(answer: Answer) -> Bool {
   every Probe.estimate(probe, sheet, picks) returned estimates {
     if picks == answer.picks and probe.has(answer.cell) and sheet.z == answer.cell.z {
-      is_fair(estimates, probe.bit_of(answer.cell), answer.distance(), probe.gauge)
+      is_fair(estimates, probe.bit_of(answer.cell), answer.norm(), probe.gauge)
     }
   }
 }
 
-spec fn is_fair(estimates: Cells<F32>, i: Int, distance: F64, gauge: Gauge) -> Bool {
+spec fn is_fair(estimates: Cells<F32>, i: Int, norm: F64, gauge: Gauge) -> Bool {
   0 <= i < side * side and every limit: F64 {
-    if distance <= limit {
+    if norm <= limit {
       estimates[i / lanes][i % lanes] <= gauge.greatest_estimate(limit)
     }
   }
@@ -172,11 +166,11 @@ pub spec fn Sheet.serves(self, answer: Answer, picks: [Pick]) -> Bool {
 
 inline fn Sheet.offset(self, x: Int, y: Int) -> Int { 4 * (x + @shape.nx * (y - @y)) }
 
-// How a probe estimates squared distances. Whatever floats it adds up, it keeps the estimates in
+// How a probe estimates squared norms. Whatever floats it adds up, it keeps the estimates in
 // F32s, which are quicker to compare. Rounding never puts two numbers in the wrong order.
 type Gauge {
   needs_f64: Bool,
-  blur: F64,  // Rounding the starts moves a distance by no more than this.
+  blur: F64,  // Rounding the starts moves a norm by no more than this.
   base: F64,  // Estimates count from here, so that those near a huge limit can be told apart.
 }
 
@@ -191,7 +185,7 @@ inline fn Gauge.greatest_estimate(self, limit: F64) -> F32 {
 pub type Probe {
   pub readonly x: Size,  // The block's first cell.
   pub readonly y: Size,
-  pub readonly limit: F64,  // No cell with a greater distance is wanted.
+  pub readonly limit: F64,  // No cell with a greater norm is wanted.
   origin: F64,  // Starts count from here, which is near their mean, so that little cancels.
   gauge: Gauge,
   pub readonly best: Fit? = none,
@@ -210,13 +204,13 @@ inline fn Probe.is_on(self, shape: Shape, y: Int, rows: Int) -> Bool {
 
 // Nothing keeps the probe from finding the answer, once it gets to the right depth.
 pub spec fn Probe.seeks(self, answer: Answer) -> Bool {
-  @has(answer.cell) and answer.distance() <= @limit and answer.allows(@best)
+  @has(answer.cell) and answer.norm() <= @limit and answer.allows(@best)
 }
 
 // Since then, the probe has taken no wrong fit, and hasn't ruled out the answer or let go of it.
 pub spec fn Probe.follows(self, before: Probe, answer: Answer) -> Bool {
   (if answer.allows(before.best) { answer.allows(@best) })
-    and (if answer.distance() <= before.limit { answer.distance() <= @limit })
+    and (if answer.norm() <= before.limit { answer.norm() <= @limit })
     and (if before.best == answer.fit { @best == answer.fit })
 }
 
@@ -338,13 +332,13 @@ inline fn Probe.in_grid(self, shape: Shape) -> u64 {
   (line * 0x0101_0101_0101_0101) >> (side * (side - min(shape.ny - @y, side)))
 }
 
-// Returns each cell's squared distance, less what rounding may have added to the sums. For a cell
+// Returns each cell's squared norm, less what rounding may have added to the sums. For a cell
 // that's outside the grid it means nothing.
 inline fn Probe.estimate(self, sheet: Sheet, picks: [Pick]) -> Cells<F32> {
   @spreads(sheet, picks).0
 }
 
-// Returns each cell's squared distance, less and then plus what rounding may have changed it by.
+// Returns each cell's squared norm, less and then plus what rounding may have changed it by.
 inline fn Probe.spreads(self, sheet: Sheet, picks: [Pick]) -> (Cells<F32>, Cells<F32>) {
   if @gauge.needs_f64 {
     @sums<F64>(sheet, picks).spreads(picks.size, @gauge)
@@ -466,17 +460,14 @@ fn Probe.try_cell(edit self, sheet: Sheet, picks: [Pick], i: Size) {
     @best = fit
 
     // Nothing is proved about how a larger misfit rounds, so that leaves the limit as it is.
-    distance = distance_of(Int.of(fit.misfit) else return, picks.size)
-    if distance < @limit { @limit = distance }
+    if Int.of(fit.misfit) is none { return }
+    norm = misfit.norm(fit.misfit, picks.size)
+    if norm < @limit { @limit = norm }
   }
 }
 
-inline fn distance_of(misfit: Int, count: Size) -> F64 { (F64(misfit) / F64(count)).sqrt() }
-
-pub fn distance(misfit: i128, count: Size) -> F64 { (F64(misfit) / F64(count)).sqrt() }
-
 // Tries the block's cells at the sheet's depth, but for those that are surely beyond the limit
-// whichever one of the first `count` picks is left out. `try_cell` returns the least such distance,
+// whichever one of the first `count` picks is left out. `try_cell` returns the least such norm,
 // which lowers the limit.
 pub inline fn Probe.look_without_one(
   edit self,

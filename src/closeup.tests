@@ -64,7 +64,7 @@ test "with a clock that's hours off, cells that are a tick apart are still told 
     }
   })
 
-  // The limit is between the distances of the eighth cell and the ninth.
+  // The limit is between the norms of the eighth cell and the ninth.
   late = each(360_000_000, 1_999_999_999)
   picks = List.filled_by(1000, i => Pick { station: u32(i), time: u32(late * Int(i == 0)) })
   probe = Probe.new(sheet, 0, 0, picks, (F64(late) - 55.5) * 0.999.sqrt())

@@ -3,6 +3,9 @@
 // An arrival less the travel time from a cell is when the event would have had to begin there. Call
 // that a start. At the true cell the starts agree, so the misfit measures their spread: it's the
 // sum of their squared distances from their mean, times their count so that it's a whole number.
+//
+// The search's bounds and limits are on a cell's norm, which is the root of the sum of its squared
+// residuals. It's in ticks, and puts cells in the same order as their misfits do.
 
 // A station's arrival time, in ticks after the event's first arrival.
 pub data Pick { station: u32, time: u32 }
@@ -12,6 +15,9 @@ pub inline fn latest(picks: [Pick]) -> u32 {
   for pick in picks { time = max(time, pick.time) }
   time
 }
+
+// Takes a cell's misfit for `count` picks.
+pub inline fn norm(misfit: i128, count: Size) -> F64 { (F64(misfit) / F64(count)).sqrt() }
 
 // The terms that claims use. Grids have each station's travel time to each cell, in the grid's
 // order.

@@ -115,7 +115,7 @@ pub Tolerance is Inquiry {
   inline fn picks(self) -> [Pick] { @picks }
 
   fn start(self, chart: Chart) -> (Region?, Scope) {
-    limit = closeup.distance(@misfit, @picks.size)
+    limit = misfit.norm(@misfit, @picks.size)
     cover = chart.cover(@picks, limit)
     var found: Region? = none
     for box in cover.filled { found = Region.filling(box).joined(found) }

@@ -1,7 +1,7 @@
 // Which queries each block has to be looked at for.
 part proofs/schedule
 
-// An event, and a distance that its best cell doesn't exceed.
+// An event, and a norm that its best cell doesn't exceed.
 pub data Query { event: u32, limit: F64 }
 
 // A block to search for a query.

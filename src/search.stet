@@ -29,10 +29,7 @@ pub spec fn is_charted(answer: Answer, chart: Chart) -> Bool {
 }
 
 pub spec fn goal_of(answer: Answer) -> Goal {
-  Goal {
-    block: Size.of(block_at(answer.shape, block_of(answer.cell))) else 0,
-    distance: answer.distance(),
-  }
+  Goal { block: Size.of(block_at(answer.shape, block_of(answer.cell))) else 0, norm: answer.norm() }
 }
 
 // An event that has no picks gets no fit.

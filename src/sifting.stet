@@ -1,4 +1,4 @@
-// Looks at all the cells that are within some distance, where the search looks for the one best.
+// Looks at all the cells that are within some norm, where the search looks for the one best.
 part of search
 
 // What to find out about the cells that are near enough.
@@ -17,7 +17,7 @@ pub trait Inquiry {
   join(edit found: Self.Finding?, more: Self.Finding)
 }
 
-// The cells that matter are in these blocks, of which none comes twice, and within this distance.
+// The cells that matter are in these blocks, of which none comes twice, and within this norm.
 pub data Scope { blocks: List<u32>, limit: F64 }
 
 // Each depth of each block that an inquiry asks for is looked at once.

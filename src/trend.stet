@@ -215,11 +215,10 @@ pub simd fn Group.joined(self) -> List<Trend> {
   })
 }
 
-// A cell's distance is the square root of the sum of its squared residuals. So its misfit is its
-// squared distance times the number of picks.
+// What a group's trends say of each box, for one event.
 pub data Outlook {
-  least: Row<F64>,      // No cell of the box has a smaller distance.
-  likely: Row<F64>,     // The squared distance at `spot`, if the trends were exact.
+  least: Row<F64>,      // No cell of the box has a smaller norm.
+  likely: Row<F64>,     // The squared norm at `spot`, if the trends were exact.
   spot: [Row<F32>; 3],  // Where the trends fit best, from the box's center.
 }
 
@@ -243,7 +242,7 @@ pub inline fn least_of<F: Float + Ordered>(bits: u64, value: fn(Size) -> F) -> S
   best
 }
 
-// For weights w that add up to 0, a cell's distance is at least w · starts / |w|, by the
+// For weights w that add up to 0, a cell's norm is at least w · starts / |w|, by the
 // Cauchy-Schwarz inequality. That's linear in the starts, so its least value in a box is easy to
 // find. It's closest to the truth if the weights are the residuals at the best spot.
 pub simd fn Group.outlook(self, picks: [Pick]) -> Outlook {
@@ -497,7 +496,7 @@ inline fn mean_at<F: Float>(spot: [Row<F>; 3], totals: [Row<F>; 4], share: F) ->
   mean
 }
 
-// Returns, for each box, a distance that the cell nearest to `spot` doesn't exceed.
+// Returns, for each box, a norm that the cell nearest to `spot` doesn't exceed.
 pub simd fn Group.at_most(self, picks: [Pick], spot: [Row<F32>; 3]) -> Row<F64> {
   require picks.size > 0
 
@@ -546,7 +545,7 @@ inline fn Group.at_most_in<F: Float + Ordered>(
   converted(most)
 }
 
-// Of these boxes, returns the bits of some whose cells all have a distance below the limit. The
+// Of these boxes, returns the bits of some whose cells all have a norm below the limit. The
 // bound from `at_most` is convex in the cell's position, so it's greatest at a corner.
 pub inline fn Group.all_below(self, picks: [Pick], boxes: u64, limit: F64) -> u64 {
   require picks.size > 0

@@ -55,8 +55,8 @@ fn cell_in(box: Extent, i: Int) -> [Int; 3] {
   [min(box.low[0] + i % 8, box.high[0]), min(i / 8 % 8, box.high[1]), min(i / 64, box.high[2])]
 }
 
-// The least and the greatest distance of any cell in the box.
-fn Scene.distances(self, k: Size, picks: [Pick]) -> [F64; 2] {
+// The least and the greatest norm of any cell in the box.
+fn Scene.norms(self, k: Size, picks: [Pick]) -> [F64; 2] {
   misfits = List.filled_by(block_size, i => {
     plain.misfit_by_mean(picks.map(pick => Int(pick.time) - @times[pick.station][k][i]))
   })
@@ -71,16 +71,16 @@ fn Scene.expect_bounds(self) {
   outlook = @group.outlook(@picks)
   most = @group.at_most(@picks, outlook.spot)
   for k in 0..@group.boxes.size {
-    [least, greatest] = @distances(k, @picks)
+    [least, greatest] = @norms(k, @picks)
     expect outlook.least[k] <= least <= most[k]
     expect @group.all_below(@picks, u64(1) << k, greatest) == 0
     if @picks.size > 1 {
-      expect is_set(@group.open_without_one(@picks, 1, @distances(k, @picks[1..])[0]), k)
+      expect is_set(@group.open_without_one(@picks, 1, @norms(k, @picks[1..])[0]), k)
     }
   }
 }
 
-test "a box's distances are within its bounds" (seed: u32, roughness: Roughness, is_late: Bool) {
+test "a box's norms are within its bounds" (seed: u32, roughness: Roughness, is_late: Bool) {
   any_scene(seed, roughness, is_late).expect_bounds()
 }
 
@@ -90,7 +90,7 @@ test "the bounds hold for dozens and hundreds of stations" {
   any_scene(u32(each(0..3)), each(Roughness.all), each(false, true), network).expect_bounds()
 }
 
-// With one cell, all that keeps a bound from the true distance is its room for rounding. And with
+// With one cell, all that keeps a bound from the true norm is its room for rounding. And with
 // only two kinds of station, the roundings add up instead of canceling.
 test "the bounds leave enough room for rounding alone" (seed: u32, network: NetworkSize) {
   var rng = random.new(seed)
@@ -109,9 +109,9 @@ test "the bounds leave enough room for rounding alone" (seed: u32, network: Netw
     starts.push(time - travel_time)
   }
 
-  distance = (F64(plain.misfit_by_mean(starts)) / F64(count)).sqrt()
+  norm = (F64(plain.misfit_by_mean(starts)) / F64(count)).sqrt()
   outlook = group.outlook(picks)
-  expect outlook.least[0] <= distance <= group.at_most(picks, outlook.spot)[0]
+  expect outlook.least[0] <= norm <= group.at_most(picks, outlook.spot)[0]
   if count > 1 {
     without_first = (F64(plain.misfit_by_mean(starts[1..])) / F64(count - 1)).sqrt()
     expect is_set(group.open_without_one(picks, 1, without_first), 0)

@@ -5,7 +5,7 @@
 // Then each block that's left is looked at once, for all the picks together.
 import ./chart { Chart, Lead }
 import ./closeup { Probe, Sheet }
-import ./misfit { Pick }
+import ./misfit { Pick, norm }
 import ./search { Inquiry, Scope }
 
 // A station, and a cell's misfit without its pick.
@@ -62,7 +62,7 @@ pub Trial is Inquiry {
       }
 
       best = found else panic("there's a suspect")
-      closeup.distance(best.misfit, @picks.size - 1)
+      norm(best.misfit, @picks.size - 1)
     })
   }
 

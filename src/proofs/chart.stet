@@ -158,9 +158,9 @@ proof fn level_has_parts(plan: Plan, nodes: [Node]) {
   }
 }
 
-// A distance that's above some bound isn't NaN.
+// A norm that's above some bound isn't NaN.
 proof fn is_a_number(chart: Chart, picks: [Pick], goal: Goal) {
   require leads_to(chart.levels, chart.levels.size - 1, 0, goal.block),
     chart.bounds_hold(picks, goal)
-  claim goal.distance <= F64.infinity()
+  claim goal.norm <= F64.infinity()
 }

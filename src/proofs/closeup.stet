@@ -15,7 +15,7 @@ spec fn Probe.will_find(
   sheet.serves(answer, picks)
     and @seeks(answer)
     and answer.cell.z == sheet.z
-    and is_fair(estimates, @bit_of(answer.cell), answer.distance(), @gauge)
+    and is_fair(estimates, @bit_of(answer.cell), answer.norm(), @gauge)
 }
 
 proof fn corner_mask(width: Int, height: Int) {
@@ -39,10 +39,10 @@ proof fn shown_time(sheet: Sheet, grids: Grids, station: Int, cell: Cell) {
     == time_at(grids, station, cell.x + sheet.shape.nx * (cell.y + sheet.shape.ny * sheet.z))
 }
 
-// Rounding never puts two distances in the wrong order.
-proof fn distance_grows(less: Int, more: Int, count: Size) {
+// Rounding never puts two norms in the wrong order.
+proof fn norm_grows(less: i128, more: i128, count: Size) {
   require Int.min_value() <= less <= more <= Int.max_value(), count > 0
-  claim not distance_of(more, count) < distance_of(less, count)
+  claim not misfit.norm(more, count) < misfit.norm(less, count)
 
   root_grows(F64(less) / F64(count), F64(more) / F64(count))
 }
@@ -53,8 +53,8 @@ proof fn root_grows(less: F64, more: F64) {
 }
 
 spec fn Answer.is_no_farther(self, fit: Fit) -> Bool {
-  if @picks.size > 0 and Int.of(fit.misfit) is some(misfit) {
-    not distance_of(misfit, @picks.size) < @distance()
+  if @picks.size > 0 and Int.of(fit.misfit) is not none {
+    not misfit.norm(fit.misfit, @picks.size) < @norm()
   }
 }
 
@@ -63,7 +63,7 @@ pub proof fn answer_is_best(answer: Answer, fit: Fit) {
   claim fit == answer.fit or (answer.fit.beats(fit) and fit.index != answer.fit.index)
   claim answer.is_no_farther(fit)
 
-  if answer.picks.size > 0 and Int.of(fit.misfit) is some(misfit) {
-    distance_grows(max(answer.fit.misfit, Int.min_value()), misfit, answer.picks.size)
+  if answer.picks.size > 0 and Int.of(fit.misfit) is not none {
+    norm_grows(max(answer.fit.misfit, Int.min_value()), fit.misfit, answer.picks.size)
   }
 }

@@ -27,7 +27,7 @@ spec fn is_visited(answer: Answer, visits: [Visit]) -> Bool {
   any visit in visits {
     visit.block == goal_of(answer).block
       and visit.query.event == answer.event
-      and answer.distance() <= visit.query.limit
+      and answer.norm() <= visit.query.limit
   }
 }
 
@@ -36,9 +36,7 @@ spec fn is_kept(answer: Answer, share: Share) -> Bool {
 }
 
 spec fn asks_for(queries: [Query], answer: Answer) -> Bool {
-  any query in queries {
-    query.event == answer.event and answer.distance() <= query.limit
-  }
+  any query in queries { query.event == answer.event and answer.norm() <= query.limit }
 }
 
 spec fn is_scheduled(answer: Answer, schedule: Schedule) -> Bool {
