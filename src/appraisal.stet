@@ -1,8 +1,8 @@
 // Says how far each event's position can be trusted.
 import ./chart { Chart }
-import ./closeup { Fit }
 import ./events { Event }
 import ./grid_files { TimesFile }
+import ./misfit { Fit }
 import ./pick_error { PickError }
 import ./region { Region, Tolerance }
 

@@ -3,8 +3,7 @@ import parallel
 import ./appraisal { Appraisal }
 import ./events { Event, Seconds }
 import ./grid { Cell, Shape }
-import ./closeup { Fit }
-import ./misfit { Pick }
+import ./misfit { Fit, Pick }
 import ./sites
 import ./zeros { Zeros }
 

@@ -1,72 +1,16 @@
 // Looks at every cell of the blocks that the chart couldn't rule out.
 //
-// It takes one depth at a time, so that all the stations' times fit in the cache. Floats rule out
-// nearly every cell, and the misfits of the rest are worked out exactly.
+// Floats rule out nearly every cell, and the misfits of the rest are worked out exactly.
 part proofs/closeup
 
 import masks
 import ./blocks { side }
 import ./grid { Cell, Shape }
-import ./misfit { Grids, Pick, Starts, misfit_of, starts_at, time_at }
+import ./misfit { Fit, Pick }
 import ./precision { allowance, rounding }
-import ./readings { ReadTimes }
+import ./proofs/answer { Answer, answer_is_best }
+import ./sheet { Sheet }
 import ./trend { Row, lanes }
-
-// `index` is the cell's place in the grid's order, and `total` is the sum of its starts.
-pub data Fit { misfit: i128, index: Size, total: Int }
-
-// Of cells that fit equally well, the first in the grid's order wins.
-pub inline fn Fit.beats(self, best: Fit?) -> Bool {
-  other = best else return true
-  if @misfit != other.misfit { @misfit < other.misfit } else { @index < other.index }
-}
-
-// The fit is for a cell of the grid, and has that cell's misfit and total.
-pub spec fn Fit.is_exact(self, shape: Shape, grids: Grids, picks: [Pick]) -> Bool {
-  opaque
-  starts = starts_at(grids, picks, @index)
-  @index < shape.cell_count() and @misfit == misfit_of(starts) and @total == starts.sum()
-}
-
-// No cell has a smaller misfit, and no earlier one has the same.
-pub spec fn Fit.is_unbeaten(self, shape: Shape, grids: Grids, picks: [Pick]) -> Bool {
-  opaque
-  every index in 0..shape.cell_count() {
-    other = misfit_of(starts_at(grids, picks, index))
-    @misfit < other or (@misfit == other and @index <= index)
-  }
-}
-
-// The right answer for one event, given some grids. The search's claims follow that cell through
-// it.
-pub data Answer { shape: Shape, grids: Grids, event: u32, picks: List<Pick>, cell: Cell, fit: Fit }
-
-pub spec fn Answer.is_right(self) -> Bool {
-  @cell.x < @shape.nx
-    and @cell.y < @shape.ny
-    and @cell.z < @shape.nz
-    and @fit.index == @cell.x + @shape.nx * (@cell.y + @shape.ny * @cell.z)
-    and @fit.is_exact(@shape, @grids, @picks)
-    and @fit.is_unbeaten(@shape, @grids, @picks)
-}
-
-pub spec fn Answer.allows(self, found: Fit?) -> Bool {
-  if found is some(fit) { fit.is_exact(@shape, @grids, @picks) }
-}
-
-pub spec fn Answer.norm(self) -> F64 {
-  opaque
-  (F64(max(@fit.misfit, Int.min_value())) / F64(@picks.size)).sqrt()
-}
-
-// Every reading so far gave the times that these grids have.
-pub spec fn readings_match(grids: Grids) -> Bool {
-  every read_times(station, first, bytes, _) returned _ { are_times(bytes, grids, station, first) }
-}
-
-spec fn are_times(bytes: [u8], grids: Grids, station: Int, first: Int) -> Bool {
-  every i in 0..bytes.size / 4 { bytes.load_le32(4 * i) == time_at(grids, station, first + i) }
-}
 
 // No estimate so far put the answer's cell beyond a limit that it's really within. This is about
 // floats, and is only tested.
@@ -85,86 +29,6 @@ spec fn is_fair(estimates: Cells<F32>, i: Int, norm: F64, gauge: Gauge) -> Bool 
     }
   }
 }
-
-// Some whole rows along x at one depth, for each station, as they are in the file. Stations that
-// follow one another with the same times share them, as a cable's channels in one cell do. So
-// thousands of those still fit in the cache.
-pub type Sheet {
-  pub readonly shape: Shape,
-  pub readonly y: Int = 0,
-  pub readonly z: Int = 0,
-  pub readonly rows: Size = 0,
-  stride: Size,  // The bytes for each station.
-  bytes: List<u8>,
-  places: List<Size>,  // Where each station's bytes start.
-}
-
-// It has room for `count` rows of blocks. A block may stick out past the last row's last cell.
-pub fn Sheet.new(shape: Shape, station_count: Size, count: Size) -> Sheet {
-  stride = (4 * (count * side * shape.nx + side)).round_up(64)
-  bytes = List.filled(station_count * stride, u8(0))
-  Sheet { shape, stride, bytes, places: List.filled(station_count, Size(0)) }
-}
-
-// Takes in these stations' times for the `rows` rows that start at the cell (0, y, z).
-pub fn Sheet.load<E>(
-  edit self,
-  y: Size,
-  rows: Size,
-  z: Size,
-  stations: [Size],
-  read: ReadTimes<E>,
-) {
-  require 4 * rows * @shape.nx <= @stride
-  claim @shape == old @shape and @y == y and @rows == rows and @z == z
-  claim every grids: Grids {
-    if succeeds and readings_match(grids) {
-      every station in stations { @shows(grids, station) }
-    }
-  }
-
-  (@y, @rows, @z) = (y, rows, z)
-  (first, size) = (@shape.index_of(Cell { x: 0, y, z }), 4 * rows * @shape.nx)
-  var free: Size = 0, last: Size = 0
-  for done, station in stations {
-    // A read never lands on bytes that an earlier station uses.
-    invariant done == 0 or last + size <= free
-    invariant every earlier in stations[..done] {
-      earlier < @places.size and @places[earlier] <= last
-    }
-
-    read_times(station, first, edit @bytes[free..][..size], read)
-    if done == 0 or @bytes[free..][..size] != @bytes[last..][..size] {
-      (last, free) = (free, free + @stride)
-    }
-
-    @places[station] = last
-  }
-}
-
-// Claims can name this function's calls, but not a parameter's.
-fn read_times<E>(station: Size, first: Size, edit bytes: [u8], read: ReadTimes<E>) {
-  read(station, first, edit bytes)
-}
-
-pub spec fn Sheet.shows(self, grids: Grids, station: Int) -> Bool {
-  opaque
-  start = @places.get(station) else return false
-  end = start + 4 * @rows * @shape.nx
-  end <= @bytes.size
-    and are_times(@bytes[start..end], grids, station, @shape.nx * (@y + @shape.ny * @z))
-}
-
-// These are the answer's picks, and the sheet has their stations' times.
-pub spec fn Sheet.serves(self, answer: Answer, picks: [Pick]) -> Bool {
-  answer.is_right()
-    and answer.picks == picks
-    and answer.shape == @shape
-    and 0 <= @z < @shape.nz
-    and every pick in picks { @shows(answer.grids, pick.station) }
-}
-
-inline fn Sheet.offset(self, x: Int, y: Int) -> Int { 4 * (x + @shape.nx * (y - @y)) }
 
 // How a probe estimates squared norms. Whatever floats it adds up, it keeps the estimates in
 // F32s, which are quicker to compare. Rounding never puts two numbers in the wrong order.
@@ -222,7 +86,7 @@ pub fn Probe.new(sheet: Sheet, x: Size, y: Size, picks: [Pick], limit: F64) -> P
   at = sheet.offset(min(x + side / 2, sheet.shape.nx - 1), min(y + side / 2, sheet.shape.ny - 1))
   var total = 0, latest: u32 = 0, longest: u32 = 0
   for pick in picks {
-    time = sheet.bytes.load_le32(sheet.places[pick.station] + at)
+    time = sheet.time(pick.station, at)
     total += Int(pick.time) - time
     (latest, longest) = (max(latest, pick.time), max(longest, time))
   }
@@ -372,7 +236,7 @@ inline fn Probe.sums<F: Float>(self, sheet: Sheet, picks: [Pick]) -> Sums<F> {
 inline fn Probe.each_row<F: Float>(self, sheet: Sheet, picks: [Pick], visit: fn(Size, Row<F>)) {
   (corner, pitch) = (sheet.offset(@x, @y), 4 * sheet.shape.nx)
   for pick in picks {
-    bytes = sheet.bytes[sheet.places[pick.station] + corner..][..(side - 1) * pitch + 4 * side]
+    bytes = sheet.bytes_from(pick.station, corner)[..(side - 1) * pitch + 4 * side]
     time = F(pick.time) - F(@origin)
     for i in 0..row_count {
       var lines = [[u32(0); side]; 2], times = [u32(0); lanes], starts = [F(0); lanes]
@@ -421,25 +285,7 @@ fn Probe.try_cell(edit self, sheet: Sheet, picks: [Pick], i: Size) {
     }
   }
 
-  cell = Cell { x: @x + i % side, y: @y + i / side, z: sheet.z }
-  at = sheet.offset(cell.x, cell.y)
-  starts = Starts.of(picks, station => sheet.bytes.load_le32(sheet.places[station] + at))
-  fit = Fit { misfit: starts.misfit(), index: sheet.shape.index_of(cell), total: starts.total }
-  prove every answer: Answer {
-    if sheet.serves(answer, picks) { answer.allows(fit) }
-  } by {
-    prove every pick in picks {
-      sheet.bytes.load_le32(sheet.places[pick.station] + at)
-        == time_at(answer.grids, pick.station, fit.index)
-    } by {
-      shown_time(sheet, answer.grids, pick.station, cell)
-    }
-
-    prove fit.index < sheet.shape.cell_count()
-    prove starts.total == starts_at(answer.grids, picks, fit.index).sum()
-    prove starts.squares == starts_at(answer.grids, picks, fit.index).sum(start => start * start)
-  }
-
+  fit = sheet.fit(picks, @cell_at(i, sheet.z))
   prove every answer: Answer {
     if sheet.serves(answer, picks) {
       not fit.beats(answer.fit)
@@ -549,10 +395,4 @@ pub inline fn Probe.sure_and_doubtful_cells(self, sheet: Sheet, picks: [Pick]) -
 
 pub inline fn Probe.cell_at(self, bit: Size, z: Size) -> Cell {
   Cell { x: @x + bit % side, y: @y + bit / side, z }
-}
-
-// The sheet has to have the cell.
-pub inline fn Sheet.starts(self, picks: [Pick], cell: Cell) -> Starts {
-  at = @offset(cell.x, cell.y)
-  Starts.of(picks, station => @bytes.load_le32(@places[station] + at))
 }

@@ -7,10 +7,9 @@ import cores
 import io
 import ./blocks
 import ./chart { Chart }
-import ./closeup { Fit }
 import ./grid { Rock, Shape }
 import ./medium { Slab }
-import ./misfit { Pick }
+import ./misfit { Fit, Pick }
 import ./readings
 import ./records { Invalid }
 import ./search { Inquiry }

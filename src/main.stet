@@ -10,16 +10,19 @@ import tasks
 import ./appraisal { Appraisal, Lost }
 import ./catalog
 import ./chart { Chart }
-import ./closeup { Answer, Fit, estimates_hold, readings_match }
+import ./closeup { estimates_hold }
 import ./events { Event }
 import ./grid { Cell }
 import ./grid_files { TimesFile }
 import ./layers
 import ./medium { Medium, TooSlow }
+import ./misfit { Fit }
 import ./pick_error { PickError }
+import ./proofs/answer { Answer }
 import ./records { Invalid }
 import ./screening
 import ./search
+import ./sheet { readings_match }
 import ./simulation { Network }
 import ./sites
 import ./stations

@@ -19,6 +19,15 @@ pub inline fn latest(picks: [Pick]) -> u32 {
 // Takes a cell's misfit for `count` picks.
 pub inline fn norm(misfit: i128, count: Size) -> F64 { (F64(misfit) / F64(count)).sqrt() }
 
+// `index` is the cell's place in the grid's order, and `total` is the sum of its starts.
+pub data Fit { misfit: i128, index: Size, total: Int }
+
+// Of cells that fit equally well, the first in the grid's order wins.
+pub inline fn Fit.beats(self, best: Fit?) -> Bool {
+  other = best else return true
+  if @misfit != other.misfit { @misfit < other.misfit } else { @index < other.index }
+}
+
 // The terms that claims use. Grids have each station's travel time to each cell, in the grid's
 // order.
 pub type Grids = List<List<u32>>

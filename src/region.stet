@@ -2,10 +2,11 @@
 import masks
 import ./blocks { side }
 import ./chart { Chart }
-import ./closeup { Probe, Sheet }
+import ./closeup { Probe }
 import ./grid { Cell, Shape }
 import ./misfit { Pick }
 import ./search { Inquiry, Scope }
+import ./sheet { Sheet }
 import ./trend { Extent }
 
 // Some cells, and the smallest box that holds them.

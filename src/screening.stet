@@ -3,10 +3,9 @@ import parallel
 import ./appraisal { Lost }
 import ./catalog { MinStations }
 import ./chart { Chart }
-import ./closeup { Fit }
 import ./events { Event }
 import ./grid_files { TimesFile }
-import ./misfit { Pick }
+import ./misfit { Fit, Pick }
 import ./pick_error { PickError }
 import ./sites
 import ./worst_pick { Omission, Trial }

@@ -8,11 +8,13 @@ import cores
 import parallel
 import ./blocks { side }
 import ./chart { Chart, Goal, Lead, block_count }
-import ./closeup { Answer, Fit, Probe, Sheet, estimates_hold, readings_match }
+import ./closeup { Probe, estimates_hold }
 import ./grid { Cell, Shape }
-import ./schedule { Schedule, Query, Share, Visit }
-import ./misfit { Grids, Pick }
+import ./misfit { Fit, Grids, Pick }
+import ./proofs/answer { Answer }
 import ./readings { ReadTimes }
+import ./schedule { Query, Schedule, Share, Visit }
+import ./sheet { Sheet, readings_match }
 import ./strip
 
 // It's the right answer for one of these events.

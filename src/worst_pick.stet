@@ -4,9 +4,10 @@
 // without each of the few that look worst, and one more pass through it serves for all the rest.
 // Then each block that's left is looked at once, for all the picks together.
 import ./chart { Chart, Lead }
-import ./closeup { Probe, Sheet }
+import ./closeup { Probe }
 import ./misfit { Pick, norm }
 import ./search { Inquiry, Scope }
+import ./sheet { Sheet }
 
 // A station, and a cell's misfit without its pick.
 pub data Omission { misfit: i128, station: u32 }

@@ -25,45 +25,3 @@ proof fn corner_mask(width: Int, height: Int) {
       == (i % side < width and i / side < height)
   }
 }
-
-proof fn shown_time(sheet: Sheet, grids: Grids, station: Int, cell: Cell) {
-  require sheet.shows(grids, station),
-    0 <= station < sheet.places.size,
-    cell.x < sheet.shape.nx,
-    sheet.y <= cell.y < sheet.y + sheet.rows
-
-  spec i = cell.x + sheet.shape.nx * (cell.y - sheet.y)
-  spec at = sheet.places[station] + 4 * i
-  claim 0 <= at <= sheet.bytes.size - 4
-  claim sheet.bytes.load_le32(at)
-    == time_at(grids, station, cell.x + sheet.shape.nx * (cell.y + sheet.shape.ny * sheet.z))
-}
-
-// Rounding never puts two norms in the wrong order.
-proof fn norm_grows(less: i128, more: i128, count: Size) {
-  require Int.min_value() <= less <= more <= Int.max_value(), count > 0
-  claim not misfit.norm(more, count) < misfit.norm(less, count)
-
-  root_grows(F64(less) / F64(count), F64(more) / F64(count))
-}
-
-proof fn root_grows(less: F64, more: F64) {
-  require less <= more
-  claim not more.sqrt() < less.sqrt()
-}
-
-spec fn Answer.is_no_farther(self, fit: Fit) -> Bool {
-  if @picks.size > 0 and Int.of(fit.misfit) is not none {
-    not misfit.norm(fit.misfit, @picks.size) < @norm()
-  }
-}
-
-pub proof fn answer_is_best(answer: Answer, fit: Fit) {
-  require answer.is_right(), answer.allows(fit)
-  claim fit == answer.fit or (answer.fit.beats(fit) and fit.index != answer.fit.index)
-  claim answer.is_no_farther(fit)
-
-  if answer.picks.size > 0 and Int.of(fit.misfit) is not none {
-    norm_grows(max(answer.fit.misfit, Int.min_value()), fit.misfit, answer.picks.size)
-  }
-}
