@@ -27,26 +27,22 @@ pub fn appraise(
     result.size == all.size and name_all(result, fits, asides, file.stations)
   }
 
-  var tolerances = List<Tolerance>()
-  for i, found in fits {
-    fit = found else continue
-    picks = all[i].picks()
-    tolerances.push(Tolerance { misfit: error.tolerance(fit.misfit, picks.size), picks })
-  }
+  tolerances = List<Tolerance?>.filled_by(all.size, i => {
+    (fit, picks) = (try fits[i], all[i].picks())
+    Tolerance { misfit: error.tolerance(fit.misfit, picks.size), picks }
+  })
 
   regions = file.sift(chart, tolerances)
-  var appraisals = List<Appraisal?>.filled(all.size, none), next = 0
+  var appraisals = List<Appraisal?>.filled(all.size, none)
   for i, found in fits {
     invariant name_all(appraisals[..i], fits, asides, file.stations)
 
     fit = found else continue
     appraisals[i] = Appraisal {
-      region: regions[next] else fail Lost {},
+      region: regions[i] else fail Lost {},
       is_poor: error.is_poor(fit.misfit, all[i].arrivals.size),
       aside: asides[i].map(station => file.stations[station]),
     }
-
-    next += 1
   }
 
   appraisals

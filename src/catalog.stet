@@ -3,19 +3,21 @@ import parallel
 import ./appraisal { Appraisal }
 import ./events { Event, Seconds }
 import ./grid { Cell, Shape }
-import ./misfit { Fit, Pick }
+import ./misfit { Fit }
+import ./search { Search }
 import ./sites
 import ./zeros { Zeros }
 
 // An event has four unknowns: three coordinates and a time.
 pub type MinStations = Int where it >= 4
 
-// Returns no picks if too few stations heard the event.
-pub fn picks_to_fit(event: Event, station_zeros: [Zeros], min_stations: MinStations) -> List<Pick> {
-  claim result.is_empty() == (sites.count(event.arrivals, station_zeros) < min_stations)
-  claim result.is_empty() or result == event.picks()
+// Returns none if too few stations heard the event.
+pub fn search_for(event: Event, station_zeros: [Zeros], min_stations: MinStations) -> Search? {
+  claim (result is none) == (sites.count(event.arrivals, station_zeros) < min_stations)
+  claim if result is some(search) { search.picks == event.picks() }
 
-  if sites.count(event.arrivals, station_zeros) < min_stations { [] } else { event.picks() }
+  if sites.count(event.arrivals, station_zeros) < min_stations { return none }
+  Search { picks: event.picks() }
 }
 
 // Returns the list in pieces. With appraisals, it has more columns.

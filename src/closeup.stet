@@ -6,9 +6,9 @@ part proofs/closeup
 import masks
 import ./blocks { side }
 import ./grid { Cell, Shape }
-import ./misfit { Fit, Pick }
+import ./misfit { Pick }
 import ./precision { allowance, rounding }
-import ./proofs/answer { Answer, answer_is_best }
+import ./proofs/answer { Answer }
 import ./sheet { Sheet }
 import ./trend { Row, lanes }
 
@@ -17,15 +17,16 @@ import ./trend { Row, lanes }
 pub spec fn estimates_hold(answer: Answer) -> Bool {
   every Probe.estimate(probe, sheet, picks) returned estimates {
     if picks == answer.picks and probe.has(answer.cell) and sheet.z == answer.cell.z {
-      is_fair(estimates, probe.bit_of(answer.cell), answer.norm(), probe.gauge)
+      probe.is_fair(estimates, answer)
     }
   }
 }
 
-spec fn is_fair(estimates: Cells<F32>, i: Int, norm: F64, gauge: Gauge) -> Bool {
+pub spec fn Probe.is_fair(self, estimates: Cells<F32>, answer: Answer) -> Bool {
+  i = @bit_of(answer.cell)
   0 <= i < side * side and every limit: F64 {
-    if norm <= limit {
-      estimates[i / lanes][i % lanes] <= gauge.greatest_estimate(limit)
+    if answer.norm() <= limit {
+      estimates[i / lanes][i % lanes] <= @gauge.greatest_estimate(limit)
     }
   }
 }
@@ -52,36 +53,33 @@ pub type Probe {
   pub readonly limit: F64,  // No cell with a greater norm is wanted.
   origin: F64,  // Starts count from here, which is near their mean, so that little cancels.
   gauge: Gauge,
-  pub readonly best: Fit? = none,
 }
 
 pub spec fn Probe.has(self, cell: Cell) -> Bool {
   @x <= cell.x < @x + side and @y <= cell.y < @y + side
 }
 
-spec fn Probe.bit_of(self, cell: Cell) -> Int { cell.x - @x + side * (cell.y - @y) }
+pub spec fn Probe.bit_of(self, cell: Cell) -> Int { cell.x - @x + side * (cell.y - @y) }
 
 // The block is in the grid, and in these rows of it.
-inline fn Probe.is_on(self, shape: Shape, y: Int, rows: Int) -> Bool {
+pub inline fn Probe.is_on(self, shape: Shape, y: Int, rows: Int) -> Bool {
   @x < shape.nx and 0 <= y <= @y < shape.ny and min(@y + side, shape.ny) <= y + rows
 }
 
 // Nothing keeps the probe from finding the answer, once it gets to the right depth.
 pub spec fn Probe.seeks(self, answer: Answer) -> Bool {
-  @has(answer.cell) and answer.norm() <= @limit and answer.allows(@best)
+  @has(answer.cell) and answer.norm() <= @limit
 }
 
-// Since then, the probe has taken no wrong fit, and hasn't ruled out the answer or let go of it.
+// Since then, the probe has stayed on its block, and hasn't ruled out the answer.
 pub spec fn Probe.follows(self, before: Probe, answer: Answer) -> Bool {
-  (if answer.allows(before.best) { answer.allows(@best) })
-    and (if answer.norm() <= before.limit { answer.norm() <= @limit })
-    and (if before.best == answer.fit { @best == answer.fit })
+  @x == before.x and @y == before.y and if answer.norm() <= before.limit { answer.norm() <= @limit }
 }
 
 // The sheet has to have the block, at any of its depths.
 pub fn Probe.new(sheet: Sheet, x: Size, y: Size, picks: [Pick], limit: F64) -> Probe {
   require picks.size > 0
-  claim result.x == x and result.y == y and identical(result.limit, limit) and result.best is none
+  claim result.x == x and result.y == y and identical(result.limit, limit)
 
   at = sheet.offset(min(x + side / 2, sheet.shape.nx - 1), min(y + side / 2, sheet.shape.ny - 1))
   var total = 0, latest: u32 = 0, longest: u32 = 0
@@ -100,75 +98,15 @@ pub fn Probe.new(sheet: Sheet, x: Size, y: Size, picks: [Pick], limit: F64) -> P
 }
 
 // A number for each of a block's cells at one depth.
-type Cells<F> = [Row<F>; row_count]
+pub type Cells<F> = [Row<F>; row_count]
 const row_count = side * side / lanes
 
-// Tries the block's cells at the sheet's depth.
-pub inline fn Probe.look(edit self, sheet: Sheet, picks: [Pick]) {
-  require @is_on(sheet.shape, sheet.y, sheet.rows)
-  claim @x == old @x and @y == old @y
-  claim every answer: Answer {
-    if sheet.serves(answer, picks) { @follows(old self, answer) }
-  }
-
-  // If the answer's cell is one of them, and is within the limit, it's found.
-  claim every answer: Answer {
-    if sheet.serves(answer, picks)
-        and (old self).seeks(answer)
-        and answer.cell.z == sheet.z
-        and estimates_hold(answer) {
-      @best == answer.fit
-    }
-  }
-
-  estimates = @estimate(sheet, picks)
-  @try_cells(sheet, picks, estimates)
-}
-
-inline fn Probe.try_cells(edit self, sheet: Sheet, picks: [Pick], estimates: Cells<F32>) {
-  proved require @is_on(sheet.shape, sheet.y, sheet.rows)
-  claim @x == old @x and @y == old @y
-  claim every answer: Answer {
-    if sheet.serves(answer, picks) { @follows(old self, answer) }
-  }
-
-  claim every answer: Answer {
-    if (old self).will_find(answer, sheet, picks, estimates) { @best == answer.fit }
-  }
-
-  var open = @within_limit(estimates) & @in_grid(sheet.shape)
-  prove every answer: Answer {
-    if @will_find(answer, sheet, picks, estimates) { has_bit(open, @bit_of(answer.cell)) }
-  }
-
-  if open == 0 { return }
-
-  // The cell that looks best goes first, since it rules out nearly all the others.
-  var next = trend.least_of(open, i => estimates[i / lanes][i % lanes])
-  while open != 0 {
-    invariant open == 0 or has_bit(open, next)
-    invariant every i in 0..64 {
-      if has_bit(open, i) { @is_inside(sheet.shape, i) }
-    }
-
-    invariant every answer: Answer {
-      if sheet.serves(answer, picks) { @follows(old self, answer) }
-    }
-
-    invariant every answer: Answer {
-      if (old self).will_find(answer, sheet, picks, estimates) {
-        @best == answer.fit or has_bit(open, @bit_of(answer.cell))
-      }
-    }
-
-    @try_cell(sheet, picks, next)
-    open &= @within_limit(estimates) & ~(u64(1) << next)
-    next = masks.first_set_bit(open)
-  }
+pub inline fn Probe.lower_limit(edit self, norm: F64) {
+  if norm < @limit { @limit = norm }
 }
 
 // Returns a bit for each cell that may be within the limit.
-inline fn Probe.within_limit(self, estimates: Cells<F32>) -> u64 {
+pub inline fn Probe.within_limit(self, estimates: Cells<F32>) -> u64 {
   claim every i in 0..64 {
     if estimates[i / lanes][i % lanes] <= @gauge.greatest_estimate(@limit) { has_bit(result, i) }
   }
@@ -186,7 +124,7 @@ inline fn Probe.within_limit(self, estimates: Cells<F32>) -> u64 {
   cells
 }
 
-inline fn Probe.in_grid(self, shape: Shape) -> u64 {
+pub inline fn Probe.in_grid(self, shape: Shape) -> u64 {
   proved require @x < shape.nx and @y < shape.ny
   claim every i in 0..64 { has_bit(result, i) == @is_inside(shape, i) } by {
     corner_mask(min(shape.nx - @x, side), min(shape.ny - @y, side))
@@ -198,7 +136,7 @@ inline fn Probe.in_grid(self, shape: Shape) -> u64 {
 
 // Returns each cell's squared norm, less what rounding may have added to the sums. For a cell
 // that's outside the grid it means nothing.
-inline fn Probe.estimate(self, sheet: Sheet, picks: [Pick]) -> Cells<F32> {
+pub inline fn Probe.estimate(self, sheet: Sheet, picks: [Pick]) -> Cells<F32> {
   @spreads(sheet, picks).0
 }
 
@@ -269,49 +207,6 @@ inline fn Sums.spreads<F: Float + Ordered>(
   (lows, highs)
 }
 
-// Works out one cell's misfit exactly.
-fn Probe.try_cell(edit self, sheet: Sheet, picks: [Pick], i: Size) {
-  proved require @is_on(sheet.shape, sheet.y, sheet.rows) and i < 64 and @is_inside(sheet.shape, i)
-  claim every answer: Answer {
-    if sheet.serves(answer, picks) { @follows(old self, answer) }
-  }
-
-  claim every answer: Answer {
-    if sheet.serves(answer, picks)
-        and (old self).seeks(answer)
-        and answer.cell.z == sheet.z
-        and i == @bit_of(answer.cell) {
-      @best == answer.fit
-    }
-  }
-
-  fit = sheet.fit(picks, @cell_at(i, sheet.z))
-  prove every answer: Answer {
-    if sheet.serves(answer, picks) {
-      not fit.beats(answer.fit)
-        and answer.is_no_farther(fit)
-        and (fit.index != answer.fit.index or fit == answer.fit)
-    }
-  } by {
-    answer_is_best(answer, fit)
-  }
-
-  prove every answer: Answer {
-    if answer.is_right() and answer.allows(@best) { @best == answer.fit or answer.fit.beats(@best) }
-  } by {
-    if @best is some(best) { answer_is_best(answer, best) }
-  }
-
-  if fit.beats(@best) {
-    @best = fit
-
-    // Nothing is proved about how a larger misfit rounds, so that leaves the limit as it is.
-    if Int.of(fit.misfit) is none { return }
-    norm = misfit.norm(fit.misfit, picks.size)
-    if norm < @limit { @limit = norm }
-  }
-}
-
 // Tries the block's cells at the sheet's depth, but for those that are surely beyond the limit
 // whichever one of the first `count` picks is left out. `try_cell` returns the least such norm,
 // which lowers the limit.
@@ -334,7 +229,7 @@ pub inline fn Probe.look_without_one(
   while open != 0 {
     next = trend.least_of(open, i => estimates[i / lanes][i % lanes])
     found = try_cell(@cell_at(next, sheet.z))
-    if found < @limit { @limit = found }
+    @lower_limit(found)
     open &= @within_limit(estimates) & ~(u64(1) << next)
   }
 }

@@ -9,10 +9,9 @@ import ./blocks
 import ./chart { Chart }
 import ./grid { Rock, Shape }
 import ./medium { Slab }
-import ./misfit { Fit, Pick }
 import ./readings
 import ./records { Invalid }
-import ./search { Inquiry }
+import ./sifting { Inquiry }
 import ./watched_file { WatchedFile }
 import ./zeros { Zeros }
 
@@ -145,18 +144,8 @@ pub fn TimesFile.read_chart(self) -> Chart {
   chart
 }
 
-pub fn TimesFile.best_fits(self, chart: Chart, events: [List<Pick>]) -> List<Fit?> {
-  search.best_fits(
-    @shape,
-    @stations.size,
-    chart,
-    events,
-    (station, first, edit bytes) => @read_bytes(station, first, edit bytes),
-  )
-}
-
-pub fn TimesFile.sift<I: Inquiry>(self, chart: Chart, inquiries: [I]) -> List<I.Finding?> {
-  search.sift(
+pub fn TimesFile.sift<I: Inquiry>(self, chart: Chart, inquiries: [I?]) -> List<I.Finding?> {
+  sifting.sift(
     chart,
     inquiries,
     (station, first, edit bytes) => @read_bytes(station, first, edit bytes),

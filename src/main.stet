@@ -21,8 +21,8 @@ import ./pick_error { PickError }
 import ./proofs/answer { Answer }
 import ./records { Invalid }
 import ./screening
-import ./search
 import ./sheet { readings_match }
+import ./sifting
 import ./simulation { Network }
 import ./sites
 import ./stations
@@ -263,14 +263,15 @@ fn fit_events(
         and all.get(answer.event) is some(event)
         and sites.count(event.arrivals, chart.station_zeros) >= min_stations
         and answer.picks == event.picks()
-        and chart.bounds_hold(answer.picks, search.goal_of(answer))
+        and chart.bounds_hold(answer.picks, sifting.goal_of(answer))
         and estimates_hold(answer) {
       result.size == all.size and result[answer.event] == answer.fit
     }
   }
 
-  picks = parallel.map(all, event => catalog.picks_to_fit(event, chart.station_zeros, min_stations))
-  file.best_fits(chart, picks)
+  searches =
+    parallel.map(all, event => catalog.search_for(event, chart.station_zeros, min_stations))
+  file.sift(chart, searches)
 }
 
 // One core reads the arrivals while the others start on the grids. If both files are wrong, it's

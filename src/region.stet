@@ -5,8 +5,8 @@ import ./chart { Chart }
 import ./closeup { Probe }
 import ./grid { Cell, Shape }
 import ./misfit { Pick }
-import ./search { Inquiry, Scope }
 import ./sheet { Sheet }
+import ./sifting { Inquiry, Scope }
 import ./trend { Extent }
 
 // Some cells, and the smallest box that holds them.

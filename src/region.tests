@@ -1,8 +1,7 @@
 import random
 import ./plain
 import ./samples {
-  Geology, NetworkSize, Noise, any_cell, any_grids, any_picks, any_rock, chart_of, copy_out,
-  times_in,
+  Geology, NetworkSize, Noise, any_cell, any_grids, any_picks, any_rock, sift_grids, times_in,
 }
 import ./stencil
 
@@ -12,9 +11,9 @@ fn expect_plain_regions(
   shape: Shape,
   grids: [List<u32>],
   events: [List<Pick>],
-  leads_per_share: Size = 1000,
+  visits_per_share: Size = 1000,
 ) {
-  var tolerances = List<Tolerance>(), expected = List<Region?>()
+  var tolerances = List<Tolerance?>(), expected = List<Region?>()
   for picks in events {
     misfits = plain.misfits(grids, picks)
     rim = misfits.sorted()[rng.below(misfits.size) >> rng.below(6)]
@@ -27,12 +26,7 @@ fn expect_plain_regions(
     }
   }
 
-  expect expected == search.sift(
-    chart_of(shape, grids),
-    tolerances,
-    (station, first, edit bytes) => copy_out(grids[station][first..], edit bytes),
-    leads_per_share,
-  )
+  expect expected == sift_grids(shape, grids, tolerances, visits_per_share)
 }
 
 test "a region is what trying every cell finds" (seed: u32, geology: Geology, noise: Noise) {

@@ -4,6 +4,7 @@ import ./chart { Chart }
 import ./grid { Cell, Rock, Shape, Speed }
 import ./medium { Medium, Slab, TooSlow }
 import ./misfit { Pick }
+import ./sifting { Inquiry }
 import ./sweeping { Field }
 
 pub type Geology = uniform | layered | rubble | maze
@@ -103,6 +104,20 @@ pub fn chart_of(shape: Shape, grids: [List<u32>]) -> Chart {
     shape,
     grids.size,
     (station, first, edit bytes) => copy_out(grids[station][first..], edit bytes),
+  )
+}
+
+pub fn sift_grids<I: Inquiry>(
+  shape: Shape,
+  grids: [List<u32>],
+  inquiries: [I?],
+  visits_per_share: Size = 1000,
+) -> List<I.Finding?> {
+  sifting.sift(
+    chart_of(shape, grids),
+    inquiries,
+    (station, first, edit bytes) => copy_out(grids[station][first..], edit bytes),
+    visits_per_share,
   )
 }
 

@@ -1,13 +1,13 @@
 // Which queries each block has to be looked at for.
 part proofs/schedule
 
-// An event, and a norm that its best cell doesn't exceed.
-pub data Query { event: u32, limit: F64 }
+// An inquiry's index, and the greatest norm of a cell that matters to it.
+pub data Query { inquiry: u32, limit: F64 }
 
-// A block to search for a query.
+// A block to look at for a query.
 pub data Visit { block: u32, query: Query }
 
-// The visits for some events, and the events that have to wait for another round.
+// The visits for some inquiries, and the inquiries that have to wait for another round.
 pub data Share { visits: List<Visit>, left_over: List<u32> }
 
 // The queries for block b are from `starts[b]` up to `starts[b + 1]`.
@@ -19,10 +19,10 @@ pub spec fn Schedule.at(self, block: Int) -> [Query] {
   if 0 <= block < @starts.size - 1 { @queries[@starts[block]..@starts[block + 1]] } else { [] }
 }
 
-// The event of each of the block's queries has one among these.
+// The inquiry of each of the block's queries has one among these.
 pub spec fn Schedule.are_among(self, block: Int, queries: [Query]) -> Bool {
   every query in @at(block) {
-    any each in queries { each.event == query.event }
+    any each in queries { each.inquiry == query.inquiry }
   }
 }
 
@@ -37,7 +37,7 @@ pub fn Schedule.new(block_count: Size, shares: [Share]) -> Schedule {
   }
 
   var starts = ends_of_blocks(block_count, shares)
-  var queries = List.filled(starts[block_count], Query { event: 0, limit: 0.0 })
+  var queries = List.filled(starts[block_count], Query { inquiry: 0, limit: 0.0 })
   spec ends = starts
   spec all = visits_of(shares)
   for done, share in shares {

@@ -36,13 +36,14 @@ pub fn bad_picks(
   for _ in 0..max_aside {
     trials = parallel.map(poor, i => trial_for(chart, all[i].without(asides[i]), least))
     var still_poor = List<Size>()
-    for k, worst in best_omissions(file, chart, trials) {
+    for k, worst in file.sift(chart, trials) {
       i = poor[k]
-      Omission { misfit, station } = worst else {
+      if trials[k] is none {
         asides[i].clear()
         continue
       }
 
+      Omission { misfit, station } = worst else fail Lost {}
       asides[i].push(station)
       if error.is_poor(misfit, all[i].arrivals.size - asides[i].size) { still_poor.push(i) }
     }
@@ -85,17 +86,4 @@ fn trial_for(chart: Chart, event: Event, least: Size) -> Trial? {
 
   if suspects.is_empty() { return none }
   Trial { picks: suspects + others, suspect_count: suspects.size }
-}
-
-// An event that has no trial gets no omission.
-fn best_omissions(file: TimesFile, chart: Chart, trials: [Trial?]) -> List<Omission?> {
-  found = file.sift(chart, trials.filter_map(trial => trial))
-  var omissions = List<Omission?>.filled(trials.size, none), next = 0
-  for i, trial in trials {
-    if trial is none { continue }
-    omissions[i] = found[next] else fail Lost {}
-    next += 1
-  }
-
-  omissions
 }

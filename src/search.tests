@@ -1,36 +1,33 @@
 import random
+import ./grid { Cell, Shape }
 import ./plain
 import ./records
 import ./samples {
-  Geology, NetworkSize, Noise, any_cell, any_grids, any_picks, any_rock, chart_of, copy_out,
-  rock_of, times_in,
+  Geology, NetworkSize, Noise, any_cell, any_grids, any_picks, any_rock, sift_grids, rock_of,
+  times_in,
 }
+import ./sheet { readings_match }
+import ./sifting { is_charted }
 import ./stencil
 
 fn fits_in(
   shape: Shape,
   grids: [List<u32>],
   events: [List<Pick>],
-  leads_per_share: Size = 1000,
+  visits_per_share: Size = 1000,
 ) -> List<Fit?> {
-  chart = chart_of(shape, grids)
-  best_fits(
-    shape,
-    grids.size,
-    chart,
-    events,
-    (station, first, edit bytes) => copy_out(grids[station][first..], edit bytes),
-    leads_per_share,
-  )
+  searches: List<Search?> =
+    events.map(picks => if picks.is_empty() { none } else { Search { picks } })
+  sift_grids(shape, grids, searches, visits_per_share)
 }
 
 fn expect_plain_fits(
   shape: Shape,
   grids: [List<u32>],
   events: [List<Pick>],
-  leads_per_share: Size = 1000,
+  visits_per_share: Size = 1000,
 ) {
-  for i, found in fits_in(shape, grids, events, leads_per_share) {
+  for i, found in fits_in(shape, grids, events, visits_per_share) {
     picks = events[i]
     expect (found is none) == picks.is_empty()
     if found is some(fit) {
@@ -67,7 +64,7 @@ test "the search finds the same cell with dozens and hundreds of stations" {
 // The search's claim would say nothing if real runs didn't meet its conditions.
 fn search_for_any(seed: u32, network: NetworkSize, noise: Noise) -> (Answer, Fit?) {
   tested claim result.0.is_right() and readings_match(result.0.grids) and estimates_hold(result.0)
-  tested claim any best_fits(_, _, chart, _, _, _) returned _ { is_charted(result.0, chart) }
+  tested claim any sifting.sift(chart, _, _, _) returned _ { is_charted(result.0, chart) }
 
   var rng = random.new(seed)
   shape = Shape { nx: 130, ny: 2, nz: 1, spacing: 1 }

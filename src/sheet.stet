@@ -117,14 +117,14 @@ pub inline fn Sheet.fit(self, picks: [Pick], cell: Cell) -> Fit {
     if @serves(answer, picks) { answer.allows(result) }
   }
 
-  starts = @starts(picks, cell)
+  at = @offset(cell.x, cell.y)
+  starts = Starts.of(picks, station => @time(station, at))
   fit = Fit { misfit: starts.misfit(), index: @shape.index_of(cell), total: starts.total }
   prove every answer: Answer {
     if @serves(answer, picks) { answer.allows(fit) }
   } by {
     prove every pick in picks {
-      @bytes.load_le32(@places[pick.station] + @offset(cell.x, cell.y))
-        == time_at(answer.grids, pick.station, fit.index)
+      @time(pick.station, at) == time_at(answer.grids, pick.station, fit.index)
     } by {
       shown_time(self, answer.grids, pick.station, cell)
     }

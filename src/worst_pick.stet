@@ -6,8 +6,8 @@
 import ./chart { Chart, Lead }
 import ./closeup { Probe }
 import ./misfit { Pick, norm }
-import ./search { Inquiry, Scope }
 import ./sheet { Sheet }
+import ./sifting { Inquiry, Scope }
 
 // A station, and a cell's misfit without its pick.
 pub data Omission { misfit: i128, station: u32 }

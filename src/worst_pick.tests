@@ -1,9 +1,7 @@
 import random
 import ./grid { Shape }
 import ./plain
-import ./samples {
-  Geology, Noise, any_cell, any_grids, any_picks, any_rock, chart_of, copy_out, times_in,
-}
+import ./samples { Geology, Noise, any_cell, any_grids, any_picks, any_rock, sift_grids, times_in }
 import ./stencil
 
 // It spoils up to three picks, and suspects either all of them or just some.
@@ -19,12 +17,7 @@ fn expect_plain_omission(edit rng: random.Rng, shape: Shape, grids: [List<u32>],
 
 // The first `count` picks are the suspects.
 fn expect_plain_worst(shape: Shape, grids: [List<u32>], picks: [Pick], count: Size) {
-  found = search.sift(
-    chart_of(shape, grids),
-    [Trial { picks, suspect_count: count }],
-    (station, first, edit bytes) => copy_out(grids[station][first..], edit bytes),
-  )
-
+  found = sift_grids(shape, grids, [some(Trial { picks, suspect_count: count })], 1 << 16)
   expect found[0].map(omission => (omission.misfit, omission.station))
     == plain.worst_pick(grids, picks, picks[..count].map(pick => pick.station))
 }

@@ -35,6 +35,18 @@ pub spec fn Answer.allows(self, found: Fit?) -> Bool {
   if found is some(fit) { is_exact(fit, @shape, @grids, @picks) }
 }
 
+// Since then, no wrong fit has been taken, and the right one hasn't been let go.
+pub spec fn Answer.is_kept(self, before: Fit?, after: Fit?) -> Bool {
+  (if @allows(before) { @allows(after) }) and if before == @fit { after == @fit }
+}
+
+// If neither fit was wrong, nor is the one that's left, which is the right one if either was.
+pub spec fn Answer.is_joined(self, one: Fit?, other: Fit?, left: Fit?) -> Bool {
+  if @is_right() and @allows(one) and @allows(other) {
+    @allows(left) and if one == @fit or other == @fit { left == @fit }
+  }
+}
+
 pub spec fn Answer.norm(self) -> F64 {
   opaque
   (F64(max(@fit.misfit, Int.min_value())) / F64(@picks.size)).sqrt()

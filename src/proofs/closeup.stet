@@ -1,21 +1,8 @@
 // Terms and lemmas for the proof that a probe finds the answer.
 part of closeup
 
-spec fn Probe.is_inside(self, shape: Shape, i: Int) -> Bool {
+pub spec fn Probe.is_inside(self, shape: Shape, i: Int) -> Bool {
   @x + i % side < shape.nx and @y + i / side < shape.ny
-}
-
-spec fn Probe.will_find(
-  self,
-  answer: Answer,
-  sheet: Sheet,
-  picks: [Pick],
-  estimates: Cells<F32>,
-) -> Bool {
-  sheet.serves(answer, picks)
-    and @seeks(answer)
-    and answer.cell.z == sheet.z
-    and is_fair(estimates, @bit_of(answer.cell), answer.norm(), @gauge)
 }
 
 proof fn corner_mask(width: Int, height: Int) {
