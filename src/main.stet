@@ -10,7 +10,6 @@ import tasks
 import ./appraisal { Appraisal, Lost }
 import ./catalog
 import ./chart { Chart }
-import ./closeup { estimates_hold }
 import ./events { Event }
 import ./grid { Cell }
 import ./grid_files { TimesFile }
@@ -18,6 +17,7 @@ import ./layers
 import ./medium { Medium, TooSlow }
 import ./misfit { Fit }
 import ./pick_error { PickError }
+import ./probe { estimates_hold }
 import ./proofs/answer { Answer }
 import ./records { Invalid }
 import ./screening

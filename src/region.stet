@@ -2,9 +2,9 @@
 import masks
 import ./blocks { side }
 import ./chart { Chart }
-import ./closeup { Probe }
 import ./grid { Cell, Shape }
 import ./misfit { Pick }
+import ./probe { Probe }
 import ./sheet { Sheet }
 import ./sifting { Inquiry, Scope }
 import ./trend { Extent }
@@ -124,8 +124,12 @@ pub Tolerance is Inquiry {
   }
 
   inline fn look(self, sheet: Sheet, edit probe: Probe, edit found: Region?) {
-    (sure, doubtful) = probe.sure_and_doubtful_cells(sheet, @picks)
-    var cells = sure, open = doubtful
+    (lows, highs) = probe.spreads(sheet, @picks)
+    near = probe.within_limit(lows) & probe.in_grid(sheet.shape)
+    if near == 0 { return }
+
+    // Only the cells on the region's rim have to be worked out exactly.
+    var cells = near & probe.surely_within_limit(highs), open = near & ~cells
     while open != 0 {
       bit = masks.first_set_bit(open)
       if sheet.starts(@picks, probe.cell_at(bit, sheet.z)).misfit() <= @misfit {

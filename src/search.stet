@@ -4,12 +4,11 @@
 // misfits of those that are left are worked out exactly.
 import masks
 import ./chart { Chart, Lead, block_count }
-import ./closeup { Cells, Probe, estimates_hold }
 import ./misfit { Fit, Pick }
+import ./probe { Cells, Probe, likeliest_cell }
 import ./proofs/answer { Answer, answer_is_best }
 import ./sheet { Sheet }
 import ./sifting { Inquiry, Scope, block_is_in_grid, goal_of }
-import ./trend { lanes }
 
 // Asks for the cell with the smallest misfit.
 pub data Search { picks: List<Pick> }
@@ -51,7 +50,7 @@ inline fn Search.try_cells(
   edit probe: Probe,
   edit best: Fit?,
 ) {
-  require probe.is_on(sheet.shape, sheet.y, sheet.rows)
+  proved require probe.is_on(sheet.shape, sheet.y, sheet.rows)
   claim probe.x == old probe.x and probe.y == old probe.y
   claim every answer: Answer {
     if sheet.serves(answer, @picks) {
@@ -76,7 +75,7 @@ inline fn Search.try_cells(
   if open == 0 { return }
 
   // The cell that looks best goes first, since it rules out nearly all the others.
-  var next = trend.least_of(open, i => estimates[i / lanes][i % lanes])
+  var next = likeliest_cell(open, estimates)
   while open != 0 {
     invariant open == 0 or has_bit(open, next)
     invariant every i in 0..64 {

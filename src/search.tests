@@ -1,6 +1,7 @@
 import random
 import ./grid { Cell, Shape }
 import ./plain
+import ./probe { estimates_hold }
 import ./records
 import ./samples {
   Geology, NetworkSize, Noise, any_cell, any_grids, any_picks, any_rock, sift_grids, rock_of,

@@ -99,8 +99,8 @@ pub inline fn Sheet.time(self, station: Size, offset: Int) -> u32 {
   @bytes.load_le32(@places[station] + offset)
 }
 
-pub inline fn Sheet.bytes_from(self, station: Size, offset: Int) -> [u8] {
-  @bytes[@places[station] + offset..]
+pub inline fn Sheet.slice(self, station: Size, offset: Int, size: Int) -> [u8] {
+  @bytes[@places[station] + offset..][..size]
 }
 
 // The sheet has to have the cell.

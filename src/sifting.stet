@@ -8,9 +8,9 @@ import cores
 import parallel
 import ./blocks { side }
 import ./chart { Chart, Goal, block_count }
-import ./closeup { Probe, estimates_hold }
 import ./grid { Cell, Shape }
 import ./misfit { Fit, Grids, Pick }
+import ./probe { Probe, estimates_hold }
 import ./proofs/answer { Answer }
 import ./readings { ReadTimes }
 import ./schedule { Query, Schedule, Share, Visit }
@@ -41,6 +41,7 @@ pub trait Inquiry {
 
   // Takes in the cells of the probe's block that are at the sheet's depth.
   look(self, sheet: Sheet, edit probe: Probe, edit found: Self.Finding?)
+    require probe.is_on(sheet.shape, sheet.y, sheet.rows)
     claim every answer: Answer {
       if @seeks(answer) and sheet.serves(answer, answer.picks) {
         probe.follows(old probe, answer)

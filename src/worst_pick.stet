@@ -4,8 +4,9 @@
 // without each of the few that look worst, and one more pass through it serves for all the rest.
 // Then each block that's left is looked at once, for all the picks together.
 import ./chart { Chart, Lead }
-import ./closeup { Probe }
+import ./grid { Cell }
 import ./misfit { Pick, norm }
+import ./probe { Probe, likeliest_cell }
 import ./sheet { Sheet }
 import ./sifting { Inquiry, Scope }
 
@@ -55,19 +56,30 @@ pub Trial is Inquiry {
   }
 
   inline fn look(self, sheet: Sheet, edit probe: Probe, edit found: Omission?) {
-    probe.look_without_one(sheet, @picks, @suspect_count, cell => {
-      all = sheet.starts(@picks, cell)
-      for i, suspect in @picks[..@suspect_count] {
-        misfit = all.minus(sheet.starts(@picks[i..=i], cell)).misfit()
-        found = Omission { misfit, station: suspect.station }.better_of(found)
-      }
-
-      best = found else panic("there's a suspect")
-      norm(best.misfit, @picks.size - 1)
-    })
+    estimates = probe.estimate_without_one(sheet, @picks, @suspect_count)
+    var open = probe.within_limit(estimates) & probe.in_grid(sheet.shape)
+    while open != 0 {
+      next = likeliest_cell(open, estimates)
+      best = @best_omission_at(sheet, probe.cell_at(next, sheet.z)).better_of(found)
+      found = best
+      probe.lower_limit(norm(best.misfit, @picks.size - 1))
+      open &= probe.within_limit(estimates) & ~(u64(1) << next)
+    }
   }
 
   fn join(edit found: Omission?, more: Omission) { found = more.better_of(found) }
+}
+
+// Works out the cell's misfit without each suspect, exactly.
+inline fn Trial.best_omission_at(self, sheet: Sheet, cell: Cell) -> Omission {
+  all = sheet.starts(@picks, cell)
+  var best: Omission? = none
+  for i, suspect in @picks[..@suspect_count] {
+    misfit = all.minus(sheet.starts(@picks[i..=i], cell)).misfit()
+    best = Omission { misfit, station: suspect.station }.better_of(best)
+  }
+
+  best else panic("there's a suspect")
 }
 
 // Returns the picks with the suspects in order, and still ahead of the others.

@@ -1,7 +1,8 @@
-// Looks at every cell of the blocks that the chart couldn't rule out.
+// Estimates in floats how well each cell of a block fits an event's picks, one depth at a time.
 //
-// Floats rule out nearly every cell, and the misfits of the rest are worked out exactly.
-part proofs/closeup
+// The estimates allow for their own rounding, so they only settle the cells that are clearly beyond
+// a limit or within it. Each inquiry works out the rest exactly.
+part proofs/probe
 
 import masks
 import ./blocks { side }
@@ -46,7 +47,7 @@ inline fn Gauge.greatest_estimate(self, limit: F64) -> F32 {
   @estimate_of((limit + @blur) * (limit + @blur) * (1.0 + 16.0 * rounding<F64>()))
 }
 
-// The search of one block for one event.
+// One block, set up for one event's picks.
 pub type Probe {
   pub readonly x: Size,  // The block's first cell.
   pub readonly y: Size,
@@ -60,6 +61,10 @@ pub spec fn Probe.has(self, cell: Cell) -> Bool {
 }
 
 pub spec fn Probe.bit_of(self, cell: Cell) -> Int { cell.x - @x + side * (cell.y - @y) }
+
+pub inline fn Probe.cell_at(self, bit: Size, z: Size) -> Cell {
+  Cell { x: @x + bit % side, y: @y + bit / side, z }
+}
 
 // The block is in the grid, and in these rows of it.
 pub inline fn Probe.is_on(self, shape: Shape, y: Int, rows: Int) -> Bool {
@@ -124,6 +129,30 @@ pub inline fn Probe.within_limit(self, estimates: Cells<F32>) -> u64 {
   cells
 }
 
+// Takes the greater of the two `spreads`, and returns a bit for each cell that's surely within the
+// limit.
+pub inline fn Probe.surely_within_limit(self, highs: Cells<F32>) -> u64 {
+  sure = @limit - @gauge.blur
+  if sure <= 0.0 { return 0 }
+
+  most = @gauge.estimate_of(sure * sure * (1.0 - 16.0 * rounding<F64>()))
+  var cells: u64 = 0
+  for i in 0..row_count {
+    cells |= u64(masks.bitmask_x16(k => highs[i][k] < most)) << (i * lanes)
+  }
+
+  cells
+}
+
+// Of these cells, returns the bit of the one with the least estimate.
+pub inline fn likeliest_cell(cells: u64, estimates: Cells<F32>) -> Size {
+  require cells != 0
+  claim has_bit(cells, result)
+
+  trend.least_of(cells, i => estimates[i / lanes][i % lanes])
+}
+
+// Returns a bit for each of the block's cells that's in the grid.
 pub inline fn Probe.in_grid(self, shape: Shape) -> u64 {
   proved require @x < shape.nx and @y < shape.ny
   claim every i in 0..64 { has_bit(result, i) == @is_inside(shape, i) } by {
@@ -141,7 +170,7 @@ pub inline fn Probe.estimate(self, sheet: Sheet, picks: [Pick]) -> Cells<F32> {
 }
 
 // Returns each cell's squared norm, less and then plus what rounding may have changed it by.
-inline fn Probe.spreads(self, sheet: Sheet, picks: [Pick]) -> (Cells<F32>, Cells<F32>) {
+pub inline fn Probe.spreads(self, sheet: Sheet, picks: [Pick]) -> (Cells<F32>, Cells<F32>) {
   if @gauge.needs_f64 {
     @sums<F64>(sheet, picks).spreads(picks.size, @gauge)
   } else {
@@ -174,7 +203,7 @@ inline fn Probe.sums<F: Float>(self, sheet: Sheet, picks: [Pick]) -> Sums<F> {
 inline fn Probe.each_row<F: Float>(self, sheet: Sheet, picks: [Pick], visit: fn(Size, Row<F>)) {
   (corner, pitch) = (sheet.offset(@x, @y), 4 * sheet.shape.nx)
   for pick in picks {
-    bytes = sheet.bytes_from(pick.station, corner)[..(side - 1) * pitch + 4 * side]
+    bytes = sheet.slice(pick.station, corner, (side - 1) * pitch + 4 * side)
     time = F(pick.time) - F(@origin)
     for i in 0..row_count {
       var lines = [[u32(0); side]; 2], times = [u32(0); lanes], starts = [F(0); lanes]
@@ -207,36 +236,24 @@ inline fn Sums.spreads<F: Float + Ordered>(
   (lows, highs)
 }
 
-// Tries the block's cells at the sheet's depth, but for those that are surely beyond the limit
-// whichever one of the first `count` picks is left out. `try_cell` returns the least such norm,
-// which lowers the limit.
-pub inline fn Probe.look_without_one(
-  edit self,
+// Returns each cell's least squared norm without any one of the first `count` picks, less what
+// rounding may have added.
+pub inline fn Probe.estimate_without_one(
+  self,
   sheet: Sheet,
   picks: [Pick],
   count: Size,
-  try_cell: fn(Cell) -> F64,
-) {
-  require @is_on(sheet.shape, sheet.y, sheet.rows)
-
-  estimates = if @gauge.needs_f64 {
-    @estimate_without_one<F64>(sheet, picks, count)
+) -> Cells<F32> {
+  if @gauge.needs_f64 {
+    @estimate_without_one_in<F64>(sheet, picks, count)
   } else {
-    @estimate_without_one<F32>(sheet, picks, count)
-  }
-
-  var open = @within_limit(estimates) & @in_grid(sheet.shape)
-  while open != 0 {
-    next = trend.least_of(open, i => estimates[i / lanes][i % lanes])
-    found = try_cell(@cell_at(next, sheet.z))
-    @lower_limit(found)
-    open &= @within_limit(estimates) & ~(u64(1) << next)
+    @estimate_without_one_in<F32>(sheet, picks, count)
   }
 }
 
 // The farther a start is from the mean, the more its absence helps. So at each cell, only the
 // earliest and the latest have to be tried.
-inline fn Probe.estimate_without_one<F: Float + Ordered>(
+inline fn Probe.estimate_without_one_in<F: Float + Ordered>(
   self,
   sheet: Sheet,
   picks: [Pick],
@@ -267,27 +284,4 @@ inline fn Probe.estimate_without_one<F: Float + Ordered>(
   }
 
   estimates
-}
-
-// Returns a bit for each of the block's cells at the sheet's depth that's surely within the limit,
-// and then for each that's doubtful.
-pub inline fn Probe.sure_and_doubtful_cells(self, sheet: Sheet, picks: [Pick]) -> (u64, u64) {
-  require @is_on(sheet.shape, sheet.y, sheet.rows)
-
-  (lows, highs) = @spreads(sheet, picks)
-  near = @within_limit(lows) & @in_grid(sheet.shape)
-  sure = @limit - @gauge.blur
-  if near == 0 or sure <= 0.0 { return (0, near) }
-
-  most = @gauge.estimate_of(sure * sure * (1.0 - 16.0 * rounding<F64>()))
-  var below: u64 = 0
-  for i in 0..row_count {
-    below |= u64(masks.bitmask_x16(k => highs[i][k] < most)) << (i * lanes)
-  }
-
-  (near & below, near & ~below)
-}
-
-pub inline fn Probe.cell_at(self, bit: Size, z: Size) -> Cell {
-  Cell { x: @x + bit % side, y: @y + bit / side, z }
 }

@@ -34,7 +34,8 @@ test "no cell is ruled out by a limit that it's within, or taken as sure at one 
   least = plain.misfit_by_mean(picks.map(pick => Int(pick.time) - bases[pick.station]))
   probe = Probe.new(sheet, 0, 0, picks, (F64(least) / F64(count)).sqrt())
   expect probe.within_limit(probe.estimate(sheet, picks)) == u64.max_value()
-  expect probe.sure_and_doubtful_cells(sheet, picks) == (0, u64.max_value())
+  (lows, highs) = probe.spreads(sheet, picks)
+  expect probe.within_limit(lows) == u64.max_value() and probe.surely_within_limit(highs) == 0
   if count == 1 { return }
 
   // Nor is one ruled out if it's within the limit without some suspect.
@@ -46,13 +47,9 @@ test "no cell is ruled out by a limit that it's within, or taken as sure at one 
   ]
   for i in ends.filter_map(end => end) {
     limit = (F64(plain.misfit_by_mean(starts[..i] + starts[i + 1..])) / F64(count - 1)).sqrt()
-    var trial = Probe.new(sheet, 0, 0, picks, limit), tried = 0
-    trial.look_without_one(sheet, picks, suspect_count, _ => {
-      tried += 1
-      limit
-    })
-
-    expect tried == 64
+    trial = Probe.new(sheet, 0, 0, picks, limit)
+    estimates = trial.estimate_without_one(sheet, picks, suspect_count)
+    expect trial.within_limit(estimates) == u64.max_value()
   }
 }
 
@@ -69,5 +66,6 @@ test "with a clock that's hours off, cells that are a tick apart are still told 
   picks = List.filled_by(1000, i => Pick { station: u32(i), time: u32(late * Int(i == 0)) })
   probe = Probe.new(sheet, 0, 0, picks, (F64(late) - 55.5) * 0.999.sqrt())
   expect probe.within_limit(probe.estimate(sheet, picks)) == 0xff
-  expect probe.sure_and_doubtful_cells(sheet, picks) == (0xff, 0)
+  (lows, highs) = probe.spreads(sheet, picks)
+  expect probe.within_limit(lows) == 0xff and probe.surely_within_limit(highs) == 0xff
 }

@@ -1,5 +1,5 @@
-// Terms and lemmas for the proof that a probe finds the answer.
-part of closeup
+// Terms and lemmas for the proof that a probe leaves out none of its block's cells.
+part of probe
 
 pub spec fn Probe.is_inside(self, shape: Shape, i: Int) -> Bool {
   @x + i % side < shape.nx and @y + i / side < shape.ny
