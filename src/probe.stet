@@ -32,8 +32,8 @@ pub spec fn Probe.is_fair(self, estimates: Cells<F32>, answer: Answer) -> Bool {
   }
 }
 
-// How a probe estimates squared norms. Whatever floats it adds up, it keeps the estimates in
-// F32s, which are quicker to compare. Rounding never puts two numbers in the wrong order.
+// How a probe estimates squared norms. Whatever floats it adds up, it keeps the estimates in F32s,
+// which are quicker to compare. Rounding never puts two numbers in the wrong order.
 type Gauge {
   needs_f64: Bool,
   blur: F64,  // Rounding the starts moves a norm by no more than this.
@@ -42,9 +42,13 @@ type Gauge {
 
 inline fn Gauge.estimate_of<F: Float + Ordered>(self, square: F) -> F32 { F32(square - F(@base)) }
 
+// A limit is off by up to two roundings from being worked out, and one more from adding the blur.
+// Squaring doubles that, and its two products make eight. This is twice as many, to be safe.
+const limit_roundings = 16.0
+
 // A cell that's within the limit has no greater estimate.
 inline fn Gauge.greatest_estimate(self, limit: F64) -> F32 {
-  @estimate_of((limit + @blur) * (limit + @blur) * (1.0 + 16.0 * rounding<F64>()))
+  @estimate_of((limit + @blur) * (limit + @blur) * (1.0 + limit_roundings * rounding<F64>()))
 }
 
 // One block, set up for one event's picks.
@@ -81,6 +85,12 @@ pub spec fn Probe.follows(self, before: Probe, answer: Answer) -> Bool {
   @x == before.x and @y == before.y and if answer.norm() <= before.limit { answer.norm() <= @limit }
 }
 
+// A start is a pick, less the origin, less a travel time. Converting and subtracting those puts it
+// off by three roundings of the latest pick plus the origin, and by some of its own size, which
+// `allowance` covers. This is over twice as many, to be safe. A norm moves by no more than a
+// start's error times the root of their number.
+const start_roundings = 8.0
+
 // The sheet has to have the block, at any of its depths.
 pub fn Probe.new(sheet: Sheet, x: Size, y: Size, picks: [Pick], limit: F64) -> Probe {
   require picks.size > 0
@@ -97,7 +107,7 @@ pub fn Probe.new(sheet: Sheet, x: Size, y: Size, picks: [Pick], limit: F64) -> P
   origin = F64(total) / F64(picks.size)
   needs_f64 = precision.needs_f64(picks.size, latest, F64(longest))
   share = if needs_f64 { rounding<F64>() } else { F64(rounding<F32>()) }
-  blur = 8.0 * share * (F64(latest) + origin.abs()) * F64(picks.size).sqrt()
+  blur = start_roundings * share * (F64(latest) + origin.abs()) * F64(picks.size).sqrt()
   base = if needs_f64 and limit < F64.infinity() { limit * limit } else { 0.0 }
   Probe { x, y, limit, origin, gauge: Gauge { needs_f64, blur, base } }
 }
@@ -135,7 +145,7 @@ pub inline fn Probe.surely_within_limit(self, highs: Cells<F32>) -> u64 {
   sure = @limit - @gauge.blur
   if sure <= 0.0 { return 0 }
 
-  most = @gauge.estimate_of(sure * sure * (1.0 - 16.0 * rounding<F64>()))
+  most = @gauge.estimate_of(sure * sure * (1.0 - limit_roundings * rounding<F64>()))
   var cells: u64 = 0
   for i in 0..row_count {
     cells |= u64(masks.bitmask_x16(k => highs[i][k] < most)) << (i * lanes)

@@ -311,6 +311,10 @@ pub simd fn Group.open_without_one(self, picks: [Pick], count: Size, limit: F64)
     var lowest = blank_row<F64>(), squares = blank_row<F64>()
     for k in 0..lanes {
       weight = weights[k]
+
+      // The sums over all the picks need the room that `outlook` leaves. Sharing out this weight
+      // adds two terms, each with `own` times its size. `own` is at most 2, and the weight is at
+      // most half of `sizes`, since they all add up to 0. So each term needs that room once more.
       room = 3.0 * sums.sizes[k] * share * (F64(@scale[k]) + latest)
       strays = sums.strays[k] + weight.abs() * (even.strays[k] - F64(trends.stray[k]))
       lowest[k] = sums.starts[k] + weight * (even.starts[k] - own * starts[k]) - strays - room
