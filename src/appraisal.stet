@@ -1,65 +1,53 @@
 // Says how far each event's position can be trusted.
+import parallel
+import ./catalog { Entry, have_same_fits }
 import ./chart { Chart }
-import ./events { Event }
 import ./grid_files { TimesFile }
-import ./misfit { Fit }
 import ./pick_error { PickError }
 import ./region { Region, Tolerance }
+import ./sifting { Lost }
 
 // `aside` names the stations whose arrivals were set aside.
 pub data Appraisal { region: Region, is_poor: Bool, aside: List<Text> }
 
-// A search found no cell, though there had to be one. Only a file that has changed should do that.
-pub data Lost {}
-
-// The events and their fits have only the arrivals that are kept. One that has no fit gets no
-// appraisal.
+// Gives an appraisal to each entry that has a fit. It takes the stations that each one set aside.
 pub fn appraise(
   file: TimesFile,
   chart: Chart,
-  all: [Event],
-  fits: [Fit?],
+  edit entries: [Entry],
   asides: [List<Size>],
   error: PickError,
-) -> List<Appraisal?> {
-  require fits.size == all.size, asides.size == all.size
-  claim if succeeds {
-    result.size == all.size and name_all(result, fits, asides, file.stations)
-  }
+) {
+  require asides.size == entries.size
+  claim have_same_fits(entries, old entries)
+  claim if succeeds { name_all(entries, asides, file.stations) }
 
-  tolerances = List<Tolerance?>.filled_by(all.size, i => {
-    (fit, picks) = (try fits[i], all[i].picks())
-    Tolerance { misfit: error.tolerance(fit.misfit, picks.size), picks }
-  })
+  regions = file.sift(chart, parallel.map(entries, entry => tolerance_for(entry, error)))
+  for i in 0..entries.size {
+    invariant have_same_fits(entries, old entries) and name_all(entries[..i], asides, file.stations)
 
-  regions = file.sift(chart, tolerances)
-  var appraisals = List<Appraisal?>.filled(all.size, none)
-  for i, found in fits {
-    invariant name_all(appraisals[..i], fits, asides, file.stations)
-
-    fit = found else continue
-    appraisals[i] = Appraisal {
+    edit entry = entries[i]
+    fit = entry.fit else continue
+    entry.appraisal = Box.of(Appraisal {
       region: regions[i] else fail Lost {},
-      is_poor: error.is_poor(fit.misfit, all[i].arrivals.size),
+      is_poor: error.is_poor(fit.misfit, entry.event.arrivals.size),
       aside: asides[i].map(station => file.stations[station]),
-    }
+    })
   }
+}
 
-  appraisals
+fn tolerance_for(entry: Entry, error: PickError) -> Tolerance? {
+  (fit, picks) = (try entry.fit, entry.event.picks())
+  Tolerance { misfit: error.tolerance(fit.misfit, picks.size), picks }
 }
 
 // Each event that has a fit names all the stations that it set aside.
-spec fn name_all(
-  appraisals: [Appraisal?],
-  fits: [Fit?],
-  asides: [List<Size>],
-  names: [Text],
-) -> Bool {
-  appraisals.size <= min(fits.size, asides.size) and every i, appraised in appraisals {
-    fits[i] is none or every station in asides[i] { is_named(station, appraised, names) }
+spec fn name_all(entries: [Entry], asides: [List<Size>], names: [Text]) -> Bool {
+  entries.size <= asides.size and every i, entry in entries {
+    entry.fit is none or every station in asides[i] { is_named(station, entry, names) }
   }
 }
 
-pub spec fn is_named(station: Size, appraised: Appraisal?, names: [Text]) -> Bool {
-  appraised is some(each) and names.get(station) is some(name) and each.aside.has(name)
+pub spec fn is_named(station: Size, entry: Entry, names: [Text]) -> Bool {
+  entry.appraisal is some(each) and names.get(station) is some(name) and each.aside.has(name)
 }

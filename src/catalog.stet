@@ -1,10 +1,11 @@
 // Decides where each event was, and writes the list.
-import parallel
+import cores
 import ./appraisal { Appraisal }
 import ./events { Event, Seconds }
 import ./grid { Cell, Shape }
 import ./misfit { Fit }
 import ./search { Search }
+import ./sifting { Lost }
 import ./sites
 import ./zeros { Zeros }
 
@@ -20,96 +21,85 @@ pub fn search_for(event: Event, station_zeros: [Zeros], min_stations: MinStation
   Search { picks: event.picks() }
 }
 
-// Returns the list in pieces. With appraisals, it has more columns.
-pub fn report(
+// All that's known of one event. The event has just the arrivals that it keeps, and the fit is to
+// those. The appraisal is in a box, so that a run without a pick error takes no room for it.
+pub data Entry { event: read Event, fit: Fit?, appraisal: Box<Appraisal>? = none }
+
+// The entries have the same events and fits, whatever their appraisals are.
+pub spec fn have_same_fits(entries: [Entry], others: [Entry]) -> Bool {
+  entries.size == others.size and every i, entry in entries {
+    identical(entry.event, others[i].event) and entry.fit == others[i].fit
+  }
+}
+
+// Every event's entry, in order. If it `is_appraised`, its list has more columns.
+pub data Catalog {
   shape: Shape,
   station_zeros: [Zeros],
-  all: [Event],
-  fits: [Fit?],
   min_stations: MinStations,
-  appraisals: List<Appraisal?>?,
-) -> List<Text> {
-  require fits.size == all.size
+  entries: List<Entry>,
+  is_appraised: Bool = false,
+}
 
+// Returns the list in pieces.
+pub fn Catalog.report(self) -> List<Text> {
   // After the heading, it has each event's line, in order.
-  claim result.size == 1 + all.size.ceil_div(lines_per_piece)
-  claim every i in 1..result.size {
-    result[i] == piece(shape, station_zeros, all, fits, min_stations, appraisals, i - 1)
+  claim if succeeds {
+    result.size == 1 + @entries.size.ceil_div(lines_per_piece)
+      and every i in 1..result.size { result[i] == @piece(i - 1) }
   }
 
-  pieces = parallel.filled_by(
-    all.size.ceil_div(lines_per_piece),
-    i => piece(shape, station_zeros, all, fits, min_stations, appraisals, i),
-  )
-  more = if appraisals is none { "" } else { " cells x0 y0 z0 x1 y1 z1 flags aside" }
+  pieces =
+    cores.map(List.filled_by(@entries.size.ceil_div(lines_per_piece), i => i), i => @piece(i))
+  more = if @is_appraised { " cells x0 y0 z0 x1 y1 z1 flags aside" } else { "" }
   ["# event x y z origin rms stations{more}\n"] + pieces
 }
 
 const lines_per_piece = 1024
 
-fn piece(
-  shape: Shape,
-  station_zeros: [Zeros],
-  all: [Event],
-  fits: [Fit?],
-  min_stations: MinStations,
-  appraisals: List<Appraisal?>?,
-  number: Size,
-) -> Text {
-  require fits.size == all.size
-  claim result
-    == range_list(number * lines_per_piece, min((number + 1) * lines_per_piece, all.size)).flat_map(
-      i => line(
-        shape,
-        station_zeros,
-        all[i],
-        fits[i],
-        min_stations,
-        appraisal_at(appraisals, i),
-      ).bytes
-    )
+fn Catalog.piece(self, number: Size) -> Text {
+  spec indexes =
+    range_list(number * lines_per_piece, min((number + 1) * lines_per_piece, @entries.size))
+  claim if succeeds { result == indexes.flat_map(i => @line(@entries[i]).bytes) }
 
   var lines = ""
-  for i in number * lines_per_piece..min((number + 1) * lines_per_piece, all.size) {
-    lines.add(
-      line(shape, station_zeros, all[i], fits[i], min_stations, appraisal_at(appraisals, i))
-    )
+  for i in number * lines_per_piece..min((number + 1) * lines_per_piece, @entries.size) {
+    lines.add(@line(@entries[i]))
   }
 
   lines
 }
 
-fn appraisal_at(appraisals: List<Appraisal?>?, event: Size) -> Appraisal? {
-  (try appraisals)[event]
-}
-
-fn line(
-  shape: Shape,
-  station_zeros: [Zeros],
-  event: Event,
-  location: Fit?,
-  min_stations: MinStations,
-  appraised: Appraisal?,
-) -> Text {
+fn Catalog.line(self, entry: Entry) -> Text {
   // An event is listed as unlocated exactly when too few stations heard it, with those in one cell
   // counted once. Any other is listed at its fit.
-  spec count = sites.count(event.arrivals, station_zeros)
-  claim (result == "{event.name} unlocated {count}\n") == (count < min_stations)
-  claim count < min_stations
-    or (location is some(fit) and result == located_line(shape, event, fit, count, appraised))
+  spec count = sites.count(entry.event.arrivals, @station_zeros)
+  claim fails == (count >= @min_stations and entry.fit is none)
+  claim if succeeds {
+    (result == "{entry.event.name} unlocated {count}\n") == (count < @min_stations)
+  }
 
-  heard = sites.count(event.arrivals, station_zeros)
-  if heard < min_stations { return "{event.name} unlocated {heard}\n" }
-  best = location else panic("the search's bounds ruled out every cell")
-  located_line(shape, event, best, heard, appraised)
+  claim if succeeds and count >= @min_stations {
+    entry.fit is some(fit) and result == located_line(@shape, entry, fit, count)
+  }
+
+  heard = sites.count(entry.event.arrivals, @station_zeros)
+  if heard < @min_stations { return "{entry.event.name} unlocated {heard}\n" }
+  located_line(@shape, entry, entry.fit else fail Lost {}, heard)
 }
 
 // The fit is to every arrival that's kept, even if fewer stations count as having heard the event.
-fn located_line(shape: Shape, event: Event, fit: Fit, heard: Size, appraised: Appraisal?) -> Text {
+fn located_line(shape: Shape, entry: Entry, fit: Fit, heard: Size) -> Text {
+  event = entry.event
   count = event.arrivals.size
   origin = event.first_time() + (2 * fit.total + count).floor_div(2 * count)
   rms = (F64(fit.misfit).sqrt() / F64(count)).round().to_int() else panic("a misfit isn't negative")
-  more = if appraised is some(each) { " {appraisal_fields(shape, each)}" } else { "" }
+  more = if entry.appraisal is some(appraised) {
+    " {appraisal_fields(shape, appraised)}"
+  } else {
+    ""
+  }
+
   "{event.name} {center(shape, shape.cell_at(fit.index))} {Seconds.units(origin)} {Seconds.units(rms)} {heard}{more}\n"
 }
 

@@ -7,22 +7,21 @@ import parallel
 import random
 import system
 import tasks
-import ./appraisal { Appraisal, Lost }
-import ./catalog
+import ./appraisal
+import ./catalog { Catalog, Entry, MinStations }
 import ./chart { Chart }
 import ./events { Event }
 import ./grid { Cell }
 import ./grid_files { TimesFile }
 import ./layers
 import ./medium { Medium, TooSlow }
-import ./misfit { Fit }
 import ./pick_error { PickError }
 import ./probe { estimates_hold }
 import ./proofs/answer { Answer }
 import ./records { Invalid }
 import ./screening
 import ./sheet { readings_match }
-import ./sifting
+import ./sifting { Lost }
 import ./simulation { Network }
 import ./sites
 import ./stations
@@ -30,7 +29,7 @@ import ./survey
 import ./zeros
 
 // No position or simulated arrival is made until the grids' zeros have been checked.
-claim before catalog.report(_, found, _, _, _, _) { zeros.check(_, found) returned _ }
+claim before Catalog.report(listed) { zeros.check(_, listed.station_zeros) returned _ }
 claim before simulation.Network.record(_, _, _, _) { zeros.check returned _ }
 claim before simulation.Quake.truth(_, _) { zeros.check returned _ }
 
@@ -71,8 +70,8 @@ data Simulate {
 data Locate {
   times: cli.File,
   arrivals: cli.File,
-  min_stations: catalog.MinStations = 4,  // leave an event unlocated if fewer than N heard it
-  pick_error: PickError?,                 // how far off a good arrival usually is
+  min_stations: MinStations = 4,  // leave an event unlocated if fewer than N heard it
+  pick_error: PickError?,         // how far off a good arrival usually is
 }
 
 Options is cli.Cli { threads as "-j --threads N", command as "COMMAND" }
@@ -165,92 +164,82 @@ fn simulate_events(options: Simulate) {
 fn locate_events(options: Locate) {
   // The list is made from the search's own fits and stations' cells, with the minimum that the user
   // asked for.
-  claim before catalog.report(_, their_zeros, reported, their_fits, minimum, _) {
-    minimum == options.min_stations and any fit_events(_, charted, searched, least) returned best {
-      searched == reported
-        and least == minimum
-        and best == their_fits
-        and charted.station_zeros == their_zeros
-    }
-  }
-
-  // It names the stations that were set aside for those very events.
-  claim before catalog.report(_, _, reported, _, _, their_appraisals) {
-    any findings_for(_, _, _, _) returned made {
-      made.kept == reported and made.appraisals == their_appraisals
-    }
+  claim before Catalog.report(listed) {
+    listed.min_stations == options.min_stations
+      and any fit_events(_, charted, _, least) returned fitted {
+        catalog.have_same_fits(listed.entries, fitted)
+          and least == listed.min_stations
+          and charted.station_zeros == listed.station_zeros
+      }
   }
 
   file = reading(options.times, path => TimesFile.open(path))
-  (station_zeros, found) = file.unchanged_during(() => {
-    (chart, listed) = read_chart_and_events(options, file)
-    findings = findings_for(options, file, chart, listed) catch Invalid(e) {
+  report = file.unchanged_during(() => {
+    (chart, all) = read_chart_and_events(options, file)
+    report_on(options, file, chart, all) catch Invalid(e) {
       fail Failure.refused(options.times.text(), e.message)
     }
-
-    (chart.station_zeros, findings)
   })
 
-  // This comes after the check, since a changed file can leave an event with no fit.
-  report = catalog.report(
-    file.shape, station_zeros, found.kept, found.fits, options.min_stations, found.appraisals,
-  )
   io.with_stdout(add => {
     for lines in report { add(lines) }
   })
 }
 
-// Each event with the arrivals that it keeps, and its fit to those.
-type Findings { kept: List<Event>, fits: List<Fit?>, appraisals: List<Appraisal?>? }
-
-fn findings_for(options: Locate, file: TimesFile, chart: Chart, take all: List<Event>) -> Findings {
-  claim if succeeds {
-    result.kept.size == all.size and result.fits.size == all.size
-  }
-
+// Returns the list in pieces.
+fn report_on(options: Locate, file: TimesFile, chart: Chart, all: [Event]) -> List<Text> {
   // No arrival is made up, and none is left out of a fit unless its station is named.
-  claim if succeeds {
-    every i, event in all {
-      kept = result.kept[i]
-      kept.name == event.name
-        and (every arrival in kept.arrivals { event.arrivals.has(arrival) })
+  claim before Catalog.report(listed) {
+    listed.entries.size == all.size and every i, event in all {
+      entry = listed.entries[i]
+      entry.event.name == event.name
+        and (every arrival in entry.event.arrivals { event.arrivals.has(arrival) })
         and every arrival in event.arrivals {
-          kept.arrivals.has(arrival)
-            or result.fits[i] is none
-            or (result.appraisals is some(list)
-              and appraisal.is_named(arrival.station, list[i], file.stations))
+          entry.event.arrivals.has(arrival)
+            or entry.fit is none
+            or appraisal.is_named(arrival.station, entry, file.stations)
         }
     }
   }
 
   // The pick error never changes which events are unlocated.
-  claim if succeeds {
-    every i, event in all {
-      (sites.count(result.kept[i].arrivals, chart.station_zeros) < options.min_stations)
+  claim before Catalog.report(listed) {
+    listed.entries.size == all.size and every i, event in all {
+      (sites.count(listed.entries[i].event.arrivals, chart.station_zeros) < options.min_stations)
         == (sites.count(event.arrivals, chart.station_zeros) < options.min_stations)
     }
   }
 
-  first_fits = fit_events(file, chart, all, options.min_stations)
-  error = options.pick_error else return Findings { kept: all, fits: first_fits, appraisals: none }
+  var list = Catalog {
+    shape: file.shape,
+    station_zeros: chart.station_zeros,
+    min_stations: options.min_stations,
+    entries: fit_events(file, chart, all, options.min_stations),
+  }
 
-  asides = screening.bad_picks(file, chart, all, first_fits, error, options.min_stations)
+  error = options.pick_error else return list.report()
+
+  asides = screening.bad_picks(file, chart, list.entries, error, options.min_stations)
   kept = parallel.filled_by(
     all.size,
     i => screening.keep(all[i], asides[i], chart.station_zeros, options.min_stations),
   )
-  fits = fit_events(file, chart, kept, options.min_stations)
-  appraisals = appraisal.appraise(file, chart, kept, fits, asides, error)
-  Findings { kept, fits, appraisals }
+  list.entries = fit_events(file, chart, kept, options.min_stations)
+  appraisal.appraise(file, chart, edit list.entries, asides, error)
+  list.is_appraised = true
+  list.report()
 }
 
 fn fit_events(
   file: TimesFile,
   chart: Chart,
   all: [Event],
-  min_stations: catalog.MinStations,
-) -> List<Fit?> {
+  min_stations: MinStations,
+) -> List<Entry> {
   require chart.shape == file.shape
+  claim if succeeds {
+    result.size == all.size and every i, entry in result { identical(entry.event, all[i]) }
+  }
 
   // Each event that enough stations heard gets the cell with the smallest misfit.
   // - It supposes that the bounds and estimates in floats hold for that cell, which is only tested.
@@ -265,13 +254,14 @@ fn fit_events(
         and answer.picks == event.picks()
         and chart.bounds_hold(answer.picks, sifting.goal_of(answer))
         and estimates_hold(answer) {
-      result.size == all.size and result[answer.event] == answer.fit
+      result.size == all.size and result[answer.event].fit == answer.fit
     }
   }
 
   searches =
     parallel.map(all, event => catalog.search_for(event, chart.station_zeros, min_stations))
-  file.sift(chart, searches)
+  fits = file.sift(chart, searches)
+  parallel.filled_by(all.size, i => Entry { event: all[i], fit: fits[i] })
 }
 
 // One core reads the arrivals while the others start on the grids. If both files are wrong, it's

@@ -17,7 +17,11 @@ pub inline fn latest(picks: [Pick]) -> u32 {
 }
 
 // Takes a cell's misfit for `count` picks.
-pub inline fn norm(misfit: i128, count: Size) -> F64 { (F64(misfit) / F64(count)).sqrt() }
+pub inline fn norm(misfit: i128, count: Size) -> F64 {
+  // An Int gives the same float, and is quicker to convert.
+  float = if Int.of(misfit) is some(small) { F64(small) } else { F64(misfit) }
+  (float / F64(count)).sqrt()
+}
 
 // `index` is the cell's place in the grid's order, and `total` is the sum of its starts.
 pub data Fit { misfit: i128, index: Size, total: Int }

@@ -1,12 +1,12 @@
 // Sets bad picks aside.
 import parallel
-import ./appraisal { Lost }
-import ./catalog { MinStations }
+import ./catalog { Entry, MinStations }
 import ./chart { Chart }
 import ./events { Event }
 import ./grid_files { TimesFile }
-import ./misfit { Fit, Pick }
+import ./misfit { Pick }
 import ./pick_error { PickError }
+import ./sifting { Lost }
 import ./sites
 import ./worst_pick { Omission, Trial }
 import ./zeros { Zeros }
@@ -16,25 +16,25 @@ const max_aside = 3
 // Four stations fit some place whatever their picks are, so it takes five to show that they agree.
 const min_left = 5
 
-// Takes each event's fit to all its arrivals. Returns the stations that it sets aside, in order.
+// Takes each event with its fit to all its arrivals. Returns the stations that it sets aside, in
+// order.
 pub fn bad_picks(
   file: TimesFile,
   chart: Chart,
-  all: [Event],
-  fits: [Fit?],
+  all: [Entry],
   error: PickError,
   min_stations: MinStations,
 ) -> List<List<Size>> {
-  require fits.size == all.size
-
   var asides = List.filled(all.size, List<Size>()), poor = List<Size>()
-  for i, found in fits {
-    if found is some(fit) and error.is_poor(fit.misfit, all[i].arrivals.size) { poor.push(i) }
+  for i, entry in all {
+    if entry.fit is some(fit) and error.is_poor(fit.misfit, entry.event.arrivals.size) {
+      poor.push(i)
+    }
   }
 
   least = max(min_left, min_stations)
   for _ in 0..max_aside {
-    trials = parallel.map(poor, i => trial_for(chart, all[i].without(asides[i]), least))
+    trials = parallel.map(poor, i => trial_for(chart, all[i].event.without(asides[i]), least))
     var still_poor = List<Size>()
     for k, worst in file.sift(chart, trials) {
       i = poor[k]
@@ -45,7 +45,7 @@ pub fn bad_picks(
 
       Omission { misfit, station } = worst else fail Lost {}
       asides[i].push(station)
-      if error.is_poor(misfit, all[i].arrivals.size - asides[i].size) { still_poor.push(i) }
+      if error.is_poor(misfit, all[i].event.arrivals.size - asides[i].size) { still_poor.push(i) }
     }
 
     poor = still_poor

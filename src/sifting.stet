@@ -69,6 +69,10 @@ pub trait Inquiry {
 // The cells that matter are in these blocks, of which none comes twice, and have no greater norm.
 pub data Scope { blocks: List<u32>, limit: F64 }
 
+// An inquiry found no cell, though there had to be one. Only a file that has changed should do
+// that.
+pub data Lost {}
+
 // Returns what each inquiry finds, and none where there's no inquiry. Each depth of each block in
 // an inquiry's scope is looked at once.
 pub fn sift<I: Inquiry, E: Copy>(
