@@ -1,4 +1,5 @@
 // Decides where each event was, and writes the list.
+import arrays
 import cores
 import ./appraisal { Appraisal }
 import ./events { Event, Seconds }
@@ -105,11 +106,11 @@ fn located_line(shape: Shape, entry: Entry, fit: Fit, heard: Size) -> Text {
 
 fn appraisal_fields(shape: Shape, appraised: Appraisal) -> Text {
   Appraisal { region, is_poor, aside } = appraised
-  low = region.box.low.map(at => "{at * shape.spacing}")
-  high = region.box.high.map(at => "{(at + 1) * shape.spacing}")
+  [x0, y0, z0] = arrays.map(region.box.low, at => at * shape.spacing)
+  [x1, y1, z1] = arrays.map(region.box.high, at => (at + 1) * shape.spacing)
   marks = flags(region.is_on_edge(shape), is_poor)
   names = aside.map(name => " {name}").join("")
-  "{region.cell_count} {low.join(" ")} {high.join(" ")} {marks}{names}"
+  "{region.cell_count} {x0} {y0} {z0} {x1} {y1} {z1} {marks}{names}"
 }
 
 table flags(is_on_edge: Bool, is_poor: Bool) -> Str {
@@ -121,5 +122,6 @@ table flags(is_on_edge: Bool, is_poor: Bool) -> Str {
 
 // In meters.
 pub fn center(shape: Shape, cell: Cell) -> Text {
-  [cell.x, cell.y, cell.z].map(at => "{(F64(at) + 0.5) * F64(shape.spacing)}").join(" ")
+  [x, y, z] = arrays.map([cell.x, cell.y, cell.z], at => (F64(at) + 0.5) * F64(shape.spacing))
+  "{x} {y} {z}"
 }
