@@ -4,13 +4,13 @@
 Run it in an empty folder with 3 GB free, with the built program's path in PROGRAM. It prints each
 command's time and peak memory, and checks that what it writes hasn't changed.
 """
-import hashlib
 import os
 import random
-import subprocess
-import time
+import sys
 
-PROGRAM = os.environ["PROGRAM"]
+sys.path.insert(0, os.path.join(os.path.dirname(os.path.abspath(__file__)), "..", "test"))
+from support import digest, measure, printed, write_lines
+
 WIDTH = 100_000
 rng = random.Random(1)
 
@@ -22,17 +22,18 @@ def box(top, thickness, speed):
 
 
 def timed(arguments, result, expected):
-    with open("printed", "w") as printed:
-        start = time.monotonic()
-        _, status, usage = os.wait4(
-            subprocess.Popen([PROGRAM, *arguments.split()], stdout=printed).pid, 0)
-        seconds = time.monotonic() - start
-    assert status == 0
-    with open(result, "rb") as file:
-        digest = hashlib.file_digest(file, "sha256").hexdigest()[:16]
-    print(f"{arguments}: {seconds:.2f} s, {usage.ru_utime + usage.ru_stime:.2f} s of CPU, "
-          f"{usage.ru_maxrss // 1024} MB")
-    assert digest == expected, digest
+    cost = measure(arguments)
+    print(f"{arguments}: {cost.seconds:.2f} s, {cost.processor_seconds:.2f} s of CPU, "
+          f"{cost.megabytes} MB")
+    assert digest(result) == expected
+
+
+def spoiled(line):
+    """One pick in twenty is off by up to 2 s."""
+    fields = line.split()
+    if len(fields) == 3 and rng.randrange(20) == 0:
+        return f"{fields[0]} {fields[1]} {float(fields[2]) + rng.uniform(-2, 2):.5f}"
+    return line
 
 
 with open("crust", "w") as file:
@@ -48,18 +49,10 @@ with open("stations", "w") as file:
         depth = rng.randrange(1000) if i % 4 == 0 else 0
         file.write(f"S{i} {rng.randrange(WIDTH)} {rng.randrange(WIDTH)} {depth}\n")
 
-subprocess.run([PROGRAM, *"model crust -o speeds".split()], check=True)
+measure("model crust -o speeds")
 timed("times speeds stations -o times", "times", "a918b86929871d95")
 
-# One pick in twenty is off by up to 2 s.
-simulate = [PROGRAM, *"simulate times --events 50000 --noise 0.05 --heard 40".split()]
-with subprocess.Popen(simulate, stdout=subprocess.PIPE, text=True) as simulation:
-    with open("arrivals", "w") as file:
-        for line in simulation.stdout:
-            fields = line.split()
-            if len(fields) == 3 and rng.randrange(20) == 0:
-                line = f"{fields[0]} {fields[1]} {float(fields[2]) + rng.uniform(-2, 2):.5f}\n"
-            file.write(line)
-assert simulation.returncode == 0
+measure("simulate times --events 50000 --noise 0.05 --heard 40")
+write_lines("arrivals", map(spoiled, printed()))
 timed("locate times arrivals", "printed", "9ccb1d1c155b97a3")
 timed("locate times arrivals --pick-error 0.05", "printed", "429885427dff7501")

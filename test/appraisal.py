@@ -3,39 +3,26 @@
 
 The tests in src/ aren't optimized and have one thread, so this is the check that has both.
 """
-import array
-import os
 import random
-import subprocess
+
+from support import prepare, quake, read_numbers, write_lines
 
 NX, NY, NZ, SPACING = 67, 19, 9, 500
 CELLS = NX * NY * NZ
 STATIONS = 300
 rng = random.Random(1)
 
-
-def quake(arguments):
-    command = [os.environ["PROGRAM"], *arguments.split()]
-    return subprocess.run(command, check=True, stdout=subprocess.PIPE, text=True).stdout
-
-
-def write_arrivals(events):
-    with open("arrivals", "w") as file:
-        for i, picks in enumerate(events):
-            file.writelines(f"E{i} S{station} {time}e-5\n" for station, time in picks.items())
-
-
 homes = [(rng.randrange(NX), rng.randrange(NY)) for _ in range(STATIONS)]
-with open("crust", "w") as file:
-    file.write(f"grid {NX} {NY} {NZ} {SPACING}\nlayer 0 3000\nlayer 2000 6000\n")
-    file.write("box 5000 2000 0 15000 7000 2500 1000\n")
-with open("stations", "w") as file:
-    file.writelines(f"S{i} {x * SPACING} {y * SPACING} 0\n" for i, (x, y) in enumerate(homes))
-quake("model crust -o speeds")
-quake("times speeds stations -o times")
-with open("times", "rb") as file:
-    file.readline()
-    grids = [array.array("I", file.read(4 * CELLS)) for _ in range(STATIONS)]
+prepare([f"grid {NX} {NY} {NZ} {SPACING}", "layer 0 3000", "layer 2000 6000",
+         "box 5000 2000 0 15000 7000 2500 1000"],
+        [(x * SPACING, y * SPACING, 0) for x, y in homes])
+times = read_numbers("times", "I")
+grids = [times[station * CELLS:(station + 1) * CELLS] for station in range(STATIONS)]
+
+
+def write_events(events):
+    write_lines("arrivals", (f"E{i} S{station} {time}e-5"
+                             for i, picks in enumerate(events) for station, time in picks.items()))
 
 
 def sums(picks):
@@ -97,10 +84,10 @@ for error, counts in (2000, [5, 6, 9, 17, 40, 300]), (10, [7, 20]), (60_000, [5,
     kept, endings = zip(*(appraise(picks, error) for picks in events))
 
     # The start of a line is what locate gives for the arrivals that are kept.
-    write_arrivals(kept)
-    starts = quake("locate times arrivals").splitlines()[1:]
-    write_arrivals(events)
+    write_events(kept)
+    starts = quake("locate times arrivals")
+    write_events(events)
     for threads in 1, 2, 3, 16:
         found = quake(f"-j {threads} locate times arrivals --pick-error {error}e-5")
-        for line, start, ending in zip(found.splitlines()[1:], starts, endings, strict=True):
+        for line, start, ending in zip(found, starts, endings, strict=True):
             assert line == f"{start} {ending}", (threads, line, start, ending)

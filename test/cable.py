@@ -1,9 +1,9 @@
 #!/usr/bin/env python3
 """Checks that bad picks on a dense array of any shape cost locate little more than good ones, and
 that its time grows no faster than the number of channels."""
-import os
 import random
-import subprocess
+
+from support import measure, prepare, simulate, write_arrivals
 
 rng = random.Random(1)
 
@@ -19,30 +19,16 @@ LAYOUTS = {
 FAULTS = [(0.02, 0, 3), (0.02, 0, -3600), (0.02, 0.03, 0.3), (0.02, 0.3, 100), (0.01, 0, 0)]
 
 
-def quake(arguments):
-    """Returns what it prints, and its processor time."""
-    with open("printed", "w") as printed:
-        child = subprocess.Popen([os.environ["PROGRAM"], *arguments.split()], stdout=printed)
-        _, status, usage = os.wait4(child.pid, 0)
-    assert status == 0
-    with open("printed") as printed:
-        return [line.split() for line in printed.readlines()[1:]], usage.ru_utime + usage.ru_stime
-
-
 def cost(good, error, late=(), seconds=0):
-    with open("arrivals", "w") as file:
-        for event, station, time in good:
-            file.write(f"{event} {station} {float(time) + seconds * (int(station) in late):.5f}\n")
-    return quake(f"-j 1 locate times arrivals --pick-error {error}")[1]
+    write_arrivals(good, {f"S{i}": seconds for i in late})
+    return measure(f"-j 1 locate times arrivals --pick-error {error}").processor_seconds
 
 
 def costs(place, channels):
     """Returns the cost of good picks, and that of each fault."""
-    with open("stations", "w") as file:
-        for i in range(channels):
-            print(i, *map(int, place(i / channels)), file=file)
-    quake("times speeds stations -o times")
-    good, _ = quake("simulate times --events 12 --noise 0.02")
+    prepare(["grid 24 24 16 500", "layer 0 3500", "layer 2000 5600"],
+            [map(int, place(i / channels)) for i in range(channels)])
+    good = simulate("--events 12 --noise 0.02")
     faulty = []
     for error, share, seconds in FAULTS:
         first = rng.randrange(channels // 2)
@@ -50,9 +36,6 @@ def costs(place, channels):
     return cost(good, 0.02), faulty
 
 
-with open("rock", "w") as file:
-    file.write("grid 24 24 16 500\nlayer 0 3500\nlayer 2000 5600\n")
-quake("model rock -o speeds")
 for layout, place in LAYOUTS.items():
     _, few = costs(place, 500)
     usual, many = costs(place, 4000)

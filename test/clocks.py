@@ -1,38 +1,23 @@
 #!/usr/bin/env python3
 """Checks that a few clocks that are off, by any amount, cost locate little more than good ones."""
-import os
 import random
-import subprocess
+
+from support import measure, prepare, printed, simulate, write_arrivals
 
 STATIONS = 400
 rng = random.Random(1)
 
 
-def quake(arguments):
-    """Returns what it prints, and its processor time."""
-    with open("printed", "w") as printed:
-        child = subprocess.Popen([os.environ["PROGRAM"], *arguments.split()], stdout=printed)
-        _, status, usage = os.wait4(child.pid, 0)
-    assert status == 0
-    with open("printed") as printed:
-        return [line.split() for line in printed.readlines()[1:]], usage.ru_utime + usage.ru_stime
+def locate(arrivals, options, offsets={}):
+    """Returns each line's fields, and the processor time."""
+    write_arrivals(arrivals, offsets)
+    cost = measure(f"-j 1 locate times arrivals {options}")
+    return [line.split() for line in printed()], cost.processor_seconds
 
 
-def locate(arrivals, options):
-    with open("arrivals", "w") as file:
-        file.writelines(f"{event} {station} {time:.5f}\n" for event, station, time in arrivals)
-    return quake(f"-j 1 locate times arrivals {options}")
-
-
-with open("rock", "w") as file:
-    file.write("grid 64 64 32 5\nlayer 0 3500\n")
-with open("stations", "w") as file:
-    for i in range(STATIONS):
-        file.write(f"S{i} {rng.randrange(320)} {rng.randrange(320)} 0\n")
-quake("model rock -o speeds")
-quake("times speeds stations -o times")
-good = [(event, station, float(time))
-        for event, station, time in quake("simulate times --events 100 --noise 0.0005")[0]]
+prepare(["grid 64 64 32 5", "layer 0 3500"],
+        [(rng.randrange(320), rng.randrange(320), 0) for _ in range(STATIONS)])
+good = simulate("--events 100 --noise 0.0005")
 
 for options in "", "--pick-error 0.0005":
     _, usual = locate(good, options)
@@ -41,8 +26,7 @@ for options in "", "--pick-error 0.0005":
         for shares in [-1], [1], [rng.uniform(-0.5, 0.5) for _ in range(5)]:
             wrong = rng.sample(range(STATIONS), rng.randint(1, 5))
             offsets = {f"S{i}": seconds * shares[k % len(shares)] for k, i in enumerate(wrong)}
-            bad = [(event, station, time + offsets.get(station, 0)) for event, station, time in good]
-            found, cost = locate(bad, options)
+            found, cost = locate(good, options, offsets)
             ratio = cost / usual
             assert ratio < 10, f"{offsets} {options}: it takes {ratio:.0f} times as long"
 

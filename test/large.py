@@ -1,47 +1,23 @@
 #!/usr/bin/env python3
 """Runs every command of the built program on a grid of six million cells."""
-import array
 import os
 import random
 import subprocess
+
+from support import PROGRAM, measure, prepare, quake, read_numbers
 
 NX, NY, NZ, SPACING = 251, 253, 97, 200
 CELLS = NX * NY * NZ
 rng = random.Random(1)
 stations = [(rng.randrange(NX), rng.randrange(NY), 0) for _ in range(8)]
 
-
-def quake(arguments):
-    command = [os.environ["PROGRAM"], *arguments.split()]
-    return subprocess.run(command, check=True, stdout=subprocess.PIPE, text=True).stdout
-
-
-def write(name, text):
-    with open(name, "w") as file:
-        file.write(text)
-
-
-def read_grid(name, kind):
-    with open(name, "rb") as file:
-        file.readline()
-        return array.array(kind, file.read())
-
-
-write("crust", f"""
-grid {NX} {NY} {NZ} {SPACING}
-layer 0 3000
-layer 1500 5500
-layer 7000 4800
-layer 14000 7900
-box 10000 10000 0 25000 30000 4000 1800
-""")
-write("stations", "".join(
-    f"S{i} {x * SPACING} {y * SPACING} 0\n" for i, (x, y, _) in enumerate(stations)))
-quake("model crust -o speeds")
-quake("times speeds stations -o times")
+prepare([f"grid {NX} {NY} {NZ} {SPACING}",
+         "layer 0 3000", "layer 1500 5500", "layer 7000 4800", "layer 14000 7900",
+         "box 10000 10000 0 25000 30000 4000 1800"],
+        [(x * SPACING, y * SPACING, 0) for x, y, _ in stations])
 
 # A cell's time is the first tick that satisfies the eikonal equation.
-speeds, times = read_grid("speeds", "H"), read_grid("times", "I")
+speeds, times = read_numbers("speeds", "H"), read_numbers("times", "I")
 for _ in range(100_000):
     station, index = rng.randrange(len(stations)), rng.randrange(CELLS)
     cell = (index % NX, index // NX % NY, index // (NX * NY))
@@ -65,10 +41,11 @@ def index_and_arrivals(line):
 
 # An event with exact arrivals is found at its own cell, or at an earlier one that would have given
 # the very same arrivals. The slow box has such ties, since all first waves leave through its floor.
-write("arrivals", quake("simulate times --events 5000 --truth truth"))
+measure("simulate times --events 5000 --truth truth")
+os.replace("printed", "arrivals")
 with open("truth") as file:
     truth = file.read().splitlines()[1:]
-found = quake("locate times arrivals").splitlines()[1:]
+found = quake("locate times arrivals")
 assert len(truth) == len(found) == 5000
 for true_line, line in zip(truth, found):
     true_index, true_arrivals = index_and_arrivals(true_line)
@@ -77,7 +54,8 @@ for true_line, line in zip(truth, found):
     assert line.split()[0] == true_line.split()[0] and line.endswith(" 0.00000 8"), line
 
 # Those with noisy ones get the same answers at any thread count.
-write("arrivals", quake("simulate times --events 2000 --noise 0.1 --heard 70"))
+measure("simulate times --events 2000 --noise 0.1 --heard 70")
+os.replace("printed", "arrivals")
 assert quake("-j 1 locate times arrivals") == quake("-j 4 locate times arrivals")
 
 # So do their regions, whether those are a few cells or much of the grid, and their bad picks.
@@ -87,9 +65,9 @@ for error in 0.02, 0.1, 0.5:
 
 # With the greatest pick error, nothing is set aside, and a region is the whole grid.
 whole = f" {CELLS} 0 0 0 {NX * SPACING} {NY * SPACING} {NZ * SPACING} edge"
-assert quake("locate times arrivals --pick-error 100").splitlines()[1:] == [
+assert quake("locate times arrivals --pick-error 100") == [
     line if "unlocated" in line else line + whole
-    for line in quake("locate times arrivals").splitlines()[1:]]
+    for line in quake("locate times arrivals")]
 
 # A second 0 is refused, however far it is from the first. The first station that has one is named.
 for station, index, count in (7, CELLS - 1, 1), (5, 0, 1), (2, CELLS // 2, 200_000):
@@ -97,7 +75,7 @@ for station, index, count in (7, CELLS - 1, 1), (5, 0, 1), (2, CELLS // 2, 200_0
         file.seek(len(file.readline()) + 4 * (station * CELLS + index))
         file.write(bytes(4 * count))
     for arguments in "-j 1 locate times arrivals", "-j 4 locate times arrivals", "simulate times":
-        command = [os.environ["PROGRAM"], *arguments.split()]
+        command = [PROGRAM, *arguments.split()]
         result = subprocess.run(command, capture_output=True, text=True)
         assert (result.returncode, result.stdout) == (1, ""), (arguments, station)
         assert f"times: station S{station}'s grid has a time of 0" in result.stderr, result.stderr

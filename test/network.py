@@ -3,33 +3,19 @@
 
 The tests in src/ aren't optimized, so this is the check that runs the real vector code.
 """
-import array
-import os
 import random
-import subprocess
+
+from support import prepare, quake, read_numbers, write_arrivals
 
 NX, NY, NZ, SPACING = 35, 19, 9, 1000
 CELLS = NX * NY * NZ
 STATIONS = 400
 rng = random.Random(1)
 
-
-def quake(arguments):
-    command = [os.environ["PROGRAM"], *arguments.split()]
-    return subprocess.run(command, check=True, stdout=subprocess.PIPE, text=True).stdout
-
-
-with open("crust", "w") as file:
-    file.write(f"grid {NX} {NY} {NZ} {SPACING}\nlayer 0 3000\nlayer 3000 6000\n")
-    file.write("box 5000 5000 0 15000 12000 4000 300\n")
-with open("stations", "w") as file:
-    for i in range(STATIONS):
-        file.write(f"S{i} {rng.randrange(NX * SPACING)} {rng.randrange(NY * SPACING)} 0\n")
-quake("model crust -o speeds")
-quake("times speeds stations -o times")
-with open("times", "rb") as file:
-    file.readline()
-    times = array.array("I", file.read())
+prepare([f"grid {NX} {NY} {NZ} {SPACING}", "layer 0 3000", "layer 3000 6000",
+         "box 5000 5000 0 15000 12000 4000 300"],
+        [(rng.randrange(NX * SPACING), rng.randrange(NY * SPACING), 0) for _ in range(STATIONS)])
+times = read_numbers("times", "I")
 
 events = []
 for count in 4, 12, 50, 150, 400:
@@ -45,9 +31,8 @@ for count in 4, 12, 50, 150, 400:
         events.append([
             (station, times[station * CELLS + source] + rng.randrange(5000) + offset * (i < wrong))
             for i, station in enumerate(rng.sample(range(STATIONS), count))])
-with open("arrivals", "w") as file:
-    for i, picks in enumerate(events):
-        file.writelines(f"E{i} S{station} {time / 100_000:.5f}\n" for station, time in picks)
+write_arrivals((f"E{i}", f"S{station}", time / 100_000)
+               for i, picks in enumerate(events) for station, time in picks)
 
 
 def misfit(picks, index):
@@ -55,7 +40,7 @@ def misfit(picks, index):
     return len(starts) * sum(start * start for start in starts) - sum(starts) ** 2
 
 
-found = quake("locate times arrivals").splitlines()[1:]
+found = quake("locate times arrivals")
 assert len(found) == len(events)
 for picks, line in zip(events, found):
     x, y, z = (int(field) // SPACING for field in line.split()[1:4])

@@ -3,11 +3,10 @@
 
 It has up to 200,000 stations, of only a few kinds, so that roundings add up instead of canceling.
 """
-import array
 import math
-import os
 import random
-import subprocess
+
+from support import quake, write_arrivals, write_row_of_times
 
 CELLS = 20
 UNREACHED = 2_000_000_000
@@ -34,15 +33,10 @@ for count in [5000, 50_000, 200_000] * 10:
         grid = any_grid()
         kinds.append((range(first, end), grid, grid[source] + rng.randrange(noise)))
 
-    with open("times", "wb") as times, open("arrivals", "w") as arrivals:
-        times.write(f"quake-times {CELLS} 1 1 2 {' '.join(map(str, range(count)))}\n".encode())
-        for stations, grid, time in kinds:
-            times.write(array.array("I", grid).tobytes() * len(stations))
-            seconds = f"{time / 100_000:.5f}"
-            arrivals.writelines(f"E {station} {seconds}\n" for station in stations)
-
-    found = subprocess.check_output([os.environ["PROGRAM"], "locate", "times", "arrivals"])
-    line = found.splitlines()[1]
+    write_row_of_times([grid for stations, grid, _ in kinds for _ in stations])
+    write_arrivals(("E", f"S{station}", time / 100_000)
+                   for stations, _, time in kinds for station in stations)
+    [line] = quake("locate times arrivals")
     assert int(line.split()[1]) // 2 == min(range(CELLS), key=lambda x: misfit(kinds, x)), line
 
     # Of two pick errors a tick apart, only the greater takes in the middle cell.
@@ -53,7 +47,5 @@ for count in [5000, 50_000, 200_000] * 10:
         continue
     for error in rim, rim + 1:
         cells = [x for x in range(CELLS) if misfits[x] - min(misfits) <= 8 * error ** 2 * count]
-        found = subprocess.check_output(
-            [os.environ["PROGRAM"], "locate", "times", "arrivals", f"--pick-error={error}e-5"])
-        assert found.splitlines()[1].decode() == (
-            f"{line.decode()} {len(cells)} {2 * cells[0]} 0 0 {2 * cells[-1] + 2} 2 2 edge"), found
+        [found] = quake(f"locate times arrivals --pick-error={error}e-5")
+        assert found == f"{line} {len(cells)} {2 * cells[0]} 0 0 {2 * cells[-1] + 2} 2 2 edge", found
