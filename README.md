@@ -91,7 +91,7 @@ NOTES.md also has two ways to change a file during a run that aren't noticed.
 - The misfit is least squares, with the origin time solved for (src/misfit.stet). `locate` reads the grids twice, and never holds them. The first pass fits a linear trend to each block's times (src/trend.stet), and a tree of those rules out all but a few blocks for each event (src/chart.stet). The second pass looks at every cell of those blocks (src/search.stet, src/closeup.stet). Floats only rule cells out, with room for their rounding, and the rest are compared in whole numbers. They have 32 bits, or 64 where a clock that's far off would make that room too great (src/precision.stet).
 - With a pick error it reads the grids again: to find each round's bad picks (src/screening.stet, src/worst_pick.stet), to fit the arrivals that are kept, and to count the regions (src/region.stet, src/sifting.stet). The eight picks that look worst each get a search of the tree, and one more serves for all the rest. Each block that's left is then looked at once, for all the picks together, so the time grows with the number of stations and not with its square. Boxes and cells that are inside a region by more than floats can be off are counted as they are, and its rim is compared in whole numbers.
 
-slow/survey.py times a survey of 400 × 400 × 120 cells, 32 stations and 50,000 noisy events. On four cores with AVX-512:
+slow/speed_survey.py times a survey of 400 × 400 × 120 cells, 32 stations and 50,000 noisy events. On four cores with AVX-512:
 
 | Command | Time | Memory | How memory grows |
 |-|-|-|-|
@@ -101,7 +101,7 @@ slow/survey.py times a survey of 400 × 400 × 120 cells, 32 stations and 50,000
 
 With only AVX2 they take 1.7 s, 0.6 s and 2.3 s. One pick in twenty is bad there. A pick error that makes every event poor takes 4 s, and one of 1 to 3 s, whose regions have millions of cells, takes 12 to 25 s. Those need up to 280 MB.
 
-slow/arrays.py times dense arrays with a pick error. With 1,000 stations, of which three are an hour behind, 50 events take 1 s. On a cable of 8,000 channels, of which one is late, 40 events take 3 s. List a cable's channels in order, since neighbors that share a cell then share their times in memory. Otherwise, thousands of them take about twice as long.
+slow/speed_arrays.py times dense arrays with a pick error. With 1,000 stations, of which three are an hour behind, 50 events take 1 s. On a cable of 8,000 channels, of which one is late, 40 events take 3 s. List a cable's channels in order, since neighbors that share a cell then share their times in memory. Otherwise, thousands of them take about twice as long.
 
 ## What's proved
 
