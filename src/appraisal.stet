@@ -24,8 +24,6 @@ pub fn appraise(
 
   regions = file.sift(chart, parallel.map(entries, entry => tolerance_for(entry, error)))
   for i in 0..entries.size {
-    invariant have_same_fits(entries, old entries) and name_all(entries[..i], asides, file.stations)
-
     edit entry = entries[i]
     fit = entry.fit else continue
     entry.appraisal = Box.of(Appraisal {

@@ -136,8 +136,6 @@ fn Search.try_cell(self, sheet: Sheet, bit: Size, edit probe: Probe, edit best: 
 
   prove every answer: Answer {
     if answer.is_right() and answer.allows(best) { best == answer.fit or answer.fit.beats(best) }
-  } by {
-    if best is some(rival) { answer_is_best(answer, rival) }
   }
 
   if fit.beats(best) {

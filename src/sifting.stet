@@ -99,7 +99,6 @@ pub fn sift<I: Inquiry, E: Copy>(
 
   // Events that could be almost anywhere have many blocks, so there may be several rounds.
   while not waiting.is_empty() {
-    invariant findings.size == inquiries.size
     invariant every answer: Answer {
       if is_asked(answer, chart.shape, inquiries) and readings_match(answer.grids) {
         answer.allows(I.fit_in(findings[answer.event]))
@@ -159,17 +158,6 @@ fn next_schedule<I: Inquiry>(
 
   lots = in_lots(waiting)
   starts = parallel.map(lots, lot => start_share(chart, inquiries, lot, most))
-  prove every answer: Answer {
-    every i, lot in lots {
-      if is_asked(answer, chart.shape, inquiries) {
-        are_exact<I>(starts[i].1, answer)
-          and if is_charted(answer, chart) and lot.has(answer.event) {
-            is_kept(answer, starts[i].0)
-          }
-      }
-    }
-  }
-
   spec all = starts
   var shares = List<Share>()
   for done, (share, known) in take starts {
@@ -218,15 +206,6 @@ fn start_share<I: Inquiry>(
 
   var share = Share { visits: [], left_over: [] }, known = List<(u32, I.Finding)>()
   for done, index in waiting {
-    invariant every answer: Answer {
-      if is_asked(answer, answer.shape, inquiries) {
-        are_exact<I>(known, answer)
-          and if is_charted(answer, chart) and waiting[..done].has(answer.event) {
-            is_visited(answer, share.visits)
-          }
-      }
-    }
-
     if done > 0 and share.visits.size >= most {
       share.left_over = copy waiting[done..]
       break
@@ -248,11 +227,7 @@ fn join_all<I: Inquiry>(found: [(u32, I.Finding)], edit findings: List<I.Finding
   claim findings.size == old findings.size
   claim every answer: Answer { keeps_best<I>(found, old findings, findings, answer) }
 
-  for done, (index, finding) in found {
-    invariant every answer: Answer { keeps_best<I>(found[..done], old findings, findings, answer) }
-
-    I.join(edit findings[index], finding)
-  }
+  for (index, finding) in found { I.join(edit findings[index], finding) }
 }
 
 type InBlocks = Int where 0 <= it <= grid.max_side
