@@ -37,6 +37,6 @@
 ### Files
 - Any number of byte order marks are skipped at the start of any line of a text file. So a last line that has only those needs no line ending, and an export that's only a mark can be joined to others.
 - If a file of times is refused for a second 0, the message names the first such station in the file. If the file also has a time that's out of range, that's reported instead.
-- If a file of speeds or times is changed in place while a command reads it, the command exits with 2, even if the change makes the file look damaged. It judges by the file's size, modification time and status time, so `chmod` or a new hard link counts as a change. One that moves none of those, as a write through a mapping may, isn't noticed. Nor is one that keeps the size and the modification time, if the file is also renamed, replaced or removed. Replacing the file, as `model` and `times` do, is harmless, and so is renaming or removing it.
+- If a file of speeds or times is changed in place while a command reads it, the command prints and saves nothing and exits with 2, even if the change makes the file look damaged. It judges by the file's size, modification time and status time, so `chmod` or a new hard link counts as a change. One that moves none of those, as a write through a mapping may, isn't noticed. Nor is one that keeps the size and the modification time, if the file is also renamed, replaced or removed. Replacing the file, as `model` and `times` do, is harmless, and so is renaming or removing it.
 - An output file is replaced whole or not at all, and may not be one of the inputs. A run that's interrupted or killed can leave a hidden `.NAME.*.saving~` beside it, which the next save to that name removes.
 - A closed pipe, as after `| head`, ends a command quietly with exit code 141.

@@ -96,7 +96,7 @@ The compiler proves these rules for every input on which the program finishes. I
 - **No position or simulated arrival comes from a station's grid that was found to have two times of 0,** which is a sign of damage. No 0 is missed in the pieces that are looked through. That those pieces cover the grid, and adding them up, are only tested.
 - **Three reasons why the grids match at any thread count** are proved. A cell's update gives exactly the least whole time that solves its equation. No two blocks of cells that run together are the same or share a face. The sweeps end only when no block is waiting for one, and that they have ended before a grid is saved is checked on every run. That the grids do match is only tested.
 
-If a check that's made on every run ever fails, the program prints no events, saves nothing and exits with 101.
+If a check that's made on every run ever fails, the program lists no events, and stops with exit code 101.
 
 ## What's only tested
 
