@@ -127,7 +127,7 @@ fn Search.try_cell(self, sheet: Sheet, bit: Size, edit probe: Probe, edit best: 
   prove every answer: Answer {
     if sheet.serves(answer, @picks) {
       not fit.beats(answer.fit)
-        and answer.is_no_farther(fit)
+        and answer.has_least_norm(fit)
         and (fit.index != answer.fit.index or fit == answer.fit)
     }
   } by {

@@ -176,7 +176,7 @@ fn next_schedule<I: Inquiry>(
   schedule = Schedule.new(nx * ny * nz, shares)
   prove every answer: Answer {
     every share in shares {
-      if is_asked(answer, chart.shape, inquiries) and is_kept(answer, share) {
+      if is_asked(answer, chart.shape, inquiries) and is_in_share(answer, share) {
         waiting.has(answer.event) or is_scheduled(answer, schedule)
       }
     }
@@ -200,7 +200,9 @@ fn start_share<I: Inquiry>(
   claim every answer: Answer {
     if is_asked(answer, answer.shape, inquiries) {
       are_exact<I>(result.1, answer)
-        and if is_charted(answer, chart) and waiting.has(answer.event) { is_kept(answer, result.0) }
+        and if is_charted(answer, chart) and waiting.has(answer.event) {
+          is_in_share(answer, result.0)
+        }
     }
   }
 

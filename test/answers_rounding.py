@@ -48,4 +48,5 @@ for count in [5000, 50_000, 200_000] * 10:
     for error in rim, rim + 1:
         cells = [x for x in range(CELLS) if misfits[x] - min(misfits) <= 8 * error ** 2 * count]
         [found] = quake(f"locate times arrivals --pick-error={error}e-5")
-        assert found == f"{line} {len(cells)} {2 * cells[0]} 0 0 {2 * cells[-1] + 2} 2 2 edge", found
+        box = f"{2 * cells[0]} 0 0 {2 * cells[-1] + 2} 2 2"
+        assert found == f"{line} {len(cells)} {box} edge", found

@@ -65,7 +65,7 @@ proof fn root_grows(less: F64, more: F64) {
   claim not more.sqrt() < less.sqrt()
 }
 
-pub spec fn Answer.is_no_farther(self, fit: Fit) -> Bool {
+pub spec fn Answer.has_least_norm(self, fit: Fit) -> Bool {
   if @picks.size > 0 and Int.of(fit.misfit) is not none {
     not misfit.norm(fit.misfit, @picks.size) < @norm()
   }
@@ -74,7 +74,7 @@ pub spec fn Answer.is_no_farther(self, fit: Fit) -> Bool {
 pub proof fn answer_is_best(answer: Answer, fit: Fit) {
   require answer.is_right(), answer.allows(fit)
   claim fit == answer.fit or (answer.fit.beats(fit) and fit.index != answer.fit.index)
-  claim answer.is_no_farther(fit)
+  claim answer.has_least_norm(fit)
 
   if answer.picks.size > 0 and Int.of(fit.misfit) is not none {
     norm_grows(max(answer.fit.misfit, Int.min_value()), fit.misfit, answer.picks.size)

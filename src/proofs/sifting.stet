@@ -55,7 +55,7 @@ spec fn is_visited(answer: Answer, visits: [Visit]) -> Bool {
   }
 }
 
-spec fn is_kept(answer: Answer, share: Share) -> Bool {
+spec fn is_in_share(answer: Answer, share: Share) -> Bool {
   is_visited(answer, share.visits) or share.left_over.has(answer.event)
 }
 
