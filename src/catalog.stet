@@ -1,6 +1,5 @@
 // Decides where each event was, and writes the list.
-import arrays
-import cores
+import parallel
 import ./appraisal { Appraisal }
 import ./events { Event, Seconds }
 import ./grid { Cell, Shape }
@@ -50,18 +49,27 @@ pub fn Catalog.report(self) -> List<Text> {
       and every i in 1..result.size { result[i] == @piece(i - 1) }
   }
 
-  pieces =
-    cores.map(List.filled_by(@entries.size.ceil_div(lines_per_piece), i => i), i => @piece(i))
+  if parallel.find_where(@entries, entry => @has_lost(entry)) is not none { fail Lost {} }
+
+  // This isn't `cores.map`, which could fail, since that would make every loop in the program poll.
+  pieces = parallel.filled_by(@entries.size.ceil_div(lines_per_piece), i => @piece(i))
   more = if @is_appraised { " cells x0 y0 z0 x1 y1 z1 flags aside" } else { "" }
   ["# event x y z origin rms stations{more}\n"] + pieces
+}
+
+// Enough stations heard the event, but its search found no cell.
+fn Catalog.has_lost(self, entry: Entry) -> Bool {
+  entry.fit is none and sites.count(entry.event.arrivals, @station_zeros) >= @min_stations
 }
 
 const lines_per_piece = 1024
 
 fn Catalog.piece(self, number: Size) -> Text {
+  proved require every entry in @entries { not @has_lost(entry) }
+
   spec indexes =
     range_list(number * lines_per_piece, min((number + 1) * lines_per_piece, @entries.size))
-  claim if succeeds { result == indexes.flat_map(i => @line(@entries[i]).bytes) }
+  claim result == indexes.flat_map(i => @line(@entries[i]).bytes)
 
   var lines = ""
   for i in number * lines_per_piece..min((number + 1) * lines_per_piece, @entries.size) {
@@ -72,21 +80,21 @@ fn Catalog.piece(self, number: Size) -> Text {
 }
 
 fn Catalog.line(self, entry: Entry) -> Text {
+  proved require not @has_lost(entry)
+
   // An event is listed as unlocated exactly when too few stations heard it, with those in one cell
   // counted once. Any other is listed at its fit.
   spec count = sites.count(entry.event.arrivals, @station_zeros)
-  claim fails == (count >= @min_stations and entry.fit is none)
-  claim if succeeds {
-    (result == "{entry.event.name} unlocated {count}\n") == (count < @min_stations)
-  }
-
-  claim if succeeds and count >= @min_stations {
-    entry.fit is some(fit) and result == located_line(@shape, entry, fit, count)
-  }
+  claim (result == "{entry.event.name} unlocated {count}\n") == (count < @min_stations)
+  claim count < @min_stations
+    or (entry.fit is some(fit) and result == located_line(@shape, entry, fit, count))
 
   heard = sites.count(entry.event.arrivals, @station_zeros)
-  if heard < @min_stations { return "{entry.event.name} unlocated {heard}\n" }
-  located_line(@shape, entry, entry.fit else fail Lost {}, heard)
+  if heard >= @min_stations and entry.fit is some(best) {
+    located_line(@shape, entry, best, heard)
+  } else {
+    "{entry.event.name} unlocated {heard}\n"
+  }
 }
 
 // The fit is to every arrival that's kept, even if fewer stations count as having heard the event.
@@ -106,11 +114,12 @@ fn located_line(shape: Shape, entry: Entry, fit: Fit, heard: Size) -> Text {
 
 fn appraisal_fields(shape: Shape, appraised: Appraisal) -> Text {
   Appraisal { region, is_poor, aside } = appraised
-  [x0, y0, z0] = arrays.map(region.box.low, at => at * shape.spacing)
-  [x1, y1, z1] = arrays.map(region.box.high, at => (at + 1) * shape.spacing)
+  ([x0, y0, z0], [x1, y1, z1], step) = (region.box.low, region.box.high, shape.spacing)
+  low = "{x0 * step} {y0 * step} {z0 * step}"
+  high = "{(x1 + 1) * step} {(y1 + 1) * step} {(z1 + 1) * step}"
   marks = flags(region.is_on_edge(shape), is_poor)
   names = aside.map(name => " {name}").join("")
-  "{region.cell_count} {x0} {y0} {z0} {x1} {y1} {z1} {marks}{names}"
+  "{region.cell_count} {low} {high} {marks}{names}"
 }
 
 table flags(is_on_edge: Bool, is_poor: Bool) -> Str {
@@ -122,6 +131,7 @@ table flags(is_on_edge: Bool, is_poor: Bool) -> Str {
 
 // In meters.
 pub fn center(shape: Shape, cell: Cell) -> Text {
-  [x, y, z] = arrays.map([cell.x, cell.y, cell.z], at => (F64(at) + 0.5) * F64(shape.spacing))
-  "{x} {y} {z}"
+  "{middle(shape, cell.x)} {middle(shape, cell.y)} {middle(shape, cell.z)}"
 }
+
+fn middle(shape: Shape, at: Size) -> F64 { (F64(at) + 0.5) * F64(shape.spacing) }
